@@ -1,0 +1,54 @@
+const one = VersionNumber { major: 1 }
+const two = VersionNumber { major: 2 }
+
+// The features A, B and C have the ids 1, 2 and 3.
+fn small_plan() -> Plan {
+  var plan = Plan()
+  for name in ["A", "B", "C"] { _ = plan.add_feature(name) }
+  plan.add_version(Version { number: one, oldest_phone: :older, uses: [1, 2], customers: [5; 6] })
+  plan.add_version(Version { number: two, oldest_phone: :under_6, uses: [2] })
+  plan
+}
+
+test "a feature needs a name of its own" {
+  var plan = small_plan()
+  expect plan.add_feature("  ") fails Refusal.blank_name
+  expect plan.add_feature(" a ") fails Refusal.name_taken
+  expect plan.rename_feature(2, "c") fails Refusal.name_taken
+  expect plan == small_plan()
+
+  plan.rename_feature(2, " b ")
+  expect plan.features.map(it => it.name) == ["A", "b", "C"]
+}
+
+test "a feature is moved to a stage and a place" {
+  var plan = small_plan()
+  plan.move_feature(1, :announced)
+  plan.move_feature(3, :announced, before: 1)
+  expect plan.features_at(:announced).map(it => it.name) == ["C", "A"]
+  expect plan.features_at(:supported).map(it => it.name) == ["B"]
+  expect plan.move_feature(9, :off) fails Refusal.missing
+}
+
+test "no version goes on using a feature that's removed" {
+  var plan = small_plan()
+  plan.remove_feature(2)
+  expect plan.versions.map(it => it.uses) == [[1], []]
+  expect plan.set_use(one, 2, true) fails Refusal.missing
+  expect plan.add_feature("B") == 4
+}
+
+test "a version is listed once, and keeps its customers when it's renumbered" {
+  var plan = small_plan()
+  expect plan.add_version(Version { number: two, oldest_phone: :older }) fails Refusal.number_taken
+  expect plan.revise_version(one, two, :older, []) fails Refusal.number_taken
+
+  plan.revise_version(one, VersionNumber { major: 3 }, :under_8, [3])
+  expect plan.newest_first().map(it => (it.number.label(), it.total())) == [("3.0", 30), ("2.0", 0)]
+}
+
+test "a saved plan reads back, unless it lists a version twice" {
+  saved = json.encode(small_plan())
+  expect json.try_decode<Plan>(saved) == small_plan()
+  expect json.try_decode<Plan>(saved.replace(`"major":2`, `"major":1`)) is none
+}
