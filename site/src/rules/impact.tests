@@ -1,0 +1,83 @@
+import ./helpers { login, payments, plan_of, release, statements, three_releases }
+
+test "nobody is affected until something is retired" {
+  expect split_all(three_releases()) == Split { unaffected: 246 }
+  expect split_all(Plan()) == Split {}
+}
+
+test "a phone that's too old for any way out is stuck" {
+  var plan = three_releases()
+  plan.move_feature(login, :announced)
+  expect split_all(plan) == Split { unaffected: 240, can_update: 4, stuck: 2 }
+  expect fate(plan, plan.versions[0], :under_4) == :can_update(VersionNumber { major: 3 })
+  expect fate(plan, plan.versions[0], :under_8) == :can_update(VersionNumber { major: 2 })
+  expect fate(plan, plan.versions[0], :under_10) == :stuck
+}
+
+test "a customer who loses two features is counted once, at the further stage" {
+  var plan = three_releases()
+  plan.move_feature(login, :off)
+  plan.move_feature(payments, :announced)
+  expect split_all(plan) == Split { unaffected: 200, can_update: 22, stuck: 24 }
+  expect split_at(plan, :off) == Split { can_update: 2, stuck: 4 }
+  expect split_at(plan, :announced) == Split { can_update: 20, stuck: 20 }
+  expect split_at(plan, :supported) == Split { unaffected: 200 }
+}
+
+test "retiring a feature strands people who never used it, if their way out did" {
+  var plan = three_releases()
+  plan.move_feature(payments, :announced)
+  plan.move_feature(statements, :announced)
+  expect split_users(plan, payments) == Split { stuck: 46 }
+}
+
+test "going back to an older version isn't updating" {
+  var plan = three_releases()
+  plan.move_feature(statements, :off)
+  expect split_all(plan) == Split { unaffected: 46, stuck: 200 }
+}
+
+type Few = u8 where it <= 3
+data Drawn { major: Few, oldest_phone: PhoneAge, uses: [Bool; 3], customers: [Few; 6] }
+
+// Looks at one customer at a time, with none of the real code's helpers.
+fn model(versions: [Drawn], stages: [Stage; 3]) -> Split {
+  var split = Split {}
+  for own in versions {
+    is_hit = [0, 1, 2].any(i => own.uses[i] and stages[i] != :supported)
+    for age, count in own.customers {
+      has_way_out = versions.any(other => {
+        is_clean = [0, 1, 2].all(i => stages[i] == :supported or not other.uses[i])
+        is_clean and other.major > own.major and age <= Int(other.oldest_phone)
+      })
+
+      for _ in 0..count {
+        if not is_hit {
+          split.unaffected += 1
+        } else if has_way_out {
+          split.can_update += 1
+        } else {
+          split.stuck += 1
+        }
+      }
+    }
+  }
+
+  split
+}
+
+test "the totals match a count of each customer" (drawn: List<Drawn>, stages: [Stage; 3]) {
+  versions = Map.of(drawn, it => (it.major, it)).values()
+  var plan = plan_of(versions.map(it => {
+    var customers: phones.Census = [0; 6]
+    for age, count in it.customers { customers[age] = count }
+    release(it.major, it.oldest_phone, [1, 2, 3].filter(id => it.uses[id - 1]), customers)
+  }))
+
+  for at, stage in stages { plan.move_feature(at + 1, stage) }
+
+  expected = model(versions, stages)
+  expect split_all(plan) == expected
+  expect Stage.all.sum(stage => split_at(plan, stage).total()) == expected.total()
+  expect Stage.all.sum(stage => split_at(plan, stage).stuck) == expected.stuck
+}
