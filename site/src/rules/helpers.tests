@@ -1,3 +1,4 @@
+import time { YearMonth }
 import ./phones { Census, PhoneAge }
 import ./plan { Plan }
 import ./version { Version, VersionNumber }
@@ -26,3 +27,5 @@ pub fn three_releases() -> Plan {
     release(3, :under_4, [statements], [100, 100, 0, 0, 0, 0]),
   ])
 }
+
+pub fn month(text: Str) -> YearMonth { YearMonth.parse(text) else panic("not a month") }

@@ -1,0 +1,59 @@
+// What the team knows about how fast customers move, and how many it's willing to strand.
+import json { Json }
+import time { YearMonth }
+import ./phones { Count }
+
+// The pace is taken from this many months before the count.
+pub const recent_span = 3
+
+pub type Percent = Decimal(1) where 0 <= it <= 100, "must be from 0 to 100"
+
+// This leaves room in the calendar for the history before it and the forecast after it.
+pub type CountMonth = YearMonth where 1000 <= it.year <= 9000
+
+// Of the customers who had an update waiting when a month began, how many installed it that month.
+pub data Updates { behind: Count = 0, updated: Count = 0 } where updated <= behind
+Updates is Json
+
+pub data Assumptions {
+  // The customers were counted at the start of this month.
+  counted_in: CountMonth,
+  history: Map<YearMonth, Updates> = Map(),
+  // This share of those who can't update get a new phone each month.
+  replacement: Percent = 0,
+  // No more than this many customers may be stranded at shutdown.
+  limit: Count = 0,
+}
+
+Assumptions is Json
+
+// The month that's `offset` months after the count, or before it if that's negative.
+pub fn Assumptions.month(self, offset: Int) -> YearMonth {
+  claim @counted_in.months_until(result) == offset
+
+  @counted_in.plus_months(offset) else panic("a CountMonth is far from the calendar's ends")
+}
+
+// The months that the pace is taken from, oldest first.
+pub fn Assumptions.recent_months(self) -> List<YearMonth> {
+  List.filled_by(recent_span, at => @month(at - recent_span))
+}
+
+pub fn Assumptions.updates_in(self, month: YearMonth) -> Updates {
+  @history.get(month) else Updates {}
+}
+
+// The share of those who could update that did so in a recent month.
+pub fn Assumptions.pace(self) -> Percent {
+  recent = @recent_months().map(month => @updates_in(month))
+  share(recent.sum(it => Int(it.updated)), recent.sum(it => Int(it.behind)))
+}
+
+// A share is rounded down, so that the pace is never flattered. With no evidence, it's zero.
+pub fn share(part: Int, whole: Int) -> Percent {
+  require 0 <= part <= whole
+  claim result.units * whole <= part * 1000
+  claim if whole == 0 { result == 0 } else { (result.units + 1) * whole > part * 1000 }
+
+  if whole == 0 { 0 } else { Percent.units(part * 1000 / whole) }
+}
