@@ -1,5 +1,6 @@
 // The brief's words, as definitions. None of this runs. The claims in the other files compare their
 // code with it, so it mustn't call that code.
+import ./assumptions { Assumptions, Percent }
 import ./phones { PhoneAge }
 import ./plan { Plan }
 import ./version { Version }
@@ -46,4 +47,35 @@ pub spec fn all_affected(plan: Plan) -> Int {
 
 pub spec fn all_able_to_update(plan: Plan) -> Int {
   plan.versions.sum(version => able_to_update(plan, version))
+}
+
+pub spec fn all_stuck(plan: Plan) -> Int { all_affected(plan) - all_able_to_update(plan) }
+
+pub spec fn has_announced(plan: Plan) -> Bool {
+  any feature in plan.features { feature.stage == :announced }
+}
+
+pub spec fn newest_uses_retired(plan: Plan) -> Bool {
+  any version in plan.versions {
+    uses_retired(plan, version)
+      and (every other in plan.versions { other.number <= version.number })
+  }
+}
+
+// How many of a group are left, if a share of those who remain leaves each month.
+pub spec fn left_after(start: Int, monthly: Percent, months: Int) -> Int {
+  decreases max(months, 0)
+  claim if start >= 0 { 0 <= result <= start }
+  claim if monthly == 0 { result == start }
+
+  if months <= 0 { return start }
+  before = left_after(start, monthly, months - 1)
+  before - before * monthly.units / 1000
+}
+
+// Everyone who's affected and is still expected to be, this many months after the count.
+pub spec fn stranded(plan: Plan, assumptions: Assumptions, months: Int) -> Int {
+  replacement = if newest_uses_retired(plan) { 0 } else { assumptions.replacement }
+  left_after(all_able_to_update(plan), assumptions.pace(), months)
+    + left_after(all_stuck(plan), replacement, months)
 }

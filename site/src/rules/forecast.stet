@@ -1,0 +1,109 @@
+// Projects who would be stranded by a shutdown in each coming month, and suggests one.
+import time { YearMonth }
+import ./assumptions { Assumptions, Percent }
+import ./impact { Split }
+import ./plan { Plan }
+import ./promises
+
+// The forecast reaches this many months past the count.
+pub const horizon = 36
+
+// Those who would lose a feature at the start of a month. The `waiting` could update and haven't.
+pub data Point { waiting: Int, stuck: Int }
+
+pub fn Point.stranded(self) -> Int { @waiting + @stuck }
+
+pub type Suggestion = nothing_announced | counts_too_old | over_limit | month(YearMonth)
+
+pub data Forecast {
+  split: Split,
+  // There's a point for the month of the count, and one for each month after it.
+  points: List<Point>,
+  // This month's place among the points, which is past their end if the count is very old.
+  now: Int,
+  suggestion: Suggestion,
+}
+
+pub fn Forecast.new(plan: Plan, assumptions: Assumptions, today: YearMonth) -> Forecast {
+  spec limit = assumptions.limit
+  spec elapsed = max(0, assumptions.counted_in.months_until(today))
+
+  // The brief's rule: the suggested month is within the limit, as is every later one in view.
+  claim if result.suggestion is :month(month) {
+    ahead = assumptions.counted_in.months_until(month)
+    elapsed <= ahead <= horizon
+      and (every later in ahead..=horizon { promises.stranded(plan, assumptions, later) <= limit })
+  }
+
+  // No earlier month would do, and none is withheld.
+  claim if result.suggestion is :month(month) {
+    every earlier in elapsed..assumptions.counted_in.months_until(month) {
+      promises.stranded(plan, assumptions, earlier) > limit
+    }
+  }
+
+  claim (result.suggestion is :month(_))
+    == (promises.has_announced(plan)
+      and (any ahead in elapsed..=horizon { promises.stranded(plan, assumptions, ahead) <= limit }))
+
+  // The harm: however fast others update, waiting does nothing for a phone that's too old.
+  claim if result.suggestion is :month(_) and assumptions.replacement == 0 {
+    promises.all_stuck(plan) <= limit
+  }
+
+  claim result.points.size == horizon + 1
+  claim every ahead, point in result.points {
+    point.stranded() == promises.stranded(plan, assumptions, ahead)
+  }
+
+  split = impact.split_all(plan)
+  points = project(split, assumptions.pace(), useful_replacement(plan, assumptions))
+  now = max(0, assumptions.counted_in.months_until(today))
+  suggestion: Suggestion = if not plan.features.any(it => it.stage == :announced) {
+    :nothing_announced
+  } else if now > horizon {
+    :counts_too_old
+  } else if first_within(points, now, assumptions.limit) is some(ahead) {
+    :month(assumptions.month(ahead))
+  } else {
+    :over_limit
+  }
+
+  Forecast { split, points, now, suggestion }
+}
+
+// A new phone gets the newest version, which only helps if that avoids every retired feature.
+pub fn useful_replacement(plan: Plan, assumptions: Assumptions) -> Percent {
+  claim result == if promises.newest_uses_retired(plan) { 0 } else { assumptions.replacement }
+
+  newest = plan.versions.max_by(it => it.number) else return assumptions.replacement
+  if impact.stage_of(plan, newest) == :supported { assumptions.replacement } else { 0 }
+}
+
+fn project(split: Split, pace: Percent, replacement: Percent) -> List<Point> {
+  require split.can_update >= 0 and split.stuck >= 0
+  claim result.size == horizon + 1
+  claim every ahead, point in result {
+    point.waiting == promises.left_after(split.can_update, pace, ahead)
+      and point.stuck == promises.left_after(split.stuck, replacement, ahead)
+  }
+
+  var points = List<Point>(), waiting = split.can_update, stuck = split.stuck
+  for _ in 0..=horizon {
+    points.push(Point { waiting, stuck })
+
+    // Only whole customers move, so rounding never brings the month forward.
+    waiting -= waiting * pace.units / 1000
+    stuck -= stuck * replacement.units / 1000
+  }
+
+  points
+}
+
+fn first_within(points: [Point], from: Int, limit: Int) -> Int? {
+  for ahead in from..points.size {
+    if points[ahead].stranded() <= limit { return ahead }
+  }
+
+  none
+}

@@ -1,0 +1,63 @@
+import ./assumptions { Updates }
+import ./helpers { login, month, payments, plan_of, release }
+import ./phones { Count }
+
+// With Login announced, 1,000 customers can update and 40 can't.
+fn announced_plan() -> Plan {
+  var plan = plan_of([
+    release(1, :older, [login], [1000, 0, 0, 0, 0, 40]),
+    release(2, :under_6, [payments], [7, 0, 0, 0, 0, 0]),
+  ])
+  plan.move_feature(login, :announced)
+  plan
+}
+
+// Half of those who can update do so each month, from January 2027.
+fn halving(limit: Count) -> Assumptions {
+  var assumptions = Assumptions { counted_in: month("2027-01"), limit }
+  assumptions.history[month("2026-12")] = Updates { behind: 10, updated: 5 }
+  assumptions
+}
+
+fn suggest(assumptions: Assumptions, today: Str = "2027-01") -> Suggestion {
+  Forecast(announced_plan(), assumptions, month(today)).suggestion
+}
+
+test "those who can update dwindle, rounding against the plan, and the stuck stay" {
+  points = Forecast(announced_plan(), halving(0), month("2027-01")).points
+  expect points[..6].map(it => it.waiting) == [1000, 500, 250, 125, 63, 32]
+  expect points.all(it => it.stuck == 40)
+}
+
+test "a month that's exactly on the limit will do, and one that's over by one won't" {
+  expect suggest(halving(165)) == :month(month("2027-04"))
+  expect suggest(halving(164)) == :month(month("2027-05"))
+  expect suggest(halving(1040)) == :month(month("2027-01"))
+}
+
+test "no month is suggested while more are stuck than the limit allows" {
+  expect suggest(halving(39)) == :over_limit
+}
+
+test "new phones free the stuck, unless the newest version is retired too" {
+  assumptions = Assumptions { ..halving(1040), replacement: 50 }
+  var plan = announced_plan()
+  expect Forecast(plan, assumptions, month("2027-01")).points[2].stuck == 10
+  plan.move_feature(payments, :announced)
+  expect Forecast(plan, assumptions, month("2027-01")).points[2].stuck == 1047
+}
+
+test "a month is never in the past, before the count or beyond the forecast" {
+  expect suggest(halving(165), today: "2027-09") == :month(month("2027-09"))
+  expect suggest(halving(5000), today: "2020-01") == :month(month("2027-01"))
+  expect suggest(halving(165), today: "2030-01") == :month(month("2030-01"))
+  expect suggest(halving(165), today: "2030-02") == :counts_too_old
+  expect suggest(halving(165), today: "9999-12") == :counts_too_old
+}
+
+test "there's nothing to schedule until a feature is announced" {
+  expect Forecast(Plan(), halving(0), month("2027-01")).suggestion == :nothing_announced
+  var plan = announced_plan()
+  plan.move_feature(login, :off)
+  expect Forecast(plan, halving(5000), month("2027-01")).suggestion == :nothing_announced
+}
