@@ -1,0 +1,5 @@
+.app { max-width: 90rem; margin-inline: auto; padding: 0 clamp(0.75rem, 2vw, 1.5rem) 3rem }
+
+.top { display: flex; flex-wrap: wrap; align-items: center; gap: 0.25rem 1.5rem; padding-block: 0.75rem }
+h1 { display: flex; align-items: center; gap: 0.5rem; font-size: 1.2rem }
+h1 :global(svg) { color: var(--stuck) }

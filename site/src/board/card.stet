@@ -1,0 +1,93 @@
+// A feature's card, which says who relies on it and what its next move would do.
+import icons { Icon }
+import locale
+import widgets/toasts
+import ../rules/impact
+import ../rules/moves
+import ../rules/plan { Feature, Stage }
+import ../state
+import ../words
+
+pub fn move_feature(id: Int, stage: Stage, before: Int? = none) {
+  feature = copy (state.plan.feature(id) else return)
+  state.change(it => it.plan.move_feature(id, stage, before)) catch _ { return }
+  if feature.stage == :supported and stage == :off {
+    toasts.show("“{feature.name}” went off without being announced.", kind: :warning)
+  }
+}
+
+pub view Card(feature: Feature) {
+  live users = impact.split_users(state.plan, feature.id).total()
+
+  <article class="feature">
+    <h3>{feature.name}</h3>
+    <p class="users">
+      "{words.versions_using(state.plan, feature.id)} · {words.customers(@users)}"
+    </p>
+    match feature.stage {
+      :supported => <IfAnnounced feature={feature}/>
+      :announced => <IfOff feature={feature}/>
+      :off => <footer><Step feature={feature} to={:announced} label="Restore"/></footer>
+    }
+  </article>
+}
+
+view IfAnnounced(feature: Feature) {
+  live effect = moves.of_announcing(state.scenario, feature.id, state.today)
+
+  <p class="effect">
+    if @effect.affected == 0 and @effect.stuck == 0 {
+      "Announcing it adds nobody."
+    } else {
+      "Announcing it adds {locale.number(@effect.affected)} affected, and "
+      <b class.stuck={@effect.stuck > 0}>"{locale.number(@effect.stuck)} who can't update"</b>
+      "."
+    }
+  </p>
+  <footer>
+    if @effect.suggestion is :month(month) {
+      <span class="badge success">"Off in {words.short_month(month)}"</span>
+    } else {
+      <span class="badge danger">"No safe month"</span>
+    }
+    <Step feature={feature} to={:announced} label="Announce"/>
+  </footer>
+}
+
+view IfOff(feature: Feature) {
+  live added = moves.of_switching_off(state.scenario, feature.id)
+
+  <p class="effect">
+    if @added.total() == 0 {
+      "Switching it off cuts off nobody new."
+    } else {
+      "Switching it off cuts off {locale.number(@added.total())} more, of whom "
+      <b class.stuck={@added.stuck > 0}>"{locale.number(@added.stuck)} can't update"</b>
+      "."
+    }
+  </p>
+  <footer>
+    <Step feature={feature} to={:supported} label="Keep"/>
+    <Step feature={feature} to={:off} label="Switch off"/>
+  </footer>
+}
+
+// Moves the card without a drag. The card is drawn anew, so the focus has to be sent after it.
+view Step(feature: Feature, to: Stage, label: Str) {
+  is_forward = Int(to) > Int(feature.stage)
+
+  <button
+    class="small ghost"
+    class.forward={is_forward}
+    id="step-{feature.id}-{to.name}"
+    aria-label="{label} {feature.name}"
+    on.click={
+      move_feature(feature.id, to)
+      Window.focus("step-{feature.id}-{feature.stage.name}")
+    }
+  >
+    if not is_forward { <Icon name={icons.arrow_left}/> }
+    {label}
+    if is_forward { <Icon name={icons.arrow_right}/> }
+  </button>
+}

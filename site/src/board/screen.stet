@@ -1,0 +1,26 @@
+// The board. While a card is held, the figures round it show what dropping it would do.
+import extra/sortable
+import ../rules/plan { Stage }
+import ../state
+import ./card
+import ./lane { Lane }
+
+pub view BoardScreen() {
+  live lanes = Stage.all.map(stage => state.plan.features_at(stage))
+  live board = sortable.board(
+    @lanes,
+    it => it.id,
+    it => it.name,
+    on.move: card.move_feature(value.id, Stage.all[value.to.list], value.before),
+  )
+  live shown = match @board.planned {
+    some(move) => state.scenario.with_move(move.id, Stage.all[move.to.list])
+    none => state.scenario
+  }
+
+  <div class="screen">
+    <div class="lanes">
+      for stage in Stage.all { <Lane board={@board} stage={stage} scenario={@shown}/> }
+    </div>
+  </div>
+}

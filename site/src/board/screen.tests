@@ -1,0 +1,77 @@
+import test_tabs { BrowserTab, css, open_tab, wait }
+import ../helpers { card, cards_in, lane_totals }
+
+with test_tabs
+
+const opening_totals: List<Text> = ["434,040 unaffected", "44,650 on notice", "1,310 cut off"]
+
+// Picks a card up with the mouse, and holds it over a column.
+fn hold_over(tab: BrowserTab, name: Str, stage: Str) {
+  tab.point_at(card(name), 20.0, 8.0)
+  tab.pointer_down()
+  tab.point_at(card(name), 40.0, 12.0)
+  tab.point_at(css(".lane-{stage} .cards"), 60.0, 20.0)
+  wait(300ms)
+}
+
+test "each customer is in one column, though Payments and XML share 12,560 of them" {
+  tab = open_tab("/")
+  expect lane_totals(tab) == opening_totals
+  expect tab.texts(css(".lane-split"))[1..]
+    == ["43,500 can update · 1,150 can't", "930 can update · 380 can't"]
+  expect tab.texts(css(".lane-announced .users"))
+    == ["In 3.8–4.9 · 45,960 customers", "In 3.8, 4.2 · 12,560 customers"]
+}
+
+test "a card says what its next move would do" {
+  tab = open_tab("/")
+  expect tab.texts(css(".effect")) == [
+    "Announcing it adds nobody.",
+    "Announcing it adds 43,000 affected, and 0 who can't update.",
+    "Announcing it adds 95,600 affected, and 16,720 who can't update.",
+    "Announcing it adds 199,800 affected, and 68,130 who can't update.",
+    "Switching it off cuts off 44,650 more, of whom 1,150 can't update.",
+    "Switching it off cuts off 11,250 more, of whom 1,150 can't update.",
+  ]
+  expect tab.texts(css(".feature .badge"))
+    == ["Off in Mar 2028", "Off in Jun 2028", "No safe month", "No safe month"]
+}
+
+test "a held card shows its effect, and dropping it keeps that" {
+  tab = open_tab("/")
+  hold_over(tab, "SMS login codes", "announced")
+  after: List<Text> = ["338,440 unaffected", "140,250 on notice", "1,310 cut off"]
+  expect lane_totals(tab) == after
+  tab.pointer_up()
+  tab.reload()
+  expect lane_totals(tab) == after
+  expect cards_in(tab, "announced") == ["SMS login codes", "Payments API v1", "XML statements"]
+}
+
+test "a drag that's called off changes nothing" {
+  tab = open_tab("/")
+  hold_over(tab, "SMS login codes", "off")
+  expect lane_totals(tab)[2] == "141,560 cut off, over the limit"
+  tab.press("escape")
+  tab.pointer_up()
+  expect lane_totals(tab) == opening_totals
+  expect cards_in(tab, "off") == ["TLS 1.1"]
+}
+
+test "a feature that skips its announcement gets a warning" {
+  tab = open_tab("/")
+  hold_over(tab, "Cheque scanning v1", "off")
+  tab.pointer_up()
+  expect tab.is_visible("“Cheque scanning v1” went off without being announced.")
+}
+
+test "buttons move a card too, and the focus follows it" {
+  tab = open_tab("/")
+  tab.click("Switch off XML statements")
+  expect lane_totals(tab)[1..] == ["33,400 on notice", "12,560 cut off, over the limit"]
+  expect tab.is_focused("Restore XML statements")
+  tab.press("enter")
+  expect lane_totals(tab) == opening_totals
+  tab.click("Keep Payments API v1")
+  expect cards_in(tab, "announced") == ["XML statements"]
+}

@@ -1,0 +1,27 @@
+// Wording that more than one part of the page uses.
+import locale
+import time { YearMonth }
+import ./rules/plan { Plan }
+
+pub fn month(it: YearMonth) -> Text { "{locale.month_name(it.month)} {it.year}" }
+
+pub fn short_month(it: YearMonth) -> Text { "{locale.month_name(it.month, short: true)} {it.year}" }
+
+// Lists the versions that use a feature, oldest first. Three or more in a row are shown as a range.
+pub fn versions_using(plan: Plan, feature_id: Int) -> Text {
+  var runs: List<List<Text>> = [[]]
+  for version in reverse plan.newest_first() {
+    if version.uses.has(feature_id) {
+      runs[runs.size - 1].push(version.number.label())
+    } else {
+      runs.push([])
+    }
+  }
+
+  parts = runs.flat_map(run => if run.size >= 3 { ["{run[0]}–{run[run.size - 1]}"] } else { run })
+  if parts.is_empty() { "No version uses it" } else { "In {parts.join(", ")}" }
+}
+
+pub fn customers(count: Int) -> Text {
+  if count == 1 { "1 customer" } else { "{locale.number(count)} customers" }
+}
