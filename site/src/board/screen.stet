@@ -3,6 +3,7 @@ import extra/sortable
 import ../rules/plan { Stage }
 import ../state
 import ./card
+import ./crowd { Crowd }
 import ./lane { Lane }
 
 pub view BoardScreen() {
@@ -18,7 +19,10 @@ pub view BoardScreen() {
     none => state.scenario
   }
 
+  live forecast = @shown.forecast(state.today)
+
   <div class="screen">
+    <Crowd split={@forecast.split}/>
     <div class="lanes">
       for stage in Stage.all { <Lane board={@board} stage={stage} scenario={@shown}/> }
     </div>
