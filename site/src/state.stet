@@ -17,7 +17,7 @@ pub live assumptions = @scenario.assumptions
 // A page that's left open mustn't go on suggesting a month that has passed.
 task follow_the_calendar {
   loop {
-    await sleep(1m)
+    await sleep(1h)
     @today = this_month()
   }
 }

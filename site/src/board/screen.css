@@ -1,5 +1,17 @@
-.screen { display: grid; gap: 1rem }
+.screen {
+  display: grid;
+  grid-template: auto 1fr / minmax(0, 1fr) clamp(22rem, 32%, 28rem);
+  gap: 0.75rem;
+}
+
 .lanes { display: grid; grid-template-columns: repeat(3, minmax(0, 1fr)); gap: 0.75rem }
+.outlook { display: grid; grid-area: 1 / 2 / span 2; align-content: start; gap: 0.75rem; padding-top: 0.75rem }
+.outlook > :global(header) { margin: 0 }
+
+@media (max-width: 70rem) {
+  .screen { grid-template: none / minmax(0, 1fr) }
+  .outlook { grid-area: auto }
+}
 
 @media (max-width: 44rem) {
   .lanes { grid-template-columns: minmax(0, 1fr) }

@@ -5,6 +5,7 @@ import ../state
 import ./card
 import ./crowd { Crowd }
 import ./lane { Lane }
+import ./verdict { LimitField, Verdict }
 
 pub view BoardScreen() {
   live lanes = Stage.all.map(stage => state.plan.features_at(stage))
@@ -26,5 +27,9 @@ pub view BoardScreen() {
     <div class="lanes">
       for stage in Stage.all { <Lane board={@board} stage={stage} scenario={@shown}/> }
     </div>
+    <section class="panel outlook" aria-label="Forecast">
+      <Verdict scenario={@shown} forecast={@forecast}/>
+      <LimitField/>
+    </section>
   </div>
 }

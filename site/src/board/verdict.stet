@@ -1,0 +1,59 @@
+// The suggested month, or the reason that there's none, and the limit that decides it.
+import locale
+import ../rules/forecast { Forecast, Suggestion, horizon }
+import ../rules/scenario { Scenario }
+import ../state
+import ../words
+
+pub view Verdict(scenario: Scenario, forecast: Forecast) {
+  <header class="verdict" class.stuck={forecast.suggestion is :over_limit | :counts_too_old}>
+    <p class="kicker">"Suggested shutdown"</p>
+    <div role="status">
+      <h2>{headline(forecast.suggestion)}</h2>
+      <p class="reason">{reason(scenario, forecast)}</p>
+    </div>
+  </header>
+}
+
+pub view LimitField() {
+  <label class="limit">
+    "Most customers we'd strand"
+    <input
+      inputmode="numeric"
+      value={state.assumptions.limit}
+      on.change={state.change(it => it.assumptions.limit = value)}
+    />
+  </label>
+}
+
+pub fn headline(suggestion: Suggestion) -> Text {
+  match suggestion {
+    :month(month) => words.month(month)
+    :nothing_announced => "Nothing to schedule"
+    :counts_too_old => "The counts are too old"
+    :over_limit => "No safe month"
+  }
+}
+
+fn reason(scenario: Scenario, forecast: Forecast) -> Text {
+  assumptions = scenario.assumptions
+  limit = locale.number(assumptions.limit)
+  match forecast.suggestion {
+    :nothing_announced => "Drag a feature to Announced, and its shutdown month will appear here."
+    :counts_too_old => {
+      "They're from {words.month(assumptions.counted_in)}, and the forecast only reaches {horizon} months. Enter new ones."
+    }
+    :month(month) => {
+      stranded = forecast.points[assumptions.counted_in.months_until(month)].stranded()
+      "Switching off all that's announced then would strand a projected {words.customers(stranded)}, within your limit of {limit}."
+    }
+    :over_limit => {
+      last = forecast.points[horizon]
+      if last.stuck > assumptions.limit {
+        "{words.customers(forecast.split.stuck)} can't update, which is over your limit of {limit} however fast the others do."
+      } else {
+        "At the recent pace, {words.customers(last.stranded())} would still be stranded in {words.month(assumptions.month(horizon))}, over your limit of {limit}."
+      }
+    }
+  }
+}

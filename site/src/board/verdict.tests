@@ -1,0 +1,54 @@
+import test_tabs { BrowserTab, css, open_tab, wait }
+import ../helpers { set_limit, verdict }
+
+with test_tabs
+
+fn reason_in(tab: BrowserTab) -> Text { tab.texts(css(".reason")).join("") }
+
+// 44,430 who can update fall by a fifth a month to 3,055 after a year, and 1,530 can't.
+test "the month is the first that's within the limit" {
+  tab = open_tab("/")
+  expect verdict(tab) == "March 2028"
+  expect reason_in(tab).contains("a projected 4,585 customers, within your limit of 5,000.")
+  set_limit(tab, "4,585")
+  expect verdict(tab) == "March 2028"
+  set_limit(tab, "4584")
+  expect verdict(tab) == "April 2028"
+  set_limit(tab, "45960")
+  expect verdict(tab) == "March 2027"
+}
+
+test "when there's no month, the page says whether phones or the pace are to blame" {
+  tab = open_tab("/")
+  set_limit(tab, "1529")
+  expect verdict(tab) == "No safe month"
+  expect reason_in(tab)
+    .starts_with("1,530 customers can't update, which is over your limit of 1,529")
+  set_limit(tab, "1530")
+  expect verdict(tab) == "No safe month"
+  expect reason_in(tab).contains("would still be stranded in March 2030, over your limit of 1,530.")
+}
+
+test "a limit that isn't a count is turned down" {
+  tab = open_tab("/")
+  for mistake in ["-1", "lots", "1.5", ""] {
+    set_limit(tab, mistake)
+    expect reason_in(tab).ends_with("within your limit of 5,000.")
+  }
+}
+
+test "with nothing announced, no month is suggested" {
+  tab = open_tab("/")
+  tab.click("Keep Payments API v1")
+  tab.click("Keep XML statements")
+  expect verdict(tab) == "Nothing to schedule"
+}
+
+test "a page that's left open stops suggesting a month once it has passed" {
+  set_time_limit(120s)
+  tab = open_tab("/")
+  set_limit(tab, "50000")
+  expect verdict(tab) == "March 2027"
+  wait(24h * 32)
+  expect verdict(tab) == "April 2027"
+}
