@@ -3,6 +3,7 @@ import extra/sortable
 import ../rules/plan { Stage }
 import ../state
 import ./card
+import ./chart { Chart }
 import ./crowd { Crowd }
 import ./lane { Lane }
 import ./verdict { LimitField, Verdict }
@@ -29,6 +30,7 @@ pub view BoardScreen() {
     </div>
     <section class="panel outlook" aria-label="Forecast">
       <Verdict scenario={@shown} forecast={@forecast}/>
+      <Chart assumptions={@shown.assumptions} forecast={@forecast}/>
       <LimitField/>
     </section>
   </div>
