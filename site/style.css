@@ -30,7 +30,8 @@ h1, h2, h3, p, dl, dd, figure { margin: 0 }
   background: var(--panel);
 }
 
-.panel > header { margin-bottom: 0.75rem }
+.panel > header { display: flex; flex-wrap: wrap; align-items: start; justify-content: space-between; gap: 0.5rem 1rem; margin-bottom: 0.75rem }
+.panel hgroup { flex: 1 1 20rem }
 .panel h2 { font-size: 1.15rem }
 .panel hgroup p { max-width: 52rem; color: var(--muted-foreground); font-size: 0.875rem }
 

@@ -4,6 +4,7 @@ import ../rules/plan { Stage }
 import ../state
 import ./card
 import ./chart { Chart }
+import ./cohorts { Cohorts }
 import ./crowd { Crowd }
 import ./lane { Lane }
 import ./verdict { LimitField, Verdict }
@@ -33,5 +34,6 @@ pub view BoardScreen() {
       <Chart assumptions={@shown.assumptions} forecast={@forecast}/>
       <LimitField/>
     </section>
+    <Cohorts plan={@shown.plan}/>
   </div>
 }

@@ -1,0 +1,127 @@
+// Where the affected customers are, by version and phone age, and where each group could go.
+import browser
+import csv
+import fields
+import icons { Icon }
+import locale
+import extra/data_table
+import ../rules/impact
+import ../rules/phones { PhoneAge }
+import ../rules/plan { Plan }
+import ../rules/version { Version }
+
+data Row { version: Version }
+Row is fields.Fields
+
+pub view Cohorts(plan: Plan) {
+  live rows = plan.newest_first().map(version => Row { version })
+  live table =
+    data_table.table(@rows, row => row.version.number.label(), columns(), is_paged: false)
+
+  <section class="panel cohorts">
+    <header>
+      <hgroup>
+        <h2>"Who is affected"</h2>
+        <p>
+          "Customers by app version and phone age. They can update only if a newer version runs on their phone and avoids every feature that's announced or off."
+        </p>
+      </hgroup>
+      <button class="small" on.click={Files.download(File([as_csv(plan)], "affected.csv"))}>
+        <Icon name={icons.download}/>
+        "Download CSV"
+      </button>
+    </header>
+    <data_table.Table
+      table={@table}
+      label="Who is affected"
+      empty="No versions yet."
+      cards={false}
+      class="pin-first"
+    >
+      view cell(row, field) {
+        if PhoneAge.from_name(field) is some(age) {
+          <Cohort plan={plan} version={row.version} age={age}/>
+        } else if field == "label" {
+          <strong>{row.version.number.label()}</strong>
+        } else {
+          <span class="retired">{retired_in(plan, row.version)}</span>
+        }
+      }
+    </data_table.Table>
+  </section>
+}
+
+fn columns() -> List<data_table.Column> {
+  [
+    data_table.column("label", "Version", sortable: false, width: 90, has_data: false),
+    data_table.column(
+      "retired",
+      "Retired features it uses",
+      sortable: false,
+      width: 260,
+      has_data: false,
+    ),
+  ]
+    + PhoneAge.all.map(age => {
+      data_table.column(
+        age.name,
+        "{age.years} years",
+        sortable: false,
+        width: 125,
+        numeric: true,
+        has_data: false,
+      )
+    })
+}
+
+view Cohort(plan: Plan, version: Version, age: PhoneAge) {
+  live customers = version.customers_on(age)
+  live fate = impact.fate(plan, version, age)
+
+  if @customers == 0 {
+    <span class="cohort muted">"–"</span>
+  } else {
+    <span class="cohort" class.can-update={@fate is :can_update(_)} class.stuck={@fate is :stuck}>
+      <b>{locale.number(@customers)}</b>
+      if @fate is not :unaffected { " " <small>{advice(@fate)}</small> }
+    </span>
+  }
+}
+
+fn advice(fate: impact.Fate) -> Text {
+  match fate {
+    :unaffected => "unaffected"
+    :can_update(target) => "update to {target.label()}"
+    :stuck => "can't update"
+  }
+}
+
+fn retired_in(plan: Plan, version: Version) -> Text {
+  retired = plan.features.filter(it => it.stage != :supported and version.uses.has(it.id))
+  if retired.is_empty() { "None" } else { retired.map(it => it.name).join(", ") }
+}
+
+// A line for each affected group, for whoever writes to the customers.
+fn as_csv(plan: Plan) -> Text {
+  var file = csv.Writer.for_people(',')
+  file.write_row(["Version", "Phone age", "Customers", "Outcome", "Retired features"])
+  for version in plan.newest_first() {
+    for age in PhoneAge.all {
+      (customers, fate) = (version.customers_on(age), impact.fate(plan, version, age))
+      if customers == 0 or fate is :unaffected { continue }
+
+      // Without the "v", a spreadsheet would turn version 4.10 into the number 4.1.
+      label = "v{version.number.label()}"
+      file.write_row([
+        label,
+        "{age.years} years",
+        "{customers}",
+        advice(fate),
+        retired_in(plan, version),
+      ])
+    }
+  }
+
+  // Excel needs this mark to read the file as UTF-8.
+  "\u{feff}{file.take_text()}"
+}

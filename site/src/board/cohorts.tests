@@ -1,0 +1,37 @@
+import test_tabs { css, open_tab }
+
+with test_tabs
+
+test "each group is shown the newest version that would save it" {
+  tab = open_tab("/")
+  expect tab.texts(css(".cohorts tbody strong"))
+    == ["7.0", "6.3", "5.6", "5.1", "4.9", "4.2", "3.8"]
+  expect tab.texts(css(".retired"))[3..6]
+    == ["None", "Payments API v1", "Payments API v1, XML statements"]
+  expect tab.texts(css(".cohort"))[30..36] == [
+    "600 update to 7.0",
+    "1,900 update to 7.0",
+    "3,100 update to 7.0",
+    "2,800 update to 6.3",
+    "1,700 update to 5.6",
+    "1,150 can't update",
+  ]
+
+  tab.click("Announce SMS login codes")
+  expect tab.texts(css(".cohort.stuck b"))
+    == ["7,900", "3,800", "2,900", "1,700", "1,150", "420", "380"]
+}
+
+test "the CSV has the affected groups and no others" {
+  tab = open_tab("/")
+  tab.click("Keep Payments API v1")
+  tab.click("Keep XML statements")
+  tab.click("Download CSV")
+  expect tab.downloads()[0].text().lines()[1..] == [
+    "v3.8,2–3 years,40,update to 7.0,TLS 1.1",
+    "v3.8,4–5 years,160,update to 7.0,TLS 1.1",
+    "v3.8,6–7 years,310,update to 6.3,TLS 1.1",
+    "v3.8,8–9 years,420,update to 5.6,TLS 1.1",
+    "v3.8,10+ years,380,update to 4.2,TLS 1.1",
+  ]
+}
