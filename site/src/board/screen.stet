@@ -8,6 +8,7 @@ import ./cohorts { Cohorts }
 import ./crowd { Crowd }
 import ./lane { Lane }
 import ./verdict { LimitField, Verdict }
+import ./ways_out { WaysOut }
 
 pub view BoardScreen() {
   live lanes = Stage.all.map(stage => state.plan.features_at(stage))
@@ -33,6 +34,7 @@ pub view BoardScreen() {
       <Verdict scenario={@shown} forecast={@forecast}/>
       <Chart assumptions={@shown.assumptions} forecast={@forecast}/>
       <LimitField/>
+      <WaysOut scenario={@shown} is_preview={@board.planned is not none}/>
     </section>
     <Cohorts plan={@shown.plan}/>
   </div>

@@ -1,0 +1,58 @@
+// Changes that would help when there's no safe month.
+import locale
+import ../rules/remedies { Remedy }
+import ../rules/scenario { Scenario }
+import ../state
+import ../words
+import ./card
+
+// A held card's drop may never happen, so nothing can be applied while `is_preview` is true.
+pub view WaysOut(scenario: Scenario, is_preview: Bool) {
+  live found = remedies.find(scenario, state.today)
+
+  if @found.is_empty() { return }
+  <section class="ways-out">
+    <h3>"Ways out"</h3>
+    <ul>
+      for at, remedy in @found key at { <Way remedy={remedy} is_preview={is_preview}/> }
+    </ul>
+  </section>
+}
+
+view Way(remedy: Remedy, is_preview: Bool) {
+  <li>
+    match remedy {
+      :keep(feature, month) => {
+        <p>"Keep " <b>{feature.name}</b> ", and switch off the rest in {words.month(month)}."</p>
+        <button
+          class="small"
+          disabled={is_preview}
+          aria-label="Keep it: {feature.name}"
+          on.click={card.move_feature(feature.id, :supported)}
+        >
+          "Keep it"
+        </button>
+      }
+      :release(oldest_phone, freed) => {
+        <p>
+          "Release a version for " <b>"phones {oldest_phone.reach}"</b>
+          " that avoids the retired features. {locale.number(freed)} more could then update."
+        </p>
+      }
+      :raise_limit(limit, month) => {
+        <p>
+          "Accept "
+          <b>"{locale.number(limit)} stranded"</b>
+          ", and switch off in {words.month(month)}."
+        </p>
+        <button
+          class="small"
+          disabled={is_preview}
+          on.click={state.change(it => it.assumptions.limit = limit)}
+        >
+          "Raise limit"
+        </button>
+      }
+    }
+  </li>
+}
