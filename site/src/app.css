@@ -3,3 +3,4 @@
 .top { display: flex; flex-wrap: wrap; align-items: center; gap: 0.25rem 1.5rem; padding-block: 0.75rem }
 h1 { display: flex; align-items: center; gap: 0.5rem; font-size: 1.2rem }
 h1 :global(svg) { color: var(--stuck) }
+.tools { display: flex; gap: 0.25rem; margin-inline-start: auto }

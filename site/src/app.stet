@@ -1,14 +1,55 @@
 // A board that moves old server features toward shutdown, and counts who each move would strand.
 import icons { Icon }
+import widgets/shortcuts
 import widgets/toasts
+import widgets/tooltips
 import ./board/screen { BoardScreen }
+import ./state
+
+type Shortcut = undo | redo
+
+const commands = [
+  shortcuts.Command { id: Shortcut.undo, label: "Undo", keys: "mod+z" },
+  shortcuts.Command { id: Shortcut.redo, label: "Redo", keys: "mod+shift+z" },
+]
 
 view Page() {
-  <div class="app">
+  var listener = shortcuts.Listener()
+
+  <div
+    class="app"
+    on.keydown={match @listener.press(event, commands) else return {
+      :undo => state.undo_change()
+      :redo => state.redo_change()
+    }}
+  >
     <header class="top">
       <h1><Icon name={icons.sunset}/>"Old Feature Retirement Board"</h1>
+      <div class="tools"><HistoryButtons/></div>
     </header>
     <main><BoardScreen/></main>
     <toasts.ToastList/>
+    <tooltips.Tooltips/>
   </div>
+}
+
+view HistoryButtons() {
+  <button
+    class="ghost icon"
+    aria-label="Undo"
+    data-tip="Undo"
+    disabled={not state.can_undo}
+    on.click={state.undo_change()}
+  >
+    <Icon name={icons.undo_2}/>
+  </button>
+  <button
+    class="ghost icon"
+    aria-label="Redo"
+    data-tip="Redo"
+    disabled={not state.can_redo}
+    on.click={state.redo_change()}
+  >
+    <Icon name={icons.redo_2}/>
+  </button>
 }

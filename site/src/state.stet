@@ -1,4 +1,5 @@
 // The scenario, which is saved in the browser. Every change to it goes through this file.
+import extra/undo
 import locale
 import storage
 import time { YearMonth }
@@ -8,11 +9,16 @@ import ./rules/scenario { Scenario }
 
 pub var today = this_month()
 
-live saved = storage.slot("retirement-board", example.bank(@today))
+var history = undo.History<Scenario>.new(max_steps: 200)
+
+// Undoing past another tab's change would erase it, so the history ends there.
+live saved = storage.slot("retirement-board", example.bank(@today), on.outside_change: @history.clear())
 
 pub live scenario = @saved.value
 pub live plan = @scenario.plan
 pub live assumptions = @scenario.assumptions
+pub live can_undo = @history.can_undo()
+pub live can_redo = @history.can_redo()
 
 // A page that's left open mustn't go on suggesting a month that has passed.
 task follow_the_calendar {
@@ -27,4 +33,24 @@ fn this_month() -> CountMonth {
   YearMonth { year: day.year, month: day.month }
 }
 
-pub fn change<E>(make_change: pure fn(edit Scenario) fails E) fails E { @saved.change(make_change) }
+// Makes a change as one step of the history.
+pub fn change<E>(make_change: pure fn(edit Scenario) fails E) fails E {
+  before = @saved.change(it => {
+    unchanged = copy it
+    make_change(edit it)
+    unchanged
+  })
+  if before != @scenario { @history.record(before) }
+}
+
+pub fn undo_change() {
+  @saved.read_again()
+  var restored = copy @scenario
+  if @history.undo(edit restored) { @saved.set(restored) }
+}
+
+pub fn redo_change() {
+  @saved.read_again()
+  var restored = copy @scenario
+  if @history.redo(edit restored) { @saved.set(restored) }
+}

@@ -1,0 +1,31 @@
+import test_tabs { open_tab, wait }
+import ./helpers { cards_in, set_limit, verdict }
+
+with test_tabs
+
+test "changes are undone and redone one at a time, by button or by key" {
+  tab = open_tab("/")
+  expect tab.is_disabled("Undo") and tab.is_disabled("Redo")
+  set_limit(tab, "50000")
+  tab.click("Announce Cookie sessions")
+  expect verdict(tab) == "No safe month"
+
+  tab.click("Undo")
+  expect verdict(tab) == "March 2027"
+  tab.press("ctrl+z")
+  expect verdict(tab) == "March 2028" and tab.is_disabled("Undo")
+  tab.press("ctrl+shift+z")
+  tab.reload()
+  expect verdict(tab) == "March 2027"
+}
+
+test "a second tab follows the first, and Undo can't erase its work" {
+  first = open_tab("/")
+  second = open_tab("/")
+  first.click("Announce Old push gateway")
+  wait(1s)
+  second.click("Switch off Old push gateway")
+  wait(1s)
+  expect cards_in(first, "off") == ["TLS 1.1", "Old push gateway"]
+  expect first.is_disabled("Undo") and second.is_enabled("Undo")
+}
