@@ -18,11 +18,12 @@
   --well: light-dark(#ede9e0, #1e1c1a);
 }
 
-body { background: var(--paper) }
+html, body { background: var(--paper) }
 h1, h2 { font-family: var(--font-heading) }
 h1, h2, h3, p, dl, dd, figure { margin: 0 }
 
 .panel {
+  --background: var(--panel);
   min-width: 0;
   padding: 1rem 1.25rem;
   border: 1px solid var(--border);
@@ -37,3 +38,8 @@ h1, h2, h3, p, dl, dd, figure { margin: 0 }
 
 .can-update { color: var(--can-update-text) }
 .stuck { color: var(--stuck-text) }
+
+/* In the grid of customers, a version's row is hatched where the phones are too old to run it. */
+td:has(.beyond) {
+  background-image: repeating-linear-gradient(-45deg, transparent 0 5px, var(--well) 5px 7px);
+}

@@ -4,3 +4,5 @@
 h1 { display: flex; align-items: center; gap: 0.5rem; font-size: 1.2rem }
 h1 :global(svg) { color: var(--stuck) }
 .tools { display: flex; gap: 0.25rem; margin-inline-start: auto }
+.sections { margin: 0; border: 0; box-shadow: none }
+.section { margin: 0; padding: 0 }

@@ -1,9 +1,12 @@
 // A board that moves old server features toward shutdown, and counts who each move would strand.
 import icons { Icon }
 import widgets/shortcuts
+import widgets/tabs
 import widgets/toasts
 import widgets/tooltips
 import ./board/screen { BoardScreen }
+import ./entry/customers { CustomersScreen }
+import ./sections { Section }
 import ./state
 
 type Shortcut = undo | redo
@@ -25,9 +28,19 @@ view Page() {
   >
     <header class="top">
       <h1><Icon name={icons.sunset}/>"Old Feature Retirement Board"</h1>
+      <tabs.Tabs id="sections" class="sections" aria-label="Sections" items={Section.all} selected={sections.current} on.select={sections.show(value)}>
+        view label(section) { {section.label} }
+      </tabs.Tabs>
       <div class="tools"><HistoryButtons/></div>
     </header>
-    <main><BoardScreen/></main>
+    <main>
+      <tabs.Panel id="sections" class="section">
+        match sections.current {
+          :board => <BoardScreen/>
+          :customers => <CustomersScreen/>
+        }
+      </tabs.Panel>
+    </main>
     <toasts.ToastList/>
     <tooltips.Tooltips/>
   </div>

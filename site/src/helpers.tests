@@ -1,5 +1,5 @@
 // A page test's clock starts on 1 March 2027, and its page opens on the example bank.
-import test_tabs { BrowserTab, css }
+import test_tabs { BrowserTab, css, role }
 
 pub fn card(name: Str) -> Text { css(".feature h3", text: name) }
 
@@ -11,5 +11,20 @@ pub fn verdict(tab: BrowserTab) -> Text { tab.texts(css(".verdict h2")).join("")
 
 pub fn set_limit(tab: BrowserTab, limit: Str) {
   tab.type("Most customers we'd strand", limit)
+  tab.press("enter")
+}
+
+pub fn go_to(tab: BrowserTab, section: Str) { tab.click(role(:tab, section)) }
+
+// The numbers who are affected, who can update, and who can't.
+pub fn figures(tab: BrowserTab) -> List<Text> {
+  go_to(tab, "Board")
+  tab.texts(css(".figure"))
+}
+
+// Types over the cell of a grid that shows `old_text`.
+pub fn type_over(tab: BrowserTab, old_text: Str, text: Str) {
+  tab.double_click(css("td", text: old_text))
+  tab.type(css("td input"), text)
   tab.press("enter")
 }

@@ -1,0 +1,158 @@
+// The number of customers by version and phone age, in a grid that works like a spreadsheet.
+import fields
+import locale
+import extra/data_table
+import extra/data_table/grid
+import ../rules/phones { Census, PhoneAge }
+import ../rules/version { Version }
+import ../state
+import ../words
+import ./typed_count { TypedCount, or_zero }
+
+// The grid edits fields by name, so there's one for each PhoneAge.
+data Row {
+  version: Version,
+  under_2: TypedCount?,
+  under_4: TypedCount?,
+  under_6: TypedCount?,
+  under_8: TypedCount?,
+  under_10: TypedCount?,
+  older: TypedCount?,
+}
+
+Row is fields.Fields
+
+fn Row.of(version: Version) -> Row {
+  [under_2, under_4, under_6, under_8, under_10, older] =
+    version.customers.map(count => TypedCount { count }) else panic("there are six ages")
+  Row { version, under_2, under_4, under_6, under_8, under_10, older }
+}
+
+fn Row.census(self) -> Census {
+  [
+    or_zero(@under_2),
+    or_zero(@under_4),
+    or_zero(@under_6),
+    or_zero(@under_8),
+    or_zero(@under_10),
+    or_zero(@older),
+  ]
+}
+
+fn columns() -> List<data_table.Column> {
+  var all = [
+    data_table.column("label", "Version", sortable: false, width: 90, has_data: false),
+    data_table.column("reach", "Runs on phones", sortable: false, width: 170, has_data: false),
+  ].list()
+  for age in PhoneAge.all {
+    all.push(
+      data_table.column(age.name, "{age.years} years", sortable: false, width: 115, numeric: true)
+    )
+  }
+
+  all.push(
+    data_table.column("total", "Total", sortable: false, width: 115, numeric: true, has_data: false)
+  )
+  all
+}
+
+fn save(edits: [grid.Edit<Row>]) {
+  state.change(it => {
+    for change in edits {
+      it.plan.set_customers(change.after.version.number, change.after.census())
+    }
+  })
+}
+
+pub view CustomersScreen() {
+  live rows = state.plan.newest_first().map(Row.of)
+  live table =
+    data_table.table(@rows, row => row.version.number.label(), columns(), is_paged: false)
+  live cursor = grid.cursor(
+    @table,
+    can_edit: (_, field) => PhoneAge.from_name(field) is not none,
+    on.edit: save(value),
+  )
+
+  <section class="panel">
+    <header>
+      <hgroup>
+        <h2>"Customers by version and phone age"</h2>
+        <p>
+          "Pick a cell and type, or paste a block of numbers from a spreadsheet. Count each customer once."
+        </p>
+      </hgroup>
+    </header>
+    <grid.Grid
+      table={@table}
+      cursor={@cursor}
+      label="Customers"
+      empty="No versions yet. Add one to enter its customers."
+      class="pin-first"
+      style.max-height="70vh"
+    >
+      view cell(row, field) { <Cell version={row.version} field={field}/> }
+    </grid.Grid>
+    <Mismatches/>
+    <footer>
+      <CountMonthField/>
+      <strong class="everyone">
+        "{words.customers(@rows.sum(row => row.version.total()))} in all"
+      </strong>
+    </footer>
+  </section>
+}
+
+view Cell(version: Version, field: Str) {
+  if PhoneAge.from_name(field) is some(age) {
+    customers = version.customers_on(age)
+    <span
+      class="count"
+      class.beyond={not version.runs_on(age)}
+      class.stuck={is_mismatch(version, age)}
+    >
+      {locale.number(customers)}
+    </span>
+    return
+  }
+
+  match field {
+    "label" => <strong>{version.number.label()}</strong>
+    "reach" => "{version.oldest_phone.reach}"
+    else => <strong class="total">{locale.number(version.total())}</strong>
+  }
+}
+
+fn is_mismatch(version: Version, age: PhoneAge) -> Bool {
+  version.customers_on(age) > 0 and not version.runs_on(age)
+}
+
+view Mismatches() {
+  live versions =
+    state.plan.newest_first().filter(it => PhoneAge.all.any(age => is_mismatch(it, age)))
+
+  if @versions.is_empty() { return }
+  <p class="alert warning">
+    "Some customers on {locale.list(@versions.map(it => it.number.label()))} have phones that are too old to run it. They're still counted, but check the numbers."
+  </p>
+}
+
+view CountMonthField() {
+  live counted_in = state.assumptions.counted_in
+  live choices = List.filled_by(13, back => state.today.plus_months(-back) else state.today)
+
+  <label>
+    "Counted at the start of"
+    <select value={@counted_in} on.change={state.change(it => it.assumptions.counted_in = value)}>
+      if not @choices.has(@counted_in) {
+        <option value="{@counted_in}">{words.month(@counted_in)}</option>
+      }
+      for month in @choices key "{month}" { <option value="{month}">{words.month(month)}</option> }
+    </select>
+    if @counted_in < state.today {
+      <small>
+        "The forecast assumes that people have been updating since then. If you enter newer counts, change this too."
+      </small>
+    }
+  </label>
+}

@@ -1,0 +1,60 @@
+import test_tabs { BrowserTab, css, open_tab, role }
+import ../helpers { figures, go_to, type_over, verdict }
+
+with test_tabs
+
+fn open_customers() -> BrowserTab {
+  tab = open_tab("/")
+  go_to(tab, "Customers")
+  tab
+}
+
+test "a count that's typed reaches the totals and the board" {
+  tab = open_customers()
+  expect tab.texts(css(".total"))
+    == ["234,240", "104,200", "52,600", "43,000", "33,400", "11,250", "1,310"]
+  type_over(tab, "1,150", "6,150")
+  expect tab.is_visible("485,000 customers in all")
+  expect figures(tab) == ["50,960", "44,430", "6,530"]
+  expect verdict(tab) == "No safe month"
+}
+
+test "a pasted block lands in the right cells, and is one step to undo" {
+  tab = open_customers()
+  tab.click(css("td", text: "600"))
+  tab.paste(css("[role=grid]"), "1\t2\t3\t4\t5\t6\n10\t20\t\t40\t50\t1,000\n")
+  expect tab.texts(css(".count"))[30..]
+    == ["1", "2", "3", "4", "5", "6", "10", "20", "0", "40", "50", "1,000"]
+  expect figures(tab) == ["34,541", "33,535", "1,006"]
+  tab.click("Undo")
+  expect figures(tab) == ["45,960", "44,430", "1,530"]
+}
+
+test "a cell turns down what isn't a count" {
+  tab = open_customers()
+  for mistake in ["-5", "many", "2.5", "99999999999"] {
+    type_over(tab, "1,150", mistake)
+    expect tab.has_text(css("main"), "must be a whole number")
+    tab.press("escape")
+    expect tab.is_visible("480,000 customers in all") and tab.is_disabled("Undo")
+  }
+}
+
+test "customers on phones too old for their version are flagged, and still counted" {
+  tab = open_customers()
+  expect not tab.is_visible(css(".alert.warning"))
+  tab.click(css("td", text: "2,900"))
+  tab.paste(css("[role=grid]"), "2900\t70")
+  expect tab.has_text(css(".alert.warning"), "Some customers on 4.9 have phones that are too old")
+  expect figures(tab) == ["46,030", "44,430", "1,600"]
+}
+
+test "older counts start the forecast earlier, and its past months are dimmed" {
+  tab = open_customers()
+  tab.type(css("select"), "February 2027")
+  go_to(tab, "Board")
+
+  // The pace is now that of December and January, 20.8%.
+  expect verdict(tab) == "January 2028"
+  expect tab.count(css(".bar.past")) == 1
+}

@@ -1,0 +1,9 @@
+// The page's sections, and which of them is showing.
+pub table Section | label: Str {
+  board           | "Board"
+  customers       | "Customers"
+}
+
+pub var current = Section.board
+
+pub fn show(section: Section) { @current = section }
