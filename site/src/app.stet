@@ -6,6 +6,7 @@ import widgets/toasts
 import widgets/tooltips
 import ./board/screen { BoardScreen }
 import ./entry/customers { CustomersScreen }
+import ./entry/version_dialog { VersionDialog }
 import ./sections { Section }
 import ./state
 
@@ -41,6 +42,7 @@ view Page() {
         }
       </tabs.Panel>
     </main>
+    <VersionDialog/>
     <toasts.ToastList/>
     <tooltips.Tooltips/>
   </div>

@@ -1,7 +1,7 @@
 // Wording that more than one part of the page uses.
 import locale
 import time { YearMonth }
-import ./rules/plan { Plan }
+import ./rules/plan { Plan, Refusal }
 
 pub fn month(it: YearMonth) -> Text { "{locale.month_name(it.month)} {it.year}" }
 
@@ -24,4 +24,11 @@ pub fn versions_using(plan: Plan, feature_id: Int) -> Text {
 
 pub fn customers(count: Int) -> Text {
   if count == 1 { "1 customer" } else { "{locale.number(count)} customers" }
+}
+
+pub table refusal(reason: Refusal) -> Str {
+  :blank_name   => "Give the feature a name."
+  :name_taken   => "Another feature has that name."
+  :number_taken => "That version is listed already."
+  :missing      => "That has been removed, perhaps in another tab."
 }

@@ -1,5 +1,6 @@
 // The number of customers by version and phone age, in a grid that works like a spreadsheet.
 import fields
+import icons { Icon }
 import locale
 import extra/data_table
 import extra/data_table/grid
@@ -8,6 +9,7 @@ import ../rules/version { Version }
 import ../state
 import ../words
 import ./typed_count { TypedCount, or_zero }
+import ./version_dialog { AddVersionButton }
 
 // The grid edits fields by name, so there's one for each PhoneAge.
 data Row {
@@ -53,6 +55,7 @@ fn columns() -> List<data_table.Column> {
   all.push(
     data_table.column("total", "Total", sortable: false, width: 115, numeric: true, has_data: false)
   )
+  all.push(data_table.actions_column("Edit"))
   all
 }
 
@@ -72,6 +75,7 @@ pub view CustomersScreen() {
     @table,
     can_edit: (_, field) => PhoneAge.from_name(field) is not none,
     on.edit: save(value),
+    on.open: version_dialog.open_for(value.version),
   )
 
   <section class="panel">
@@ -82,6 +86,7 @@ pub view CustomersScreen() {
           "Pick a cell and type, or paste a block of numbers from a spreadsheet. Count each customer once."
         </p>
       </hgroup>
+      <AddVersionButton/>
     </header>
     <grid.Grid
       table={@table}
@@ -119,7 +124,12 @@ view Cell(version: Version, field: Str) {
   match field {
     "label" => <strong>{version.number.label()}</strong>
     "reach" => "{version.oldest_phone.reach}"
-    else => <strong class="total">{locale.number(version.total())}</strong>
+    "total" => <strong class="total">{locale.number(version.total())}</strong>
+    else => {
+      <button class="ghost icon small" tabindex="-1" aria-label="Edit version {version.number.label()}" on.click={version_dialog.open_for(version)}>
+        <Icon name={icons.pencil}/>
+      </button>
+    }
   }
 }
 

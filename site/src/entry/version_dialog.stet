@@ -1,0 +1,114 @@
+// The form that adds a version, or changes or removes one.
+import icons { Icon }
+import widgets/dialog
+import widgets/toasts
+import ../rules/phones { PhoneAge }
+import ../rules/version { Version, VersionNumber }
+import ../state
+import ../words
+
+type Subject = new | existing(Version)
+
+var subject: Subject? = none
+
+pub fn open_for(version: Version) { @subject = Subject.existing(version) }
+
+pub view AddVersionButton() {
+  <button class="small" on.click={@subject = Subject.new}>
+    <Icon name={icons.plus}/>"Add version"
+  </button>
+}
+
+pub view VersionDialog() {
+  shown = @subject else return
+
+  <dialog.Dialog aria-label="App version" on.close={@subject = none}>
+    match shown {
+      :existing(version) => <Form model={version} replaces={version.number}/>
+
+      // A new version starts as a copy of the newest. If it started with no features, it would be
+      // counted as everyone's way out until someone remembered to tick them.
+      :new => <Form model={state.plan.newest_first().first()} replaces={none}/>
+    }
+  </dialog.Dialog>
+}
+
+view Form(model: Version?, replaces: VersionNumber?) {
+  var number = replaces?.label() else ""
+  var oldest_phone = model?.oldest_phone else PhoneAge.under_6
+  var uses: List<Int> = model?.uses else []
+  var problem: Text? = none
+
+  fn save() {
+    parsed = VersionNumber.parse(@number) else {
+      @problem = "Give the version a number, such as 5.2 or 5.2.1."
+      return
+    }
+
+    version = Version { number: parsed, oldest_phone: @oldest_phone, uses: @uses }
+    store(version, replaces) catch refusal {
+      @problem = words.refusal(refusal)
+      return
+    }
+
+    @subject = none
+  }
+
+  fn tick(id: Int, is_used: Bool) {
+    @uses.retain(used => used != id)
+    if is_used { @uses.push(id) }
+  }
+
+  <form on.submit={save()}>
+    <h2>
+      if replaces is some(current) { "Version {current.label()}" } else { "New version" }
+    </h2>
+    <label>"Version number" <input placeholder="5.2" autofocus value={edit @number}/></label>
+    <label>
+      "Runs on phones"
+      <select value={edit @oldest_phone}>
+        for age in PhoneAge.all { <option value={age.name}>{age.reach}</option> }
+      </select>
+      <small>"If it runs on only some phones of an age, leave that age out."</small>
+    </label>
+    if not state.plan.features.is_empty() {
+      <fieldset>
+        <legend>"Server features it uses"</legend>
+        for feature in state.plan.features.sorted_by(it => it.id) {
+          <label>
+            <input
+              type="checkbox"
+              checked={@uses.has(feature.id)}
+              on.change={tick(feature.id, checked)}
+            />
+            {feature.name}
+          </label>
+        }
+      </fieldset>
+    }
+    if @problem is some(message) { <p class="alert danger" role="alert">{message}</p> }
+    <footer>
+      if replaces is some(current) {
+        <button type="button" class="ghost danger remove" on.click={remove(current)}>
+          "Remove version"
+        </button>
+      }
+      <button type="button" on.click={@subject = none}>"Cancel"</button>
+      <button class="primary">"Save"</button>
+    </footer>
+  </form>
+}
+
+fn store(version: Version, replaces: VersionNumber?) {
+  state.change(it => match replaces {
+    some(number) =>
+      it.plan.revise_version(number, version.number, version.oldest_phone, version.uses)
+    none => it.plan.add_version(version)
+  })
+}
+
+fn remove(number: VersionNumber) {
+  @subject = none
+  state.change(it => it.plan.remove_version(number)) catch _ { return }
+  toasts.show("Removed version {number.label()} and its customers. Undo brings them back.")
+}
