@@ -6,6 +6,7 @@ import widgets/toasts
 import widgets/tooltips
 import ./board/screen { BoardScreen }
 import ./entry/customers { CustomersScreen }
+import ./entry/features { FeaturesScreen }
 import ./entry/version_dialog { VersionDialog }
 import ./sections { Section }
 import ./state
@@ -38,6 +39,7 @@ view Page() {
       <tabs.Panel id="sections" class="section">
         match sections.current {
           :board => <BoardScreen/>
+          :features => <FeaturesScreen/>
           :customers => <CustomersScreen/>
         }
       </tabs.Panel>

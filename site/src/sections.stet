@@ -1,6 +1,7 @@
 // The page's sections, and which of them is showing.
 pub table Section | label: Str {
   board           | "Board"
+  features | "Features"
   customers       | "Customers"
 }
 
