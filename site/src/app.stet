@@ -7,6 +7,7 @@ import widgets/tooltips
 import ./board/screen { BoardScreen }
 import ./entry/customers { CustomersScreen }
 import ./entry/features { FeaturesScreen }
+import ./entry/pace { PaceScreen }
 import ./entry/version_dialog { VersionDialog }
 import ./sections { Section }
 import ./state
@@ -41,6 +42,7 @@ view Page() {
           :board => <BoardScreen/>
           :features => <FeaturesScreen/>
           :customers => <CustomersScreen/>
+          :pace => <PaceScreen/>
         }
       </tabs.Panel>
     </main>

@@ -3,6 +3,7 @@ pub table Section | label: Str {
   board           | "Board"
   features | "Features"
   customers       | "Customers"
+  pace | "Pace"
 }
 
 pub var current = Section.board

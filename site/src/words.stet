@@ -1,6 +1,7 @@
 // Wording that more than one part of the page uses.
 import locale
 import time { YearMonth }
+import ./rules/assumptions { Percent }
 import ./rules/plan { Plan, Refusal }
 
 pub fn month(it: YearMonth) -> Text { "{locale.month_name(it.month)} {it.year}" }
@@ -32,3 +33,5 @@ pub table refusal(reason: Refusal) -> Str {
   :number_taken => "That version is listed already."
   :missing      => "That has been removed, perhaps in another tab."
 }
+
+pub fn percent(share: Percent) -> Text { locale.percent(F64(share.units) / 1000.0, max_decimals: 1) }

@@ -2,6 +2,7 @@
 import extra/sortable
 import ../rules/plan { Stage }
 import ../state
+import ./basis { Basis }
 import ./card
 import ./chart { Chart }
 import ./cohorts { Cohorts }
@@ -35,6 +36,7 @@ pub view BoardScreen() {
       <Chart assumptions={@shown.assumptions} forecast={@forecast}/>
       <LimitField/>
       <WaysOut scenario={@shown} is_preview={@board.planned is not none}/>
+      <Basis scenario={@shown}/>
     </section>
     <Cohorts plan={@shown.plan}/>
   </div>

@@ -1,0 +1,3 @@
+.basis { display: grid; gap: 0.35rem; padding-top: 0.75rem; border-top: 1px solid var(--border); font-size: 0.825rem }
+div { display: flex; align-items: baseline; justify-content: space-between; gap: 1rem }
+dt, button { font-size: inherit }

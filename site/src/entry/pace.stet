@@ -1,0 +1,126 @@
+// The recent months of updating that the forecast's pace comes from.
+import fields
+import locale
+import time { YearMonth }
+import extra/data_table
+import extra/data_table/grid
+import ../rules/assumptions { Updates }
+import ../rules/forecast
+import ../state
+import ../words
+import ./typed_count { TypedCount, or_zero }
+
+data Row { month: YearMonth, behind: TypedCount?, updated: TypedCount? }
+  where or_zero(updated) <= or_zero(behind), "No more can install an update than had one waiting"
+
+Row is fields.Fields
+
+fn Row.of(month: YearMonth, updates: Updates) -> Row {
+  Row {
+    month,
+    behind: TypedCount { count: updates.behind },
+    updated: TypedCount { count: updates.updated },
+  }
+}
+
+fn Row.updates(self) -> Updates {
+  Updates { behind: or_zero(@behind), updated: or_zero(@updated) }
+}
+
+fn columns() -> List<data_table.Column> {
+  [
+    data_table.column("month", "Month", sortable: false, width: 110),
+    data_table.column(
+      "behind",
+      "Had an update waiting",
+      sortable: false,
+      width: 180,
+      numeric: true,
+    ),
+    data_table.column("updated", "Installed it", sortable: false, width: 130, numeric: true),
+    data_table.column("share", "Share", sortable: false, width: 90, numeric: true, has_data: false),
+  ]
+}
+
+fn save(edits: [grid.Edit<Row>]) {
+  state.change(it => {
+    for change in edits {
+      it.assumptions.history[change.after.month] = change.after.updates()
+    }
+  })
+}
+
+pub view PaceScreen() {
+  <div class="screen">
+    <RecentMonths/>
+    <Replacement/>
+  </div>
+}
+
+view RecentMonths() {
+  live rows = state.assumptions.recent_months()
+    .map(month => Row.of(month, state.assumptions.updates_in(month)))
+  live table = data_table.table(@rows, row => "{row.month}", columns(), is_paged: false)
+  live cursor =
+    grid.cursor(@table, can_edit: (_, field) => field is "behind" | "updated", on.edit: save(value))
+
+  <section class="panel">
+    <header>
+      <hgroup>
+        <h2>"The recent pace of updating"</h2>
+        <p>
+          "For the three months before the count, enter how many customers began the month with an update waiting, and how many of those installed it. Leave a month at zero if you don't know."
+        </p>
+      </hgroup>
+    </header>
+    <grid.Grid table={@table} cursor={@cursor} label="Recent months" style.max-height="20rem">
+      view cell(row, field) { "{cell_text(row, field)}" }
+    </grid.Grid>
+    <p class="pace">
+      <strong class="can-update">"{words.percent(state.assumptions.pace())} a month"</strong>
+      " of those who can update, and haven't yet, are expected to."
+    </p>
+  </section>
+}
+
+fn cell_text(row: Row, field: Str) -> Text {
+  updates = row.updates()
+  match field {
+    "month" => words.short_month(row.month)
+    "behind" => locale.number(updates.behind)
+    "updated" => locale.number(updates.updated)
+    else => if updates.behind == 0 {
+      "–"
+    } else {
+      words.percent(assumptions.share(updates.updated, updates.behind))
+    }
+  }
+}
+
+view Replacement() {
+  live replacement = state.assumptions.replacement
+
+  <section class="panel">
+    <header>
+      <hgroup>
+        <h2>"New phones"</h2>
+        <p>
+          "Customers who can't update stay stranded until they replace their phone. At zero, the forecast doesn't count on that."
+        </p>
+      </hgroup>
+    </header>
+    <label>
+      "Percent who replace it each month"
+      <input
+        inputmode="decimal"
+        value={@replacement}
+        on.change={state.change(it => it.assumptions.replacement = value)}
+      />
+    </label>
+    if forecast.useful_replacement(state.plan, state.assumptions) != @replacement {
+      <p class="alert warning">
+        "The newest version uses a retired feature, so a new phone wouldn't help. This is ignored for now."
+      </p>
+    }
+  </section>
+}
