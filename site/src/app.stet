@@ -9,6 +9,7 @@ import ./entry/customers { CustomersScreen }
 import ./entry/features { FeaturesScreen }
 import ./entry/pace { PaceScreen }
 import ./entry/version_dialog { VersionDialog }
+import ./file_menu { FileMenu }
 import ./sections { Section }
 import ./state
 
@@ -34,7 +35,7 @@ view Page() {
       <tabs.Tabs id="sections" class="sections" aria-label="Sections" items={Section.all} selected={sections.current} on.select={sections.show(value)}>
         view label(section) { {section.label} }
       </tabs.Tabs>
-      <div class="tools"><HistoryButtons/></div>
+      <div class="tools"><HistoryButtons/><FileMenu/></div>
     </header>
     <main>
       <tabs.Panel id="sections" class="section">

@@ -28,3 +28,8 @@ pub fn type_over(tab: BrowserTab, old_text: Str, text: Str) {
   tab.type(css("td input"), text)
   tab.press("enter")
 }
+
+pub fn choose_from_file_menu(tab: BrowserTab, item: Str) {
+  tab.click("File")
+  tab.click(role(:menuitem, item))
+}
