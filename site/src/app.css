@@ -6,3 +6,4 @@ h1 :global(svg) { color: var(--stuck) }
 .tools { display: flex; gap: 0.25rem; margin-inline-start: auto }
 .sections { margin: 0; border: 0; box-shadow: none }
 .section { margin: 0; padding: 0 }
+.alert { margin-bottom: 1rem }

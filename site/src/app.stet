@@ -38,6 +38,9 @@ view Page() {
       <div class="tools"><HistoryButtons/><FileMenu/></div>
     </header>
     <main>
+      if state.is_unreadable {
+        <p class="alert warning" role="alert">"The board that this browser had saved couldn't be read, so this is the example."</p>
+      }
       <tabs.Panel id="sections" class="section">
         match sections.current {
           :board => <BoardScreen/>

@@ -17,6 +17,7 @@ live saved = storage.slot("retirement-board", example.bank(@today), on.outside_c
 pub live scenario = @saved.value
 pub live plan = @scenario.plan
 pub live assumptions = @scenario.assumptions
+pub live is_unreadable = @saved.is_unreadable
 pub live can_undo = @history.can_undo()
 pub live can_redo = @history.can_redo()
 

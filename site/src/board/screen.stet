@@ -10,6 +10,7 @@ import ./crowd { Crowd }
 import ./lane { Lane }
 import ./verdict { LimitField, Verdict }
 import ./ways_out { WaysOut }
+import ./welcome { Welcome }
 
 pub view BoardScreen() {
   live lanes = Stage.all.map(stage => state.plan.features_at(stage))
@@ -26,6 +27,7 @@ pub view BoardScreen() {
 
   live forecast = @shown.forecast(state.today)
 
+  <Welcome/>
   <div class="screen">
     <Crowd split={@forecast.split}/>
     <div class="lanes">

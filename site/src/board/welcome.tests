@@ -1,0 +1,58 @@
+import test_tabs { BrowserTab, css, open_tab }
+import ../helpers { figures, go_to, set_limit, verdict }
+
+with test_tabs
+
+fn paste_at(tab: BrowserTab, row: Int, column: Int, cells: Str) {
+  tab.click(css("tbody tr:nth-child({row} of :has(td + td)) td:nth-child({column})"))
+  tab.paste(css("[role=grid]"), cells)
+}
+
+test "a team gets from a blank board to a suggested month" {
+  set_time_limit(120s)
+  tab = open_tab("/")
+  tab.click("start your own board")
+  expect tab.count(css(".checklist .done")) == 0
+
+  tab.click("List your server features")
+  tab.type("New feature", "Old login")
+  tab.press("enter")
+  for number in ["1", "2"] {
+    tab.click("Add version")
+    tab.type("Version number", number)
+    tab.click("Save")
+  }
+
+  tab.click("1.0 uses Old login")
+  go_to(tab, "Board")
+  expect tab.count(css(".checklist .done")) == 2
+
+  tab.click("Count their customers")
+  paste_at(tab, 2, 3, "800\t0\t0\t30")
+  go_to(tab, "Board")
+  tab.click("Announce Old login")
+  set_limit(tab, "130")
+  expect figures(tab) == ["830", "800", "30"]
+  expect verdict(tab) == "No safe month"
+
+  tab.click("Enter the recent pace")
+  paste_at(tab, 3, 2, "100\t50")
+  go_to(tab, "Board")
+  expect verdict(tab) == "June 2027"
+  expect not tab.is_visible(css(".checklist")) and not tab.is_visible(css(".welcome"))
+}
+
+test "the note about the example can be hidden for good" {
+  tab = open_tab("/")
+  expect tab.is_visible(css(".welcome"))
+  tab.click("Hide this note")
+  tab.reload()
+  expect not tab.is_visible(css(".welcome"))
+}
+
+test "a saved board that can't be read isn't quietly replaced by the example" {
+  tab = open_tab("/")
+  tab.store(:local, "retirement-board", "nonsense")
+  tab.reload()
+  expect tab.has_text(css(".alert.warning"), "couldn't be read")
+}
