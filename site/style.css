@@ -15,15 +15,16 @@
 
   --paper: light-dark(#f7f4ee, #181715);
   --panel: light-dark(#fff, #242220);
+  --background: var(--panel);
   --well: light-dark(#ede9e0, #1e1c1a);
 }
 
 html, body { background: var(--paper) }
+html { scroll-padding-top: 4rem }
 h1, h2 { font-family: var(--font-heading) }
 h1, h2, h3, p, dl, dd, figure { margin: 0 }
 
 .panel {
-  --background: var(--panel);
   min-width: 0;
   padding: 1rem 1.25rem;
   border: 1px solid var(--border);
@@ -35,6 +36,9 @@ h1, h2, h3, p, dl, dd, figure { margin: 0 }
 .panel hgroup { flex: 1 1 20rem }
 .panel h2 { font-size: 1.15rem }
 .panel hgroup p { max-width: 52rem; color: var(--muted-foreground); font-size: 0.875rem }
+
+.panel :is(th, td):first-child { padding-inline-start: 0.6rem }
+.panel :is(th, td):last-child { padding-inline-end: 0.6rem }
 
 .can-update { color: var(--can-update-text) }
 .stuck { color: var(--stuck-text) }

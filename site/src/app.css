@@ -7,3 +7,9 @@ h1 :global(svg) { color: var(--stuck) }
 .sections { margin: 0; border: 0; box-shadow: none }
 .section { margin: 0; padding: 0 }
 .alert { margin-bottom: 1rem }
+
+@media (max-width: 48rem) {
+  .top { column-gap: 0.5rem }
+  h1 { flex: 1 1 0; font-size: 1.05rem; line-height: 1.15 }
+  .sections { order: 1; width: 100% }
+}

@@ -32,14 +32,23 @@ view Page() {
   >
     <header class="top">
       <h1><Icon name={icons.sunset}/>"Old Feature Retirement Board"</h1>
-      <tabs.Tabs id="sections" class="sections" aria-label="Sections" items={Section.all} selected={sections.current} on.select={sections.show(value)}>
+      <tabs.Tabs
+        id="sections"
+        class="sections"
+        aria-label="Sections"
+        items={Section.all}
+        selected={sections.current}
+        on.select={sections.show(value)}
+      >
         view label(section) { {section.label} }
       </tabs.Tabs>
       <div class="tools"><HistoryButtons/><FileMenu/></div>
     </header>
     <main>
       if state.is_unreadable {
-        <p class="alert warning" role="alert">"The board that this browser had saved couldn't be read, so this is the example."</p>
+        <p class="alert warning" role="alert">
+          "The board that this browser had saved couldn't be read, so this is the example."
+        </p>
       }
       <tabs.Panel id="sections" class="section">
         match sections.current {

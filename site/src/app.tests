@@ -1,5 +1,5 @@
-import test_tabs { open_tab, wait }
-import ./helpers { cards_in, set_limit, verdict }
+import test_tabs { css, open_tab, wait }
+import ./helpers { cards_in, go_to, set_limit, verdict }
 
 with test_tabs
 
@@ -28,4 +28,22 @@ test "a second tab follows the first, and Undo can't erase its work" {
   wait(1s)
   expect cards_in(first, "off") == ["TLS 1.1", "Old push gateway"]
   expect first.is_disabled("Undo") and second.is_enabled("Undo")
+}
+
+test "every section fits a phone, where the suggestion stays in sight" {
+  tab = open_tab("/")
+  tab.resize(360, 740)
+  tab.click("Announce Old push gateway")
+  expect tab.texts(css(".pinned strong")) == ["June 2028"]
+  for section in Section.all {
+    go_to(tab, section.label)
+    expect not tab.overflows_horizontally(css("html"))
+  }
+}
+
+test "aimless use breaks nothing" {
+  set_time_limit(120s)
+  tab = open_tab("/")
+  go_to(tab, each(Section.all).label)
+  tab.run_random_steps(30)
 }

@@ -1,9 +1,9 @@
 // The page's sections, and which of them is showing.
 pub table Section | label: Str {
   board           | "Board"
-  features | "Features"
+  features        | "Features"
   customers       | "Customers"
-  pace | "Pace"
+  pace            | "Pace"
 }
 
 pub var current = Section.board

@@ -1,8 +1,8 @@
 // The scenario, which is saved in the browser. Every change to it goes through this file.
-import extra/undo
 import locale
 import storage
 import time { YearMonth }
+import extra/undo
 import ./rules/assumptions { CountMonth }
 import ./rules/example
 import ./rules/scenario { Scenario }
@@ -12,7 +12,8 @@ pub var today = this_month()
 var history = undo.History<Scenario>.new(max_steps: 200)
 
 // Undoing past another tab's change would erase it, so the history ends there.
-live saved = storage.slot("retirement-board", example.bank(@today), on.outside_change: @history.clear())
+live saved =
+  storage.slot("retirement-board", example.bank(@today), on.outside_change: @history.clear())
 
 pub live scenario = @saved.value
 pub live plan = @scenario.plan
@@ -41,6 +42,7 @@ pub fn change<E>(make_change: pure fn(edit Scenario) fails E) fails E {
     make_change(edit it)
     unchanged
   })
+
   if before != @scenario { @history.record(before) }
 }
 

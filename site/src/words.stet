@@ -34,4 +34,6 @@ pub table refusal(reason: Refusal) -> Str {
   :missing      => "That has been removed, perhaps in another tab."
 }
 
-pub fn percent(share: Percent) -> Text { locale.percent(F64(share.units) / 1000.0, max_decimals: 1) }
+pub fn percent(share: Percent) -> Text {
+  locale.percent(F64(share.units) / 1000.0, max_decimals: 1)
+}

@@ -7,14 +7,21 @@ import ../words
 pub view Basis(scenario: Scenario) {
   assumptions = scenario.assumptions
   replacement = forecast.useful_replacement(scenario.plan, assumptions)
+
   <dl class="basis">
     <Fact label="Recent pace of updating" section={:pace}>
-      if assumptions.pace() == 0 { "None yet" } else { "{words.percent(assumptions.pace())} a month" }
+      if assumptions.pace() == 0 {
+        "None yet"
+      } else {
+        "{words.percent(assumptions.pace())} a month"
+      }
     </Fact>
     <Fact label="Old phones replaced" section={:pace}>
       if replacement == 0 { "Not counted on" } else { "{words.percent(replacement)} a month" }
     </Fact>
-    <Fact label="Customers counted in" section={:customers}>{words.month(assumptions.counted_in)}</Fact>
+    <Fact label="Customers counted in" section={:customers}>
+      {words.month(assumptions.counted_in)}
+    </Fact>
   </dl>
 }
 

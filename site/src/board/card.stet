@@ -38,15 +38,19 @@ view IfAnnounced(feature: Feature) {
   <p class="effect">
     if @effect.affected == 0 and @effect.stuck == 0 {
       "Announcing it adds nobody."
+    } else if @effect.stuck == 0 {
+      "Announcing it adds {locale.number(@effect.affected)} affected, who can all update."
     } else {
       "Announcing it adds {locale.number(@effect.affected)} affected, and "
-      <b class.stuck={@effect.stuck > 0}>"{locale.number(@effect.stuck)} who can't update"</b>
+      <b class="stuck">"{locale.number(@effect.stuck)} who can't update"</b>
       "."
     }
   </p>
   <footer>
     if @effect.suggestion is :month(month) {
-      <span class="badge success">"Off in {words.short_month(month)}"</span>
+      <span class="badge success">"Safe in {words.short_month(month)}"</span>
+    } else if @effect.suggestion is :counts_too_old {
+      <span class="badge">"Needs new counts"</span>
     } else {
       <span class="badge danger">"No safe month"</span>
     }

@@ -1,8 +1,6 @@
 svg { display: block; width: 100%; max-width: 40rem; margin-inline: auto; touch-action: pan-y }
 text { fill: var(--muted-foreground); font-size: 10.5px }
-
-/* The outline keeps a label readable where it crosses the bars. */
-.note { fill: var(--foreground); font-weight: 600; paint-order: stroke; stroke: var(--panel); stroke-width: 3px }
+.flag-label { fill: var(--foreground); font-weight: 600 }
 
 .rule { stroke: var(--border) }
 .tick { stroke: var(--muted-foreground) }
@@ -21,5 +19,6 @@ text { fill: var(--muted-foreground); font-size: 10.5px }
 figcaption { display: flex; flex-wrap: wrap; gap: 0 1rem; color: var(--foreground); font-size: 0.8rem }
 figcaption strong { flex-basis: 100% }
 .key::before { content: ""; display: inline-block; width: 0.65em; height: 0.65em; margin-inline-end: 0.35em }
+.limit-key::before { width: 1.3em; height: 0; border-top: 1px dashed; vertical-align: middle }
 .key.can-update::before { background: var(--can-update) }
 .key.stuck::before { background: var(--stuck) }

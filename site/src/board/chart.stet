@@ -42,7 +42,8 @@ pub view Chart(assumptions: Assumptions, forecast: Forecast) {
       for ahead, point in forecast.points key ahead {
         <Bar ahead={ahead} point={point} ceiling={@ceiling} is_past={ahead < forecast.now}/>
       }
-      <Limit limit={assumptions.limit} ceiling={@ceiling}/>
+      limit_y = y_of(assumptions.limit, @ceiling)
+      <line class="limit-line" x1={left} x2={x_of(horizon + 1)} y1={limit_y} y2={limit_y}/>
       if @suggested is some(ahead) {
         <Flag ahead={ahead} label={words.short_month(assumptions.month(ahead))}/>
       }
@@ -54,6 +55,7 @@ pub view Chart(assumptions: Assumptions, forecast: Forecast) {
       </strong>
       <span class="key can-update">"{locale.number(point.waiting)} yet to update"</span>
       <span class="key stuck">"{locale.number(point.stuck)} can't"</span>
+      <span class="key limit-key">"Limit"</span>
     </figcaption>
   </figure>
 }
@@ -97,21 +99,12 @@ view Bar(ahead: Int, point: Point, ceiling: Int, is_past: Bool) {
   </g>
 }
 
-view Limit(limit: Int, ceiling: Int) {
-  y = y_of(limit, ceiling)
-
-  <line class="limit-line" x1={left} x2={x_of(horizon + 1)} y1={y} y2={y}/>
-  <text class="note" x={x_of(horizon + 1)} y={max(y - 5.0, top + 12.0)} text-anchor="end">
-    "Limit {locale.number(limit)}"
-  </text>
-}
-
 view Flag(ahead: Int, label: Str) {
   x = x_of(ahead) + bar_width / 2.0
 
   <line class="flag" x1={x} x2={x} y1={top - 6.0} y2={bottom}/>
   <text
-    class="note flag-label"
+    class="flag-label"
     x={x.clamp(left + 24.0, width - 30.0)}
     y={top - 10.0}
     text-anchor="middle"

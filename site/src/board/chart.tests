@@ -28,7 +28,7 @@ test "the bars, the limit and the flag are drawn to scale" with test_tabs {
 
 test "the pointer and the arrow keys read out a month" with test_tabs {
   tab = open_tab("/")
-  expect caption(tab) == ["Mar 2028: 4,585 stranded", "3,055 yet to update", "1,530 can't"]
+  expect caption(tab) == ["Mar 2028: 4,585 stranded", "3,055 yet to update", "1,530 can't", "Limit"]
   tab.press_in(css(".chart svg"), "left")
   expect caption(tab)[0] == "Feb 2028: 5,348 stranded"
   tab.point_at(css(".chart svg"), 2.0, 50.0)

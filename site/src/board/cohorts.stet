@@ -14,9 +14,12 @@ data Row { version: Version }
 Row is fields.Fields
 
 pub view Cohorts(plan: Plan) {
+  var query = data_table.Query { page_size: 100 }
+
   live rows = plan.newest_first().map(version => Row { version })
   live table =
-    data_table.table(@rows, row => row.version.number.label(), columns(), is_paged: false)
+    data_table.table(@rows, row => row.version.number.label(), columns(), @query,
+    on.query: @query = value)
 
   <section class="panel cohorts">
     <header>
@@ -48,30 +51,36 @@ pub view Cohorts(plan: Plan) {
         }
       }
     </data_table.Table>
+    if @table.page_count > 1 { <data_table.Footer table={@table}/> }
   </section>
 }
 
 fn columns() -> List<data_table.Column> {
-  [
-    data_table.column("label", "Version", sortable: false, width: 90, has_data: false),
+  var all =
+    [data_table.column("label", "Version", sortable: false, width: 84, has_data: false)].list()
+  for age in PhoneAge.all {
+    all.push(
+      data_table.column(
+        age.name,
+        "{age.years} years",
+        sortable: false,
+        width: 128,
+        numeric: true,
+        has_data: false,
+      )
+    )
+  }
+
+  all.push(
     data_table.column(
       "retired",
       "Retired features it uses",
       sortable: false,
       width: 260,
       has_data: false,
-    ),
-  ]
-    + PhoneAge.all.map(age => {
-      data_table.column(
-        age.name,
-        "{age.years} years",
-        sortable: false,
-        width: 125,
-        numeric: true,
-        has_data: false,
-      )
-    })
+    )
+  )
+  all
 }
 
 view Cohort(plan: Plan, version: Version, age: PhoneAge) {

@@ -22,6 +22,13 @@ test "each group is shown the newest version that would save it" {
     == ["7,900", "3,800", "2,900", "1,700", "1,150", "420", "380"]
 }
 
+test "the forecast, which follows the scrolling, stops short of the table" {
+  tab = open_tab("/")
+  tab.click("Keep Payments API v1")
+  tab.click("Download CSV")
+  expect not tab.bounding_box(css(".outlook")).overlaps(tab.bounding_box(css(".cohorts")))
+}
+
 test "the CSV has the affected groups and no others" {
   tab = open_tab("/")
   tab.click("Keep Payments API v1")

@@ -14,6 +14,7 @@ dt { font-size: 0.875rem; font-weight: 600 }
 .scale { text-align: end }
 
 svg { display: block; width: 100% }
+.nobody { display: none }
 rect { fill: var(--unaffected); transition: fill 250ms }
 .phone-can-update { fill: var(--can-update) }
 .phone-stuck { fill: var(--stuck) }

@@ -15,13 +15,17 @@ pub view Crowd(split: Split) {
         "of {locale.number(split.total())}, each counted once"
       </Figure>
       <Figure label="Can update" count={split.can_update} class="can-update">
-        "a newer version would save them"
+        "a safe update runs on their phone"
       </Figure>
       <Figure label="Can't update" count={split.stuck} class="stuck">
-        "none that their phone runs would"
+        "no safe update runs on their phone"
       </Figure>
     </dl>
-    <svg viewBox="0 0 {crowd_size / rows * 12} {rows * 19}" aria-hidden="true">
+    <svg
+      class.nobody={split.total() == 0}
+      viewBox="0 0 {crowd_size / rows * 12} {rows * 19}"
+      aria-hidden="true"
+    >
       for at in 0..@phones.total() {
         <rect
           x={at / rows * 12 + 1}

@@ -5,12 +5,22 @@
 }
 
 .lanes { display: grid; grid-template-columns: repeat(3, minmax(0, 1fr)); gap: 0.75rem }
-.outlook { display: grid; grid-area: 1 / 2 / span 2; align-content: start; gap: 0.75rem; padding-top: 0.75rem }
+
+.outlook {
+  position: sticky;
+  top: 0.75rem;
+  display: grid;
+  grid-area: 1 / 2 / span 2;
+  align-self: start;
+  gap: 0.75rem;
+  padding-top: 0.75rem;
+}
+
 .outlook > :global(header) { display: block; margin: 0 }
 
 @media (max-width: 70rem) {
   .screen { grid-template: none / minmax(0, 1fr) }
-  .outlook { grid-area: auto }
+  .outlook { position: static; grid-area: auto }
 }
 
 @media (max-width: 44rem) {

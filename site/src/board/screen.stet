@@ -8,7 +8,7 @@ import ./chart { Chart }
 import ./cohorts { Cohorts }
 import ./crowd { Crowd }
 import ./lane { Lane }
-import ./verdict { LimitField, Verdict }
+import ./verdict { LimitField, PinnedVerdict, Verdict }
 import ./ways_out { WaysOut }
 import ./welcome { Welcome }
 
@@ -28,6 +28,7 @@ pub view BoardScreen() {
   live forecast = @shown.forecast(state.today)
 
   <Welcome/>
+  <PinnedVerdict suggestion={@forecast.suggestion}/>
   <div class="screen">
     <Crowd split={@forecast.split}/>
     <div class="lanes">
@@ -40,6 +41,6 @@ pub view BoardScreen() {
       <WaysOut scenario={@shown} is_preview={@board.planned is not none}/>
       <Basis scenario={@shown}/>
     </section>
-    <Cohorts plan={@shown.plan}/>
   </div>
+  <Cohorts plan={@shown.plan}/>
 }

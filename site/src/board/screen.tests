@@ -27,14 +27,14 @@ test "a card says what its next move would do" {
   tab = open_tab("/")
   expect tab.texts(css(".effect")) == [
     "Announcing it adds nobody.",
-    "Announcing it adds 43,000 affected, and 0 who can't update.",
+    "Announcing it adds 43,000 affected, who can all update.",
     "Announcing it adds 95,600 affected, and 16,720 who can't update.",
     "Announcing it adds 199,800 affected, and 68,130 who can't update.",
     "Switching it off cuts off 44,650 more, of whom 1,150 can't update.",
     "Switching it off cuts off 11,250 more, of whom 1,150 can't update.",
   ]
   expect tab.texts(css(".feature .badge"))
-    == ["Off in Mar 2028", "Off in Jun 2028", "No safe month", "No safe month"]
+    == ["Safe in Mar 2028", "Safe in Jun 2028", "No safe month", "No safe month"]
 }
 
 test "a held card shows its effect, and dropping it keeps that" {

@@ -4,3 +4,25 @@
 
 .limit { display: flex; align-items: center; justify-content: space-between; gap: 1rem }
 .limit input { width: 8rem; font-variant-numeric: tabular-nums; text-align: end }
+
+.pinned {
+  position: sticky;
+  top: 0;
+  z-index: 5;
+  display: flex;
+  align-items: baseline;
+  justify-content: space-between;
+  margin-bottom: 0.75rem;
+  padding: 0.5rem 1.25rem;
+  border: 1px solid var(--border);
+  border-radius: var(--radius);
+  background: var(--panel);
+  font-size: 0.8rem;
+  white-space: nowrap;
+}
+
+.pinned strong { font-family: var(--font-heading); font-size: 1.1rem }
+
+@media (width > 70rem) {
+  .pinned { display: none }
+}

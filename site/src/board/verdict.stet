@@ -6,13 +6,20 @@ import ../state
 import ../words
 
 pub view Verdict(scenario: Scenario, forecast: Forecast) {
-  <header class="verdict" class.stuck={forecast.suggestion is :over_limit | :counts_too_old}>
+  <header class="verdict" class.stuck={is_bad(forecast.suggestion)}>
     <p class="kicker">"Suggested shutdown"</p>
     <div role="status">
       <h2>{headline(forecast.suggestion)}</h2>
       <p class="reason">{reason(scenario, forecast)}</p>
     </div>
   </header>
+}
+
+// Where the forecast is far below the cards, this keeps its answer in sight.
+pub view PinnedVerdict(suggestion: Suggestion) {
+  <p class="pinned" class.stuck={is_bad(suggestion)} aria-hidden="true">
+    "Suggested shutdown " <strong>{headline(suggestion)}</strong>
+  </p>
 }
 
 pub view LimitField() {
@@ -26,7 +33,9 @@ pub view LimitField() {
   </label>
 }
 
-pub fn headline(suggestion: Suggestion) -> Text {
+fn is_bad(suggestion: Suggestion) -> Bool { suggestion is :over_limit | :counts_too_old }
+
+fn headline(suggestion: Suggestion) -> Text {
   match suggestion {
     :month(month) => words.month(month)
     :nothing_announced => "Nothing to schedule"
@@ -51,6 +60,8 @@ fn reason(scenario: Scenario, forecast: Forecast) -> Text {
       last = forecast.points[horizon]
       if last.stuck > assumptions.limit {
         "{words.customers(forecast.split.stuck)} can't update, which is over your limit of {limit} however fast the others do."
+      } else if assumptions.pace() == 0 {
+        "Nobody is expected to update, since the recent pace is zero. Enter it under Pace."
       } else {
         "At the recent pace, {words.customers(last.stranded())} would still be stranded in {words.month(assumptions.month(horizon))}, over your limit of {limit}."
       }

@@ -28,12 +28,13 @@ test "a team gets from a blank board to a suggested month" {
   expect tab.count(css(".checklist .done")) == 2
 
   tab.click("Count their customers")
-  paste_at(tab, 2, 3, "800\t0\t0\t30")
+  paste_at(tab, 2, 2, "800\t0\t0\t30")
   go_to(tab, "Board")
   tab.click("Announce Old login")
   set_limit(tab, "130")
   expect figures(tab) == ["830", "800", "30"]
   expect verdict(tab) == "No safe month"
+  expect tab.has_text(css(".reason"), "the recent pace is zero")
 
   tab.click("Enter the recent pace")
   paste_at(tab, 3, 2, "100\t50")

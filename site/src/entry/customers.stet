@@ -42,10 +42,8 @@ fn Row.census(self) -> Census {
 }
 
 fn columns() -> List<data_table.Column> {
-  var all = [
-    data_table.column("label", "Version", sortable: false, width: 90, has_data: false),
-    data_table.column("reach", "Runs on phones", sortable: false, width: 170, has_data: false),
-  ].list()
+  var all =
+    [data_table.column("label", "Version", sortable: false, width: 90, has_data: false)].list()
   for age in PhoneAge.all {
     all.push(
       data_table.column(age.name, "{age.years} years", sortable: false, width: 115, numeric: true)
@@ -54,6 +52,9 @@ fn columns() -> List<data_table.Column> {
 
   all.push(
     data_table.column("total", "Total", sortable: false, width: 115, numeric: true, has_data: false)
+  )
+  all.push(
+    data_table.column("reach", "Runs on phones", sortable: false, width: 170, has_data: false)
   )
   all.push(data_table.actions_column("Edit"))
   all
@@ -83,7 +84,7 @@ pub view CustomersScreen() {
       <hgroup>
         <h2>"Customers by version and phone age"</h2>
         <p>
-          "Pick a cell and type, or paste a block of numbers from a spreadsheet. Count each customer once."
+          "Pick a cell and type, or paste a block of numbers from a spreadsheet. Count each customer once. Hatching marks the phones that a version doesn't run on."
         </p>
       </hgroup>
       <AddVersionButton/>
@@ -126,7 +127,12 @@ view Cell(version: Version, field: Str) {
     "reach" => "{version.oldest_phone.reach}"
     "total" => <strong class="total">{locale.number(version.total())}</strong>
     else => {
-      <button class="ghost icon small" tabindex="-1" aria-label="Edit version {version.number.label()}" on.click={version_dialog.open_for(version)}>
+      <button
+        class="ghost icon small"
+        tabindex="-1"
+        aria-label="Edit version {version.number.label()}"
+        on.click={version_dialog.open_for(version)}
+      >
         <Icon name={icons.pencil}/>
       </button>
     }

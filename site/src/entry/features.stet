@@ -15,25 +15,28 @@ Row is fields.Fields
 // A version's column has its number as its field.
 fn columns(versions: [Version]) -> List<data_table.Column> {
   var all =
-    [data_table.column("name", "Feature", sortable: false, width: 230, has_data: false)].list()
-  all.push(data_table.column("stage", "Stage", sortable: false, width: 120, has_data: false))
+    [data_table.column("name", "Feature", sortable: false, width: 200, has_data: false)].list()
   for version in reverse versions {
     label = version.number.label()
     all.push(data_table.column(label, label, sortable: false, width: 76, has_data: false))
   }
 
+  all.push(data_table.column("stage", "Stage", sortable: false, width: 120, has_data: false))
   all.push(data_table.actions_column("Remove"))
   all
 }
 
 pub view FeaturesScreen() {
+  var query = data_table.Query { page_size: 100 }
+
   // The rows keep the order in which they were added, wherever their cards are moved.
   live rows = state.plan.features.sorted_by(it => it.id).map(feature => Row { feature })
   live table = data_table.table(
     @rows,
     row => "{row.feature.id}",
     columns(state.plan.newest_first()),
-    is_paged: false,
+    @query,
+    on.query: @query = value,
   )
 
   <section class="panel">
@@ -53,6 +56,7 @@ pub view FeaturesScreen() {
     >
       view cell(row, field) { <Cell feature={row.feature} field={field}/> }
     </data_table.Table>
+    if @table.page_count > 1 { <data_table.Footer table={@table}/> }
     <NewFeatureForm/>
   </section>
 }

@@ -29,15 +29,9 @@ fn Row.updates(self) -> Updates {
 
 fn columns() -> List<data_table.Column> {
   [
-    data_table.column("month", "Month", sortable: false, width: 110),
-    data_table.column(
-      "behind",
-      "Had an update waiting",
-      sortable: false,
-      width: 180,
-      numeric: true,
-    ),
-    data_table.column("updated", "Installed it", sortable: false, width: 130, numeric: true),
+    data_table.column("month", "Month", sortable: false, width: 95),
+    data_table.column("behind", "Update waiting", sortable: false, width: 130, numeric: true),
+    data_table.column("updated", "Installed it", sortable: false, width: 105, numeric: true),
     data_table.column("share", "Share", sortable: false, width: 90, numeric: true, has_data: false),
   ]
 }
@@ -78,7 +72,7 @@ view RecentMonths() {
     </grid.Grid>
     <p class="pace">
       <strong class="can-update">"{words.percent(state.assumptions.pace())} a month"</strong>
-      " of those who can update, and haven't yet, are expected to."
+      "The forecast expects this share of those who can still update to do so each month."
     </p>
   </section>
 }
