@@ -17,7 +17,7 @@ pub fn move_feature(id: Int, stage: Stage, before: Int? = none) {
 }
 
 pub view Card(feature: Feature) {
-  live users = impact.split_users(state.plan, feature.id).total()
+  live users = impact.users_of(state.plan, feature.id)
 
   <article class="feature">
     <h3>{feature.name}</h3>

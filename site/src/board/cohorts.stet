@@ -17,9 +17,13 @@ pub view Cohorts(plan: Plan) {
   var query = data_table.Query { page_size: 100 }
 
   live rows = plan.newest_first().map(version => Row { version })
-  live table =
-    data_table.table(@rows, row => row.version.number.label(), columns(), @query,
-    on.query: @query = value)
+  live table = data_table.table(
+    @rows,
+    row => row.version.number.label(),
+    columns(),
+    @query,
+    on.query: @query = value,
+  )
 
   <section class="panel cohorts">
     <header>

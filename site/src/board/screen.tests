@@ -1,5 +1,8 @@
+import json
 import test_tabs { BrowserTab, css, open_tab, wait }
 import ../helpers { card, cards_in, lane_totals }
+import ../rules/helpers as rule_helpers { long_history, month }
+import ../rules/scenario { Scenario }
 
 with test_tabs
 
@@ -74,4 +77,16 @@ test "buttons move a card too, and the focus follows it" {
   expect lane_totals(tab) == opening_totals
   tab.click("Keep Payments API v1")
   expect cards_in(tab, "announced") == ["XML statements"]
+}
+
+test "a board with years of releases adds up" {
+  scenario = Scenario { ..Scenario.blank(month("2027-03")), plan: long_history() }
+  tab = open_tab("/")
+  tab.store(:local, "retirement-board", json.encode(scenario))
+  tab.reload()
+
+  // Versions 1 to 30 are affected, with 1,113 customers each. The next ones miss the oldest phones.
+  expect tab.texts(css(".figure")) == ["33,390", "33,360", "30"]
+  tab.click("Announce Feature 25")
+  expect tab.texts(css(".figure")) == ["55,650", "55,550", "100"]
 }

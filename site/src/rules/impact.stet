@@ -40,31 +40,33 @@ pub fn fate(plan: Plan, version: Version, age: PhoneAge) -> Fate {
   }
 
   if stage_of(plan, version) == :supported { return :unaffected }
-  ways_out = plan.versions.filter(target => {
-    target.number > version.number and target.runs_on(age) and stage_of(plan, target) == :supported
-  })
-
-  newest = ways_out.max_by(target => target.number) else return :stuck
-  :can_update(newest.number)
+  target = way_out(safe_versions(plan), version, age) else return :stuck
+  :can_update(target)
 }
 
-pub fn split_version(plan: Plan, version: Version) -> Split {
+// The versions that avoid every retired feature.
+fn safe_versions(plan: Plan) -> List<Version> {
+  plan.versions.filter(version => stage_of(plan, version) == :supported)
+}
+
+fn way_out(safe: [Version], from: Version, age: PhoneAge) -> VersionNumber? {
+  safe.filter(it => it.runs_on(age) and it.number > from.number).map(it => it.number).max()
+}
+
+// Every card asks for its own totals, so the safe versions are found once for each and passed in.
+fn split_version(plan: Plan, safe: [Version], version: Version) -> Split {
+  proved require safe == plan.versions.filter(it => not promises.uses_retired(plan, it))
   claim result.total() == promises.customers(version)
   claim result.affected() == promises.affected(plan, version)
   claim result.can_update == promises.able_to_update(plan, version)
   claim result.unaffected >= 0 and result.can_update >= 0 and result.stuck >= 0
 
-  var split = Split {}
-  for age in PhoneAge.all {
-    customers = version.customers_on(age)
-    match fate(plan, version, age) {
-      :unaffected => split.unaffected += customers
-      :can_update(_) => split.can_update += customers
-      :stuck => split.stuck += customers
-    }
-  }
+  if stage_of(plan, version) == :supported { return Split { unaffected: version.total() } }
+  can_update = PhoneAge.all.sum(age => {
+    if way_out(safe, version, age) is none { 0 } else { Int(version.customers_on(age)) }
+  })
 
-  split
+  Split { can_update, stuck: version.total() - can_update }
 }
 
 // Splits everyone.
@@ -79,12 +81,17 @@ pub fn split_all(plan: Plan) -> Split {
 
 // Splits the customers whose version has got to this stage. The three stages share everyone out.
 pub fn split_at(plan: Plan, stage: Stage) -> Split {
+  spec here = plan.versions.filter(version => promises.is_at(plan, version, stage))
+  claim result.total() == here.sum(version => promises.customers(version))
+  claim result.can_update == here.sum(version => promises.able_to_update(plan, version))
+  claim result.affected() == here.sum(version => promises.affected(plan, version))
+
   split_versions(plan, plan.versions.filter(version => stage_of(plan, version) == stage))
 }
 
-// Splits the customers who rely on one feature. These overlap from feature to feature.
-pub fn split_users(plan: Plan, feature_id: Int) -> Split {
-  split_versions(plan, plan.versions.filter(version => version.uses.has(feature_id)))
+// The customers who rely on one feature. These overlap from feature to feature.
+pub fn users_of(plan: Plan, feature_id: Int) -> Int {
+  plan.versions.filter(version => version.uses.has(feature_id)).sum(version => version.total())
 }
 
 fn split_versions(plan: Plan, versions: [Version]) -> Split {
@@ -93,9 +100,10 @@ fn split_versions(plan: Plan, versions: [Version]) -> Split {
   claim result.can_update == versions.sum(version => promises.able_to_update(plan, version))
   claim result.unaffected >= 0 and result.can_update >= 0 and result.stuck >= 0
 
+  safe = safe_versions(plan)
   var sum = Split {}
   for version in versions {
-    split = split_version(plan, version)
+    split = split_version(plan, safe, version)
     sum.unaffected += split.unaffected
     sum.can_update += split.can_update
     sum.stuck += split.stuck

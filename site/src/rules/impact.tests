@@ -27,8 +27,10 @@ test "a customer who loses two features is counted once, at the further stage" {
 test "retiring a feature strands people who never used it, if their way out did" {
   var plan = three_releases()
   plan.move_feature(payments, :announced)
+  expect split_all(plan).stuck == 24
   plan.move_feature(statements, :announced)
-  expect split_users(plan, payments) == Split { stuck: 46 }
+  expect users_of(plan, statements) == 200
+  expect split_all(plan) == Split { stuck: 246 }
 }
 
 test "going back to an older version isn't updating" {

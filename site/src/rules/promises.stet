@@ -2,7 +2,7 @@
 // code with it, so it mustn't call that code.
 import ./assumptions { Assumptions, Percent }
 import ./phones { PhoneAge }
-import ./plan { Plan }
+import ./plan { Plan, Stage }
 import ./version { Version }
 
 // A feature is retired as soon as it's announced, since updating to it would only delay the harm.
@@ -12,6 +12,15 @@ pub spec fn uses_retired(plan: Plan, version: Version) -> Bool {
 
 pub spec fn uses_off(plan: Plan, version: Version) -> Bool {
   any feature in plan.features { feature.stage == :off and version.uses.has(feature.id) }
+}
+
+// Each version is at just one stage, which is that of the furthest feature that it uses.
+pub spec fn is_at(plan: Plan, version: Version, stage: Stage) -> Bool {
+  match stage {
+    :supported => not uses_retired(plan, version)
+    :announced => uses_retired(plan, version) and not uses_off(plan, version)
+    :off => uses_off(plan, version)
+  }
 }
 
 // The target is newer, runs on the customer's phone, and avoids every retired feature.
