@@ -1,6 +1,6 @@
 import json
 import test_tabs { BrowserTab, css, open_tab, wait }
-import ../helpers { card, cards_in, lane_totals }
+import ../helpers { card, cards_in, go_to, lane_totals }
 import ../rules/helpers as rule_helpers { long_history, month }
 import ../rules/scenario { Scenario }
 
@@ -89,4 +89,24 @@ test "a board with years of releases adds up" {
   expect tab.texts(css(".figure")) == ["33,390", "33,360", "30"]
   tab.click("Announce Feature 25")
   expect tab.texts(css(".figure")) == ["55,650", "55,550", "100"]
+}
+
+test "the keyboard drags a card too" {
+  tab = open_tab("/")
+  tab.press_in("Move Old push gateway", "space")
+  tab.press("right")
+  tab.press("space")
+  expect lane_totals(tab) == ["391,040 unaffected", "87,650 on notice", "1,310 cut off"]
+  tab.click("Undo")
+  expect lane_totals(tab) == opening_totals
+}
+
+test "leaving the board with a card in hand moves nothing" {
+  tab = open_tab("/")
+  tab.press_in("Move Old push gateway", "space")
+  tab.press("right")
+  expect lane_totals(tab) != opening_totals
+  go_to(tab, "Pace")
+  go_to(tab, "Board")
+  expect lane_totals(tab) == opening_totals and tab.is_disabled("Undo")
 }

@@ -1,5 +1,8 @@
+import json
 import test_tabs { BrowserTab, css, open_tab, wait }
 import ../helpers { set_limit, verdict }
+import ../rules/example
+import ../rules/helpers as rule_helpers { month }
 
 with test_tabs
 
@@ -51,4 +54,14 @@ test "a page that's left open stops suggesting a month once it has passed" {
   expect verdict(tab) == "March 2027"
   wait(24h * 32)
   expect verdict(tab) == "April 2027"
+}
+
+test "counts that the forecast has outrun get no month" {
+  tab = open_tab("/")
+  tab.store(:local, "retirement-board", json.encode(example.bank(month("2024-02"))))
+  tab.reload()
+  expect verdict(tab) == "The counts are too old"
+  expect tab.count(css(".feature .badge"), showing: "Needs new counts") == 4
+  tab.click("February 2024")
+  expect tab.value(css("select")) == "2024-02"
 }

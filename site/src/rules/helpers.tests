@@ -35,10 +35,15 @@ pub fn long_history() -> Plan {
   var plan = Plan()
   ids = List.filled_by(30, at => at + 1)
   for id in ids { _ = plan.add_feature("Feature {id}") }
-  for id in ids[..15] { plan.move_feature(id, if id <= 3 { :off } else { :announced }) }
+  for id in ids[..15] {
+    plan.move_feature(id, if id <= 3 { :off } else { :announced })
+  }
+
   for major in 1..=80 {
     uses = ids.filter(id => major <= id * 2)
-    plan.add_version(release(u32(major), PhoneAge.all[5 - major / 25], uses, [1000, 100, 10, 1, 1, 1]))
+    plan.add_version(release(u32(major), PhoneAge.all[5 - major / 25], uses, [
+      1000, 100, 10, 1, 1, 1,
+    ]))
   }
 
   plan

@@ -111,3 +111,19 @@ fn split_versions(plan: Plan, versions: [Version]) -> Split {
 
   sum
 }
+
+// The harm: retiring more features must never make a stuck customer look able to update.
+pub proof fn retiring_more_frees_nobody(
+  before: Plan,
+  after: Plan,
+  version: Version,
+  age: PhoneAge,
+) {
+  require after.versions == before.versions
+  require every feature in before.features {
+    feature.stage == :supported
+      or (any later in after.features { later.id == feature.id and later.stage != :supported })
+  }
+
+  claim if fate(before, version, age) is :stuck { fate(after, version, age) is :stuck }
+}
