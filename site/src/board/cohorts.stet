@@ -5,6 +5,7 @@ import fields
 import icons { Icon }
 import locale
 import extra/data_table
+import ../columns
 import ../rules/impact
 import ../rules/phones { PhoneAge }
 import ../rules/plan { Plan }
@@ -20,7 +21,7 @@ pub view Cohorts(plan: Plan) {
   live table = data_table.table(
     @rows,
     row => row.version.number.label(),
-    columns(),
+    table_columns(),
     @query,
     on.query: @query = value,
   )
@@ -59,31 +60,13 @@ pub view Cohorts(plan: Plan) {
   </section>
 }
 
-fn columns() -> List<data_table.Column> {
-  var all =
-    [data_table.column("label", "Version", sortable: false, width: 84, has_data: false)].list()
+fn table_columns() -> List<data_table.Column> {
+  var all: List<data_table.Column> = [columns.drawn("label", "Version", 84)]
   for age in PhoneAge.all {
-    all.push(
-      data_table.column(
-        age.name,
-        "{age.years} years",
-        sortable: false,
-        width: 128,
-        numeric: true,
-        has_data: false,
-      )
-    )
+    all.push(columns.drawn(age.name, "{age.years} years", 128, numeric: true))
   }
 
-  all.push(
-    data_table.column(
-      "retired",
-      "Retired features it uses",
-      sortable: false,
-      width: 260,
-      has_data: false,
-    )
-  )
+  all.push(columns.drawn("retired", "Retired features it uses", 260))
   all
 }
 

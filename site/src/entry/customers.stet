@@ -4,6 +4,7 @@ import icons { Icon }
 import locale
 import extra/data_table
 import extra/data_table/grid
+import ../columns
 import ../rules/phones { Census, PhoneAge }
 import ../rules/version { Version }
 import ../state
@@ -41,21 +42,11 @@ fn Row.census(self) -> Census {
   ]
 }
 
-fn columns() -> List<data_table.Column> {
-  var all =
-    [data_table.column("label", "Version", sortable: false, width: 90, has_data: false)].list()
-  for age in PhoneAge.all {
-    all.push(
-      data_table.column(age.name, "{age.years} years", sortable: false, width: 115, numeric: true)
-    )
-  }
-
-  all.push(
-    data_table.column("total", "Total", sortable: false, width: 115, numeric: true, has_data: false)
-  )
-  all.push(
-    data_table.column("reach", "Runs on phones", sortable: false, width: 170, has_data: false)
-  )
+fn table_columns() -> List<data_table.Column> {
+  var all: List<data_table.Column> = [columns.drawn("label", "Version", 90)]
+  for age in PhoneAge.all { all.push(columns.counts(age.name, "{age.years} years", 115)) }
+  all.push(columns.drawn("total", "Total", 115, numeric: true))
+  all.push(columns.drawn("reach", "Runs on phones", 170))
   all.push(data_table.actions_column("Edit"))
   all
 }
@@ -71,7 +62,7 @@ fn save(edits: [grid.Edit<Row>]) {
 pub view CustomersScreen() {
   live rows = state.plan.newest_first().map(Row.of)
   live table =
-    data_table.table(@rows, row => row.version.number.label(), columns(), is_paged: false)
+    data_table.table(@rows, row => row.version.number.label(), table_columns(), is_paged: false)
   live cursor = grid.cursor(
     @table,
     can_edit: (_, field) => PhoneAge.from_name(field) is not none,

@@ -3,6 +3,7 @@ import fields
 import icons { Icon }
 import extra/data_table
 import widgets/toasts
+import ../columns
 import ../rules/plan { Feature }
 import ../rules/version { Version, VersionNumber }
 import ../state
@@ -13,15 +14,14 @@ data Row { feature: Feature }
 Row is fields.Fields
 
 // A version's column has its number as its field.
-fn columns(versions: [Version]) -> List<data_table.Column> {
-  var all =
-    [data_table.column("name", "Feature", sortable: false, width: 200, has_data: false)].list()
+fn table_columns(versions: [Version]) -> List<data_table.Column> {
+  var all: List<data_table.Column> = [columns.drawn("name", "Feature", 200)]
   for version in reverse versions {
     label = version.number.label()
-    all.push(data_table.column(label, label, sortable: false, width: 76, has_data: false))
+    all.push(columns.drawn(label, label, 76))
   }
 
-  all.push(data_table.column("stage", "Stage", sortable: false, width: 120, has_data: false))
+  all.push(columns.drawn("stage", "Stage", 120))
   all.push(data_table.actions_column("Remove"))
   all
 }
@@ -34,7 +34,7 @@ pub view FeaturesScreen() {
   live table = data_table.table(
     @rows,
     row => "{row.feature.id}",
-    columns(state.plan.newest_first()),
+    table_columns(state.plan.newest_first()),
     @query,
     on.query: @query = value,
   )

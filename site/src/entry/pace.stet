@@ -4,6 +4,7 @@ import locale
 import time { YearMonth }
 import extra/data_table
 import extra/data_table/grid
+import ../columns
 import ../rules/assumptions { Updates }
 import ../rules/forecast
 import ../state
@@ -27,12 +28,12 @@ fn Row.updates(self) -> Updates {
   Updates { behind: or_zero(@behind), updated: or_zero(@updated) }
 }
 
-fn columns() -> List<data_table.Column> {
+fn table_columns() -> List<data_table.Column> {
   [
-    data_table.column("month", "Month", sortable: false, width: 95),
-    data_table.column("behind", "Update waiting", sortable: false, width: 130, numeric: true),
-    data_table.column("updated", "Installed it", sortable: false, width: 105, numeric: true),
-    data_table.column("share", "Share", sortable: false, width: 90, numeric: true, has_data: false),
+    columns.drawn("month", "Month", 95),
+    columns.counts("behind", "Update waiting", 130),
+    columns.counts("updated", "Installed it", 105),
+    columns.drawn("share", "Share", 90, numeric: true),
   ]
 }
 
@@ -54,7 +55,7 @@ pub view PaceScreen() {
 view RecentMonths() {
   live rows = state.assumptions.recent_months()
     .map(month => Row.of(month, state.assumptions.updates_in(month)))
-  live table = data_table.table(@rows, row => "{row.month}", columns(), is_paged: false)
+  live table = data_table.table(@rows, row => "{row.month}", table_columns(), is_paged: false)
   live cursor =
     grid.cursor(@table, can_edit: (_, field) => field is "behind" | "updated", on.edit: save(value))
 
