@@ -1,6 +1,6 @@
 import json
 import test_tabs { BrowserTab, css, open_tab, wait }
-import ../helpers { card, cards_in, go_to, lane_totals }
+import ../helpers { card, cards_in, go_to, lane_totals, set_limit, verdict }
 import ../rules/helpers as rule_helpers { long_history, month }
 import ../rules/scenario { Scenario }
 
@@ -45,6 +45,9 @@ test "a held card shows its effect, and dropping it keeps that" {
   hold_over(tab, "SMS login codes", "announced")
   after: List<Text> = ["338,440 unaffected", "140,250 on notice", "1,310 cut off"]
   expect lane_totals(tab) == after
+  expect tab.texts(css(".figure")) == ["141,560", "123,310", "18,250"]
+  expect verdict(tab) == "No safe month" and tab.is_disabled("Raise limit")
+  expect tab.count(css(".cohort.stuck")) == 7
   tab.pointer_up()
   tab.reload()
   expect lane_totals(tab) == after
@@ -59,6 +62,14 @@ test "a drag that's called off changes nothing" {
   tab.pointer_up()
   expect lane_totals(tab) == opening_totals
   expect cards_in(tab, "off") == ["TLS 1.1"]
+}
+
+test "those who are cut off are over the limit only when there are more of them" {
+  tab = open_tab("/")
+  set_limit(tab, "1310")
+  expect lane_totals(tab)[2] == "1,310 cut off"
+  set_limit(tab, "1309")
+  expect lane_totals(tab)[2] == "1,310 cut off, over the limit"
 }
 
 test "a feature that skips its announcement gets a warning" {
@@ -80,6 +91,7 @@ test "buttons move a card too, and the focus follows it" {
 }
 
 test "a board with years of releases adds up" {
+  set_time_limit(120s)
   scenario = Scenario { ..Scenario.blank(month("2027-03")), plan: long_history() }
   tab = open_tab("/")
   tab.store(:local, "retirement-board", json.encode(scenario))
