@@ -4,7 +4,7 @@ Before a mobile banking team switches off an old server feature, it needs to kno
 
     stet run --watch    # serves it at http://127.0.0.1:8080
     stet prove          # proves the rules
-    stet test           # runs the tests, most of the page's in Chromium
+    stet test           # runs the tests, some of them in Chromium
     stet release        # writes the site to site/dist
 
 It's written in Stet, whose pages are experimental. It has only been tried in Chromium.

@@ -51,6 +51,9 @@ pub fn Forecast.new(plan: Plan, assumptions: Assumptions, today: YearMonth) -> F
     promises.all_stuck(plan) <= limit
   }
 
+  claim result.split.total() == plan.versions.sum(version => promises.customers(version))
+  claim result.split.can_update == promises.all_able_to_update(plan)
+  claim result.split.stuck == promises.all_stuck(plan)
   claim result.points.size == horizon + 1
   claim every ahead, point in result.points {
     point.stranded() == promises.stranded(plan, assumptions, ahead)
