@@ -2,6 +2,7 @@
 import json { Json }
 import time { YearMonth }
 import ./phones { Count }
+import ./promises
 
 // The pace is taken from this many months before the count.
 pub const recent_span = 3
@@ -36,6 +37,9 @@ pub fn Assumptions.month(self, offset: Int) -> YearMonth {
 
 // The months that the pace is taken from, oldest first.
 pub fn Assumptions.recent_months(self) -> List<YearMonth> {
+  claim result.size == 3
+  claim every at, month in result { month.months_until(@counted_in) == 3 - at }
+
   List.filled_by(recent_span, at => @month(at - recent_span))
 }
 
@@ -45,6 +49,16 @@ pub fn Assumptions.updates_in(self, month: YearMonth) -> Updates {
 
 // The share of those who could update that did so in a recent month.
 pub fn Assumptions.pace(self) -> Percent {
+  claim result.units == promises.pace(self)
+
+  // The harm: the pace is never one that no recent month reached.
+  claim result == 0
+    or (any month, updates in @history {
+      1 <= month.months_until(@counted_in) <= 3
+        and updates.updated > 0
+        and result.units * updates.behind <= updates.updated * 1000
+    })
+
   recent = @recent_months().map(month => @updates_in(month))
   share(recent.sum(it => Int(it.updated)), recent.sum(it => Int(it.behind)))
 }

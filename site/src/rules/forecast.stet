@@ -87,8 +87,8 @@ fn project(split: Split, pace: Percent, replacement: Percent) -> List<Point> {
   require split.can_update >= 0 and split.stuck >= 0
   claim result.size == horizon + 1
   claim every ahead, point in result {
-    point.waiting == promises.left_after(split.can_update, pace, ahead)
-      and point.stuck == promises.left_after(split.stuck, replacement, ahead)
+    point.waiting == promises.left_after(split.can_update, pace.units, ahead)
+      and point.stuck == promises.left_after(split.stuck, replacement.units, ahead)
   }
 
   var points = List<Point>(), waiting = split.can_update, stuck = split.stuck

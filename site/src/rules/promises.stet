@@ -1,6 +1,6 @@
 // The brief's words, as definitions. None of this runs. The claims in the other files compare their
 // code with it, so it mustn't call that code.
-import ./assumptions { Assumptions, Percent }
+import ./assumptions { Assumptions, Updates }
 import ./phones { PhoneAge }
 import ./plan { Plan, Stage }
 import ./version { Version }
@@ -71,20 +71,48 @@ pub spec fn newest_uses_retired(plan: Plan) -> Bool {
   }
 }
 
-// How many of a group are left, if a share of those who remain leaves each month.
-pub spec fn left_after(start: Int, monthly: Percent, months: Int) -> Int {
+// What was entered for a month before the count. One that wasn't entered had nobody waiting.
+pub spec fn updates_before(assumptions: Assumptions, months: Int) -> Updates {
+  require 1 <= months <= 3
+
+  month = assumptions.counted_in.plus_months(-months) else return Updates {}
+  assumptions.history.get(month) else Updates {}
+}
+
+pub spec fn recently_behind(assumptions: Assumptions) -> Int {
+  updates_before(assumptions, 1).behind
+    + updates_before(assumptions, 2).behind
+    + updates_before(assumptions, 3).behind
+}
+
+pub spec fn recently_updated(assumptions: Assumptions) -> Int {
+  updates_before(assumptions, 1).updated
+    + updates_before(assumptions, 2).updated
+    + updates_before(assumptions, 3).updated
+}
+
+// Of each thousand who had an update waiting in those three months, how many installed it.
+pub spec fn pace(assumptions: Assumptions) -> Int {
+  claim 0 <= result <= 1000
+
+  behind = recently_behind(assumptions)
+  if behind == 0 { 0 } else { recently_updated(assumptions) * 1000 / behind }
+}
+
+// How many of a group are left, if so many of each thousand who remain leave each month.
+pub spec fn left_after(start: Int, per_thousand: Int, months: Int) -> Int {
   decreases max(months, 0)
-  claim if start >= 0 { 0 <= result <= start }
-  claim if monthly == 0 { result == start }
+  claim if start >= 0 and 0 <= per_thousand <= 1000 { 0 <= result <= start }
+  claim if per_thousand == 0 { result == start }
 
   if months <= 0 { return start }
-  before = left_after(start, monthly, months - 1)
-  before - before * monthly.units / 1000
+  before = left_after(start, per_thousand, months - 1)
+  before - before * per_thousand / 1000
 }
 
 // Everyone who's affected and is still expected to be, this many months after the count.
 pub spec fn stranded(plan: Plan, assumptions: Assumptions, months: Int) -> Int {
-  replacement = if newest_uses_retired(plan) { 0 } else { assumptions.replacement }
-  left_after(all_able_to_update(plan), assumptions.pace(), months)
+  replacement = if newest_uses_retired(plan) { 0 } else { assumptions.replacement.units }
+  left_after(all_able_to_update(plan), pace(assumptions), months)
     + left_after(all_stuck(plan), replacement, months)
 }
