@@ -33,14 +33,14 @@ pub view LimitField() {
   </label>
 }
 
-fn is_bad(suggestion: Suggestion) -> Bool { suggestion is :over_limit | :counts_too_old }
+fn is_bad(suggestion: Suggestion) -> Bool { suggestion is :over_limit(_) | :counts_too_old }
 
 fn headline(suggestion: Suggestion) -> Text {
   match suggestion {
     :month(month) => words.month(month)
     :nothing_announced => "Nothing to schedule"
     :counts_too_old => "The counts are too old"
-    :over_limit => "No safe month"
+    :over_limit(_) => "No safe month"
   }
 }
 
@@ -56,15 +56,14 @@ fn reason(scenario: Scenario, forecast: Forecast) -> Text {
       stranded = forecast.points[assumptions.counted_in.months_until(month)].stranded()
       "Switching off all that's announced then would strand a projected {words.customers(stranded)}, within your limit of {limit}."
     }
-    :over_limit => {
-      last = forecast.points[horizon]
-      if last.stuck > assumptions.limit {
-        "{words.customers(forecast.split.stuck)} can't update, which is over your limit of {limit} however fast the others do."
-      } else if assumptions.pace() == 0 {
-        "Nobody is expected to update, since the recent pace is zero. Enter it under Pace."
-      } else {
-        "At the recent pace, {words.customers(last.stranded())} would still be stranded in {words.month(assumptions.month(horizon))}, over your limit of {limit}."
-      }
+    :over_limit(:old_phones) => {
+      "{words.customers(forecast.split.stuck)} can't update, which is over your limit of {limit} however fast the others do."
+    }
+    :over_limit(:no_pace) => {
+      "Nobody is expected to update, since the recent pace is zero. Enter it under Pace."
+    }
+    :over_limit(:slow_pace) => {
+      "At the recent pace, {words.customers(forecast.points[horizon].stranded())} would still be stranded in {words.month(assumptions.month(horizon))}, over your limit of {limit}."
     }
   }
 }

@@ -1,5 +1,5 @@
 import json
-import test_tabs { BrowserTab, css, open_tab, wait }
+import test_tabs { BrowserTab, css, open_blank_tab, open_tab, wait }
 import ../helpers { set_limit, verdict }
 import ../rules/example
 import ../rules/helpers as rule_helpers { month }
@@ -29,7 +29,8 @@ test "when there's no month, the page says whether phones or the pace are to bla
     .starts_with("1,530 customers can't update, which is over your limit of 1,529")
   set_limit(tab, "1530")
   expect verdict(tab) == "No safe month"
-  expect reason_in(tab).contains("would still be stranded in March 2030, over your limit of 1,530.")
+  expect reason_in(tab)
+    == "At the recent pace, 1,546 customers would still be stranded in March 2030, over your limit of 1,530."
 }
 
 test "a limit that isn't a count is turned down" {
@@ -54,6 +55,14 @@ test "a page that's left open stops suggesting a month once it has passed" {
   expect verdict(tab) == "March 2027"
   wait(24h * 32)
   expect verdict(tab) == "April 2027"
+}
+
+test "the current month is the one where the team is" {
+  tab = open_blank_tab()
+  tab.set_time_zone("Pacific/Honolulu")
+  tab.visit("/")
+  set_limit(tab, "50000")
+  expect verdict(tab) == "February 2027"
 }
 
 test "counts that the forecast has outrun get no month" {

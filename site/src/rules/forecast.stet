@@ -13,7 +13,10 @@ pub data Point { waiting: Int, stuck: Int }
 
 pub fn Point.stranded(self) -> Int { @waiting + @stuck }
 
-pub type Suggestion = nothing_announced | counts_too_old | over_limit | month(YearMonth)
+// Why no month is within the limit.
+pub type Obstacle = old_phones | no_pace | slow_pace
+
+pub type Suggestion = nothing_announced | counts_too_old | over_limit(Obstacle) | month(YearMonth)
 
 pub data Forecast {
   split: Split,
@@ -26,37 +29,42 @@ pub data Forecast {
 
 pub fn Forecast.new(plan: Plan, assumptions: Assumptions, today: YearMonth) -> Forecast {
   spec limit = assumptions.limit
-  spec elapsed = max(0, assumptions.counted_in.months_until(today))
+  spec elapsed = promises.elapsed(assumptions, today)
 
-  // The brief's rule: the suggested month is within the limit, as is every later one in view.
+  // The brief's rule. No earlier month would do, and none is withheld.
   claim if result.suggestion is :month(month) {
-    ahead = assumptions.counted_in.months_until(month)
-    elapsed <= ahead <= horizon
-      and (every later in ahead..=horizon { promises.stranded(plan, assumptions, later) <= limit })
+    promises.is_first_safe(plan, assumptions, today, month)
   }
 
-  // No earlier month would do, and none is withheld.
-  claim if result.suggestion is :month(month) {
-    every earlier in elapsed..assumptions.counted_in.months_until(month) {
-      promises.stranded(plan, assumptions, earlier) > limit
-    }
-  }
-
-  claim (result.suggestion is :month(_))
-    == (promises.has_announced(plan)
-      and (any ahead in elapsed..=horizon { promises.stranded(plan, assumptions, ahead) <= limit }))
+  claim (result.suggestion is :month(_)) == promises.has_safe_month(plan, assumptions, today)
 
   // The harm: however fast others update, waiting does nothing for a phone that's too old.
   claim if result.suggestion is :month(_) and assumptions.replacement == 0 {
     promises.all_stuck(plan) <= limit
   }
 
+  // When there's no month, the reason is the true one.
+  claim (result.suggestion is :nothing_announced) == not promises.has_announced(plan)
+  claim (result.suggestion is :counts_too_old)
+    == (promises.has_announced(plan) and elapsed > promises.last_month)
+  claim if result.suggestion is :over_limit(obstacle) {
+    stuck_at_end = promises.still_stuck(plan, assumptions, promises.last_month)
+    match obstacle {
+      :old_phones => stuck_at_end > limit and promises.all_stuck(plan) > limit
+      :no_pace => stuck_at_end <= limit and promises.pace(assumptions) == 0
+      :slow_pace => stuck_at_end <= limit and promises.pace(assumptions) > 0
+    }
+  }
+
   claim result.split.total() == plan.versions.sum(version => promises.customers(version))
   claim result.split.can_update == promises.all_able_to_update(plan)
   claim result.split.stuck == promises.all_stuck(plan)
-  claim result.points.size == horizon + 1
+  claim result.now == elapsed
+  claim result.points.size == promises.last_month + 1
   claim every ahead, point in result.points {
-    point.stranded() == promises.stranded(plan, assumptions, ahead)
+    point.waiting == promises.still_waiting(plan, assumptions, ahead)
+      and point.stuck == promises.still_stuck(plan, assumptions, ahead)
+      and point.stranded() == promises.stranded(plan, assumptions, ahead)
   }
 
   split = impact.split_all(plan)
@@ -68,8 +76,10 @@ pub fn Forecast.new(plan: Plan, assumptions: Assumptions, today: YearMonth) -> F
     :counts_too_old
   } else if first_within(points, now, assumptions.limit) is some(ahead) {
     :month(assumptions.month(ahead))
+  } else if points[horizon].stuck > assumptions.limit {
+    :over_limit(:old_phones)
   } else {
-    :over_limit
+    :over_limit(if assumptions.pace() == 0 { :no_pace } else { :slow_pace })
   }
 
   Forecast { split, points, now, suggestion }

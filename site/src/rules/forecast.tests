@@ -36,7 +36,17 @@ test "a month that's exactly on the limit will do, and one that's over by one wo
 }
 
 test "no month is suggested while more are stuck than the limit allows" {
-  expect suggest(halving(39)) == :over_limit
+  expect suggest(halving(39)) == :over_limit(:old_phones)
+}
+
+test "the pace is to blame once the stuck alone are within the limit" {
+  // Half of the last customer never updates.
+  expect suggest(halving(40)) == :over_limit(:slow_pace)
+  expect suggest(Assumptions { ..halving(40), history: Map() }) == :over_limit(:no_pace)
+
+  // New phones leave one of the 40 stuck.
+  expect suggest(Assumptions { ..halving(1), replacement: 50 }) == :over_limit(:slow_pace)
+  expect suggest(Assumptions { ..halving(0), replacement: 50 }) == :over_limit(:old_phones)
 }
 
 test "new phones free the stuck, unless the newest version is retired too" {

@@ -1,5 +1,6 @@
 // The brief's words, as definitions. None of this runs. The claims in the other files compare their
 // code with it, so it mustn't call that code.
+import time { YearMonth }
 import ./assumptions { Assumptions, Updates }
 import ./phones { PhoneAge }
 import ./plan { Plan, Stage }
@@ -110,9 +111,59 @@ pub spec fn left_after(start: Int, per_thousand: Int, months: Int) -> Int {
   before - before * per_thousand / 1000
 }
 
-// Everyone who's affected and is still expected to be, this many months after the count.
-pub spec fn stranded(plan: Plan, assumptions: Assumptions, months: Int) -> Int {
-  replacement = if newest_uses_retired(plan) { 0 } else { assumptions.replacement.units }
+// Those who could update and are expected not to have, this many months after the count.
+pub spec fn still_waiting(plan: Plan, assumptions: Assumptions, months: Int) -> Int {
   left_after(all_able_to_update(plan), pace(assumptions), months)
-    + left_after(all_stuck(plan), replacement, months)
+}
+
+// Those who can't update and are expected not to have a new phone that helps.
+pub spec fn still_stuck(plan: Plan, assumptions: Assumptions, months: Int) -> Int {
+  replacement = if newest_uses_retired(plan) { 0 } else { assumptions.replacement.units }
+  left_after(all_stuck(plan), replacement, months)
+}
+
+pub spec fn stranded(plan: Plan, assumptions: Assumptions, months: Int) -> Int {
+  still_waiting(plan, assumptions, months) + still_stuck(plan, assumptions, months)
+}
+
+// The forecast ends this many months after the count.
+pub const last_month = 36
+
+// How many months ago the customers were counted. A count that's dated later is taken as new.
+pub spec fn elapsed(assumptions: Assumptions, today: YearMonth) -> Int {
+  max(0, assumptions.counted_in.months_until(today))
+}
+
+// The brief's rule: the month is within the limit, as is every later one in view. It hasn't passed.
+pub spec fn is_safe(
+  plan: Plan,
+  assumptions: Assumptions,
+  today: YearMonth,
+  month: YearMonth,
+) -> Bool {
+  ahead = assumptions.counted_in.months_until(month)
+  elapsed(assumptions, today) <= ahead <= last_month
+    and (every later in ahead..=last_month {
+      stranded(plan, assumptions, later) <= assumptions.limit
+    })
+}
+
+pub spec fn is_first_safe(
+  plan: Plan,
+  assumptions: Assumptions,
+  today: YearMonth,
+  month: YearMonth,
+) -> Bool {
+  is_safe(plan, assumptions, today, month)
+    and (every earlier in elapsed(assumptions, today)..assumptions.counted_in.months_until(month) {
+      stranded(plan, assumptions, earlier) > assumptions.limit
+    })
+}
+
+// There's something to schedule, and some month from now on is within the limit.
+pub spec fn has_safe_month(plan: Plan, assumptions: Assumptions, today: YearMonth) -> Bool {
+  has_announced(plan)
+    and (any ahead in elapsed(assumptions, today)..=last_month {
+      stranded(plan, assumptions, ahead) <= assumptions.limit
+    })
 }

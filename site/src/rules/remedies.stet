@@ -13,7 +13,7 @@ pub type Remedy =
   | raise_limit(limit: Count, month: YearMonth)
 
 pub fn find(scenario: Scenario, today: YearMonth) -> List<Remedy> {
-  if scenario.forecast(today).suggestion is not :over_limit { return [] }
+  if scenario.forecast(today).suggestion is not :over_limit(_) { return [] }
 
   var found = scenario.plan.features_at(:announced).filter_map(it => keeping(scenario, it, today))
   if releasing(scenario.plan, scenario.assumptions.limit) is some(remedy) { found.push(remedy) }
