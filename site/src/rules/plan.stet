@@ -2,6 +2,7 @@
 import json { Json }
 import unicode
 import ./phones { Census, PhoneAge }
+import ./promises
 import ./version { Version, VersionNumber }
 
 pub table Stage | label: Str {
@@ -38,20 +39,52 @@ pub Plan is Json
 
 pub fn Plan.new() -> Plan { Plan {} }
 
+pub spec fn Plan.has_feature(self, id: Int) -> Bool {
+  any feature in @features { feature.id == id }
+}
+
+pub spec fn Plan.has_version(self, number: VersionNumber) -> Bool {
+  any version in @versions { version.number == number }
+}
+
+// The name isn't blank, and no feature but the one with this id has it.
+spec fn Plan.is_free_name(self, name: Str, id: Int) -> Bool {
+  not unicode.trim(name).is_empty()
+    and (every feature in @features {
+      feature.id == id or unicode.name_key(feature.name) != unicode.name_key(unicode.trim(name))
+    })
+}
+
 pub fn Plan.feature(self, id: Int) -> Feature? { @features.first_where(it => it.id == id) }
 
 pub fn Plan.version(self, number: VersionNumber) -> Version? {
   @versions.first_where(it => it.number == number)
 }
 
-pub fn Plan.newest_first(self) -> List<Version> { @versions.sorted_by(it => it.number).reversed() }
+pub fn Plan.newest_first(self) -> List<Version> {
+  claim is_permutation(result, @versions)
+  claim every at in 1..result.size { result[at - 1].number >= result[at].number }
+
+  @versions.sorted_by(it => it.number).reversed()
+}
 
 pub fn Plan.features_at(self, stage: Stage) -> List<Feature> {
   @features.filter(it => it.stage == stage)
 }
 
+// Each edit below claims when it's accepted, what it changes, and that it leaves the rest alone.
+
 // Returns the new feature's id.
 pub fn Plan.add_feature(edit self, name: Str) -> Int {
+  claim succeeds == old @is_free_name(name, @next_id)
+  claim if fails { identical(self, old self) }
+  claim if succeeds {
+    @features
+      == old @features + [Feature { id: result, name: unicode.trim(name), stage: :supported }]
+  }
+
+  claim @versions == old @versions
+
   id = @next_id
   @features.push(Feature { id, name: @free_name(name, id) })
   @next_id += 1
@@ -59,28 +92,48 @@ pub fn Plan.add_feature(edit self, name: Str) -> Int {
 }
 
 pub fn Plan.rename_feature(edit self, id: Int, name: Str) {
+  claim succeeds == old (@has_feature(id) and @is_free_name(name, id))
+  claim if fails { identical(self, old self) }
+  claim @versions == old @versions and @features.size == old @features.size
+  claim if succeeds {
+    every at, was in old @features {
+      @features[at] == if was.id == id { Feature { ..was, name: unicode.trim(name) } } else { was }
+    }
+  }
+
   @features[@feature_position(id)].name = @free_name(name, id)
 }
 
 pub fn Plan.remove_feature(edit self, id: Int) {
+  claim succeeds == old @has_feature(id)
+  claim if fails { identical(self, old self) }
+  claim @features == old @features.filter(it => it.id != id)
+  claim @versions.size == old @versions.size
+  claim if succeeds {
+    every at, was in old @versions {
+      differs_only_in_use(was, @versions[at], id) and not @versions[at].uses.has(id)
+    }
+  }
+
   _ = @features.remove(@feature_position(id))
   for edit version in @versions { version.uses.retain(used => used != id) }
 }
 
 // Puts a feature at a stage, just before another feature or else last.
 pub fn Plan.move_feature(edit self, id: Int, stage: Stage, before: Int? = none) {
-  claim identical(@versions, old @versions)
-  claim if succeeds {
-    any feature in @features { feature.id == id and feature.stage == stage }
-  }
-
-  claim every feature in old @features { feature.id == id or @features.has(feature) }
+  claim succeeds == old @has_feature(id)
+  claim if fails { identical(self, old self) }
+  claim promises.is_moved(old self, self, id, stage)
 
   moved = Feature { ..@features.remove(@feature_position(id)), stage }
   @features.insert(@features.find_where(it => before == it.id) else @features.size, moved)
 }
 
 pub fn Plan.add_version(edit self, take version: Version) {
+  claim succeeds == not old @has_version(version.number)
+  claim if fails { identical(self, old self) } else { @versions == old @versions + [version] }
+  claim @features == old @features
+
   if @versions.any(it => it.number == version.number) { fail Refusal.number_taken }
   @versions.push(version)
 }
@@ -93,6 +146,21 @@ pub fn Plan.revise_version(
   oldest_phone: PhoneAge,
   take uses: List<Int>,
 ) {
+  claim succeeds
+    == old (@has_version(number) and (new_number == number or not @has_version(new_number)))
+  claim if fails { identical(self, old self) }
+  claim @features == old @features and @versions.size == old @versions.size
+  claim if succeeds {
+    every at, was in old @versions {
+      @versions[at]
+        == if was.number == number {
+          Version { number: new_number, oldest_phone, uses, customers: was.customers }
+        } else {
+          was
+        }
+    }
+  }
+
   at = @version_position(number)
   if new_number != number and @versions.any(it => it.number == new_number) {
     fail Refusal.number_taken
@@ -102,17 +170,46 @@ pub fn Plan.revise_version(
 }
 
 pub fn Plan.remove_version(edit self, number: VersionNumber) {
+  claim succeeds == old @has_version(number)
+  claim @versions == old @versions.filter(it => it.number != number)
+  claim @features == old @features
+
   _ = @versions.remove(@version_position(number))
 }
 
 pub fn Plan.set_customers(edit self, number: VersionNumber, customers: Census) {
+  claim succeeds == old @has_version(number)
+  claim @features == old @features and @versions.size == old @versions.size
+  claim every at, was in old @versions {
+    @versions[at] == if was.number == number { Version { ..was, customers } } else { was }
+  }
+
   @versions[@version_position(number)].customers = customers
 }
 
 pub fn Plan.set_use(edit self, number: VersionNumber, id: Int, is_used: Bool) {
+  claim succeeds == old (@has_version(number) and @has_feature(id))
+  claim if fails { identical(self, old self) }
+  claim @features == old @features and @versions.size == old @versions.size
+  claim if succeeds {
+    every at, was in old @versions {
+      if was.number == number {
+        differs_only_in_use(was, @versions[at], id) and @versions[at].uses.has(id) == is_used
+      } else {
+        @versions[at] == was
+      }
+    }
+  }
+
   _ = @feature_position(id)
   edit uses = @versions[@version_position(number)].uses
   if not is_used { uses.retain(used => used != id) } else if not uses.has(id) { uses.push(id) }
+}
+
+// No other tick is lost or gained. A lost one would make an unsafe version someone's way out.
+spec fn differs_only_in_use(was: Version, now: Version, id: Int) -> Bool {
+  now == Version { ..was, uses: now.uses }
+    and (every other: Int { other == id or now.uses.has(other) == was.uses.has(other) })
 }
 
 fn Plan.feature_position(self, id: Int) -> Size {

@@ -3,7 +3,7 @@
 import time { YearMonth }
 import ./assumptions { Assumptions, Updates }
 import ./phones { PhoneAge }
-import ./plan { Plan, Stage }
+import ./plan { Feature, Plan, Stage }
 import ./version { Version }
 
 // A feature is retired as soon as it's announced, since updating to it would only delay the harm.
@@ -166,4 +166,17 @@ pub spec fn has_safe_month(plan: Plan, assumptions: Assumptions, today: YearMont
     and (any ahead in elapsed(assumptions, today)..=last_month {
       stranded(plan, assumptions, ahead) <= assumptions.limit
     })
+}
+
+// The same board with one feature at another stage. Its cards may be in any order.
+pub spec fn is_moved(before: Plan, after: Plan, id: Int, stage: Stage) -> Bool {
+  after.versions == before.versions
+    and (every feature in before.features { after.features.has(moved(feature, id, stage)) })
+    and (every feature in after.features {
+      any was in before.features { feature == moved(was, id, stage) }
+    })
+}
+
+pub spec fn moved(feature: Feature, id: Int, stage: Stage) -> Feature {
+  if feature.id == id { Feature { ..feature, stage } } else { feature }
 }
