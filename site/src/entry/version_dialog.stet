@@ -24,7 +24,10 @@ pub view VersionDialog() {
 
   <dialog.Dialog aria-label="App version" on.close={@subject = none}>
     match shown {
-      :existing(version) => <Form model={version} replaces={version.number}/>
+      :existing(version) => <Form
+        model={state.plan.version(version.number) else version}
+        replaces={version.number}
+      />
 
       // A new version starts as a copy of the newest. If it started with no features, it would be
       // counted as everyone's way out until someone remembered to tick them.
@@ -35,9 +38,16 @@ pub view VersionDialog() {
 
 view Form(model: Version?, replaces: VersionNumber?) {
   var number = replaces?.label() else ""
-  var oldest_phone = model?.oldest_phone else PhoneAge.under_6
-  var uses: List<Int> = model?.uses else []
   var problem: Text? = none
+
+  // The form holds only what was changed in it, so that saving can't undo another tab's work.
+  var chosen_phone: PhoneAge? = none
+  var ticks = Map<Int, Bool>()
+
+  live oldest_phone = @chosen_phone else model?.oldest_phone else PhoneAge.under_6
+  live features = state.plan.features.sorted_by(it => it.id)
+  live uses =
+    @features.map(it => it.id).filter(id => @ticks.get(id) else model?.uses.has(id) else false)
 
   fn save() {
     parsed = VersionNumber.parse(@number) else {
@@ -54,11 +64,6 @@ view Form(model: Version?, replaces: VersionNumber?) {
     @subject = none
   }
 
-  fn tick(id: Int, is_used: Bool) {
-    @uses.retain(used => used != id)
-    if is_used { @uses.push(id) }
-  }
-
   <form on.submit={save()}>
     <h2>
       if replaces is some(current) { "Version {current.label()}" } else { "New version" }
@@ -66,20 +71,20 @@ view Form(model: Version?, replaces: VersionNumber?) {
     <label>"Version number" <input placeholder="5.2" autofocus value={edit @number}/></label>
     <label>
       "Runs on phones"
-      <select value={edit @oldest_phone}>
+      <select value={@oldest_phone} on.change={@chosen_phone = value}>
         for age in PhoneAge.all { <option value={age.name}>{age.reach}</option> }
       </select>
       <small>"If it runs on only some phones of an age, leave that age out."</small>
     </label>
-    if not state.plan.features.is_empty() {
+    if not @features.is_empty() {
       <fieldset>
         <legend>"Server features it uses"</legend>
-        for feature in state.plan.features.sorted_by(it => it.id) {
+        for feature in @features {
           <label>
             <input
               type="checkbox"
               checked={@uses.has(feature.id)}
-              on.change={tick(feature.id, checked)}
+              on.change={@ticks[feature.id] = checked}
             />
             {feature.name}
           </label>

@@ -64,3 +64,38 @@ test "saving a version that another tab has removed says so" {
   tab.click("Save")
   expect tab.is_visible("That has been removed, perhaps in another tab.")
 }
+
+test "saving a version keeps what another tab has changed meanwhile" {
+  set_time_limit(120s)
+  tab = open_form("Edit version 5.6")
+  tab.click("Cheque scanning v1")
+  other = open_form("Edit version 5.6")
+  other.click("XML statements")
+  other.type(css("dialog select"), "up to 7 years old")
+  other.click("Save")
+  wait(1s)
+  tab.click("Save")
+
+  expect tab.count(css("td"), showing: "up to 7 years old") == 2
+  go_to(tab, "Features")
+  expect tab.is_checked("5.6 uses XML statements") and tab.is_checked("5.6 uses Cheque scanning v1")
+}
+
+test "a tick for a feature that another tab takes back isn't left for the next feature" {
+  set_time_limit(120s)
+  other = open_tab("/")
+  go_to(other, "Features")
+  other.type("New feature", "Fax gateway")
+  other.press("enter")
+  tab = open_form("Edit version 7.0")
+  tab.click("Fax gateway")
+  other.click("Undo")
+  wait(1s)
+  tab.click("Save")
+  expect not tab.is_visible(css("dialog"))
+
+  go_to(tab, "Features")
+  tab.type("New feature", "Telex gateway")
+  tab.press("enter")
+  expect not tab.is_checked("7.0 uses Telex gateway")
+}
