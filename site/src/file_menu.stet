@@ -7,6 +7,7 @@ import widgets/dialog
 import widgets/menus
 import widgets/toasts
 import ./rules/example
+import ./rules/reading
 import ./rules/scenario { Scenario }
 import ./sections
 import ./state
@@ -76,5 +77,5 @@ view OpenDialog(on.close) {
 
 fn read_board(file: File) -> Scenario? {
   if Files.size(file) > max_file_size { return none }
-  json.try_decode<Scenario>(try await Files.read_text(file))
+  reading.read_board(try await Files.read_text(file))
 }

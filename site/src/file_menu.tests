@@ -29,6 +29,7 @@ test "a file that's damaged or breaks a rule changes nothing" {
     saved.first_bytes(200),
     saved.replace("1150", "-1150"),
     saved.replace("43500", "943500"),
+    saved.replace(`"uses":[4,3,2,1,5,6,7],`, ""),
   ] {
     open_file(tab, damaged)
     expect tab.has_text(css("dialog"), "board.json isn't a board that was saved from this page.")

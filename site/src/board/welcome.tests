@@ -57,3 +57,13 @@ test "a saved board that can't be read isn't quietly replaced by the example" {
   tab.reload()
   expect tab.has_text(css(".alert.warning"), "couldn't be read")
 }
+
+test "a saved board whose version has lost its ticks isn't shown with the wrong figures" {
+  tab = open_tab("/")
+  set_limit(tab, "6000")
+  saved = tab.stored(:local, "retirement-board") else panic("nothing was saved")
+  tab.store(:local, "retirement-board", saved.replace(`"uses":[4,3,2,1,5,6,7],`, ""))
+  tab.reload()
+  expect tab.has_text(css(".alert.warning"), "couldn't be read")
+  expect figures(tab)[0] == "45,960"
+}
