@@ -13,7 +13,12 @@ pub var today = this_month()
 var history = undo.History<Scenario>.new(max_steps: 200)
 
 // Undoing past another tab's change would erase it, so the history ends there.
-live saved = storage.slot("retirement-board", example.bank(@today), from_text: reading.read_board, on.outside_change: @history.clear())
+live saved = storage.slot(
+  "retirement-board",
+  example.bank(@today),
+  from_text: reading.read_board,
+  on.outside_change: @history.clear(),
+)
 
 pub live scenario = @saved.value
 pub live plan = @scenario.plan

@@ -18,29 +18,89 @@ Feature is Json
 
 pub type Refusal = blank_name | name_taken | number_taken | missing
 
+// A plan that's read from storage or a file is refused unless it keeps these rules too.
 pub type Plan {
   pub readonly features: List<Feature> = [],
   pub readonly versions: List<Version> = [],
   next_id: Int = 1,
-}
-  // No version is listed twice, which would count its customers twice.
-  // allow(slow-guard): A team lists tens of versions.
-  claim every later in 0..@versions.size {
-    every earlier in 0..later { @versions[earlier].number != @versions[later].number }
+} where has_own_names(features)
+  // allow(slow-guard): A board holds tens of cards and versions.
+  claim has_own_numbers(@versions) and has_own_ids(@features, @next_id)
+  // A tick for a feature that isn't listed would be inherited by the next new one.
+  // allow(slow-guard): A board holds tens of cards and versions.
+  claim every version in @versions {
+    every id in version.uses {
+      any feature in @features { feature.id == id }
+    }
   }
-  // A feature has one card, and so is at one stage.
-  // allow(slow-guard): A board holds tens of cards.
-  claim every later in 0..@features.size {
-    every earlier in 0..later { @features[earlier].id != @features[later].id }
-  }
-  claim every feature in @features { feature.id < @next_id }
 
-pub Plan is Json
+pub Plan is Json {
+  version = 2
+
+  // The first release could save a tick for a feature that another tab had just removed. It
+  // counted toward nothing, so dropping it changes no figure.
+  fn upgrade(take old: PlanV1) -> Plan { without_stray_ticks(old) }
+}
+
+// A plan as the first release saved it.
+type PlanV1 { features: List<Feature> = [], versions: List<Version> = [], next_id: Int = 1 }
+  where has_own_names(features)
+  // allow(slow-guard): A board holds tens of cards and versions.
+  claim has_own_numbers(@versions) and has_own_ids(@features, @next_id)
+
+pub PlanV1 is Json
+
+fn without_stray_ticks(saved: PlanV1) -> Plan {
+  claim result.features == saved.features and result.versions.size == saved.versions.size
+  claim every at, was in saved.versions {
+    result.versions[at] == Version { ..was, uses: result.versions[at].uses }
+      and (every feature in saved.features {
+        result.versions[at].uses.has(feature.id) == was.uses.has(feature.id)
+      })
+  }
+
+  versions = saved.versions.map(version => Version {
+    ..version,
+    uses: version.uses.filter(id => saved.features.any(it => it.id == id)),
+  })
+
+  Plan { features: saved.features, versions, next_id: saved.next_id }
+}
+
+// No version is listed twice, which would count its customers twice.
+spec fn has_own_numbers(versions: [Version]) -> Bool {
+  every later in 0..versions.size {
+    every earlier in 0..later { versions[earlier].number != versions[later].number }
+  }
+}
+
+// A feature has one card, and so is at one stage.
+spec fn has_own_ids(features: [Feature], next_id: Int) -> Bool {
+  (every feature in features { feature.id < next_id })
+    and (every later in 0..features.size {
+      every earlier in 0..later { features[earlier].id != features[later].id }
+    })
+}
+
+// Nobody can take one card for another. This is a `where`, and so may be tested as the page runs,
+// because the prover can't show that a reader's test of it never panics.
+fn has_own_names(features: [Feature]) -> Bool {
+  features.all(it => not unicode.trim(it.name).is_empty())
+    and Set.of(features.map(it => unicode.name_key(it.name))).size == features.size
+}
+
+fn are_listed(ids: [Int], features: [Feature]) -> Bool {
+  ids.all(id => features.any(it => it.id == id))
+}
 
 pub fn Plan.new() -> Plan { Plan {} }
 
 pub spec fn Plan.has_feature(self, id: Int) -> Bool {
   any feature in @features { feature.id == id }
+}
+
+spec fn Plan.has_features(self, ids: [Int]) -> Bool {
+  every id in ids { @has_feature(id) }
 }
 
 pub spec fn Plan.has_version(self, number: VersionNumber) -> Bool {
@@ -130,11 +190,12 @@ pub fn Plan.move_feature(edit self, id: Int, stage: Stage, before: Int? = none) 
 }
 
 pub fn Plan.add_version(edit self, take version: Version) {
-  claim succeeds == not old @has_version(version.number)
+  claim succeeds == old (not @has_version(version.number) and @has_features(version.uses))
   claim if fails { identical(self, old self) } else { @versions == old @versions + [version] }
   claim @features == old @features
 
   if @versions.any(it => it.number == version.number) { fail Refusal.number_taken }
+  if not are_listed(version.uses, @features) { fail Refusal.missing }
   @versions.push(version)
 }
 
@@ -147,7 +208,9 @@ pub fn Plan.revise_version(
   take uses: List<Int>,
 ) {
   claim succeeds
-    == old (@has_version(number) and (new_number == number or not @has_version(new_number)))
+    == old (@has_version(number)
+      and (new_number == number or not @has_version(new_number))
+      and @has_features(uses))
   claim if fails { identical(self, old self) }
   claim @features == old @features and @versions.size == old @versions.size
   claim if succeeds {
@@ -166,6 +229,7 @@ pub fn Plan.revise_version(
     fail Refusal.number_taken
   }
 
+  if not are_listed(uses, @features) { fail Refusal.missing }
   @versions[at] = Version { ..@versions[at], number: new_number, oldest_phone, uses }
 }
 

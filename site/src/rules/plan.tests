@@ -35,6 +35,13 @@ test "no version goes on using a feature that's removed" {
   plan.remove_feature(2)
   expect plan.versions.map(it => it.uses) == [[1], []]
   expect plan.set_use(one, 2, true) fails Refusal.missing
+  expect plan.revise_version(one, one, :older, [1, 2]) fails Refusal.missing
+  expect plan.add_version(Version {
+    number: VersionNumber { major: 3 },
+    oldest_phone: :older,
+    uses: [2],
+  }) fails Refusal.missing
+
   expect plan.add_feature("B") == 4
 }
 

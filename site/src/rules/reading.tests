@@ -31,7 +31,8 @@ test "a board that has lost a field, or has null for it, is refused" {
   // With no updates, a lost "behind" isn't refused just for being less than "updated".
   saved = saved_example().replace(`"updated":55000`, `"updated":0`)
   for name in Set.of(field_names(json.parse(saved).root())) {
-    if name == "is_example" { continue }
+    // No figure rests on the first. Without the second, a board is one from the first release.
+    if name is "is_example" | "stet_version" { continue }
     (before, after) = saved.cut_text("\"{name}\":")
     for damage in ["", "\"{name}\":null,"] {
       damaged = "{before}{damage}\"unknown\":{after else ""}"
@@ -42,4 +43,34 @@ test "a board that has lost a field, or has null for it, is refused" {
     whole = "{before}\"unknown\":0,\"{name}\":{after else ""}"
     expect read_board(whole) is not none
   }
+}
+
+test "a board that holds what the editors refuse is refused" {
+  (good, bad) = each(
+    (`"TLS 1.1"`, `""`),
+    (`"TLS 1.1"`, `" \u00a0"`),
+    (`"TLS 1.1"`, `"xml STATEMENTS "`),
+    (`"id":7`, `"id":6`),
+    (`"next_id":8`, `"next_id":7`),
+    (`"uses":[]`, `"uses":[8]`),
+    (`"uses":[]`, `"uses":[0]`),
+    (`"major":4,"minor":9`, `"major":4,"minor":2`),
+  )
+
+  expect read_board(saved_example().replace(good, bad)) is none
+}
+
+// People have boards like this one, so it has to go on being read. Its 1.0 has a stray tick.
+const first_release = `{"plan":{"features":[{"id":1,"name":"Login","stage":"announced"},{"id":2,"name":"Fax","stage":"supported"}],"versions":[{"number":{"major":1,"minor":0,"patch":0},"oldest_phone":"older","uses":[3,1],"customers":[800,0,0,0,0,30]},{"number":{"major":2,"minor":1,"patch":4},"oldest_phone":"under_6","uses":[2],"customers":[5,0,0,0,0,0]}],"next_id":3},"assumptions":{"counted_in":"2027-01","history":{"2026-12":{"behind":100,"updated":50}},"replacement":0.0,"limit":130},"is_example":false}`
+
+test "a board from the first release opens, and no new feature inherits its stray tick" {
+  var scenario = read_board(first_release) else panic("it was refused")
+  expect scenario.forecast(month("2027-01")).suggestion == :month(month("2027-04"))
+  expect scenario.plan.add_feature("Telex") == 3
+  expect scenario.plan.versions.map(it => it.uses) == [[1], [2]]
+}
+
+test "a board from the first release is held to the other rules" {
+  (good, bad) = each((`"Fax"`, `" "`), (`"Fax"`, `"LOGIN"`), (`"uses":[3,1],`, ""))
+  expect read_board(first_release.replace(good, bad)) is none
 }

@@ -6,7 +6,7 @@ import ./forecast { Forecast }
 import ./plan { Plan, Stage }
 
 pub data Scenario { plan: Plan, assumptions: Assumptions, is_example: Bool = false }
-Scenario is Json
+Scenario is Json { is_saved = true }
 
 pub fn Scenario.blank(today: CountMonth) -> Scenario {
   Scenario { plan: Plan(), assumptions: Assumptions { counted_in: today } }
