@@ -40,6 +40,13 @@ test "a card says what its next move would do" {
     == ["Safe in Mar 2028", "Safe in Jun 2028", "No safe month", "No safe month"]
 }
 
+test "the month on a card is the one that announcing it gives" {
+  tab = open_tab("/")
+  expect tab.texts(css(".feature .badge"))[1] == "Safe in Jun 2028"
+  tab.click("Announce Old push gateway")
+  expect verdict(tab) == "June 2028"
+}
+
 test "a held card shows its effect, and dropping it keeps that" {
   tab = open_tab("/")
   hold_over(tab, "SMS login codes", "announced")

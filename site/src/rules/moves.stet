@@ -2,6 +2,9 @@
 import time { YearMonth }
 import ./forecast { Suggestion }
 import ./impact
+import ./lemmas
+import ./plan { Plan }
+import ./promises
 import ./scenario { Scenario }
 
 // Both counts leave out anyone whom another retirement has already reached.
@@ -9,19 +12,94 @@ pub data Effect { affected: Int, stuck: Int, suggestion: Suggestion }
 
 // `stuck` can be more than `affected`, since a feature may have been in other people's way out.
 pub fn of_announcing(scenario: Scenario, feature_id: Int, today: YearMonth) -> Effect {
+  spec plan = scenario.plan
+  spec assumptions = scenario.assumptions
+  spec newly_affected =
+    plan.versions.filter(it => it.uses.has(feature_id) and not promises.uses_retired(plan, it))
+
+  // This is about the board that the move would really leave, wherever the card is dropped.
+  claim every after: Plan {
+    if promises.is_moved(plan, after, feature_id, :announced) {
+      result.affected == promises.all_affected(after) - promises.all_affected(plan)
+        and result.stuck == promises.all_stuck(after) - promises.all_stuck(plan)
+        and (result.suggestion is :month(_)) == promises.has_safe_month(after, assumptions, today)
+        and (if result.suggestion is :month(month) {
+          promises.is_first_safe(after, assumptions, today, month)
+        })
+    }
+  }
+
+  claim if plan.has_feature(feature_id) {
+    (result.suggestion is :counts_too_old)
+      == (promises.elapsed(assumptions, today) > promises.last_month)
+  }
+
+  // The harm: nobody whom another retirement has reached is counted again.
+  claim if plan.has_feature(feature_id) {
+    result.affected == newly_affected.sum(version => promises.customers(version))
+  }
+
+  claim result.affected >= 0 and result.stuck >= 0
+
   before = impact.split_all(scenario.plan)
-  after = scenario.with_move(feature_id, :announced).forecast(today)
+  trial = scenario.with_move(feature_id, :announced)
+  outlook = trial.forecast(today)
+  proof lemmas.announcing_adds_its_users(plan, trial.plan, feature_id)
+  proof lemmas.retiring_more_strands_no_fewer(plan, trial.plan)
+  prove every after: Plan {
+    if promises.is_moved(plan, after, feature_id, :announced) {
+      lemmas.are_alike(trial.plan, after)
+    }
+  } by {
+    lemmas.card_order_is_ignored(plan, trial.plan, after, feature_id, :announced)
+  }
+
   Effect {
-    affected: after.split.affected() - before.affected(),
-    stuck: after.split.stuck - before.stuck,
-    suggestion: after.suggestion,
+    affected: outlook.split.affected() - before.affected(),
+    stuck: outlook.split.stuck - before.stuck,
+    suggestion: outlook.suggestion,
   }
 }
 
-// Who would be cut off that isn't yet.
+// Who would be cut off that isn't yet. Only an announced feature's card asks.
 pub fn of_switching_off(scenario: Scenario, feature_id: Int) -> impact.Split {
+  spec plan = scenario.plan
+  spec newly_off =
+    plan.versions.filter(it => it.uses.has(feature_id) and not promises.uses_off(plan, it))
+  spec is_announced = any feature in plan.features {
+    feature.id == feature_id and feature.stage == :announced
+  }
+
+  claim if is_announced {
+    result.total() == newly_off.sum(version => promises.customers(version))
+      and result.can_update == newly_off.sum(version => promises.able_to_update(plan, version))
+      and result.unaffected == 0
+  }
+
   before = impact.split_at(scenario.plan, :off)
-  after = impact.split_at(scenario.with_move(feature_id, :off).plan, :off)
+  trial = scenario.with_move(feature_id, :off)
+  after = impact.split_at(trial.plan, :off)
+  proof if is_announced {
+    lemmas.switching_off_adds_its_users(plan, trial.plan, feature_id)
+    lemmas.same_retirements_same_figures(plan, trial.plan)
+    lemmas.off_column_grows(
+      plan,
+      trial.plan,
+      feature_id,
+      it => promises.affected(trial.plan, it),
+      it => promises.affected(plan, it),
+      it => promises.customers(it),
+    )
+    lemmas.off_column_grows(
+      plan,
+      trial.plan,
+      feature_id,
+      it => promises.able_to_update(trial.plan, it),
+      it => promises.able_to_update(plan, it),
+      it => promises.able_to_update(plan, it),
+    )
+  }
+
   impact.Split {
     can_update: after.can_update - before.can_update,
     stuck: after.stuck - before.stuck,

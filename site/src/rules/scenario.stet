@@ -4,6 +4,7 @@ import time { YearMonth }
 import ./assumptions { Assumptions, CountMonth }
 import ./forecast { Forecast }
 import ./plan { Plan, Stage }
+import ./promises
 
 pub data Scenario { plan: Plan, assumptions: Assumptions, is_example: Bool = false }
 Scenario is Json { is_saved = true }
@@ -18,6 +19,9 @@ pub fn Scenario.forecast(self, today: YearMonth) -> Forecast {
 
 // How things would stand if a feature were moved. One that has gone changes nothing.
 pub fn Scenario.with_move(self, feature_id: Int, stage: Stage) -> Scenario {
+  claim promises.is_moved(@plan, result.plan, feature_id, stage)
+  claim identical(result.assumptions, @assumptions)
+
   var moved = copy self
   moved.plan.move_feature(feature_id, stage) catch _ { return self }
   moved

@@ -1,0 +1,148 @@
+// Facts about the definitions in promises.stet, which the proofs of the trial boards share.
+import time { YearMonth }
+import ./assumptions { Assumptions }
+import ./phones { PhoneAge }
+import ./plan { Plan, Stage }
+import ./promises {
+  able_to_update, affected, all_able_to_update, all_affected, all_stuck, can_update, customers,
+  has_announced, has_safe_month, is_at, is_first_safe, is_moved, newest_uses_retired, stranded,
+  uses_off, uses_retired,
+}
+import ./version { Version }
+
+// The two boards agree on all that a forecast rests on.
+pub spec fn are_alike(a: Plan, b: Plan) -> Bool {
+  all_affected(a) == all_affected(b)
+    and all_able_to_update(a) == all_able_to_update(b)
+    and newest_uses_retired(a) == newest_uses_retired(b)
+    and has_announced(a) == has_announced(b)
+}
+
+pub proof fn alike_boards_get_one_month(
+  a: Plan,
+  b: Plan,
+  assumptions: Assumptions,
+  today: YearMonth,
+) {
+  require are_alike(a, b)
+  claim has_safe_month(a, assumptions, today) == has_safe_month(b, assumptions, today)
+  claim every month: YearMonth {
+    is_first_safe(a, assumptions, today, month) == is_first_safe(b, assumptions, today, month)
+  }
+
+  prove every ahead in 0..=promises.last_month {
+    stranded(a, assumptions, ahead) == stranded(b, assumptions, ahead)
+  }
+}
+
+pub proof fn same_retirements_same_figures(a: Plan, b: Plan) {
+  require a.versions == b.versions
+  require every version in a.versions { uses_retired(a, version) == uses_retired(b, version) }
+  claim every version in a.versions { able_to_update(a, version) == able_to_update(b, version) }
+  claim all_affected(a) == all_affected(b) and all_able_to_update(a) == all_able_to_update(b)
+  claim newest_uses_retired(a) == newest_uses_retired(b)
+
+  prove every version in a.versions {
+    every age: PhoneAge { can_update(a, version, age) == can_update(b, version, age) }
+  }
+}
+
+// It doesn't matter where in its column a card is dropped.
+pub proof fn card_order_is_ignored(before: Plan, a: Plan, b: Plan, id: Int, stage: Stage) {
+  require is_moved(before, a, id, stage) and is_moved(before, b, id, stage)
+  claim are_alike(a, b)
+
+  prove every feature in a.features { b.features.has(feature) }
+  prove every feature in b.features { a.features.has(feature) }
+
+  same_retirements_same_figures(a, b)
+}
+
+pub proof fn announcing_adds_its_users(before: Plan, after: Plan, id: Int) {
+  require is_moved(before, after, id, :announced)
+
+  spec added = before.versions.filter(it => it.uses.has(id) and not uses_retired(before, it))
+  claim every version in before.versions {
+    uses_retired(after, version)
+      == (uses_retired(before, version) or (before.has_feature(id) and version.uses.has(id)))
+  }
+
+  claim if before.has_feature(id) {
+    all_affected(after) == all_affected(before) + added.sum(it => customers(it))
+  }
+
+  prove every version in before.versions {
+    uses_retired(after, version)
+      == (uses_retired(before, version) or (before.has_feature(id) and version.uses.has(id)))
+  }
+
+  if before.has_feature(id) {
+    sum_with_more(
+      before.versions,
+      it => affected(after, it),
+      it => affected(before, it),
+      it => it.uses.has(id) and not uses_retired(before, it),
+      it => customers(it),
+    )
+  }
+}
+
+proof fn sum_with_more(
+  versions: [Version],
+  now: fn(Version) -> Int,
+  was: fn(Version) -> Int,
+  is_added: fn(Version) -> Bool,
+  added: fn(Version) -> Int,
+) {
+  require every it in versions {
+    now(it) == was(it) + (if is_added(it) { added(it) } else { 0 })
+  }
+
+  claim versions.sum(now) == versions.sum(was) + versions.filter(is_added).sum(added)
+}
+
+pub proof fn switching_off_adds_its_users(before: Plan, after: Plan, id: Int) {
+  require is_moved(before, after, id, :off)
+  require any feature in before.features { feature.id == id and feature.stage == :announced }
+  claim every version in before.versions {
+    uses_retired(after, version) == uses_retired(before, version)
+      and uses_off(after, version) == (uses_off(before, version) or version.uses.has(id))
+      and (if version.uses.has(id) { uses_retired(before, version) })
+  }
+}
+
+// Any count over the Off column grows by just the versions that join it.
+pub proof fn off_column_grows(
+  before: Plan,
+  after: Plan,
+  id: Int,
+  now: fn(Version) -> Int,
+  was: fn(Version) -> Int,
+  added: fn(Version) -> Int,
+) {
+  require after.versions == before.versions
+  require every it in before.versions {
+    uses_off(after, it) == (uses_off(before, it) or it.uses.has(id))
+      and now(it) == was(it)
+      and (if it.uses.has(id) { added(it) == was(it) })
+  }
+
+  claim after.versions.filter(it => is_at(after, it, :off)).sum(now)
+    == before.versions.filter(it => is_at(before, it, :off)).sum(was)
+      + before.versions.filter(it => it.uses.has(id) and not uses_off(before, it)).sum(added)
+}
+
+pub proof fn retiring_more_strands_no_fewer(before: Plan, after: Plan) {
+  require before.versions == after.versions
+  require every version in before.versions {
+    if uses_retired(before, version) { uses_retired(after, version) }
+  }
+
+  claim all_affected(after) >= all_affected(before)
+  claim all_stuck(after) >= all_stuck(before)
+
+  prove every version in before.versions {
+    affected(after, version) - able_to_update(after, version)
+      >= affected(before, version) - able_to_update(before, version)
+  }
+}
