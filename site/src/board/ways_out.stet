@@ -33,10 +33,11 @@ view Way(remedy: Remedy, is_preview: Bool) {
           "Keep it"
         </button>
       }
-      :release(oldest_phone, freed) => {
+      :release(oldest_phone, freed, month) => {
         <p>
           "Release a version for " <b>"phones {oldest_phone.reach}"</b>
-          " that avoids the retired features. {locale.number(freed)} more could then update."
+          " that avoids the retired features, and switch off in {words.month(month)}."
+          if freed > 0 { " {locale.number(freed)} more could then update." }
         </p>
       }
       :raise_limit(limit, month) => {

@@ -1,5 +1,5 @@
 import test_tabs { css, open_tab }
-import ../helpers { verdict }
+import ../helpers { figures, go_to, set_limit, verdict }
 
 with test_tabs
 
@@ -12,7 +12,7 @@ test "each way out says what it would give, and gives it" {
   // 123,310 who can update fall to 8,476 in a year, and 18,250 can't.
   expect tab.texts(css(".ways-out p")) == [
     "Keep SMS login codes, and switch off the rest in March 2028.",
-    "Release a version for phones up to 9 years old that avoids the retired features. 16,720 more could then update.",
+    "Release a version for phones up to 9 years old that avoids the retired features, and switch off in August 2028. 16,720 more could then update.",
     "Accept 26,726 stranded, and switch off in March 2028.",
   ]
 
@@ -22,4 +22,24 @@ test "each way out says what it would give, and gives it" {
   tab.click("Raise limit")
   expect verdict(tab) == "March 2028"
   expect tab.value("Most customers we'd strand") == "26726"
+}
+
+test "the release that's named gives the month that's named" {
+  set_time_limit(120s)
+  tab = open_tab("/")
+  tab.click("Announce SMS login codes")
+  set_limit(tab, "1550")
+
+  // A release for phones up to 9 years old would leave 1,530 stuck, and too many yet to update.
+  expect tab.texts(css(".ways-out p")).has(
+    "Release a version for phones of any age that avoids the retired features, and switch off in December 2028. 18,250 more could then update."
+  )
+
+  go_to(tab, "Customers")
+  tab.click("Add version")
+  tab.type("Version number", "8")
+  tab.type(css("dialog select"), "of any age")
+  tab.click("Save")
+  expect figures(tab) == ["141,560", "141,560", "0"]
+  expect verdict(tab) == "December 2028"
 }

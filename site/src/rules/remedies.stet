@@ -3,20 +3,20 @@ import time { YearMonth }
 import ./forecast { Suggestion, horizon }
 import ./impact
 import ./phones { Count, PhoneAge }
-import ./plan { Feature, Plan }
+import ./plan { Feature }
 import ./scenario { Scenario }
 
 // Each month here is the forecast's own suggestion once the change is made.
 pub type Remedy =
   | keep(feature: Feature, month: YearMonth)
-  | release(oldest_phone: PhoneAge, freed: Int)
+  | release(oldest_phone: PhoneAge, freed: Int, month: YearMonth)
   | raise_limit(limit: Count, month: YearMonth)
 
 pub fn find(scenario: Scenario, today: YearMonth) -> List<Remedy> {
   if scenario.forecast(today).suggestion is not :over_limit(_) { return [] }
 
   var found = scenario.plan.features_at(:announced).filter_map(it => keeping(scenario, it, today))
-  if releasing(scenario.plan, scenario.assumptions.limit) is some(remedy) { found.push(remedy) }
+  if releasing(scenario, today) is some(remedy) { found.push(remedy) }
   if raising_limit(scenario, today) is some(remedy) { found.push(remedy) }
   found
 }
@@ -27,20 +27,18 @@ fn keeping(scenario: Scenario, feature: Feature, today: YearMonth) -> Remedy? {
   Remedy.keep(feature, month)
 }
 
-// Finds how far back a new release would have to reach, to leave few enough unable to update.
-fn releasing(plan: Plan, limit: Count) -> Remedy? {
-  stuck = impact.split_all(plan).stuck
-  if stuck <= limit { return none }
-
-  var freed = 0
+// Finds how far back a new release would have to reach. It isn't enough to leave few enough unable
+// to update, since those who could and haven't yet count toward the limit too.
+fn releasing(scenario: Scenario, today: YearMonth) -> Remedy? {
+  stuck = impact.split_all(scenario.plan).stuck
   for age in PhoneAge.all {
-    freed += plan.versions
-      .filter(it => impact.fate(plan, it, age) is :stuck)
-      .sum(it => Int(it.customers_on(age)))
-    if stuck - freed <= limit { return Remedy.release(age, freed) }
+    outlook = (try scenario.with_release(age)).forecast(today)
+    if outlook.suggestion is :month(month) {
+      return Remedy.release(age, stuck - outlook.split.stuck, month)
+    }
   }
 
-  panic("a release for every phone frees everyone")
+  none
 }
 
 // Finds the limit that would allow a shutdown within a year.

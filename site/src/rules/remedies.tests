@@ -19,10 +19,28 @@ test "only a feature whose keeping would be enough is offered" {
     and when == month("2028-01")
 }
 
-test "a release reaches back no further than it has to" {
-  // 18,250 are stuck, of whom 1,530 have the very oldest phones.
-  plan = example_with_announced("SMS login codes").plan
-  expect releasing(plan, 18_250) is none
-  expect releasing(plan, 1530) == Remedy.release(:under_10, 16_720)
-  expect releasing(plan, 1529) == Remedy.release(:older, 18_250)
+fn release_for(scenario: Scenario, limit: Count) -> Remedy? {
+  var limited = copy scenario
+  limited.assumptions.limit = limit
+  find(limited, today).first_where(it => it is :release(_, _, _))
+}
+
+test "a release reaches back as far as it has to for a month, and no further" {
+  // 18,250 are stuck, of whom 1,530 have the very oldest phones. After 36 months, 47 of the other
+  // 140,030 have yet to update.
+  scenario = example_with_announced("SMS login codes")
+  expect release_for(scenario, 1577) == Remedy.release(:under_10, 16_720, month("2030-01"))
+  expect release_for(scenario, 1576) == Remedy.release(:older, 18_250, month("2028-10"))
+  expect release_for(scenario, 1530) == Remedy.release(:older, 18_250, month("2028-10"))
+}
+
+test "a release is offered when the stuck are within the limit, but leave no room for the rest" {
+  expect release_for(example.bank(today), 1530) == Remedy.release(:older, 1530, month("2028-05"))
+}
+
+test "no release is offered if it would give no month" {
+  var scenario = example_with_announced("SMS login codes")
+  expect release_for(scenario, 0) is none
+  scenario.assumptions.history.clear()
+  expect release_for(scenario, 5000) is none
 }

@@ -3,8 +3,10 @@ import json { Json }
 import time { YearMonth }
 import ./assumptions { Assumptions, CountMonth }
 import ./forecast { Forecast }
+import ./phones { PhoneAge }
 import ./plan { Plan, Stage }
 import ./promises
+import ./version { Version }
 
 pub data Scenario { plan: Plan, assumptions: Assumptions, is_example: Bool = false }
 Scenario is Json { is_saved = true }
@@ -25,4 +27,16 @@ pub fn Scenario.with_move(self, feature_id: Int, stage: Stage) -> Scenario {
   var moved = copy self
   moved.plan.move_feature(feature_id, stage) catch _ { return self }
   moved
+}
+
+// How things would stand after a new version that uses no features. It's none if there's no
+// version to follow, or no higher number.
+pub fn Scenario.with_release(self, oldest_phone: PhoneAge) -> Scenario? {
+  newest = try @plan.versions.max_by(it => it.number)
+  var released = copy self
+  released.plan.add_version(Version { number: try newest.number.next(), oldest_phone }) catch _ {
+    panic("no version has a number that's past the newest")
+  }
+
+  released
 }

@@ -33,6 +33,13 @@ pub fn VersionNumber.parse(text: Str) -> VersionNumber? {
   }
 }
 
+// The lowest number that's newer than this one.
+pub fn VersionNumber.next(self) -> VersionNumber? {
+  if @patch.checked_add(1) is some(patch) { return VersionNumber { ..self, patch } }
+  if @minor.checked_add(1) is some(minor) { return VersionNumber { major: @major, minor } }
+  VersionNumber { major: try @major.checked_add(1) }
+}
+
 pub fn VersionNumber.label(self) -> Text {
   if @patch == 0 { "{@major}.{@minor}" } else { "{@major}.{@minor}.{@patch}" }
 }

@@ -21,3 +21,10 @@ test "a version runs on its oldest phones and on all newer ones" {
   version = Version { number: number("1"), oldest_phone: :under_6 }
   expect PhoneAge.all.filter(age => version.runs_on(age)) == [:under_2, :under_4, :under_6]
 }
+
+test "the next number carries when a part is full" {
+  expect number("4.9").next() == number("4.9.1")
+  expect number("4.9.4294967295").next() == number("4.10")
+  expect number("4.4294967295.4294967295").next() == number("5")
+  expect number("4294967295.4294967295.4294967295").next() is none
+}
