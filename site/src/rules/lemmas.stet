@@ -5,8 +5,8 @@ import ./phones { PhoneAge }
 import ./plan { Plan, Stage }
 import ./promises {
   able_to_update, affected, all_able_to_update, all_affected, all_stuck, can_update, customers,
-  has_announced, has_safe_month, is_at, is_first_safe, is_moved, newest_uses_retired, stranded,
-  uses_off, uses_retired,
+  has_announced, has_safe_month, is_at, is_first_safe, is_moved, is_released, newest_uses_retired,
+  stranded, uses_off, uses_retired,
 }
 import ./version { Version }
 
@@ -145,4 +145,52 @@ pub proof fn retiring_more_strands_no_fewer(before: Plan, after: Plan) {
     affected(after, version) - able_to_update(after, version)
       >= affected(before, version) - able_to_update(before, version)
   }
+}
+
+// How many could update, once there's a new version for phones up to this age.
+spec fn able_after_release(plan: Plan, version: Version, oldest_phone: PhoneAge) -> Int {
+  PhoneAge.all.sum(
+    age => if uses_retired(plan, version)
+        and (can_update(plan, version, age) or Int(age) <= Int(oldest_phone)) {
+      Int(version.customers[Int(age)])
+    } else {
+      0
+    }
+  )
+}
+
+proof fn figures_after_release(before: Plan, after: Plan, oldest_phone: PhoneAge) {
+  require is_released(before, after, oldest_phone)
+  claim all_affected(after) == all_affected(before)
+  claim all_able_to_update(after)
+    == before.versions.sum(it => able_after_release(before, it, oldest_phone))
+  claim not newest_uses_retired(after) and has_announced(after) == has_announced(before)
+
+  spec release = after.versions[before.versions.size]
+  prove every version in after.versions {
+    uses_retired(after, version) == uses_retired(before, version)
+  }
+
+  prove every version in before.versions {
+    every age: PhoneAge {
+      can_update(after, version, age)
+        == (uses_retired(before, version)
+          and (can_update(before, version, age) or Int(age) <= Int(oldest_phone)))
+    }
+  }
+
+  prove every version in before.versions {
+    able_to_update(after, version) == able_after_release(before, version, oldest_phone)
+  }
+
+  prove able_to_update(after, release) == 0 and affected(after, release) == 0
+}
+
+// It doesn't matter what number a release is given, or which supported features it uses.
+pub proof fn releases_are_alike(before: Plan, a: Plan, b: Plan, oldest_phone: PhoneAge) {
+  require is_released(before, a, oldest_phone) and is_released(before, b, oldest_phone)
+  claim are_alike(a, b)
+
+  figures_after_release(before, a, oldest_phone)
+  figures_after_release(before, b, oldest_phone)
 }

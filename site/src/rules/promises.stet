@@ -180,3 +180,13 @@ pub spec fn is_moved(before: Plan, after: Plan, id: Int, stage: Stage) -> Bool {
 pub spec fn moved(feature: Feature, id: Int, stage: Stage) -> Feature {
   if feature.id == id { Feature { ..feature, stage } } else { feature }
 }
+
+// The same board with one more version, which is the newest and avoids every retired feature.
+pub spec fn is_released(before: Plan, after: Plan, oldest_phone: PhoneAge) -> Bool {
+  release = after.versions.last() else return false
+  after.features == before.features
+    and after.versions == before.versions + [release]
+    and release.oldest_phone == oldest_phone
+    and not uses_retired(before, release)
+    and (every version in before.versions { version.number < release.number })
+}

@@ -44,3 +44,13 @@ test "no release is offered if it would give no month" {
   scenario.assumptions.history.clear()
   expect release_for(scenario, 5000) is none
 }
+
+test "the raised limit is the lowest that allows a month within a year, or by the forecast's end" {
+  scenario = example_with_announced("SMS login codes")
+
+  // 18,250 can't update. The other 123,310 fall to 8,476 in 12 months, 4,340 in 15, and 42 in 36.
+  expect find(scenario, today).last() == Remedy.raise_limit(26_726, month("2028-01"))
+  expect find(scenario, month("2027-04")).last() == Remedy.raise_limit(22_590, month("2028-04"))
+  expect find(scenario, month("2029-12")).last() == Remedy.raise_limit(18_292, month("2030-01"))
+  expect find(scenario, month("2030-02")).is_empty()
+}

@@ -6,7 +6,7 @@ import ./forecast { Forecast }
 import ./phones { PhoneAge }
 import ./plan { Plan, Stage }
 import ./promises
-import ./version { Version }
+import ./version { Version, VersionNumber }
 
 pub data Scenario { plan: Plan, assumptions: Assumptions, is_example: Bool = false }
 Scenario is Json { is_saved = true }
@@ -32,11 +32,21 @@ pub fn Scenario.with_move(self, feature_id: Int, stage: Stage) -> Scenario {
 // How things would stand after a new version that uses no features. It's none if there's no
 // version to follow, or no higher number.
 pub fn Scenario.with_release(self, oldest_phone: PhoneAge) -> Scenario? {
+  claim if result is some(released) {
+    promises.is_released(@plan, released.plan, oldest_phone)
+      and identical(released.assumptions, @assumptions)
+  } else {
+    @plan.versions.is_empty()
+      or (any version in @plan.versions {
+        every number: VersionNumber { number <= version.number }
+      })
+  }
+
   newest = try @plan.versions.max_by(it => it.number)
-  var released = copy self
-  released.plan.add_version(Version { number: try newest.number.next(), oldest_phone }) catch _ {
+  var trial = copy self
+  trial.plan.add_version(Version { number: try newest.number.next(), oldest_phone }) catch _ {
     panic("no version has a number that's past the newest")
   }
 
-  released
+  trial
 }

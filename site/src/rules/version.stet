@@ -35,6 +35,12 @@ pub fn VersionNumber.parse(text: Str) -> VersionNumber? {
 
 // The lowest number that's newer than this one.
 pub fn VersionNumber.next(self) -> VersionNumber? {
+  claim if result is some(next) {
+    self < next
+  } else {
+    every other: VersionNumber { other <= self }
+  }
+
   if @patch.checked_add(1) is some(patch) { return VersionNumber { ..self, patch } }
   if @minor.checked_add(1) is some(minor) { return VersionNumber { major: @major, minor } }
   VersionNumber { major: try @major.checked_add(1) }
