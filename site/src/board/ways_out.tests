@@ -43,3 +43,22 @@ test "the release that's named gives the month that's named" {
   expect figures(tab) == ["141,560", "141,560", "0"]
   expect verdict(tab) == "December 2028"
 }
+
+test "a release that frees nobody can still help, by giving new phones a safe version" {
+  set_time_limit(120s)
+  tab = open_tab("/")
+  go_to(tab, "Pace")
+  tab.type("Percent who replace it each month", "20")
+  go_to(tab, "Customers")
+  tab.click("Add version")
+  tab.type("Version number", "8")
+  tab.click("TLS 1.1")
+  tab.click("Save")
+  go_to(tab, "Board")
+  set_limit(tab, "1000")
+
+  // All 45,960 would fall by a fifth a month, to about 830 after eighteen.
+  expect tab.texts(css(".ways-out p")).has(
+    "Release a version for phones up to 1 year old that avoids the retired features, and switch off in September 2028."
+  )
+}

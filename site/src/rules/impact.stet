@@ -39,6 +39,12 @@ pub fn fate(plan: Plan, version: Version, age: PhoneAge) -> Fate {
     }
   }
 
+  claim if result is :can_update(number) {
+    every other in plan.versions {
+      if promises.is_way_out(plan, version, age, other) { other.number <= number }
+    }
+  }
+
   if stage_of(plan, version) == :supported { return :unaffected }
   target = way_out(safe_versions(plan), version, age) else return :stuck
   :can_update(target)
@@ -91,6 +97,9 @@ pub fn split_at(plan: Plan, stage: Stage) -> Split {
 
 // The customers who rely on one feature. These overlap from feature to feature.
 pub fn users_of(plan: Plan, feature_id: Int) -> Int {
+  spec users = plan.versions.filter(version => version.uses.has(feature_id))
+  claim result == users.sum(version => promises.customers(version))
+
   plan.versions.filter(version => version.uses.has(feature_id)).sum(version => version.total())
 }
 

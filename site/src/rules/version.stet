@@ -1,6 +1,7 @@
 // One release of the app, and the customers who are on it.
 import json { Json }
 import ./phones { Census, Count, PhoneAge }
+import ./promises
 
 // Versions are compared part by part, so 4.10 is newer than 4.9.
 pub data VersionNumber { major: u32, minor: u32 = 0, patch: u32 = 0 }
@@ -54,4 +55,8 @@ pub fn Version.runs_on(self, age: PhoneAge) -> Bool { Int(age) <= Int(@oldest_ph
 
 pub fn Version.customers_on(self, age: PhoneAge) -> Count { @customers[Int(age)] }
 
-pub fn Version.total(self) -> Int { PhoneAge.all.sum(age => Int(@customers_on(age))) }
+pub fn Version.total(self) -> Int {
+  claim result == promises.customers(self)
+
+  PhoneAge.all.sum(age => Int(@customers_on(age)))
+}
