@@ -52,9 +52,6 @@ pub proof fn card_order_is_ignored(before: Plan, a: Plan, b: Plan, id: Int, stag
   require is_moved(before, a, id, stage) and is_moved(before, b, id, stage)
   claim are_alike(a, b)
 
-  prove every feature in a.features { b.features.has(feature) }
-  prove every feature in b.features { a.features.has(feature) }
-
   same_retirements_same_figures(a, b)
 }
 
@@ -70,35 +67,6 @@ pub proof fn announcing_adds_its_users(before: Plan, after: Plan, id: Int) {
   claim if before.has_feature(id) {
     all_affected(after) == all_affected(before) + added.sum(it => customers(it))
   }
-
-  prove every version in before.versions {
-    uses_retired(after, version)
-      == (uses_retired(before, version) or (before.has_feature(id) and version.uses.has(id)))
-  }
-
-  if before.has_feature(id) {
-    sum_with_more(
-      before.versions,
-      it => affected(after, it),
-      it => affected(before, it),
-      it => it.uses.has(id) and not uses_retired(before, it),
-      it => customers(it),
-    )
-  }
-}
-
-proof fn sum_with_more(
-  versions: [Version],
-  now: fn(Version) -> Int,
-  was: fn(Version) -> Int,
-  is_added: fn(Version) -> Bool,
-  added: fn(Version) -> Int,
-) {
-  require every it in versions {
-    now(it) == was(it) + (if is_added(it) { added(it) } else { 0 })
-  }
-
-  claim versions.sum(now) == versions.sum(was) + versions.filter(is_added).sum(added)
 }
 
 pub proof fn switching_off_adds_its_users(before: Plan, after: Plan, id: Int) {
@@ -166,7 +134,6 @@ proof fn figures_after_release(before: Plan, after: Plan, oldest_phone: PhoneAge
     == before.versions.sum(it => able_after_release(before, it, oldest_phone))
   claim not newest_uses_retired(after) and has_announced(after) == has_announced(before)
 
-  spec release = after.versions[before.versions.size]
   prove every version in after.versions {
     uses_retired(after, version) == uses_retired(before, version)
   }
@@ -182,8 +149,6 @@ proof fn figures_after_release(before: Plan, after: Plan, oldest_phone: PhoneAge
   prove every version in before.versions {
     able_to_update(after, version) == able_after_release(before, version, oldest_phone)
   }
-
-  prove able_to_update(after, release) == 0 and affected(after, release) == 0
 }
 
 // It doesn't matter what number a release is given, or which supported features it uses.
