@@ -20,6 +20,8 @@ It opens on a made-up bank. Choose "start your own board" to enter yours.
 
 Changes can be undone until the page is reloaded or another tab changes the board. The File menu saves the board and opens one, and the affected groups can be downloaded as CSV.
 
+A saved board is refused if it has lost a field, or holds what the editors wouldn't take: a blank or repeated feature name, a repeated version, or a tick for a feature that isn't listed. The page's first release could save such a tick itself, so its boards are read with that tick dropped, which changes no figure. That release can't read boards that are saved now.
+
 ## How it reads the brief
 
 The brief leaves these open. Where there was a choice, the page takes the cautious one.
@@ -30,24 +32,36 @@ The brief leaves these open. Where there was a choice, the page takes the cautio
 - **One month is suggested for all that's announced.** It's the earliest within the limit, from this month until 36 months after the count. It allows for no period of notice.
 - **The pace** is updates installed over updates waiting, pooled across the three months. That share of the remaining customers updates each month. Both are rounded down, so a handful may never update, and a limit of zero is seldom met. It's a projection: the last people to update may be slower than the recent ones.
 - **Nobody is assumed to buy a new phone,** unless the team enters a rate. That rate is ignored while the newest version uses a retired feature.
+- **A release is offered as a way out** only if it gives a safe month, and for no older phones than that takes. Its month is what the forecast says once the version is entered, so it supposes that people could update to it from the month of the count. Enter new counts when it ships.
 - A card may go straight to Off, with a warning. Customers on a phone that's too old for their own version are flagged, and still counted.
 
 ## The rules, and what's proved
 
-The rules are in site/src/rules. Their claims compare the code with the definitions in promises.stet, for every board.
+The rules are in site/src/rules. Their claims compare the code with the definitions in promises.stet, for every board. They take the current month as given, and say nothing about a call that panics.
 
-1. **A customer who's affected by several retirements is counted once.** It's proved that the affected total is the customers of the versions that use any retired feature, each taken once, and that the unaffected, those who can update and those who can't add up to everyone. Each column's totals are proved in the same way, and no version can be listed twice.
-2. **Nobody is counted as able to update unless a version that runs on their phone avoids every retired feature.** It's proved that affected customers are counted as able just when a newer such version exists, and that the version they're pointed to is one. Retiring more never makes a stuck customer able to update.
-3. **A suggested month never exceeds the limit for projected stranded customers.** It's proved that the month is within the limit, as is each later one in the forecast, that it's the earliest such month from the current one on, and that one is suggested whenever something is announced and such a month exists. With no rate of new phones, it's proved that no month is suggested while more can't update than the limit allows. These take the pace and the current month as given.
+1. **A customer who's affected by several retirements is counted once.** It's proved that the affected total is the customers of the versions that use any retired feature, each taken once, and that the unaffected, those who can update and those who can't add up to everyone. Each column's totals are proved in the same way, and no version can be listed twice. What a card says that its move adds is just the customers who weren't affected, or cut off, already. Its "who can't update" is just how much that total would grow.
+2. **Nobody is counted as able to update unless a version that runs on their phone avoids every retired feature.** It's proved that affected customers are counted as able just when a newer such version exists, and that they're pointed to the newest one. Retiring more never makes a stuck customer able to update.
+3. **A suggested month never exceeds the limit for projected stranded customers.** It's proved that the month is within the limit, as is each later one in the forecast, that it's the earliest such month from the current one on, and that one is suggested whenever something is announced and such a month exists. With no rate of new phones, no month is suggested while more can't update than the limit allows. These are proved too:
+   - The pace is the three months before the count, pooled and rounded down, and is never above the best of them.
+   - Both parts of each month's bar are right, as are which bar is "now" and the reason that's chosen when there's no month.
+   - A card's "Safe in" month, and each month under "Ways out", is the first safe one for the board as it would be after that change. That holds wherever the card is dropped, and for any release that's the newest and avoids the retired features.
+   - When no month is within the limit, each announced feature whose keeping would give one is offered. So is a release if one would, and it reaches back no further than it has to.
+4. **An edit changes only what it's about.** For adding, renaming, moving and removing a feature, for adding, revising and removing a version, and for ticking a use and setting counts, it's proved when the edit is accepted, what it changes, and that every other feature, tick and count stays as it was. No edit leaves a tick for a feature that isn't listed. Dropping an old board's stray ticks keeps all its others.
+
+These are checked as the page runs:
+
+- No feature's name is blank or repeated. It's proved that adding and renaming refuse such a name, and the whole list is checked again whenever it changes or is read.
+- A board that's read keeps the rules on versions and ticks above, and its counts are in range.
 
 These are only tested:
 
-- Picking and adding up the pace's months, and reading the clock.
-- The differences shown on the cards, and the ways out. Their months come from the proved forecast, but making the trial board that it's given is only tested.
-- Reading typed numbers and files, saving, undo, and all that the page draws. Page tests read back the figures, the table and the chart's geometry.
+- Which limit "Raise limit" proposes, and where in its column a moved card lands.
+- That the controls pass the right values to the proved edits, also while another tab changes the board.
+- Noticing that a saved board has lost a field. Nothing can notice a tick or a version that was cleanly deleted from a file.
+- Reading the clock, typed numbers and files, saving, undo, and all that the page draws. Page tests read back the figures, the sentences, the table and the chart's geometry.
 
 ## The code
 
-site/src/rules has no vars or views. state.stet holds the saved board and its history, board/ draws the first tab, and entry/ draws the other three.
+site/src/rules has no vars or views, and its lemmas.stet holds only steps of proofs. state.stet holds the saved board and its history, board/ draws the first tab, and entry/ draws the other three.
 
 The page uses Stet's look, sortable, data_table and its grid, undo, uploads, icons, tabs, menus, dialog, toasts, tooltips and shortcuts. It leaves out MultiSelect for a version's features, since checkboxes also show what isn't ticked, which is the mistake to catch there. Stet has no part for charts, so the forecast and the crowd of phones are SVG.
