@@ -1,5 +1,8 @@
+import json
 import test_tabs { css, open_tab }
 import ../helpers { figures, go_to, set_limit, verdict }
+import ../rules/example
+import ../rules/helpers as rule_helpers { month }
 
 with test_tabs
 
@@ -61,4 +64,28 @@ test "a release that frees nobody can still help, by giving new phones a safe ve
   expect tab.texts(css(".ways-out p")).has(
     "Release a version for phones up to 1 year old that avoids the retired features, and switch off in September 2028."
   )
+}
+
+test "a release gets no credit for the months before it exists" {
+  set_time_limit(120s)
+  tab = open_tab("/")
+  tab.store(:local, "retirement-board", json.encode(example.bank(month("2026-03"))))
+  tab.reload()
+  tab.click("Announce SMS login codes")
+  set_limit(tab, "12000")
+
+  // A year after the count, 8,476 have yet to update. The release adds 16,720, and those 25,196
+  // fall to 10,321 in four months. Another 1,530 stay stuck.
+  expect tab.texts(css(".ways-out p")).has(
+    "Release a version for phones up to 9 years old that avoids the retired features, and switch off in July 2027. 16,720 more could then update."
+  )
+
+  go_to(tab, "Customers")
+  tab.click("Add version")
+  tab.type("Version number", "8")
+  tab.type(css("dialog select"), "up to 9 years old")
+  tab.click("Save")
+  go_to(tab, "Board")
+  expect verdict(tab) == "July 2027"
+  expect tab.has_text(css(".reason"), "a projected 11,851 customers")
 }
