@@ -43,12 +43,19 @@ pub fn Forecast.new(plan: Plan, assumptions: Assumptions, today: YearMonth) -> F
     promises.all_stuck(plan) <= limit
   }
 
+  // The harm: nobody is taken to have already installed a version that may not be out.
+  claim if result.suggestion is :month(month) {
+    months_left = assumptions.counted_in.months_until(month) - elapsed
+    promises.left_after(promises.needing_release(plan), promises.pace(assumptions), months_left)
+      <= limit
+  }
+
   // When there's no month, the reason is the true one.
   claim (result.suggestion is :nothing_announced) == not promises.has_announced(plan)
   claim (result.suggestion is :counts_too_old)
     == (promises.has_announced(plan) and elapsed > promises.last_month)
   claim if result.suggestion is :over_limit(obstacle) {
-    stuck_at_end = promises.still_stuck(plan, assumptions, promises.last_month)
+    stuck_at_end = promises.still_stuck(plan, assumptions, today, promises.last_month)
     match obstacle {
       :old_phones => stuck_at_end > limit and promises.all_stuck(plan) > limit
       :no_pace => stuck_at_end <= limit and promises.pace(assumptions) == 0
@@ -62,9 +69,9 @@ pub fn Forecast.new(plan: Plan, assumptions: Assumptions, today: YearMonth) -> F
   claim result.now == elapsed
   claim result.points.size == promises.last_month + 1
   claim every ahead, point in result.points {
-    point.waiting == promises.still_waiting(plan, assumptions, ahead)
-      and point.stuck == promises.still_stuck(plan, assumptions, ahead)
-      and point.stranded() == promises.stranded(plan, assumptions, ahead)
+    point.waiting == promises.still_waiting(plan, assumptions, today, ahead)
+      and point.stuck == promises.still_stuck(plan, assumptions, today, ahead)
+      and point.stranded() == promises.stranded(plan, assumptions, today, ahead)
   }
 
   split = impact.split_all(plan)

@@ -31,7 +31,7 @@ pub proof fn alike_boards_get_one_month(
   }
 
   prove every ahead in 0..=promises.last_month {
-    stranded(a, assumptions, ahead) == stranded(b, assumptions, ahead)
+    stranded(a, assumptions, today, ahead) == stranded(b, assumptions, today, ahead)
   }
 }
 

@@ -61,6 +61,31 @@ pub spec fn all_able_to_update(plan: Plan) -> Int {
 
 pub spec fn all_stuck(plan: Plan) -> Int { all_affected(plan) - all_able_to_update(plan) }
 
+// A version that nobody was on at the count may not have been released then, or even by now.
+pub spec fn had_way_out(plan: Plan, version: Version, age: PhoneAge) -> Bool {
+  uses_retired(plan, version)
+    and (any target in plan.versions {
+      customers(target) > 0 and is_way_out(plan, version, age, target)
+    })
+}
+
+pub spec fn able_at_count(plan: Plan, version: Version) -> Int {
+  PhoneAge.all.sum(age => if had_way_out(plan, version, age) {
+    Int(version.customers[Int(age)])
+  } else {
+    0
+  })
+}
+
+pub spec fn all_able_at_count(plan: Plan) -> Int {
+  plan.versions.sum(version => able_at_count(plan, version))
+}
+
+// Those who can update, but only to a version that nobody was on at the count.
+pub spec fn needing_release(plan: Plan) -> Int {
+  all_able_to_update(plan) - all_able_at_count(plan)
+}
+
 pub spec fn has_announced(plan: Plan) -> Bool {
   any feature in plan.features { feature.stage == :announced }
 }
@@ -69,6 +94,14 @@ pub spec fn newest_uses_retired(plan: Plan) -> Bool {
   any version in plan.versions {
     uses_retired(plan, version)
       and (every other in plan.versions { other.number <= version.number })
+  }
+}
+
+pub spec fn newest_at_count_uses_retired(plan: Plan) -> Bool {
+  any version in plan.versions {
+    customers(version) > 0
+      and uses_retired(plan, version)
+      and (every other in plan.versions { customers(other) == 0 or other.number <= version.number })
   }
 }
 
@@ -111,19 +144,34 @@ pub spec fn left_after(start: Int, per_thousand: Int, months: Int) -> Int {
   before - before * per_thousand / 1000
 }
 
-// Those who could update and are expected not to have, this many months after the count.
-pub spec fn still_waiting(plan: Plan, assumptions: Assumptions, months: Int) -> Int {
-  left_after(all_able_to_update(plan), pace(assumptions), months)
+// Those who could update and are expected not to have, this many months after the count. Any who
+// need a release only join the others from this month on.
+pub spec fn still_waiting(
+  plan: Plan,
+  assumptions: Assumptions,
+  today: YearMonth,
+  months: Int,
+) -> Int {
+  now = elapsed(assumptions, today)
+  others = left_after(all_able_at_count(plan), pace(assumptions), min(months, now))
+  left_after(others + needing_release(plan), pace(assumptions), months - now)
 }
 
-// Those who can't update and are expected not to have a new phone that helps.
-pub spec fn still_stuck(plan: Plan, assumptions: Assumptions, months: Int) -> Int {
+// Those who can't update and are expected not to have a new phone that helps. One that was bought
+// before this month got the newest version that there was at the count.
+pub spec fn still_stuck(
+  plan: Plan,
+  assumptions: Assumptions,
+  today: YearMonth,
+  months: Int,
+) -> Int {
   replacement = if newest_uses_retired(plan) { 0 } else { assumptions.replacement.units }
-  left_after(all_stuck(plan), replacement, months)
+  start = if newest_at_count_uses_retired(plan) { elapsed(assumptions, today) } else { 0 }
+  left_after(all_stuck(plan), replacement, months - start)
 }
 
-pub spec fn stranded(plan: Plan, assumptions: Assumptions, months: Int) -> Int {
-  still_waiting(plan, assumptions, months) + still_stuck(plan, assumptions, months)
+pub spec fn stranded(plan: Plan, assumptions: Assumptions, today: YearMonth, months: Int) -> Int {
+  still_waiting(plan, assumptions, today, months) + still_stuck(plan, assumptions, today, months)
 }
 
 // The forecast ends this many months after the count.
@@ -144,7 +192,7 @@ pub spec fn is_safe(
   ahead = assumptions.counted_in.months_until(month)
   elapsed(assumptions, today) <= ahead <= last_month
     and (every later in ahead..=last_month {
-      stranded(plan, assumptions, later) <= assumptions.limit
+      stranded(plan, assumptions, today, later) <= assumptions.limit
     })
 }
 
@@ -156,7 +204,7 @@ pub spec fn is_first_safe(
 ) -> Bool {
   is_safe(plan, assumptions, today, month)
     and (every earlier in elapsed(assumptions, today)..assumptions.counted_in.months_until(month) {
-      stranded(plan, assumptions, earlier) > assumptions.limit
+      stranded(plan, assumptions, today, earlier) > assumptions.limit
     })
 }
 
@@ -164,7 +212,7 @@ pub spec fn is_first_safe(
 pub spec fn has_safe_month(plan: Plan, assumptions: Assumptions, today: YearMonth) -> Bool {
   has_announced(plan)
     and (any ahead in elapsed(assumptions, today)..=last_month {
-      stranded(plan, assumptions, ahead) <= assumptions.limit
+      stranded(plan, assumptions, today, ahead) <= assumptions.limit
     })
 }
 
@@ -181,12 +229,14 @@ pub spec fn moved(feature: Feature, id: Int, stage: Stage) -> Feature {
   if feature.id == id { Feature { ..feature, stage } } else { feature }
 }
 
-// The same board with one more version, which is the newest and avoids every retired feature.
+// The same board with one more version, which is the newest, avoids every retired feature, and has
+// no customers yet.
 pub spec fn is_released(before: Plan, after: Plan, oldest_phone: PhoneAge) -> Bool {
   release = after.versions.last() else return false
   after.features == before.features
     and after.versions == before.versions + [release]
     and release.oldest_phone == oldest_phone
     and not uses_retired(before, release)
+    and customers(release) == 0
     and (every version in before.versions { version.number < release.number })
 }
