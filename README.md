@@ -32,7 +32,8 @@ The brief leaves these open. Where there was a choice, the page takes the cautio
 - **One month is suggested for all that's announced.** It's the earliest within the limit, from this month until 36 months after the count. It allows for no period of notice.
 - **The pace** is updates installed over updates waiting, pooled across the three months. That share of the remaining customers updates each month. Both are rounded down, so a handful may never update, and a limit of zero is seldom met. It's a projection: the last people to update may be slower than the recent ones.
 - **Nobody is assumed to buy a new phone,** unless the team enters a rate. That rate is ignored while the newest version uses a retired feature.
-- **A release is offered as a way out** only if it gives a safe month, and for no older phones than that takes. Its month is what the forecast says once the version is entered, so it supposes that people could update to it from the month of the count. Enter new counts when it ships.
+- **A release is offered as a way out** only if it gives a safe month, and for no older phones than that takes. Its month is what the forecast says once the version is entered.
+- **A version that nobody was on at the count** is taken to come out this month. Those who need it start to update from now, and it gives no credit for phones that were replaced earlier. So the month can slip with each month that passes, until there are new counts that include it.
 - A card may go straight to Off, with a warning. Customers on a phone that's too old for their own version are flagged, and still counted.
 
 ## The rules, and what's proved
@@ -43,8 +44,9 @@ The rules are in site/src/rules. Their claims compare the code with the definiti
 2. **Nobody is counted as able to update unless a version that runs on their phone avoids every retired feature.** It's proved that affected customers are counted as able just when a newer such version exists, and that they're pointed to the newest one. Retiring more never makes a stuck customer able to update.
 3. **A suggested month never exceeds the limit for projected stranded customers.** It's proved that the month is within the limit, as is each later one in the forecast, that it's the earliest such month from the current one on, and that one is suggested whenever something is announced and such a month exists. With no rate of new phones, no month is suggested while more can't update than the limit allows. These are proved too:
    - The pace is the three months before the count, pooled and rounded down, and is never above the best of them.
+   - Nobody is taken to have installed a version before this month unless it had customers at the count.
    - Both parts of each month's bar are right, as are which bar is "now" and the reason that's chosen when there's no month.
-   - A card's "Safe in" month, and each month under "Ways out", is the first safe one for the board as it would be after that change. That holds wherever the card is dropped, and for any release that's the newest and avoids the retired features.
+   - A card's "Safe in" month, and each month under "Ways out", is the first safe one for the board as it would be after that change. That holds wherever the card is dropped, and for any release that's the newest, avoids the retired features and has no customers yet.
    - When no month is within the limit, each announced feature whose keeping would give one is offered. So is a release if one would, and it reaches back no further than it has to.
 4. **An edit changes only what it's about.** For adding, renaming, moving and removing a feature, for adding, revising and removing a version, and for ticking a use and setting counts, it's proved when the edit is accepted, what it changes, and that every other feature, tick and count stays as it was. No edit leaves a tick for a feature that isn't listed. Dropping an old board's stray ticks keeps all its others.
 

@@ -1,5 +1,6 @@
 // What the forecast rests on. Each figure leads to the place where it's entered.
 import ../rules/forecast
+import ../rules/impact
 import ../rules/scenario { Scenario }
 import ../sections { Section }
 import ../words
@@ -7,6 +8,7 @@ import ../words
 pub view Basis(scenario: Scenario) {
   assumptions = scenario.assumptions
   replacement = forecast.useful_replacement(scenario.plan, assumptions)
+  needing_release = impact.needing_release(scenario.plan)
 
   <dl class="basis">
     <Fact label="Recent pace of updating" section={:pace}>
@@ -23,6 +25,11 @@ pub view Basis(scenario: Scenario) {
       {words.month(assumptions.counted_in)}
     </Fact>
   </dl>
+  if needing_release > 0 {
+    <p class="caveat">
+      "{words.customers(needing_release)} can only update to a version that nobody was on at the count. The forecast supposes that it comes out this month."
+    </p>
+  }
 }
 
 view Fact(label: Str, section: Section, children: view()) {

@@ -73,6 +73,7 @@ test "a release gets no credit for the months before it exists" {
   tab.reload()
   tab.click("Announce SMS login codes")
   set_limit(tab, "12000")
+  expect not tab.is_visible(css(".caveat"))
 
   // A year after the count, 8,476 have yet to update. The release adds 16,720, and those 25,196
   // fall to 10,321 in four months. Another 1,530 stay stuck.
@@ -88,4 +89,5 @@ test "a release gets no credit for the months before it exists" {
   go_to(tab, "Board")
   expect verdict(tab) == "July 2027"
   expect tab.has_text(css(".reason"), "a projected 11,851 customers")
+  expect tab.texts(css(".caveat"))[0].starts_with("16,720 customers can only update to a version")
 }

@@ -2,6 +2,7 @@
 import time { YearMonth }
 import ./assumptions { Assumptions, Percent }
 import ./impact { Split }
+import ./lemmas
 import ./plan { Plan }
 import ./promises
 
@@ -75,8 +76,12 @@ pub fn Forecast.new(plan: Plan, assumptions: Assumptions, today: YearMonth) -> F
   }
 
   split = impact.split_all(plan)
-  points = project(split, assumptions.pace(), useful_replacement(plan, assumptions))
   now = max(0, assumptions.counted_in.months_until(today))
+  points = project(plan, assumptions, today, split)
+  prove every ahead in 0..=horizon {
+    points[ahead].stranded() == promises.stranded(plan, assumptions, today, ahead)
+  }
+
   suggestion: Suggestion = if not plan.features.any(it => it.stage == :announced) {
     :nothing_announced
   } else if now > horizon {
@@ -87,6 +92,10 @@ pub fn Forecast.new(plan: Plan, assumptions: Assumptions, today: YearMonth) -> F
     :over_limit(:old_phones)
   } else {
     :over_limit(if assumptions.pace() == 0 { :no_pace } else { :slow_pace })
+  }
+
+  proof if suggestion is :month(month) {
+    lemmas.releases_take_time(plan, assumptions, today, assumptions.counted_in.months_until(month))
   }
 
   Forecast { split, points, now, suggestion }
@@ -100,24 +109,60 @@ pub fn useful_replacement(plan: Plan, assumptions: Assumptions) -> Percent {
   if impact.stage_of(plan, newest) == :supported { assumptions.replacement } else { 0 }
 }
 
-fn project(split: Split, pace: Percent, replacement: Percent) -> List<Point> {
-  require split.can_update >= 0 and split.stuck >= 0
+fn project(plan: Plan, assumptions: Assumptions, today: YearMonth, split: Split) -> List<Point> {
+  proved require split.can_update == promises.all_able_to_update(plan)
+  proved require split.stuck == promises.all_stuck(plan) and split.stuck >= 0
   claim result.size == horizon + 1
   claim every ahead, point in result {
-    point.waiting == promises.left_after(split.can_update, pace.units, ahead)
-      and point.stuck == promises.left_after(split.stuck, replacement.units, ahead)
+    point.waiting == promises.still_waiting(plan, assumptions, today, ahead)
+      and point.stuck == promises.still_stuck(plan, assumptions, today, ahead)
+      and point.waiting + point.stuck == promises.stranded(plan, assumptions, today, ahead)
   }
 
-  var points = List<Point>(), waiting = split.can_update, stuck = split.stuck
-  for _ in 0..=horizon {
-    points.push(Point { waiting, stuck })
+  claim every later, point in result {
+    every earlier in 0..later {
+      point.waiting <= result[earlier].waiting and point.stuck <= result[earlier].stuck
+    }
+  }
+
+  now = max(0, assumptions.counted_in.months_until(today))
+  waiting = dwindle(split.can_update, assumptions.pace(), impact.needing_release(plan), now)
+  held_stuck = if did_new_phones_help(plan) { 0 } else { split.stuck }
+  stuck = dwindle(split.stuck, useful_replacement(plan, assumptions), held_stuck, now)
+  List.filled_by(horizon + 1, ahead => Point { waiting: waiting[ahead], stuck: stuck[ahead] })
+}
+
+// A phone that was bought before this month got the newest version that there was at the count.
+fn did_new_phones_help(plan: Plan) -> Bool {
+  claim result == not promises.newest_at_count_uses_retired(plan)
+
+  newest = plan.versions.filter(it => it.total() > 0).max_by(it => it.number) else return true
+  impact.stage_of(plan, newest) == :supported
+}
+
+// How many of a group are left in each month, if the `held` among them can't leave before `now`.
+fn dwindle(group: Int, rate: Percent, held: Int, now: Int) -> List<Int> {
+  require 0 <= held <= group and now >= 0
+  claim result.size == horizon + 1
+  claim every ahead, left in result {
+    others = promises.left_after(group - held, rate.units, min(ahead, now))
+    left == promises.left_after(others + held, rate.units, ahead - now)
+  }
+
+  claim every later, left in result {
+    every earlier in 0..later { left <= result[earlier] }
+  }
+
+  var months = List<Int>(), left = group
+  for ahead in 0..=horizon {
+    months.push(left)
+    free = if ahead < now { left - held } else { left }
 
     // Only whole customers move, so rounding never brings the month forward.
-    waiting -= waiting * pace.units / 1000
-    stuck -= stuck * replacement.units / 1000
+    left -= free * rate.units / 1000
   }
 
-  points
+  months
 }
 
 fn first_within(points: [Point], from: Int, limit: Int) -> Int? {

@@ -57,6 +57,24 @@ test "new phones free the stuck, unless the newest version is retired too" {
   expect Forecast(plan, assumptions, month("2027-01")).points[2].stuck == 1047
 }
 
+test "those who need a version that nobody was on only start to update this month" {
+  var plan = announced_plan()
+  plan.add_version(release(3, :older, [], [0; 6]))
+  points = Forecast(plan, halving(0), month("2027-03")).points
+  expect points[..5].map(it => it.waiting) == [1040, 540, 290, 145, 73]
+}
+
+test "past new phones count only if the newest version at the count was safe" {
+  assumptions = Assumptions { ..halving(0), replacement: 50 }
+  var plan = announced_plan()
+  plan.add_version(release(3, :under_2, [], [0; 6]))
+  expect Forecast(plan, assumptions, month("2027-03")).points[..4].map(it => it.stuck)
+    == [40, 20, 10, 5]
+  plan.move_feature(payments, :announced)
+  expect Forecast(plan, assumptions, month("2027-03")).points[..4].map(it => it.stuck)
+    == [40, 40, 40, 20]
+}
+
 test "a month is never in the past, before the count or beyond the forecast" {
   expect suggest(halving(165), today: "2027-09") == :month(month("2027-09"))
   expect suggest(halving(5000), today: "2020-01") == :month(month("2027-01"))

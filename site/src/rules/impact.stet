@@ -59,6 +59,13 @@ fn way_out(safe: [Version], from: Version, age: PhoneAge) -> VersionNumber? {
   safe.filter(it => it.runs_on(age) and it.number > from.number).map(it => it.number).max()
 }
 
+// How many of a version's customers could update to one of these.
+fn able_to_reach(targets: [Version], version: Version) -> Int {
+  PhoneAge.all.sum(age => {
+    if way_out(targets, version, age) is none { 0 } else { Int(version.customers_on(age)) }
+  })
+}
+
 // Every card asks for its own totals, so the safe versions are found once for each and passed in.
 fn split_version(plan: Plan, safe: [Version], version: Version) -> Split {
   proved require safe == plan.versions.filter(it => not promises.uses_retired(plan, it))
@@ -68,10 +75,7 @@ fn split_version(plan: Plan, safe: [Version], version: Version) -> Split {
   claim result.unaffected >= 0 and result.can_update >= 0 and result.stuck >= 0
 
   if stage_of(plan, version) == :supported { return Split { unaffected: version.total() } }
-  can_update = PhoneAge.all.sum(age => {
-    if way_out(safe, version, age) is none { 0 } else { Int(version.customers_on(age)) }
-  })
-
+  can_update = able_to_reach(safe, version)
   Split { can_update, stuck: version.total() - can_update }
 }
 
@@ -83,6 +87,33 @@ pub fn split_all(plan: Plan) -> Split {
   claim result.unaffected >= 0 and result.can_update >= 0 and result.stuck >= 0
 
   split_versions(plan, plan.versions)
+}
+
+// Those who can update, but only to a version that nobody was on at the count.
+pub fn needing_release(plan: Plan) -> Int {
+  claim result == promises.needing_release(plan)
+  claim 0 <= result <= promises.all_able_to_update(plan)
+
+  if plan.versions.all(it => it.total() > 0) { return 0 }
+  in_use = plan.versions.filter(it => it.total() > 0 and stage_of(plan, it) == :supported)
+  var had_way_out = 0
+  for version in plan.versions { had_way_out += able_at_count(plan, in_use, version) }
+  split_all(plan).can_update - had_way_out
+}
+
+fn able_at_count(plan: Plan, in_use: [Version], version: Version) -> Int {
+  proved require in_use == plan.versions.filter(
+    it => promises.customers(it) > 0 and not promises.uses_retired(plan, it)
+  )
+  claim result == promises.able_at_count(plan, version)
+  claim 0 <= result <= promises.able_to_update(plan, version)
+
+  if stage_of(plan, version) == :supported { return 0 }
+  prove every age: PhoneAge {
+    (way_out(in_use, version, age) is not none) == promises.had_way_out(plan, version, age)
+  }
+
+  able_to_reach(in_use, version)
 }
 
 // Splits the customers whose version has got to this stage. The three stages share everyone out.

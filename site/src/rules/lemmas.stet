@@ -4,9 +4,10 @@ import ./assumptions { Assumptions }
 import ./phones { PhoneAge }
 import ./plan { Plan, Stage }
 import ./promises {
-  able_to_update, affected, all_able_to_update, all_affected, all_stuck, can_update, customers,
-  has_announced, has_safe_month, is_at, is_first_safe, is_moved, is_released, newest_uses_retired,
-  stranded, uses_off, uses_retired,
+  able_at_count, able_to_update, affected, all_able_at_count, all_able_to_update, all_affected,
+  all_stuck, can_update, customers, elapsed, had_way_out, has_announced, has_safe_month, is_at,
+  is_first_safe, is_moved, is_released, left_after, needing_release, newest_at_count_uses_retired,
+  newest_uses_retired, pace, stranded, uses_off, uses_retired,
 }
 import ./version { Version }
 
@@ -14,7 +15,9 @@ import ./version { Version }
 pub spec fn are_alike(a: Plan, b: Plan) -> Bool {
   all_affected(a) == all_affected(b)
     and all_able_to_update(a) == all_able_to_update(b)
+    and all_able_at_count(a) == all_able_at_count(b)
     and newest_uses_retired(a) == newest_uses_retired(b)
+    and newest_at_count_uses_retired(a) == newest_at_count_uses_retired(b)
     and has_announced(a) == has_announced(b)
 }
 
@@ -41,6 +44,14 @@ pub proof fn same_retirements_same_figures(a: Plan, b: Plan) {
   claim every version in a.versions { able_to_update(a, version) == able_to_update(b, version) }
   claim all_affected(a) == all_affected(b) and all_able_to_update(a) == all_able_to_update(b)
   claim newest_uses_retired(a) == newest_uses_retired(b)
+  claim all_able_at_count(a) == all_able_at_count(b)
+  claim newest_at_count_uses_retired(a) == newest_at_count_uses_retired(b)
+
+  prove every version in a.versions {
+    every age: PhoneAge { had_way_out(a, version, age) == had_way_out(b, version, age) }
+  }
+
+  prove every version in a.versions { able_at_count(a, version) == able_at_count(b, version) }
 
   prove every version in a.versions {
     every age: PhoneAge { can_update(a, version, age) == can_update(b, version, age) }
@@ -133,6 +144,8 @@ proof fn figures_after_release(before: Plan, after: Plan, oldest_phone: PhoneAge
   claim all_able_to_update(after)
     == before.versions.sum(it => able_after_release(before, it, oldest_phone))
   claim not newest_uses_retired(after) and has_announced(after) == has_announced(before)
+  claim all_able_at_count(after) == all_able_at_count(before)
+  claim newest_at_count_uses_retired(after) == newest_at_count_uses_retired(before)
 
   prove every version in after.versions {
     uses_retired(after, version) == uses_retired(before, version)
@@ -147,6 +160,16 @@ proof fn figures_after_release(before: Plan, after: Plan, oldest_phone: PhoneAge
   }
 
   prove every version in before.versions {
+    every age: PhoneAge {
+      had_way_out(after, version, age) == had_way_out(before, version, age)
+    }
+  }
+
+  prove every version in before.versions {
+    able_at_count(after, version) == able_at_count(before, version)
+  }
+
+  prove every version in before.versions {
     able_to_update(after, version) == able_after_release(before, version, oldest_phone)
   }
 }
@@ -158,4 +181,36 @@ pub proof fn releases_are_alike(before: Plan, a: Plan, b: Plan, oldest_phone: Ph
 
   figures_after_release(before, a, oldest_phone)
   figures_after_release(before, b, oldest_phone)
+}
+
+proof fn larger_group_leaves_more(fewer: Int, more: Int, per_thousand: Int, months: Int) {
+  require 0 <= fewer <= more and 0 <= per_thousand <= 1000
+  decreases max(months, 0)
+  claim left_after(fewer, per_thousand, months) <= left_after(more, per_thousand, months)
+
+  if months > 0 {
+    larger_group_leaves_more(fewer, more, per_thousand, months - 1)
+  }
+}
+
+// Those who need a release would leave this many stranded, even if they were the only ones.
+pub proof fn releases_take_time(
+  plan: Plan,
+  assumptions: Assumptions,
+  today: YearMonth,
+  ahead: Int,
+) {
+  require 0 <= needing_release(plan) <= all_able_to_update(plan) and all_stuck(plan) >= 0
+
+  spec now = elapsed(assumptions, today)
+  claim left_after(needing_release(plan), pace(assumptions), ahead - now)
+    <= stranded(plan, assumptions, today, ahead)
+
+  others = left_after(all_able_at_count(plan), pace(assumptions), min(ahead, now))
+  larger_group_leaves_more(
+    needing_release(plan),
+    others + needing_release(plan),
+    pace(assumptions),
+    ahead - now,
+  )
 }
