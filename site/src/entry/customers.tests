@@ -1,4 +1,4 @@
-import test_tabs { BrowserTab, css, open_tab, role }
+import test_tabs { BrowserTab, css, open_tab, role, wait }
 import ../helpers { figures, go_to, type_over, verdict }
 
 with test_tabs
@@ -57,4 +57,15 @@ test "older counts start the forecast earlier, and its past months are dimmed" {
   // The pace is now that of December and January, 20.8%.
   expect verdict(tab) == "January 2028"
   expect tab.count(css(".bar.past")) == 1
+}
+
+test "a cell that's open while another tab changes its row keeps that change" {
+  set_time_limit(120s)
+  tab = open_customers()
+  tab.double_click(css("td", text: "600"))
+  tab.type(css("td input"), "601")
+  type_over(open_customers(), "1,150", "9,150")
+  wait(1s)
+  tab.press("enter")
+  expect tab.texts(css(".count"))[30..36] == ["601", "1,900", "3,100", "2,800", "1,700", "9,150"]
 }
