@@ -4,6 +4,7 @@ import icons { Icon }
 import locale
 import extra/data_table
 import extra/data_table/grid
+import widgets/toasts
 import ../columns
 import ../rules/phones { Census, PhoneAge }
 import ../rules/version { Version }
@@ -54,9 +55,13 @@ fn table_columns() -> List<data_table.Column> {
 fn save(edits: [grid.Edit<Row>]) {
   state.change(it => {
     for change in edits {
-      it.plan.set_customers(change.after.version.number, change.after.census())
+      for age in PhoneAge.all.filter(age => change.fields.has(age.name)) {
+        it.plan.set_count(change.after.version.number, age, change.after.census()[Int(age)])
+      }
     }
-  })
+  }) catch refusal {
+    toasts.show(words.refusal(refusal), kind: :error)
+  }
 }
 
 pub view CustomersScreen() {

@@ -4,6 +4,7 @@ import locale
 import time { YearMonth }
 import extra/data_table
 import extra/data_table/grid
+import widgets/toasts
 import ../columns
 import ../rules/assumptions { Updates }
 import ../rules/forecast
@@ -40,9 +41,19 @@ fn table_columns() -> List<data_table.Column> {
 fn save(edits: [grid.Edit<Row>]) {
   state.change(it => {
     for change in edits {
-      it.assumptions.history[change.after.month] = change.after.updates()
+      typed = change.after.updates()
+      it.assumptions.set_updates(
+        change.after.month,
+        if change.fields.has("behind") { typed.behind } else { none },
+        if change.fields.has("updated") { typed.updated } else { none },
+      )
     }
-  })
+  }) catch _ {
+    toasts.show(
+      "Another tab has changed that month, and no more can install an update than had one waiting.",
+      kind: :error,
+    )
+  }
 }
 
 pub view PaceScreen() {

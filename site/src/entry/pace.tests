@@ -1,4 +1,4 @@
-import test_tabs { BrowserTab, css, open_tab }
+import test_tabs { BrowserTab, css, open_tab, wait }
 import ../helpers { go_to, type_over, verdict }
 
 with test_tabs
@@ -46,4 +46,23 @@ test "new phones can make a month possible, unless the newest version is retired
   expect verdict(tab) == "No safe month"
   tab.click("Not counted on")
   expect tab.has_text(css(".alert.warning"), "a new phone wouldn't help")
+}
+
+test "a cell is turned down if it doesn't fit with what another tab has entered beside it" {
+  set_time_limit(120s)
+  tab = open_pace()
+  tab.double_click(css("td", text: "43,500"))
+  tab.type(css("td input"), "200000")
+  type_over(open_pace(), "240,000", "100,000")
+  wait(1s)
+  tab.press("enter")
+  expect tab.has_text(css("body"), "Another tab has changed that month")
+  expect tab.texts(css("td"))[8..] == ["Feb 2027", "100,000", "43,500", "43.5%"]
+}
+
+test "a pasted month may have fewer waiting than used to install" {
+  tab = open_pace()
+  tab.click(css("td", text: "262,000"))
+  tab.paste(css("[role=grid]"), "100\t50")
+  expect tab.texts(css("td"))[..4] == ["Dec 2026", "100", "50", "50%"]
 }

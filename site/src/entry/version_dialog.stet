@@ -55,8 +55,12 @@ view Form(model: Version?, replaces: VersionNumber?) {
       return
     }
 
-    version = Version { number: parsed, oldest_phone: @oldest_phone, uses: @uses }
-    store(version, replaces) catch refusal {
+    {
+      match replaces {
+        some(current) => revise(current, parsed, @chosen_phone, @ticks)
+        none => add(Version { number: parsed, oldest_phone: @oldest_phone, uses: @uses })
+      }
+    } catch refusal {
       @problem = words.refusal(refusal)
       return
     }
@@ -104,11 +108,19 @@ view Form(model: Version?, replaces: VersionNumber?) {
   </form>
 }
 
-fn store(version: Version, replaces: VersionNumber?) {
-  state.change(it => match replaces {
-    some(number) =>
-      it.plan.revise_version(number, version.number, version.oldest_phone, version.uses)
-    none => it.plan.add_version(version)
+fn add(version: Version) { state.change(it => it.plan.add_version(version)) }
+
+fn revise(
+  number: VersionNumber,
+  new_number: VersionNumber,
+  oldest_phone: PhoneAge?,
+  ticks: Map<Int, Bool>,
+) {
+  state.change(it => {
+    it.plan.revise_version(number, new_number, oldest_phone)
+    for id, is_used in ticks {
+      if it.plan.feature(id) is not none { it.plan.set_use(new_number, id, is_used) }
+    }
   })
 }
 

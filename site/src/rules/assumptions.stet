@@ -16,6 +16,8 @@ pub type CountMonth = YearMonth where 1000 <= it.year <= 9000
 pub data Updates { behind: Count = 0, updated: Count = 0 } where updated <= behind
 Updates is Json
 
+pub data TooManyUpdated {}
+
 pub data Assumptions {
   // The customers were counted at the start of this month.
   counted_in: CountMonth,
@@ -45,6 +47,28 @@ pub fn Assumptions.recent_months(self) -> List<YearMonth> {
 
 pub fn Assumptions.updates_in(self, month: YearMonth) -> Updates {
   @history.get(month) else Updates {}
+}
+
+// Sets whichever of a month's figures are given. It's refused if more would have installed an
+// update than had one waiting.
+pub fn Assumptions.set_updates(edit self, month: YearMonth, behind: Count?, updated: Count?) {
+  spec was = old @updates_in(month)
+  claim succeeds == ((updated else was.updated) <= (behind else was.behind))
+  claim if fails { identical(self, old self) }
+  claim identical(self, Assumptions { ..old self, history: @history })
+  claim every other: YearMonth {
+    other == month or @history.get(other) == (old @history).get(other)
+  }
+
+  claim if succeeds {
+    @updates_in(month).behind == (behind else was.behind)
+      and @updates_in(month).updated == (updated else was.updated)
+  }
+
+  current = @updates_in(month)
+  (waiting, installed) = (behind else current.behind, updated else current.updated)
+  if installed > waiting { fail TooManyUpdated {} }
+  @history[month] = Updates { behind: waiting, updated: installed }
 }
 
 // The share of those who could update that did so in a recent month.

@@ -1,7 +1,7 @@
 // The server's features, how far each is toward shutdown, and the app versions that use them.
 import json { Json }
 import unicode
-import ./phones { Census, PhoneAge }
+import ./phones { Count, PhoneAge }
 import ./promises
 import ./version { Version, VersionNumber }
 
@@ -133,6 +133,7 @@ pub fn Plan.features_at(self, stage: Stage) -> List<Feature> {
 }
 
 // Each edit below claims when it's accepted, what it changes, and that it leaves the rest alone.
+// None takes a whole row, since the rest of a row that was shown may have changed in another tab.
 
 // Returns the new feature's id.
 pub fn Plan.add_feature(edit self, name: Str) -> Int {
@@ -199,25 +200,22 @@ pub fn Plan.add_version(edit self, take version: Version) {
   @versions.push(version)
 }
 
-// Changes what's known about a version, and keeps its customers.
+// Changes a version's number, and its oldest phone if one is given.
 pub fn Plan.revise_version(
   edit self,
   number: VersionNumber,
   new_number: VersionNumber,
-  oldest_phone: PhoneAge,
-  take uses: List<Int>,
+  oldest_phone: PhoneAge?,
 ) {
   claim succeeds
-    == old (@has_version(number)
-      and (new_number == number or not @has_version(new_number))
-      and @has_features(uses))
+    == old (@has_version(number) and (new_number == number or not @has_version(new_number)))
   claim if fails { identical(self, old self) }
   claim @features == old @features and @versions.size == old @versions.size
   claim if succeeds {
     every at, was in old @versions {
       @versions[at]
         == if was.number == number {
-          Version { number: new_number, oldest_phone, uses, customers: was.customers }
+          Version { ..was, number: new_number, oldest_phone: oldest_phone else was.oldest_phone }
         } else {
           was
         }
@@ -229,8 +227,8 @@ pub fn Plan.revise_version(
     fail Refusal.number_taken
   }
 
-  if not are_listed(uses, @features) { fail Refusal.missing }
-  @versions[at] = Version { ..@versions[at], number: new_number, oldest_phone, uses }
+  @versions[at].number = new_number
+  if oldest_phone is some(age) { @versions[at].oldest_phone = age }
 }
 
 pub fn Plan.remove_version(edit self, number: VersionNumber) {
@@ -241,14 +239,18 @@ pub fn Plan.remove_version(edit self, number: VersionNumber) {
   _ = @versions.remove(@version_position(number))
 }
 
-pub fn Plan.set_customers(edit self, number: VersionNumber, customers: Census) {
+pub fn Plan.set_count(edit self, number: VersionNumber, age: PhoneAge, count: Count) {
   claim succeeds == old @has_version(number)
   claim @features == old @features and @versions.size == old @versions.size
   claim every at, was in old @versions {
-    @versions[at] == if was.number == number { Version { ..was, customers } } else { was }
+    @versions[at] == Version { ..was, customers: @versions[at].customers }
+      and (every other: PhoneAge {
+        @versions[at].customers[Int(other)]
+          == if was.number == number and other == age { count } else { was.customers[Int(other)] }
+      })
   }
 
-  @versions[@version_position(number)].customers = customers
+  @versions[@version_position(number)].customers[Int(age)] = count
 }
 
 pub fn Plan.set_use(edit self, number: VersionNumber, id: Int, is_used: Bool) {

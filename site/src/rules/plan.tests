@@ -35,7 +35,6 @@ test "no version goes on using a feature that's removed" {
   plan.remove_feature(2)
   expect plan.versions.map(it => it.uses) == [[1], []]
   expect plan.set_use(one, 2, true) fails Refusal.missing
-  expect plan.revise_version(one, one, :older, [1, 2]) fails Refusal.missing
   expect plan.add_version(Version {
     number: VersionNumber { major: 3 },
     oldest_phone: :older,
@@ -48,9 +47,9 @@ test "no version goes on using a feature that's removed" {
 test "a version is listed once, and keeps its customers when it's renumbered" {
   var plan = small_plan()
   expect plan.add_version(Version { number: two, oldest_phone: :older }) fails Refusal.number_taken
-  expect plan.revise_version(one, two, :older, []) fails Refusal.number_taken
+  expect plan.revise_version(one, two, :older) fails Refusal.number_taken
 
-  plan.revise_version(one, VersionNumber { major: 3 }, :under_8, [3])
+  plan.revise_version(one, VersionNumber { major: 3 }, :under_8)
   expect plan.newest_first().map(it => (it.number.label(), it.total())) == [("3.0", 30), ("2.0", 0)]
 }
 
