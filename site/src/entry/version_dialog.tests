@@ -99,3 +99,21 @@ test "a tick for a feature that another tab takes back isn't left for the next f
   tab.press("enter")
   expect not tab.is_checked("7.0 uses Telex gateway")
 }
+
+test "an unsaved tick doesn't pass to the feature that takes the place of its own" {
+  set_time_limit(120s)
+  other = open_tab("/")
+  go_to(other, "Features")
+  other.type("New feature", "Fax gateway")
+  other.press("enter")
+  tab = open_form("Edit version 7.0")
+  tab.click("Fax gateway")
+  other.click("Undo")
+  other.type("New feature", "Telex gateway")
+  other.press("enter")
+  wait(1s)
+  expect not tab.is_checked("Telex gateway")
+  tab.click("Save")
+  wait(1s)
+  expect not other.is_checked("7.0 uses Telex gateway")
+}
