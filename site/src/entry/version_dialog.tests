@@ -1,5 +1,5 @@
 import test_tabs { BrowserTab, css, open_tab, role, wait }
-import ../helpers { figures, go_to }
+import ../helpers { choose_from_file_menu, figures, go_to }
 
 with test_tabs
 
@@ -8,6 +8,11 @@ fn open_form(button: Str) -> BrowserTab {
   go_to(tab, "Customers")
   tab.click(button)
   tab
+}
+
+fn add_feature(tab: BrowserTab, name: Str) {
+  tab.type("New feature", name)
+  tab.press("enter")
 }
 
 test "a new version for the oldest phones frees the stuck" {
@@ -85,8 +90,7 @@ test "a tick for a feature that another tab takes back isn't left for the next f
   set_time_limit(120s)
   other = open_tab("/")
   go_to(other, "Features")
-  other.type("New feature", "Fax gateway")
-  other.press("enter")
+  add_feature(other, "Fax gateway")
   tab = open_form("Edit version 7.0")
   tab.click("Fax gateway")
   other.click("Undo")
@@ -95,8 +99,7 @@ test "a tick for a feature that another tab takes back isn't left for the next f
   expect not tab.is_visible(css("dialog"))
 
   go_to(tab, "Features")
-  tab.type("New feature", "Telex gateway")
-  tab.press("enter")
+  add_feature(tab, "Telex gateway")
   expect not tab.is_checked("7.0 uses Telex gateway")
 }
 
@@ -104,16 +107,37 @@ test "an unsaved tick doesn't pass to the feature that takes the place of its ow
   set_time_limit(120s)
   other = open_tab("/")
   go_to(other, "Features")
-  other.type("New feature", "Fax gateway")
-  other.press("enter")
+  add_feature(other, "Fax gateway")
   tab = open_form("Edit version 7.0")
   tab.click("Fax gateway")
   other.click("Undo")
-  other.type("New feature", "Telex gateway")
-  other.press("enter")
+  add_feature(other, "Telex gateway")
   wait(1s)
   expect not tab.is_checked("Telex gateway")
   tab.click("Save")
   wait(1s)
   expect not other.is_checked("7.0 uses Telex gateway")
+}
+
+test "a form's ticks last just as long as their features, however those go" {
+  set_time_limit(120s)
+  other = open_tab("/")
+  choose_from_file_menu(other, "Start a blank board")
+  go_to(other, "Features")
+  for name in ["Fax", "Telex"] { add_feature(other, name) }
+  tab = open_form("Add version")
+  for name in ["Fax", "Telex"] { tab.click(name) }
+
+  way = each("undo", "remove", "start over")
+  match way {
+    "undo" => other.click("Undo")
+    "remove" => other.click("Remove Telex")
+    else => choose_from_file_menu(other, "Start a blank board")
+  }
+
+  go_to(other, "Features")
+  for name in ["Pager", "Modem"] { add_feature(other, name) }
+  wait(1s)
+  expect not tab.is_checked("Pager") and not tab.is_checked("Modem")
+  expect way == "start over" or tab.is_checked("Fax")
 }
