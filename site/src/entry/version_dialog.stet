@@ -49,6 +49,13 @@ view Form(model: Version?, replaces: VersionNumber?) {
   live uses =
     @features.map(it => it.id).filter(id => @ticks.get(id) else model?.uses.has(id) else false)
 
+  // After Undo or a blank board, the next new feature gets the id of one that has gone.
+  task forget_removed_features {
+    restart on @features
+
+    @ticks.retain((id, _) => state.plan.feature(id) is not none)
+  }
+
   fn save() {
     parsed = VersionNumber.parse(@number) else {
       @problem = "Give the version a number, such as 5.2 or 5.2.1."
