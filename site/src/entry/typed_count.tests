@@ -13,3 +13,7 @@ test "a fraction, a sign or a word isn't a count" {
 }
 
 test "a count reads back" (count: Count) { expect read_count(count.with_commas()) == count }
+
+test "a fraction with three decimals isn't taken for a thousand times as many" {
+  expect read_count("1,234.567") is none
+}
