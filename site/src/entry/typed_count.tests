@@ -17,3 +17,27 @@ test "a count reads back" (count: Count) { expect read_count(count.with_commas()
 test "a fraction with three decimals isn't taken for a thousand times as many" {
   expect read_count("1,234.567") is none
 }
+
+test "however its thousands are marked, a whole number reads and a fraction doesn't" (
+  thousands: u16,
+  units: u8,
+  decimals: u16,
+) {
+  (separator, decimal_mark) = each(
+    (",", "."),
+    (".", ","),
+    (" ", ","),
+    (" ", "."),
+    ("\u{a0}", ","),
+    ("\u{202f}", ","),
+    ("'", "."),
+    ("’", "."),
+  )
+
+  whole = (Int(thousands) + 1) * 1000 + units
+  written = whole.with_commas().replace(",", separator)
+  expect read_count(written) == whole
+  for places in 1..=5 {
+    expect read_count("{written}{decimal_mark}{Int(decimals).zero_pad(5)[..places]}") is none
+  }
+}
