@@ -19,12 +19,11 @@ pub fn or_zero(typed: TypedCount?) -> Count { typed?.count else 0 }
 
 // A separator has to mark thousands or lakhs, so that "2.5" is refused and isn't taken for 25.
 fn read_count(text: Str) -> Count? {
-  var plain: Text = text.trim()
-  for separator in [".", " ", "\u{a0}", "\u{202f}", "'", "’"] {
-    plain = plain.replace(separator, ",")
-  }
+  plain = text.trim().replace("\u{a0}", " ").replace("\u{202f}", " ").replace("’", "'")
 
-  groups = plain.split(',').list()
+  // A number has one kind of separator. A second is a decimal mark, and is refused with the digits.
+  separator = "'., ".bytes.first_where(it => plain.has(it)) else ','
+  groups = plain.split(separator).list()
   for at, group in groups {
     is_well_formed = if groups.size == 1 {
       true
