@@ -58,3 +58,11 @@ test "a saved plan reads back, unless it lists a version twice" {
   expect json.try_decode<Plan>(saved) == small_plan()
   expect json.try_decode<Plan>(saved.replace(`"major":2`, `"major":1`)) is none
 }
+
+test "a name that only looks blank, or only looks like another, is refused" {
+  var plan = small_plan()
+  _ = plan.add_feature("TLS 1.1")
+  expect plan.add_feature("TLS  1.1") fails Refusal.name_taken
+  expect plan.add_feature("TLS\u{a0}1.1") fails Refusal.name_taken
+  expect plan.add_feature("\u{200b}") fails Refusal.blank_name
+}
