@@ -66,3 +66,31 @@ test "a name that only looks blank, or only looks like another, is refused" {
   expect plan.add_feature("TLS\u{a0}1.1") fails Refusal.name_taken
   expect plan.add_feature("\u{200b}") fails Refusal.blank_name
 }
+
+// None of these shows on a card, apart from leaving one gap between words.
+table Unseen  | text: Str  | is_gap: Bool {
+  space       | " "        | true
+  tab         | "\t"       | true
+  no_break    | "\u{a0}"   | true
+  narrow      | "\u{202f}" | true
+  zero_width  | "\u{200b}" | false
+  soft_hyphen | "\u{ad}"   | false
+  direction   | "\u{200e}" | false
+  filler      | "\u{3164}" | false
+}
+
+test "names are told apart by what shows" (edge: List<Unseen>, middle: List<Unseen>) {
+  (outside, inside) = (edge.map(it => it.text).join(""), middle.map(it => it.text).join(""))
+  var plan = small_plan()
+  _ = plan.add_feature("Old login")
+  expect plan.add_feature(outside) fails Refusal.blank_name
+  expect plan.rename_feature(1, outside) fails Refusal.blank_name
+
+  name = "{outside}Old{inside}login{outside}"
+  if middle.any(it => it.is_gap) {
+    expect plan.add_feature(name) fails Refusal.name_taken
+    expect plan.rename_feature(1, name) fails Refusal.name_taken
+  } else {
+    expect plan.add_feature(name) succeeds
+  }
+}
