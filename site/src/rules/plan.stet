@@ -107,11 +107,14 @@ pub spec fn Plan.has_version(self, number: VersionNumber) -> Bool {
   any version in @versions { version.number == number }
 }
 
-// The name isn't blank, and no feature but the one with this id has it.
+// The name isn't blank, and no feature but the one with this id has it, or one that looks like it.
 spec fn Plan.is_free_name(self, name: Str, id: Int) -> Bool {
+  key = unicode.name_key(unicode.trim(name))
   not unicode.trim(name).is_empty()
+    and not as_seen(key).is_empty()
     and (every feature in @features {
-      feature.id == id or unicode.name_key(feature.name) != unicode.name_key(unicode.trim(name))
+      other = unicode.name_key(feature.name)
+      feature.id == id or (other != key and as_seen(other) != as_seen(key))
     })
 }
 
@@ -289,11 +292,22 @@ fn Plan.version_position(self, number: VersionNumber) -> Size {
 // Tidies a name for the feature that has this id, and fails if another feature has it.
 fn Plan.free_name(self, name: Str, id: Int) -> Text {
   trimmed = unicode.trim(name)
-  if trimmed.is_empty() { fail Refusal.blank_name }
-  wanted = unicode.name_key(trimmed)
-  if @features.any(it => it.id != id and unicode.name_key(it.name) == wanted) {
+  wanted = as_seen(unicode.name_key(trimmed))
+  if trimmed.is_empty() or wanted.is_empty() { fail Refusal.blank_name }
+  if @features.any(it => it.id != id and as_seen(unicode.name_key(it.name)) == wanted) {
     fail Refusal.name_taken
   }
 
   trimmed
+}
+
+// A name as a card shows it: with one space between words, and no invisible characters. Saved
+// boards aren't held to this, since some may already have names that look alike.
+fn as_seen(name: Str) -> Text {
+  var visible = ""
+  for character in name.chars {
+    if not unicode.is_default_ignorable(character) { visible.push_char(character) }
+  }
+
+  unicode.words(visible).join(" ")
 }

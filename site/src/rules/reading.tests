@@ -74,3 +74,7 @@ test "a board from the first release is held to the other rules" {
   (good, bad) = each((`"Fax"`, `" "`), (`"Fax"`, `"LOGIN"`), (`"uses":[3,1],`, ""))
   expect read_board(first_release.replace(good, bad)) is none
 }
+
+test "a board that was saved with names that only look alike still opens" {
+  expect read_board(saved_example().replace("TLS 1.1", "XML  statements")) is not none
+}
