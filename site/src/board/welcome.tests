@@ -67,3 +67,12 @@ test "a saved board whose version has lost its ticks isn't shown with the wrong 
   expect tab.has_text(css(".alert.warning"), "couldn't be read")
   expect figures(tab)[0] == "45,960"
 }
+
+test "a saved board that can't be read can be downloaded before a change replaces it" {
+  tab = open_tab("/")
+  tab.store(:local, "retirement-board", "nonsense")
+  tab.reload()
+  expect tab.has_text(css(".alert.warning"), "Your next change will replace it.")
+  tab.click("Download what was saved")
+  expect tab.downloads()[0].text() == "nonsense"
+}
