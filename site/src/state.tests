@@ -94,3 +94,20 @@ test "no control saves anything that it only showed, which another tab may have 
   expect up_to_date != changed_board()
   expect saved_after(control, false) == up_to_date
 }
+
+test "a board that the page refuses, for any reason and at any time, can be downloaded as it is" {
+  board = example_board()
+  refused: Text = each(
+    board.first_bytes(board.size / 2),
+    board.replace(`"uses":[4,3,2,1,5,6,7],`, ""),
+    board.replace("TLS 1.1", "xml statements"),
+    board.replace(`"stet_version":2`, `"stet_version":99`),
+  )
+
+  tab = open_tab("/")
+  tab.store(:local, "retirement-board", refused)
+  if each(true, false) { tab.reload() }
+  tab.click("Download what was saved")
+  expect tab.downloads()[0].text() == refused
+  expect tab.stored(:local, "retirement-board") == refused
+}
