@@ -1,4 +1,5 @@
 // A board that moves old server features toward shutdown, and counts who each move would strand.
+import browser
 import icons { Icon }
 import widgets/shortcuts
 import widgets/tabs
@@ -45,11 +46,7 @@ view Page() {
       <div class="tools"><HistoryButtons/><FileMenu/></div>
     </header>
     <main>
-      if state.is_unreadable {
-        <p class="alert warning" role="alert">
-          "The board that this browser had saved couldn't be read, so this is the example."
-        </p>
-      }
+      if state.is_unreadable { <UnreadableNotice/> }
       <tabs.Panel id="sections" class="section">
         match sections.current {
           :board => <BoardScreen/>
@@ -63,6 +60,19 @@ view Page() {
     <toasts.ToastList/>
     <tooltips.Tooltips/>
   </div>
+}
+
+// A board that's damaged, or is from a later release, may be the team's only copy.
+view UnreadableNotice() {
+  fn download() {
+    text = state.saved_text() else return
+    Files.download(File([text], "unreadable-board.json"))
+  }
+
+  <p class="alert warning" role="alert">
+    "The board that this browser had saved couldn't be read, so it isn't the one below. Your next change will replace it. "
+    <button class="link" on.click={download()}>"Download what was saved"</button>
+  </p>
 }
 
 view HistoryButtons() {

@@ -8,13 +8,15 @@ import ./rules/example
 import ./rules/reading
 import ./rules/scenario { Scenario }
 
+const storage_key = "retirement-board"
+
 pub var today = this_month()
 
 var history = undo.History<Scenario>.new(max_steps: 200)
 
 // Undoing past another tab's change would erase it, so the history ends there.
 live saved = storage.slot(
-  "retirement-board",
+  storage_key,
   example.bank(@today),
   from_text: reading.read_board,
   on.outside_change: @history.clear(),
@@ -39,6 +41,9 @@ fn this_month() -> CountMonth {
   day = locale.local_date(Clock.now()) else panic("the clock is outside the calendar")
   YearMonth { year: day.year, month: day.month }
 }
+
+// What's in the browser's storage, whether or not it can be read as a board.
+pub fn saved_text() -> Text? { Storage.get(:local, storage_key) }
 
 // Makes a change as one step of the history.
 pub fn change<E>(make_change: pure fn(edit Scenario) fails E) fails E {
