@@ -78,3 +78,9 @@ test "a board from the first release is held to the other rules" {
 test "a board that was saved with names that only look alike still opens" {
   expect read_board(saved_example().replace("TLS 1.1", "XML  statements")) is not none
 }
+
+test "a file that has used up the feature ids opens, and a new feature is refused" {
+  saved = saved_example().replace(`"next_id":8`, "\"next_id\":{Int.max_value()}")
+  var scenario = read_board(saved) else panic("it was refused")
+  expect scenario.plan.add_feature("Fax") fails _
+}
