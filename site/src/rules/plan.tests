@@ -94,3 +94,13 @@ test "names are told apart by what shows" (edge: List<Unseen>, middle: List<Unse
     expect plan.add_feature(name) succeeds
   }
 }
+
+// The claims say nothing about a call that panics, and a file can hold any plan that's valid.
+test "no edit of a feature panics on any plan" (saved: Plan, name: Text, stage: Stage) {
+  var plan = Plan { ..saved, next_id: each(saved.next_id, Int.max_value()) }
+  id = plan.add_feature(name) catch _ { plan.features.last()?.id else 0 }
+  plan.rename_feature(id, "{name}!") catch _ {}
+  plan.move_feature(id, stage) catch _ {}
+  plan.remove_feature(id) catch _ {}
+  expect plan.feature(id) is none
+}
