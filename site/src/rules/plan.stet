@@ -16,7 +16,7 @@ Stage is Json
 pub data Feature { key id: Int, name: Text, stage: Stage = :supported }
 Feature is Json
 
-pub type Refusal = blank_name | name_taken | number_taken | missing
+pub type Refusal = blank_name | name_taken | number_taken | missing | out_of_ids
 
 // A plan that's read from storage or a file is refused unless it keeps these rules too.
 pub type Plan {
@@ -140,7 +140,7 @@ pub fn Plan.features_at(self, stage: Stage) -> List<Feature> {
 
 // Returns the new feature's id.
 pub fn Plan.add_feature(edit self, name: Str) -> Int {
-  claim succeeds == old @is_free_name(name, @next_id)
+  claim succeeds == old (@is_free_name(name, @next_id) and @next_id < Int.max_value())
   claim if fails { identical(self, old self) }
   claim if succeeds {
     @features
@@ -150,6 +150,7 @@ pub fn Plan.add_feature(edit self, name: Str) -> Int {
   claim @versions == old @versions
 
   id = @next_id
+  if id == Int.max_value() { fail Refusal.out_of_ids }
   @features.push(Feature { id, name: @free_name(name, id) })
   @next_id += 1
   id

@@ -1,5 +1,6 @@
 import ./example
 import ./helpers { month }
+import ./plan { Refusal }
 
 fn saved_example() -> Text { json.encode(example.bank(month("2027-01"))) }
 
@@ -82,5 +83,5 @@ test "a board that was saved with names that only look alike still opens" {
 test "a file that has used up the feature ids opens, and a new feature is refused" {
   saved = saved_example().replace(`"next_id":8`, "\"next_id\":{Int.max_value()}")
   var scenario = read_board(saved) else panic("it was refused")
-  expect scenario.plan.add_feature("Fax") fails _
+  expect scenario.plan.add_feature("Fax") fails Refusal.out_of_ids
 }
