@@ -1,4 +1,5 @@
 import test_tabs { css, open_tab }
+import ../helpers { go_to }
 
 with test_tabs
 
@@ -41,4 +42,13 @@ test "the CSV has the affected groups and no others" {
     "v3.8,8–9 years,420,update to 5.6,TLS 1.1",
     "v3.8,10+ years,380,update to 4.2,TLS 1.1",
   ]
+}
+
+test "a long name is wrapped in the table, and not cut off" {
+  set_time_limit(120s)
+  tab = open_tab("/")
+  go_to(tab, "Features")
+  tab.type("Name of TLS 1.1", "com.examplebank.mobile.gateway.auth.LegacyCookieSessionService")
+  go_to(tab, "Board")
+  expect not tab.overflows_horizontally(css(".retired", showing: "Legacy"))
 }
