@@ -47,3 +47,21 @@ test "aimless use breaks nothing" {
   go_to(tab, each(Section.all).label)
   tab.run_random_steps(30)
 }
+
+test "a long name stays inside whatever shows it" {
+  set_time_limit(120s)
+  name = "com.examplebank.mobile.gateway.auth.LegacyCookieSessionService"
+  tab = open_tab("/")
+  tab.resize(360, 740)
+  go_to(tab, "Features")
+  tab.type("Name of Cookie sessions", name)
+  go_to(tab, "Board")
+  tab.click("Announce {name}")
+  for place in ["html", ".feature", ".ways-out", "tr:last-child .retired"] {
+    expect (place, tab.overflows_horizontally(css(place, showing: "Legacy"))) == (place, false)
+  }
+
+  go_to(tab, "Customers")
+  tab.click("Add version")
+  expect not tab.overflows_horizontally(css("dialog"))
+}
