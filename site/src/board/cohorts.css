@@ -1,5 +1,5 @@
 .cohorts { margin-top: 0.75rem }
-.retired { display: block; color: var(--muted-foreground); font-size: 0.8rem; white-space: normal }
+.retired { display: block; color: var(--muted-foreground); font-size: 0.8rem; white-space: normal; overflow-wrap: anywhere }
 
 .cohort { display: grid; margin-inline: -0.5rem; padding: 0.2rem 0.5rem; border-radius: 0.35rem; line-height: 1.25; text-align: end }
 .cohort b { font-weight: 400 }
