@@ -9,6 +9,16 @@ Before a mobile banking team switches off an old server feature, it needs to kno
 
 It's written in Stet, whose pages are experimental. It has only been tried in Chromium.
 
+## Open questions for the owner
+
+The first three can make a suggested month too early.
+
+1. **Can a customer install a version that isn't the newest for their phone?** The page supposes so: any newer version that's safe is a way out. App stores mostly offer only the newest. Add an 8.0 that uses Payments API v1 to the example, and it still suggests March 2028, though most who update would get 8.0. The alternative is to count only the newest version that runs on each phone, and to project those who update into a retired feature.
+2. **Should new counts move the month of the count?** It only changes by hand, and a line under it says so. If today's counts are typed over last year's, they're credited with a year of updating, and the page may suggest this month. The alternative is to ask whenever an old count is edited.
+3. **Is one pace right for everyone, and for every month?** The page applies the recent pace to people who've skipped years of updates, and takes a version with no customers to come out this month. The alternatives are a pace for each version, and a release date.
+4. **Should replacing the board ask first?** Starting a blank board, loading the example and opening a file can be undone, but not after a reload or another tab's change. The old board is then gone, unless it was saved to a file.
+5. **Is "523.125" a count?** It's read as 523,125, as a German spreadsheet would mean it, though an English one would mean a fraction. The alternative is to refuse a lone point.
+
 ## Using it
 
 It opens on a made-up bank. Choose "start your own board" to enter yours.
@@ -20,11 +30,11 @@ It opens on a made-up bank. Choose "start your own board" to enter yours.
 
 Changes can be undone until the page is reloaded or another tab changes the board. The File menu saves the board and opens one, and the affected groups can be downloaded as CSV.
 
-A saved board is refused if it has lost a field, or holds what the editors wouldn't take: a blank or repeated feature name, a repeated version, or a tick for a feature that isn't listed. The page's first release could save such a tick itself, so its boards are read with that tick dropped, which changes no figure. That release can't read boards that are saved now.
+A saved board is refused if it has lost a field, or holds what the editors wouldn't take: a blank or repeated feature name, a repeated version, or a tick for a feature that isn't listed. The page then offers what the browser had saved as a download, until the next change replaces it. The editors also refuse a name that only looks blank or repeated, but a saved board may have one. The page's first release could save such a tick itself, so its boards are read with that tick dropped, which changes no figure. That release can't read boards that are saved now.
 
 ## How it reads the brief
 
-The brief leaves these open. Where there was a choice, the page takes the cautious one.
+The brief leaves these open too.
 
 - **Retired** means announced or off. A version that uses an announced feature is nobody's way out.
 - **Updating** means going to a newer version, by its number. An older one doesn't count.
@@ -48,7 +58,7 @@ The rules are in site/src/rules. Their claims compare the code with the definiti
    - Both parts of each month's bar are right, as are which bar is "now" and the reason that's chosen when there's no month.
    - A card's "Safe in" month, and each month under "Ways out", is the first safe one for the board as it would be after that change. That holds wherever the card is dropped, and for any release that's the newest, avoids the retired features and has no customers yet.
    - When no month is within the limit, each announced feature whose keeping would give one is offered. So is a release if one would, and it reaches back no further than it has to.
-4. **An edit changes only what it's about.** For adding, renaming, moving and removing a feature, for adding, revising and removing a version, and for ticking a use and setting counts, it's proved when the edit is accepted, what it changes, and that every other feature, tick and count stays as it was. No edit leaves a tick for a feature that isn't listed. Dropping an old board's stray ticks keeps all its others.
+4. **An edit changes only what it's about.** For adding, renaming, moving and removing a feature, for adding, revising and removing a version, and for ticking a use and setting a count or a month's updates, it's proved when the edit is accepted, what it changes, and that every other feature, tick and count stays as it was. No edit leaves a tick for a feature that isn't listed. Dropping an old board's stray ticks keeps all its others.
 
 These are checked as the page runs:
 
@@ -57,7 +67,8 @@ These are checked as the page runs:
 
 These are only tested:
 
-- Which limit "Raise limit" proposes, and where in its column a moved card lands.
+- Which limit "Raise limit" proposes, whether it's offered, and where in its column a moved card lands.
+- Which of two version numbers is the newer, and which names look alike. The claims share those with the code.
 - That the controls pass the right values to the proved edits, also while another tab changes the board.
 - Noticing that a saved board has lost a field. Nothing can notice a tick or a version that was cleanly deleted from a file.
 - Reading the clock, typed numbers and files, saving, undo, and all that the page draws. Page tests read back the figures, the sentences, the table and the chart's geometry.
