@@ -32,7 +32,7 @@ pub table refusal(reason: Refusal) -> Str {
   :name_taken   => "Another feature has that name."
   :number_taken => "That version is listed already."
   :missing      => "That has been removed, perhaps in another tab."
-  :out_of_ids => "This board's file has been altered, so it can't take another feature."
+  :out_of_ids   => "This board's file has been altered, so it can't take another feature."
 }
 
 pub fn percent(share: Percent) -> Text {

@@ -22,8 +22,8 @@ fn read_count(text: Str) -> Count? {
   plain = text.trim().replace("\u{a0}", " ").replace("\u{202f}", " ").replace("’", "'")
 
   // A number has one kind of separator. A second is a decimal mark, and is refused with the digits.
-  separator = "'., ".bytes.first_where(it => plain.has(it)) else ','
-  groups = plain.split(separator).list()
+  separator = [",", ".", " ", "'"].first_where(it => plain.contains(it)) else ","
+  groups = plain.split_text(separator).list()
   for at, group in groups {
     is_well_formed = if groups.size == 1 {
       true

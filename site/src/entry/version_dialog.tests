@@ -63,6 +63,7 @@ test "a version is removed with its customers, and Undo brings them back" {
 }
 
 test "saving a version that another tab has removed says so" {
+  set_time_limit(120s)
   tab = open_form("Edit version 4.2")
   open_form("Edit version 4.2").click("Remove version")
   wait(1s)

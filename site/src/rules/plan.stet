@@ -136,7 +136,7 @@ pub fn Plan.features_at(self, stage: Stage) -> List<Feature> {
 }
 
 // Each edit below claims when it's accepted, what it changes, and that it leaves the rest alone.
-// None takes a whole row, since the rest of a row that was shown may have changed in another tab.
+// None overwrites a whole row, since another tab may have changed the rest of it.
 
 // Returns the new feature's id.
 pub fn Plan.add_feature(edit self, name: Str) -> Int {
