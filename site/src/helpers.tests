@@ -1,5 +1,14 @@
 // A page test's clock starts on 1 March 2027, and its page opens on the example bank.
-import test_tabs { BrowserTab, css, role }
+import json
+import test_tabs { BrowserTab, css, open_tab, role }
+import ./rules/scenario { Scenario }
+
+pub fn open_board(board: Scenario) -> BrowserTab {
+  tab = open_tab("/")
+  tab.store(:local, "retirement-board", json.encode(board))
+  tab.reload()
+  tab
+}
 
 pub fn card(name: Str) -> Text { css(".feature h3", text: name) }
 

@@ -1,5 +1,6 @@
 import test_tabs { css, open_tab }
-import ../helpers { go_to }
+import ../helpers { figures, go_to, open_board }
+import ../rules/helpers as rule_helpers { chat_board }
 
 with test_tabs
 
@@ -21,6 +22,12 @@ test "each group is shown the newest version that would save it" {
   tab.click("Announce SMS login codes")
   expect tab.texts(css(".cohort.stuck b"))
     == ["7,900", "3,800", "2,900", "1,700", "1,150", "420", "380"]
+}
+
+test "nobody is sent to a safe version that their app store doesn't offer" {
+  tab = open_board(chat_board())
+  expect tab.texts(css(".cohort"))[27] == "6,100 can't update"
+  expect figures(tab) == ["150,160", "113,120", "37,040"]
 }
 
 test "the forecast, which follows the scrolling, stops short of the table" {

@@ -1,6 +1,8 @@
 import time { YearMonth }
+import ./example
 import ./phones { Census, PhoneAge }
 import ./plan { Plan }
+import ./scenario { Scenario }
 import ./version { Version, VersionNumber }
 
 pub const login = 1
@@ -29,6 +31,17 @@ pub fn three_releases() -> Plan {
 }
 
 pub fn month(text: Str) -> YearMonth { YearMonth.parse(text) else panic("not a month") }
+
+// The example in March 2027, with an announced feature that only 6.3 uses. That's the newest
+// version for phones of 6–7 years, though 5.1 and 5.6 run on them too, and are safe.
+pub fn chat_board() -> Scenario {
+  var board = example.bank(month("2027-03"))
+  chat = board.plan.add_feature("Chat v1")
+  board.plan.set_use(VersionNumber { major: 6, minor: 3 }, chat, true)
+  board.plan.move_feature(chat, :announced)
+  board.assumptions.limit = 40_000
+  board
+}
 
 // Years of releases: 80 versions, each of which drops some of 30 features and some old phones.
 pub fn long_history() -> Plan {
