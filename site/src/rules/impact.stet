@@ -35,13 +35,16 @@ pub fn fate(plan: Plan, version: Version, age: PhoneAge) -> Fate {
   claim (result is :can_update(_)) == promises.can_update(plan, version, age)
   claim if result is :can_update(number) {
     any target in plan.versions {
-      target.number == number and promises.is_way_out(plan, version, age, target)
+      target.number == number and promises.is_offered(plan.versions, version, age, target)
     }
   }
 
+  // The harm: nobody is sent to an app store that would hand them a retired feature.
   claim if result is :can_update(number) {
     every other in plan.versions {
-      if promises.is_way_out(plan, version, age, other) { other.number <= number }
+      if promises.runs_on(other, age) and promises.uses_retired(plan, other) {
+        other.number < number
+      }
     }
   }
 

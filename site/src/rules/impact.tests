@@ -48,10 +48,10 @@ fn model(versions: [Drawn], stages: [Stage; 3]) -> Split {
   for own in versions {
     is_hit = [0, 1, 2].any(i => own.uses[i] and stages[i] != :supported)
     for age, count in own.customers {
-      has_way_out = versions.any(other => {
-        is_clean = [0, 1, 2].all(i => stages[i] == :supported or not other.uses[i])
-        is_clean and other.major > own.major and age <= Int(other.oldest_phone)
-      })
+      newest = versions.filter(it => age <= Int(it.oldest_phone)).max_by(it => it.major)
+      has_way_out = newest is some(offer)
+        and offer.major > own.major
+        and [0, 1, 2].all(i => stages[i] == :supported or not offer.uses[i])
 
       for _ in 0..count {
         if not is_hit {

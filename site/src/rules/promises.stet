@@ -24,16 +24,24 @@ pub spec fn is_at(plan: Plan, version: Version, stage: Stage) -> Bool {
   }
 }
 
-// The target is newer, runs on the customer's phone, and avoids every retired feature.
-pub spec fn is_way_out(plan: Plan, from: Version, age: PhoneAge, target: Version) -> Bool {
+pub spec fn runs_on(version: Version, age: PhoneAge) -> Bool {
+  Int(version.oldest_phone) >= Int(age)
+}
+
+// Of the versions that are out, a customer is offered the newest that runs on their phone, if it's
+// newer than theirs.
+pub spec fn is_offered(out: [Version], from: Version, age: PhoneAge, target: Version) -> Bool {
   from.number < target.number
-    and Int(target.oldest_phone) >= Int(age)
-    and not uses_retired(plan, target)
+    and runs_on(target, age)
+    and (every other in out { not runs_on(other, age) or other.number <= target.number })
+}
+
+pub spec fn has_safe_offer(plan: Plan, out: [Version], from: Version, age: PhoneAge) -> Bool {
+  any target in out { is_offered(out, from, age, target) and not uses_retired(plan, target) }
 }
 
 pub spec fn can_update(plan: Plan, version: Version, age: PhoneAge) -> Bool {
-  uses_retired(plan, version)
-    and (any target in plan.versions { is_way_out(plan, version, age, target) })
+  uses_retired(plan, version) and has_safe_offer(plan, plan.versions, version, age)
 }
 
 pub spec fn customers(version: Version) -> Int { version.customers.sum(count => Int(count)) }
@@ -62,11 +70,13 @@ pub spec fn all_able_to_update(plan: Plan) -> Int {
 pub spec fn all_stuck(plan: Plan) -> Int { all_affected(plan) - all_able_to_update(plan) }
 
 // A version that nobody was on at the count may not have been released then, or even by now.
+pub spec fn out_at_count(plan: Plan) -> [Version] {
+  plan.versions.filter(version => customers(version) > 0)
+}
+
+// What they're offered is safe, and so was what they were offered before this month.
 pub spec fn had_way_out(plan: Plan, version: Version, age: PhoneAge) -> Bool {
-  uses_retired(plan, version)
-    and (any target in plan.versions {
-      customers(target) > 0 and is_way_out(plan, version, age, target)
-    })
+  can_update(plan, version, age) and has_safe_offer(plan, out_at_count(plan), version, age)
 }
 
 pub spec fn able_at_count(plan: Plan, version: Version) -> Int {
