@@ -31,7 +31,7 @@ pub view Cohorts(plan: Plan) {
       <hgroup>
         <h2>"Who is affected"</h2>
         <p>
-          "Customers by app version and phone age. They can update only if a newer version runs on their phone and avoids every feature that's announced or off."
+          "Customers by app version and phone age. They're offered just the newest version that runs on their phone, and can update only if it avoids every feature that's announced or off."
         </p>
       </hgroup>
       <button class="small" on.click={Files.download(File([as_csv(plan)], "affected.csv"))}>

@@ -4,7 +4,7 @@ import ../rules/helpers as rule_helpers { chat_board }
 
 with test_tabs
 
-test "each group is shown the newest version that would save it" {
+test "each group is shown the update that it's offered, if that would save it" {
   tab = open_tab("/")
   expect tab.texts(css(".cohorts tbody strong"))
     == ["7.0", "6.3", "5.6", "5.1", "4.9", "4.2", "3.8"]

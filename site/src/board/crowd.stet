@@ -15,10 +15,10 @@ pub view Crowd(split: Split) {
         "of {locale.number(split.total())}, each counted once"
       </Figure>
       <Figure label="Can update" count={split.can_update} class="can-update">
-        "a safe update runs on their phone"
+        "the update they're offered is safe"
       </Figure>
       <Figure label="Can't update" count={split.stuck} class="stuck">
-        "no safe update runs on their phone"
+        "they're offered no safe update"
       </Figure>
     </dl>
     <svg

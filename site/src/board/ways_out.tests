@@ -1,6 +1,6 @@
 import json
 import test_tabs { css, open_tab }
-import ../helpers { figures, go_to, set_limit, verdict }
+import ../helpers { figures, go_to, set_limit, type_over, verdict }
 import ../rules/example
 import ../rules/helpers as rule_helpers { month }
 
@@ -53,16 +53,19 @@ test "a release that frees nobody can still help, by giving new phones a safe ve
   go_to(tab, "Pace")
   tab.type("Percent who replace it each month", "20")
   go_to(tab, "Customers")
+  type_over(tab, "5,200", "0")
+  type_over(tab, "600", "0")
   tab.click("Add version")
   tab.type("Version number", "8")
+  tab.type(css("dialog select"), "up to 1 year old")
   tab.click("TLS 1.1")
   tab.click("Save")
   go_to(tab, "Board")
   set_limit(tab, "1000")
 
-  // All 45,960 would fall by a fifth a month, to about 830 after eighteen.
+  // All 40,160 would fall by a fifth a month, to about 910 after seventeen.
   expect tab.texts(css(".ways-out p")).has(
-    "Release a version for phones up to 1 year old that avoids the retired features, and switch off in September 2028."
+    "Release a version for phones up to 1 year old that avoids the retired features, and switch off in August 2028."
   )
 }
 

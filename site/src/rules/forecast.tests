@@ -64,6 +64,16 @@ test "those who need a version that nobody was on only start to update this mont
   expect points[..5].map(it => it.waiting) == [1040, 540, 290, 145, 73]
 }
 
+test "earlier months count only if the update that was offered in them was safe" {
+  var plan = announced_plan()
+  plan.add_version(release(3, :under_2, [login], [24, 0, 0, 0, 0, 0]))
+  plan.add_version(release(4, :under_2, [], [0; 6]))
+
+  // Version 2 is safe, but 3 was on offer until 4 came out.
+  points = Forecast(plan, halving(0), month("2027-03")).points
+  expect points[..5].map(it => it.waiting) == [1024, 1024, 1024, 512, 256]
+}
+
 test "past new phones count only if the newest version at the count was safe" {
   assumptions = Assumptions { ..halving(0), replacement: 50 }
   var plan = announced_plan()

@@ -2,6 +2,7 @@
 //
 // Customers are counted by cohort: those who share a version and a phone age. A cohort is looked at
 // once, however many retired features it uses, so nobody can be counted twice.
+import ./app_store { AppStore }
 import ./phones { PhoneAge }
 import ./plan { Plan, Stage }
 import ./promises
@@ -28,8 +29,7 @@ fn uses_any_at(plan: Plan, version: Version, stage: Stage) -> Bool {
   plan.features.any(feature => feature.stage == stage and version.uses.has(feature.id))
 }
 
-// What happens to the customers who have this version on a phone of this age. Those who can update
-// are pointed to the newest version that would save them.
+// What happens to the customers who have this version on a phone of this age.
 pub fn fate(plan: Plan, version: Version, age: PhoneAge) -> Fate {
   claim (result is :unaffected) == not promises.uses_retired(plan, version)
   claim (result is :can_update(_)) == promises.can_update(plan, version, age)
@@ -49,36 +49,21 @@ pub fn fate(plan: Plan, version: Version, age: PhoneAge) -> Fate {
   }
 
   if stage_of(plan, version) == :supported { return :unaffected }
-  target = way_out(safe_versions(plan), version, age) else return :stuck
-  :can_update(target)
+  newest = app_store.newest_for(plan, plan.versions, age) else return :stuck
+  is_way_out = newest.number > version.number and newest.stage == :supported
+  if is_way_out { :can_update(newest.number) } else { :stuck }
 }
 
-// The versions that avoid every retired feature.
-fn safe_versions(plan: Plan) -> List<Version> {
-  plan.versions.filter(version => stage_of(plan, version) == :supported)
-}
-
-fn way_out(safe: [Version], from: Version, age: PhoneAge) -> VersionNumber? {
-  safe.filter(it => it.runs_on(age) and it.number > from.number).map(it => it.number).max()
-}
-
-// How many of a version's customers could update to one of these.
-fn able_to_reach(targets: [Version], version: Version) -> Int {
-  PhoneAge.all.sum(age => {
-    if way_out(targets, version, age) is none { 0 } else { Int(version.customers_on(age)) }
-  })
-}
-
-// Every card asks for its own totals, so the safe versions are found once for each and passed in.
-fn split_version(plan: Plan, safe: [Version], version: Version) -> Split {
-  proved require safe == plan.versions.filter(it => not promises.uses_retired(plan, it))
+// Every card asks for its own totals, so what's on offer is found once for each and passed in.
+fn split_version(plan: Plan, store: AppStore, version: Version) -> Split {
+  proved require store.is_for(plan, plan.versions)
   claim result.total() == promises.customers(version)
   claim result.affected() == promises.affected(plan, version)
   claim result.can_update == promises.able_to_update(plan, version)
   claim result.unaffected >= 0 and result.can_update >= 0 and result.stuck >= 0
 
   if stage_of(plan, version) == :supported { return Split { unaffected: version.total() } }
-  can_update = able_to_reach(safe, version)
+  can_update = version.customers_where(age => store.is_safe(version, age))
   Split { can_update, stuck: version.total() - can_update }
 }
 
@@ -98,25 +83,21 @@ pub fn needing_release(plan: Plan) -> Int {
   claim 0 <= result <= promises.all_able_to_update(plan)
 
   if plan.versions.all(it => it.total() > 0) { return 0 }
-  in_use = plan.versions.filter(it => it.total() > 0 and stage_of(plan, it) == :supported)
+  store = AppStore(plan, plan.versions)
+  earlier = AppStore(plan, plan.versions.filter(it => it.total() > 0))
   var had_way_out = 0
-  for version in plan.versions { had_way_out += able_at_count(plan, in_use, version) }
+  for version in plan.versions { had_way_out += able_at_count(plan, store, earlier, version) }
   split_all(plan).can_update - had_way_out
 }
 
-fn able_at_count(plan: Plan, in_use: [Version], version: Version) -> Int {
-  proved require in_use == plan.versions.filter(
-    it => promises.customers(it) > 0 and not promises.uses_retired(plan, it)
-  )
+fn able_at_count(plan: Plan, store: AppStore, earlier: AppStore, version: Version) -> Int {
+  proved require store.is_for(plan, plan.versions)
+  proved require earlier.is_for(plan, promises.out_at_count(plan))
   claim result == promises.able_at_count(plan, version)
   claim 0 <= result <= promises.able_to_update(plan, version)
 
   if stage_of(plan, version) == :supported { return 0 }
-  prove every age: PhoneAge {
-    (way_out(in_use, version, age) is not none) == promises.had_way_out(plan, version, age)
-  }
-
-  able_to_reach(in_use, version)
+  version.customers_where(age => store.is_safe(version, age) and earlier.is_safe(version, age))
 }
 
 // Splits the customers whose version has got to this stage. The three stages share everyone out.
@@ -143,10 +124,10 @@ fn split_versions(plan: Plan, versions: [Version]) -> Split {
   claim result.can_update == versions.sum(version => promises.able_to_update(plan, version))
   claim result.unaffected >= 0 and result.can_update >= 0 and result.stuck >= 0
 
-  safe = safe_versions(plan)
+  store = AppStore(plan, plan.versions)
   var sum = Split {}
   for version in versions {
-    split = split_version(plan, safe, version)
+    split = split_version(plan, store, version)
     sum.unaffected += split.unaffected
     sum.can_update += split.can_update
     sum.stuck += split.stuck

@@ -15,7 +15,8 @@ test "announcing counts only the people that it adds" {
 }
 
 test "announcing a feature that only the newest version uses leaves older phones their way out" {
-  expect of_announcing(with_login(:announced), statements, today).stuck == 200
+  // Version 1 has two customers who are offered version 3, and two who are offered version 2.
+  expect of_announcing(with_login(:announced), statements, today).stuck == 202
 }
 
 test "switching off leaves out those who are cut off already" {

@@ -37,7 +37,9 @@ pub spec fn is_offered(out: [Version], from: Version, age: PhoneAge, target: Ver
 }
 
 pub spec fn has_safe_offer(plan: Plan, out: [Version], from: Version, age: PhoneAge) -> Bool {
-  any target in out { is_offered(out, from, age, target) and not uses_retired(plan, target) }
+  any target in out {
+    is_offered(out, from, age, target) and not uses_retired(plan, target)
+  }
 }
 
 pub spec fn can_update(plan: Plan, version: Version, age: PhoneAge) -> Bool {

@@ -55,6 +55,10 @@ pub fn Version.runs_on(self, age: PhoneAge) -> Bool { Int(age) <= Int(@oldest_ph
 
 pub fn Version.customers_on(self, age: PhoneAge) -> Count { @customers[Int(age)] }
 
+pub fn Version.customers_where(self, is_counted: fn(PhoneAge) -> Bool) -> Int {
+  PhoneAge.all.sum(age => if is_counted(age) { Int(@customers_on(age)) } else { 0 })
+}
+
 pub fn Version.total(self) -> Int {
   claim result == promises.customers(self)
 

@@ -1,0 +1,42 @@
+// An app store offers each customer just the newest version that runs on their phone.
+import ./impact
+import ./phones { PhoneAge }
+import ./plan { Plan, Stage }
+import ./promises
+import ./version { Version, VersionNumber }
+
+// A version, and the stage of the furthest feature that it uses.
+pub data Offer { number: VersionNumber, stage: Stage }
+
+// There's an entry for each PhoneAge, which is none if no version runs on such a phone.
+pub type AppStore { newest: List<Offer?> }
+
+// `out` has the versions that have been released.
+pub fn AppStore.new(plan: Plan, out: [Version]) -> AppStore {
+  claim result.is_for(plan, out)
+
+  AppStore { newest: PhoneAge.all.map(age => newest_for(plan, out, age)) }
+}
+
+pub spec fn AppStore.is_for(self, plan: Plan, out: [Version]) -> Bool {
+  every from: Version {
+    every age: PhoneAge {
+      @is_safe(from, age) == promises.has_safe_offer(plan, out, from, age)
+    }
+  }
+}
+
+pub fn newest_for(plan: Plan, out: [Version], age: PhoneAge) -> Offer? {
+  newest = try out.filter(it => it.runs_on(age)).max_by(it => it.number)
+  Offer { number: newest.number, stage: impact.stage_of(plan, newest) }
+}
+
+pub fn AppStore.offer(self, from: Version, age: PhoneAge) -> Offer? {
+  newest = try @newest[Int(age)]
+  if newest.number > from.number { newest } else { none }
+}
+
+// There's an update, and it avoids every retired feature.
+pub fn AppStore.is_safe(self, from: Version, age: PhoneAge) -> Bool {
+  @offer(from, age) is some(offer) and offer.stage == :supported
+}
