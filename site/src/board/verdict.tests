@@ -1,8 +1,8 @@
 import json
 import test_tabs { BrowserTab, css, open_blank_tab, open_tab, wait }
-import ../helpers { set_limit, verdict }
+import ../helpers { open_board, set_limit, verdict }
 import ../rules/example
-import ../rules/helpers as rule_helpers { month }
+import ../rules/helpers as rule_helpers { chat_board, month }
 
 with test_tabs
 
@@ -31,6 +31,15 @@ test "when there's no month, the page says whether phones or the pace are to bla
   expect verdict(tab) == "No safe month"
   expect reason_in(tab)
     == "At the recent pace, 1,546 customers would still be stranded in March 2030, over your limit of 1,530."
+}
+
+// 37,040 can't update, and 15,900 on 5.1 and 5.6 are offered 6.3.
+test "those who would update into a retired feature count toward the limit" {
+  tab = open_board(chat_board())
+  expect verdict(tab) == "No safe month"
+  set_limit(tab, "60000")
+  expect verdict(tab) == "April 2028"
+  expect reason_in(tab).contains("a projected 59,161 customers")
 }
 
 test "a limit that isn't a count is turned down" {
