@@ -1,6 +1,6 @@
 import ./assumptions { Updates }
-import ./helpers { login, month, payments, plan_of, release }
-import ./phones { Count }
+import ./helpers { Drawn, Few, drawn_plan, login, month, payments, plan_of, release }
+import ./phones { Count, PhoneAge }
 
 // With Login announced, 1,000 customers can update and 40 can't.
 fn announced_plan() -> Plan {
@@ -98,4 +98,58 @@ test "there's nothing to schedule until a feature is announced" {
   var plan = announced_plan()
   plan.move_feature(login, :off)
   expect Forecast(plan, halving(5000), month("2027-01")).suggestion == :nothing_announced
+}
+
+// Follows each group by itself, with none of the real code's helpers. Only the first feature is
+// retired, and everyone who can update or replace a phone does so at the first chance.
+fn model(versions: [Drawn], replaces_phones: Bool, now: Int, ahead: Int) -> Point {
+  counted = versions.filter(it => it.customers.any(count => count > 0))
+  is_newest_bad = versions.max_by(it => it.major) is some(newest) and newest.uses[0]
+  was_newest_bad = counted.max_by(it => it.major) is some(was) and was.uses[0]
+  has_new_phone =
+    replaces_phones and not is_newest_bad and ahead > (if was_newest_bad { now } else { 0 })
+
+  var point = Point { waiting: 0, stuck: 0 }
+  for own in versions {
+    for age, count in own.customers {
+      match (own.uses[0], offered(counted, own, age), offered(versions, own, age)) {
+        (_, _, :bad) | (true, _, :nothing) => if not has_new_phone { point.stuck += count }
+        (true, :safe, :safe) => if ahead == 0 { point.waiting += count }
+        (true, _, :safe) | (false, :bad, :safe) => if ahead <= now { point.waiting += count }
+        else => {}
+      }
+    }
+  }
+
+  point
+}
+
+type Offered = nothing | safe | bad
+
+fn offered(versions: [Drawn], own: Drawn, age: Int) -> Offered {
+  newer = versions.filter(it => it.major > own.major and age <= Int(it.oldest_phone))
+  newest = newer.max_by(it => it.major) else return :nothing
+  if newest.uses[0] { :bad } else { :safe }
+}
+
+data Sketch { oldest_phone: PhoneAge, is_bad: Bool, is_counted: Bool }
+
+test "each month matches a model that follows every group" (
+  sketches: [Sketch; 4],
+  replaces_phones: Bool,
+  now: Few,
+) {
+  majors: [Few; 4] = [2, 0, 3, 1]
+  versions = List.filled_by(4, at => Drawn {
+    major: majors[at],
+    oldest_phone: sketches[at].oldest_phone,
+    uses: [sketches[at].is_bad, true, false],
+    customers: if sketches[at].is_counted { [1, 2, 3, 1, 2, 3] } else { [0; 6] },
+  })
+
+  var assumptions = Assumptions { ..halving(0), replacement: if replaces_phones { 100 } else { 0 } }
+  assumptions.history[month("2026-12")] = Updates { behind: 1, updated: 1 }
+  plan = drawn_plan(versions, [:announced, :supported, :supported])
+  expect Forecast(plan, assumptions, assumptions.month(now)).points[..6]
+    == List.filled_by(6, ahead => model(versions, replaces_phones, now, ahead))
 }

@@ -1,7 +1,7 @@
 import time { YearMonth }
 import ./example
 import ./phones { Census, PhoneAge }
-import ./plan { Plan }
+import ./plan { Plan, Stage }
 import ./scenario { Scenario }
 import ./version { Version, VersionNumber }
 
@@ -28,6 +28,22 @@ pub fn three_releases() -> Plan {
     release(2, :under_8, [payments], [10, 10, 10, 10, 0, 0]),
     release(3, :under_4, [statements], [100, 100, 0, 0, 0, 0]),
   ])
+}
+
+pub type Few = u8 where it <= 3
+
+// A generated version, with a tick or none for each of the three features.
+pub data Drawn { major: Few, oldest_phone: PhoneAge, uses: [Bool; 3], customers: [Few; 6] }
+
+pub fn drawn_plan(versions: [Drawn], stages: [Stage; 3]) -> Plan {
+  var plan = plan_of(versions.map(it => {
+    var customers: Census = [0; 6]
+    for age, count in it.customers { customers[age] = count }
+    release(it.major, it.oldest_phone, [1, 2, 3].filter(id => it.uses[id - 1]), customers)
+  }))
+
+  for at, stage in stages { plan.move_feature(at + 1, stage) }
+  plan
 }
 
 pub fn month(text: Str) -> YearMonth { YearMonth.parse(text) else panic("not a month") }

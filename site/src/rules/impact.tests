@@ -1,4 +1,4 @@
-import ./helpers { login, payments, plan_of, release, statements, three_releases }
+import ./helpers { Drawn, drawn_plan, login, payments, statements, three_releases }
 
 test "nobody is affected until something is retired" {
   expect split_all(three_releases()) == Split { unaffected: 246 }
@@ -39,9 +39,6 @@ test "going back to an older version isn't updating" {
   expect split_all(plan) == Split { unaffected: 46, stuck: 200 }
 }
 
-type Few = u8 where it <= 3
-data Drawn { major: Few, oldest_phone: PhoneAge, uses: [Bool; 3], customers: [Few; 6] }
-
 // Looks at one customer at a time, with none of the real code's helpers.
 fn model(versions: [Drawn], stages: [Stage; 3]) -> Split {
   var split = Split {}
@@ -70,14 +67,7 @@ fn model(versions: [Drawn], stages: [Stage; 3]) -> Split {
 
 test "the totals match a count of each customer" (drawn: List<Drawn>, stages: [Stage; 3]) {
   versions = Map.of(drawn, it => (it.major, it)).values()
-  var plan = plan_of(versions.map(it => {
-    var customers: phones.Census = [0; 6]
-    for age, count in it.customers { customers[age] = count }
-    release(it.major, it.oldest_phone, [1, 2, 3].filter(id => it.uses[id - 1]), customers)
-  }))
-
-  for at, stage in stages { plan.move_feature(at + 1, stage) }
-
+  plan = drawn_plan(versions, stages)
   expected = model(versions, stages)
   expect split_all(plan) == expected
   expect Stage.all.sum(stage => split_at(plan, stage).total()) == expected.total()

@@ -42,6 +42,12 @@ pub spec fn has_safe_offer(plan: Plan, out: [Version], from: Version, age: Phone
   }
 }
 
+pub spec fn has_unsafe_offer(plan: Plan, out: [Version], from: Version, age: PhoneAge) -> Bool {
+  any target in out {
+    is_offered(out, from, age, target) and uses_retired(plan, target)
+  }
+}
+
 pub spec fn can_update(plan: Plan, version: Version, age: PhoneAge) -> Bool {
   uses_retired(plan, version) and has_safe_offer(plan, plan.versions, version, age)
 }
@@ -71,6 +77,21 @@ pub spec fn all_able_to_update(plan: Plan) -> Int {
 
 pub spec fn all_stuck(plan: Plan) -> Int { all_affected(plan) - all_able_to_update(plan) }
 
+// Their own version is safe, but they would update into a retired feature.
+pub spec fn is_exposed(plan: Plan, version: Version, age: PhoneAge) -> Bool {
+  not uses_retired(plan, version) and has_unsafe_offer(plan, plan.versions, version, age)
+}
+
+pub spec fn exposed(plan: Plan, version: Version) -> Int {
+  PhoneAge.all.sum(age => if is_exposed(plan, version, age) {
+    Int(version.customers[Int(age)])
+  } else {
+    0
+  })
+}
+
+pub spec fn all_exposed(plan: Plan) -> Int { plan.versions.sum(version => exposed(plan, version)) }
+
 // A version that nobody was on at the count may not have been released then, or even by now.
 pub spec fn out_at_count(plan: Plan) -> [Version] {
   plan.versions.filter(version => customers(version) > 0)
@@ -96,6 +117,25 @@ pub spec fn all_able_at_count(plan: Plan) -> Int {
 // Those who can update, but only to a version that nobody was on at the count.
 pub spec fn needing_release(plan: Plan) -> Int {
   all_able_to_update(plan) - all_able_at_count(plan)
+}
+
+// Their own version is safe, and so is their update, but they may have taken one that wasn't.
+pub spec fn was_exposed(plan: Plan, version: Version, age: PhoneAge) -> Bool {
+  not uses_retired(plan, version)
+    and has_safe_offer(plan, plan.versions, version, age)
+    and has_unsafe_offer(plan, out_at_count(plan), version, age)
+}
+
+pub spec fn once_exposed(plan: Plan, version: Version) -> Int {
+  PhoneAge.all.sum(age => if was_exposed(plan, version, age) {
+    Int(version.customers[Int(age)])
+  } else {
+    0
+  })
+}
+
+pub spec fn all_once_exposed(plan: Plan) -> Int {
+  plan.versions.sum(version => once_exposed(plan, version))
 }
 
 pub spec fn has_announced(plan: Plan) -> Bool {
@@ -157,7 +197,7 @@ pub spec fn left_after(start: Int, per_thousand: Int, months: Int) -> Int {
 }
 
 // Those who could update and are expected not to have, this many months after the count. Any who
-// need a release only join the others from this month on.
+// need a release, or may have taken an unsafe update, only join the others from this month on.
 pub spec fn still_waiting(
   plan: Plan,
   assumptions: Assumptions,
@@ -166,11 +206,12 @@ pub spec fn still_waiting(
 ) -> Int {
   now = elapsed(assumptions, today)
   others = left_after(all_able_at_count(plan), pace(assumptions), min(months, now))
-  left_after(others + needing_release(plan), pace(assumptions), months - now)
+  held = needing_release(plan) + all_once_exposed(plan)
+  left_after(others + held, pace(assumptions), months - now)
 }
 
-// Those who can't update and are expected not to have a new phone that helps. One that was bought
-// before this month got the newest version that there was at the count.
+// Those who can't update or would update into a retired feature, and are expected not to have a new
+// phone that helps. One that was bought before this month got the newest version at the count.
 pub spec fn still_stuck(
   plan: Plan,
   assumptions: Assumptions,
@@ -179,7 +220,7 @@ pub spec fn still_stuck(
 ) -> Int {
   replacement = if newest_uses_retired(plan) { 0 } else { assumptions.replacement.units }
   start = if newest_at_count_uses_retired(plan) { elapsed(assumptions, today) } else { 0 }
-  left_after(all_stuck(plan), replacement, months - start)
+  left_after(all_stuck(plan) + all_exposed(plan), replacement, months - start)
 }
 
 pub spec fn stranded(plan: Plan, assumptions: Assumptions, today: YearMonth, months: Int) -> Int {
