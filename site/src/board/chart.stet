@@ -23,7 +23,7 @@ pub view Chart(assumptions: Assumptions, forecast: Forecast) {
   }
 
   live chosen = @pointed_at else @suggested else min(forecast.now, horizon)
-  live ceiling = round_ceiling(max(forecast.split.affected(), assumptions.limit))
+  live ceiling = round_ceiling(max(forecast.points[0].stranded(), assumptions.limit))
 
   <figure class="chart">
     <svg

@@ -1,4 +1,6 @@
 import test_tabs { BrowserTab, css, open_tab }
+import ../helpers { open_board }
+import ../rules/helpers as rule_helpers { chat_board }
 
 fn caption(tab: BrowserTab) -> List<Text> { tab.texts(css(".chart figcaption > *")) }
 
@@ -35,6 +37,14 @@ test "the pointer and the arrow keys read out a month" with test_tabs {
   expect caption(tab)[0] == "Mar 2027: 45,960 stranded"
   tab.press("left")
   expect caption(tab)[0] == "Mar 2027: 45,960 stranded"
+}
+
+test "the first bar fits when it has more than the affected" with test_tabs {
+  // 150,160 are affected, and 15,900 would update into a retired feature.
+  tab = open_board(chat_board())
+  expect caption(tab)[..3]
+    == ["Mar 2027: 166,060 stranded", "113,120 yet to update", "52,940 can't"]
+  expect tab.texts(css(".chart .count")) == ["0", "100K", "200K"]
 }
 
 test "the scale holds the tallest bar, with little to spare" (highest: u32) {

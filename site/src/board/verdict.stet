@@ -57,7 +57,16 @@ fn reason(scenario: Scenario, forecast: Forecast) -> Text {
       "Switching off all that's announced then would strand a projected {words.customers(stranded)}, within your limit of {limit}."
     }
     :over_limit(:old_phones) => {
-      "{words.customers(forecast.split.stuck)} can't update, which is over your limit of {limit} however fast the others do."
+      (stuck, exposed) = (forecast.split.stuck, forecast.exposed)
+      who = if exposed == 0 {
+        "can't update"
+      } else if stuck == 0 {
+        "would update into a retired feature"
+      } else {
+        "can't update or would update into a retired feature"
+      }
+
+      "{words.customers(stuck + exposed)} {who}, which is over your limit of {limit} however fast the others do."
     }
     :over_limit(:no_pace) => {
       "Nobody is expected to update, since the recent pace is zero. Enter it under Pace."

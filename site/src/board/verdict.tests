@@ -1,8 +1,9 @@
 import json
 import test_tabs { BrowserTab, css, open_blank_tab, open_tab, wait }
-import ../helpers { open_board, set_limit, verdict }
+import ../helpers { figures, go_to, open_board, set_limit, verdict }
 import ../rules/example
-import ../rules/helpers as rule_helpers { chat_board, month }
+import ../rules/helpers as rule_helpers { chat_board, login, month, plan_of, release }
+import ../rules/scenario { Scenario }
 
 with test_tabs
 
@@ -37,9 +38,30 @@ test "when there's no month, the page says whether phones or the pace are to bla
 test "those who would update into a retired feature count toward the limit" {
   tab = open_board(chat_board())
   expect verdict(tab) == "No safe month"
+  expect reason_in(tab).starts_with(
+    "52,940 customers can't update or would update into a retired feature, which is over your limit of 40,000"
+  )
+
   set_limit(tab, "60000")
   expect verdict(tab) == "April 2028"
   expect reason_in(tab).contains("a projected 59,161 customers")
+}
+
+test "new phones help those who would update into a retired feature" {
+  tab = open_board(chat_board())
+  go_to(tab, "Pace")
+  tab.type("Percent who replace it each month", "2")
+  go_to(tab, "Board")
+  expect verdict(tab) == "September 2028"
+  expect reason_in(tab).contains("a projected 38,848 customers")
+}
+
+test "there can be no safe month though nobody is affected yet" {
+  var board = Scenario.blank(month("2027-03"))
+  board.plan = plan_of([release(1, :older, [], [1; 6]), release(2, :under_4, [login], [0; 6])])
+  tab = open_board(board.with_move(login, :announced))
+  expect figures(tab) == ["0", "0", "0"] and verdict(tab) == "No safe month"
+  expect reason_in(tab).starts_with("2 customers would update into a retired feature, which is")
 }
 
 test "a limit that isn't a count is turned down" {

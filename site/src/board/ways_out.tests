@@ -1,8 +1,8 @@
 import json
 import test_tabs { css, open_tab }
-import ../helpers { figures, go_to, set_limit, type_over, verdict }
+import ../helpers { figures, go_to, open_board, set_limit, type_over, verdict }
 import ../rules/example
-import ../rules/helpers as rule_helpers { month }
+import ../rules/helpers as rule_helpers { chat_board, month }
 
 with test_tabs
 
@@ -25,6 +25,14 @@ test "each way out says what it would give, and gives it" {
   tab.click("Raise limit")
   expect verdict(tab) == "March 2028"
   expect tab.value("Most customers we'd strand") == "26726"
+}
+
+test "the ways out allow for those who would update into a retired feature" {
+  expect open_board(chat_board()).texts(css(".ways-out p")) == [
+    "Keep Chat v1, and switch off the rest in April 2027.",
+    "Release a version for phones up to 7 years old that avoids the retired features, and switch off in October 2027. 35,510 more could then update.",
+    "Accept 60,716 stranded, and switch off in March 2028.",
+  ]
 }
 
 test "the release that's named gives the month that's named" {

@@ -11,8 +11,20 @@ pub data Offer { number: VersionNumber, stage: Stage }
 // There's an entry for each PhoneAge, which is none if no version runs on such a phone.
 pub type AppStore { newest: List<Offer?> }
 
-// `out` has the versions that have been released.
-pub fn AppStore.new(plan: Plan, out: [Version]) -> AppStore {
+pub fn this_month(plan: Plan) -> AppStore {
+  claim result.is_for(plan, plan.versions)
+
+  stocked_with(plan, plan.versions)
+}
+
+// A version that nobody was on at the count is only on offer from this month.
+pub fn at_count(plan: Plan) -> AppStore {
+  claim result.is_for(plan, promises.out_at_count(plan))
+
+  stocked_with(plan, plan.versions.filter(it => it.total() > 0))
+}
+
+fn stocked_with(plan: Plan, out: [Version]) -> AppStore {
   claim result.is_for(plan, out)
 
   AppStore { newest: PhoneAge.all.map(age => newest_for(plan, out, age)) }
@@ -22,6 +34,7 @@ pub spec fn AppStore.is_for(self, plan: Plan, out: [Version]) -> Bool {
   every from: Version {
     every age: PhoneAge {
       @is_safe(from, age) == promises.has_safe_offer(plan, out, from, age)
+        and @is_unsafe(from, age) == promises.has_unsafe_offer(plan, out, from, age)
     }
   }
 }
@@ -39,4 +52,9 @@ pub fn AppStore.offer(self, from: Version, age: PhoneAge) -> Offer? {
 // There's an update, and it avoids every retired feature.
 pub fn AppStore.is_safe(self, from: Version, age: PhoneAge) -> Bool {
   @offer(from, age) is some(offer) and offer.stage == :supported
+}
+
+// There's an update, and it uses a retired feature.
+pub fn AppStore.is_unsafe(self, from: Version, age: PhoneAge) -> Bool {
+  @offer(from, age) is some(offer) and offer.stage != :supported
 }

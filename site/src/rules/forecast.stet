@@ -10,6 +10,7 @@ import ./promises
 pub const horizon = 36
 
 // Those who would lose a feature at the start of a month. The `waiting` could update and haven't.
+// The `stuck` can't update, or would update into a retired feature.
 pub data Point { waiting: Int, stuck: Int }
 
 pub fn Point.stranded(self) -> Int { @waiting + @stuck }
@@ -21,6 +22,8 @@ pub type Suggestion = nothing_announced | counts_too_old | over_limit(Obstacle) 
 
 pub data Forecast {
   split: Split,
+  // This many of the unaffected would update into a retired feature.
+  exposed: Int,
   // There's a point for the month of the count, and one for each month after it.
   points: List<Point>,
   // This month's place among the points, which is past their end if the count is very old.
@@ -39,9 +42,10 @@ pub fn Forecast.new(plan: Plan, assumptions: Assumptions, today: YearMonth) -> F
 
   claim (result.suggestion is :month(_)) == promises.has_safe_month(plan, assumptions, today)
 
-  // The harm: however fast others update, waiting does nothing for a phone that's too old.
+  // The harm: however fast others update, waiting does nothing for a phone that's too old, or for
+  // anyone who's offered a retired feature.
   claim if result.suggestion is :month(_) and assumptions.replacement == 0 {
-    promises.all_stuck(plan) <= limit
+    promises.all_stuck(plan) + promises.all_exposed(plan) <= limit
   }
 
   // The harm: nobody is taken to have already installed a version that may not be out.
@@ -58,7 +62,8 @@ pub fn Forecast.new(plan: Plan, assumptions: Assumptions, today: YearMonth) -> F
   claim if result.suggestion is :over_limit(obstacle) {
     stuck_at_end = promises.still_stuck(plan, assumptions, today, promises.last_month)
     match obstacle {
-      :old_phones => stuck_at_end > limit and promises.all_stuck(plan) > limit
+      :old_phones =>
+        stuck_at_end > limit and promises.all_stuck(plan) + promises.all_exposed(plan) > limit
       :no_pace => stuck_at_end <= limit and promises.pace(assumptions) == 0
       :slow_pace => stuck_at_end <= limit and promises.pace(assumptions) > 0
     }
@@ -67,6 +72,7 @@ pub fn Forecast.new(plan: Plan, assumptions: Assumptions, today: YearMonth) -> F
   claim result.split.total() == plan.versions.sum(version => promises.customers(version))
   claim result.split.can_update == promises.all_able_to_update(plan)
   claim result.split.stuck == promises.all_stuck(plan)
+  claim result.exposed == promises.all_exposed(plan)
   claim result.now == elapsed
   claim result.points.size == promises.last_month + 1
   claim every ahead, point in result.points {
@@ -76,8 +82,9 @@ pub fn Forecast.new(plan: Plan, assumptions: Assumptions, today: YearMonth) -> F
   }
 
   split = impact.split_all(plan)
+  exposed = impact.exposed(plan)
   now = max(0, assumptions.counted_in.months_until(today))
-  points = project(plan, assumptions, today, split)
+  points = project(plan, assumptions, today, split, exposed)
   prove every ahead in 0..=horizon {
     points[ahead].stranded() == promises.stranded(plan, assumptions, today, ahead)
   }
@@ -98,7 +105,7 @@ pub fn Forecast.new(plan: Plan, assumptions: Assumptions, today: YearMonth) -> F
     lemmas.releases_take_time(plan, assumptions, today, assumptions.counted_in.months_until(month))
   }
 
-  Forecast { split, points, now, suggestion }
+  Forecast { split, exposed, points, now, suggestion }
 }
 
 // A new phone gets the newest version, which only helps if that avoids every retired feature.
@@ -109,9 +116,16 @@ pub fn useful_replacement(plan: Plan, assumptions: Assumptions) -> Percent {
   if impact.stage_of(plan, newest) == :supported { assumptions.replacement } else { 0 }
 }
 
-fn project(plan: Plan, assumptions: Assumptions, today: YearMonth, split: Split) -> List<Point> {
+fn project(
+  plan: Plan,
+  assumptions: Assumptions,
+  today: YearMonth,
+  split: Split,
+  exposed: Int,
+) -> List<Point> {
   proved require split.can_update == promises.all_able_to_update(plan)
   proved require split.stuck == promises.all_stuck(plan) and split.stuck >= 0
+  proved require exposed == promises.all_exposed(plan) and exposed >= 0
   claim result.size == horizon + 1
   claim every ahead, point in result {
     point.waiting == promises.still_waiting(plan, assumptions, today, ahead)
@@ -126,9 +140,13 @@ fn project(plan: Plan, assumptions: Assumptions, today: YearMonth, split: Split)
   }
 
   now = max(0, assumptions.counted_in.months_until(today))
-  waiting = dwindle(split.can_update, assumptions.pace(), impact.needing_release(plan), now)
-  held_stuck = if did_new_phones_help(plan) { 0 } else { split.stuck }
-  stuck = dwindle(split.stuck, useful_replacement(plan, assumptions), held_stuck, now)
+  once_exposed = impact.once_exposed(plan)
+  held_waiting = impact.needing_release(plan) + once_exposed
+  waiting = dwindle(split.can_update + once_exposed, assumptions.pace(), held_waiting, now)
+
+  no_way_out = split.stuck + exposed
+  held_stuck = if did_new_phones_help(plan) { 0 } else { no_way_out }
+  stuck = dwindle(no_way_out, useful_replacement(plan, assumptions), held_stuck, now)
   List.filled_by(horizon + 1, ahead => Point { waiting: waiting[ahead], stuck: stuck[ahead] })
 }
 

@@ -69,9 +69,9 @@ test "earlier months count only if the update that was offered in them was safe"
   plan.add_version(release(3, :under_2, [login], [24, 0, 0, 0, 0, 0]))
   plan.add_version(release(4, :under_2, [], [0; 6]))
 
-  // Version 2 is safe, but 3 was on offer until 4 came out.
+  // Version 2 is safe, but 3 was on offer until 4 came out, so its 7 customers wait too.
   points = Forecast(plan, halving(0), month("2027-03")).points
-  expect points[..5].map(it => it.waiting) == [1024, 1024, 1024, 512, 256]
+  expect points[..5].map(it => it.waiting) == [1031, 1031, 1031, 516, 258]
 }
 
 test "past new phones count only if the newest version at the count was safe" {

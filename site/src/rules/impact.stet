@@ -83,8 +83,7 @@ pub fn needing_release(plan: Plan) -> Int {
   claim 0 <= result <= promises.all_able_to_update(plan)
 
   if plan.versions.all(it => it.total() > 0) { return 0 }
-  store = AppStore(plan, plan.versions)
-  earlier = AppStore(plan, plan.versions.filter(it => it.total() > 0))
+  (store, earlier) = (app_store.this_month(plan), app_store.at_count(plan))
   var had_way_out = 0
   for version in plan.versions { had_way_out += able_at_count(plan, store, earlier, version) }
   split_all(plan).can_update - had_way_out
@@ -98,6 +97,33 @@ fn able_at_count(plan: Plan, store: AppStore, earlier: AppStore, version: Versio
 
   if stage_of(plan, version) == :supported { return 0 }
   version.customers_where(age => store.is_safe(version, age) and earlier.is_safe(version, age))
+}
+
+// Those whose own version is safe, but who would update into a retired feature. They aren't
+// affected yet, so a Split has them among the unaffected.
+pub fn exposed(plan: Plan) -> Int {
+  claim result == promises.all_exposed(plan) and result >= 0
+
+  store = app_store.this_month(plan)
+  unaffected_where(plan, (version, age) => store.is_unsafe(version, age))
+}
+
+// Those whose own version and update are safe, but who were offered an unsafe one until this month.
+pub fn once_exposed(plan: Plan) -> Int {
+  claim result == promises.all_once_exposed(plan) and result >= 0
+
+  (store, earlier) = (app_store.this_month(plan), app_store.at_count(plan))
+  unaffected_where(plan, (version, age) => {
+    earlier.is_unsafe(version, age) and store.is_safe(version, age)
+  })
+}
+
+fn unaffected_where(plan: Plan, is_counted: fn(Version, PhoneAge) -> Bool) -> Int {
+  plan.versions.sum(version => if stage_of(plan, version) == :supported {
+    version.customers_where(age => is_counted(version, age))
+  } else {
+    0
+  })
 }
 
 // Splits the customers whose version has got to this stage. The three stages share everyone out.
@@ -124,7 +150,7 @@ fn split_versions(plan: Plan, versions: [Version]) -> Split {
   claim result.can_update == versions.sum(version => promises.able_to_update(plan, version))
   claim result.unaffected >= 0 and result.can_update >= 0 and result.stuck >= 0
 
-  store = AppStore(plan, plan.versions)
+  store = app_store.this_month(plan)
   var sum = Split {}
   for version in versions {
     split = split_version(plan, store, version)
