@@ -9,6 +9,7 @@ pub view Basis(scenario: Scenario) {
   assumptions = scenario.assumptions
   replacement = forecast.useful_replacement(scenario.plan, assumptions)
   needing_release = impact.needing_release(scenario.plan)
+  once_exposed = impact.once_exposed(scenario.plan)
 
   <dl class="basis">
     <Fact label="Recent pace of updating" section={:pace}>
@@ -28,6 +29,11 @@ pub view Basis(scenario: Scenario) {
   if needing_release > 0 {
     <p class="caveat">
       "{words.customers(needing_release)} can only update to a version that nobody was on at the count. The forecast supposes that it comes out this month."
+    </p>
+  }
+  if once_exposed > 0 {
+    <p class="caveat">
+      "{words.customers(once_exposed)} on safe versions may have taken an unsafe update since the count. The forecast has them as yet to update, from this month."
     </p>
   }
 }

@@ -77,7 +77,12 @@ view Cohort(plan: Plan, version: Version, age: PhoneAge) {
   if @customers == 0 {
     <span class="cohort muted">"–"</span>
   } else {
-    <span class="cohort" class.can-update={@fate is :can_update(_)} class.stuck={@fate is :stuck}>
+    <span
+      class="cohort"
+      class.can-update={@fate is :can_update(_)}
+      class.exposed={@fate is :exposed(_)}
+      class.stuck={@fate is :stuck}
+    >
       <b>{locale.number(@customers)}</b>
       if @fate is not :unaffected { " " <small>{advice(@fate)}</small> }
     </span>
@@ -87,6 +92,7 @@ view Cohort(plan: Plan, version: Version, age: PhoneAge) {
 fn advice(fate: impact.Fate) -> Text {
   match fate {
     :unaffected => "unaffected"
+    :exposed(target) => "would update to {target.label()}"
     :can_update(target) => "update to {target.label()}"
     :stuck => "can't update"
   }
@@ -97,7 +103,8 @@ fn retired_in(plan: Plan, version: Version) -> Text {
   if retired.is_empty() { "None" } else { retired.map(it => it.name).join(", ") }
 }
 
-// A line for each affected group, for whoever writes to the customers.
+// A line for each group that's affected, or would be by its update, for whoever writes to the
+// customers.
 fn as_csv(plan: Plan) -> Text {
   var file = csv.Writer.for_people(',')
   file.write_row(["Version", "Phone age", "Customers", "Outcome", "Retired features"])
@@ -106,6 +113,12 @@ fn as_csv(plan: Plan) -> Text {
       (customers, fate) = (version.customers_on(age), impact.fate(plan, version, age))
       if customers == 0 or fate is :unaffected { continue }
 
+      culprit = if fate is :exposed(target) {
+        plan.version(target) else panic("only a listed version is offered")
+      } else {
+        version
+      }
+
       // Without the "v", a spreadsheet would turn version 4.10 into the number 4.1.
       label = "v{version.number.label()}"
       file.write_row([
@@ -113,7 +126,7 @@ fn as_csv(plan: Plan) -> Text {
         "{age.years} years",
         "{customers}",
         advice(fate),
-        retired_in(plan, version),
+        retired_in(plan, culprit),
       ])
     }
   }

@@ -51,6 +51,19 @@ test "the CSV has the affected groups and no others" {
   ]
 }
 
+test "a group that would update into a retired feature stands out, and is in the CSV" {
+  tab = open_board(chat_board())
+  expect tab.texts(css(".cohort.exposed"))
+    == ["8,600 would update to 6.3", "7,300 would update to 6.3"]
+  tab.click("Download CSV")
+  expect tab.downloads()[0].text().lines()[4..8] == [
+    "v6.3,6–7 years,26300,can't update,Chat v1",
+    "v5.6,6–7 years,8600,would update to 6.3,Chat v1",
+    "v5.1,6–7 years,7300,would update to 6.3,Chat v1",
+    "v4.9,0–1 years,5200,update to 7.0,Payments API v1",
+  ]
+}
+
 test "a long name is wrapped in the table, and not cut off" {
   set_time_limit(120s)
   tab = open_tab("/")

@@ -8,7 +8,7 @@ import ./chart { Chart }
 import ./cohorts { Cohorts }
 import ./crowd { Crowd }
 import ./lane { Lane }
-import ./verdict { LimitField, PinnedVerdict, Verdict }
+import ./verdict { ExposedNote, LimitField, PinnedVerdict, Verdict }
 import ./ways_out { WaysOut }
 import ./welcome { Welcome }
 
@@ -37,6 +37,7 @@ pub view BoardScreen() {
     <section class="panel outlook" aria-label="Forecast">
       <Verdict scenario={@shown} forecast={@forecast}/>
       <Chart assumptions={@shown.assumptions} forecast={@forecast}/>
+      <ExposedNote count={@forecast.exposed}/>
       <LimitField/>
       <WaysOut scenario={@shown} is_preview={@board.planned is not none}/>
       <Basis scenario={@shown}/>

@@ -1,8 +1,10 @@
 import json
 import test_tabs { BrowserTab, css, open_tab, wait }
-import ../helpers { card, cards_in, go_to, lane_totals, set_limit, verdict }
-import ../rules/helpers as rule_helpers { long_history, month }
+import ../helpers { card, cards_in, figures, go_to, lane_totals, open_board, set_limit, verdict }
+import ../rules/example
+import ../rules/helpers as rule_helpers { chat_board, long_history, month, release }
 import ../rules/scenario { Scenario }
+import ../rules/version { Version, VersionNumber }
 
 with test_tabs
 
@@ -24,6 +26,40 @@ test "each customer is in one column, though Payments and XML share 12,560 of th
     == ["43,500 can update · 1,150 can't", "930 can update · 380 can't"]
   expect tab.texts(css(".lane-announced .users"))
     == ["In 3.8–4.9 · 45,960 customers", "In 3.8, 4.2 · 12,560 customers"]
+}
+
+test "those who would update into a retired feature are beside the forecast, and in no total" {
+  expect not open_tab("/").screen().contains("would update")
+
+  tab = open_board(chat_board())
+  expect tab.texts(css(".exposed-note b"))
+    == ["15,900 customers would update into a retired feature."]
+  expect lane_totals(tab) == ["329,840 unaffected", "148,850 on notice", "1,310 cut off"]
+}
+
+test "after a safe release, those who may have taken the bad update are yet to update" {
+  var board = chat_board()
+  board.plan.add_version(Version {
+    number: VersionNumber { major: 7, minor: 1 },
+    oldest_phone: :under_8,
+  })
+
+  tab = open_board(board)
+  expect figures(tab) == ["150,160", "148,630", "1,530"]
+  expect not tab.is_visible(css(".exposed-note")) and tab.count(css(".cohort.exposed")) == 0
+  expect verdict(tab) == "October 2027"
+  expect tab.has_text(css(".reason"), "a projected 36,036 customers")
+  expect tab.texts(css(".caveat"))[1].starts_with("15,900 customers on safe versions may have")
+}
+
+test "a new version that uses a retired feature is nobody's way out, and hides the safe ones" {
+  var board = example.bank(month("2027-03"))
+  payments = board.plan.features_at(:announced)[0]
+  board.plan.add_version(release(8, :under_6, [payments.id], [0; 6]))
+  tab = open_board(board)
+  expect figures(tab) == ["45,960", "14,230", "31,730"] and verdict(tab) == "No safe month"
+  expect tab.texts(css(".exposed-note b"))
+    == ["380,140 customers would update into a retired feature."]
 }
 
 test "a card says what its next move would do" {

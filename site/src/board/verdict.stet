@@ -22,6 +22,15 @@ pub view PinnedVerdict(suggestion: Suggestion) {
   </p>
 }
 
+// Explains why the forecast has more customers than the totals do.
+pub view ExposedNote(count: Int) {
+  if count == 0 { return }
+  <p class="exposed-note">
+    <b class="stuck">"{words.customers(count)} would update into a retired feature."</b>
+    " They aren't affected today, but are stranded as soon as they take their update, so the forecast counts them with those who can't update."
+  </p>
+}
+
 pub view LimitField() {
   <label class="limit">
     "Most customers we'd strand"

@@ -111,7 +111,7 @@ view Replacement() {
       <hgroup>
         <h2>"New phones"</h2>
         <p>
-          "Customers who can't update stay stranded until they replace their phone. At zero, the forecast doesn't count on that."
+          "Customers who can't update, or would update into a retired feature, stay stranded until they replace their phone. At zero, the forecast doesn't count on that."
         </p>
       </hgroup>
     </header>

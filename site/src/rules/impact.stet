@@ -8,7 +8,8 @@ import ./plan { Plan, Stage }
 import ./promises
 import ./version { Version, VersionNumber }
 
-pub type Fate = unaffected | can_update(to: VersionNumber) | stuck
+// The `exposed` aren't affected yet, but would update into a retired feature.
+pub type Fate = unaffected | exposed(to: VersionNumber) | can_update(to: VersionNumber) | stuck
 
 pub data Split { unaffected: Int = 0, can_update: Int = 0, stuck: Int = 0 }
 
@@ -31,9 +32,10 @@ fn uses_any_at(plan: Plan, version: Version, stage: Stage) -> Bool {
 
 // What happens to the customers who have this version on a phone of this age.
 pub fn fate(plan: Plan, version: Version, age: PhoneAge) -> Fate {
-  claim (result is :unaffected) == not promises.uses_retired(plan, version)
+  claim (result is :unaffected | :exposed(_)) == not promises.uses_retired(plan, version)
+  claim (result is :exposed(_)) == promises.is_exposed(plan, version, age)
   claim (result is :can_update(_)) == promises.can_update(plan, version, age)
-  claim if result is :can_update(number) {
+  claim if result is :can_update(number) | :exposed(number) {
     any target in plan.versions {
       target.number == number and promises.is_offered(plan.versions, version, age, target)
     }
@@ -48,10 +50,16 @@ pub fn fate(plan: Plan, version: Version, age: PhoneAge) -> Fate {
     }
   }
 
-  if stage_of(plan, version) == :supported { return :unaffected }
-  newest = app_store.newest_for(plan, plan.versions, age) else return :stuck
-  is_way_out = newest.number > version.number and newest.stage == :supported
-  if is_way_out { :can_update(newest.number) } else { :stuck }
+  is_affected = stage_of(plan, version) != :supported
+  match app_store.newest_for(plan, plan.versions, age) {
+    some(offer) if offer.number > version.number => match (is_affected, offer.stage) {
+      (false, :supported) => :unaffected
+      (false, _) => :exposed(offer.number)
+      (true, :supported) => :can_update(offer.number)
+      (true, _) => :stuck
+    }
+    else => if is_affected { :stuck } else { :unaffected }
+  }
 }
 
 // Every card asks for its own totals, so what's on offer is found once for each and passed in.
