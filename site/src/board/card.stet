@@ -34,16 +34,19 @@ pub view Card(feature: Feature) {
 
 view IfAnnounced(feature: Feature) {
   live effect = moves.of_announcing(state.scenario, feature.id, state.today)
+  live updaters = impact.reached_by_update(state.plan, feature)
 
   <p class="effect">
     if @effect.affected == 0 and @effect.stuck == 0 {
-      "Announcing it adds nobody."
+      "Announcing it adds " <OnlyUpdaters count={@updaters} otherwise="nobody"/> "."
     } else if @effect.stuck == 0 {
       "Announcing it adds {locale.number(@effect.affected)} affected, who can all update."
+      <AlsoUpdaters count={@updaters}/>
     } else {
       "Announcing it adds {locale.number(@effect.affected)} affected, and "
       <b class="stuck">"{locale.number(@effect.stuck)} who can't update"</b>
       "."
+      <AlsoUpdaters count={@updaters}/>
     }
   </p>
   <footer>
@@ -60,20 +63,35 @@ view IfAnnounced(feature: Feature) {
 
 view IfOff(feature: Feature) {
   live added = moves.of_switching_off(state.scenario, feature.id)
+  live updaters = impact.reached_by_update(state.plan, feature)
 
   <p class="effect">
     if @added.total() == 0 {
-      "Switching it off cuts off nobody new."
+      "Switching it off cuts off " <OnlyUpdaters count={@updaters} otherwise="nobody new"/> "."
     } else {
       "Switching it off cuts off {locale.number(@added.total())} more, of whom "
       <b class.stuck={@added.stuck > 0}>"{locale.number(@added.stuck)} can't update"</b>
       "."
+      <AlsoUpdaters count={@updaters}/>
     }
   </p>
   <footer>
     <Step feature={feature} to={:supported} label="Keep"/>
     <Step feature={feature} to={:off} label="Switch off"/>
   </footer>
+}
+
+view OnlyUpdaters(count: Int, otherwise: Str) {
+  if count == 0 {
+    {otherwise}
+  } else {
+    <b class="stuck">"{locale.number(count)} who would update into it"</b>
+  }
+}
+
+view AlsoUpdaters(count: Int) {
+  if count == 0 { return }
+  " Another " <b class="stuck">"{locale.number(count)} would update into it"</b> "."
 }
 
 // Moves the card without a drag. The card is drawn anew, so the focus has to be sent after it.

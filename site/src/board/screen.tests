@@ -76,6 +76,36 @@ test "a card says what its next move would do" {
     == ["Safe in Mar 2028", "Safe in Jun 2028", "No safe month", "No safe month"]
 }
 
+fn effect_of(tab: BrowserTab, name: Str) -> Text {
+  at = tab.texts(css(".feature h3")).find(name) else panic("there's no such card")
+  tab.texts(css(".effect"))[at]
+}
+
+test "a card and its month take in those who would update into its feature" {
+  tab = open_board(chat_board())
+  expect effect_of(tab, "Chat v1")
+    == "Switching it off cuts off 104,200 more, of whom 26,300 can't update. Another 15,900 would update into it."
+  set_limit(tab, "60000")
+  tab.click("Keep Chat v1")
+  expect effect_of(tab, "Chat v1")
+    == "Announcing it adds 104,200 affected, and 35,510 who can't update. Another 15,900 would update into it."
+  expect tab.texts(css(".feature .badge")).last() == "Safe in Apr 2028"
+}
+
+test "a card doesn't say that it adds nobody when some would update into it" {
+  var board = example.bank(month("2027-03"))
+  video = board.plan.add_feature("Video")
+  board.plan.add_version(release(8, :under_2, [video], [0; 6]))
+  for feature in board.plan.features_at(:announced) {
+    board.plan.move_feature(feature.id, :supported)
+  }
+
+  tab = open_board(board)
+  expect effect_of(tab, "Video") == "Announcing it adds 145,800 who would update into it."
+  tab.click("Announce Video")
+  expect effect_of(tab, "Video") == "Switching it off cuts off 145,800 who would update into it."
+}
+
 test "the month on a card is the one that announcing it gives" {
   tab = open_tab("/")
   expect tab.texts(css(".feature .badge"))[1] == "Safe in Jun 2028"

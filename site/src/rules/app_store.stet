@@ -6,7 +6,7 @@ import ./promises
 import ./version { Version, VersionNumber }
 
 // A version, and the stage of the furthest feature that it uses.
-pub data Offer { number: VersionNumber, stage: Stage }
+pub data Offer { number: VersionNumber, uses: List<Int>, stage: Stage }
 
 // There's an entry for each PhoneAge, which is none if no version runs on such a phone.
 pub type AppStore { newest: List<Offer?> }
@@ -41,20 +41,20 @@ pub spec fn AppStore.is_for(self, plan: Plan, out: [Version]) -> Bool {
 
 pub fn newest_for(plan: Plan, out: [Version], age: PhoneAge) -> Offer? {
   newest = try out.filter(it => it.runs_on(age)).max_by(it => it.number)
-  Offer { number: newest.number, stage: impact.stage_of(plan, newest) }
+  Offer { number: newest.number, uses: newest.uses, stage: impact.stage_of(plan, newest) }
 }
 
-pub fn AppStore.offer(self, from: Version, age: PhoneAge) -> Offer? {
-  newest = try @newest[Int(age)]
-  if newest.number > from.number { newest } else { none }
+// There's an update, and it's of the kind that's wanted.
+pub fn AppStore.offers(self, from: Version, age: PhoneAge, is_wanted: fn(Offer) -> Bool) -> Bool {
+  @newest[Int(age)] is some(offer) and offer.number > from.number and is_wanted(offer)
 }
 
 // There's an update, and it avoids every retired feature.
 pub fn AppStore.is_safe(self, from: Version, age: PhoneAge) -> Bool {
-  @offer(from, age) is some(offer) and offer.stage == :supported
+  @offers(from, age, it => it.stage == :supported)
 }
 
 // There's an update, and it uses a retired feature.
 pub fn AppStore.is_unsafe(self, from: Version, age: PhoneAge) -> Bool {
-  @offer(from, age) is some(offer) and offer.stage != :supported
+  @offers(from, age, it => it.stage != :supported)
 }

@@ -4,7 +4,7 @@
 // once, however many retired features it uses, so nobody can be counted twice.
 import ./app_store { AppStore }
 import ./phones { PhoneAge }
-import ./plan { Plan, Stage }
+import ./plan { Feature, Plan, Stage }
 import ./promises
 import ./version { Version, VersionNumber }
 
@@ -126,6 +126,18 @@ pub fn once_exposed(plan: Plan) -> Int {
   })
 }
 
+// Those whom a feature's next move would only reach through their update. It leaves out any whose
+// update another feature has taken that far already.
+pub fn reached_by_update(plan: Plan, feature: Feature) -> Int {
+  claim result == plan.versions.sum(version => promises.reached_by_update(plan, version, feature))
+
+  store = app_store.this_month(plan)
+  unaffected_where(plan, (version, age) => {
+    store.offers(version, age, it => it.stage == feature.stage and it.uses.has(feature.id))
+      and not version.uses.has(feature.id)
+  })
+}
+
 fn unaffected_where(plan: Plan, is_counted: fn(Version, PhoneAge) -> Bool) -> Int {
   plan.versions.sum(version => if stage_of(plan, version) == :supported {
     version.customers_where(age => is_counted(version, age))
@@ -184,4 +196,18 @@ pub proof fn retiring_more_frees_nobody(
   }
 
   claim if fate(before, version, age) is :stuck { fate(after, version, age) is :stuck }
+}
+
+// The harm: a card mustn't miss anyone whom announcing it would expose, or count them again.
+pub proof fn announcing_exposes_those_it_reaches(
+  before: Plan,
+  after: Plan,
+  feature: Feature,
+  version: Version,
+  age: PhoneAge,
+) {
+  require before.features.has(feature) and feature.stage == :supported
+  require promises.is_moved(before, after, feature.id, :announced)
+  claim promises.is_reached_by_update(before, version, age, feature)
+    == (promises.is_exposed(after, version, age) and not promises.is_exposed(before, version, age))
 }

@@ -1,4 +1,6 @@
-import ./helpers { Drawn, drawn_plan, login, payments, statements, three_releases }
+import ./helpers {
+  Drawn, drawn_plan, login, payments, plan_of, release, statements, three_releases,
+}
 
 test "nobody is affected until something is retired" {
   expect split_all(three_releases()) == Split { unaffected: 246 }
@@ -37,6 +39,20 @@ test "going back to an older version isn't updating" {
   var plan = three_releases()
   plan.move_feature(statements, :off)
   expect split_all(plan) == Split { unaffected: 46, stuck: 200 }
+}
+
+test "a move that exposes some is noticed, even if as many others stop being only exposed" {
+  var plan = plan_of([
+    release(1, :older, [payments], [5, 0, 0, 0, 0, 0]),
+    release(2, :older, [], [0, 5, 0, 0, 0, 0]),
+    release(3, :under_4, [payments], [0; 6]),
+    release(4, :under_2, [login, statements], [0; 6]),
+  ])
+  plan.move_feature(login, :announced)
+  expect plan.features.map(it => reached_by_update(plan, it)) == [5, 0, 5]
+  expect exposed(plan) == 5
+  plan.move_feature(payments, :announced)
+  expect exposed(plan) == 5
 }
 
 // Looks at one customer at a time, with none of the real code's helpers.

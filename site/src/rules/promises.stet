@@ -92,6 +92,25 @@ pub spec fn exposed(plan: Plan, version: Version) -> Int {
 
 pub spec fn all_exposed(plan: Plan) -> Int { plan.versions.sum(version => exposed(plan, version)) }
 
+// The feature's next move misses their own version, and is the first to take their update so far.
+pub spec fn is_reached_by_update(plan: Plan, version: Version, age: PhoneAge, feature: Feature) -> Bool {
+  not uses_retired(plan, version)
+    and not version.uses.has(feature.id)
+    and (any target in plan.versions {
+      is_offered(plan.versions, version, age, target)
+        and target.uses.has(feature.id)
+        and is_at(plan, target, feature.stage)
+    })
+}
+
+pub spec fn reached_by_update(plan: Plan, version: Version, feature: Feature) -> Int {
+  PhoneAge.all.sum(age => if is_reached_by_update(plan, version, age, feature) {
+    Int(version.customers[Int(age)])
+  } else {
+    0
+  })
+}
+
 // A version that nobody was on at the count may not have been released then, or even by now.
 pub spec fn out_at_count(plan: Plan) -> [Version] {
   plan.versions.filter(version => customers(version) > 0)
