@@ -69,3 +69,41 @@ test "a cell that's open while another tab changes its row keeps that change" {
   tab.press("enter")
   expect tab.texts(css(".count"))[30..36] == ["601", "1,900", "3,100", "2,800", "1,700", "9,150"]
 }
+
+fn open_february_counts() -> BrowserTab {
+  tab = open_customers()
+  tab.type(css("select"), "February 2027")
+  tab.reload()
+  go_to(tab, "Customers")
+  tab
+}
+
+test "a count that's typed over last month's is dated this month, or isn't saved" {
+  set_time_limit(120s)
+  tab = open_february_counts()
+  type_over(tab, "1,150", "1,200")
+  expect tab.is_visible("Which month are these counts from?")
+  tab.click("Cancel")
+  expect tab.texts(css(".count"))[35] == "1,150" and tab.value(css("select")) == "2027-02"
+
+  type_over(tab, "1,150", "1,200")
+  expect tab.value(css("dialog select")) == "2027-03"
+  tab.click("Save")
+  expect figures(tab) == ["46,010", "44,430", "1,580"] and verdict(tab) == "March 2028"
+  expect tab.has_text(css(".reason"), "a projected 4,635 customers")
+
+  tab.click("Undo")
+  go_to(tab, "Customers")
+  expect tab.texts(css(".count"))[35] == "1,150" and tab.value(css("select")) == "2027-02"
+}
+
+test "a count can be corrected and keep its old month" {
+  set_time_limit(120s)
+  tab = open_february_counts()
+  type_over(tab, "1,150", "1,200")
+  tab.type(css("dialog select"), "February 2027")
+  tab.click("Save")
+  go_to(tab, "Board")
+  expect verdict(tab) == "January 2028"
+  expect tab.has_text(css(".reason"), "a projected 4,999 customers")
+}
