@@ -1,14 +1,7 @@
-import test_tabs { BrowserTab, css, open_tab, wait }
-import ./helpers { choose_from_file_menu, figures }
+import test_tabs { css, open_tab }
+import ./helpers { choose_from_file_menu, figures, open_file }
 
 with test_tabs
-
-fn open_file(tab: BrowserTab, contents: [u8]) {
-  choose_from_file_menu(tab, "Open a file…")
-  tab.add_file("board.json", "application/json", contents)
-  tab.drop_files(css(".drop-zone"), ["board.json"])
-  wait(1s)
-}
 
 test "a board that's saved to a file opens in another browser" {
   tab = open_tab("/")

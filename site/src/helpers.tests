@@ -1,6 +1,6 @@
 // A page test's clock starts on 1 March 2027, and its page opens on the example bank.
 import json
-import test_tabs { BrowserTab, css, open_tab, role }
+import test_tabs { BrowserTab, css, open_tab, role, wait }
 import ./rules/scenario { Scenario }
 
 pub fn open_board(board: Scenario) -> BrowserTab {
@@ -8,6 +8,10 @@ pub fn open_board(board: Scenario) -> BrowserTab {
   tab.store(:local, "retirement-board", json.encode(board))
   tab.reload()
   tab
+}
+
+pub fn saved_board(tab: BrowserTab) -> Scenario {
+  json.decode<Scenario>(tab.stored(:local, "retirement-board") else panic("nothing was saved"))
 }
 
 pub fn card(name: Str) -> Text { css(".feature h3", text: name) }
@@ -41,4 +45,11 @@ pub fn type_over(tab: BrowserTab, old_text: Str, text: Str) {
 pub fn choose_from_file_menu(tab: BrowserTab, item: Str) {
   tab.click("File")
   tab.click(role(:menuitem, item))
+}
+
+pub fn open_file(tab: BrowserTab, contents: [u8]) {
+  choose_from_file_menu(tab, "Open a file…")
+  tab.add_file("board.json", "application/json", contents)
+  tab.drop_files(css(".drop-zone"), ["board.json"])
+  wait(1s)
 }

@@ -1,5 +1,8 @@
+import json
 import test_tabs { BrowserTab, css, open_tab, role, wait }
-import ../helpers { figures, go_to, type_over, verdict }
+import ../helpers { figures, go_to, open_board, open_file, saved_board, type_over, verdict }
+import ../rules/example
+import ../rules/helpers as rule_helpers { month }
 
 with test_tabs
 
@@ -106,4 +109,129 @@ test "a count can be corrected and keep its old month" {
   go_to(tab, "Board")
   expect verdict(tab) == "January 2028"
   expect tab.has_text(css(".reason"), "a projected 4,999 customers")
+}
+
+type Entry = typed | pasted | cleared
+
+fn enter_counts(tab: BrowserTab, entry: Entry) {
+  if entry == :typed { return type_over(tab, "600", "77") }
+  tab.click(css("td", text: "600"))
+  if entry == :pasted {
+    tab.paste(css("[role=grid]"), "77\t78\n79\t80")
+  } else {
+    tab.press("delete")
+  }
+}
+
+test "however old counts are changed, they're only saved together with a month that was chosen" {
+  set_time_limit(120s)
+  (entry, answer) = (each(Entry.all), each("2027-03", "2026-11", "2025-01", "cancel"))
+  board = example.bank(month("2025-01"))
+  tab = open_board(board)
+  go_to(tab, "Customers")
+  enter_counts(tab, entry)
+  expect saved_board(tab) == board
+
+  if answer == "cancel" {
+    tab.press("escape")
+  } else {
+    tab.type(css("dialog select"), words.month(month(answer)))
+    tab.click("Save")
+    var dated = copy board.assumptions
+    dated.counted_in = month(answer)
+    expect saved_board(tab).assumptions == dated
+    expect tab.texts(css(".total"))[5..] == match entry {
+      :typed => ["10,727", "1,310"]
+      :pasted => ["8,905", "1,429"]
+      :cleared => ["10,650", "1,310"]
+    }
+
+    tab.click("Undo")
+  }
+
+  expect saved_board(tab) == board and tab.is_disabled("Undo") and tab.count(css("dialog")) == 0
+}
+
+test "counts that are dated this month or later are changed with no question" {
+  set_time_limit(120s)
+  board = example.bank(month(each("2027-03", "2027-04")))
+  tab = open_board(board)
+  go_to(tab, "Customers")
+  enter_counts(tab, each(Entry.all))
+  expect saved_board(tab).plan != board.plan and saved_board(tab).assumptions == board.assumptions
+}
+
+// What may happen between an answer and the next count.
+table Interlude        | asks_again: Bool {
+  nothing              | false
+  other_section        | false
+  count_undone         | false
+  other_tab_edits      | false
+  picked_after_reload  | false
+  reload               | true
+  pick_undone          | true
+  pick_redone          | true
+  other_tab_picks      | true
+  unheard_pick         | true
+  file_opened          | true
+  file_undone          | true
+  other_tab_opens_file | true
+  next_month           | true
+}
+
+test "an answer lasts until a reload, another board, or a change of either month" {
+  set_time_limit(120s)
+  interlude = each(Interlude.all)
+  board = example.bank(month("2027-02"))
+  tab = open_board(board)
+  answer_february(tab, "1,150")
+  match interlude {
+    :nothing => {}
+    :other_section => go_to(tab, "Pace")
+    :count_undone => tab.click("Undo")
+    :other_tab_edits => open_tab("/").click("Keep XML statements")
+    :picked_after_reload => {
+      tab.reload()
+      pick_january(tab)
+    }
+    :reload => tab.reload()
+    :pick_undone | :pick_redone => {
+      pick_january(tab)
+      tab.click("Undo")
+      if interlude == :pick_redone { tab.click("Redo") }
+    }
+    :other_tab_picks => pick_january(open_tab("/"))
+    :unheard_pick => {
+      january = json.encode(example.bank(month("2027-01")))
+      tab.store(:local, "retirement-board", january, is_heard: false)
+    }
+    :file_opened => open_file(tab, json.encode(board))
+    :file_undone => {
+      open_file(tab, json.encode(board))
+      answer_february(tab, "1,700")
+      tab.click("Undo")
+      tab.click("Undo")
+    }
+    :other_tab_opens_file => open_file(open_tab("/"), json.encode(board))
+    :next_month => wait(24h * 32)
+  }
+
+  wait(1s)
+  go_to(tab, "Customers")
+  type_over(tab, "600", "77")
+  expect tab.is_visible("Which month are these counts from?") == interlude.asks_again
+  expect saved_board(tab).plan.versions[1].customers[0]
+    == if interlude.asks_again { 600 } else { 77 }
+}
+
+fn answer_february(tab: BrowserTab, old_count: Str) {
+  go_to(tab, "Customers")
+  type_over(tab, old_count, "1,200")
+  tab.type(css("dialog select"), "February 2027")
+  tab.click("Save")
+}
+
+fn pick_january(tab: BrowserTab) {
+  go_to(tab, "Customers")
+  tab.type(css("select"), "January 2027")
 }
