@@ -6,6 +6,7 @@ import widgets/tabs
 import widgets/toasts
 import widgets/tooltips
 import ./board/screen { BoardScreen }
+import ./entry/count_month { CountMonthDialog }
 import ./entry/customers { CustomersScreen }
 import ./entry/features { FeaturesScreen }
 import ./entry/pace { PaceScreen }
@@ -57,6 +58,7 @@ view Page() {
       </tabs.Panel>
     </main>
     <VersionDialog/>
+    <CountMonthDialog/>
     <toasts.ToastList/>
     <tooltips.Tooltips/>
   </div>

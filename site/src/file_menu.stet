@@ -35,7 +35,7 @@ pub fn start_blank() {
 }
 
 fn replace_board(scenario: Scenario, news: Str) {
-  state.change(it => it = copy scenario)
+  state.replace_board(scenario)
   sections.show(:board)
   toasts.show("{news} Undo brings back the last one.")
 }

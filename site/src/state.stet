@@ -10,9 +10,16 @@ import ./rules/scenario { Scenario }
 
 const storage_key = "retirement-board"
 
+// What Undo brings back.
+data Step { scenario: Scenario, board_number: Int }
+
+// What an answer about the month of the counts was given for.
+data Dating { board_number: Int, counted_in: CountMonth, today: CountMonth }
+
 pub var today = this_month()
 
-var history = undo.History<Scenario>.new(max_steps: 200)
+var history = undo.History<Step>.new(max_steps: 200)
+var confirmed: Dating? = none
 
 // Undoing past another tab's change would erase it, so the history ends there.
 live saved = storage.slot(
@@ -22,12 +29,24 @@ live saved = storage.slot(
   on.outside_change: @history.clear(),
 )
 
+// This changes when the board is replaced, which other tabs couldn't otherwise tell from an edit.
+live board_number = storage.slot("retirement-board-number", 0)
+
 pub live scenario = @saved.value
 pub live plan = @scenario.plan
 pub live assumptions = @scenario.assumptions
 pub live is_unreadable = @saved.is_unreadable
 pub live can_undo = @history.can_undo()
 pub live can_redo = @history.can_redo()
+
+live dating = Dating { board_number: @board_number.value, counted_in: @assumptions.counted_in, today: @today }
+
+// An answer that has lapsed stays so, even if Redo brings back the board that it was about.
+task forget_lapsed_answer {
+  restart on @dating
+
+  if @confirmed != @dating { @confirmed = none }
+}
 
 // A page that's left open mustn't go on suggesting a month that has passed.
 task follow_the_calendar {
@@ -53,17 +72,47 @@ pub fn change<E>(make_change: pure fn(edit Scenario) fails E) fails E {
     unchanged
   })
 
-  if before != @scenario { @history.record(before) }
+  if before != @scenario {
+    @history.record(Step { scenario: before, board_number: @board_number.value })
+  }
+}
+
+pub fn replace_board(board: Scenario) {
+  catch_up()
+  change(it => it = copy board)
+  @board_number.change(it => it += 1)
 }
 
 pub fn undo_change() {
-  @saved.read_again()
-  var restored = copy @scenario
-  if @history.undo(edit restored) { @saved.set(restored) }
+  var step = latest()
+  if @history.undo(edit step) { restore(step) }
 }
 
 pub fn redo_change() {
-  @saved.read_again()
-  var restored = copy @scenario
-  if @history.redo(edit restored) { @saved.set(restored) }
+  var step = latest()
+  if @history.redo(edit step) { restore(step) }
 }
+
+fn latest() -> Step {
+  catch_up()
+  Step { scenario: @scenario, board_number: @board_number.value }
+}
+
+fn restore(step: Step) {
+  @saved.set(step.scenario)
+  @board_number.set(step.board_number)
+}
+
+// Takes in what another tab has saved, which this one may not have heard of yet.
+fn catch_up() {
+  @saved.read_again()
+  @board_number.read_again()
+}
+
+// The counts are old, and nobody has said which month the ones being entered are from.
+pub fn needs_count_month() -> Bool {
+  catch_up()
+  @assumptions.counted_in < @today and @confirmed != @dating
+}
+
+pub fn confirm_count_month() { @confirmed = @dating }

@@ -4,12 +4,12 @@ import icons { Icon }
 import locale
 import extra/data_table
 import extra/data_table/grid
-import widgets/toasts
 import ../columns
 import ../rules/phones { Census, PhoneAge }
 import ../rules/version { Version }
 import ../state
 import ../words
+import ./count_month { MonthOptions, NewCount }
 import ./typed_count { TypedCount, or_zero }
 import ./version_dialog { AddVersionButton }
 
@@ -52,16 +52,16 @@ fn table_columns() -> List<data_table.Column> {
   all
 }
 
-fn save(edits: [grid.Edit<Row>]) {
-  state.change(it => {
-    for change in edits {
-      for age in PhoneAge.all.filter(age => change.fields.has(age.name)) {
-        it.plan.set_count(change.after.version.number, age, change.after.census()[Int(age)])
-      }
+fn new_counts(edits: [grid.Edit<Row>]) -> List<NewCount> {
+  var counts = List<NewCount>()
+  for change in edits {
+    row = change.after
+    for age in PhoneAge.all.filter(age => change.fields.has(age.name)) {
+      counts.push(NewCount { number: row.version.number, age, count: row.census()[Int(age)] })
     }
-  }) catch refusal {
-    toasts.show(words.refusal(refusal), kind: :error)
   }
+
+  counts
 }
 
 pub view CustomersScreen() {
@@ -74,6 +74,8 @@ pub view CustomersScreen() {
     on.edit: save(value),
     on.open: version_dialog.open_for(value.version),
   )
+
+  fn save(edits: [grid.Edit<Row>]) { count_month.enter(new_counts(edits), @cursor.id) }
 
   <section class="panel">
     <header>
@@ -151,15 +153,17 @@ view Mismatches() {
 
 view CountMonthField() {
   live counted_in = state.assumptions.counted_in
-  live choices = List.filled_by(13, back => state.today.plus_months(-back) else state.today)
 
   <label>
     "Counted at the start of"
-    <select value={@counted_in} on.change={state.change(it => it.assumptions.counted_in = value)}>
-      if not @choices.has(@counted_in) {
-        <option value="{@counted_in}">{words.month(@counted_in)}</option>
+    <select
+      value={@counted_in}
+      on.change={
+        state.change(it => it.assumptions.counted_in = value)
+        state.confirm_count_month()
       }
-      for month in @choices key "{month}" { <option value="{month}">{words.month(month)}</option> }
+    >
+      <MonthOptions chosen={@counted_in}/>
     </select>
     if @counted_in < state.today {
       <small>

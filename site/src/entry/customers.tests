@@ -111,6 +111,16 @@ test "a count can be corrected and keep its old month" {
   expect tab.has_text(css(".reason"), "a projected 4,999 customers")
 }
 
+test "the grid has the focus again after the question" {
+  set_time_limit(120s)
+  tab = open_february_counts()
+  for button in ["Cancel", "Save"] {
+    type_over(tab, "1,150", "1,200")
+    tab.click(button)
+    expect tab.is_focused(css("[role=grid]"))
+  }
+}
+
 type Entry = typed | pasted | cleared
 
 fn enter_counts(tab: BrowserTab, entry: Entry) {
@@ -125,7 +135,13 @@ fn enter_counts(tab: BrowserTab, entry: Entry) {
 
 test "however old counts are changed, they're only saved together with a month that was chosen" {
   set_time_limit(120s)
-  (entry, answer) = (each(Entry.all), each("2027-03", "2026-11", "2025-01", "cancel"))
+  entry = each(Entry.all)
+  (answer, counted_in) = each(
+    ("March 2027", "2027-03"),
+    ("November 2026", "2026-11"),
+    ("January 2025", "2025-01"),
+    ("cancel", ""),
+  )
   board = example.bank(month("2025-01"))
   tab = open_board(board)
   go_to(tab, "Customers")
@@ -135,10 +151,10 @@ test "however old counts are changed, they're only saved together with a month t
   if answer == "cancel" {
     tab.press("escape")
   } else {
-    tab.type(css("dialog select"), words.month(month(answer)))
+    tab.type(css("dialog select"), answer)
     tab.click("Save")
     var dated = copy board.assumptions
-    dated.counted_in = month(answer)
+    dated.counted_in = month(counted_in)
     expect saved_board(tab).assumptions == dated
     expect tab.texts(css(".total"))[5..] == match entry {
       :typed => ["10,727", "1,310"]
