@@ -1,5 +1,6 @@
 import test_tabs { css, open_tab }
-import ./helpers { choose_from_file_menu, figures, open_file }
+import ./helpers { choose_from_file_menu, figures, open_board, open_file, saved_board }
+import ./rules/helpers as rule_helpers { chat_board }
 
 with test_tabs
 
@@ -42,4 +43,13 @@ test "starting over can be undone" {
   tab.click("Undo")
   tab.click("Undo")
   expect figures(tab)[0] == "141,560"
+}
+
+test "one click on the example doesn't lose a team's board" {
+  tab = open_board(chat_board())
+  choose_from_file_menu(tab, "Load the example")
+  expect tab.is_visible("Replace this board?")
+  tab.click("Cancel")
+  tab.reload()
+  expect saved_board(tab) == chat_board() and figures(tab)[0] == "150,160"
 }
