@@ -1,6 +1,6 @@
-import test_tabs { css, open_tab }
+import test_tabs { BrowserTab, css, open_tab }
 import ./helpers { choose_from_file_menu, figures, open_board, open_file, saved_board }
-import ./rules/helpers as rule_helpers { chat_board }
+import ./rules/helpers as rule_helpers { chat_board, month, release }
 
 with test_tabs
 
@@ -52,4 +52,87 @@ test "one click on the example doesn't lose a team's board" {
   tab.click("Cancel")
   tab.reload()
   expect saved_board(tab) == chat_board() and figures(tab)[0] == "150,160"
+}
+
+// Every control that replaces the board.
+type Control = blank | own_board | example | file
+
+// Returns the board that the control would bring.
+fn begin_replacing(tab: BrowserTab, control: Control) -> Scenario {
+  (blank, bank) = (Scenario.blank(month("2027-03")), example.bank(month("2027-03")))
+  match control {
+    :blank => choose_from_file_menu(tab, "Start a blank board")
+    :own_board => tab.click("start your own board")
+    :example => choose_from_file_menu(tab, "Load the example")
+    :file => open_file(tab, json.encode(bank))
+  }
+
+  if control is :blank | :own_board { blank } else { bank }
+}
+
+test "no control replaces a team's board until they've agreed, and could save it" {
+  set_time_limit(120s)
+  control = each(Control.all)
+  tab = open_board(chat_board())
+  _ = begin_replacing(tab, control)
+  tab.press("escape")
+  expect saved_board(tab) == chat_board()
+    and tab.count(css("dialog")) == 0
+    and tab.is_disabled("Undo")
+
+  wanted = begin_replacing(tab, control)
+  tab.click("Save to a file first")
+  expect reading.read_board(tab.downloads()[0].text()) == chat_board()
+  expect saved_board(tab) == chat_board()
+
+  tab.click("Replace")
+  expect saved_board(tab) == wanted and tab.count(css("dialog")) == 0
+  tab.click("Undo")
+  expect saved_board(tab) == chat_board()
+}
+
+type Held = empty | bank | older_bank | bank_without_note | feature | version | limit | moved_card
+
+test "it asks just when there's work to lose, even work that another tab has only just saved" {
+  set_time_limit(120s)
+  held = each(Held.all)
+  today = month("2027-03")
+  var board = if held is :empty | :feature | :version {
+    Scenario.blank(today)
+  } else {
+    example.bank(today)
+  }
+
+  match held {
+    :bank => {}
+    :older_bank => board = example.bank(month("2026-03"))
+    :bank_without_note => board.is_example = false
+    :feature => _ = board.plan.add_feature("Login")
+    :version => board.plan.add_version(release(1, :older, [], [0; 6]))
+    :empty | :limit => board.assumptions.limit = 7
+    :moved_card => board.plan.move_feature(1, :announced)
+  }
+
+  tab = open_tab("/")
+  tab.store(:local, "retirement-board", json.encode(board), is_heard: false)
+  blank = begin_replacing(tab, :own_board)
+  has_work = held is :feature | :version | :limit | :moved_card
+  expect tab.is_visible("Replace this board?") == has_work
+  expect saved_board(tab) == if has_work { board } else { blank }
+}
+
+test "a refused file brings no question" {
+  tab = open_board(chat_board())
+  open_file(tab, "nonsense")
+  expect tab.texts(css("dialog h2")) == ["Open a file"] and saved_board(tab) == chat_board()
+}
+
+test "a saved board that can't be read isn't taken for the example that shows in its place" {
+  tab = open_tab("/")
+  tab.store(:local, "retirement-board", "nonsense")
+  tab.reload()
+  tab.click("start your own board")
+  expect tab.stored(:local, "retirement-board") == "nonsense"
+  tab.click("Save to a file first")
+  expect tab.downloads().map(it => it.text()) == ["nonsense"]
 }
