@@ -66,14 +66,11 @@ view Page() {
 
 // A board that's damaged, or is from a later release, may be the team's only copy.
 view UnreadableNotice() {
-  fn download() {
-    text = state.saved_text() else return
-    Files.download(File([text], "unreadable-board.json"))
-  }
-
   <p class="alert warning" role="alert">
     "The board that this browser had saved couldn't be read, so it isn't the one below. Your next change will replace it. "
-    <button class="link" on.click={download()}>"Download what was saved"</button>
+    <button class="link" on.click={file_menu.download_unreadable()}>
+      "Download what was saved"
+    </button>
   </p>
 }
 

@@ -37,6 +37,7 @@ test "starting over can be undone" {
   tab = open_tab("/")
   tab.click("Announce SMS login codes")
   choose_from_file_menu(tab, "Start a blank board")
+  tab.click("Replace")
   expect figures(tab) == ["0", "0", "0"]
   choose_from_file_menu(tab, "Load the example")
   expect figures(tab)[0] == "45,960"

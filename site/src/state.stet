@@ -39,7 +39,11 @@ pub live is_unreadable = @saved.is_unreadable
 pub live can_undo = @history.can_undo()
 pub live can_redo = @history.can_redo()
 
-live dating = Dating { board_number: @board_number.value, counted_in: @assumptions.counted_in, today: @today }
+live dating = Dating {
+  board_number: @board_number.value,
+  counted_in: @assumptions.counted_in,
+  today: @today,
+}
 
 // An answer that has lapsed stays so, even if Redo brings back the board that it was about.
 task forget_lapsed_answer {
@@ -104,7 +108,7 @@ fn restore(step: Step) {
 }
 
 // Takes in what another tab has saved, which this one may not have heard of yet.
-fn catch_up() {
+pub fn catch_up() {
   @saved.read_again()
   @board_number.read_again()
 }

@@ -16,7 +16,11 @@ data Question { counts: List<NewCount>, grid_id: HtmlName }
 var question: Question? = none
 
 pub fn enter(counts: List<NewCount>, grid_id: HtmlName) {
-  if state.needs_count_month() { @question = Question { counts, grid_id } } else { save(counts, none) }
+  if state.needs_count_month() {
+    @question = Question { counts, grid_id }
+  } else {
+    save(counts, none)
+  }
 }
 
 // With no month, the edit is canceled.
@@ -24,7 +28,11 @@ fn answer(month: CountMonth?) {
   asked = @question.take() else return
 
   // The grid has already said that it changed the cells.
-  if month is none { toasts.show("Canceled, so the counts are as they were.") } else { save(asked.counts, month) }
+  if month is none {
+    toasts.show("Canceled, so the counts are as they were.")
+  } else {
+    save(asked.counts, month)
+  }
 
   // The cell's editor has gone, so the dialog can't give the focus back by itself.
   Window.focus(asked.grid_id)
@@ -46,7 +54,9 @@ fn save(counts: [NewCount], month: CountMonth?) {
 pub view CountMonthDialog() {
   if @question is none { return }
 
-  <dialog.AlertDialog aria-label="Month of the counts" on.close={answer(none)}><Form/></dialog.AlertDialog>
+  <dialog.AlertDialog aria-label="Month of the counts" on.close={answer(none)}>
+    <Form/>
+  </dialog.AlertDialog>
 }
 
 view Form() {

@@ -3,6 +3,7 @@ import test_tabs { BrowserTab, css, open_tab, role, wait }
 import ../helpers { figures, go_to, open_board, open_file, saved_board, type_over, verdict }
 import ../rules/example
 import ../rules/helpers as rule_helpers { month }
+import ../rules/scenario { Scenario }
 
 with test_tabs
 
@@ -221,14 +222,14 @@ test "an answer lasts until a reload, another board, or a change of either month
       january = json.encode(example.bank(month("2027-01")))
       tab.store(:local, "retirement-board", january, is_heard: false)
     }
-    :file_opened => open_file(tab, json.encode(board))
+    :file_opened => replace_with(tab, board)
     :file_undone => {
-      open_file(tab, json.encode(board))
+      replace_with(tab, board)
       answer_february(tab, "1,700")
       tab.click("Undo")
       tab.click("Undo")
     }
-    :other_tab_opens_file => open_file(open_tab("/"), json.encode(board))
+    :other_tab_opens_file => replace_with(open_tab("/"), board)
     :next_month => wait(24h * 32)
   }
 
@@ -250,4 +251,9 @@ fn answer_february(tab: BrowserTab, old_count: Str) {
 fn pick_january(tab: BrowserTab) {
   go_to(tab, "Customers")
   tab.type(css("select"), "January 2027")
+}
+
+fn replace_with(tab: BrowserTab, board: Scenario) {
+  open_file(tab, json.encode(board))
+  tab.click("Replace")
 }

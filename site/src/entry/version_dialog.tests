@@ -133,7 +133,10 @@ test "a form's ticks last just as long as their features, however those go" {
   match way {
     "undo" => other.click("Undo")
     "remove" => other.click("Remove Telex")
-    else => choose_from_file_menu(other, "Start a blank board")
+    else => {
+      choose_from_file_menu(other, "Start a blank board")
+      other.click("Replace")
+    }
   }
 
   go_to(other, "Features")

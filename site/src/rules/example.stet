@@ -15,6 +15,11 @@ pub fn bank(today: CountMonth) -> Scenario {
   Scenario { plan, assumptions, is_example: true }
 }
 
+// It may have been loaded in an earlier month, or have had its note hidden.
+pub fn is_untouched(board: Scenario) -> Bool {
+  Scenario { ..board, is_example: true } == bank(board.assumptions.counted_in)
+}
+
 fn bank_plan() -> Plan {
   var plan = Plan()
   cheques = plan.add_feature("Cheque scanning v1")

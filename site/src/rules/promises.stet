@@ -93,7 +93,12 @@ pub spec fn exposed(plan: Plan, version: Version) -> Int {
 pub spec fn all_exposed(plan: Plan) -> Int { plan.versions.sum(version => exposed(plan, version)) }
 
 // The feature's next move misses their own version, and is the first to take their update so far.
-pub spec fn is_reached_by_update(plan: Plan, version: Version, age: PhoneAge, feature: Feature) -> Bool {
+pub spec fn is_reached_by_update(
+  plan: Plan,
+  version: Version,
+  age: PhoneAge,
+  feature: Feature,
+) -> Bool {
   not uses_retired(plan, version)
     and not version.uses.has(feature.id)
     and (any target in plan.versions {
