@@ -1,7 +1,7 @@
 // An app store offers each customer just the newest version that runs on their phone.
 import ./impact
 import ./phones { PhoneAge }
-import ./plan { Plan, Stage }
+import ./plan { Feature, Plan, Stage }
 import ./promises
 import ./version { Version, VersionNumber }
 
@@ -10,6 +10,7 @@ pub data Offer { number: VersionNumber, uses: List<Int>, stage: Stage }
 
 // There's an entry for each PhoneAge, which is none if no version runs on such a phone.
 pub type AppStore { newest: List<Offer?> }
+  claim @newest.size == PhoneAge.all.size
 
 pub fn this_month(plan: Plan) -> AppStore {
   claim result.is_for(plan, plan.versions)
@@ -25,6 +26,7 @@ pub fn at_count(plan: Plan) -> AppStore {
 }
 
 fn stocked_with(plan: Plan, out: [Version]) -> AppStore {
+  proved require every version in out { plan.versions.has(version) }
   claim result.is_for(plan, out)
 
   AppStore { newest: PhoneAge.all.map(age => newest_for(plan, out, age)) }
@@ -35,17 +37,36 @@ pub spec fn AppStore.is_for(self, plan: Plan, out: [Version]) -> Bool {
     every age: PhoneAge {
       @is_safe(from, age) == promises.has_safe_offer(plan, out, from, age)
         and @is_unsafe(from, age) == promises.has_unsafe_offer(plan, out, from, age)
+        and (every feature: Feature {
+          @leads_to(from, age, feature) == promises.has_offer_with(plan, out, from, age, feature)
+        })
     }
   }
 }
 
 pub fn newest_for(plan: Plan, out: [Version], age: PhoneAge) -> Offer? {
+  proved require every version in out { plan.versions.has(version) }
+  claim every version in out {
+    if promises.runs_on(version, age) { result is some(offer) and version.number <= offer.number }
+  }
+
+  claim if result is some(offer) {
+    (any version in out {
+      version.number == offer.number and promises.runs_on(version, age)
+    })
+      and (every version in out {
+        if version.number == offer.number {
+          version.uses == offer.uses and promises.is_at(plan, version, offer.stage)
+        }
+      })
+  }
+
   newest = try out.filter(it => it.runs_on(age)).max_by(it => it.number)
   Offer { number: newest.number, uses: newest.uses, stage: impact.stage_of(plan, newest) }
 }
 
 // There's an update, and it's of the kind that's wanted.
-pub fn AppStore.offers(self, from: Version, age: PhoneAge, is_wanted: fn(Offer) -> Bool) -> Bool {
+fn AppStore.offers(self, from: Version, age: PhoneAge, is_wanted: fn(Offer) -> Bool) -> Bool {
   @newest[Int(age)] is some(offer) and offer.number > from.number and is_wanted(offer)
 }
 
@@ -57,4 +78,9 @@ pub fn AppStore.is_safe(self, from: Version, age: PhoneAge) -> Bool {
 // There's an update, and it uses a retired feature.
 pub fn AppStore.is_unsafe(self, from: Version, age: PhoneAge) -> Bool {
   @offers(from, age, it => it.stage != :supported)
+}
+
+// There's an update, which uses this feature and none that's further along.
+pub fn AppStore.leads_to(self, from: Version, age: PhoneAge, feature: Feature) -> Bool {
+  @offers(from, age, it => it.stage == feature.stage and it.uses.has(feature.id))
 }

@@ -113,7 +113,14 @@ pub fn exposed(plan: Plan) -> Int {
   claim result == promises.all_exposed(plan) and result >= 0
 
   store = app_store.this_month(plan)
-  unaffected_where(plan, (version, age) => store.is_unsafe(version, age))
+  var total = 0
+  for version in plan.versions {
+    count = unaffected_where(plan, version, age => store.is_unsafe(version, age))
+    prove count == promises.exposed(plan, version) and count >= 0
+    total += count
+  }
+
+  total
 }
 
 // Those whose own version and update are safe, but who were offered an unsafe one until this month.
@@ -121,9 +128,17 @@ pub fn once_exposed(plan: Plan) -> Int {
   claim result == promises.all_once_exposed(plan) and result >= 0
 
   (store, earlier) = (app_store.this_month(plan), app_store.at_count(plan))
-  unaffected_where(plan, (version, age) => {
-    earlier.is_unsafe(version, age) and store.is_safe(version, age)
-  })
+  var total = 0
+  for version in plan.versions {
+    count = unaffected_where(plan, version, age => {
+      earlier.is_unsafe(version, age) and store.is_safe(version, age)
+    })
+
+    prove count == promises.once_exposed(plan, version) and count >= 0
+    total += count
+  }
+
+  total
 }
 
 // Those whom a feature's next move would only reach through their update. It leaves out any whose
@@ -132,18 +147,21 @@ pub fn reached_by_update(plan: Plan, feature: Feature) -> Int {
   claim result == plan.versions.sum(version => promises.reached_by_update(plan, version, feature))
 
   store = app_store.this_month(plan)
-  unaffected_where(plan, (version, age) => {
-    store.offers(version, age, it => it.stage == feature.stage and it.uses.has(feature.id))
-      and not version.uses.has(feature.id)
-  })
+  var total = 0
+  for version in plan.versions {
+    count = unaffected_where(plan, version, age => {
+      store.leads_to(version, age, feature) and not version.uses.has(feature.id)
+    })
+
+    prove count == promises.reached_by_update(plan, version, feature)
+    total += count
+  }
+
+  total
 }
 
-fn unaffected_where(plan: Plan, is_counted: fn(Version, PhoneAge) -> Bool) -> Int {
-  plan.versions.sum(version => if stage_of(plan, version) == :supported {
-    version.customers_where(age => is_counted(version, age))
-  } else {
-    0
-  })
+fn unaffected_where(plan: Plan, version: Version, is_counted: fn(PhoneAge) -> Bool) -> Int {
+  if stage_of(plan, version) == :supported { version.customers_where(is_counted) } else { 0 }
 }
 
 // Splits the customers whose version has got to this stage. The three stages share everyone out.
@@ -210,4 +228,11 @@ pub proof fn announcing_exposes_those_it_reaches(
   require promises.is_moved(before, after, feature.id, :announced)
   claim promises.is_reached_by_update(before, version, age, feature)
     == (promises.is_exposed(after, version, age) and not promises.is_exposed(before, version, age))
+}
+
+// The harm: the forecast adds up the affected, the exposed and the once exposed, and nobody may be
+// in two of those.
+pub proof fn nobody_is_forecast_twice(plan: Plan, version: Version, age: PhoneAge) {
+  claim if promises.is_exposed(plan, version, age) { fate(plan, version, age) is :exposed(_) }
+  claim if promises.was_exposed(plan, version, age) { fate(plan, version, age) is :unaffected }
 }

@@ -5,9 +5,10 @@ import ./phones { PhoneAge }
 import ./plan { Plan, Stage }
 import ./promises {
   able_at_count, able_to_update, affected, all_able_at_count, all_able_to_update, all_affected,
-  all_stuck, can_update, customers, elapsed, had_way_out, has_announced, has_safe_month, is_at,
-  is_first_safe, is_moved, is_released, left_after, needing_release, newest_at_count_uses_retired,
-  newest_uses_retired, pace, stranded, uses_off, uses_retired,
+  all_exposed, all_once_exposed, all_stuck, customers, elapsed, exposed, has_announced,
+  has_safe_month, has_safe_offer, has_unsafe_offer, is_at, is_first_safe, is_moved, is_released,
+  left_after, needing_release, newest_at_count_uses_retired, newest_uses_retired, once_exposed,
+  out_at_count, pace, stranded, uses_off, uses_retired,
 }
 import ./version { Version }
 
@@ -16,6 +17,8 @@ pub spec fn are_alike(a: Plan, b: Plan) -> Bool {
   all_affected(a) == all_affected(b)
     and all_able_to_update(a) == all_able_to_update(b)
     and all_able_at_count(a) == all_able_at_count(b)
+    and all_exposed(a) == all_exposed(b)
+    and all_once_exposed(a) == all_once_exposed(b)
     and newest_uses_retired(a) == newest_uses_retired(b)
     and newest_at_count_uses_retired(a) == newest_at_count_uses_retired(b)
     and has_announced(a) == has_announced(b)
@@ -38,6 +41,40 @@ pub proof fn alike_boards_get_one_month(
   }
 }
 
+// On each phone, this version is offered the same kind of update on both boards.
+spec fn offers_agree(
+  a: Plan,
+  a_out: [Version],
+  b: Plan,
+  b_out: [Version],
+  version: Version,
+) -> Bool {
+  every age: PhoneAge {
+    has_safe_offer(a, a_out, version, age) == has_safe_offer(b, b_out, version, age)
+      and has_unsafe_offer(a, a_out, version, age) == has_unsafe_offer(b, b_out, version, age)
+  }
+}
+
+spec fn figures_agree(a: Plan, b: Plan, version: Version) -> Bool {
+  affected(a, version) == affected(b, version)
+    and able_to_update(a, version) == able_to_update(b, version)
+    and able_at_count(a, version) == able_at_count(b, version)
+    and exposed(a, version) == exposed(b, version)
+    and once_exposed(a, version) == once_exposed(b, version)
+}
+
+proof fn same_offers_same_figures(a: Plan, b: Plan, version: Version) {
+  require uses_retired(a, version) == uses_retired(b, version)
+  require offers_agree(a, a.versions, b, b.versions, version)
+  require offers_agree(a, out_at_count(a), b, out_at_count(b), version)
+  claim figures_agree(a, b, version)
+}
+
+proof fn same_retirements_same_offers(a: Plan, b: Plan, out: [Version], version: Version) {
+  require every target in out { uses_retired(a, target) == uses_retired(b, target) }
+  claim offers_agree(a, out, b, out, version)
+}
+
 pub proof fn same_retirements_same_figures(a: Plan, b: Plan) {
   require a.versions == b.versions
   require every version in a.versions { uses_retired(a, version) == uses_retired(b, version) }
@@ -46,15 +83,12 @@ pub proof fn same_retirements_same_figures(a: Plan, b: Plan) {
   claim newest_uses_retired(a) == newest_uses_retired(b)
   claim all_able_at_count(a) == all_able_at_count(b)
   claim newest_at_count_uses_retired(a) == newest_at_count_uses_retired(b)
+  claim all_exposed(a) == all_exposed(b) and all_once_exposed(a) == all_once_exposed(b)
 
-  prove every version in a.versions {
-    every age: PhoneAge { had_way_out(a, version, age) == had_way_out(b, version, age) }
-  }
-
-  prove every version in a.versions { able_at_count(a, version) == able_at_count(b, version) }
-
-  prove every version in a.versions {
-    every age: PhoneAge { can_update(a, version, age) == can_update(b, version, age) }
+  prove every version in a.versions { figures_agree(a, b, version) } by {
+    same_retirements_same_offers(a, b, a.versions, version)
+    same_retirements_same_offers(a, b, out_at_count(a), version)
+    same_offers_same_figures(a, b, version)
   }
 }
 
@@ -126,52 +160,31 @@ pub proof fn retiring_more_strands_no_fewer(before: Plan, after: Plan) {
   }
 }
 
-// How many could update, once there's a new version for phones up to this age.
-spec fn able_after_release(plan: Plan, version: Version, oldest_phone: PhoneAge) -> Int {
-  PhoneAge.all.sum(
-    age => if uses_retired(plan, version)
-        and (can_update(plan, version, age) or Int(age) <= Int(oldest_phone)) {
-      Int(version.customers[Int(age)])
-    } else {
-      0
-    }
-  )
+// A release is what's offered on every phone that it runs on, and changes nothing for the others.
+proof fn offers_after_release(before: Plan, after: Plan, oldest_phone: PhoneAge, version: Version) {
+  require is_released(before, after, oldest_phone) and before.versions.has(version)
+  claim every age: PhoneAge {
+    has_safe_offer(after, after.versions, version, age)
+      == (Int(age) <= Int(oldest_phone) or has_safe_offer(before, before.versions, version, age))
+  }
+
+  claim every age: PhoneAge {
+    has_unsafe_offer(after, after.versions, version, age)
+      == (Int(age) > Int(oldest_phone) and has_unsafe_offer(before, before.versions, version, age))
+  }
 }
 
+// A release has no customers, so each total is that of the older versions.
 proof fn figures_after_release(before: Plan, after: Plan, oldest_phone: PhoneAge) {
   require is_released(before, after, oldest_phone)
-  claim all_affected(after) == all_affected(before)
-  claim all_able_to_update(after)
-    == before.versions.sum(it => able_after_release(before, it, oldest_phone))
+  claim all_affected(after) == before.versions.sum(it => affected(after, it))
+  claim all_able_to_update(after) == before.versions.sum(it => able_to_update(after, it))
+  claim all_able_at_count(after) == before.versions.sum(it => able_at_count(after, it))
+  claim all_exposed(after) == before.versions.sum(it => exposed(after, it))
+  claim all_once_exposed(after) == before.versions.sum(it => once_exposed(after, it))
+  claim out_at_count(after) == out_at_count(before)
   claim not newest_uses_retired(after) and has_announced(after) == has_announced(before)
-  claim all_able_at_count(after) == all_able_at_count(before)
   claim newest_at_count_uses_retired(after) == newest_at_count_uses_retired(before)
-
-  prove every version in after.versions {
-    uses_retired(after, version) == uses_retired(before, version)
-  }
-
-  prove every version in before.versions {
-    every age: PhoneAge {
-      can_update(after, version, age)
-        == (uses_retired(before, version)
-          and (can_update(before, version, age) or Int(age) <= Int(oldest_phone)))
-    }
-  }
-
-  prove every version in before.versions {
-    every age: PhoneAge {
-      had_way_out(after, version, age) == had_way_out(before, version, age)
-    }
-  }
-
-  prove every version in before.versions {
-    able_at_count(after, version) == able_at_count(before, version)
-  }
-
-  prove every version in before.versions {
-    able_to_update(after, version) == able_after_release(before, version, oldest_phone)
-  }
 }
 
 // It doesn't matter what number a release is given, or which supported features it uses.
@@ -181,6 +194,12 @@ pub proof fn releases_are_alike(before: Plan, a: Plan, b: Plan, oldest_phone: Ph
 
   figures_after_release(before, a, oldest_phone)
   figures_after_release(before, b, oldest_phone)
+  prove every version in before.versions { figures_agree(a, b, version) } by {
+    offers_after_release(before, a, oldest_phone, version)
+    offers_after_release(before, b, oldest_phone, version)
+    same_retirements_same_offers(a, b, out_at_count(before), version)
+    same_offers_same_figures(a, b, version)
+  }
 }
 
 proof fn larger_group_leaves_more(fewer: Int, more: Int, per_thousand: Int, months: Int) {
@@ -201,6 +220,7 @@ pub proof fn releases_take_time(
   ahead: Int,
 ) {
   require 0 <= needing_release(plan) <= all_able_to_update(plan) and all_stuck(plan) >= 0
+  require all_exposed(plan) >= 0 and all_once_exposed(plan) >= 0
 
   spec now = elapsed(assumptions, today)
   claim left_after(needing_release(plan), pace(assumptions), ahead - now)
@@ -209,7 +229,7 @@ pub proof fn releases_take_time(
   others = left_after(all_able_at_count(plan), pace(assumptions), min(ahead, now))
   larger_group_leaves_more(
     needing_release(plan),
-    others + needing_release(plan),
+    others + needing_release(plan) + all_once_exposed(plan),
     pace(assumptions),
     ahead - now,
   )

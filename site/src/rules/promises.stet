@@ -92,6 +92,21 @@ pub spec fn exposed(plan: Plan, version: Version) -> Int {
 
 pub spec fn all_exposed(plan: Plan) -> Int { plan.versions.sum(version => exposed(plan, version)) }
 
+// Their update uses the feature, and none that's further along.
+pub spec fn has_offer_with(
+  plan: Plan,
+  out: [Version],
+  from: Version,
+  age: PhoneAge,
+  feature: Feature,
+) -> Bool {
+  any target in out {
+    is_offered(out, from, age, target)
+      and target.uses.has(feature.id)
+      and is_at(plan, target, feature.stage)
+  }
+}
+
 // The feature's next move misses their own version, and is the first to take their update so far.
 pub spec fn is_reached_by_update(
   plan: Plan,
@@ -101,11 +116,7 @@ pub spec fn is_reached_by_update(
 ) -> Bool {
   not uses_retired(plan, version)
     and not version.uses.has(feature.id)
-    and (any target in plan.versions {
-      is_offered(plan.versions, version, age, target)
-        and target.uses.has(feature.id)
-        and is_at(plan, target, feature.stage)
-    })
+    and has_offer_with(plan, plan.versions, version, age, feature)
 }
 
 pub spec fn reached_by_update(plan: Plan, version: Version, feature: Feature) -> Int {
