@@ -9,52 +9,46 @@ Before a mobile banking team switches off an old server feature, it needs to kno
 
 It's written in Stet, whose pages are experimental. It has only been tried in Chromium.
 
-## Open questions for the owner
-
-The first three can make a suggested month too early.
-
-1. **Can a customer install a version that isn't the newest for their phone?** The page supposes so: any newer version that's safe is a way out. App stores mostly offer only the newest. Add an 8.0 that uses Payments API v1 to the example, and it still suggests March 2028, though most who update would get 8.0. The alternative is to count only the newest version that runs on each phone, and to project those who update into a retired feature.
-2. **Should new counts move the month of the count?** It only changes by hand, and a line under it says so. If today's counts are typed over last year's, they're credited with a year of updating, and the page may suggest this month. The alternative is to ask whenever an old count is edited.
-3. **Is one pace right for everyone, and for every month?** The page applies the recent pace to people who've skipped years of updates, and takes a version with no customers to come out this month. The alternatives are a pace for each version, and a release date.
-4. **Should replacing the board ask first?** Starting a blank board, loading the example and opening a file can be undone, but not after a reload or another tab's change. The old board is then gone, unless it was saved to a file.
-5. **Is "523.125" a count?** It's read as 523,125, as a German spreadsheet would mean it, though an English one would mean a fraction. The alternative is to refuse a lone point.
-
 ## Using it
 
 It opens on a made-up bank. Choose "start your own board" to enter yours.
 
 - **Board.** Drag a card from Supported through Announced to Off, or use its buttons or the keyboard. While you hold it, the totals, the forecast and the table show what dropping it would do. Set your limit under the chart. If no month meets it, the page offers ways out.
 - **Features.** List the server's features, and tick the app versions that use each.
-- **Customers.** Enter or paste the counts by version and phone age, and say how old a phone each version runs on.
+- **Customers.** Enter or paste the counts by version and phone age, and say how old a phone each version runs on. A point can mark thousands, so "523.125" is 523,125.
 - **Pace.** Enter how many customers updated in each of the three months before the count.
 
-Changes can be undone until the page is reloaded or another tab changes the board. The File menu saves the board and opens one, and the affected groups can be downloaded as CSV.
+Changes can be undone until the page is reloaded or another tab changes the board. The File menu saves the board and opens one, and the groups that are affected, or would be by their update, can be downloaded as CSV.
+
+**Changing a count that's dated before this month** asks which month the counts are from, once for a whole paste. The answer dates all the counts, and is saved with the edit as one step of Undo. Cancelling saves neither, and retyping the same number isn't a change. After an answer, or a month that's picked by hand, it doesn't ask until the page is reloaded, the board is replaced, or the counts' month or the calendar's changes in another way. That includes by Undo, Redo or another tab. The pace's figures stay with their own months, so a new month may need new ones.
+
+**Replacing the board** with a blank one, the example or a file asks first, and offers to save it. The question stays open after saving. It doesn't ask if the file is refused, or if the board has no features and no versions, or is the untouched example, from any month and with or without its note. It does ask if the browser has a saved board that couldn't be read.
 
 A saved board is refused if it has lost a field, or holds what the editors wouldn't take: a blank or repeated feature name, a repeated version, or a tick for a feature that isn't listed. The page then offers what the browser had saved as a download, until the next change replaces it. The editors also refuse a name that only looks blank or repeated, but a saved board may have one. The page's first release could save such a tick itself, so its boards are read with that tick dropped, which changes no figure. That release can't read boards that are saved now.
 
-## How it reads the brief
-
-The brief leaves these open too.
+## How it counts
 
 - **Retired** means announced or off. A version that uses an announced feature is nobody's way out.
-- **Updating** means going to a newer version, by its number. An older one doesn't count.
-- **Stranded**, in the forecast, means those who can't update plus those who could and are projected not to have yet. The limit applies to that sum, including customers of features that are already off.
+- **A customer is offered one update:** the newest version that runs on their phone, by its number, if that's newer than theirs. They can update only if it avoids every retired feature.
+- **Some would update into a retired feature,** though their own version is safe. They aren't affected today, so the totals and the columns have them as unaffected. The forecast counts them from its first month with those who can't update, and new phones help them alike. A card names those that its next move adds, whether that's announcing or switching off.
+- **Stranded**, in the forecast, means those who can't update or would update into a retired feature, plus those who are yet to update. The limit applies to that sum, including customers of features that are already off.
 - **One month is suggested for all that's announced.** It's the earliest within the limit, from this month until 36 months after the count. It allows for no period of notice.
-- **The pace** is updates installed over updates waiting, pooled across the three months. That share of the remaining customers updates each month. Both are rounded down, so a handful may never update, and a limit of zero is seldom met. It's a projection: the last people to update may be slower than the recent ones.
+- **The pace** is updates installed over updates waiting, pooled across the three months. One pace serves everyone. That share of the remaining customers updates each month. Both are rounded down, so a handful may never update, and a limit of zero is seldom met. It's a projection: the last people to update may be slower than the recent ones.
 - **Nobody is assumed to buy a new phone,** unless the team enters a rate. That rate is ignored while the newest version uses a retired feature.
 - **A release is offered as a way out** only if it gives a safe month, and for no older phones than that takes. Its month is what the forecast says once the version is entered.
-- **A version that nobody was on at the count** is taken to come out this month. Those who need it start to update from now, and it gives no credit for phones that were replaced earlier. So the month can slip with each month that passes, until there are new counts that include it.
+- **A version that nobody was on at the count** is on offer from this month, since there are no release dates. Customers get credit for earlier months only if what they were offered without such versions was safe too. If that was unsafe and today's offer is safe, they're yet to update from this month, even if their own version is safe, and the chart's past bars show them as not having updated. Such a version gives no credit for phones that were replaced earlier. So the month can slip with each month that passes, until there are new counts that include it.
 - A card may go straight to Off, with a warning. Customers on a phone that's too old for their own version are flagged, and still counted.
 
 ## The rules, and what's proved
 
 The rules are in site/src/rules. Their claims compare the code with the definitions in promises.stet, for every board. They take the current month as given, and say nothing about a call that panics.
 
-1. **A customer who's affected by several retirements is counted once.** It's proved that the affected total is the customers of the versions that use any retired feature, each taken once, and that the unaffected, those who can update and those who can't add up to everyone. Each column's totals are proved in the same way, and no version can be listed twice. What a card says that its move adds is just the customers who weren't affected, or cut off, already. Its "who can't update" is just how much that total would grow.
-2. **Nobody is counted as able to update unless a version that runs on their phone avoids every retired feature.** It's proved that affected customers are counted as able just when a newer such version exists, and that they're pointed to the newest one. Retiring more never makes a stuck customer able to update.
-3. **A suggested month never exceeds the limit for projected stranded customers.** It's proved that the month is within the limit, as is each later one in the forecast, that it's the earliest such month from the current one on, and that one is suggested whenever something is announced and such a month exists. With no rate of new phones, no month is suggested while more can't update than the limit allows. These are proved too:
+1. **A customer who's affected by several retirements is counted once.** It's proved that the affected total is the customers of the versions that use any retired feature, each taken once, and that the unaffected, those who can update and those who can't add up to everyone. Each column's totals are proved in the same way, and no version can be listed twice. What a card says that its move adds is just the customers who weren't affected, or cut off, already. Its "who can't update" is just how much that total would grow. Those who "would update into it" are just the customers whom the move would reach through their update alone, and no other feature already does.
+2. **Nobody is counted as able to update unless the newest version that runs on their phone avoids every retired feature.** It's proved that affected customers are counted as able just when that version is safe and newer than theirs, and that others are said to update into a retired feature just when it's unsafe and newer. Both are pointed to that version. Retiring more never makes a stuck customer able to update.
+3. **A suggested month never exceeds the limit for projected stranded customers,** counting once each who would update into a retired feature. It's proved that the month is within the limit, as is each later one in the forecast, that it's the earliest such month from the current one on, and that one is suggested whenever something is announced and such a month exists. With no rate of new phones, no month is suggested while more can't update, or would update into a retired feature, than the limit allows. These are proved too:
    - The pace is the three months before the count, pooled and rounded down, and is never above the best of them.
-   - Nobody is taken to have installed a version before this month unless it had customers at the count.
+   - Nobody is taken to have installed a version before this month unless it had customers at the count, and was the safe one that they were offered then.
+   - Nobody is in more than one of the affected, those who would update into a retired feature, and those who may have already.
    - Both parts of each month's bar are right, as are which bar is "now" and the reason that's chosen when there's no month.
    - A card's "Safe in" month, and each month under "Ways out", is the first safe one for the board as it would be after that change. That holds wherever the card is dropped, and for any release that's the newest, avoids the retired features and has no customers yet.
    - When no month is within the limit, each announced feature whose keeping would give one is offered. So is a release if one would, and it reaches back no further than it has to.
@@ -70,11 +64,12 @@ These are only tested:
 - Which limit "Raise limit" proposes, whether it's offered, and where in its column a moved card lands.
 - Which of two version numbers is the newer, and which names look alike. The claims share those with the code.
 - That the controls pass the right values to the proved edits, also while another tab changes the board.
+- When the page asks for the month of the counts or before replacing the board, and what each answer saves.
 - Noticing that a saved board has lost a field. Nothing can notice a tick or a version that was cleanly deleted from a file.
-- Reading the clock, typed numbers and files, saving, undo, and all that the page draws. Page tests read back the figures, the sentences, the table and the chart's geometry.
+- Reading the clock, typed numbers and files, saving, undo, the CSV, and all that the page draws. Page tests read back the figures, the sentences, the table and the chart's geometry.
 
 ## The code
 
-site/src/rules has no vars or views, and its lemmas.stet holds only steps of proofs. state.stet holds the saved board and its history, board/ draws the first tab, and entry/ draws the other three.
+site/src/rules has no vars or views, and its lemmas.stet holds only steps of proofs. The code calls those who would update into a retired feature *exposed*. state.stet holds the saved board and its history, board/ draws the first tab, and entry/ draws the other three.
 
 The page uses Stet's look, sortable, data_table and its grid, undo, uploads, icons, tabs, menus, dialog, toasts, tooltips and shortcuts. It leaves out MultiSelect for a version's features, since checkboxes also show what isn't ticked, which is the mistake to catch there. Stet has no part for charts, so the forecast and the crowd of phones are SVG.
