@@ -1,6 +1,6 @@
 # Old Feature Retirement Board
 
-Before a mobile banking team switches off an old server feature, it needs to know who still relies on it. This page moves features toward shutdown, counts the customers that each move would strand, and suggests a month. It has no server, and keeps its data in the browser.
+Before a mobile banking team switches off an old server feature, it needs to know who still relies on it. This page moves features toward shutdown, counts the customers that each move would strand, and suggests a month for each. It has no server, and keeps its data in the browser.
 
     stet run --watch    # serves it at http://127.0.0.1:8080
     stet prove          # proves the rules
@@ -13,10 +13,12 @@ It's written in Stet, whose pages are experimental. It has only been tried in Ch
 
 It opens on a made-up bank. Choose "start your own board" to enter yours.
 
-- **Board.** Drag a card from Supported through Announced to Off, or use its buttons or the keyboard. While you hold it, the totals, the forecast and the table show what dropping it would do. Set your limit under the chart. If no month meets it, the page offers ways out.
+- **Board.** Drag a card from Supported through Announced to Off, or use its buttons or the keyboard. While you hold it, the totals, the cards' months, the schedule, the forecast and the table show what dropping it would do. Set your limit and your period of notice under the chart, and give an announced card the date that customers were told. If a card has no safe month, the page offers ways out.
 - **Features.** List the server's features, and tick the app versions that use each.
 - **Customers.** Enter or paste the counts by version and phone age, and say how old a phone each version runs on. A point can mark thousands, so "523.125" is 523,125.
 - **Pace.** Enter how many customers updated in each of the three months before the count.
+
+The limit is typed as a count is, and the rate of new phones may have a percent sign. A field that refuses an entry says what's allowed. The setup list mentions the limit and the notice, but doesn't wait for them, since either may be meant to be 0.
 
 Changes can be undone until the page is reloaded or another tab changes the board. The File menu saves the board and opens one, and the groups that are affected, or would be by their update, can be downloaded as CSV.
 
@@ -32,12 +34,23 @@ A saved board is refused if it has lost a field, or holds what the editors would
 - **A customer is offered one update:** the newest version that runs on their phone, by its number, if that's newer than theirs. They can update only if it avoids every retired feature.
 - **Some would update into a retired feature,** though their own version is safe. They aren't affected today, so the totals and the columns have them as unaffected. The forecast counts them from its first month with those who can't update, and new phones help them alike. A card names those that its next move adds, whether that's announcing or switching off.
 - **Stranded**, in the forecast, means those who can't update or would update into a retired feature, plus those who are yet to update. The limit applies to that sum, including customers of features that are already off.
-- **One month is suggested for all that's announced.** It's the earliest within the limit, from this month until 36 months after the count. It allows for no period of notice.
+- **The forecast** runs until 36 months after the count. The chart's bars show it with everything that's announced switched off.
 - **The pace** is updates installed over updates waiting, pooled across the three months. One pace serves everyone. That share of the remaining customers updates each month. Both are rounded down, so a handful may never update, and a limit of zero is seldom met. It's a projection: the last people to update may be slower than the recent ones.
 - **Nobody is assumed to buy a new phone,** unless the team enters a rate. That rate is ignored while the newest version uses a retired feature.
-- **A release is offered as a way out** only if it gives a safe month, and for no older phones than that takes. Its month is what the forecast says once the version is entered.
+- **A release is offered as a way out** for no older phones than it takes. Its month is the headline once the version is entered.
 - **A version that nobody was on at the count** is on offer from this month, since there are no release dates. Customers get credit for earlier months only if what they were offered without such versions was safe too. If that was unsafe and today's offer is safe, they're yet to update from this month, even if their own version is safe, and the chart's past bars show them as not having updated. Such a version gives no credit for phones that were replaced earlier. So the month can slip with each month that passes, until there are new counts that include it.
 - A card may go straight to Off, with a warning. Customers on a phone that's too old for their own version are flagged, and still counted.
+
+## The schedule
+
+- **Notice** is from 0 to 24 whole months, and starts at 0, on older boards too. It runs from a feature's month of announcement. With a notice of 0, nothing waits for it.
+- **Announcing a supported feature records this month,** which can be changed to an earlier one. The card lists the last 24, since any notice from before those has ended. Where none is recorded, this month is used, so the notice ends later with each month that passes, until a month is picked or a date is set.
+- **A month's figure** is the forecast over just the customers who are reached by a feature that's off by then, each counted once. A feature reaches those whose version uses it, or whose update does, today's or the one that was offered before this month. A version with any retired feature is no way out, however late that feature goes.
+- **Suggested months.** Features with dates are placed first, and then the other announced cards from the top of the column down. Each gets the earliest month, from this one and the end of its notice on, that keeps that month and all later ones within the limit, counting the features already placed. A card with no such month isn't placed. A supported card's "Safe in" is its own month, if it were announced now at the column's foot.
+- **A date** is from this month to the forecast's end, and never moves by itself. One that has passed is overdue, and counts as this month. It holds if it's in the forecast, its notice has ended by then, and that month's figure is within the limit. Otherwise it's at risk, and the card gives each reason, and the month that it would get if its date were cleared.
+- **Switching a feature off** before its date or the end of its notice gives a warning. Restoring it keeps its date and its month of announcement, and records none if it had none. Moving it to Supported forgets both.
+- **The headline** is "A date is at risk" if one is, else "No safe month" if a card has none, else the schedule's last month, which the chart flags. Counts that the forecast has outrun put every date at risk, and with no dates they're "too old", as before.
+- **Ways out** appear under "No safe month", each only if it gives the headline a month, and with that month.
 
 ## The rules, and what's proved
 
