@@ -1,5 +1,7 @@
 // The suggested month, or the reason that there's none, and the limit that decides it.
 import locale
+import widgets/toasts
+import ../entry/typed_count
 import ../rules/forecast { Forecast, Suggestion, horizon }
 import ../rules/scenario { Scenario }
 import ../state
@@ -34,12 +36,17 @@ pub view ExposedNote(count: Int) {
 pub view LimitField() {
   <label class="limit">
     "Most customers we'd strand"
-    <input
-      inputmode="numeric"
-      value={state.assumptions.limit}
-      on.change={state.change(it => it.assumptions.limit = value)}
-    />
+    <input inputmode="numeric" value="{state.assumptions.limit}" on.change={enter_limit(value)}/>
   </label>
+}
+
+fn enter_limit(text: Str) {
+  limit = typed_count.read_count(text) else {
+    toasts.show("The limit {typed_count.allowed}.", kind: :error)
+    return
+  }
+
+  state.change(it => it.assumptions.limit = limit)
 }
 
 fn is_bad(suggestion: Suggestion) -> Bool { suggestion is :over_limit(_) | :counts_too_old }

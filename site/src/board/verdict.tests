@@ -72,6 +72,15 @@ test "a limit that isn't a count is turned down" {
   }
 }
 
+test "the limit is typed as the grids' counts are, and a refusal says what's allowed" {
+  tab = open_tab("/")
+  set_limit(tab, "1 000")
+  expect reason_in(tab).contains("over your limit of 1,000")
+  set_limit(tab, each("-1", "1.5", ""))
+  expect tab.is_visible("The limit must be a whole number from 0 to 1,000,000,000.")
+  expect tab.value("Most customers we'd strand") == "1000"
+}
+
 test "with nothing announced, no month is suggested" {
   tab = open_tab("/")
   tab.click("Keep Payments API v1")

@@ -11,6 +11,7 @@ import ../rules/forecast
 import ../state
 import ../words
 import ./typed_count { TypedCount, or_zero }
+import ./typed_percent
 
 data Row { month: YearMonth, behind: TypedCount?, updated: TypedCount? }
   where or_zero(updated) <= or_zero(behind), "No more can install an update than had one waiting"
@@ -103,6 +104,15 @@ fn cell_text(row: Row, field: Str) -> Text {
   }
 }
 
+fn set_replacement(text: Str) {
+  rate = typed_percent.read_percent(text) else {
+    toasts.show("The rate {typed_percent.allowed}.", kind: :error)
+    return
+  }
+
+  state.change(it => it.assumptions.replacement = rate)
+}
+
 view Replacement() {
   live replacement = state.assumptions.replacement
 
@@ -117,11 +127,7 @@ view Replacement() {
     </header>
     <label>
       "Percent who replace it each month"
-      <input
-        inputmode="decimal"
-        value={@replacement}
-        on.change={state.change(it => it.assumptions.replacement = value)}
-      />
+      <input inputmode="decimal" value="{@replacement}" on.change={set_replacement(value)}/>
     </label>
     if forecast.useful_replacement(state.plan, state.assumptions) != @replacement {
       <p class="alert warning">

@@ -66,3 +66,15 @@ test "a pasted month may have fewer waiting than used to install" {
   tab.paste(css("[role=grid]"), "100\t50")
   expect tab.texts(css("td"))[..4] == ["Dec 2026", "100", "50", "50%"]
 }
+
+test "the rate may have a percent sign, and a refusal says what's allowed" {
+  tab = open_pace()
+  for text in ["2%", "101"] {
+    tab.type("Percent who replace it each month", text)
+    tab.press("enter")
+  }
+
+  expect tab.is_visible("The rate must be from 0 to 100%, with at most one decimal place.")
+  go_to(tab, "Board")
+  expect tab.is_visible("2% a month")
+}

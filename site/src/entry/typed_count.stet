@@ -8,8 +8,10 @@ pub TypedCount is Shown {
   fn text(self) -> Text { "{@count}" }
 }
 
+pub const allowed = "must be a whole number from 0 to 1,000,000,000"
+
 pub TypedCount is FromText {
-  misfit = "must be a whole number from 0 to 1,000,000,000"
+  misfit = allowed
 
   fn read(text: Str) -> TypedCount? { TypedCount { count: try read_count(text) } }
 }
@@ -18,7 +20,7 @@ pub TypedCount is FromText {
 pub fn or_zero(typed: TypedCount?) -> Count { typed?.count else 0 }
 
 // A separator has to mark thousands or lakhs, so that "2.5" is refused and isn't taken for 25.
-fn read_count(text: Str) -> Count? {
+pub fn read_count(text: Str) -> Count? {
   plain = text.trim().replace("\u{a0}", " ").replace("\u{202f}", " ").replace("’", "'")
 
   // A number has one kind of separator. A second is a decimal mark, and is refused with the digits.
