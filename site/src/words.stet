@@ -28,11 +28,13 @@ pub fn customers(count: Int) -> Text {
 }
 
 pub table refusal(reason: Refusal) -> Str {
-  :blank_name   => "Give the feature a name."
-  :name_taken   => "Another feature has that name."
-  :number_taken => "That version is listed already."
-  :missing      => "That has been removed, perhaps in another tab."
-  :out_of_ids   => "This board's file has been altered, so it can't take another feature."
+  :blank_name         => "Give the feature a name."
+  :name_taken         => "Another feature has that name."
+  :number_taken       => "That version is listed already."
+  :missing            => "That has been removed, perhaps in another tab."
+  :out_of_ids         => "This board's file has been altered, so it can't take another feature."
+  :not_announced      => "That feature isn't announced any more. Another tab may have moved it."
+  :month_out_of_range => "A date must be from this month to the forecast's end, and an announcement can't be after this month."
 }
 
 pub fn percent(share: Percent) -> Text {

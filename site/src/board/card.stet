@@ -10,7 +10,8 @@ import ../words
 
 pub fn move_feature(id: Int, stage: Stage, before: Int? = none) {
   feature = copy (state.plan.feature(id) else return)
-  state.change(it => it.plan.move_feature(id, stage, before)) catch _ { return }
+  today = state.today
+  state.change(it => it.plan.move_feature(id, stage, before, today)) catch _ { return }
   if feature.stage == :supported and stage == :off {
     toasts.show("“{feature.name}” went off without being announced.", kind: :warning)
   }

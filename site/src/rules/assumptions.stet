@@ -1,4 +1,5 @@
-// What the team knows about how fast customers move, and how many it's willing to strand.
+// What the team knows about how fast customers move, how many it's willing to strand, and how much
+// notice it gives them.
 import json { Json }
 import time { YearMonth }
 import ./phones { Count }
@@ -8,6 +9,11 @@ import ./promises
 pub const recent_span = 3
 
 pub type Percent = Decimal(1) where 0 <= it <= 100, "must be from 0 to 100"
+
+pub const longest_notice = 24
+
+// This is in whole months.
+pub type Notice = Int where 0 <= it <= longest_notice
 
 // This leaves room in the calendar for the history before it and the forecast after it.
 pub type CountMonth = YearMonth where 1000 <= it.year <= 9000
@@ -26,9 +32,28 @@ pub data Assumptions {
   replacement: Percent = 0,
   // No more than this many customers may be stranded at shutdown.
   limit: Count = 0,
+  notice: Notice = 0,
 }
 
-Assumptions is Json
+// An earlier release refuses this version, and so can't drop a board's notice and dates unawares.
+pub Assumptions is Json {
+  version = 2
+
+  fn upgrade(take old: AssumptionsV1) -> Assumptions {
+    AssumptionsV1 { counted_in, history, replacement, limit } = take old
+    Assumptions { counted_in, history, replacement, limit, notice: 0 }
+  }
+}
+
+// The assumptions as they were saved before there was notice.
+data AssumptionsV1 {
+  counted_in: CountMonth,
+  history: Map<YearMonth, Updates> = Map(),
+  replacement: Percent = 0,
+  limit: Count = 0,
+}
+
+pub AssumptionsV1 is Json
 
 // The month that's `offset` months after the count, or before it if that's negative.
 pub fn Assumptions.month(self, offset: Int) -> YearMonth {

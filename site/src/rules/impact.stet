@@ -3,6 +3,7 @@
 // Customers are counted by cohort: those who share a version and a phone age. A cohort is looked at
 // once, however many retired features it uses, so nobody can be counted twice.
 import ./app_store { AppStore }
+import ./assumptions { CountMonth }
 import ./phones { PhoneAge }
 import ./plan { Feature, Plan, Stage }
 import ./promises
@@ -223,9 +224,10 @@ pub proof fn announcing_exposes_those_it_reaches(
   feature: Feature,
   version: Version,
   age: PhoneAge,
+  today: CountMonth?,
 ) {
   require before.features.has(feature) and feature.stage == :supported
-  require promises.is_moved(before, after, feature.id, :announced)
+  require promises.is_moved(before, after, feature.id, :announced, today)
   claim promises.is_reached_by_update(before, version, age, feature)
     == (promises.is_exposed(after, version, age) and not promises.is_exposed(before, version, age))
 }

@@ -1,6 +1,6 @@
 // Facts about the definitions in promises.stet, which the proofs of the trial boards share.
 import time { YearMonth }
-import ./assumptions { Assumptions }
+import ./assumptions { Assumptions, CountMonth }
 import ./phones { PhoneAge }
 import ./plan { Plan, Stage }
 import ./promises {
@@ -93,15 +93,22 @@ pub proof fn same_retirements_same_figures(a: Plan, b: Plan) {
 }
 
 // It doesn't matter where in its column a card is dropped.
-pub proof fn card_order_is_ignored(before: Plan, a: Plan, b: Plan, id: Int, stage: Stage) {
-  require is_moved(before, a, id, stage) and is_moved(before, b, id, stage)
+pub proof fn card_order_is_ignored(
+  before: Plan,
+  a: Plan,
+  b: Plan,
+  id: Int,
+  stage: Stage,
+  today: CountMonth?,
+) {
+  require is_moved(before, a, id, stage, today) and is_moved(before, b, id, stage, today)
   claim are_alike(a, b)
 
   same_retirements_same_figures(a, b)
 }
 
-pub proof fn announcing_adds_its_users(before: Plan, after: Plan, id: Int) {
-  require is_moved(before, after, id, :announced)
+pub proof fn announcing_adds_its_users(before: Plan, after: Plan, id: Int, today: CountMonth?) {
+  require is_moved(before, after, id, :announced, today)
 
   spec added = before.versions.filter(it => it.uses.has(id) and not uses_retired(before, it))
   claim every version in before.versions {
@@ -115,7 +122,7 @@ pub proof fn announcing_adds_its_users(before: Plan, after: Plan, id: Int) {
 }
 
 pub proof fn switching_off_adds_its_users(before: Plan, after: Plan, id: Int) {
-  require is_moved(before, after, id, :off)
+  require is_moved(before, after, id, :off, none)
   require any feature in before.features { feature.id == id and feature.stage == :announced }
   claim every version in before.versions {
     uses_retired(after, version) == uses_retired(before, version)

@@ -19,7 +19,7 @@ pub fn of_announcing(scenario: Scenario, feature_id: Int, today: YearMonth) -> E
 
   // This is about the board that the move would really leave, wherever the card is dropped.
   claim every after: Plan {
-    if promises.is_moved(plan, after, feature_id, :announced) {
+    if promises.is_moved(plan, after, feature_id, :announced, none) {
       result.affected == promises.all_affected(after) - promises.all_affected(plan)
         and result.stuck == promises.all_stuck(after) - promises.all_stuck(plan)
         and (result.suggestion is :month(_)) == promises.has_safe_month(after, assumptions, today)
@@ -44,14 +44,14 @@ pub fn of_announcing(scenario: Scenario, feature_id: Int, today: YearMonth) -> E
   before = impact.split_all(scenario.plan)
   trial = scenario.with_move(feature_id, :announced)
   outlook = trial.forecast(today)
-  proof lemmas.announcing_adds_its_users(plan, trial.plan, feature_id)
+  proof lemmas.announcing_adds_its_users(plan, trial.plan, feature_id, none)
   proof lemmas.retiring_more_strands_no_fewer(plan, trial.plan)
   prove every after: Plan {
-    if promises.is_moved(plan, after, feature_id, :announced) {
+    if promises.is_moved(plan, after, feature_id, :announced, none) {
       lemmas.are_alike(trial.plan, after)
     }
   } by {
-    lemmas.card_order_is_ignored(plan, trial.plan, after, feature_id, :announced)
+    lemmas.card_order_is_ignored(plan, trial.plan, after, feature_id, :announced, none)
   }
 
   Effect {

@@ -1,6 +1,8 @@
 // The server's features, how far each is toward shutdown, and the app versions that use them.
 import json { Json }
+import time { YearMonth }
 import unicode
+import ./assumptions { CountMonth }
 import ./phones { Count, PhoneAge }
 import ./promises
 import ./version { Version, VersionNumber }
@@ -13,10 +15,27 @@ pub table Stage | label: Str {
 
 Stage is Json
 
-pub data Feature { key id: Int, name: Text, stage: Stage = :supported }
-Feature is Json
+pub data Feature {
+  key id: Int,
+  name: Text,
+  stage: Stage = :supported,
+  // Where this is none, notice is counted from the current month.
+  announced_in: CountMonth? = none,
+  // Customers were told that it goes in this month.
+  date: YearMonth? = none,
+}
 
-pub type Refusal = blank_name | name_taken | number_taken | missing | out_of_ids
+// A none is written too, so that a reader can tell it from a field that's been lost.
+Feature is Json { writes_null = true }
+
+pub type Refusal =
+  | blank_name
+  | name_taken
+  | number_taken
+  | missing
+  | out_of_ids
+  | not_announced
+  | month_out_of_range
 
 // A plan that's read from storage or a file is refused unless it keeps these rules too.
 pub type Plan {
@@ -103,6 +122,10 @@ spec fn Plan.has_features(self, ids: [Int]) -> Bool {
   every id in ids { @has_feature(id) }
 }
 
+pub spec fn Plan.is_announced(self, id: Int) -> Bool {
+  any feature in @features { feature.id == id and feature.stage == :announced }
+}
+
 pub spec fn Plan.has_version(self, number: VersionNumber) -> Bool {
   any version in @versions { version.number == number }
 }
@@ -184,14 +207,72 @@ pub fn Plan.remove_feature(edit self, id: Int) {
   for edit version in @versions { version.uses.retain(used => used != id) }
 }
 
-// Puts a feature at a stage, just before another feature or else last.
-pub fn Plan.move_feature(edit self, id: Int, stage: Stage, before: Int? = none) {
+// Puts a feature at a stage, just before another feature or else last. Announcing it records
+// `today`.
+pub fn Plan.move_feature(
+  edit self,
+  id: Int,
+  stage: Stage,
+  before: Int? = none,
+  today: CountMonth? = none,
+) {
   claim succeeds == old @has_feature(id)
   claim if fails { identical(self, old self) }
-  claim promises.is_moved(old self, self, id, stage)
+  claim promises.is_moved(old self, self, id, stage, today)
+  claim if succeeds { promises.is_put_before(old self, self, id, before) }
 
-  moved = Feature { ..@features.remove(@feature_position(id)), stage }
+  var moved = @features.remove(@feature_position(id))
+  if moved.stage == :supported or stage == :supported {
+    moved.announced_in = if stage == :announced { today } else { none }
+    moved.date = none
+  }
+
+  moved.stage = stage
   @features.insert(@features.find_where(it => before == it.id) else @features.size, moved)
+}
+
+pub fn Plan.set_announced_in(edit self, id: Int, month: CountMonth, today: YearMonth) {
+  claim succeeds == (old @is_announced(id) and month <= today)
+  claim if fails { identical(self, old self) }
+  claim @versions == old @versions and @features.size == old @features.size
+  claim if succeeds {
+    every at, was in old @features {
+      @features[at] == if was.id == id { Feature { ..was, announced_in: month } } else { was }
+    }
+  }
+
+  at = @announced_position(id)
+  if month > today { fail Refusal.month_out_of_range }
+  @features[at].announced_in = month
+}
+
+// Gives a feature a date from `today` to `last`, or clears its date.
+pub fn Plan.set_date(edit self, id: Int, date: YearMonth?, today: CountMonth, last: YearMonth) {
+  claim succeeds == (old @is_announced(id) and (if date is some(month) { today <= month <= last }))
+  claim if fails { identical(self, old self) }
+  claim @versions == old @versions and @features.size == old @features.size
+  claim if succeeds {
+    every at, was in old @features {
+      @features[at]
+        == if was.id != id {
+          was
+        } else if date is not none and was.announced_in is none {
+          Feature { ..was, date, announced_in: today }
+        } else {
+          Feature { ..was, date }
+        }
+    }
+  }
+
+  at = @announced_position(id)
+  if date is some(month) {
+    if month < today or month > last { fail Refusal.month_out_of_range }
+
+    // Otherwise its notice would end later with each month that passed, and overtake the date.
+    if @features[at].announced_in is none { @features[at].announced_in = today }
+  }
+
+  @features[at].date = date
 }
 
 pub fn Plan.add_version(edit self, take version: Version) {
@@ -284,6 +365,12 @@ spec fn differs_only_in_use(was: Version, now: Version, id: Int) -> Bool {
 
 fn Plan.feature_position(self, id: Int) -> Size {
   @features.find_where(it => it.id == id) else fail Refusal.missing
+}
+
+fn Plan.announced_position(self, id: Int) -> Size {
+  at = @feature_position(id)
+  if @features[at].stage != :announced { fail Refusal.not_announced }
+  at
 }
 
 fn Plan.version_position(self, number: VersionNumber) -> Size {

@@ -1,3 +1,5 @@
+import ./helpers { month }
+
 const one = VersionNumber { major: 1 }
 const two = VersionNumber { major: 2 }
 
@@ -28,6 +30,50 @@ test "a feature is moved to a stage and a place" {
   expect plan.features_at(:announced).map(it => it.name) == ["C", "A"]
   expect plan.features_at(:supported).map(it => it.name) == ["B"]
   expect plan.move_feature(9, :off) fails Refusal.missing
+}
+
+const march = month("2027-03")
+const may = month("2027-05")
+const last = month("2030-03")
+
+fn months_of_a(plan: Plan) -> (YearMonth?, YearMonth?) {
+  feature = plan.feature(1) else panic("A has gone")
+  (feature.announced_in, feature.date)
+}
+
+test "a feature's months outlast a reordering and a restore, but not being kept" {
+  var plan = small_plan()
+  plan.move_feature(1, :announced, today: march)
+  expect months_of_a(plan) == (march, none)
+  plan.set_date(1, last, may, last)
+  for stage in [Stage.announced, :off, :announced] {
+    plan.move_feature(1, stage, today: may)
+    expect months_of_a(plan) == (march, last)
+  }
+
+  plan.move_feature(1, :supported, today: may)
+  expect months_of_a(plan) == (none, none)
+}
+
+test "a date records the month of announcement if there's none, and clearing one doesn't" {
+  var plan = small_plan()
+  plan.move_feature(1, :announced)
+  plan.set_date(1, none, march, last)
+  expect months_of_a(plan) == (none, none)
+  plan.set_date(1, may, may, last)
+  plan.set_date(1, none, last, last)
+  expect months_of_a(plan) == (may, none)
+}
+
+test "only an announced feature takes a month, and only one that's in range" {
+  var plan = small_plan()
+  plan.move_feature(1, :announced)
+  expect plan.set_date(2, may, march, last) fails Refusal.not_announced
+  expect plan.set_announced_in(2, march, march) fails Refusal.not_announced
+  expect plan.set_date(1, march, may, last) fails Refusal.month_out_of_range
+  expect plan.set_date(1, last, march, may) fails Refusal.month_out_of_range
+  expect plan.set_announced_in(1, may, march) fails Refusal.month_out_of_range
+  expect months_of_a(plan) == (none, none)
 }
 
 test "no version goes on using a feature that's removed" {

@@ -1,7 +1,7 @@
 // The brief's words, as definitions. None of this runs. The claims in the other files compare their
 // code with it, so it mustn't call that code.
 import time { YearMonth }
-import ./assumptions { Assumptions, Updates }
+import ./assumptions { Assumptions, CountMonth, Updates }
 import ./phones { PhoneAge }
 import ./plan { Feature, Plan, Stage }
 import ./version { Version }
@@ -305,16 +305,38 @@ pub spec fn has_safe_month(plan: Plan, assumptions: Assumptions, today: YearMont
 }
 
 // The same board with one feature at another stage. Its cards may be in any order.
-pub spec fn is_moved(before: Plan, after: Plan, id: Int, stage: Stage) -> Bool {
+pub spec fn is_moved(before: Plan, after: Plan, id: Int, stage: Stage, today: CountMonth?) -> Bool {
   after.versions == before.versions
-    and (every feature in before.features { after.features.has(moved(feature, id, stage)) })
+    and (every feature in before.features { after.features.has(moved(feature, id, stage, today)) })
     and (every feature in after.features {
-      any was in before.features { feature == moved(was, id, stage) }
+      any was in before.features { feature == moved(was, id, stage, today) }
     })
 }
 
-pub spec fn moved(feature: Feature, id: Int, stage: Stage) -> Feature {
-  if feature.id == id { Feature { ..feature, stage } } else { feature }
+// Announcing records the month, going to Off and back keeps it and the date, and keeping a feature
+// forgets both.
+pub spec fn moved(feature: Feature, id: Int, stage: Stage, today: CountMonth?) -> Feature {
+  if feature.id != id { return feature }
+  match (feature.stage, stage) {
+    (:supported, :announced) => Feature { ..feature, stage, announced_in: today, date: none }
+    (:supported, _) | (_, :supported) => Feature {
+      ..feature,
+      stage,
+      announced_in: none,
+      date: none,
+    }
+    else => Feature { ..feature, stage }
+  }
+}
+
+// The other cards keep their order, and this one is just before `next`, or last if that isn't
+// there.
+pub spec fn is_put_before(before: Plan, after: Plan, id: Int, next: Int?) -> Bool {
+  others = before.features.filter(it => it.id != id)
+  at = others.find_where(it => next == it.id) else others.size
+  after.features.size == others.size + 1
+    and after.features[at].id == id
+    and after.features.without(at) == others
 }
 
 // The same board with one more version, which is the newest, avoids every retired feature, and has

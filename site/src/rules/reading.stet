@@ -23,6 +23,15 @@ fn has_every_field(board: json.Node) -> Bool {
       .entries()
       .list()
       .all(month => has(month.value, ["behind", "updated"]))
+    and has_all_or_no_timing(plan, assumptions)
+}
+
+// Older boards have no notice, no dates and no version for their assumptions. Newer ones have all.
+fn has_all_or_no_timing(plan: json.Node, assumptions: json.Node) -> Bool {
+  if assumptions.get("stet_version") is none { return assumptions.get("notice") is none }
+  has(assumptions, ["notice"]) and plan.at("features").items().all(feature => {
+    feature.get("announced_in") is not none and feature.get("date") is not none
+  })
 }
 
 fn has(object: json.Node, names: [Str]) -> Bool { names.all(name => object.at(name).has_value()) }

@@ -1,6 +1,6 @@
 import ./example
 import ./helpers { month }
-import ./plan { Refusal }
+import ./plan { Feature, Refusal }
 
 fn saved_example() -> Text { json.encode(example.bank(month("2027-01"))) }
 
@@ -36,6 +36,8 @@ test "a board that has lost a field, or has null for it, is refused" {
     if name is "is_example" | "stet_version" { continue }
     (before, after) = saved.cut_text("\"{name}\":")
     for damage in ["", "\"{name}\":null,"] {
+      // A null is how a feature says that it has no such month.
+      if damage != "" and name is "announced_in" | "date" { continue }
       damaged = "{before}{damage}\"unknown\":{after else ""}"
       expect (name, read_board(damaged)) == (name, none)
     }
@@ -51,6 +53,7 @@ test "a board that holds what the editors refuse is refused" {
     (`"TLS 1.1"`, `""`),
     (`"TLS 1.1"`, `" \u00a0"`),
     (`"TLS 1.1"`, `"xml STATEMENTS "`),
+    (`"notice":0`, `"notice":25`),
     (`"id":7`, `"id":6`),
     (`"next_id":8`, `"next_id":7`),
     (`"uses":[]`, `"uses":[8]`),
@@ -74,6 +77,22 @@ test "a board from the first release opens, and no new feature inherits its stra
 test "a board from the first release is held to the other rules" {
   (good, bad) = each((`"Fax"`, `" "`), (`"Fax"`, `"LOGIN"`), (`"uses":[3,1],`, ""))
   expect read_board(first_release.replace(good, bad)) is none
+}
+
+const before_notice = `{"plan":{"stet_version":2,"features":[{"id":1,"name":"Login","stage":"announced"}],"versions":[{"number":{"major":1,"minor":0,"patch":0},"oldest_phone":"older","uses":[1],"customers":[800,0,0,0,0,30]}],"next_id":2},"assumptions":{"counted_in":"2027-01","history":{"2026-12":{"behind":100,"updated":50}},"replacement":2.5,"limit":130},"is_example":false}`
+
+test "a board from before there was notice opens with no notice and no dates" {
+  scenario = read_board(before_notice) else panic("it was refused")
+  expect scenario.plan.features == [Feature { id: 1, name: "Login", stage: :announced }]
+
+  kept = scenario.assumptions
+  expect kept.notice == 0 and kept.counted_in == month("2027-01")
+  expect kept.pace() == 50 and kept.replacement == 2.5 and kept.limit == 130
+}
+
+test "a board that has lost the version of its assumptions isn't read without its notice" {
+  damaged = saved_example().replace(`"assumptions":{"stet_version":2,`, `"assumptions":{`)
+  expect damaged != saved_example() and read_board(damaged) is none
 }
 
 test "a board that was saved with names that only look alike still opens" {

@@ -20,7 +20,7 @@ spec fn works(remedy: Remedy, scenario: Scenario, today: YearMonth) -> Bool {
   (plan, assumptions) = (scenario.plan, scenario.assumptions)
   match remedy {
     :keep(feature, month) => every after: Plan {
-      if promises.is_moved(plan, after, feature.id, :supported) {
+      if promises.is_moved(plan, after, feature.id, :supported, none) {
         promises.is_first_safe(after, assumptions, today, month)
       }
     }
@@ -37,7 +37,7 @@ spec fn works(remedy: Remedy, scenario: Scenario, today: YearMonth) -> Bool {
 
 spec fn keeping_would_do(scenario: Scenario, feature: Feature, today: YearMonth) -> Bool {
   any after: Plan {
-    promises.is_moved(scenario.plan, after, feature.id, :supported)
+    promises.is_moved(scenario.plan, after, feature.id, :supported, none)
       and promises.has_safe_month(after, scenario.assumptions, today)
   }
 }
@@ -89,11 +89,11 @@ fn keeping(scenario: Scenario, feature: Feature, today: YearMonth) -> Remedy? {
 
   kept = scenario.with_move(feature.id, :supported)
   prove every after: Plan {
-    if promises.is_moved(scenario.plan, after, feature.id, :supported) {
+    if promises.is_moved(scenario.plan, after, feature.id, :supported, none) {
       lemmas.are_alike(kept.plan, after)
     }
   } by {
-    lemmas.card_order_is_ignored(scenario.plan, kept.plan, after, feature.id, :supported)
+    lemmas.card_order_is_ignored(scenario.plan, kept.plan, after, feature.id, :supported, none)
   }
 
   :month(month) = kept.forecast(today).suggestion else return none

@@ -20,12 +20,22 @@ pub fn Scenario.forecast(self, today: YearMonth) -> Forecast {
 }
 
 // How things would stand if a feature were moved. One that has gone changes nothing.
-pub fn Scenario.with_move(self, feature_id: Int, stage: Stage) -> Scenario {
-  claim promises.is_moved(@plan, result.plan, feature_id, stage)
+pub fn Scenario.with_move(
+  self,
+  feature_id: Int,
+  stage: Stage,
+  before: Int? = none,
+  today: CountMonth? = none,
+) -> Scenario {
+  claim promises.is_moved(@plan, result.plan, feature_id, stage, today)
+  claim if @plan.has_feature(feature_id) {
+    promises.is_put_before(@plan, result.plan, feature_id, before)
+  }
+
   claim identical(result.assumptions, @assumptions)
 
   var moved = copy self
-  moved.plan.move_feature(feature_id, stage) catch _ { return self }
+  moved.plan.move_feature(feature_id, stage, before, today) catch _ { return self }
   moved
 }
 
