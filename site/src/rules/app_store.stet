@@ -40,6 +40,9 @@ pub spec fn AppStore.is_for(self, plan: Plan, out: [Version]) -> Bool {
         and (every feature: Feature {
           @leads_to(from, age, feature) == promises.has_offer_with(plan, out, from, age, feature)
         })
+        and (every id: Int {
+          @brings(from, age, id) == promises.has_update_using(out, from, age, id)
+        })
     }
   }
 }
@@ -83,4 +86,9 @@ pub fn AppStore.is_unsafe(self, from: Version, age: PhoneAge) -> Bool {
 // There's an update, which uses this feature and none that's further along.
 pub fn AppStore.leads_to(self, from: Version, age: PhoneAge, feature: Feature) -> Bool {
   @offers(from, age, it => it.stage == feature.stage and it.uses.has(feature.id))
+}
+
+// There's an update, which uses this feature.
+pub fn AppStore.brings(self, from: Version, age: PhoneAge, id: Int) -> Bool {
+  @offers(from, age, it => it.uses.has(id))
 }

@@ -151,7 +151,7 @@ fn project(
 }
 
 // A phone that was bought before this month got the newest version that there was at the count.
-fn did_new_phones_help(plan: Plan) -> Bool {
+pub fn did_new_phones_help(plan: Plan) -> Bool {
   claim result == not promises.newest_at_count_uses_retired(plan)
 
   newest = plan.versions.filter(it => it.total() > 0).max_by(it => it.number) else return true
@@ -159,7 +159,7 @@ fn did_new_phones_help(plan: Plan) -> Bool {
 }
 
 // How many of a group are left in each month, if the `held` among them can't leave before `now`.
-fn dwindle(group: Int, rate: Percent, held: Int, now: Int) -> List<Int> {
+pub fn dwindle(group: Int, rate: Percent, held: Int, now: Int) -> List<Int> {
   require 0 <= held <= group and now >= 0
   claim result.size == horizon + 1
   claim every ahead, left in result {

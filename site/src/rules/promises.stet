@@ -4,6 +4,7 @@ import time { YearMonth }
 import ./assumptions { Assumptions, CountMonth, Updates }
 import ./phones { PhoneAge }
 import ./plan { Feature, Plan, Stage }
+import ./timeline { Group, Slot }
 import ./version { Version }
 
 // A feature is retired as soon as it's announced, since updating to it would only delay the harm.
@@ -349,4 +350,65 @@ pub spec fn is_released(before: Plan, after: Plan, oldest_phone: PhoneAge) -> Bo
     and not uses_retired(before, release)
     and customers(release) == 0
     and (every version in before.versions { version.number < release.number })
+}
+
+pub spec fn has_update_using(out: [Version], from: Version, age: PhoneAge, id: Int) -> Bool {
+  any target in out { is_offered(out, from, age, target) and target.uses.has(id) }
+}
+
+// Their version uses the feature, or their update does: today's, or the one before this month.
+pub spec fn reaches(plan: Plan, id: Int, version: Version, age: PhoneAge) -> Bool {
+  version.uses.has(id)
+    or has_update_using(plan.versions, version, age, id)
+    or has_update_using(out_at_count(plan), version, age, id)
+}
+
+pub spec fn is_off_by(slot: Slot, ahead: Int) -> Bool { slot.ahead is some(goes) and goes <= ahead }
+
+pub spec fn is_reached(plan: Plan, slots: [Slot], ahead: Int, version: Version, age: PhoneAge) -> Bool {
+  any slot in slots { is_off_by(slot, ahead) and reaches(plan, slot.id, version, age) }
+}
+
+// Who can update is decided by every retired feature, however late it goes.
+pub spec fn is_in(plan: Plan, group: Group, version: Version, age: PhoneAge) -> Bool {
+  match group {
+    :able => had_way_out(plan, version, age)
+    :held =>
+      (can_update(plan, version, age) and not had_way_out(plan, version, age))
+        or was_exposed(plan, version, age)
+    :stuck =>
+      (uses_retired(plan, version) and not can_update(plan, version, age))
+        or is_exposed(plan, version, age)
+  }
+}
+
+// A customer counts once, whether one feature that's off reaches them or ten.
+pub spec fn reached(plan: Plan, slots: [Slot], ahead: Int, group: Group, version: Version) -> Int {
+  PhoneAge.all.sum(age => {
+    if is_in(plan, group, version, age) and is_reached(plan, slots, ahead, version, age) {
+      Int(version.customers[Int(age)])
+    } else {
+      0
+    }
+  })
+}
+
+pub spec fn all_reached(plan: Plan, slots: [Slot], ahead: Int, group: Group) -> Int {
+  plan.versions.sum(version => reached(plan, slots, ahead, group, version))
+}
+
+// A month's figure is `stranded`, taken over just those who are reached by then.
+pub spec fn figure(
+  plan: Plan,
+  assumptions: Assumptions,
+  today: YearMonth,
+  slots: [Slot],
+  ahead: Int,
+) -> Int {
+  now = elapsed(assumptions, today)
+  others = left_after(all_reached(plan, slots, ahead, :able), pace(assumptions), min(ahead, now))
+  replacement = if newest_uses_retired(plan) { 0 } else { assumptions.replacement.units }
+  start = if newest_at_count_uses_retired(plan) { now } else { 0 }
+  left_after(others + all_reached(plan, slots, ahead, :held), pace(assumptions), ahead - now)
+    + left_after(all_reached(plan, slots, ahead, :stuck), replacement, ahead - start)
 }
