@@ -366,7 +366,7 @@ pub spec fn reaches(plan: Plan, id: Int, version: Version, age: PhoneAge) -> Boo
 pub spec fn is_off_by(slot: Slot, ahead: Int) -> Bool { slot.ahead is some(goes) and goes <= ahead }
 
 pub spec fn is_reached(plan: Plan, slots: [Slot], ahead: Int, version: Version, age: PhoneAge) -> Bool {
-  any slot in slots { is_off_by(slot, ahead) and reaches(plan, slot.id, version, age) }
+  any slot in slots { is_off_by(slot, ahead) and reaches(plan, slot.feature.id, version, age) }
 }
 
 // Who can update is decided by every retired feature, however late it goes.
@@ -411,4 +411,66 @@ pub spec fn figure(
   start = if newest_at_count_uses_retired(plan) { now } else { 0 }
   left_after(others + all_reached(plan, slots, ahead, :held), pace(assumptions), ahead - now)
     + left_after(all_reached(plan, slots, ahead, :stuck), replacement, ahead - start)
+}
+
+// Notice runs from the month of announcement, or from this one if none is recorded.
+pub spec fn has_notice_ended(assumptions: Assumptions, today: YearMonth, feature: Feature, ahead: Int) -> Bool {
+  announced = assumptions.counted_in.months_until(feature.announced_in else today)
+  assumptions.notice == 0 or announced + assumptions.notice <= ahead
+}
+
+// A date that has passed counts as this month.
+pub spec fn due(assumptions: Assumptions, today: YearMonth, date: YearMonth) -> Int {
+  assumptions.counted_in.months_until(if date < today { today } else { date })
+}
+
+pub spec fn is_dated(feature: Feature) -> Bool {
+  feature.stage == :announced and feature.date is not none
+}
+
+pub spec fn is_undated(feature: Feature) -> Bool {
+  feature.stage == :announced and feature.date is none
+}
+
+// What's off already, and what has a date.
+pub spec fn fixed(plan: Plan, assumptions: Assumptions, today: YearMonth) -> [Slot] {
+  plan.features.filter(it => it.stage == :off or is_dated(it)).map(feature => Slot {
+    feature,
+    ahead: if feature.stage == :announced and feature.date is some(date) { due(assumptions, today, date) } else { 0 },
+  })
+}
+
+// Going in this month would keep it and all later ones within the limit, counting what's `placed`.
+pub spec fn fits(plan: Plan, assumptions: Assumptions, today: YearMonth, placed: [Slot], feature: Feature, ahead: Int) -> Bool {
+  elapsed(assumptions, today) <= ahead <= last_month
+    and has_notice_ended(assumptions, today, feature, ahead)
+    and (every later in ahead..=last_month {
+      figure(plan, assumptions, today, placed + [Slot { feature, ahead }], later) <= assumptions.limit
+    })
+}
+
+// The slot has the first month that fits, and has none only if none does.
+pub spec fn is_earliest(plan: Plan, assumptions: Assumptions, today: YearMonth, placed: [Slot], slot: Slot) -> Bool {
+  (if slot.ahead is some(ahead) { fits(plan, assumptions, today, placed, slot.feature, ahead) })
+    and (every earlier in 0..=last_month {
+      is_off_by(slot, earlier) or not fits(plan, assumptions, today, placed, slot.feature, earlier)
+    })
+}
+
+// What's fixed is placed first, and then the other announced cards from the top of the column down.
+pub spec fn is_schedule(plan: Plan, assumptions: Assumptions, today: YearMonth, slots: [Slot]) -> Bool {
+  (first, rest) = (fixed(plan, assumptions, today), plan.features.filter(it => is_undated(it)))
+  slots.size == first.size + rest.size
+    and slots[..first.size] == first
+    and (every at in first.size..slots.size {
+      slots[at].feature == rest[at - first.size]
+        and is_earliest(plan, assumptions, today, slots[..at], slots[at])
+    })
+}
+
+// A date that counts as this month holds, when the features go as in `slots`.
+pub spec fn holds(plan: Plan, assumptions: Assumptions, today: YearMonth, slots: [Slot], feature: Feature, ahead: Int) -> Bool {
+  0 <= ahead <= last_month
+    and has_notice_ended(assumptions, today, feature, ahead)
+    and figure(plan, assumptions, today, slots, ahead) <= assumptions.limit
 }

@@ -2,10 +2,11 @@
 import json { Json }
 import time { YearMonth }
 import ./assumptions { Assumptions, CountMonth }
-import ./forecast { Forecast }
+import ./forecast { Forecast, horizon }
 import ./phones { PhoneAge }
 import ./plan { Plan, Stage }
 import ./promises
+import ./schedule { Schedule }
 import ./version { Version, VersionNumber }
 
 pub data Scenario { plan: Plan, assumptions: Assumptions, is_example: Bool = false }
@@ -17,6 +18,15 @@ pub fn Scenario.blank(today: CountMonth) -> Scenario {
 
 pub fn Scenario.forecast(self, today: YearMonth) -> Forecast {
   Forecast(@plan, @assumptions, today)
+}
+
+pub fn Scenario.schedule(self, today: CountMonth) -> Schedule {
+  Schedule(@plan, @assumptions, today)
+}
+
+// A date is from this month to the forecast's end.
+pub fn Scenario.set_date(edit self, feature_id: Int, date: YearMonth?, today: CountMonth) {
+  @plan.set_date(feature_id, date, today, @assumptions.month(horizon))
 }
 
 // How things would stand if a feature were moved. One that has gone changes nothing.

@@ -8,12 +8,12 @@ import ./assumptions { Assumptions, Percent }
 import ./forecast { horizon }
 import ./impact
 import ./phones { Count, PhoneAge }
-import ./plan { Plan }
+import ./plan { Feature, Plan }
 import ./promises
 import ./version { Version }
 
 // A feature goes off this many months after the count. If that's none, it hasn't been placed.
-pub data Slot { id: Int, ahead: Int? }
+pub data Slot { feature: Feature, ahead: Int? }
 
 // The `able` have been updating since the count, the `held` start this month, and the `stuck` need
 // a new phone.
@@ -132,12 +132,12 @@ fn Timeline.row_with(self, slot: Slot, at: Int) -> Row {
   var row = @rows[at]
   onset = (slot.ahead else unreached).clamp(0, unreached)
   version = @plan.versions[at]
-  is_used = version.uses.has(slot.id)
+  is_used = version.uses.has(slot.feature.id)
   for age in PhoneAge.all {
     if onset < row[Int(age)].reached_from
         and (is_used
-          or @store.brings(version, age, slot.id)
-          or @earlier.brings(version, age, slot.id)) {
+          or @store.brings(version, age, slot.feature.id)
+          or @earlier.brings(version, age, slot.feature.id)) {
       row[Int(age)].reached_from = onset
     }
   }

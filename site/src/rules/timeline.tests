@@ -12,11 +12,12 @@ fn figures_of(board: Scenario, today: YearMonth, slots: [Slot]) -> List<Int> {
 
 test "a month counts just those whom the features that are off by then reach, each once" {
   march = month("2027-03")
-  (payments, xml, tls) = (5, 6, 7)
-  figures = figures_of(example.bank(march), march, [
-    Slot { id: tls, ahead: 0 },
-    Slot { id: payments, ahead: 12 },
-    Slot { id: xml, ahead: 6 },
+  board = example.bank(march)
+  [.., payments, xml, tls] = board.plan.features else panic("the example has seven features")
+  figures = figures_of(board, march, [
+    Slot { feature: tls, ahead: 0 },
+    Slot { feature: payments, ahead: 12 },
+    Slot { feature: xml, ahead: 6 },
   ])
 
   // Until XML goes there's just 3.8, whose 930 fall to 306 in five months beside 380 who are stuck.
@@ -37,6 +38,6 @@ test "with every retired feature off, the figures are the chart's bars" (
 
   today = board.assumptions.month(now)
   retired = board.plan.features.filter(it => it.stage != :supported)
-  expect figures_of(board, today, retired.map(it => Slot { id: it.id, ahead: 0 }))
+  expect figures_of(board, today, retired.map(it => Slot { feature: it, ahead: 0 }))
     == board.forecast(today).points.map(it => it.stranded())
 }
