@@ -27,6 +27,16 @@ pub fn set_limit(tab: BrowserTab, limit: Str) {
   tab.press("enter")
 }
 
+pub fn set_notice(tab: BrowserTab, months: Str) {
+  tab.type("Months of notice", months)
+  tab.press("enter")
+}
+
+// Each row of the schedule, as in "Sep 2027 | XML statements | 4,423".
+pub fn timetable(tab: BrowserTab) -> List<Text> {
+  tab.texts(css(".timetable td span")).chunks(3).map(cells => cells.join(" | "))
+}
+
 pub fn go_to(tab: BrowserTab, section: Str) { tab.click(role(:tab, section)) }
 
 // The numbers who are affected, who can update, and who can't.

@@ -1,6 +1,6 @@
 import json
 import test_tabs { BrowserTab, css, open_tab, wait }
-import ./helpers { go_to, set_limit, type_over }
+import ./helpers { go_to, set_limit, set_notice, type_over }
 import ./rules/helpers as rule_helpers { month }
 
 with test_tabs
@@ -9,6 +9,7 @@ with test_tabs
 table Control    | section: Str {
   card           | "Board"
   limit          | "Board"
+  notice         | "Board"
   name           | "Features"
   tick           | "Features"
   new_feature    | "Features"
@@ -27,6 +28,7 @@ fn operate(tab: BrowserTab, control: Control) {
   match control {
     :card => tab.click("Announce SMS login codes")
     :limit => set_limit(tab, "77")
+    :notice => set_notice(tab, "7")
     :name => enter(tab, "Name of TLS 1.1", "Old ciphers")
     :tick => tab.click("4.2 uses SMS login codes")
     :new_feature => enter(tab, "New feature", "Fax gateway")

@@ -2,6 +2,7 @@
 import locale
 import ../rules/assumptions { Assumptions }
 import ../rules/forecast { Forecast, Point, horizon }
+import ../rules/schedule { Headline }
 import ../words
 
 // These are in the drawing's own units.
@@ -13,10 +14,10 @@ const bottom = 196.0
 const step = 9.0
 const bar_width = 7.0
 
-pub view Chart(assumptions: Assumptions, forecast: Forecast) {
+pub view Chart(assumptions: Assumptions, forecast: Forecast, headline: Headline) {
   var pointed_at: Int? = none
 
-  live suggested: Int? = if forecast.suggestion is :month(month) {
+  live suggested: Int? = if headline is :month(month) {
     assumptions.counted_in.months_until(month)
   } else {
     none

@@ -8,7 +8,8 @@ import ./chart { Chart }
 import ./cohorts { Cohorts }
 import ./crowd { Crowd }
 import ./lane { Lane }
-import ./verdict { ExposedNote, LimitField, PinnedVerdict, Verdict }
+import ./timetable { Timetable }
+import ./verdict { ExposedNote, LimitField, NoticeField, PinnedVerdict, Verdict }
 import ./ways_out { WaysOut }
 import ./welcome { Welcome }
 
@@ -21,24 +22,27 @@ pub view BoardScreen() {
     on.move: card.move_feature(value.id, Stage.all[value.to.list], value.before),
   )
   live shown = match @board.planned {
-    some(move) => state.scenario.with_move(move.id, Stage.all[move.to.list])
+    some(move) => state.scenario.with_move(move.id, Stage.all[move.to.list], move.before, state.today)
     none => state.scenario
   }
 
   live forecast = @shown.forecast(state.today)
+  live schedule = @shown.schedule(state.today)
 
   <Welcome/>
-  <PinnedVerdict suggestion={@forecast.suggestion}/>
+  <PinnedVerdict headline={@schedule.headline}/>
   <div class="screen">
     <Crowd split={@forecast.split}/>
     <div class="lanes">
       for stage in Stage.all { <Lane board={@board} stage={stage} scenario={@shown}/> }
     </div>
     <section class="panel outlook" aria-label="Forecast">
-      <Verdict scenario={@shown} forecast={@forecast}/>
-      <Chart assumptions={@shown.assumptions} forecast={@forecast}/>
+      <Verdict assumptions={@shown.assumptions} forecast={@forecast} schedule={@schedule}/>
+      <Timetable assumptions={@shown.assumptions} schedule={@schedule}/>
+      <Chart assumptions={@shown.assumptions} forecast={@forecast} headline={@schedule.headline}/>
       <ExposedNote count={@forecast.exposed}/>
       <LimitField/>
+      <NoticeField/>
       <WaysOut scenario={@shown} is_preview={@board.planned is not none}/>
       <Basis scenario={@shown}/>
     </section>

@@ -1,26 +1,27 @@
-// The suggested month, or the reason that there's none, and the limit that decides it.
+// The headline and its reason, and the limit and the notice that decide it.
 import locale
 import widgets/toasts
 import ../entry/typed_count
-import ../rules/forecast { Forecast, Suggestion, horizon }
-import ../rules/scenario { Scenario }
+import ../rules/assumptions { Assumptions, Notice, longest_notice }
+import ../rules/forecast { Forecast, Obstacle, horizon }
+import ../rules/schedule { Headline, Schedule, Timing }
 import ../state
 import ../words
 
-pub view Verdict(scenario: Scenario, forecast: Forecast) {
-  <header class="verdict" class.stuck={is_bad(forecast.suggestion)}>
+pub view Verdict(assumptions: Assumptions, forecast: Forecast, schedule: Schedule) {
+  <header class="verdict" class.stuck={is_bad(schedule.headline)}>
     <p class="kicker">"Suggested shutdown"</p>
     <div role="status">
-      <h2>{headline(forecast.suggestion)}</h2>
-      <p class="reason">{reason(scenario, forecast)}</p>
+      <h2>{title(schedule.headline)}</h2>
+      <p class="reason">{reason(assumptions, forecast, schedule)}</p>
     </div>
   </header>
 }
 
 // Where the forecast is far below the cards, this keeps its answer in sight.
-pub view PinnedVerdict(suggestion: Suggestion) {
-  <p class="pinned" class.stuck={is_bad(suggestion)} aria-hidden="true">
-    "Suggested shutdown " <strong>{headline(suggestion)}</strong>
+pub view PinnedVerdict(headline: Headline) {
+  <p class="pinned" class.stuck={is_bad(headline)} aria-hidden="true">
+    "Suggested shutdown " <strong>{title(headline)}</strong>
   </p>
 }
 
@@ -40,6 +41,13 @@ pub view LimitField() {
   </label>
 }
 
+pub view NoticeField() {
+  <label class="limit">
+    "Months of notice"
+    <input inputmode="numeric" value="{state.assumptions.notice}" on.change={enter_notice(value)}/>
+  </label>
+}
+
 fn enter_limit(text: Str) {
   limit = typed_count.read_count(text) else {
     toasts.show("The limit {typed_count.allowed}.", kind: :error)
@@ -49,30 +57,88 @@ fn enter_limit(text: Str) {
   state.change(it => it.assumptions.limit = limit)
 }
 
-fn is_bad(suggestion: Suggestion) -> Bool { suggestion is :over_limit(_) | :counts_too_old }
+fn enter_notice(text: Str) {
+  notice = (if typed_count.read_count(text) is some(months) {
+    Notice.of(months)
+  } else {
+    none
+  }) else {
+    toasts.show(
+      "The notice must be a whole number of months from 0 to {longest_notice}.",
+      kind: :error,
+    )
+    return
+  }
 
-fn headline(suggestion: Suggestion) -> Text {
-  match suggestion {
+  state.change(it => it.assumptions.notice = notice)
+}
+
+fn is_bad(headline: Headline) -> Bool { headline is :at_risk | :counts_too_old | :no_safe_month }
+
+fn title(headline: Headline) -> Text {
+  match headline {
     :month(month) => words.month(month)
     :nothing_announced => "Nothing to schedule"
+    :at_risk => "A date is at risk"
     :counts_too_old => "The counts are too old"
-    :over_limit(_) => "No safe month"
+    :no_safe_month => "No safe month"
   }
 }
 
-fn reason(scenario: Scenario, forecast: Forecast) -> Text {
-  assumptions = scenario.assumptions
-  limit = locale.number(assumptions.limit)
-  match forecast.suggestion {
+fn reason(assumptions: Assumptions, forecast: Forecast, schedule: Schedule) -> Text {
+  match schedule.headline {
     :nothing_announced => "Drag a feature to Announced, and its shutdown month will appear here."
-    :counts_too_old => {
-      "They're from {words.month(assumptions.counted_in)}, and the forecast only reaches {horizon} months. Enter new ones."
-    }
+    :counts_too_old => "They're {age_of_counts(assumptions)}"
     :month(month) => {
-      stranded = forecast.points[assumptions.counted_in.months_until(month)].stranded()
-      "Switching off all that's announced then would strand a projected {words.customers(stranded)}, within your limit of {limit}."
+      stranded = schedule.figures[assumptions.counted_in.months_until(month)]
+      "All that's announced is off by then, which would strand a projected {words.customers(stranded)}, within your limit of {locale.number(assumptions.limit)}."
     }
-    :over_limit(:old_phones) => {
+    :at_risk => {
+      names = names_where(schedule, it => it.is_at_risk())
+      why = if forecast.suggestion is :counts_too_old {
+        "The counts are {age_of_counts(assumptions)}"
+      } else if names.size == 1 {
+        "Its card says why."
+      } else {
+        "Their cards say why."
+      }
+
+      dates = if names.size == 1 { "date" } else { "dates" }
+      "The {dates} for {locale.list(names)} can't be counted on. {why}"
+    }
+
+    // The limit, the notice or both may be to blame.
+    :no_safe_month => {
+      var causes = List<Text>()
+      if forecast.suggestion is :over_limit(obstacle) {
+        causes.push(blame(obstacle, assumptions, forecast))
+      }
+
+      names = names_where(schedule, it => it is :no_month(:long_notice))
+      if not names.is_empty() {
+        causes.push(
+          "The notice for {locale.list(names)} outlasts the forecast, which ends in {words.month(assumptions.month(horizon))}. Enter newer counts, or give less notice."
+        )
+      }
+
+      causes.join(" ")
+    }
+  }
+}
+
+fn names_where(schedule: Schedule, is_wanted: fn(Timing) -> Bool) -> List<Text> {
+  schedule.entries.filter(it => is_wanted(it.timing)).map(it => it.feature.name)
+}
+
+fn age_of_counts(assumptions: Assumptions) -> Text {
+  "from {words.month(assumptions.counted_in)}, and the forecast only reaches {horizon} months. Enter new ones."
+}
+
+// Why all that's announced can't be off within the limit.
+fn blame(obstacle: Obstacle, assumptions: Assumptions, forecast: Forecast) -> Text {
+  limit = locale.number(assumptions.limit)
+  match obstacle {
+    :old_phones => {
       (stuck, exposed) = (forecast.split.stuck, forecast.exposed)
       who = if exposed == 0 {
         "can't update"
@@ -84,10 +150,10 @@ fn reason(scenario: Scenario, forecast: Forecast) -> Text {
 
       "{words.customers(stuck + exposed)} {who}, which is over your limit of {limit} however fast the others do."
     }
-    :over_limit(:no_pace) => {
+    :no_pace => {
       "Nobody is expected to update, since the recent pace is zero. Enter it under Pace."
     }
-    :over_limit(:slow_pace) => {
+    :slow_pace => {
       "At the recent pace, {words.customers(forecast.points[horizon].stranded())} would still be stranded in {words.month(assumptions.month(horizon))}, over your limit of {limit}."
     }
   }

@@ -1,6 +1,6 @@
 import json
 import test_tabs { BrowserTab, css, open_blank_tab, open_tab, wait }
-import ../helpers { figures, go_to, open_board, set_limit, verdict }
+import ../helpers { figures, go_to, open_board, set_limit, set_notice, timetable, verdict }
 import ../rules/example
 import ../rules/helpers as rule_helpers { chat_board, login, month, plan_of, release }
 import ../rules/scenario { Scenario }
@@ -113,4 +113,35 @@ test "counts that the forecast has outrun get no month" {
   expect tab.count(css(".feature .badge"), showing: "Needs new counts") == 4
   tab.click("February 2024")
   expect tab.value(css("select")) == "2024-02"
+}
+
+test "notice holds the months and the chart's flag back, is saved, and is one step of Undo" {
+  tab = open_tab("/")
+  expect tab.value("Months of notice") == "0"
+  set_notice(tab, "9")
+  expect timetable(tab)[0] == "Dec 2027 | XML statements | 3,012"
+  set_notice(tab, "15")
+  expect verdict(tab) == "June 2028" and tab.texts(css(".flag-label")) == ["Jun 2028"]
+  expect reason_in(tab).contains("a projected 3,095 customers")
+  tab.click("Undo")
+  tab.reload()
+  expect tab.value("Months of notice") == "9" and verdict(tab) == "March 2028"
+}
+
+test "a notice that isn't from 0 to 24 whole months is refused" {
+  tab = open_tab("/")
+  set_notice(tab, "24")
+  set_notice(tab, each("25", "-1", "1.5", ""))
+  expect tab.is_visible("The notice must be a whole number of months from 0 to 24.")
+  expect tab.value("Months of notice") == "24" and verdict(tab) == "March 2029"
+}
+
+test "when notice outlasts the forecast, the limit is blamed only if it's in the way too" {
+  tab = open_board(example.bank(month("2026-02")))
+  set_notice(tab, "24")
+  notice = "The notice for Payments API v1 and XML statements outlasts the forecast, which ends in February 2029. Enter newer counts, or give less notice."
+  expect verdict(tab) == "No safe month" and reason_in(tab) == notice
+  set_limit(tab, "1529")
+  expect reason_in(tab)
+    == "1,530 customers can't update, which is over your limit of 1,529 however fast the others do. {notice}"
 }
