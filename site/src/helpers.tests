@@ -18,6 +18,11 @@ pub fn card(name: Str) -> Text { css(".feature h3", text: name) }
 
 pub fn cards_in(tab: BrowserTab, stage: Str) -> List<Text> { tab.texts(css(".lane-{stage} h3")) }
 
+// The month on each announced card, from the top of the column down.
+pub fn card_months(tab: BrowserTab) -> List<Text> { tab.texts(css(".timing strong")) }
+
+pub fn safe_in(tab: BrowserTab) -> List<Text> { tab.texts(css(".feature .badge")) }
+
 pub fn lane_totals(tab: BrowserTab) -> List<Text> { tab.texts(css(".lane-total")) }
 
 pub fn verdict(tab: BrowserTab) -> Text { tab.texts(css(".verdict h2")).join("") }

@@ -5,8 +5,10 @@ import widgets/toasts
 import ../rules/impact
 import ../rules/moves
 import ../rules/plan { Feature, Stage }
+import ../rules/schedule { Schedule, Timing }
 import ../state
 import ../words
+import ./card_month { CardMonth }
 
 pub fn move_feature(id: Int, stage: Stage, before: Int? = none) {
   feature = copy (state.plan.feature(id) else return)
@@ -17,7 +19,9 @@ pub fn move_feature(id: Int, stage: Stage, before: Int? = none) {
   }
 }
 
-pub view Card(feature: Feature) {
+// The schedule is the one that's shown, so it follows a held card.
+pub view Card(feature: Feature, schedule: Schedule) {
+  live timing = schedule.timing(feature.id)
   live users = impact.users_of(state.plan, feature.id)
 
   <article class="feature">
@@ -25,15 +29,19 @@ pub view Card(feature: Feature) {
     <p class="users">
       "{words.versions_using(state.plan, feature.id)} · {words.customers(@users)}"
     </p>
+    if feature.stage != :supported and @timing is some(timing) { <CardMonth timing={timing}/> }
     match feature.stage {
-      :supported => <IfAnnounced feature={feature}/>
+      :supported => <IfAnnounced feature={feature} held={@timing}/>
       :announced => <IfOff feature={feature}/>
       :off => <footer><Step feature={feature} to={:announced} label="Restore"/></footer>
     }
   </article>
 }
 
-view IfAnnounced(feature: Feature) {
+// While the card is held over Announced, `held` is the month that it would get there.
+view IfAnnounced(feature: Feature, held: Timing?) {
+  live at_foot = moves.timing_if_announced(state.scenario, feature.id, state.today)
+  live timing = held else @at_foot
   live effect = moves.of_announcing(state.scenario, feature.id, state.today)
   live updaters = impact.reached_by_update(state.plan, feature)
 
@@ -51,9 +59,9 @@ view IfAnnounced(feature: Feature) {
     }
   </p>
   <footer>
-    if @effect.suggestion is :month(month) {
+    if @timing is some(:suggested(month)) {
       <span class="badge success">"Safe in {words.short_month(month)}"</span>
-    } else if @effect.suggestion is :counts_too_old {
+    } else if @timing is some(:no_month(:counts_too_old)) {
       <span class="badge">"Needs new counts"</span>
     } else {
       <span class="badge danger">"No safe month"</span>

@@ -4,6 +4,7 @@ import extra/sortable
 import ../rules/impact
 import ../rules/plan { Feature, Stage }
 import ../rules/scenario { Scenario }
+import ../rules/schedule { Schedule }
 import ./card { Card }
 
 table standing(stage: Stage) -> Str {
@@ -12,7 +13,7 @@ table standing(stage: Stage) -> Str {
   :off       => "cut off"
 }
 
-pub view Lane(board: sortable.board<Feature, Int>, stage: Stage, scenario: Scenario) {
+pub view Lane(board: sortable.board<Feature, Int>, stage: Stage, scenario: Scenario, schedule: Schedule) {
   live split = impact.split_at(scenario.plan, stage)
   live is_over_limit = stage == :off and @split.total() > scenario.assumptions.limit
 
@@ -35,7 +36,7 @@ pub view Lane(board: sortable.board<Feature, Int>, stage: Stage, scenario: Scena
       </p>
     </header>
     <sortable.Column board={board} index={Int(stage)} label={stage.label} class="cards">
-      view row(feature) { <Card feature={feature}/> }
+      view row(feature) { <Card feature={feature} schedule={schedule}/> }
     </sortable.Column>
   </section>
 }

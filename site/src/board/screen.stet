@@ -22,7 +22,8 @@ pub view BoardScreen() {
     on.move: card.move_feature(value.id, Stage.all[value.to.list], value.before),
   )
   live shown = match @board.planned {
-    some(move) => state.scenario.with_move(move.id, Stage.all[move.to.list], move.before, state.today)
+    some(move) =>
+      state.scenario.with_move(move.id, Stage.all[move.to.list], move.before, state.today)
     none => state.scenario
   }
 
@@ -34,7 +35,9 @@ pub view BoardScreen() {
   <div class="screen">
     <Crowd split={@forecast.split}/>
     <div class="lanes">
-      for stage in Stage.all { <Lane board={@board} stage={stage} scenario={@shown}/> }
+      for stage in Stage.all {
+        <Lane board={@board} stage={stage} scenario={@shown} schedule={@schedule}/>
+      }
     </div>
     <section class="panel outlook" aria-label="Forecast">
       <Verdict assumptions={@shown.assumptions} forecast={@forecast} schedule={@schedule}/>

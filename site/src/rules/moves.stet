@@ -1,37 +1,27 @@
 // What a move would do, worked out before it's made.
-import time { YearMonth }
-import ./forecast { Suggestion }
+import ./assumptions { CountMonth }
 import ./impact
 import ./lemmas
 import ./plan { Plan }
 import ./promises
 import ./scenario { Scenario }
+import ./schedule { Timing }
 
 // Both counts leave out anyone whom another retirement has already reached.
-pub data Effect { affected: Int, stuck: Int, suggestion: Suggestion }
+pub data Effect { affected: Int, stuck: Int }
 
 // `stuck` can be more than `affected`, since a feature may have been in other people's way out.
-pub fn of_announcing(scenario: Scenario, feature_id: Int, today: YearMonth) -> Effect {
+pub fn of_announcing(scenario: Scenario, feature_id: Int, today: CountMonth) -> Effect {
   spec plan = scenario.plan
-  spec assumptions = scenario.assumptions
   spec newly_affected =
     plan.versions.filter(it => it.uses.has(feature_id) and not promises.uses_retired(plan, it))
 
   // This is about the board that the move would really leave, wherever the card is dropped.
   claim every after: Plan {
-    if promises.is_moved(plan, after, feature_id, :announced, none) {
+    if promises.is_moved(plan, after, feature_id, :announced, today) {
       result.affected == promises.all_affected(after) - promises.all_affected(plan)
         and result.stuck == promises.all_stuck(after) - promises.all_stuck(plan)
-        and (result.suggestion is :month(_)) == promises.has_safe_month(after, assumptions, today)
-        and (if result.suggestion is :month(month) {
-          promises.is_first_safe(after, assumptions, today, month)
-        })
     }
-  }
-
-  claim if plan.has_feature(feature_id) {
-    (result.suggestion is :counts_too_old)
-      == (promises.elapsed(assumptions, today) > promises.last_month)
   }
 
   // The harm: nobody whom another retirement has reached is counted again.
@@ -42,23 +32,27 @@ pub fn of_announcing(scenario: Scenario, feature_id: Int, today: YearMonth) -> E
   claim result.affected >= 0 and result.stuck >= 0
 
   before = impact.split_all(scenario.plan)
-  trial = scenario.with_move(feature_id, :announced)
-  outlook = trial.forecast(today)
-  proof lemmas.announcing_adds_its_users(plan, trial.plan, feature_id, none)
+  trial = scenario.with_move(feature_id, :announced, today: today)
+  announced = impact.split_all(trial.plan)
+  proof lemmas.announcing_adds_its_users(plan, trial.plan, feature_id, today)
   proof lemmas.retiring_more_strands_no_fewer(plan, trial.plan)
   prove every after: Plan {
-    if promises.is_moved(plan, after, feature_id, :announced, none) {
+    if promises.is_moved(plan, after, feature_id, :announced, today) {
       lemmas.are_alike(trial.plan, after)
     }
   } by {
-    lemmas.card_order_is_ignored(plan, trial.plan, after, feature_id, :announced, none)
+    lemmas.card_order_is_ignored(plan, trial.plan, after, feature_id, :announced, today)
   }
 
   Effect {
-    affected: outlook.split.affected() - before.affected(),
-    stuck: outlook.split.stuck - before.stuck,
-    suggestion: outlook.suggestion,
+    affected: announced.affected() - before.affected(),
+    stuck: announced.stuck - before.stuck,
   }
+}
+
+// A supported feature's own month, if it were announced now at the foot of the column.
+pub fn timing_if_announced(scenario: Scenario, feature_id: Int, today: CountMonth) -> Timing? {
+  scenario.with_move(feature_id, :announced, today: today).schedule(today).timing(feature_id)
 }
 
 // Who would be cut off that isn't yet. Only an announced feature's card asks.
