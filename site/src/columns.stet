@@ -2,7 +2,7 @@
 import extra/data_table { Column, Width }
 
 // A column that isn't a field of the row, so the table's `cell` has to draw it.
-pub fn drawn(name: Str, label: Str, width: Width, numeric: Bool = false) -> Column {
+pub fn drawn(name: Str, label: Str, width: Width?, numeric: Bool = false) -> Column {
   data_table.column(name, label, sortable: false, width: width, numeric: numeric, has_data: false)
 }
 

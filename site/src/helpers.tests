@@ -37,6 +37,8 @@ pub fn set_notice(tab: BrowserTab, months: Str) {
   tab.press("enter")
 }
 
+pub fn pick_date(tab: BrowserTab, name: Str, month: Str) { tab.type("Date for {name}", month) }
+
 // Each row of the schedule, as in "Sep 2027 | XML statements | 4,423".
 pub fn timetable(tab: BrowserTab) -> List<Text> {
   tab.texts(css(".timetable td span")).chunks(3).map(cells => cells.join(" | "))

@@ -1,6 +1,6 @@
 import json
 import test_tabs { BrowserTab, css, open_tab, wait }
-import ./helpers { go_to, set_limit, set_notice, type_over }
+import ./helpers { go_to, pick_date, set_limit, set_notice, type_over }
 import ./rules/helpers as rule_helpers { month }
 
 with test_tabs
@@ -10,6 +10,8 @@ table Control    | section: Str {
   card           | "Board"
   limit          | "Board"
   notice         | "Board"
+  date           | "Board"
+  announced_in   | "Board"
   name           | "Features"
   tick           | "Features"
   new_feature    | "Features"
@@ -29,6 +31,8 @@ fn operate(tab: BrowserTab, control: Control) {
     :card => tab.click("Announce SMS login codes")
     :limit => set_limit(tab, "77")
     :notice => set_notice(tab, "7")
+    :date => pick_date(tab, "XML statements", "May 2028")
+    :announced_in => tab.type("Announced month for XML statements", "January 2027")
     :name => enter(tab, "Name of TLS 1.1", "Old ciphers")
     :tick => tab.click("4.2 uses SMS login codes")
     :new_feature => enter(tab, "New feature", "Fax gateway")

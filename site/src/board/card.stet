@@ -5,6 +5,7 @@ import widgets/toasts
 import ../rules/impact
 import ../rules/moves
 import ../rules/plan { Feature, Stage }
+import ../rules/scenario { Scenario }
 import ../rules/schedule { Schedule, Timing }
 import ../state
 import ../words
@@ -19,8 +20,8 @@ pub fn move_feature(id: Int, stage: Stage, before: Int? = none) {
   }
 }
 
-// The schedule is the one that's shown, so it follows a held card.
-pub view Card(feature: Feature, schedule: Schedule) {
+// The scenario and its schedule are the ones that are shown, so they follow a held card.
+pub view Card(feature: Feature, scenario: Scenario, schedule: Schedule, is_preview: Bool) {
   live timing = schedule.timing(feature.id)
   live users = impact.users_of(state.plan, feature.id)
 
@@ -29,7 +30,7 @@ pub view Card(feature: Feature, schedule: Schedule) {
     <p class="users">
       "{words.versions_using(state.plan, feature.id)} · {words.customers(@users)}"
     </p>
-    if feature.stage != :supported and @timing is some(timing) { <CardMonth timing={timing}/> }
+    if feature.stage != :supported and @timing is some(timing) { <CardMonth feature={feature} timing={timing} scenario={scenario} is_preview={is_preview}/> }
     match feature.stage {
       :supported => <IfAnnounced feature={feature} held={@timing}/>
       :announced => <IfOff feature={feature}/>

@@ -1,6 +1,10 @@
-import test_tabs { open_tab }
-import ../helpers { card_months, cards_in, open_board, safe_in, set_limit, set_notice, timetable }
-import ../rules/helpers as rule_helpers { chat_board }
+import test_tabs { BrowserTab, css, open_tab }
+import ../helpers {
+  card_months, cards_in, open_board, safe_in, set_limit, set_notice, timetable, go_to, saved_board,
+  type_over, verdict, pick_date,
+}
+import ../rules/example
+import ../rules/helpers as rule_helpers { chat_board, month }
 
 with test_tabs
 
@@ -55,4 +59,116 @@ test "a supported card that's held over Announced has the month for that place" 
   tab.press_in("Move Chat v1", "space")
   for key in ["right", "up", "up"] { tab.press(key) }
   expect safe_in(tab).last() == "Safe in Feb 2028"
+}
+
+fn statuses(tab: BrowserTab) -> List<Text> { tab.texts(css(".timing .status")) }
+
+fn risks(tab: BrowserTab) -> List<Text> { tab.texts(css(".risk")) }
+
+test "notice runs from the month of announcement, which can be made earlier" {
+  tab = open_tab("/")
+  set_notice(tab, "9")
+  expect card_months(tab) == ["March 2028", "December 2027"]
+  tab.type("Announced month for XML statements", "January 2027")
+  expect timetable(tab)[0] == "Oct 2027 | XML statements | 3,845"
+  set_notice(tab, "15")
+  expect timetable(tab)
+    == ["Apr 2028 | XML statements | 2,138", "Jun 2028 | Payments API v1 | 3,095"]
+  expect tab.texts(css(".notice-end"))
+    == ["Notice ends in June 2028.", "Notice ends in April 2028."]
+  expect safe_in(tab)[0] == "Safe in Jun 2028"
+}
+
+test "announcing records this month" {
+  tab = open_tab("/")
+  tab.click("Announce Old push gateway")
+  expect saved_board(tab).plan.features_at(:announced).map(it => it.announced_in)
+    == [none, none, month("2027-03")]
+  expect tab.value("Announced month for Old push gateway") == "2027-03"
+}
+
+test "a date stays put through a recount, and says whether it still holds" {
+  set_time_limit(120s)
+  tab = open_tab("/")
+  tab.click("Set as date for Payments API v1")
+  tab.click("Set as date for XML statements")
+  expect statuses(tab) == ["Holds", "Holds"] and tab.is_focused("Date for XML statements")
+
+  go_to(tab, "Customers")
+  type_over(tab, "1,150", "1,600")
+  go_to(tab, "Board")
+  expect card_months(tab) == ["March 2028", "September 2027"]
+    and statuses(tab) == ["At risk", "Holds"]
+  expect timetable(tab)
+    == ["Sep 2027 | XML statements | 4,873", "Mar 2028 | Payments API v1 (at risk) | 5,035"]
+  expect risks(tab) == [
+    "A projected 5,035 customers would be stranded then, over your limit of 5,000. Without its date, it would get April 2028.",
+  ]
+  expect verdict(tab) == "A date is at risk" and not tab.is_visible(css(".flag-label"))
+  expect tab.texts(css(".reason"))
+    == ["The date for Payments API v1 can't be counted on. Its card says why."]
+
+  tab.click("Undo")
+  expect statuses(tab) == ["Holds", "Holds"] and verdict(tab) == "March 2028"
+}
+
+test "the other cards make way for a date, which can be changed or cleared" {
+  tab = open_tab("/")
+  pick_date(tab, "Payments API v1", "December 2027")
+  expect timetable(tab)
+    == ["Dec 2027 | Payments API v1 (at risk) | 7,495", "Mar 2028 | XML statements | 4,585"]
+  pick_date(tab, "Payments API v1", "June 2028")
+  expect timetable(tab)
+    == ["Sep 2027 | XML statements | 4,423", "Jun 2028 | Payments API v1 | 3,095"]
+  expect statuses(tab) == ["Holds"] and verdict(tab) == "June 2028"
+  pick_date(tab, "Payments API v1", "None")
+  expect statuses(tab).is_empty() and verdict(tab) == "March 2028"
+  tab.click("Undo")
+  expect tab.value("Date for Payments API v1") == "2028-06"
+}
+
+test "a date is offered from this month to the forecast's end" {
+  tab = open_board(example.bank(month("2024-05")))
+  expect tab.texts(css("#date-6 option")) == ["None", "March 2027", "April 2027", "May 2027"]
+}
+
+test "a date is at risk until its notice fits" {
+  tab = open_tab("/")
+  pick_date(tab, "XML statements", "September 2027")
+  set_notice(tab, "9")
+  expect risks(tab)
+    == ["Its notice won't have ended by then. Without its date, it would get December 2027."]
+  set_notice(tab, "6")
+  expect statuses(tab) == ["Holds"] and risks(tab).is_empty()
+}
+
+// The page's clock is eight months after the board's, as November is after March.
+test "a date that has passed is overdue, and counts as this month" {
+  var board = example.bank(month("2026-07"))
+  board.set_date(6, month("2027-01"), month("2026-07"))
+  board.assumptions.notice = 6
+  tab = open_board(board)
+  expect card_months(tab)[1] == "January 2027" and tab.value("Date for XML statements") == "2027-01"
+  expect statuses(tab) == ["Holds", "Overdue, so it counts as March 2027"]
+  expect timetable(tab)[0] == "Mar 2027 | XML statements | 3,382"
+}
+
+test "counts that are too old put a date at risk" {
+  var board = example.bank(month("2024-02"))
+  board.set_date(6, month("2027-01"), month("2024-02"))
+  tab = open_board(board)
+  expect verdict(tab) == "A date is at risk"
+    and tab.has_text(css(".reason"), "The counts are from February 2024")
+  expect risks(tab) == [
+    "The forecast only runs from February 2024 to February 2027. Without its date, it would have no safe month.",
+  ]
+  expect timetable(tab)
+    == ["Mar 2027 | XML statements (at risk) | –", "No month | Payments API v1 | –"]
+}
+
+test "a month that's only previewed can't be taken" {
+  tab = open_tab("/")
+  tab.press_in("Move XML statements", "space")
+  tab.press("up")
+  expect tab.is_disabled("Set as date for Payments API v1")
 }

@@ -36,7 +36,7 @@ pub view Lane(board: sortable.board<Feature, Int>, stage: Stage, scenario: Scena
       </p>
     </header>
     <sortable.Column board={board} index={Int(stage)} label={stage.label} class="cards">
-      view row(feature) { <Card feature={feature} schedule={schedule}/> }
+      view row(feature) { <Card feature={feature} scenario={scenario} schedule={schedule} is_preview={board.planned is not none}/> }
     </sortable.Column>
   </section>
 }

@@ -39,7 +39,7 @@ pub view Timetable(assumptions: Assumptions, schedule: Schedule) {
 fn table_columns() -> List<data_table.Column> {
   [
     columns.drawn("month", "Month", 84),
-    columns.drawn("features", "Goes off", 110),
+    columns.drawn("features", "Goes off", none),
     columns.drawn("stranded", "Stranded", 84, numeric: true),
   ]
 }

@@ -99,3 +99,10 @@ pub fn of_switching_off(scenario: Scenario, feature_id: Int) -> impact.Split {
     stuck: after.stuck - before.stuck,
   }
 }
+
+// The month that an announced feature would get if its date were cleared.
+pub fn timing_without_date(scenario: Scenario, feature_id: Int, today: CountMonth) -> Timing? {
+  var trial = copy scenario
+  trial.set_date(feature_id, none, today) catch _ { return none }
+  trial.schedule(today).timing(feature_id)
+}

@@ -42,6 +42,15 @@ test "the order of the column sets priorities, and a date comes first" {
   expect lines(board) == dragged
 }
 
+test "a date that has passed counts as this month" {
+  var board = example.bank(march)
+  board.set_date(xml, month("2027-09"), march)
+  board.assumptions.notice = 6
+  november = month("2027-11")
+  expect lines(board, november)[0] == "XML statements 2027-11 3382"
+  expect board.schedule(november).timing(xml) is some(:dated(_, risks)) and risks.is_empty()
+}
+
 test "notice can end in the forecast's last month, and no later" {
   var board = example.bank(month("2026-03"))
   board.assumptions.notice = 24
