@@ -1,3 +1,4 @@
+import json
 import test_tabs { BrowserTab, css, open_tab }
 import ../helpers {
   card_months, cards_in, open_board, safe_in, set_limit, set_notice, timetable, go_to, saved_board,
@@ -171,4 +172,44 @@ test "a month that's only previewed can't be taken" {
   tab.press_in("Move XML statements", "space")
   tab.press("up")
   expect tab.is_disabled("Set as date for Payments API v1")
+}
+
+fn warnings(tab: BrowserTab) -> Int { tab.count(css(".toast[data-kind=warning]")) }
+
+test "switching off early warns, restoring keeps the date, and keeping forgets it" {
+  tab = open_tab("/")
+  pick_date(tab, "XML statements", "September 2027")
+  tab.click("Switch off XML statements")
+  expect tab.is_visible("“XML statements” went off early, before its date of September 2027.")
+  expect cards_in(tab, "off").has("XML statements")
+
+  tab.click("Restore XML statements")
+  tab.reload()
+  expect tab.value("Date for XML statements") == "2027-09" and statuses(tab) == ["Holds"]
+  expect tab.value("Announced month for XML statements") == "2027-03"
+
+  tab.click("Keep XML statements")
+  tab.click("Announce XML statements")
+  expect tab.value("Date for XML statements") == "" and statuses(tab).is_empty()
+}
+
+test "switching off warns until the notice ends and the date comes, and not from then on" {
+  tab = open_tab("/")
+  set_notice(tab, "2")
+  tab.type("Announced month for XML statements", "January 2027")
+  pick_date(tab, "XML statements", "March 2027")
+  tab.click("Switch off XML statements")
+  expect warnings(tab) == 0
+  tab.click("Switch off Payments API v1")
+  expect warnings(tab) == 1
+  expect tab.is_visible("“Payments API v1” went off early, before its notice ends in May 2027.")
+}
+
+test "a card that another tab has kept takes no date" {
+  tab = open_tab("/")
+  kept = example.bank(month("2027-03")).with_move(6, :supported)
+  tab.store(:local, "retirement-board", json.encode(kept), is_heard: false)
+  tab.click("Set as date for XML statements")
+  expect tab.has_text(css(".toast"), "That feature isn't announced any more.")
+  expect saved_board(tab) == kept
 }
