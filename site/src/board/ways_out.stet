@@ -23,7 +23,7 @@ view Way(remedy: Remedy, is_preview: Bool) {
   <li>
     match remedy {
       :keep(feature, month) => {
-        <p>"Keep " <b>{feature.name}</b> ", and switch off the rest in {words.month(month)}."</p>
+        <p>"Keep " <b>{feature.name}</b> ", and switch off the rest by {words.month(month)}."</p>
         <button
           class="small"
           disabled={is_preview}
@@ -36,7 +36,7 @@ view Way(remedy: Remedy, is_preview: Bool) {
       :release(oldest_phone, freed, month) => {
         <p>
           "Release a version for " <b>"phones {oldest_phone.reach}"</b>
-          " that avoids the retired features, and switch off in {words.month(month)}."
+          " that avoids the retired features, and switch off by {words.month(month)}."
           if freed > 0 { " {locale.number(freed)} more could then update." }
         </p>
       }
@@ -44,7 +44,7 @@ view Way(remedy: Remedy, is_preview: Bool) {
         <p>
           "Accept "
           <b>"{locale.number(limit)} stranded"</b>
-          ", and switch off in {words.month(month)}."
+          ", and switch off by {words.month(month)}."
         </p>
         <button
           class="small"

@@ -1,6 +1,8 @@
 import json
 import test_tabs { css, open_tab }
-import ../helpers { figures, go_to, open_board, set_limit, type_over, verdict }
+import ../helpers {
+  figures, go_to, open_board, pick_date, set_limit, set_notice, type_over, verdict,
+}
 import ../rules/example
 import ../rules/helpers as rule_helpers { chat_board, month }
 
@@ -14,9 +16,9 @@ test "each way out says what it would give, and gives it" {
 
   // 123,310 who can update fall to 8,476 in a year, and 18,250 can't.
   expect tab.texts(css(".ways-out p")) == [
-    "Keep SMS login codes, and switch off the rest in March 2028.",
-    "Release a version for phones up to 9 years old that avoids the retired features, and switch off in August 2028. 16,720 more could then update.",
-    "Accept 26,726 stranded, and switch off in March 2028.",
+    "Keep SMS login codes, and switch off the rest by March 2028.",
+    "Release a version for phones up to 9 years old that avoids the retired features, and switch off by August 2028. 16,720 more could then update.",
+    "Accept 26,726 stranded, and switch off by March 2028.",
   ]
 
   tab.click("Keep it: SMS login codes")
@@ -29,9 +31,9 @@ test "each way out says what it would give, and gives it" {
 
 test "the ways out allow for those who would update into a retired feature" {
   expect open_board(chat_board()).texts(css(".ways-out p")) == [
-    "Keep Chat v1, and switch off the rest in April 2027.",
-    "Release a version for phones up to 7 years old that avoids the retired features, and switch off in October 2027. 35,510 more could then update.",
-    "Accept 60,716 stranded, and switch off in March 2028.",
+    "Keep Chat v1, and switch off the rest by April 2027.",
+    "Release a version for phones up to 7 years old that avoids the retired features, and switch off by October 2027. 35,510 more could then update.",
+    "Accept 60,716 stranded, and switch off by March 2028.",
   ]
 }
 
@@ -43,7 +45,7 @@ test "the release that's named gives the month that's named" {
 
   // A release for phones up to 9 years old would leave 1,530 stuck, and too many yet to update.
   expect tab.texts(css(".ways-out p")).has(
-    "Release a version for phones of any age that avoids the retired features, and switch off in December 2028. 18,250 more could then update."
+    "Release a version for phones of any age that avoids the retired features, and switch off by December 2028. 18,250 more could then update."
   )
 
   go_to(tab, "Customers")
@@ -73,7 +75,7 @@ test "a release that frees nobody can still help, by giving new phones a safe ve
 
   // All 40,160 would fall by a fifth a month, to about 910 after seventeen.
   expect tab.texts(css(".ways-out p")).has(
-    "Release a version for phones up to 1 year old that avoids the retired features, and switch off in August 2028."
+    "Release a version for phones up to 1 year old that avoids the retired features, and switch off by August 2028."
   )
 }
 
@@ -89,7 +91,7 @@ test "a release gets no credit for the months before it exists" {
   // A year after the count, 8,476 have yet to update. The release adds 16,720, and those 25,196
   // fall to 10,321 in four months. Another 1,530 stay stuck.
   expect tab.texts(css(".ways-out p")).has(
-    "Release a version for phones up to 9 years old that avoids the retired features, and switch off in July 2027. 16,720 more could then update."
+    "Release a version for phones up to 9 years old that avoids the retired features, and switch off by July 2027. 16,720 more could then update."
   )
 
   go_to(tab, "Customers")
@@ -101,4 +103,27 @@ test "a release gets no credit for the months before it exists" {
   expect verdict(tab) == "July 2027"
   expect tab.has_text(css(".reason"), "a projected 11,851 customers")
   expect tab.texts(css(".caveat"))[0].starts_with("16,720 customers can only update to a version")
+}
+
+test "each way out has the month that the headline would get, with the notice and the dates" {
+  tab = open_tab("/")
+  tab.click("Announce SMS login codes")
+  set_notice(tab, "13")
+  pick_date(tab, "XML statements", "May 2028")
+  expect tab.texts(css(".ways-out p")) == [
+    "Keep SMS login codes, and switch off the rest by May 2028.",
+    "Release a version for phones up to 9 years old that avoids the retired features, and switch off by August 2028. 16,720 more could then update.",
+    "Accept 26,726 stranded, and switch off by May 2028.",
+  ]
+
+  tab.click(each("Raise limit", "Keep it: SMS login codes"))
+  expect verdict(tab) == "May 2028"
+}
+
+test "there are no ways out while a date is at risk" {
+  tab = open_tab("/")
+  tab.click("Announce SMS login codes")
+  expect tab.is_visible("Ways out")
+  pick_date(tab, "XML statements", "March 2027")
+  expect verdict(tab) == "A date is at risk" and not tab.is_visible("Ways out")
 }

@@ -474,3 +474,37 @@ pub spec fn holds(plan: Plan, assumptions: Assumptions, today: YearMonth, slots:
     and has_notice_ended(assumptions, today, feature, ahead)
     and figure(plan, assumptions, today, slots, ahead) <= assumptions.limit
 }
+
+// Only what's fixed can put a date at risk, since the other cards are placed around it.
+pub spec fn dates_hold(plan: Plan, assumptions: Assumptions, today: YearMonth) -> Bool {
+  every feature in plan.features {
+    if feature.stage == :announced and feature.date is some(date) {
+      holds(plan, assumptions, today, fixed(plan, assumptions, today), feature, due(assumptions, today, date))
+    }
+  }
+}
+
+// By this month every date has come and every notice has ended, and all that's announced could be
+// off within the limit.
+pub spec fn could_finish(plan: Plan, assumptions: Assumptions, today: YearMonth, ahead: Int) -> Bool {
+  elapsed(assumptions, today) <= ahead <= last_month
+    and (every later in ahead..=last_month { stranded(plan, assumptions, today, later) <= assumptions.limit })
+    and (every feature in plan.features {
+      if feature.stage == :announced {
+        has_notice_ended(assumptions, today, feature, ahead)
+          and (if feature.date is some(date) { due(assumptions, today, date) <= ahead })
+      }
+    })
+}
+
+// When the headline is a month, and which. The order of the cards turns out to make no difference.
+pub spec fn has_finish(plan: Plan, assumptions: Assumptions, today: YearMonth) -> Bool {
+  has_announced(plan) and dates_hold(plan, assumptions, today) and could_finish(plan, assumptions, today, last_month)
+}
+
+pub spec fn is_finish(plan: Plan, assumptions: Assumptions, today: YearMonth, month: YearMonth) -> Bool {
+  ahead = assumptions.counted_in.months_until(month)
+  has_finish(plan, assumptions, today)
+    and could_finish(plan, assumptions, today, ahead)
+    and (every earlier in 0..ahead { not could_finish(plan, assumptions, today, earlier) })
+}

@@ -1,5 +1,5 @@
 import ./example
-import ./helpers { month }
+import ./helpers { login, month, payments, plan_of, release }
 
 const today = month("2027-01")
 
@@ -53,4 +53,32 @@ test "the raised limit is the lowest that allows a month within a year, or by th
   expect find(scenario, month("2027-04")).last() == Remedy.raise_limit(22_590, month("2028-04"))
   expect find(scenario, month("2029-12")).last() == Remedy.raise_limit(18_292, month("2030-01"))
   expect find(scenario, month("2030-02")).is_empty()
+}
+
+test "when one feature's notice outlasts the forecast, only keeping that one helps" {
+  var scenario = example.bank(today)
+  scenario.assumptions.notice = 24
+  later = month("2028-02")
+  scenario.plan.set_announced_in(6, today, later)
+  expect find(scenario, later) is [:keep(feature, when)]
+    and feature.name == "Payments API v1"
+    and when == month("2029-01")
+}
+
+test "a change that would put a date at risk is no way out" {
+  // Nobody updates, and new phones take half of the stuck each month. Keeping Payments would give
+  // version 1's customers an update, so they'd no longer be among the stuck.
+  var scenario = Scenario.blank(today)
+  scenario.assumptions = Assumptions { counted_in: today, replacement: 50, limit: 10 }
+  scenario.plan = plan_of([
+    release(1, :older, [login], [0, 0, 0, 0, 0, 100]),
+    release(2, :older, [payments], [100, 0, 0, 0, 0, 0]),
+    release(3, :under_2, [], [1, 0, 0, 0, 0, 0]),
+  ])
+  for id in [login, payments] { scenario.plan.move_feature(id, :announced) }
+  scenario.set_date(login, month("2027-09"), today)
+
+  expect scenario.schedule(today).headline == :no_safe_month
+  expect scenario.with_move(payments, :supported).schedule(today).headline == :at_risk
+  expect find(scenario, today) is [:raise_limit(_, _)]
 }
