@@ -5,12 +5,17 @@ import ../rules/scenario { Scenario }
 import ../sections { Section }
 import ../state
 
-table Step  | label: Str                       | section: Section {
-  features  | "List your server features"      | :features
-  versions  | "Add the versions that use them" | :features
-  customers | "Count their customers"          | :customers
-  pace      | "Enter the recent pace"          | :pace
+table Step  | label: Str                             | section: Section {
+  features  | "List your server features"            | :features
+  versions  | "Add the versions that use them"       | :features
+  customers | "Count their customers"                | :customers
+  pace      | "Enter the recent pace"                | :pace
+  limit     | "Set your limit on stranded customers" | :board
+  notice    | "Set your period of notice"            | :board
 }
+
+// The list doesn't wait for these, since either may be meant to stay at 0.
+fn Step.is_optional(self) -> Bool { self is :limit | :notice }
 
 fn Step.is_done(self, scenario: Scenario) -> Bool {
   assumptions = scenario.assumptions
@@ -19,11 +24,18 @@ fn Step.is_done(self, scenario: Scenario) -> Bool {
     :versions => scenario.plan.versions.any(it => not it.uses.is_empty())
     :customers => scenario.plan.versions.any(it => it.total() > 0)
     :pace => assumptions.recent_months().any(month => assumptions.updates_in(month).behind > 0)
+    :limit => assumptions.limit > 0
+    :notice => assumptions.notice > 0
   }
 }
 
+fn begin(step: Step) {
+  sections.show(step.section)
+  if step is :limit | :notice { Window.focus("field-{step.name}") }
+}
+
 pub view Welcome() {
-  if not Step.all.all(step => step.is_done(state.scenario)) {
+  if not Step.all.all(step => step.is_optional() or step.is_done(state.scenario)) {
     <Checklist/>
   } else if state.scenario.is_example {
     <aside class="welcome">
@@ -51,7 +63,7 @@ view Checklist() {
       for step in Step.all {
         is_done = step.is_done(state.scenario)
         <li class.done={is_done}>
-          <button on.click={sections.show(step.section)}>
+          <button on.click={begin(step)}>
             if is_done {
               <Icon name={icons.circle_check}/>
             } else {

@@ -1,5 +1,5 @@
 import test_tabs { BrowserTab, css, open_tab }
-import ../helpers { figures, go_to, set_limit, verdict }
+import ../helpers { figures, go_to, set_limit, set_notice, verdict }
 
 with test_tabs
 
@@ -41,6 +41,19 @@ test "a team gets from a blank board to a suggested month" {
   go_to(tab, "Board")
   expect verdict(tab) == "June 2027"
   expect not tab.is_visible(css(".checklist")) and not tab.is_visible(css(".welcome"))
+}
+
+test "the setup list leads to the limit and the notice" {
+  tab = open_tab("/")
+  tab.click("start your own board")
+  tab.click("Set your limit on stranded customers")
+  expect tab.is_focused("Most customers we'd strand")
+  tab.click("Set your period of notice")
+  expect tab.is_focused("Months of notice")
+  set_notice(tab, "3")
+  expect tab.count(css(".checklist .done")) == 1
+  set_limit(tab, "10")
+  expect tab.count(css(".checklist .done")) == 2
 }
 
 test "the note about the example can be hidden for good" {
