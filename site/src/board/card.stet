@@ -26,7 +26,10 @@ pub fn move_feature(id: Int, stage: Stage, before: Int? = none) {
 
 fn warn_if_early(feature: Feature, today: CountMonth) {
   var ahead_of = List<Text>()
-  if feature.date is some(date) and today < date { ahead_of.push("before its date of {words.month(date)}") }
+  if feature.date is some(date) and today < date {
+    ahead_of.push("before its date of {words.month(date)}")
+  }
+
   if schedule.notice_end(state.assumptions, today, feature) is some(end) and today < end {
     ahead_of.push("before its notice ends in {words.month(end)}")
   }
@@ -45,7 +48,9 @@ pub view Card(feature: Feature, scenario: Scenario, schedule: Schedule, is_previ
     <p class="users">
       "{words.versions_using(state.plan, feature.id)} · {words.customers(@users)}"
     </p>
-    if feature.stage != :supported and @timing is some(timing) { <CardMonth feature={feature} timing={timing} scenario={scenario} is_preview={is_preview}/> }
+    if feature.stage != :supported and @timing is some(timing) {
+      <CardMonth feature={feature} timing={timing} scenario={scenario} is_preview={is_preview}/>
+    }
     match feature.stage {
       :supported => <IfAnnounced feature={feature} held={@timing}/>
       :announced => <IfOff feature={feature}/>

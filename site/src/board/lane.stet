@@ -13,7 +13,12 @@ table standing(stage: Stage) -> Str {
   :off       => "cut off"
 }
 
-pub view Lane(board: sortable.board<Feature, Int>, stage: Stage, scenario: Scenario, schedule: Schedule) {
+pub view Lane(
+  board: sortable.board<Feature, Int>,
+  stage: Stage,
+  scenario: Scenario,
+  schedule: Schedule,
+) {
   live split = impact.split_at(scenario.plan, stage)
   live is_over_limit = stage == :off and @split.total() > scenario.assumptions.limit
 
@@ -36,7 +41,14 @@ pub view Lane(board: sortable.board<Feature, Int>, stage: Stage, scenario: Scena
       </p>
     </header>
     <sortable.Column board={board} index={Int(stage)} label={stage.label} class="cards">
-      view row(feature) { <Card feature={feature} scenario={scenario} schedule={schedule} is_preview={board.planned is not none}/> }
+      view row(feature) {
+        <Card
+          feature={feature}
+          scenario={scenario}
+          schedule={schedule}
+          is_preview={board.planned is not none}
+        />
+      }
     </sortable.Column>
   </section>
 }

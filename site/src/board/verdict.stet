@@ -37,14 +37,24 @@ pub view ExposedNote(count: Int) {
 pub view LimitField() {
   <label class="limit">
     "Most customers we'd strand"
-    <input id="field-limit" inputmode="numeric" value="{state.assumptions.limit}" on.change={enter_limit(value)}/>
+    <input
+      id="field-limit"
+      inputmode="numeric"
+      value="{state.assumptions.limit}"
+      on.change={enter_limit(value)}
+    />
   </label>
 }
 
 pub view NoticeField() {
   <label class="limit">
     "Months of notice"
-    <input id="field-notice" inputmode="numeric" value="{state.assumptions.notice}" on.change={enter_notice(value)}/>
+    <input
+      id="field-notice"
+      inputmode="numeric"
+      value="{state.assumptions.notice}"
+      on.change={enter_notice(value)}
+    />
   </label>
 }
 

@@ -1,4 +1,5 @@
-// Projects who would be stranded by a shutdown in each coming month, and suggests one.
+// Projects who would be stranded in each coming month if all that's announced were off, and finds
+// the first month that the limit allows for that. schedule.stet gives each feature its own.
 import time { YearMonth }
 import ./assumptions { Assumptions, Percent }
 import ./impact { Split }

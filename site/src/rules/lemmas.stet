@@ -42,7 +42,7 @@ pub proof fn alike_boards_get_one_month(
 }
 
 // On each phone, this version is offered the same kind of update on both boards.
-spec fn offers_agree(
+pub spec fn offers_agree(
   a: Plan,
   a_out: [Version],
   b: Plan,
@@ -70,7 +70,7 @@ proof fn same_offers_same_figures(a: Plan, b: Plan, version: Version) {
   claim figures_agree(a, b, version)
 }
 
-proof fn same_retirements_same_offers(a: Plan, b: Plan, out: [Version], version: Version) {
+pub proof fn same_retirements_same_offers(a: Plan, b: Plan, out: [Version], version: Version) {
   require every target in out { uses_retired(a, target) == uses_retired(b, target) }
   claim offers_agree(a, out, b, out, version)
 }
@@ -168,7 +168,12 @@ pub proof fn retiring_more_strands_no_fewer(before: Plan, after: Plan) {
 }
 
 // A release is what's offered on every phone that it runs on, and changes nothing for the others.
-proof fn offers_after_release(before: Plan, after: Plan, oldest_phone: PhoneAge, version: Version) {
+pub proof fn offers_after_release(
+  before: Plan,
+  after: Plan,
+  oldest_phone: PhoneAge,
+  version: Version,
+) {
   require is_released(before, after, oldest_phone) and before.versions.has(version)
   claim every age: PhoneAge {
     has_safe_offer(after, after.versions, version, age)
@@ -182,7 +187,7 @@ proof fn offers_after_release(before: Plan, after: Plan, oldest_phone: PhoneAge,
 }
 
 // A release has no customers, so each total is that of the older versions.
-proof fn figures_after_release(before: Plan, after: Plan, oldest_phone: PhoneAge) {
+pub proof fn figures_after_release(before: Plan, after: Plan, oldest_phone: PhoneAge) {
   require is_released(before, after, oldest_phone)
   claim all_affected(after) == before.versions.sum(it => affected(after, it))
   claim all_able_to_update(after) == before.versions.sum(it => able_to_update(after, it))
@@ -209,7 +214,7 @@ pub proof fn releases_are_alike(before: Plan, a: Plan, b: Plan, oldest_phone: Ph
   }
 }
 
-proof fn larger_group_leaves_more(fewer: Int, more: Int, per_thousand: Int, months: Int) {
+pub proof fn larger_group_leaves_more(fewer: Int, more: Int, per_thousand: Int, months: Int) {
   require 0 <= fewer <= more and 0 <= per_thousand <= 1000
   decreases max(months, 0)
   claim left_after(fewer, per_thousand, months) <= left_after(more, per_thousand, months)
@@ -217,6 +222,15 @@ proof fn larger_group_leaves_more(fewer: Int, more: Int, per_thousand: Int, mont
   if months > 0 {
     larger_group_leaves_more(fewer, more, per_thousand, months - 1)
   }
+}
+
+pub proof fn months_add_up(start: Int, per_thousand: Int, now: Int, months: Int) {
+  require now >= 0
+  decreases max(months, 0)
+  claim left_after(left_after(start, per_thousand, min(months, now)), per_thousand, months - now)
+    == left_after(start, per_thousand, months)
+
+  if months > now { months_add_up(start, per_thousand, now, months - 1) }
 }
 
 // Those who need a release would leave this many stranded, even if they were the only ones.

@@ -2,10 +2,10 @@
 import ./assumptions { CountMonth }
 import ./impact
 import ./lemmas
-import ./plan { Plan }
+import ./plan { Feature, Plan }
 import ./promises
 import ./scenario { Scenario }
-import ./schedule { Timing }
+import ./schedule { Schedule, Timing }
 
 // Both counts leave out anyone whom another retirement has already reached.
 pub data Effect { affected: Int, stuck: Int }
@@ -52,6 +52,14 @@ pub fn of_announcing(scenario: Scenario, feature_id: Int, today: CountMonth) -> 
 
 // A supported feature's own month, if it were announced now at the foot of the column.
 pub fn timing_if_announced(scenario: Scenario, feature_id: Int, today: CountMonth) -> Timing? {
+  claim if scenario.plan.has_feature(feature_id) {
+    any after: Plan {
+      promises.is_moved(scenario.plan, after, feature_id, :announced, today)
+        and promises.is_put_before(scenario.plan, after, feature_id, none)
+        and result == Schedule(after, scenario.assumptions, today).timing(feature_id)
+    }
+  }
+
   scenario.with_move(feature_id, :announced, today: today).schedule(today).timing(feature_id)
 }
 
@@ -102,6 +110,18 @@ pub fn of_switching_off(scenario: Scenario, feature_id: Int) -> impact.Split {
 
 // The month that an announced feature would get if its date were cleared.
 pub fn timing_without_date(scenario: Scenario, feature_id: Int, today: CountMonth) -> Timing? {
+  claim if scenario.plan.is_announced(feature_id) {
+    any after: Plan {
+      after.versions == scenario.plan.versions
+        and after.features.size == scenario.plan.features.size
+        and (every at, was in scenario.plan.features {
+          after.features[at]
+            == if was.id == feature_id { Feature { ..was, date: none } } else { was }
+        })
+        and result == Schedule(after, scenario.assumptions, today).timing(feature_id)
+    }
+  }
+
   var trial = copy scenario
   trial.set_date(feature_id, none, today) catch _ { return none }
   trial.schedule(today).timing(feature_id)

@@ -221,14 +221,21 @@ pub fn Plan.move_feature(
   claim promises.is_moved(old self, self, id, stage, today)
   claim if succeeds { promises.is_put_before(old self, self, id, before) }
 
-  var moved = @features.remove(@feature_position(id))
-  if moved.stage == :supported or stage == :supported {
-    moved.announced_in = if stage == :announced { today } else { none }
-    moved.date = none
-  }
-
-  moved.stage = stage
+  moved = @features.remove(@feature_position(id)).at_stage(stage, today)
+  prove @features == old @features.filter(it => it.id != id)
   @features.insert(@features.find_where(it => before == it.id) else @features.size, moved)
+}
+
+fn Feature.at_stage(self, stage: Stage, today: CountMonth?) -> Feature {
+  claim result == promises.moved(self, @id, stage, today)
+
+  if @stage != :supported and stage != :supported { return Feature { ..self, stage } }
+  Feature {
+    ..self,
+    stage,
+    announced_in: if stage == :announced { today } else { none },
+    date: none,
+  }
 }
 
 pub fn Plan.set_announced_in(edit self, id: Int, month: CountMonth, today: YearMonth) {

@@ -365,20 +365,26 @@ pub spec fn reaches(plan: Plan, id: Int, version: Version, age: PhoneAge) -> Boo
 
 pub spec fn is_off_by(slot: Slot, ahead: Int) -> Bool { slot.ahead is some(goes) and goes <= ahead }
 
-pub spec fn is_reached(plan: Plan, slots: [Slot], ahead: Int, version: Version, age: PhoneAge) -> Bool {
-  any slot in slots { is_off_by(slot, ahead) and reaches(plan, slot.feature.id, version, age) }
+pub spec fn is_reached(
+  plan: Plan,
+  slots: [Slot],
+  ahead: Int,
+  version: Version,
+  age: PhoneAge,
+) -> Bool {
+  any slot in slots {
+    is_off_by(slot, ahead) and reaches(plan, slot.feature.id, version, age)
+  }
 }
 
 // Who can update is decided by every retired feature, however late it goes.
 pub spec fn is_in(plan: Plan, group: Group, version: Version, age: PhoneAge) -> Bool {
   match group {
     :able => had_way_out(plan, version, age)
-    :held =>
-      (can_update(plan, version, age) and not had_way_out(plan, version, age))
-        or was_exposed(plan, version, age)
-    :stuck =>
-      (uses_retired(plan, version) and not can_update(plan, version, age))
-        or is_exposed(plan, version, age)
+    :held => (can_update(plan, version, age) and not had_way_out(plan, version, age))
+      or was_exposed(plan, version, age)
+    :stuck => (uses_retired(plan, version) and not can_update(plan, version, age))
+      or is_exposed(plan, version, age)
   }
 }
 
@@ -414,7 +420,12 @@ pub spec fn figure(
 }
 
 // Notice runs from the month of announcement, or from this one if none is recorded.
-pub spec fn has_notice_ended(assumptions: Assumptions, today: YearMonth, feature: Feature, ahead: Int) -> Bool {
+pub spec fn has_notice_ended(
+  assumptions: Assumptions,
+  today: YearMonth,
+  feature: Feature,
+  ahead: Int,
+) -> Bool {
   announced = assumptions.counted_in.months_until(feature.announced_in else today)
   assumptions.notice == 0 or announced + assumptions.notice <= ahead
 }
@@ -436,21 +447,39 @@ pub spec fn is_undated(feature: Feature) -> Bool {
 pub spec fn fixed(plan: Plan, assumptions: Assumptions, today: YearMonth) -> [Slot] {
   plan.features.filter(it => it.stage == :off or is_dated(it)).map(feature => Slot {
     feature,
-    ahead: if feature.stage == :announced and feature.date is some(date) { due(assumptions, today, date) } else { 0 },
+    ahead: if feature.stage == :announced and feature.date is some(date) {
+      due(assumptions, today, date)
+    } else {
+      0
+    },
   })
 }
 
 // Going in this month would keep it and all later ones within the limit, counting what's `placed`.
-pub spec fn fits(plan: Plan, assumptions: Assumptions, today: YearMonth, placed: [Slot], feature: Feature, ahead: Int) -> Bool {
+pub spec fn fits(
+  plan: Plan,
+  assumptions: Assumptions,
+  today: YearMonth,
+  placed: [Slot],
+  feature: Feature,
+  ahead: Int,
+) -> Bool {
   elapsed(assumptions, today) <= ahead <= last_month
     and has_notice_ended(assumptions, today, feature, ahead)
     and (every later in ahead..=last_month {
-      figure(plan, assumptions, today, placed + [Slot { feature, ahead }], later) <= assumptions.limit
+      figure(plan, assumptions, today, placed + [Slot { feature, ahead }], later)
+        <= assumptions.limit
     })
 }
 
 // The slot has the first month that fits, and has none only if none does.
-pub spec fn is_earliest(plan: Plan, assumptions: Assumptions, today: YearMonth, placed: [Slot], slot: Slot) -> Bool {
+pub spec fn is_earliest(
+  plan: Plan,
+  assumptions: Assumptions,
+  today: YearMonth,
+  placed: [Slot],
+  slot: Slot,
+) -> Bool {
   (if slot.ahead is some(ahead) { fits(plan, assumptions, today, placed, slot.feature, ahead) })
     and (every earlier in 0..=last_month {
       is_off_by(slot, earlier) or not fits(plan, assumptions, today, placed, slot.feature, earlier)
@@ -458,7 +487,12 @@ pub spec fn is_earliest(plan: Plan, assumptions: Assumptions, today: YearMonth, 
 }
 
 // What's fixed is placed first, and then the other announced cards from the top of the column down.
-pub spec fn is_schedule(plan: Plan, assumptions: Assumptions, today: YearMonth, slots: [Slot]) -> Bool {
+pub spec fn is_schedule(
+  plan: Plan,
+  assumptions: Assumptions,
+  today: YearMonth,
+  slots: [Slot],
+) -> Bool {
   (first, rest) = (fixed(plan, assumptions, today), plan.features.filter(it => is_undated(it)))
   slots.size == first.size + rest.size
     and slots[..first.size] == first
@@ -469,7 +503,14 @@ pub spec fn is_schedule(plan: Plan, assumptions: Assumptions, today: YearMonth, 
 }
 
 // A date that counts as this month holds, when the features go as in `slots`.
-pub spec fn holds(plan: Plan, assumptions: Assumptions, today: YearMonth, slots: [Slot], feature: Feature, ahead: Int) -> Bool {
+pub spec fn holds(
+  plan: Plan,
+  assumptions: Assumptions,
+  today: YearMonth,
+  slots: [Slot],
+  feature: Feature,
+  ahead: Int,
+) -> Bool {
   0 <= ahead <= last_month
     and has_notice_ended(assumptions, today, feature, ahead)
     and figure(plan, assumptions, today, slots, ahead) <= assumptions.limit
@@ -479,16 +520,30 @@ pub spec fn holds(plan: Plan, assumptions: Assumptions, today: YearMonth, slots:
 pub spec fn dates_hold(plan: Plan, assumptions: Assumptions, today: YearMonth) -> Bool {
   every feature in plan.features {
     if feature.stage == :announced and feature.date is some(date) {
-      holds(plan, assumptions, today, fixed(plan, assumptions, today), feature, due(assumptions, today, date))
+      holds(
+        plan,
+        assumptions,
+        today,
+        fixed(plan, assumptions, today),
+        feature,
+        due(assumptions, today, date),
+      )
     }
   }
 }
 
 // By this month every date has come and every notice has ended, and all that's announced could be
 // off within the limit.
-pub spec fn could_finish(plan: Plan, assumptions: Assumptions, today: YearMonth, ahead: Int) -> Bool {
+pub spec fn could_finish(
+  plan: Plan,
+  assumptions: Assumptions,
+  today: YearMonth,
+  ahead: Int,
+) -> Bool {
   elapsed(assumptions, today) <= ahead <= last_month
-    and (every later in ahead..=last_month { stranded(plan, assumptions, today, later) <= assumptions.limit })
+    and (every later in ahead..=last_month {
+      stranded(plan, assumptions, today, later) <= assumptions.limit
+    })
     and (every feature in plan.features {
       if feature.stage == :announced {
         has_notice_ended(assumptions, today, feature, ahead)
@@ -499,10 +554,17 @@ pub spec fn could_finish(plan: Plan, assumptions: Assumptions, today: YearMonth,
 
 // When the headline is a month, and which. The order of the cards turns out to make no difference.
 pub spec fn has_finish(plan: Plan, assumptions: Assumptions, today: YearMonth) -> Bool {
-  has_announced(plan) and dates_hold(plan, assumptions, today) and could_finish(plan, assumptions, today, last_month)
+  has_announced(plan)
+    and dates_hold(plan, assumptions, today)
+    and could_finish(plan, assumptions, today, last_month)
 }
 
-pub spec fn is_finish(plan: Plan, assumptions: Assumptions, today: YearMonth, month: YearMonth) -> Bool {
+pub spec fn is_finish(
+  plan: Plan,
+  assumptions: Assumptions,
+  today: YearMonth,
+  month: YearMonth,
+) -> Bool {
   ahead = assumptions.counted_in.months_until(month)
   has_finish(plan, assumptions, today)
     and could_finish(plan, assumptions, today, ahead)

@@ -3,11 +3,11 @@ import time { YearMonth }
 import ./assumptions { Assumptions, CountMonth }
 import ./forecast { horizon }
 import ./impact
-import ./lemmas
 import ./phones { Count, PhoneAge }
 import ./plan { Feature, Plan }
 import ./promises
 import ./scenario { Scenario }
+import ./timing_lemmas
 
 // Each month here is the headline once the change is made.
 pub type Remedy =
@@ -75,6 +75,12 @@ pub fn find(scenario: Scenario, today: CountMonth) -> List<Remedy> {
   if scenario.schedule(today).headline is not :no_safe_month { return [] }
 
   var found = scenario.plan.features_at(:announced).filter_map(it => keeping(scenario, it, today))
+  prove every feature in scenario.plan.features_at(:announced) {
+    if keeping_would_do(scenario, feature, today) {
+      any remedy in found { remedy is :keep(kept, _) and kept == feature }
+    }
+  }
+
   if releasing(scenario, today) is some(remedy) { found.push(remedy) }
   if raising_limit(scenario, today) is some(remedy) { found.push(remedy) }
   found
@@ -89,10 +95,12 @@ fn keeping(scenario: Scenario, feature: Feature, today: CountMonth) -> Remedy? {
   kept = scenario.with_move(feature.id, :supported)
   prove every after: Plan {
     if promises.is_moved(scenario.plan, after, feature.id, :supported, none) {
-      lemmas.are_alike(kept.plan, after)
+      timing_lemmas.finish_alike(kept.plan, after, scenario.assumptions, today)
     }
   } by {
-    lemmas.card_order_is_ignored(scenario.plan, kept.plan, after, feature.id, :supported, none)
+    timing_lemmas.kept_boards_finish_alike(
+      scenario.plan, kept.plan, after, feature.id, scenario.assumptions, today,
+    )
   }
 
   :month(month) = kept.schedule(today).headline else return none
@@ -124,10 +132,13 @@ fn releasing_for(scenario: Scenario, oldest_phone: PhoneAge, today: CountMonth) 
   released = try scenario.with_release(oldest_phone)
   prove every after: Plan {
     if promises.is_released(scenario.plan, after, oldest_phone) {
-      lemmas.are_alike(released.plan, after)
+      timing_lemmas.finish_alike(released.plan, after, scenario.assumptions, today)
+        and promises.all_stuck(released.plan) == promises.all_stuck(after)
     }
   } by {
-    lemmas.releases_are_alike(scenario.plan, released.plan, after, oldest_phone)
+    timing_lemmas.released_boards_finish_alike(
+      scenario.plan, released.plan, after, oldest_phone, scenario.assumptions, today,
+    )
   }
 
   :month(month) = released.schedule(today).headline else return none

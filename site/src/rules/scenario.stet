@@ -26,6 +26,12 @@ pub fn Scenario.schedule(self, today: CountMonth) -> Schedule {
 
 // A date is from this month to the forecast's end.
 pub fn Scenario.set_date(edit self, feature_id: Int, date: YearMonth?, today: CountMonth) {
+  claim succeeds
+    == (old @plan.is_announced(feature_id)
+      and (if date is some(month) {
+        today <= month and @assumptions.counted_in.months_until(month) <= promises.last_month
+      }))
+
   @plan.set_date(feature_id, date, today, @assumptions.month(horizon))
 }
 

@@ -1,10 +1,11 @@
 // Gives each announced feature its own month, and says whether the dates that were given hold.
 import time { YearMonth }
 import ./assumptions { Assumptions, CountMonth }
-import ./forecast { horizon }
+import ./forecast { Forecast, horizon }
 import ./plan { Feature, Plan }
 import ./promises
 import ./timeline { Slot, Timeline }
+import ./timing_lemmas
 
 // Why a card has no month.
 pub type Lack = counts_too_old | long_notice | over_limit
@@ -49,30 +50,255 @@ pub fn Schedule.new(plan: Plan, assumptions: Assumptions, today: CountMonth) -> 
     figure == promises.figure(plan, assumptions, today, result.slots, ahead)
   }
 
+  // Each announced feature has an entry, which tells the truth about its slot.
+  claim every feature in plan.features {
+    if feature.stage == :announced {
+      any entry in result.entries { entry.feature == feature }
+    }
+  }
+
+  claim every entry in result.entries {
+    plan.features.has(entry.feature)
+      and entry.feature.stage == :announced
+      and (any slot in result.slots {
+        slot.feature == entry.feature
+          and describes(entry.timing, slot, result.figures, assumptions, today)
+      })
+  }
+
+  // The harm: once a suggested month has come, no month is over the limit, whatever goes later.
+  claim every entry in result.entries {
+    if entry.timing is :suggested(month) {
+      every later in assumptions.counted_in.months_until(month)..=promises.last_month {
+        promises.figure(plan, assumptions, today, result.slots, later) <= assumptions.limit
+      }
+    }
+  }
+
+  // The harm: no month that's suggested or said to hold has passed, or cuts a notice short.
+  claim every entry in result.entries {
+    if entry.timing.month() is some(month) and not entry.timing.is_at_risk() {
+      today.months_until(month) >= 0
+        and (assumptions.notice == 0
+          or (entry.feature.announced_in else today).months_until(month) >= assumptions.notice)
+    }
+  }
+
+  claim is_headline(result.headline, result.entries)
+
+  // The same headline, worked out from the whole board and not card by card.
+  claim (result.headline is :nothing_announced) == not promises.has_announced(plan)
+  claim (result.headline is :at_risk) == not promises.dates_hold(plan, assumptions, today)
+  claim (result.headline is :counts_too_old)
+    == (promises.has_announced(plan)
+      and promises.dates_hold(plan, assumptions, today)
+      and promises.elapsed(assumptions, today) > promises.last_month)
+  claim (result.headline is :month(_)) == promises.has_finish(plan, assumptions, today)
+  claim if result.headline is :month(month) { promises.is_finish(plan, assumptions, today, month) }
+
+  // There's always a true reason to give for "No safe month".
+  claim if result.headline is :no_safe_month {
+    not promises.has_safe_month(plan, assumptions, today)
+      or (any entry in result.entries { entry.timing is :no_month(:long_notice) })
+  }
+
   timeline = place_all(plan, assumptions, today)
   figures = timeline.figures()
-  entries = timeline.slots.filter(slot => slot.feature.stage == :announced).map(slot => Entry {
+  proof timing_lemmas.schedule_is_sound(plan, assumptions, today, timeline.slots)
+  entries = entries_of(timeline.slots, figures, assumptions, today)
+  headline = headline_of(entries)
+  proof headline_is_the_boards(plan, assumptions, today, timeline.slots, figures, entries, headline)
+  Schedule { slots: timeline.slots, figures, entries, headline }
+}
+
+// With no notice and no dates, the headline is the one month that the forecast gives for
+// everything.
+pub proof fn headline_is_as_it_was(plan: Plan, assumptions: Assumptions, today: CountMonth) {
+  require assumptions.notice == 0
+  require every feature in plan.features { not promises.is_dated(feature) }
+  claim Schedule(plan, assumptions, today).headline
+    == match Forecast(plan, assumptions, today).suggestion {
+      :nothing_announced => Headline.nothing_announced
+      :counts_too_old => Headline.counts_too_old
+      :over_limit(_) => Headline.no_safe_month
+      :month(month) => Headline.month(month)
+    }
+
+  timing_lemmas.finish_is_the_first_safe(plan, assumptions, today)
+  if Schedule(plan, assumptions, today).headline is :month(month)
+      and Forecast(plan, assumptions, today).suggestion is :month(was) {
+    (ahead, before) =
+      (assumptions.counted_in.months_until(month), assumptions.counted_in.months_until(was))
+    prove promises.is_first_safe(plan, assumptions, today, month)
+    prove promises.stranded(plan, assumptions, today, ahead) <= assumptions.limit
+    prove promises.stranded(plan, assumptions, today, before) <= assumptions.limit
+    prove ahead == before
+  }
+}
+
+spec fn describes(
+  timing: Timing,
+  slot: Slot,
+  figures: [Int],
+  assumptions: Assumptions,
+  today: YearMonth,
+) -> Bool {
+  match timing {
+    :suggested(month) =>
+      slot.feature.date is none and slot.ahead == assumptions.counted_in.months_until(month)
+    :no_month(lack) => {
+      is_old = promises.elapsed(assumptions, today) > promises.last_month
+      slot.ahead is none
+        and (lack == :counts_too_old) == is_old
+        and (lack == :long_notice)
+          == (not is_old
+            and not promises.has_notice_ended(
+              assumptions, today, slot.feature, promises.last_month,
+            ))
+    }
+    :dated(month, risks) => {
+      ahead = assumptions.counted_in.months_until(month)
+      is_inside = 0 <= ahead <= promises.last_month
+      slot.feature.date is not none
+        and slot.ahead == ahead
+        and risks.is_outside_forecast == not is_inside
+        and risks.cuts_notice
+          == not promises.has_notice_ended(assumptions, today, slot.feature, ahead)
+        and risks.over_limit
+          == if is_inside and figures[ahead] > assumptions.limit {
+            some(figures[ahead])
+          } else {
+            none
+          }
+    }
+  }
+}
+
+spec fn are_described(
+  entries: [Entry],
+  slots: [Slot],
+  figures: [Int],
+  assumptions: Assumptions,
+  today: YearMonth,
+) -> Bool {
+  (every entry in entries {
+    entry.feature.stage == :announced and any slot in slots {
+      slot.feature == entry.feature and describes(entry.timing, slot, figures, assumptions, today)
+    }
+  })
+    and (every slot in slots {
+      if slot.feature.stage == :announced {
+        any entry in entries {
+          slot.feature == entry.feature
+            and describes(entry.timing, slot, figures, assumptions, today)
+        }
+      }
+    })
+}
+
+fn entries_of(
+  slots: [Slot],
+  figures: [Int],
+  assumptions: Assumptions,
+  today: CountMonth,
+) -> List<Entry> {
+  proved require figures.size == horizon + 1
+  claim are_described(result, slots, figures, assumptions, today)
+
+  slots.filter(slot => slot.feature.stage == :announced).map(slot => Entry {
     feature: slot.feature,
     timing: timing_of(slot, figures, assumptions, today),
   })
+}
 
-  headline: Headline = if entries.any(it => it.timing.is_at_risk()) {
-    :at_risk
-  } else if entries.any(it => it.timing is :no_month(:counts_too_old)) {
-    :counts_too_old
-  } else if entries.any(it => it.timing is :no_month(_)) {
-    :no_safe_month
-  } else if entries.filter_map(it => it.timing.month()).max() is some(last) {
-    :month(last)
-  } else {
-    :nothing_announced
+spec fn is_headline(headline: Headline, entries: [Entry]) -> Bool {
+  is_at_risk = any entry in entries { entry.timing.is_at_risk() }
+  is_old = any entry in entries { entry.timing is :no_month(:counts_too_old) }
+  lacks_month = any entry in entries { entry.timing is :no_month(_) }
+  match headline {
+    :nothing_announced => entries.is_empty()
+    :at_risk => is_at_risk
+    :counts_too_old => not is_at_risk and is_old
+    :no_safe_month => not is_at_risk and not is_old and lacks_month
+    :month(last) => not is_at_risk
+      and (any entry in entries { entry.timing.month() == last })
+      and (every entry in entries { entry.timing.month() is some(month) and month <= last })
+  }
+}
+
+fn headline_of(entries: [Entry]) -> Headline {
+  claim is_headline(result, entries)
+
+  if entries.any(it => it.timing.is_at_risk()) { return :at_risk }
+  if entries.any(it => it.timing is :no_month(:counts_too_old)) { return :counts_too_old }
+  if entries.any(it => it.timing is :no_month(_)) { return :no_safe_month }
+  last = entries.filter_map(it => it.timing.month()).max() else return :nothing_announced
+  :month(last)
+}
+
+proof fn headline_is_the_boards(
+  plan: Plan,
+  assumptions: Assumptions,
+  today: YearMonth,
+  slots: [Slot],
+  figures: [Int],
+  entries: [Entry],
+  headline: Headline,
+) {
+  require timing_lemmas.are_sound(plan, assumptions, today, slots)
+  require figures.size == horizon + 1
+  require every ahead, figure in figures {
+    figure == promises.figure(plan, assumptions, today, slots, ahead)
   }
 
-  Schedule { slots: timeline.slots, figures, entries, headline }
+  require are_described(entries, slots, figures, assumptions, today)
+    and is_headline(headline, entries)
+  claim (headline is :nothing_announced) == not promises.has_announced(plan)
+  claim (headline is :at_risk) == not promises.dates_hold(plan, assumptions, today)
+  claim (headline is :counts_too_old)
+    == (promises.has_announced(plan)
+      and promises.dates_hold(plan, assumptions, today)
+      and promises.elapsed(assumptions, today) > promises.last_month)
+  claim (headline is :month(_)) == promises.has_finish(plan, assumptions, today)
+  claim if headline is :month(month) { promises.is_finish(plan, assumptions, today, month) }
+  claim if headline is :no_safe_month {
+    not promises.has_safe_month(plan, assumptions, today)
+      or (any entry in entries { entry.timing is :no_month(:long_notice) })
+  }
+
+  prove (headline is :at_risk) == not promises.dates_hold(plan, assumptions, today)
+
+  if headline is :month(month) {
+    ahead = assumptions.counted_in.months_until(month)
+    prove every slot in slots {
+      if slot.feature.stage == :announced { promises.is_off_by(slot, ahead) }
+    }
+
+    prove any slot in slots { slot.feature.stage == :announced and slot.ahead == ahead }
+    if slots.first_where(it => it.feature.stage == :announced and it.ahead == ahead) is some(last) {
+      timing_lemmas.last_month_is_the_finish(plan, assumptions, today, slots, last, ahead)
+    }
+  }
+
+  if headline is :no_safe_month and promises.has_safe_month(plan, assumptions, today) {
+    prove every slot in slots {
+      if slot.ahead is none {
+        not promises.has_notice_ended(assumptions, today, slot.feature, promises.last_month)
+      }
+    } by {
+      timing_lemmas.only_notice_is_in_the_way(plan, assumptions, today, slots, slot)
+    }
+  }
 }
 
 // It's none unless the feature is announced.
 pub fn Schedule.timing(self, feature_id: Int) -> Timing? {
+  claim if result is some(timing) {
+    any entry in @entries { entry.feature.id == feature_id and entry.timing == timing }
+  } else {
+    every entry in @entries { entry.feature.id != feature_id }
+  }
+
   @entries.first_where(it => it.feature.id == feature_id)?.timing
 }
 
@@ -90,22 +316,45 @@ pub fn notice_end(assumptions: Assumptions, today: CountMonth, feature: Feature)
 
 fn place_all(plan: Plan, assumptions: Assumptions, today: CountMonth) -> Timeline {
   claim promises.is_schedule(plan, assumptions, today, result.slots)
-  claim result.plan == plan and identical(result.assumptions, assumptions) and result.today == today
+  claim result.is_for(plan, assumptions, today)
 
+  spec first = promises.fixed(plan, assumptions, today)
   var timeline = Timeline(plan, assumptions, today)
-  for feature in plan.features {
-    if feature.stage == :off {
-      timeline.add(Slot { feature, ahead: 0 })
-    } else if feature.stage == :announced and feature.date is some(date) {
-      timeline.add(Slot { feature, ahead: assumptions.counted_in.months_until(max(date, today)) })
-    }
+  for at, slot in fixed(plan, assumptions, today) {
+    invariant timeline.is_for(plan, assumptions, today) and timeline.slots == first[..at]
+
+    timeline.add(slot)
   }
 
-  for feature in plan.features.filter(it => it.stage == :announced and it.date is none) {
+  rest = plan.features.filter(it => it.stage == :announced and it.date is none)
+  prove rest == plan.features.filter(it => promises.is_undated(it))
+  for done, feature in rest {
+    invariant timeline.is_for(plan, assumptions, today)
+    invariant timeline.slots.size == first.size + done and timeline.slots[..first.size] == first
+    invariant every at in first.size..timeline.slots.size {
+      timeline.slots[at].feature == rest[at - first.size]
+        and promises.is_earliest(plan, assumptions, today, timeline.slots[..at], timeline.slots[at])
+    }
+
     timeline.add(Slot { feature, ahead: earliest(timeline, today, feature) })
   }
 
   timeline
+}
+
+fn fixed(plan: Plan, assumptions: Assumptions, today: CountMonth) -> List<Slot> {
+  claim result == promises.fixed(plan, assumptions, today)
+
+  plan.features
+    .filter(it => it.stage == :off or (it.stage == :announced and it.date is not none))
+    .map(feature => Slot {
+      feature,
+      ahead: if feature.stage == :announced and feature.date is some(date) {
+        assumptions.counted_in.months_until(max(date, today))
+      } else {
+        0
+      },
+    })
 }
 
 fn earliest(timeline: Timeline, today: CountMonth, feature: Feature) -> Int? {
@@ -118,18 +367,48 @@ fn earliest(timeline: Timeline, today: CountMonth, feature: Feature) -> Int? {
   // From the month that it goes, the figures are the same as if it had always been off.
   var trial = copy timeline
   trial.add(Slot { feature, ahead: 0 })
+  figures = trial.figures()
 
   assumptions = timeline.assumptions
-  last_over = trial.figures().find_last_where(figure => figure > assumptions.limit)
-  allowed = max(today, notice_end(assumptions, today, feature) else today)
-  ahead = max(
-    assumptions.counted_in.months_until(allowed),
-    if last_over is some(over) { over + 1 } else { 0 },
-  )
+  ahead = max(first_allowed(assumptions, today, feature), within_from(figures, assumptions.limit))
+  prove every month in 0..=horizon {
+    promises.fits(timeline.plan, assumptions, today, timeline.slots, feature, month)
+      == (ahead <= month)
+  } by {
+    timing_lemmas.fitting_is_staying_within(
+      timeline.plan, assumptions, today, timeline.slots, feature, figures, month,
+    )
+  }
+
   if ahead <= horizon { ahead } else { none }
 }
 
+fn first_allowed(assumptions: Assumptions, today: CountMonth, feature: Feature) -> Int {
+  claim every ahead in 0..=horizon {
+    (result <= ahead)
+      == (promises.elapsed(assumptions, today) <= ahead
+        and promises.has_notice_ended(assumptions, today, feature, ahead))
+  }
+
+  assumptions.counted_in.months_until(
+    max(today, notice_end(assumptions, today, feature) else today)
+  )
+}
+
+// A figure can rise again when another feature goes, so this looks for the last that's too high.
+fn within_from(figures: [Int], limit: Int) -> Int {
+  claim result >= 0
+  claim every ahead in 0..figures.size {
+    (result <= ahead) == (every later in ahead..figures.size { figures[later] <= limit })
+  }
+
+  if figures.find_last_where(figure => figure > limit) is some(over) { over + 1 } else { 0 }
+}
+
 fn timing_of(slot: Slot, figures: [Int], assumptions: Assumptions, today: CountMonth) -> Timing {
+  proved require figures.size == horizon + 1
+  claim describes(result, slot, figures, assumptions, today)
+
   end = notice_end(assumptions, today, slot.feature)
   ahead = slot.ahead else {
     last = assumptions.month(horizon)

@@ -7,9 +7,11 @@ import ./app_store { AppStore }
 import ./assumptions { Assumptions, Percent }
 import ./forecast { horizon }
 import ./impact
+import ./lemmas
 import ./phones { Count, PhoneAge }
 import ./plan { Feature, Plan }
 import ./promises
+import ./timing_lemmas
 import ./version { Version }
 
 // A feature goes off this many months after the count. If that's none, it hasn't been placed.
@@ -50,6 +52,10 @@ pub type Timeline {
     == if promises.newest_uses_retired(@plan) { 0 } else { @assumptions.replacement }
   claim @did_new_phones_help == not promises.newest_at_count_uses_retired(@plan)
 
+pub spec fn Timeline.is_for(self, plan: Plan, assumptions: Assumptions, today: YearMonth) -> Bool {
+  identical(@plan, plan) and identical(@assumptions, assumptions) and @today == today
+}
+
 spec fn are_for(rows: [Row], plan: Plan, slots: [Slot]) -> Bool {
   rows.size == plan.versions.size
     and (every at, version in plan.versions { is_for(rows[at], plan, slots, version) })
@@ -70,7 +76,7 @@ spec fn is_for(row: Row, plan: Plan, slots: [Slot], version: Version) -> Bool {
 
 // Nothing is off to begin with, not even what's in the Off column.
 pub fn Timeline.new(plan: Plan, assumptions: Assumptions, today: YearMonth) -> Timeline {
-  claim result.plan == plan and identical(result.assumptions, assumptions) and result.today == today
+  claim result.is_for(plan, assumptions, today)
   claim result.slots.is_empty()
 
   (store, earlier) = (app_store.this_month(plan), app_store.at_count(plan))
@@ -113,7 +119,7 @@ fn row_of(plan: Plan, store: AppStore, earlier: AppStore, version: Version) -> R
 
 pub fn Timeline.add(edit self, slot: Slot) {
   claim @slots == old @slots + [slot]
-  claim @plan == old @plan and identical(@assumptions, old @assumptions) and @today == old @today
+  claim @is_for(old @plan, old @assumptions, old @today)
 
   @rows = @rows_with(slot)
   @slots.push(slot)
@@ -152,13 +158,25 @@ pub fn Timeline.figures(self) -> List<Int> {
     figure == promises.figure(@plan, @assumptions, @today, @slots, ahead)
   }
 
-  now = max(0, @assumptions.counted_in.months_until(@today))
   (able, held, stuck) = (@reached(:able), @reached(:held), @reached(:stuck))
-  List.filled_by(horizon + 1, ahead => {
-    held_stuck = if @did_new_phones_help { 0 } else { stuck[ahead] }
-    forecast.dwindle(able[ahead] + held[ahead], @pace, held[ahead], now)[ahead]
-      + forecast.dwindle(stuck[ahead], @replacement, held_stuck, now)[ahead]
-  })
+  List.filled_by(horizon + 1, ahead => @figure(ahead, able[ahead], held[ahead], stuck[ahead]))
+}
+
+fn Timeline.figure(self, ahead: Int, able: Int, held: Int, stuck: Int) -> Int {
+  require 0 <= ahead <= horizon and able >= 0 and held >= 0 and stuck >= 0
+  claim result == timing_lemmas.projected(@plan, @assumptions, @today, ahead, able, held, stuck)
+
+  now = max(0, @assumptions.counted_in.months_until(@today))
+  held_stuck = if @did_new_phones_help { 0 } else { stuck }
+  waiting = forecast.dwindle(able + held, @pace, held, now)[ahead]
+  no_way_out = forecast.dwindle(stuck, @replacement, held_stuck, now)[ahead]
+  proof lemmas.months_add_up(stuck, @replacement.units, now, ahead)
+  prove no_way_out == promises.left_after(
+    stuck,
+    @replacement.units,
+    if @did_new_phones_help { ahead } else { ahead - now },
+  )
+  waiting + no_way_out
 }
 
 // How many of a group have been reached by each month.
@@ -169,11 +187,79 @@ fn Timeline.reached(self, group: Group) -> List<Int> {
   }
 
   var joining = List.filled(unreached + 1, 0)
-  for row in @rows {
-    for cohort in row {
-      if cohort.group == group { joining[cohort.reached_from] += cohort.count }
+  for at, row in @rows {
+    invariant joining.size == unreached + 1
+    invariant every ahead in 0..=horizon {
+      joining[..ahead + 1].sum() == @plan.versions[..at].sum(
+        version => promises.reached(@plan, @slots, ahead, group, version)
+      )
     }
+
+    prove every ahead in 0..=horizon {
+      reached_in(row, group, ahead)
+        == promises.reached(@plan, @slots, ahead, group, @plan.versions[at])
+    } by {
+      row_is_counted(row, @plan, @slots, ahead, group, @plan.versions[at])
+    }
+
+    tally(edit joining, row, group)
+  }
+
+  prove every ahead in 0..=horizon { promises.all_reached(@plan, @slots, ahead, group) >= 0 } by {
+    timing_lemmas.reached_are_members(@plan, @slots, ahead, group)
   }
 
   List.filled_by(horizon + 1, ahead => joining[..ahead + 1].sum())
+}
+
+spec fn share(cohort: Cohort, group: Group, ahead: Int) -> Int {
+  if cohort.group == group and cohort.reached_from <= ahead { Int(cohort.count) } else { 0 }
+}
+
+spec fn reached_in(cohorts: [Cohort], group: Group, ahead: Int) -> Int {
+  cohorts.sum(it => share(it, group, ahead))
+}
+
+proof fn row_is_counted(
+  row: Row,
+  plan: Plan,
+  slots: [Slot],
+  ahead: Int,
+  group: Group,
+  version: Version,
+) {
+  require is_for(row, plan, slots, version) and 0 <= ahead <= horizon
+  claim reached_in(row, group, ahead) == promises.reached(plan, slots, ahead, group, version)
+
+  prove every age: PhoneAge {
+    share(row[Int(age)], group, ahead)
+      == if promises.is_in(plan, group, version, age)
+          and promises.is_reached(plan, slots, ahead, version, age) {
+            Int(version.customers[Int(age)])
+          } else {
+            0
+          }
+  }
+
+  prove reached_in(row, group, ahead) == PhoneAge.all.sum(age => share(row[Int(age)], group, ahead))
+}
+
+// Adds each cohort of a group to the month in which it's first reached.
+fn tally(edit joining: List<Int>, cohorts: [Cohort], group: Group) {
+  require joining.size == unreached + 1
+  claim joining.size == unreached + 1
+  claim every ahead in 0..=horizon {
+    joining[..ahead + 1].sum()
+      == (old joining)[..ahead + 1].sum() + reached_in(cohorts, group, ahead)
+  }
+
+  for at, cohort in cohorts {
+    invariant joining.size == unreached + 1
+    invariant every ahead in 0..=horizon {
+      joining[..ahead + 1].sum()
+        == (old joining)[..ahead + 1].sum() + reached_in(cohorts[..at], group, ahead)
+    }
+
+    if cohort.group == group { joining[cohort.reached_from] += cohort.count }
+  }
 }
