@@ -125,14 +125,10 @@ pub proof fn headline_is_as_it_was(plan: Plan, assumptions: Assumptions, today: 
     }
 
   timing_lemmas.finish_is_the_first_safe(plan, assumptions, today)
-  if Schedule(plan, assumptions, today).headline is :month(month)
-      and Forecast(plan, assumptions, today).suggestion is :month(was) {
-    (ahead, before) =
-      (assumptions.counted_in.months_until(month), assumptions.counted_in.months_until(was))
+  if Schedule(plan, assumptions, today).headline is :month(month) {
+    ahead = assumptions.counted_in.months_until(month)
     prove promises.is_first_safe(plan, assumptions, today, month)
     prove promises.stranded(plan, assumptions, today, ahead) <= assumptions.limit
-    prove promises.stranded(plan, assumptions, today, before) <= assumptions.limit
-    prove ahead == before
   }
 }
 
@@ -266,15 +262,9 @@ proof fn headline_is_the_boards(
       or (any entry in entries { entry.timing is :no_month(:long_notice) })
   }
 
-  prove (headline is :at_risk) == not promises.dates_hold(plan, assumptions, today)
-
   if headline is :month(month) {
     ahead = assumptions.counted_in.months_until(month)
-    prove every slot in slots {
-      if slot.feature.stage == :announced { promises.is_off_by(slot, ahead) }
-    }
 
-    prove any slot in slots { slot.feature.stage == :announced and slot.ahead == ahead }
     if slots.first_where(it => it.feature.stage == :announced and it.ahead == ahead) is some(last) {
       timing_lemmas.last_month_is_the_finish(plan, assumptions, today, slots, last, ahead)
     }
@@ -329,8 +319,9 @@ fn place_all(plan: Plan, assumptions: Assumptions, today: CountMonth) -> Timelin
   rest = plan.features.filter(it => it.stage == :announced and it.date is none)
   prove rest == plan.features.filter(it => promises.is_undated(it))
   for done, feature in rest {
-    invariant timeline.is_for(plan, assumptions, today)
     invariant timeline.slots.size == first.size + done and timeline.slots[..first.size] == first
+
+    // Each card so far has the earliest month that the ones before it left open.
     invariant every at in first.size..timeline.slots.size {
       timeline.slots[at].feature == rest[at - first.size]
         and promises.is_earliest(plan, assumptions, today, timeline.slots[..at], timeline.slots[at])

@@ -171,11 +171,6 @@ fn Timeline.figure(self, ahead: Int, able: Int, held: Int, stuck: Int) -> Int {
   waiting = forecast.dwindle(able + held, @pace, held, now)[ahead]
   no_way_out = forecast.dwindle(stuck, @replacement, held_stuck, now)[ahead]
   proof lemmas.months_add_up(stuck, @replacement.units, now, ahead)
-  prove no_way_out == promises.left_after(
-    stuck,
-    @replacement.units,
-    if @did_new_phones_help { ahead } else { ahead - now },
-  )
   waiting + no_way_out
 }
 
@@ -188,7 +183,6 @@ fn Timeline.reached(self, group: Group) -> List<Int> {
 
   var joining = List.filled(unreached + 1, 0)
   for at, row in @rows {
-    invariant joining.size == unreached + 1
     invariant every ahead in 0..=horizon {
       joining[..ahead + 1].sum() == @plan.versions[..at].sum(
         version => promises.reached(@plan, @slots, ahead, group, version)
@@ -254,7 +248,6 @@ fn tally(edit joining: List<Int>, cohorts: [Cohort], group: Group) {
   }
 
   for at, cohort in cohorts {
-    invariant joining.size == unreached + 1
     invariant every ahead in 0..=horizon {
       joining[..ahead + 1].sum()
         == (old joining)[..ahead + 1].sum() + reached_in(cohorts[..at], group, ahead)

@@ -106,6 +106,7 @@ pub proof fn more_off_strands_more(
   claim figure(plan, assumptions, today, fewer, ahead)
     <= figure(plan, assumptions, today, more, ahead)
 
+  // Each of the three groups is at least as large.
   reaching_more(plan, fewer, more, ahead, :able)
   reaching_more(plan, fewer, more, ahead, :held)
   reaching_more(plan, fewer, more, ahead, :stuck)
@@ -223,10 +224,6 @@ proof fn a_member_is_reached(
 ) {
   require is_all_off(plan, slots, ahead) and is_in(plan, group, version, age)
   claim is_reached(plan, slots, ahead, version, age)
-
-  prove any feature in plan.features {
-    feature.stage != :supported and promises.reaches(plan, feature.id, version, age)
-  }
 }
 
 pub proof fn reached_are_members(plan: Plan, slots: [Slot], ahead: Int, group: Group) {
@@ -345,10 +342,7 @@ proof fn suggestions_keep_the_limit_so_far(
     suggestions_keep_the_limit_so_far(plan, assumptions, today, slots, first, count - 1, ahead)
     (placed, slot) = (slots[..count - 1], slots[count - 1])
     prove slots[..count] == placed + [slot]
-    if is_off_by(slot, ahead) {
-      prove is_earliest(plan, assumptions, today, placed, slot)
-      prove figure(plan, assumptions, today, placed + [slot], ahead) <= assumptions.limit
-    } else {
+    if not is_off_by(slot, ahead) {
       more_off_strands_more(plan, assumptions, today, slots[..count], placed, ahead)
     }
   }
@@ -430,11 +424,7 @@ proof fn slot_is_sound(
 
   first = fixed(plan, assumptions, today).size
   slot = slots[at]
-  if at < first {
-    prove slot == fixed(plan, assumptions, today)[at]
-  } else {
-    prove plan.features.has(slot.feature) and is_undated(slot.feature)
-    prove is_earliest(plan, assumptions, today, slots[..at], slot)
+  if at >= first {
     prove every later in 0..=last_month {
       if is_off_by(slot, later) {
         figure(plan, assumptions, today, slots, later) <= assumptions.limit
@@ -448,27 +438,6 @@ proof fn slot_is_sound(
     } by {
       fits_if_all_could_be_off(plan, assumptions, today, slots[..at], slot.feature, ahead)
     }
-  }
-}
-
-proof fn feature_has_a_slot(
-  plan: Plan,
-  assumptions: Assumptions,
-  today: YearMonth,
-  slots: [Slot],
-  feature: Feature,
-) {
-  require is_schedule(plan, assumptions, today, slots)
-  require plan.features.has(feature) and feature.stage != :supported
-  claim any slot in slots { slot.feature == feature }
-
-  first = fixed(plan, assumptions, today)
-  if is_undated(feature) {
-    if plan.features.filter(it => is_undated(it)).find(feature) is some(at) {
-      prove slots[first.size + at].feature == feature
-    }
-  } else if plan.features.filter(it => it.stage == :off or is_dated(it)).find(feature) is some(at) {
-    prove first[at].feature == feature and slots[at] == first[at]
   }
 }
 
@@ -522,14 +491,6 @@ pub proof fn schedule_is_sound(
     slot_is_sound(plan, assumptions, today, slots, at)
   }
 
-  prove every feature in plan.features {
-    if feature.stage != :supported {
-      any slot in slots { slot.feature == feature }
-    }
-  } by {
-    feature_has_a_slot(plan, assumptions, today, slots, feature)
-  }
-
   prove every ahead in 0..=last_month {
     (figure(plan, assumptions, today, slots, ahead) <= assumptions.limit)
       == (figure(plan, assumptions, today, fixed(plan, assumptions, today), ahead)
@@ -561,6 +522,8 @@ pub proof fn last_month_is_the_finish(
   prove is_sound(plan, assumptions, today, slots, last)
   prove elapsed(assumptions, today) <= ahead <= last_month
   prove figure(plan, assumptions, today, slots, ahead) <= assumptions.limit
+
+  // Everything is off by the last month, so its figure is the whole forecast's.
   prove is_all_off(plan, slots, ahead)
 
   figure_is_part_of_the_forecast(plan, assumptions, today, slots, ahead)
@@ -575,8 +538,6 @@ pub proof fn last_month_is_the_finish(
       has_notice_ended(assumptions, today, slot.feature, ahead)
         and (if slot.feature.date is some(date) { due(assumptions, today, date) <= ahead })
     }
-  } by {
-    prove is_sound(plan, assumptions, today, slots, slot)
   }
 }
 
@@ -623,8 +584,6 @@ pub proof fn only_notice_is_in_the_way(
   } by {
     forecast_never_rises(plan, assumptions, today, ahead, last_month)
   }
-
-  prove not has_room(plan, assumptions, today, slot.feature, last_month)
 }
 
 // The two boards get the same month for their headline, or neither gets one.
@@ -798,9 +757,7 @@ pub proof fn kept_boards_finish_alike(
   }
 
   prove every version in a.versions { cohorts_agree(a, b, version) } by {
-    lemmas.same_retirements_same_offers(a, b, a.versions, version)
     lemmas.same_retirements_same_offers(a, b, promises.out_at_count(a), version)
-    same_offers_same_groups(a, b, version)
   }
 
   same_cohorts_same_finish(a, b, a.versions, assumptions, today)
