@@ -1,8 +1,8 @@
 import json
-import test_tabs { BrowserTab, css, open_tab }
+import test_tabs { BrowserTab, css, open_tab, wait }
 import ../helpers {
-  card_months, cards_in, open_board, safe_in, set_limit, set_notice, timetable, go_to, saved_board,
-  type_over, verdict, pick_date,
+  card, card_months, cards_in, open_board, safe_in, set_limit, set_notice, timetable, go_to,
+  saved_board, type_over, verdict, pick_date,
 }
 import ../rules/example
 import ../rules/helpers as rule_helpers { chat_board, month }
@@ -49,6 +49,20 @@ test "holding a card previews its place in the column, and dropping it keeps tha
   tab.press("space")
   tab.reload()
   expect cards_in(tab, "announced")[0] == "Chat v1" and timetable(tab) == held
+  expect card_months(tab) == ["February 2028", "April 2028", "March 2028"]
+}
+
+test "the mouse drags a card up the column too" {
+  tab = open_board(chat_board())
+  tab.resize(1400, 1400)
+  set_limit(tab, "60000")
+  tab.point_at(card("Chat v1"), 20.0, 8.0)
+  tab.pointer_down()
+  tab.point_at(card("Chat v1"), 40.0, 12.0)
+  tab.point_at(css(".lane-announced .cards"), 60.0, 20.0)
+  wait(300ms)
+  expect timetable(tab)[0] == "Feb 2028 | Chat v1 | 58,536"
+  tab.pointer_up()
   expect card_months(tab) == ["February 2028", "April 2028", "March 2028"]
 }
 
