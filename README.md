@@ -26,7 +26,7 @@ Changes can be undone until the page is reloaded or another tab changes the boar
 
 **Replacing the board** with a blank one, the example or a file asks first, and offers to save it. The question stays open after saving. It doesn't ask if the file is refused, or if the board has no features and no versions, or is the untouched example, from any month and with or without its note. It does ask if the browser has a saved board that couldn't be read.
 
-A saved board is refused if it has lost a field, or holds what the editors wouldn't take: a blank or repeated feature name, a repeated version, or a tick for a feature that isn't listed. The page then offers what the browser had saved as a download, until the next change replaces it. The editors also refuse a name that only looks blank or repeated, but a saved board may have one. The page's first release could save such a tick itself, so its boards are read with that tick dropped, which changes no figure. That release can't read boards that are saved now.
+A saved board is refused if it has lost a field, or holds what the editors wouldn't take: a blank or repeated feature name, a repeated version, or a tick for a feature that isn't listed. The page then offers what the browser had saved as a download, until the next change replaces it. The editors also refuse a name that only looks blank or repeated, but a saved board may have one. The page's first release could save such a tick itself, so its boards are read with that tick dropped, which changes no figure. No release from before there was notice can read the boards that are saved now, so none can drop their dates.
 
 ## How it counts
 
@@ -50,7 +50,7 @@ A saved board is refused if it has lost a field, or holds what the editors would
 - **A date** is from this month to the forecast's end, and never moves by itself. One that has passed is overdue, and counts as this month. It holds if it's in the forecast, its notice has ended by then, and that month's figure is within the limit. Otherwise it's at risk, and the card gives each reason, and the month that it would get if its date were cleared.
 - **Switching a feature off** before its date or the end of its notice gives a warning. Restoring it keeps its date and its month of announcement, and records none if it had none. Moving it to Supported forgets both.
 - **The headline** is "A date is at risk" if one is, else "No safe month" if a card has none, else the schedule's last month, which the chart flags. Counts that the forecast has outrun put every date at risk, and with no dates they're "too old", as before.
-- **Ways out** appear under "No safe month", each only if it gives the headline a month, and with that month.
+- **Ways out** appear under "No safe month", each only if it gives the headline a month, and with that month. "Raise limit" proposes the limit that would allow everything off within a year, though notice or a date may make the headline later.
 
 ## The rules, and what's proved
 
@@ -58,31 +58,36 @@ The rules are in site/src/rules. Their claims compare the code with the definiti
 
 1. **A customer who's affected by several retirements is counted once.** It's proved that the affected total is the customers of the versions that use any retired feature, each taken once, and that the unaffected, those who can update and those who can't add up to everyone. Each column's totals are proved in the same way, and no version can be listed twice. What a card says that its move adds is just the customers who weren't affected, or cut off, already. Its "who can't update" is just how much that total would grow. Those who "would update into it" are just the customers whom the move would reach through their update alone, and no other feature already does.
 2. **Nobody is counted as able to update unless the newest version that runs on their phone avoids every retired feature.** It's proved that affected customers are counted as able just when that version is safe and newer than theirs, and that others are said to update into a retired feature just when it's unsafe and newer. Both are pointed to that version. Retiring more never makes a stuck customer able to update.
-3. **A suggested month never exceeds the limit for projected stranded customers,** counting once each who would update into a retired feature. It's proved that the month is within the limit, as is each later one in the forecast, that it's the earliest such month from the current one on, and that one is suggested whenever something is announced and such a month exists. With no rate of new phones, no month is suggested while more can't update, or would update into a retired feature, than the limit allows. These are proved too:
+3. **From a feature's suggested month on, no month of the forecast is over the limit,** counting once each customer who's reached by anything that's off by then. It's proved that each month's figure is that count, and that the cards are placed as "The schedule" says, each in the earliest month that fits, and in none only if none does. These are proved too:
+   - **No suggested month, and no date that's said to hold, cuts a feature's notice short,** or is in the past. A date is said to be at risk for just the reasons that are true of it.
+   - **With no notice and no dates, the headline is what it was before:** the earliest month that's within the limit with everything off, or the same lack of one. With no rate of new phones, there's no such month while more can't update, or would update into a retired feature, than the limit allows.
+   - The headline follows its rule, and "No safe month" always has the limit or a notice that outlasts the forecast to blame.
    - The pace is the three months before the count, pooled and rounded down, and is never above the best of them.
    - Nobody is taken to have installed a version before this month unless it had customers at the count, and was the safe one that they were offered then.
    - Nobody is in more than one of the affected, those who would update into a retired feature, and those who may have already.
-   - Both parts of each month's bar are right, as are which bar is "now" and the reason that's chosen when there's no month.
-   - A card's "Safe in" month, and each month under "Ways out", is the first safe one for the board as it would be after that change. That holds wherever the card is dropped, and for any release that's the newest, avoids the retired features and has no customers yet.
-   - When no month is within the limit, each announced feature whose keeping would give one is offered. So is a release if one would, and it reaches back no further than it has to.
-4. **An edit changes only what it's about.** For adding, renaming, moving and removing a feature, for adding, revising and removing a version, and for ticking a use and setting a count or a month's updates, it's proved when the edit is accepted, what it changes, and that every other feature, tick and count stays as it was. No edit leaves a tick for a feature that isn't listed. Dropping an old board's stray ticks keeps all its others.
+   - Both parts of each month's bar are right, as are which bar is "now" and the reason that's chosen when the limit leaves no month.
+   - A card's "Safe in" month is its own in the schedule once it's announced at the column's foot. The month that it would get without its date is its own once that's cleared.
+   - Each month under "Ways out" is the headline for the board as it would be after that change. That holds wherever a kept card is dropped, and for any release that's the newest, avoids the retired features and has no customers yet.
+   - Ways out are only offered under "No safe month". Each announced feature whose keeping would give the headline a month is offered then. So is a release if one would, and it reaches back no further than it has to.
+4. **An edit changes only what it's about.** For adding, renaming, moving and removing a feature, for setting its date or its month of announcement, for adding, revising and removing a version, and for ticking a use and setting a count or a month's updates, it's proved when the edit is accepted, what it changes, and that every other feature, date, tick and count stays as it was. That includes where a moved card lands, and which of its months a move records, keeps or forgets. No edit leaves a tick for a feature that isn't listed. Dropping an old board's stray ticks keeps all its others.
 
 These are checked as the page runs:
 
 - No feature's name is blank or repeated. It's proved that adding and renaming refuse such a name, and the whole list is checked again whenever it changes or is read.
-- A board that's read keeps the rules on versions and ticks above, and its counts are in range.
+- A board that's read keeps the rules on versions and ticks above, and its counts and notice are in range.
 
 These are only tested:
 
-- Which limit "Raise limit" proposes, whether it's offered, and where in its column a moved card lands.
+- Which limit "Raise limit" proposes, and whether it's offered.
+- The warning for switching off early, the "Overdue" mark, and grouping the schedule's rows by month.
 - Which of two version numbers is the newer, and which names look alike. The claims share those with the code.
 - That the controls pass the right values to the proved edits, also while another tab changes the board.
 - When the page asks for the month of the counts or before replacing the board, and what each answer saves.
-- Noticing that a saved board has lost a field. Nothing can notice a tick or a version that was cleanly deleted from a file.
-- Reading the clock, typed numbers and files, saving, undo, the CSV, and all that the page draws. Page tests read back the figures, the sentences, the table and the chart's geometry.
+- Opening a board from before there was notice, and noticing that a saved board has lost a field. Nothing can notice a tick, a date or a version that was cleanly deleted from a file.
+- Reading the clock, typed numbers and files, saving, undo, the CSV, and all that the page draws. Page tests read back the figures, the sentences, the tables and the chart's geometry.
 
 ## The code
 
-site/src/rules has no vars or views, and its lemmas.stet holds only steps of proofs. The code calls those who would update into a retired feature *exposed*. state.stet holds the saved board and its history, board/ draws the first tab, and entry/ draws the other three.
+site/src/rules has no vars or views, and its lemmas.stet and timing_lemmas.stet hold only steps of proofs. timeline.stet works out each month's figure, and schedule.stet places the features. The code calls those who would update into a retired feature *exposed*. state.stet holds the saved board and its history, board/ draws the first tab, and entry/ draws the other three.
 
 The page uses Stet's look, sortable, data_table and its grid, undo, uploads, icons, tabs, menus, dialog, toasts, tooltips and shortcuts. It leaves out MultiSelect for a version's features, since checkboxes also show what isn't ticked, which is the mistake to catch there. Stet has no part for charts, so the forecast and the crowd of phones are SVG.
