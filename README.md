@@ -9,6 +9,10 @@ Before a mobile banking team switches off an old server feature, it needs to kno
 
 It's written in Stet, whose pages are experimental. It has only been tried in Chromium.
 
+## A question for the owner
+
+Are customers "cut off already" if their own version still works, but the update that they're offered uses a feature that's off? The page says so only if their own version uses nothing that's announced. Otherwise it's going to stop working, so they're kept in that month's mailing. A needless letter seemed better than a missing one.
+
 ## Using it
 
 It opens on a made-up bank. Choose "start your own board" to enter yours.
@@ -18,7 +22,7 @@ It opens on a made-up bank. Choose "start your own board" to enter yours.
 - **Customers.** Enter or paste the counts by version and phone age, and say how old a phone each version runs on. A point can mark thousands, so "523.125" is 523,125.
 - **Pace.** Enter how many customers updated in each of the three months before the count.
 
-The limit is typed as a count is, and the rate of new phones may have a percent sign. A field that refuses an entry says what's allowed. The setup list mentions the limit and the notice, but doesn't wait for them, since either may be meant to be 0.
+The limit is typed as a count is, and the rate of new phones may have a percent sign. A field that refuses an entry says what's allowed, and a refusal that's repeated is on the screen once. The setup list mentions the limit and the notice, but doesn't wait for them, since either may be meant to be 0.
 
 Changes can be undone until the page is reloaded or another tab changes the board. The File menu saves the board and opens one, and the groups that are affected, or would be by their update, can be downloaded as CSV.
 
@@ -34,7 +38,7 @@ A saved board is refused if it has lost a field, or holds what the editors would
 - **A customer is offered one update:** the newest version that runs on their phone, by its number, if that's newer than theirs. They can update only if it avoids every retired feature.
 - **Some would update into a retired feature,** though their own version is safe. They aren't affected today, so the totals and the columns have them as unaffected. The forecast counts them from its first month with those who can't update, and new phones help them alike. A card names those that its next move adds, whether that's announcing or switching off.
 - **Stranded**, in the forecast, means those who can't update or would update into a retired feature, plus those who are yet to update. The limit applies to that sum, including customers of features that are already off.
-- **The forecast** runs until 36 months after the count. The chart's bars show it with everything that's announced switched off.
+- **The forecast** runs until 36 months after the count. The chart's bars show it with everything that's announced switched off, as its label says, so a bar can be higher than the schedule's figure for that month.
 - **The pace** is updates installed over updates waiting, pooled across the three months. One pace serves everyone. That share of the remaining customers updates each month. Both are rounded down, so a handful may never update, and a limit of zero is seldom met. It's a projection: the last people to update may be slower than the recent ones.
 - **Nobody is assumed to buy a new phone,** unless the team enters a rate. That rate is ignored while the newest version uses a retired feature.
 - **A release is offered as a way out** for no older phones than it takes. Its month is the headline once the version is entered.
@@ -51,6 +55,14 @@ A saved board is refused if it has lost a field, or holds what the editors would
 - **Switching a feature off** before its date or the end of its notice gives a warning. Restoring it keeps its date and its month of announcement, and records none if it had none. Moving it to Supported forgets both.
 - **The headline** is "A date is at risk" if one is, else "No safe month" if a card has none, else the schedule's last month, which the chart flags. Counts that the forecast has outrun put every date at risk, and with no dates they're "too old", as before.
 - **Ways out** appear under "No safe month", each only if it gives the headline a month, and with that month. "Raise limit" proposes the limit that would allow everything off within a year, though notice or a date may make the headline later.
+
+## Whom to write to
+
+- **"To write to"** in the schedule is the customers whom that row's shutdown would cut off, through their own version or the update that they're offered today, whether or not they can update. They're as counted, with no forecast. A row that's at risk has its number, as does "No month", and "Total" adds the column up.
+- **"Goes off"** in the CSV is the month of the group's row, as in "2027-09", or "No month". Filtering on it gives that row's customers. An overdue date counts as this month here too.
+- **A group that several features would cut off is written to once,** for the first of them to go. It's under "No month" only if none of them has one. So a row can have 0 to write to. The feature that goes first may be one that only their update uses, though "Retired features" lists those of their own version if it has any.
+- **"Already off"** is for a group whose own version uses a feature that's off, or whose version uses nothing retired but whose update uses one that's off. They're in no row. An update that's off already has no say in the month of a version that still works.
+- **Those who only may have taken an unsafe update** before this month are in the forecast, but have no line and aren't written to, since their version and today's update are both safe.
 
 ## The rules, and what's proved
 
