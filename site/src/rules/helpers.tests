@@ -1,4 +1,5 @@
 import time { YearMonth }
+import ./assumptions { Updates }
 import ./example
 import ./phones { Census, PhoneAge }
 import ./plan { Plan, Stage }
@@ -52,10 +53,32 @@ pub fn month(text: Str) -> YearMonth { YearMonth.parse(text) else panic("not a m
 // version for phones of 6–7 years, though 5.1 and 5.6 run on them too, and are safe.
 pub fn chat_board() -> Scenario {
   var board = example.bank(month("2027-03"))
-  chat = board.plan.add_feature("Chat v1")
-  board.plan.set_use(VersionNumber { major: 6, minor: 3 }, chat, true)
-  board.plan.move_feature(chat, :announced)
+  id = board.plan.add_feature("Chat v1")
+  board.plan.set_use(VersionNumber { major: 6, minor: 3 }, id, true)
+  board.plan.move_feature(id, :announced)
   board.assumptions.limit = 40_000
+  board
+}
+
+pub const fax = 1
+pub const chat = 2
+pub const maps = 3
+
+// Fax and Chat are announced, in that order, and Maps is off. Half of those who can update do so
+// each month.
+pub fn small_board(counted_in: Str = "2027-03") -> Scenario {
+  var board = Scenario.blank(month(counted_in))
+  board.assumptions.limit = 700
+  board.assumptions.history[board.assumptions.month(-1)] = Updates { behind: 2, updated: 1 }
+  for name in ["Fax", "Chat", "Maps"] {
+    id = board.plan.add_feature(name)
+    board.plan.move_feature(id, if id == maps { :off } else { :announced })
+  }
+
+  board.plan.add_version(release(1, :older, [fax], [0, 800, 0, 0, 0, 200]))
+  board.plan.add_version(release(2, :under_10, [chat], [0, 6000, 0, 0, 0, 0]))
+  board.plan.add_version(release(3, :under_10, [maps], [0, 40, 0, 0, 0, 0]))
+  board.plan.add_version(release(4, :under_10, [], [300, 50_000, 0, 0, 0, 0]))
   board
 }
 
