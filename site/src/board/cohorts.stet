@@ -7,14 +7,16 @@ import locale
 import extra/data_table
 import ../columns
 import ../rules/impact
+import ../rules/mailing { Cutoff }
 import ../rules/phones { PhoneAge }
 import ../rules/plan { Plan }
+import ../rules/schedule { Schedule }
 import ../rules/version { Version }
 
 data Row { version: Version }
 Row is fields.Fields
 
-pub view Cohorts(plan: Plan) {
+pub view Cohorts(plan: Plan, schedule: Schedule) {
   var query = data_table.Query { page_size: 100 }
 
   live rows = plan.newest_first().map(version => Row { version })
@@ -34,7 +36,10 @@ pub view Cohorts(plan: Plan) {
           "Customers by app version and phone age. They're offered just the newest version that runs on their phone, and can update only if it avoids every feature that's announced or off."
         </p>
       </hgroup>
-      <button class="small" on.click={Files.download(File([as_csv(plan)], "affected.csv"))}>
+      <button
+        class="small"
+        on.click={Files.download(File([as_csv(plan, schedule)], "affected.csv"))}
+      >
         <Icon name={icons.download}/>
         "Download CSV"
       </button>
@@ -105,32 +110,37 @@ fn retired_in(plan: Plan, version: Version) -> Text {
 
 // A line for each group that's affected, or would be by its update, for whoever writes to the
 // customers.
-fn as_csv(plan: Plan) -> Text {
+fn as_csv(plan: Plan, schedule: Schedule) -> Text {
   var file = csv.Writer.for_people(',')
-  file.write_row(["Version", "Phone age", "Customers", "Outcome", "Retired features"])
-  for version in plan.newest_first() {
-    for age in PhoneAge.all {
-      (customers, fate) = (version.customers_on(age), impact.fate(plan, version, age))
-      if customers == 0 or fate is :unaffected { continue }
-
-      culprit = if fate is :exposed(target) {
-        plan.version(target) else panic("only a listed version is offered")
-      } else {
-        version
-      }
-
-      // Without the "v", a spreadsheet would turn version 4.10 into the number 4.1.
-      label = "v{version.number.label()}"
-      file.write_row([
-        label,
-        "{age.years} years",
-        "{customers}",
-        advice(fate),
-        retired_in(plan, culprit),
-      ])
+  file.write_row(["Version", "Phone age", "Customers", "Outcome", "Retired features", "Goes off"])
+  for line in mailing.lines(plan, schedule.entries) {
+    fate = impact.fate(plan, line.version, line.age)
+    culprit = if fate is :exposed(target) {
+      plan.version(target) else panic("only a listed version is offered")
+    } else {
+      line.version
     }
+
+    // Without the "v", a spreadsheet would turn version 4.10 into the number 4.1.
+    label = "v{line.version.number.label()}"
+    file.write_row([
+      label,
+      "{line.age.years} years",
+      "{line.customers()}",
+      advice(fate),
+      retired_in(plan, culprit),
+      goes_off(line.cutoff),
+    ])
   }
 
   // Excel needs this mark to read the file as UTF-8.
   "\u{feff}{file.take_text()}"
+}
+
+fn goes_off(cutoff: Cutoff) -> Text {
+  match cutoff {
+    :already_off => "Already off"
+    :to_come(some(month)) => "{month}"
+    :to_come(none) => "No month"
+  }
 }

@@ -1,6 +1,6 @@
 import test_tabs { css, open_tab }
 import ../helpers { figures, go_to, open_board }
-import ../rules/helpers as rule_helpers { chat_board }
+import ../rules/helpers as rule_helpers { chat_board, small_board }
 
 with test_tabs
 
@@ -43,11 +43,11 @@ test "the CSV has the affected groups and no others" {
   tab.click("Keep XML statements")
   tab.click("Download CSV")
   expect tab.downloads()[0].text().lines()[1..] == [
-    "v3.8,2–3 years,40,update to 7.0,TLS 1.1",
-    "v3.8,4–5 years,160,update to 7.0,TLS 1.1",
-    "v3.8,6–7 years,310,update to 6.3,TLS 1.1",
-    "v3.8,8–9 years,420,update to 5.6,TLS 1.1",
-    "v3.8,10+ years,380,update to 4.2,TLS 1.1",
+    "v3.8,2–3 years,40,update to 7.0,TLS 1.1,Already off",
+    "v3.8,4–5 years,160,update to 7.0,TLS 1.1,Already off",
+    "v3.8,6–7 years,310,update to 6.3,TLS 1.1,Already off",
+    "v3.8,8–9 years,420,update to 5.6,TLS 1.1,Already off",
+    "v3.8,10+ years,380,update to 4.2,TLS 1.1,Already off",
   ]
 }
 
@@ -57,10 +57,23 @@ test "a group that would update into a retired feature stands out, and is in the
     == ["8,600 would update to 6.3", "7,300 would update to 6.3"]
   tab.click("Download CSV")
   expect tab.downloads()[0].text().lines()[4..8] == [
-    "v6.3,6–7 years,26300,can't update,Chat v1",
-    "v5.6,6–7 years,8600,would update to 6.3,Chat v1",
-    "v5.1,6–7 years,7300,would update to 6.3,Chat v1",
-    "v4.9,0–1 years,5200,update to 7.0,Payments API v1",
+    "v6.3,6–7 years,26300,can't update,Chat v1,No month",
+    "v5.6,6–7 years,8600,would update to 6.3,Chat v1,No month",
+    "v5.1,6–7 years,7300,would update to 6.3,Chat v1,No month",
+    "v4.9,0–1 years,5200,update to 7.0,Payments API v1,2027-04",
+  ]
+}
+
+test "the CSV ends each line with when its group is cut off" {
+  tab = open_board(small_board())
+  tab.click("Download CSV")
+  expect tab.downloads()[0].body.starts_with("\u{feff}")
+  expect tab.downloads()[0].text().lines() == [
+    "Version,Phone age,Customers,Outcome,Retired features,Goes off",
+    "v3.0,2–3 years,40,update to 4.0,Maps,Already off",
+    "v2.0,2–3 years,6000,update to 4.0,Chat,2027-07",
+    "v1.0,2–3 years,800,update to 4.0,Fax,2027-04",
+    "v1.0,10+ years,200,can't update,Fax,2027-04",
   ]
 }
 

@@ -50,5 +50,5 @@ pub view BoardScreen() {
       <Basis scenario={@shown}/>
     </section>
   </div>
-  <Cohorts plan={@shown.plan}/>
+  <Cohorts plan={@shown.plan} schedule={@schedule}/>
 }
