@@ -39,9 +39,13 @@ pub fn set_notice(tab: BrowserTab, months: Str) {
 
 pub fn pick_date(tab: BrowserTab, name: Str, month: Str) { tab.type("Date for {name}", month) }
 
-// Each row of the schedule, as in "Sep 2027 | XML statements | 4,423".
+pub fn schedule_cells(tab: BrowserTab) -> List<List<Text>> {
+  tab.texts(css(".timetable td span")).chunks(4).map(cells => cells)
+}
+
+// Each shutdown's month, features and figure, as in "Sep 2027 | XML statements | 4,423".
 pub fn timetable(tab: BrowserTab) -> List<Text> {
-  tab.texts(css(".timetable td span")).chunks(3).map(cells => cells.join(" | "))
+  schedule_cells(tab).filter(it => it[0] != "Total").map(it => "{it[0]} | {it[1]} | {it[3]}")
 }
 
 pub fn go_to(tab: BrowserTab, section: Str) { tab.click(role(:tab, section)) }

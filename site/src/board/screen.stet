@@ -41,7 +41,7 @@ pub view BoardScreen() {
     </div>
     <section class="panel outlook" aria-label="Forecast">
       <Verdict assumptions={@shown.assumptions} forecast={@forecast} schedule={@schedule}/>
-      <Timetable assumptions={@shown.assumptions} schedule={@schedule}/>
+      <Timetable plan={@shown.plan} assumptions={@shown.assumptions} schedule={@schedule}/>
       <Chart assumptions={@shown.assumptions} forecast={@forecast} headline={@schedule.headline}/>
       <ExposedNote count={@forecast.exposed}/>
       <LimitField/>

@@ -1,20 +1,30 @@
-// The schedule's months in order, each with its features and its figure.
+// The schedule's months in order, each with its features, whom to write to, and its figure.
 import fields
 import locale
 import time { YearMonth }
 import extra/data_table
 import ../columns
 import ../rules/assumptions { Assumptions }
+import ../rules/mailing { Line }
+import ../rules/plan { Plan }
 import ../rules/schedule { Schedule }
 import ../words
 
-// The features that have no month share the last row.
-data Row { month: Text, features: Text, stranded: Text, is_bad: Bool }
+// The features that have no month share a row, which comes just before the total.
+data Row {
+  month: Text,
+  features: Text,
+  to_write_to: Int,
+  stranded: Text,
+  is_bad: Bool,
+  is_total: Bool = false,
+}
+
 Row is fields.Fields
 
-pub view Timetable(assumptions: Assumptions, schedule: Schedule) {
+pub view Timetable(plan: Plan, assumptions: Assumptions, schedule: Schedule) {
   live table = data_table.table(
-    rows_of(assumptions, schedule),
+    rows_of(plan, assumptions, schedule),
     row => row.month,
     table_columns(),
     is_paged: false,
@@ -24,13 +34,14 @@ pub view Timetable(assumptions: Assumptions, schedule: Schedule) {
   <div class="timetable">
     <data_table.Table table={@table} label="Schedule" cards={false}>
       view cell(row, field) {
-        <span class.stuck={row.is_bad}>
+        <div class.stuck={row.is_bad} class.total={row.is_total}>
           match field {
-            "month" => "{row.month}"
-            "features" => "{row.features}"
-            else => "{row.stranded}"
+            "month" => <span class="month">{row.month}</span>
+            "features" => <span class="features">{row.features}</span>
+            "to_write_to" => <span>{locale.number(row.to_write_to)}</span>
+            else => <span>{row.stranded}</span>
           }
-        </span>
+        </div>
       }
     </data_table.Table>
   </div>
@@ -38,34 +49,49 @@ pub view Timetable(assumptions: Assumptions, schedule: Schedule) {
 
 fn table_columns() -> List<data_table.Column> {
   [
-    columns.drawn("month", "Month", 84),
+    columns.drawn("month", "Month", none),
     columns.drawn("features", "Goes off", none),
-    columns.drawn("stranded", "Stranded", 84, numeric: true),
+    columns.drawn("to_write_to", "To write to", none, numeric: true),
+    columns.drawn("stranded", "Stranded", none, numeric: true),
   ]
 }
 
-fn rows_of(assumptions: Assumptions, schedule: Schedule) -> List<Row> {
+fn rows_of(plan: Plan, assumptions: Assumptions, schedule: Schedule) -> List<Row> {
+  lines = mailing.lines(plan, schedule.entries)
   months = Set.of(schedule.entries.filter_map(it => it.timing.month())).keys().sorted()
-  var rows = months.map(month => row_for(month, assumptions, schedule))
+  var rows = months.map(month => row_for(month, assumptions, schedule, lines))
   if schedule.entries.any(it => it.timing.month() is none) {
-    rows.push(row_for(none, assumptions, schedule))
+    rows.push(row_for(none, assumptions, schedule, lines))
   }
+
+  total = rows.sum(it => it.to_write_to)
+  rows.push(Row {
+    month: "Total",
+    features: "",
+    to_write_to: total,
+    stranded: "",
+    is_bad: false,
+    is_total: true,
+  })
 
   rows
 }
 
-fn row_for(month: YearMonth?, assumptions: Assumptions, schedule: Schedule) -> Row {
+fn row_for(month: YearMonth?, assumptions: Assumptions, schedule: Schedule, lines: [Line]) -> Row {
   entries = schedule.entries.filter(it => it.timing.month() == month)
   features = entries
     .map(it => if it.timing.is_at_risk() { "{it.feature.name} (at risk)" } else { it.feature.name })
     .join(", ")
-  goes = month else return Row { month: "No month", features, stranded: "–", is_bad: true }
+  to_write_to = mailing.to_write_to(lines, month)
+  goes = month
+    else return Row { month: "No month", features, to_write_to, stranded: "–", is_bad: true }
 
   // A date that's outside the forecast has no figure.
   figure = schedule.figures.get(assumptions.counted_in.months_until(goes))
   Row {
     month: words.short_month(goes),
     features,
+    to_write_to,
     stranded: figure.map(it => locale.number(it)) else "–",
     is_bad: entries.any(it => it.timing.is_at_risk()),
   }
