@@ -1,3 +1,5 @@
+.chart-label { color: var(--foreground); font-size: 0.825rem; font-weight: 600 }
+
 svg { display: block; width: 100%; max-width: 40rem; margin-inline: auto; touch-action: pan-y }
 text { fill: var(--muted-foreground); font-size: 10.5px }
 .flag-label { fill: var(--foreground); font-weight: 600 }

@@ -27,6 +27,7 @@ pub view Chart(assumptions: Assumptions, forecast: Forecast, headline: Headline)
   live ceiling = round_ceiling(max(forecast.points[0].stranded(), assumptions.limit))
 
   <figure class="chart">
+    <p class="chart-label">"Stranded each month with everything that's announced switched off"</p>
     <svg
       viewBox="0 0 {width} {height}"
       role="img"

@@ -1,5 +1,5 @@
 import test_tabs { BrowserTab, css, open_tab }
-import ../helpers { open_board }
+import ../helpers { open_board, timetable }
 import ../rules/helpers as rule_helpers { chat_board }
 
 fn caption(tab: BrowserTab) -> List<Text> { tab.texts(css(".chart figcaption > *")) }
@@ -37,6 +37,14 @@ test "the pointer and the arrow keys read out a month" with test_tabs {
   expect caption(tab)[0] == "Mar 2027: 45,960 stranded"
   tab.press("left")
   expect caption(tab)[0] == "Mar 2027: 45,960 stranded"
+}
+
+test "the label says why a bar is higher than the schedule's figure" with test_tabs {
+  tab = open_tab("/")
+  for _ in 0..6 { tab.press_in(css(".chart svg"), "left") }
+  expect caption(tab)[0] == "Sep 2027: 13,178 stranded"
+  expect timetable(tab)[0] == "Sep 2027 | XML statements | 4,423"
+  expect tab.is_visible("Stranded each month with everything that's announced switched off")
 }
 
 test "the first bar fits when it has more than the affected" with test_tabs {
