@@ -1,7 +1,7 @@
 // An announced card's month, whether its date holds, and the fields for its date and announcement.
 import locale
 import time { YearMonth }
-import widgets/toasts
+import ../refusals
 import ../rules/assumptions { CountMonth, longest_notice }
 import ../rules/forecast { horizon }
 import ../rules/moves
@@ -127,13 +127,13 @@ view Options(months: List<YearMonth>, chosen: YearMonth?) {
 fn set_date(id: Int, date: YearMonth?) {
   today = state.today
   state.change(it => it.set_date(id, date, today)) catch refusal {
-    toasts.show(words.refusal(refusal), kind: :error)
+    refusals.show(words.refusal(refusal))
   }
 }
 
 fn set_announced_in(id: Int, month: CountMonth) {
   today = state.today
   state.change(it => it.plan.set_announced_in(id, month, today)) catch refusal {
-    toasts.show(words.refusal(refusal), kind: :error)
+    refusals.show(words.refusal(refusal))
   }
 }

@@ -1,7 +1,7 @@
 // The headline and its reason, and the limit and the notice that decide it.
 import locale
-import widgets/toasts
 import ../entry/typed_count
+import ../refusals
 import ../rules/assumptions { Assumptions, Notice, longest_notice }
 import ../rules/forecast { Forecast, Obstacle, horizon }
 import ../rules/schedule { Headline, Schedule, Timing }
@@ -60,7 +60,7 @@ pub view NoticeField() {
 
 fn enter_limit(text: Str) {
   limit = typed_count.read_count(text) else {
-    toasts.show("The limit {typed_count.allowed}.", kind: :error)
+    refusals.show("The limit {typed_count.allowed}.")
     return
   }
 
@@ -73,10 +73,7 @@ fn enter_notice(text: Str) {
   } else {
     none
   }) else {
-    toasts.show(
-      "The notice must be a whole number of months from 0 to {longest_notice}.",
-      kind: :error,
-    )
+    refusals.show("The notice must be a whole number of months from 0 to {longest_notice}.")
     return
   }
 

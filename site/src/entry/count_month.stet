@@ -3,6 +3,7 @@
 import time { YearMonth }
 import widgets/dialog
 import widgets/toasts
+import ../refusals
 import ../rules/assumptions { CountMonth }
 import ../rules/phones { Count, PhoneAge }
 import ../rules/version { VersionNumber }
@@ -43,7 +44,7 @@ fn save(counts: [NewCount], month: CountMonth?) {
     for new in counts { it.plan.set_count(new.number, new.age, new.count) }
     if month is some(chosen) { it.assumptions.counted_in = chosen }
   }) catch refusal {
-    toasts.show(words.refusal(refusal), kind: :error)
+    refusals.show(words.refusal(refusal))
     return
   }
 

@@ -4,6 +4,7 @@ import icons { Icon }
 import extra/data_table
 import widgets/toasts
 import ../columns
+import ../refusals
 import ../rules/plan { Feature }
 import ../rules/version { Version, VersionNumber }
 import ../state
@@ -130,7 +131,7 @@ view NewFeatureForm() {
 
 fn rename(id: Int, name: Str) {
   state.change(it => it.plan.rename_feature(id, name)) catch refusal {
-    toasts.show(words.refusal(refusal), kind: :error)
+    refusals.show(words.refusal(refusal))
   }
 }
 

@@ -4,8 +4,8 @@ import locale
 import time { YearMonth }
 import extra/data_table
 import extra/data_table/grid
-import widgets/toasts
 import ../columns
+import ../refusals
 import ../rules/assumptions { Updates }
 import ../rules/forecast
 import ../state
@@ -50,9 +50,8 @@ fn save(edits: [grid.Edit<Row>]) {
       )
     }
   }) catch _ {
-    toasts.show(
-      "Another tab has changed that month, and no more can install an update than had one waiting.",
-      kind: :error,
+    refusals.show(
+      "Another tab has changed that month, and no more can install an update than had one waiting."
     )
   }
 }
@@ -106,7 +105,7 @@ fn cell_text(row: Row, field: Str) -> Text {
 
 fn set_replacement(text: Str) {
   rate = typed_percent.read_percent(text) else {
-    toasts.show("The rate {typed_percent.allowed}.", kind: :error)
+    refusals.show("The rate {typed_percent.allowed}.")
     return
   }
 
