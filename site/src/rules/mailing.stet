@@ -31,7 +31,7 @@ pub fn lines(plan: Plan, entries: [Entry]) -> List<Line> {
     }
   }
 
-  // No group has two lines.
+  // Since every group has a line, this leaves no room for one to have two.
   claim result.sum(line => line.customers())
     == promises.all_affected(plan) + promises.all_exposed(plan)
   claim if are_announced(entries, plan) {
@@ -44,10 +44,6 @@ pub fn lines(plan: Plan, entries: [Entry]) -> List<Line> {
   versions = plan.newest_first()
   var all = List<Line>()
   for at, version in versions {
-    invariant every line in all {
-      plan.versions.has(line.version) and promises.has_line(plan, line.version, line.age)
-    }
-
     invariant every done in versions[..at] {
       every age: PhoneAge {
         if promises.has_line(plan, done, age) {
@@ -59,11 +55,6 @@ pub fn lines(plan: Plan, entries: [Entry]) -> List<Line> {
     invariant all.sum(line => line.customers())
       == versions[..at].sum(it => promises.affected(plan, it))
         + versions[..at].sum(it => promises.exposed(plan, it))
-    invariant if are_announced(entries, plan) {
-      every line in all {
-        is_cutoff(line.cutoff, plan, entries, line.version, line.age)
-      }
-    }
 
     all.append(lines_for(plan, store, entries, version))
   }
@@ -137,11 +128,15 @@ fn lines_for(plan: Plan, store: AppStore, entries: [Entry], version: Version) ->
     }
 
     invariant found.sum(line => line.customers())
-      == PhoneAge.all[..at].sum(it => if promises.has_line(plan, version, it) {
-        Int(version.customers[Int(it)])
+      == if is_affected {
+        version.customers[..at].sum(count => Int(count))
       } else {
-        0
-      })
+        PhoneAge.all[..at].sum(it => if promises.is_exposed(plan, version, it) {
+          Int(version.customers[Int(it)])
+        } else {
+          0
+        })
+      }
 
     invariant if are_announced(entries, plan) {
       every line in found { is_cutoff(line.cutoff, plan, entries, version, line.age) }
