@@ -82,6 +82,7 @@ The rules are in site/src/rules. Their claims compare the code with the definiti
    - Each month under "Ways out" is the headline for the board as it would be after that change. That holds wherever a kept card is dropped, and for any release that's the newest, avoids the retired features and has no customers yet.
    - Ways out are only offered under "No safe month". Each announced feature whose keeping would give the headline a month is offered then. So is a release if one would, and it reaches back no further than it has to.
 4. **An edit changes only what it's about.** For adding, renaming, moving and removing a feature, for setting its date or its month of announcement, for adding, revising and removing a version, and for ticking a use and setting a count or a month's updates, it's proved when the edit is accepted, what it changes, and that every other feature, date, tick and count stays as it was. That includes where a moved card lands, and which of its months a move records, keeps or forgets. No edit leaves a tick for a feature that isn't listed. Dropping an old board's stray ticks keeps all its others.
+5. **A row's "To write to" is the customers on the CSV's lines for its month, or for "No month".** Both are drawn from one list. It's proved that each group that's affected, or would be by its update, is on that list once, and no other is, that each is under the first shutdown that would cut it off or is off already, as "Whom to write to" says, and that a month's number adds up just that month's groups. So nobody whose version still works loses it without being in that shutdown's row or an earlier one. Putting the list into the table and the file is only tested.
 
 These are checked as the page runs:
 
@@ -91,7 +92,8 @@ These are checked as the page runs:
 These are only tested:
 
 - Which limit "Raise limit" proposes, and whether it's offered.
-- The warning for switching off early, the "Overdue" mark, and grouping the schedule's rows by month.
+- The warning for switching off early, the "Overdue" mark, grouping the schedule's rows by month, and their total.
+- That a repeated refusal shows once, and that the schedule fits a screen 320 pixels wide, with numbers of up to nine digits.
 - Which of two version numbers is the newer, and which names look alike. The claims share those with the code.
 - That the controls pass the right values to the proved edits, also while another tab changes the board.
 - When the page asks for the month of the counts or before replacing the board, and what each answer saves.
@@ -100,6 +102,6 @@ These are only tested:
 
 ## The code
 
-site/src/rules has no vars or views, and its lemmas.stet and timing_lemmas.stet hold only steps of proofs. timeline.stet works out each month's figure, and schedule.stet places the features. The code calls those who would update into a retired feature *exposed*. state.stet holds the saved board and its history, board/ draws the first tab, and entry/ draws the other three.
+site/src/rules has no vars or views, and its lemmas.stet and timing_lemmas.stet hold only steps of proofs. timeline.stet works out each month's figure, schedule.stet places the features, and mailing.stet says whom to write to. The code calls those who would update into a retired feature *exposed*. state.stet holds the saved board and its history, board/ draws the first tab, and entry/ draws the other three.
 
-The page uses Stet's look, sortable, data_table and its grid, undo, uploads, icons, tabs, menus, dialog, toasts, tooltips and shortcuts. It leaves out MultiSelect for a version's features, since checkboxes also show what isn't ticked, which is the mistake to catch there. Stet has no part for charts, so the forecast and the crowd of phones are SVG.
+The page uses Stet's look, sortable, data_table and its grid, undo, uploads, icons, tabs, menus, dialog, toasts, tooltips and shortcuts. It leaves out MultiSelect for a version's features, since checkboxes also show what isn't ticked, which is the mistake to catch there. A refusal's toast has an OK button, since only a toast with a button can be replaced by its repeat. Stet has no part for charts, so the forecast and the crowd of phones are SVG.
