@@ -66,23 +66,34 @@ A saved board is refused if it has lost a field, or holds what the editors would
 
 ## The rules, and what's proved
 
-The rules are in site/src/rules. Their claims compare the code with the definitions in promises.stet, for every board. They take the current month as given, and say nothing about a call that panics.
+The rules are in site/src/rules. Their claims compare the code with the definitions in promises.stet, for every board. They're about the figures that are worked out, and not how the page shows them. They take the counts and the current month as given, and say nothing about a call that panics.
 
-1. **A customer who's affected by several retirements is counted once.** It's proved that the affected total is the customers of the versions that use any retired feature, each taken once, and that the unaffected, those who can update and those who can't add up to everyone. Each column's totals are proved in the same way, and no version can be listed twice. What a card says that its move adds is just the customers who weren't affected, or cut off, already. Its "who can't update" is just how much that total would grow. Those who "would update into it" are just the customers whom the move would reach through their update alone, and no other feature already does.
+1. **A customer who's affected by several retirements is counted once.** It's proved that:
+   - The affected total is the customers of the versions that use any retired feature, each taken once. No version can be listed twice.
+   - The unaffected, those who can update and those who can't add up to everyone. Each column's totals are proved in the same way.
+   - A card counts the customers whose own version uses its feature. For announcing, it leaves out those who are affected already, and for switching off, those who are cut off already. Its "can't update" is how much the move would add to that figure, for the whole board or for the Off column.
+   - A card's "would update into it" counts the customers whose own version is safe, and whose update today the move would be the first to make unsafe, or to switch off. It leaves out anyone who's affected already, so a card can say "nobody new" though its row in the schedule has customers to write to.
 2. **Nobody is counted as able to update unless the newest version that runs on their phone avoids every retired feature.** It's proved that affected customers are counted as able just when that version is safe and newer than theirs, and that others are said to update into a retired feature just when it's unsafe and newer. Both are pointed to that version. Retiring more never makes a stuck customer able to update.
-3. **From a feature's suggested month on, no month of the forecast is over the limit,** counting once each customer who's reached by anything that's off by then. It's proved that each month's figure is that count, and that the cards are placed as "The schedule" says, each in the earliest month that fits, and in none only if none does. These are proved too:
-   - **No suggested month, and no date that's said to hold, cuts a feature's notice short,** or is in the past. A date is said to be at risk for just the reasons that are true of it.
-   - **With no notice and no dates, the headline is what it was before:** the earliest month that's within the limit with everything off, or the same lack of one. With no rate of new phones, there's no such month while more can't update, or would update into a retired feature, than the limit allows.
-   - The headline follows its rule, and "No safe month" always has the limit or a notice that outlasts the forecast to blame.
+3. **From a feature's suggested month on, no month of the schedule is over the limit,** counting once each customer who's reached by anything that's off by then. It's proved that:
+   - Each month's figure is that count. The cards are placed as "The schedule" says, each in the earliest month that fits, and in none only if none does.
+   - **No suggested month, and no date that's said to hold, cuts a feature's notice short,** and no suggested month has passed. A date that has passed is judged as this month, so it can still hold. A date is said to be at risk for just the reasons that are true of it.
+   - **With no notice and no dates, the headline is the earliest month that's within the limit with everything announced switched off,** if there is one. Without a rate of new phones, there's none while those who can't update, or would update into a retired feature, are over the limit.
+   - The headline is as "The schedule" says, and "No safe month" always has the limit or a notice that outlasts the forecast to blame.
    - The pace is the three months before the count, pooled and rounded down, and is never above the best of them.
    - Nobody is taken to have installed a version before this month unless it had customers at the count, and was the safe one that they were offered then.
-   - Nobody is in more than one of the affected, those who would update into a retired feature, and those who may have already.
-   - Both parts of each month's bar are right, as are which bar is "now" and the reason that's chosen when the limit leaves no month.
-   - A card's "Safe in" month is its own in the schedule once it's announced at the column's foot. The month that it would get without its date is its own once that's cleared.
-   - Each month under "Ways out" is the headline for the board as it would be after that change. That holds wherever a kept card is dropped, and for any release that's the newest, avoids the retired features and has no customers yet.
-   - Ways out are only offered under "No safe month". Each announced feature whose keeping would give the headline a month is offered then. So is a release if one would, and it reaches back no further than it has to.
-4. **An edit changes only what it's about.** For adding, renaming, moving and removing a feature, for setting its date or its month of announcement, for adding, revising and removing a version, and for ticking a use and setting a count or a month's updates, it's proved when the edit is accepted, what it changes, and that every other feature, date, tick and count stays as it was. That includes where a moved card lands, and which of its months a move records, keeps or forgets. No edit leaves a tick for a feature that isn't listed. Dropping an old board's stray ticks keeps all its others.
-5. **A row's "To write to" is the customers on the CSV's lines for its month, or for "No month".** Both are drawn from one list. It's proved that each group that's affected, or would be by its update, is on that list once, and no other is, that each is under the first shutdown that would cut it off or is off already, as "Whom to write to" says, and that a month's number adds up just that month's groups. So nobody whose version still works loses it without being in that shutdown's row or an earlier one. Putting the list into the table and the file is only tested.
+   - The forecast counts nobody as more than one of these: affected, due to update into a retired feature, or perhaps updated into one already.
+   - Both numbers behind each of the chart's bars follow "How it counts". Which bar is "now", and the reason that's chosen when the limit leaves no month, are right too.
+   - A card's "Safe in" is the month that it would get if it were announced at the column's foot. That says nothing about the other cards, whose dates it may put at risk. The month that a card "would get" without its date is the one that it gets once that's cleared.
+   - Each month under "Ways out" is the headline after that change. That holds wherever a kept card is dropped, and for any release that's the newest, avoids the retired features and has no customers yet.
+   - Ways out are only offered under "No safe month". Each announced feature whose keeping would give the headline a month is offered then. So is a release if one would, for no older phones than it takes.
+4. **An edit changes only what it's about.** For each edit below, it's proved when it's accepted, what it changes, and that every other feature, date, tick and count stays as it was. None leaves a tick for a feature that isn't listed.
+   - Adding, renaming, moving or removing a feature, and setting its date or its month of announcement. That includes where a moved card lands, and which of its months a move records, keeps or forgets.
+   - Adding, revising or removing a version, ticking a use, and setting a count or a month's updates.
+   - Dropping an old board's stray ticks, which keeps all its others.
+5. **A row's "To write to" is the customers on the CSV's lines for its month, or for "No month".** Both are drawn from one list. Putting that list into the table and the file is only tested. It's proved that:
+   - Each group that's affected, or would be by its update, is on the list once, and no other is.
+   - Each is under the first shutdown that would cut it off, or is "Already off", as "Whom to write to" says. A month's number adds up just that month's groups.
+   - If a shutdown would stop the version that a customer was counted on, they're in its row or an earlier one. Someone who has taken an unsafe update since the count may be in none.
 
 These are checked as the page runs:
 
@@ -96,9 +107,11 @@ These are only tested:
 - That a repeated refusal shows once, and that the schedule fits a screen 320 pixels wide, with numbers of up to nine digits.
 - Which of two version numbers is the newer, and which names look alike. The claims share those with the code.
 - That the controls pass the right values to the proved edits, also while another tab changes the board.
+- Setting the limit, the notice, the rate of new phones and the month of the counts.
 - When the page asks for the month of the counts or before replacing the board, and what each answer saves.
 - Opening a board from before there was notice, and noticing that a saved board has lost a field. Nothing can notice a tick, a date or a version that was cleanly deleted from a file.
-- Reading the clock, typed numbers and files, saving, undo, the CSV, and all that the page draws. Page tests read back the figures, the sentences, the tables and the chart's geometry.
+- Reading the clock. The page does so when it loads and then once an hour, so it can be late to notice a new month.
+- Reading typed numbers and files, saving, undo, the CSV, and all that the page draws. Page tests read back the figures, the sentences, the tables and the chart's geometry.
 
 ## The code
 
