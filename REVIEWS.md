@@ -40,3 +40,43 @@ README.md's rules allow each of these, but they could hurt. Where a case gives i
 - **One tester brings a shutdown forward six months.** With July 2026's count of 40,000 on 1.0 (Fax) and an empty, safe 2.0, Fax gets July 2027. With one customer on 2.0, it gets this month, since everyone is taken to have been offered 2.0 since July. Is that acceptable for a beta?
 - **A paste ignores its own version numbers.** Paste the example's own table at 7.0's name, with its version column and oldest first. The counts land on the wrong versions, and "Can't update" goes from 1,530 to 0. The grid only says "Changed 34 cells. 7 cells can't be edited." Should it refuse?
 - **A tick that's cleanly deleted from a saved board isn't noticed.** Without 4.2's two retired features, the example opens with nobody who can't update, and October 2027 in place of January 2028. Is that worth guarding against?
+
+## 2027-01-09, a second review, of 6b2f796
+
+The code hasn't changed since the review above, so its five bugs are still open. On its bug 1: the damaged board does survive in local storage, as `retirement-board.unread`, though the page no longer offers it.
+
+I drove the page in Chromium, with a mouse, keys and emulated touch. On 300 random boards I took each way out, made each card's next move, took each suggested date and cleared each date at risk. Each did what the page had said it would, and Undo brought the page back. I also tried clicking while a field is half entered, drops outside the columns, Ctrl+Z in fields and dialogs, oddly shaped pastes, boards saved by three earlier commits, blocked storage, Back after another tab's change, eight browser languages, and the other tabs with 100 features and 300 versions, where Features takes 3.5 s to open. I didn't open the CSV in a spreadsheet either.
+
+There are three more bugs, none of them in the counting. Each starts from the example in January 2027, unless it says otherwise.
+
+### Bugs, worst first
+
+1. **"Keep it" can keep a different feature, and erase that feature's date.**
+   - Input: the board below, with the example's pace and a limit of 4,000. Fax and Chat were announced in June 2026, in that order, and Fax is dated June 2027. The first way out is "Keep Chat", and no other feature is offered. Type 7000 in the limit, don't press Enter, and click or tap that "Keep it".
+
+     | Version | Runs on phones | Uses | Customers, by phone age |
+     |-|-|-|-|
+     | 1.0 | of any age | Fax | 3,000 at 10+ years |
+     | 2.0 | up to 9 years old | Chat | 6,000 at 8–9 |
+     | 3.0 | up to 5 years old | nothing | 100 at 0–1 |
+
+   - Right: Chat is kept, or nothing is, since the button was beside "Keep Chat" when it was pressed.
+   - Seen: Fax goes to Supported, and loses its date and its month of announcement, with no message. Chat stays announced, and the headline is now January 2027, which would strand Chat's 6,000 this month. Undo brings Fax back, if someone notices before a reload.
+2. **The supported cards' months don't follow a held card.**
+   - Input: hold SMS login codes over Announced, by mouse or keyboard.
+   - Right: Cheque scanning v1 and Old push gateway say "No safe month", as they do once it's dropped. README.md says that while a card is held, "the cards' months" show what dropping it would do.
+   - Seen: they keep their green "Safe in Jan 2028" and "Safe in Apr 2028", while the announced cards and the headline change. So the preview hides that the move costs two other features their months.
+3. **Undo stops after 200 changes, and nothing says so.**
+   - Input: announce Old push gateway, start a blank board, and choose Replace. Make 200 changes, and then Undo as far as it goes. I changed the limit 200 times, but each tick and each typed count is a change too.
+   - Right: the replaced board comes back, as it does after 199, or the page says that there's a limit. README.md says "Changes can be undone until the page is reloaded or another tab changes the board", and the question before replacing names only those two.
+   - Seen: Undo stops at the blank board, and the replaced one is gone.
+
+### For the owner to decide
+
+Undo reverses each of these, but they're easy to miss.
+
+- **A card that's let go outside the columns still moves.** Drag Old push gateway onto the chart, and it goes Off. Give Payments API v1 a date and drag it onto the page's title, and it goes to Supported and loses the date, with no message. Should that call the drag off?
+- **One click on a card's grip makes the next click a drop,** and only a shadow shows it. Click the grip of a dated Payments API v1, and then "Announce" on Cheque scanning v1. Cheque scanning isn't announced, and Payments goes to Supported and loses its date. Should the page say when a move forgets a date?
+- **The space bar wipes a count.** Pick 4.2's 1,150, press Space as if to scroll, and click elsewhere. It's saved as 0 with no message, "Can't update" falls from 1,530 to 380, and the headline comes forward to December 2027. Should a lone space be ignored?
+- **Ctrl+Z in the limit or the notice changes only the field, until it's left.** Enter a limit of 20000, and press Ctrl+Z. The field says 5000, while the page still suggests May 2027, with 19,730 stranded. Clicking Undo then puts 20000 back. Should the key undo the saved change there?
+- **A version loses its leading zeros.** 4.05 is listed as 4.5, and so as newer than 4.2. Does the team number any versions like decimals?
