@@ -34,6 +34,42 @@ test "a pasted block lands in the right cells, and is one step to undo" {
   expect figures(tab) == ["45,960", "44,430", "1,530"]
 }
 
+fn paste_at(tab: BrowserTab, cell: Str, text: Str) {
+  tab.click(css("td", text: cell))
+  tab.paste(css("[role=grid]"), text)
+}
+
+test "a paste whose versions aren't those of its rows is refused, and the first is named" {
+  oldest_first = example.bank(month("2027-03")).plan.versions
+    .map(it => "{it.number.label()}\t{it.customers.map(count => "{count}").join("\t")}\n")
+  (text, first) = each(
+    ("7.1\t900\t0\t0\t0\t0\t0\n7.0\t98000\t84500\t51740\t0\t0\t0\n", "7.1"),
+    (oldest_first.join(""), "3.8"),
+    ("7.1\t900\n{oldest_first.reversed().join("")}", "7.1"),
+  )
+  tab = open_customers()
+  paste_at(tab, "7.0", text)
+  expect tab.is_visible("480,000 customers in all") and tab.is_disabled("Undo")
+  expect tab.has_text(css(".toast"), "{first} isn't that row's version, 7.0.")
+}
+
+test "a paste whose versions are those of its rows is taken" {
+  tab = open_customers()
+  paste_at(tab, "4.2", "4.2\t600\t1900\t3100\t2800\t1700\t950\nv3.8\t0\t40\t160\t310\t420\t300\n")
+  expect figures(tab) == ["45,680", "44,430", "1,250"]
+  tab.click("Undo")
+  expect figures(tab) == ["45,960", "44,430", "1,530"]
+}
+
+test "a block that's copied from the grid, which leaves its versions blank, can be pasted back" {
+  tab = open_customers()
+  tab.click(css("td", text: "4.2"))
+  for key in ["shift+right", "shift+down", "ctrl+c"] { tab.press(key) }
+  wait(1s)
+  paste_at(tab, "7.0", tab.copied() else panic("nothing was copied"))
+  expect tab.texts(css(".total"))[..2] == ["136,840", "79,700"]
+}
+
 test "a cell turns down what isn't a count" {
   tab = open_customers()
   for mistake in ["-5", "many", "2.5", "99999999999"] {
