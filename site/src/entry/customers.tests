@@ -61,6 +61,51 @@ test "a paste whose versions are those of its rows is taken" {
   expect figures(tab) == ["45,960", "44,430", "1,530"]
 }
 
+// How a pasted line names its version, compared with the row that it lands on.
+type Naming = exact | with_v | shortest | next_row | unlisted | blank
+type Top = u8 where it <= 4
+
+test "a paste gives each version the count that's beside its number, or changes nothing" (
+  top: Top,
+  namings: [Naming; 2],
+) {
+  set_time_limit(120s)
+  labels = ["7.0", "6.3", "5.6", "5.1", "4.9", "4.2", "3.8"][top..]
+  board = example.bank(month("2027-03"))
+  var text = "", given = copy board
+  for at, naming in namings[..] + [Naming.exact] {
+    name = match naming {
+      :exact => "{labels[at]}"
+      :with_v => "v{labels[at]}"
+      :shortest => labels[at].replace(".0", "")
+      :next_row => "{labels[at + 1]}"
+      :unlisted => "{labels[at]}.1"
+      :blank => ""
+    }
+
+    text.add("{name}\t{at + 11}\r\n")
+    given.plan.set_count(board.plan.newest_first()[top + at].number, :under_2, at + 11)
+  }
+
+  tab = open_board(board)
+  go_to(tab, "Customers")
+  paste_at(tab, labels[0], text)
+  if namings.find_where(it => it is :next_row | :unlisted | :blank) is some(first) {
+    expect saved_board(tab) == board
+    expect tab.has_text(css(".toast"), "isn't that row's version, {labels[first]}.")
+  } else {
+    expect saved_board(tab) == given and tab.count(css(".toast")) == 0
+  }
+}
+
+test "one value that fills a block has to be the version of each row whose name it covers" {
+  tab = open_customers()
+  tab.click(css("td", text: "7.0"))
+  for key in ["shift+right", "shift+down"] { tab.press(key) }
+  tab.paste(css("[role=grid]"), "7")
+  expect tab.is_disabled("Undo") and tab.has_text(css(".toast"), "7 isn't that row's version, 6.3.")
+}
+
 test "a block that's copied from the grid, which leaves its versions blank, can be pasted back" {
   tab = open_customers()
   tab.click(css("td", text: "4.2"))

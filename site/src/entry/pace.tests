@@ -78,3 +78,24 @@ test "the rate may have a percent sign, and a refusal says what's allowed" {
   go_to(tab, "Board")
   expect tab.is_visible("2% a month")
 }
+
+test "a paste gives each month the figures that are beside its name, or changes nothing" {
+  set_time_limit(120s)
+  (first, second, mismatch) = each(
+    ("Jan 2027", "february 2027", ""),
+    ("2027-01", "2027-02", ""),
+    ("", "", ""),
+    ("Feb 2027", "Jan 2027", "Feb 2027 doesn't match that row's month, Jan 2027."),
+    ("2027-01", "2027-03", "2027-03 doesn't match that row's month, Feb 2027."),
+    ("Jan 2026", "Feb 2026", "Jan 2026 doesn't match that row's month, Jan 2027."),
+  )
+
+  tab = open_pace()
+  tab.click(css("td", text: "Jan 2027"))
+  tab.paste(css("[role=grid]"), "{first}\t100\t10\n{second}\t100\t30\n")
+  if mismatch.is_empty() {
+    expect tab.texts(css("td:last-child")) == ["20.9%", "10%", "30%"]
+  } else {
+    expect tab.is_disabled("Undo") and tab.has_text(css(".toast"), mismatch)
+  }
+}
