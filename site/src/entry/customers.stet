@@ -6,10 +6,11 @@ import extra/data_table
 import extra/data_table/grid
 import ../columns
 import ../rules/phones { Census, PhoneAge }
-import ../rules/version { Version }
+import ../rules/version { Version, VersionNumber }
 import ../state
 import ../words
 import ./count_month { MonthOptions, NewCount }
+import ./pasting { CheckedPastes }
 import ./typed_count { TypedCount, or_zero }
 import ./version_dialog { AddVersionButton }
 
@@ -64,6 +65,12 @@ fn new_counts(edits: [grid.Edit<Row>]) -> List<NewCount> {
   counts
 }
 
+fn wrong_version(row: Row, pasted: Str) -> Text? {
+  number = row.version.number
+  if VersionNumber.parse(pasted) == number { return none }
+  "{pasted} isn't that row's version, {number.label()}."
+}
+
 pub view CustomersScreen() {
   live rows = state.plan.newest_first().map(Row.of)
   live table =
@@ -87,16 +94,18 @@ pub view CustomersScreen() {
       </hgroup>
       <AddVersionButton/>
     </header>
-    <grid.Grid
-      table={@table}
-      cursor={@cursor}
-      label="Customers"
-      empty="No versions yet. Add one to enter its customers."
-      class="pin-first"
-      style.max-height="70vh"
-    >
-      view cell(row, field) { <Cell version={row.version} field={field}/> }
-    </grid.Grid>
+    <CheckedPastes cursor={@cursor} mismatch={(at, name) => wrong_version(@rows[at], name)}>
+      <grid.Grid
+        table={@table}
+        cursor={@cursor}
+        label="Customers"
+        empty="No versions yet. Add one to enter its customers."
+        class="pin-first"
+        style.max-height="70vh"
+      >
+        view cell(row, field) { <Cell version={row.version} field={field}/> }
+      </grid.Grid>
+    </CheckedPastes>
     <Mismatches/>
     <footer>
       <CountMonthField/>

@@ -63,39 +63,49 @@ test "a paste whose versions are those of its rows is taken" {
 
 // How a pasted line names its version, compared with the row that it lands on.
 type Naming = exact | with_v | shortest | next_row | unlisted | blank
-type Top = u8 where it <= 4
 
-test "a paste gives each version the count that's beside its number, or changes nothing" (
-  top: Top,
-  namings: [Naming; 2],
-) {
+fn Naming.text(self, labels: [Str]) -> Text {
+  match self {
+    :exact => labels[0]
+    :with_v => "v{labels[0]}"
+    :shortest => labels[0].replace(".0", "")
+    :next_row => labels[1]
+    :unlisted => "{labels[0]}.1"
+    :blank => ""
+  }
+}
+
+test "a paste gives each version the count that's beside its number, or changes nothing" {
   set_time_limit(120s)
+  (top, first) = (each(0, 4), each(Naming.all))
   labels = ["7.0", "6.3", "5.6", "5.1", "4.9", "4.2", "3.8"][top..]
   board = example.bank(month("2027-03"))
-  var text = "", given = copy board
-  for at, naming in namings[..] + [Naming.exact] {
-    name = match naming {
-      :exact => "{labels[at]}"
-      :with_v => "v{labels[at]}"
-      :shortest => labels[at].replace(".0", "")
-      :next_row => "{labels[at + 1]}"
-      :unlisted => "{labels[at]}.1"
-      :blank => ""
-    }
-
-    text.add("{name}\t{at + 11}\r\n")
+  var given = copy board
+  for at in 0..3 {
     given.plan.set_count(board.plan.newest_first()[top + at].number, :under_2, at + 11)
   }
 
   tab = open_board(board)
   go_to(tab, "Customers")
-  paste_at(tab, labels[0], text)
-  if namings.find_where(it => it is :next_row | :unlisted | :blank) is some(first) {
-    expect saved_board(tab) == board
-    expect tab.has_text(css(".toast"), "isn't that row's version, {labels[first]}.")
-  } else {
-    expect saved_board(tab) == given and tab.count(css(".toast")) == 0
+  for second in Naming.all {
+    namings = [first, second, Naming.exact]
+    lines = List.filled_by(3, at => "{namings[at].text(labels[at..])}\t{at + 11}\r\n")
+    paste_at(tab, labels[0], lines.join(""))
+    if namings.find_where(it => it is :next_row | :unlisted | :blank) is some(at) {
+      expect saved_board(tab) == board
+      expect tab.has_text(css(".toast"), "isn't that row's version, {labels[at]}.")
+      tab.click("OK")
+    } else {
+      expect saved_board(tab) == given and tab.count(css(".toast")) == 0
+      tab.click("Undo")
+    }
   }
+}
+
+test "an empty line in a paste needs no version, and leaves its row alone" {
+  tab = open_customers()
+  paste_at(tab, "7.0", "7\t1\n\n5.6\t2\n")
+  expect tab.texts(css(".total"))[..3] == ["136,241", "104,200", "43,502"]
 }
 
 test "one value that fills a block has to be the version of each row whose name it covers" {

@@ -2,6 +2,7 @@
 import fields
 import locale
 import time { YearMonth }
+import unicode
 import extra/data_table
 import extra/data_table/grid
 import ../columns
@@ -10,6 +11,7 @@ import ../rules/assumptions { Updates }
 import ../rules/forecast
 import ../state
 import ../words
+import ./pasting { CheckedPastes }
 import ./typed_count { TypedCount, or_zero }
 import ./typed_percent
 
@@ -56,6 +58,12 @@ fn save(edits: [grid.Edit<Row>]) {
   }
 }
 
+fn wrong_month(row: Row, pasted: Str) -> Text? {
+  spellings = [words.short_month(row.month), words.month(row.month), "{row.month}"]
+  if spellings.any(it => unicode.lower(it) == unicode.lower(pasted)) { return none }
+  "{pasted} doesn't match that row's month, {spellings[0]}."
+}
+
 pub view PaceScreen() {
   <div class="screen">
     <RecentMonths/>
@@ -79,9 +87,11 @@ view RecentMonths() {
         </p>
       </hgroup>
     </header>
-    <grid.Grid table={@table} cursor={@cursor} label="Recent months" style.max-height="20rem">
-      view cell(row, field) { "{cell_text(row, field)}" }
-    </grid.Grid>
+    <CheckedPastes cursor={@cursor} mismatch={(at, name) => wrong_month(@rows[at], name)}>
+      <grid.Grid table={@table} cursor={@cursor} label="Recent months" style.max-height="20rem">
+        view cell(row, field) { "{cell_text(row, field)}" }
+      </grid.Grid>
+    </CheckedPastes>
     <p class="pace">
       <strong class="can-update">"{words.percent(state.assumptions.pace())} a month"</strong>
       "The forecast expects this share of those who can still update to do so each month."
