@@ -181,6 +181,14 @@ test "counts that are too old put a date at risk" {
     == ["Mar 2027 | XML statements (at risk) | –", "No month | Payments API v1 | –"]
 }
 
+test "a limit that's typed but not entered doesn't make Set as date set another month" {
+  tab = open_tab("/")
+  tab.type("Most customers we'd strand", "20000")
+  tab.click("Set as date for Payments API v1")
+  expect saved_board(tab).assumptions.limit == 20_000
+  expect tab.value("Date for Payments API v1") is "2028-03" | ""
+}
+
 test "a month that's only previewed can't be taken" {
   tab = open_tab("/")
   tab.press_in("Move XML statements", "space")

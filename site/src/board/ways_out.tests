@@ -1,10 +1,11 @@
 import json
 import test_tabs { css, open_tab }
 import ../helpers {
-  figures, go_to, open_board, pick_date, set_limit, set_notice, type_over, verdict,
+  cards_in, figures, go_to, open_board, pick_date, saved_board, set_limit, set_notice, type_over,
+  verdict,
 }
 import ../rules/example
-import ../rules/helpers as rule_helpers { chat_board, month }
+import ../rules/helpers as rule_helpers { chat_board, keep_board, month }
 
 with test_tabs
 
@@ -126,4 +127,14 @@ test "there are no ways out while a date is at risk" {
   expect tab.is_visible("Ways out")
   pick_date(tab, "XML statements", "March 2027")
   expect verdict(tab) == "A date is at risk" and not tab.is_visible("Ways out")
+}
+
+test "a limit that's typed but not entered doesn't make Keep it keep another feature" {
+  tab = open_board(keep_board())
+  by_finger = each(false, true)
+  tab.type("Most customers we'd strand", "7000")
+  if by_finger { tab.tap("Keep it: Chat") } else { tab.click("Keep it: Chat") }
+  expect saved_board(tab).assumptions.limit == 7000
+  expect cards_in(tab, "announced").has("Fax") and tab.value("Date for Fax") == "2027-08"
+  expect cards_in(tab, "supported").is_empty() or verdict(tab) == "August 2027"
 }

@@ -1,7 +1,7 @@
 import time { YearMonth }
 import ./assumptions { Updates }
 import ./example
-import ./phones { Census, PhoneAge }
+import ./phones { Census, Count, PhoneAge }
 import ./plan { Plan, Stage }
 import ./scenario { Scenario }
 import ./version { Version, VersionNumber }
@@ -79,6 +79,32 @@ pub fn small_board(counted_in: Str = "2027-03") -> Scenario {
   board.plan.add_version(release(2, :under_10, [chat], [0, 6000, 0, 0, 0, 0]))
   board.plan.add_version(release(3, :under_10, [maps], [0, 40, 0, 0, 0, 0]))
   board.plan.add_version(release(4, :under_10, [], [300, 50_000, 0, 0, 0, 0]))
+  board
+}
+
+// Fax and Chat are announced, in that order, and were counted in March 2027.
+fn fax_and_chat(limit: Count, percent_updating: Count, versions: [Version]) -> Scenario {
+  var board = Scenario.blank(month("2027-03"))
+  board.assumptions.limit = limit
+  board.assumptions.history[month("2027-02")] = Updates { behind: 100, updated: percent_updating }
+  for name in ["Fax", "Chat"] {
+    id = board.plan.add_feature(name)
+    board.plan.move_feature(id, :announced)
+  }
+
+  for version in versions { board.plan.add_version(version) }
+  board
+}
+
+// Keeping Chat is the only way out by keeping, until the limit is raised.
+pub fn keep_board() -> Scenario {
+  var board = fax_and_chat(4000, 20, [
+    release(1, :older, [fax], [0, 0, 0, 0, 0, 3000]),
+    release(2, :under_10, [chat], [0, 0, 0, 0, 6000, 0]),
+    release(3, :under_6, [], [100, 0, 0, 0, 0, 0]),
+  ])
+
+  board.set_date(fax, month("2027-08"), month("2027-03"))
   board
 }
 
