@@ -1,8 +1,11 @@
 import json
 import test_tabs { BrowserTab, css, open_tab, wait }
-import ../helpers { card, cards_in, figures, go_to, lane_totals, open_board, set_limit, verdict }
+import ../helpers {
+  card, cards_in, figures, go_to, lane_totals, open_board, saved_board, set_limit, verdict,
+}
+import ../rules/assumptions { Assumptions }
 import ../rules/example
-import ../rules/helpers as rule_helpers { chat_board, long_history, month, release }
+import ../rules/helpers as rule_helpers { chat_board, keep_board, long_history, month, release }
 import ../rules/scenario { Scenario }
 import ../rules/version { Version, VersionNumber }
 
@@ -194,4 +197,44 @@ test "leaving the board with a card in hand moves nothing" {
   go_to(tab, "Pace")
   go_to(tab, "Board")
   expect lane_totals(tab) == opening_totals and tab.is_disabled("Undo")
+}
+
+// The labels of the cards' and the ways out's buttons.
+fn buttons(tab: BrowserTab, board: Scenario) -> List<Text> {
+  verbs = ["Announce", "Keep", "Switch off", "Restore", "Set as date for", "Keep it:"]
+  labels = board.plan.features.flat_map(it => verbs.map(verb => "{verb} {it.name}"))
+  (labels + ["Raise limit"]).filter(it => tab.is_visible(it))
+}
+
+// Returns the board that was saved, and undoes it.
+fn take_back(tab: BrowserTab) -> Scenario {
+  board = saved_board(tab)
+  while tab.is_enabled("Undo") { tab.click("Undo") }
+  board
+}
+
+test "whatever is half entered is saved, and a button then does what it offered or nothing" {
+  set_time_limit(120s)
+  board = each(keep_board(), example.bank(month("2027-03")))
+  (field, text) = each(("Most customers we'd strand", "7000"), ("Months of notice", "14"))
+  by_finger = each(false, true)
+  entered = if text == "7000" {
+    Assumptions { ..board.assumptions, limit: 7000 }
+  } else {
+    Assumptions { ..board.assumptions, notice: 14 }
+  }
+
+  tab = open_board(board)
+  for button in buttons(tab, board) {
+    tab.click(button)
+    offered = take_back(tab)
+    var both = Scenario { ..offered, assumptions: entered }
+    if button == "Raise limit" { both.assumptions.limit = offered.assumptions.limit }
+
+    tab.type(field, text)
+    if by_finger { tab.tap(button) } else { tab.click(button) }
+    saved = take_back(tab)
+    is_right = saved == both or saved == Scenario { ..board, assumptions: entered }
+    expect (button, is_right) == (button, true)
+  }
 }
