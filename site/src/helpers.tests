@@ -37,6 +37,18 @@ pub fn set_notice(tab: BrowserTab, months: Str) {
   tab.press("enter")
 }
 
+// Unlike `click` and `tap`, this lets the button move or go before it's let go.
+pub fn push(tab: BrowserTab, button: Str, by_finger: Bool) {
+  if by_finger {
+    tab.finger_down(button, 10.0, 10.0)
+    tab.finger_up()
+  } else {
+    tab.point_at(button, 10.0, 10.0)
+    tab.pointer_down()
+    tab.pointer_up()
+  }
+}
+
 pub fn pick_date(tab: BrowserTab, name: Str, month: Str) { tab.type("Date for {name}", month) }
 
 pub fn schedule_cells(tab: BrowserTab) -> List<List<Text>> {

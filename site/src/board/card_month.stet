@@ -17,7 +17,10 @@ pub view CardMonth(feature: Feature, timing: Timing, scenario: Scenario, is_prev
     match timing {
       :suggested(month) => {
         <strong>{words.month(month)}</strong>
+
+        // If the month changes during a press, as when that saves a new limit, the press is lost.
         <button
+          key={month}
           class="link"
           disabled={is_preview}
           aria-label="Set as date for {feature.name}"

@@ -1,7 +1,7 @@
 import json
 import test_tabs { BrowserTab, css, open_tab, wait }
 import ../helpers {
-  card, cards_in, figures, go_to, lane_totals, open_board, saved_board, set_limit, verdict,
+  card, cards_in, figures, go_to, lane_totals, open_board, push, saved_board, set_limit, verdict,
 }
 import ../rules/assumptions { Assumptions }
 import ../rules/example
@@ -226,13 +226,14 @@ test "whatever is half entered is saved, and a button then does what it offered 
 
   tab = open_board(board)
   for button in buttons(tab, board) {
-    tab.click(button)
+    push(tab, button, by_finger)
     offered = take_back(tab)
+    expect offered != board
     var both = Scenario { ..offered, assumptions: entered }
     if button == "Raise limit" { both.assumptions.limit = offered.assumptions.limit }
 
     tab.type(field, text)
-    if by_finger { tab.tap(button) } else { tab.click(button) }
+    push(tab, button, by_finger)
     saved = take_back(tab)
     is_right = saved == both or saved == Scenario { ..board, assumptions: entered }
     expect (button, is_right) == (button, true)

@@ -14,7 +14,9 @@ pub view WaysOut(scenario: Scenario, is_preview: Bool) {
   <section class="ways-out">
     <h3>"Ways out"</h3>
     <ul>
-      for at, remedy in @found key at { <Way remedy={remedy} is_preview={is_preview}/> }
+      // A press saves any field that's half entered, which can change what's offered. The key then
+      // takes the pressed button away, so that it can't be let go as another.
+      for remedy in @found key remedy { <Way remedy={remedy} is_preview={is_preview}/> }
     </ul>
   </section>
 }

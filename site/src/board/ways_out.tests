@@ -1,8 +1,8 @@
 import json
 import test_tabs { css, open_tab }
 import ../helpers {
-  cards_in, figures, go_to, open_board, pick_date, saved_board, set_limit, set_notice, type_over,
-  verdict,
+  cards_in, figures, go_to, open_board, pick_date, push, saved_board, set_limit, set_notice,
+  type_over, verdict,
 }
 import ../rules/example
 import ../rules/helpers as rule_helpers { chat_board, keep_board, month }
@@ -131,9 +131,8 @@ test "there are no ways out while a date is at risk" {
 
 test "a limit that's typed but not entered doesn't make Keep it keep another feature" {
   tab = open_board(keep_board())
-  by_finger = each(false, true)
   tab.type("Most customers we'd strand", "7000")
-  if by_finger { tab.tap("Keep it: Chat") } else { tab.click("Keep it: Chat") }
+  push(tab, "Keep it: Chat", each(false, true))
   expect saved_board(tab).assumptions.limit == 7000
   expect cards_in(tab, "announced").has("Fax") and tab.value("Date for Fax") == "2027-08"
   expect cards_in(tab, "supported").is_empty() or verdict(tab) == "August 2027"
