@@ -145,3 +145,12 @@ test "when notice outlasts the forecast, the limit is blamed only if it's in the
   expect reason_in(tab)
     == "1,530 customers can't update, which is over your limit of 1,529 however fast the others do. {notice}"
 }
+
+test "two cells that are pasted into the limit are refused" {
+  tab = open_tab("/")
+  tab.press_in("Most customers we'd strand", "ctrl+a")
+  tab.paste("Most customers we'd strand", "950\r\n380\r\n")
+  tab.press("enter")
+  expect tab.value("Most customers we'd strand") == "5000" and verdict(tab) == "March 2028"
+  expect tab.has_text(css(".toast"), "several cells")
+}

@@ -125,6 +125,22 @@ test "a block that's copied from the grid, which leaves its versions blank, can 
   expect tab.texts(css(".total"))[..2] == ["136,840", "79,700"]
 }
 
+fn paste_over_1150(tab: BrowserTab, text: Str) {
+  tab.double_click(css("td", text: "1,150"))
+  tab.press("ctrl+a")
+  tab.paste(css("td input"), text)
+  tab.press("enter")
+}
+
+test "two cells that are pasted into an open one are refused, and one with a line break isn't" {
+  tab = open_customers()
+  paste_over_1150(tab, "950\r\n380\r\n")
+  expect figures(tab)[2] == "1,530" and tab.has_text(css(".toast"), "several cells")
+  go_to(tab, "Customers")
+  paste_over_1150(tab, "950\r\n")
+  expect figures(tab)[2] == "1,330"
+}
+
 test "a cell turns down what isn't a count" {
   tab = open_customers()
   for mistake in ["-5", "many", "2.5", "99999999999"] {
