@@ -28,6 +28,8 @@ Changes can be undone until the page is reloaded or another tab changes the boar
 
 **A paste that covers the Version column** is taken only if each number there is the version of the row that it lands on, where "7" and "v7.0" both mean 7.0. Otherwise nothing changes, and the page names the first mismatch. If every cell there is blank, as when a block is copied from the grid itself, it's a block of counts alone. The pace's Month column is checked in the same way, and a month can be written "Dec 2026", "December 2026" or "2026-12".
 
+**Several cells that are pasted into an open cell,** or into any other field for a number, are refused, and the saved value stays. One cell that ends in a line break is fine. The page tells them apart as they're pasted, so a space can still mark thousands.
+
 **Pressing a button while a field is half entered** saves the field first. If that changes the way out or the month that the button offered, the press does nothing more.
 
 **Changing a count that's dated before this month** asks which month the counts are from, once for a whole paste. The answer dates all the counts, and is saved with the edit as one step of Undo. Cancelling saves neither, and retyping the same number isn't a change. After an answer, or a month that's picked by hand, it doesn't ask until the page is reloaded, the board is replaced, or the counts' month or the calendar's changes in another way. That includes by Undo, Redo or another tab. The pace's figures stay with their own months, so a new month may need new ones.

@@ -5,7 +5,7 @@
 .exposed-note { padding: 0.5rem 0.75rem; border: 1px dashed var(--stuck); border-radius: var(--radius); font-size: 0.825rem; line-height: 1.4 }
 
 .limit { display: flex; align-items: center; justify-content: space-between; gap: 1rem }
-.limit input { width: 8rem; font-variant-numeric: tabular-nums; text-align: end }
+.limit :global(input) { width: 8rem; font-variant-numeric: tabular-nums; text-align: end }
 
 .pinned {
   position: sticky;

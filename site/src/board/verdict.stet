@@ -1,5 +1,6 @@
 // The headline and its reason, and the limit and the notice that decide it.
 import locale
+import ../entry/pasting { NumberField }
 import ../entry/typed_count
 import ../refusals
 import ../rules/assumptions { Assumptions, Notice, longest_notice }
@@ -37,11 +38,11 @@ pub view ExposedNote(count: Int) {
 pub view LimitField() {
   <label class="limit">
     "Most customers we'd strand"
-    <input
+    <NumberField
       id="field-limit"
       inputmode="numeric"
-      value="{state.assumptions.limit}"
-      on.change={enter_limit(value)}
+      saved="{state.assumptions.limit}"
+      on.enter={enter_limit(value)}
     />
   </label>
 }
@@ -49,11 +50,11 @@ pub view LimitField() {
 pub view NoticeField() {
   <label class="limit">
     "Months of notice"
-    <input
+    <NumberField
       id="field-notice"
       inputmode="numeric"
-      value="{state.assumptions.notice}"
-      on.change={enter_notice(value)}
+      saved="{state.assumptions.notice}"
+      on.enter={enter_notice(value)}
     />
   </label>
 }

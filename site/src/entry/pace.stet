@@ -11,7 +11,7 @@ import ../rules/assumptions { Updates }
 import ../rules/forecast
 import ../state
 import ../words
-import ./pasting { CheckedPastes }
+import ./pasting { CheckedPastes, NumberField }
 import ./typed_count { TypedCount, or_zero }
 import ./typed_percent
 
@@ -136,7 +136,7 @@ view Replacement() {
     </header>
     <label>
       "Percent who replace it each month"
-      <input inputmode="decimal" value="{@replacement}" on.change={set_replacement(value)}/>
+      <NumberField inputmode="decimal" saved="{@replacement}" on.enter={set_replacement(value)}/>
     </label>
     if forecast.useful_replacement(state.plan, state.assumptions) != @replacement {
       <p class="alert warning">

@@ -6,6 +6,38 @@ import extra/data_table/clipboard_text
 import extra/data_table/grid
 import ../refusals
 
+pub const one_at_a_time = "That's several cells, and this takes one number. Nothing was pasted."
+
+// A field would turn what parts the cells into spaces, and a space may mark thousands. This is for
+// on.paste, and for on.beforeinput, which hears text that's dropped or comes from a phone's
+// keyboard.
+pub fn stops_several_cells(event: TextEvent) -> Bool {
+  line = event.text.strip_suffix("\n") else event.text
+  cell = line.strip_suffix("\r") else line
+  if not cell.bytes.any(byte => byte is '\t' | '\n' | '\r') { return false }
+  event.prevent_default()
+  true
+}
+
+// After a refused paste it has the saved value again, since it may have been emptied for the paste.
+pub view NumberField(saved: Text, on.enter: Text, ...input) {
+  fn check(event: TextEvent) {
+    if not stops_several_cells(event) { return }
+    refusals.show(one_at_a_time)
+    if browser.event_of(event.handle)?.target?.as<HTMLInputElement>() is some(field) {
+      field.value = saved
+    }
+  }
+
+  <input
+    value={saved}
+    on.change={on.enter(value)}
+    on.paste={check(event)}
+    on.beforeinput={check(event)}
+    ...
+  />
+}
+
 // Goes round a grid whose first column names its rows. Given a row's position and the name that
 // would land on it, `mismatch` says what's wrong, if anything is.
 pub view CheckedPastes<T: fields.Fields + Owned + Copy>(
@@ -13,7 +45,7 @@ pub view CheckedPastes<T: fields.Fields + Owned + Copy>(
   mismatch: fn(Size, Str) -> Text?,
   children: view(),
 ) {
-  fn check(paste: ClipboardEvent) {
+  fn check_block(paste: ClipboardEvent) {
     block = cursor.block else return
     if cursor.editing is not none { return }
     text = paste.clipboard_data?.get_data("text/plain") else return
@@ -28,8 +60,23 @@ pub view CheckedPastes<T: fields.Fields + Owned + Copy>(
     }
   }
 
-  // The grid would take a paste before an on.paste heard of it.
-  <div on.mount={element.on_paste(paste => check(paste), capture: true)}>children()</div>
+  fn check_open_cell(event: TextEvent) {
+    if cursor.editing is none or not stops_several_cells(event) { return }
+    refusals.show(one_at_a_time)
+
+    // This brings back the saved value.
+    cursor.cancel()
+    _ = cursor.begin()
+  }
+
+  // The grid would take a block before an on.paste heard of it.
+  <div
+    on.mount={element.on_paste(paste => check_block(paste), capture: true)}
+    on.paste={check_open_cell(event)}
+    on.beforeinput={check_open_cell(event)}
+  >
+    children()
+  </div>
 }
 
 // What would land in the first column, from the top of the selected block down. An empty line

@@ -46,6 +46,16 @@ test "a field for a number takes one pasted cell, and refuses several with nothi
   }
 }
 
+test "cells that arrive with no paste, as from a phone's keyboard, are refused too" {
+  field = each(Field.limit, Field.count)
+  tab = open_tab("/")
+  go_to(tab, field.section)
+  paste_into(tab, field, "")
+  tab.type(css(field.target), "950\t")
+  tab.press("enter")
+  expect tab.has_text(css(".toast"), "several cells") and tab.is_disabled("Undo")
+}
+
 fn with_twelve(take board: Scenario, field: Field) -> Scenario {
   number = VersionNumber { major: 4, minor: 2 }
   match field {

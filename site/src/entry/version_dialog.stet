@@ -6,6 +6,7 @@ import ../rules/phones { PhoneAge }
 import ../rules/version { Version, VersionNumber }
 import ../state
 import ../words
+import ./pasting
 
 type Subject = new | existing(Version)
 
@@ -56,6 +57,10 @@ view Form(model: Version?, replaces: VersionNumber?) {
     @ticks.retain((id, _) => state.plan.feature(id) is not none)
   }
 
+  fn check_paste(event: TextEvent) {
+    if pasting.stops_several_cells(event) { @problem = pasting.one_at_a_time }
+  }
+
   fn save() {
     parsed = VersionNumber.parse(@number) else {
       @problem = "Give the version a number, such as 5.2 or 5.2.1."
@@ -79,7 +84,10 @@ view Form(model: Version?, replaces: VersionNumber?) {
     <h2>
       if replaces is some(current) { "Version {current.label()}" } else { "New version" }
     </h2>
-    <label>"Version number" <input placeholder="5.2" autofocus value={edit @number}/></label>
+    <label>
+      "Version number"
+      <input placeholder="5.2" autofocus value={edit @number} on.paste={check_paste(event)}/>
+    </label>
     <label>
       "Runs on phones"
       <select value={@oldest_phone} on.change={@chosen_phone = value}>
