@@ -5,7 +5,8 @@ import ../helpers {
   saved_board, type_over, verdict, pick_date,
 }
 import ../rules/example
-import ../rules/helpers as rule_helpers { chat_board, month }
+import ../rules/helpers as rule_helpers { chat_board, month, tight_board }
+import ../rules/version { VersionNumber }
 
 with test_tabs
 
@@ -74,6 +75,52 @@ test "a supported card that's held over Announced has the month for that place" 
   tab.press_in("Move Chat v1", "space")
   for key in ["right", "up", "up"] { tab.press(key) }
   expect safe_in(tab).last() == "Safe in Feb 2028"
+}
+
+fn dangers(tab: BrowserTab) -> List<Text> { tab.texts(css(".danger-to-others")) }
+
+fn open_with_two_dates() -> BrowserTab {
+  tab = open_tab("/")
+  set_limit(tab, "25000")
+  pick_date(tab, "XML statements", "March 2027")
+  pick_date(tab, "Payments API v1", "June 2027")
+  tab
+}
+
+test "a supported card warns if announcing it would put a date at risk that holds" {
+  tab = open_with_two_dates()
+  expect statuses(tab) == ["Holds", "Holds"]
+  expect safe_in(tab)
+    == ["Safe in Jun 2027", "Safe in Sep 2027", "Puts others at risk", "No safe month"]
+  expect tab.texts(css(".feature .badge.warning")) == ["Puts others at risk"]
+  expect dangers(tab) == ["It would put the date for Payments API v1 at risk."]
+
+  // The date is at risk already.
+  tab.click("Announce SMS login codes")
+  expect safe_in(tab)[0] == "Safe in Jul 2027" and dangers(tab).is_empty()
+}
+
+test "a supported card warns if announcing it would leave another with no month" {
+  tab = open_board(tight_board())
+  expect card_months(tab) == ["April 2027"] and safe_in(tab) == ["Puts others at risk"]
+  expect dangers(tab) == ["It would leave Fax with no safe month."]
+  tab.click("Announce Chat")
+  expect card_months(tab)[0] == "No safe month"
+}
+
+test "a card that's held over Announced warns of what it would do in that place" {
+  // There's room within the limit for just one of Fax and Chat.
+  var board = tight_board()
+  board.plan.set_count(VersionNumber { major: 1 }, :under_10, 0)
+  board.plan.set_count(VersionNumber { major: 2 }, :under_10, 400)
+  tab = open_board(board)
+  expect safe_in(tab) == ["No safe month"] and dangers(tab).is_empty()
+  tab.press_in("Move Chat", "space")
+  for key in ["right", "up"] { tab.press(key) }
+  expect safe_in(tab) == ["Puts others at risk"]
+  expect dangers(tab) == ["It would leave Fax with no safe month."]
+  tab.press("down")
+  expect safe_in(tab) == ["No safe month"] and dangers(tab).is_empty()
 }
 
 fn statuses(tab: BrowserTab) -> List<Text> { tab.texts(css(".timing .status")) }

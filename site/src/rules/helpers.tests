@@ -108,6 +108,15 @@ pub fn keep_board() -> Scenario {
   board
 }
 
+// Chat is supported, and announcing it takes away the way out for half of Fax's customers.
+pub fn tight_board() -> Scenario {
+  fax_and_chat(700, 50, [
+    release(1, :older, [fax], [0, 0, 0, 0, 400, 400]),
+    release(2, :under_10, [chat], [0; 6]),
+    release(3, :under_6, [], [100, 0, 0, 0, 0, 0]),
+  ]).with_move(chat, :supported)
+}
+
 // Years of releases: 80 versions, each of which drops some of 30 features and some old phones.
 pub fn long_history() -> Plan {
   var plan = Plan()
