@@ -7,7 +7,7 @@ import ../rules/impact
 import ../rules/moves
 import ../rules/plan { Feature, Stage }
 import ../rules/scenario { Scenario }
-import ../rules/schedule { Schedule, Timing }
+import ../rules/schedule { Schedule }
 import ../state
 import ../words
 import ./card_month { CardMonth }
@@ -38,8 +38,15 @@ fn warn_if_early(feature: Feature, today: CountMonth) {
   toasts.show("“{feature.name}” went off early, {ahead_of.join(" and ")}.", kind: :warning)
 }
 
-// The scenario and its schedule are the ones that are shown, so they follow a held card.
-pub view Card(feature: Feature, scenario: Scenario, schedule: Schedule, is_preview: Bool) {
+// The scenario and its schedule are the ones that are shown, so they follow a held card. `current`
+// is the saved board's schedule.
+pub view Card(
+  feature: Feature,
+  scenario: Scenario,
+  schedule: Schedule,
+  current: Schedule,
+  is_preview: Bool,
+) {
   live timing = schedule.timing(feature.id)
   live users = impact.users_of(state.plan, feature.id)
 
@@ -52,17 +59,21 @@ pub view Card(feature: Feature, scenario: Scenario, schedule: Schedule, is_previ
       <CardMonth feature={feature} timing={timing} scenario={scenario} is_preview={is_preview}/>
     }
     match feature.stage {
-      :supported => <IfAnnounced feature={feature} held={@timing}/>
+      :supported => <IfAnnounced feature={feature} shown={schedule} current={current}/>
       :announced => <IfOff feature={feature}/>
       :off => <footer><Step feature={feature} to={:announced} label="Restore"/></footer>
     }
   </article>
 }
 
-// While the card is held over Announced, `held` is the month that it would get there.
-view IfAnnounced(feature: Feature, held: Timing?) {
-  live at_foot = moves.timing_if_announced(state.scenario, feature.id, state.today)
-  live timing = held else @at_foot
+// The card is in the schedule that's shown only while it's held over Announced.
+view IfAnnounced(feature: Feature, shown: Schedule, current: Schedule) {
+  live at_foot = moves.schedule_if_announced(state.scenario, feature.id, state.today)
+  live prospect = moves.prospect(
+    current,
+    if shown.timing(feature.id) is none { @at_foot } else { shown },
+    feature.id,
+  )
   live effect = moves.of_announcing(state.scenario, feature.id, state.today)
   live updaters = impact.reached_by_update(state.plan, feature)
 
@@ -80,12 +91,10 @@ view IfAnnounced(feature: Feature, held: Timing?) {
     }
   </p>
   <footer>
-    if @timing is some(:suggested(month)) {
-      <span class="badge success">"Safe in {words.short_month(month)}"</span>
-    } else if @timing is some(:no_month(:counts_too_old)) {
-      <span class="badge">"Needs new counts"</span>
-    } else {
-      <span class="badge danger">"No safe month"</span>
+    match @prospect {
+      :safe(month) => <span class="badge success">"Safe in {words.short_month(month)}"</span>
+      :needs_counts => <span class="badge">"Needs new counts"</span>
+      :no_month => <span class="badge danger">"No safe month"</span>
     }
     <Step feature={feature} to={:announced} label="Announce"/>
   </footer>

@@ -18,6 +18,7 @@ pub view Lane(
   stage: Stage,
   scenario: Scenario,
   schedule: Schedule,
+  current: Schedule,
 ) {
   live split = impact.split_at(scenario.plan, stage)
   live is_over_limit = stage == :off and @split.total() > scenario.assumptions.limit
@@ -46,6 +47,7 @@ pub view Lane(
           feature={feature}
           scenario={scenario}
           schedule={schedule}
+          current={current}
           is_preview={board.planned is not none}
         />
       }

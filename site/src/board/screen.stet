@@ -28,7 +28,8 @@ pub view BoardScreen() {
   }
 
   live forecast = @shown.forecast(state.today)
-  live schedule = @shown.schedule(state.today)
+  live current = state.scenario.schedule(state.today)
+  live schedule = if @board.planned is none { @current } else { @shown.schedule(state.today) }
 
   <Welcome/>
   <PinnedVerdict headline={@schedule.headline}/>
@@ -36,7 +37,13 @@ pub view BoardScreen() {
     <Crowd split={@forecast.split}/>
     <div class="lanes">
       for stage in Stage.all {
-        <Lane board={@board} stage={stage} scenario={@shown} schedule={@schedule}/>
+        <Lane
+          board={@board}
+          stage={stage}
+          scenario={@shown}
+          schedule={@schedule}
+          current={@current}
+        />
       }
     </div>
     <section class="panel outlook" aria-label="Forecast">

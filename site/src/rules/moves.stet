@@ -1,5 +1,6 @@
 // What a move would do, worked out before it's made.
-import ./assumptions { CountMonth }
+import time { YearMonth }
+import ./assumptions { Assumptions, CountMonth }
 import ./impact
 import ./lemmas
 import ./plan { Feature, Plan }
@@ -50,17 +51,62 @@ pub fn of_announcing(scenario: Scenario, feature_id: Int, today: CountMonth) -> 
   }
 }
 
-// A supported feature's own month, if it were announced now at the foot of the column.
-pub fn timing_if_announced(scenario: Scenario, feature_id: Int, today: CountMonth) -> Timing? {
+// The schedule if a supported feature were announced now, at the foot of the column.
+pub fn schedule_if_announced(scenario: Scenario, feature_id: Int, today: CountMonth) -> Schedule {
   claim if scenario.plan.has_feature(feature_id) {
     any after: Plan {
       promises.is_moved(scenario.plan, after, feature_id, :announced, today)
         and promises.is_put_before(scenario.plan, after, feature_id, none)
-        and result == Schedule(after, scenario.assumptions, today).timing(feature_id)
+        and result == Schedule(after, scenario.assumptions, today)
     }
   }
 
-  scenario.with_move(feature_id, :announced, today: today).schedule(today).timing(feature_id)
+  scenario.with_move(feature_id, :announced, today: today).schedule(today)
+}
+
+// What a supported card's badge says.
+pub type Prospect = safe(YearMonth) | needs_counts | no_month
+
+// Compares the schedule as it stands with the one that announcing the feature would give.
+pub fn prospect(current: Schedule, announced: Schedule, feature_id: Int) -> Prospect {
+  claim match announced.timing(feature_id) {
+    some(:suggested(month)) => result == :safe(month)
+    some(:no_month(:counts_too_old)) => result == :needs_counts
+    else => result == :no_month
+  }
+
+  match announced.timing(feature_id) {
+    some(:suggested(month)) => :safe(month)
+    some(:no_month(:counts_too_old)) => :needs_counts
+    else => :no_month
+  }
+}
+
+// The harm: announcing a card that says "Safe in" leaves every date that held holding, and every
+// card that had a month with one.
+pub proof fn safe_harms_no_other(
+  plan: Plan,
+  after: Plan,
+  assumptions: Assumptions,
+  today: CountMonth,
+  feature: Feature,
+) {
+  spec current = Schedule(plan, assumptions, today)
+  spec announced = Schedule(after, assumptions, today)
+
+  require plan.features.has(feature) and feature.stage == :supported
+  require promises.is_moved(plan, after, feature.id, :announced, today)
+  require prospect(current, announced, feature.id) is :safe(_)
+
+  claim every was in current.entries {
+    any entry in announced.entries {
+      entry.feature == was.feature
+        and (if was.timing.month() is not none { entry.timing.month() is not none })
+        and (if was.timing is :dated(_, risks) and risks.is_empty() {
+          entry.timing is :dated(_, still) and still.is_empty()
+        })
+    }
+  }
 }
 
 // Who would be cut off that isn't yet. Only an announced feature's card asks.

@@ -12,7 +12,8 @@ test "announcing counts only the people that it adds" {
 
   // Version 2 has 20 who are stuck, and 2 more on version 1 lose it as their way out.
   expect effect == Effect { affected: 40, stuck: 22 }
-  expect timing_if_announced(with_login(:announced), payments, today) == :no_month(:over_limit)
+  expect schedule_if_announced(with_login(:announced), payments, today).timing(payments)
+    == :no_month(:over_limit)
 }
 
 test "announcing a feature that only the newest version uses leaves older phones their way out" {
