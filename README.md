@@ -30,7 +30,7 @@ Changes can be undone until the page is reloaded or another tab changes the boar
 
 **Several cells that are pasted into an open cell,** or into any other field for a number, are refused, and the saved value stays. One cell that ends in a line break is fine. The page tells them apart as they're pasted, so a space can still mark thousands.
 
-**Pressing a button while a field is half entered** saves the field first. If that changes the way out or the month that the button offered, the press does nothing more.
+**Pressing a button while a field is half entered** saves the field first. If that changes the way out or the month that the button offered, or whether its card says "Safe in", the press does nothing more.
 
 **Changing a count that's dated before this month** asks which month the counts are from, once for a whole paste. The answer dates all the counts, and is saved with the edit as one step of Undo. Cancelling saves neither, and retyping the same number isn't a change. After an answer, or a month that's picked by hand, it doesn't ask until the page is reloaded, the board is replaced, or the counts' month or the calendar's changes in another way. That includes by Undo, Redo or another tab. The pace's figures stay with their own months, so a new month may need new ones.
 
@@ -57,6 +57,7 @@ A saved board is refused if it has lost a field, or holds what the editors would
 - **Announcing a supported feature records this month,** which can be changed to an earlier one. The card lists the last 24, since any notice from before those has ended. Where none is recorded, this month is used, so the notice ends later with each month that passes, until a month is picked or a date is set.
 - **A month's figure** is the forecast over just the customers who are reached by a feature that's off by then, each counted once. A feature reaches those whose version uses it, or whose update does, today's or the one that was offered before this month. A version with any retired feature is no way out, however late that feature goes.
 - **Suggested months.** Features with dates are placed first, and then the other announced cards from the top of the column down. Each gets the earliest month, from this one and the end of its notice on, that keeps that month and all later ones within the limit, counting the features already placed. A card with no such month isn't placed. A supported card's "Safe in" is its own month, if it were announced now at the column's foot.
+- **"Puts others at risk"**, in amber, takes the place of "Safe in" if announcing the card would put a date that holds at risk, or leave a card that has a month with none. The card names those features. A card that's held over Announced is judged in that place. A suggested month that only shifts, or a date that's at risk already, gives no warning. "No safe month" and "Needs new counts" come first.
 - **A date** is from this month to the forecast's end, and never moves by itself. One that has passed is overdue, and counts as this month. It holds if it's in the forecast, its notice has ended by then, and that month's figure is within the limit. Otherwise it's at risk, and the card gives each reason, and the month that it would get if its date were cleared.
 - **Switching a feature off** before its date or the end of its notice gives a warning. Restoring it keeps its date and its month of announcement, and records none if it had none. Moving it to Supported forgets both.
 - **The headline** is "A date is at risk" if one is, else "No safe month" if a card has none, else the schedule's last month, which the chart flags. Counts that the forecast has outrun put every date at risk, and with no dates they're "too old", as before.
@@ -89,7 +90,8 @@ The rules are in site/src/rules. Their claims compare the code with the definiti
    - Nobody is taken to have installed a version before this month unless it had customers at the count, and was the safe one that they were offered then.
    - The forecast counts nobody as more than one of these: affected, due to update into a retired feature, or perhaps updated into one already.
    - Both numbers behind each of the chart's bars follow "How it counts". Which bar is "now", and the reason that's chosen when the limit leaves no month, are right too.
-   - A card's "Safe in" is the month that it would get if it were announced at the column's foot. That says nothing about the other cards, whose dates it may put at risk. The month that a card "would get" without its date is the one that it gets once that's cleared.
+   - A card's "Safe in" is the month that it would get if it were announced at the column's foot, or where it's held. **Announcing it there leaves every date that held holding, and every card that had a month with one.** A card that would get a month says "Puts others at risk" just when that isn't so, and names just the cards that are harmed. That the page compares the saved board with the held card's is only tested.
+   - The month that a card "would get" without its date is the one that it gets once that's cleared.
    - Each month under "Ways out" is the headline after that change. That holds wherever a kept card is dropped, and for any release that's the newest, avoids the retired features and has no customers yet.
    - Ways out are only offered under "No safe month". Each announced feature whose keeping would give the headline a month is offered then. So is a release if one would, for no older phones than it takes.
 4. **An edit changes only what it's about.** For each edit below, it's proved when it's accepted, what it changes, and that every other feature, date, tick and count stays as it was. None leaves a tick for a feature that isn't listed.

@@ -7,7 +7,7 @@ import ../rules/impact
 import ../rules/moves
 import ../rules/plan { Feature, Stage }
 import ../rules/scenario { Scenario }
-import ../rules/schedule { Schedule }
+import ../rules/schedule { Entry, Schedule }
 import ../state
 import ../words
 import ./card_month { CardMonth }
@@ -90,14 +90,34 @@ view IfAnnounced(feature: Feature, shown: Schedule, current: Schedule) {
       <AlsoUpdaters count={@updaters}/>
     }
   </p>
+  if @prospect is :endangers(others) { <p class="effect danger-to-others">{dangers(others)}</p> }
   <footer>
     match @prospect {
       :safe(month) => <span class="badge success">"Safe in {words.short_month(month)}"</span>
+      :endangers(_) => <span class="badge warning">"Puts others at risk"</span>
       :needs_counts => <span class="badge">"Needs new counts"</span>
       :no_month => <span class="badge danger">"No safe month"</span>
     }
-    <Step feature={feature} to={:announced} label="Announce"/>
+
+    // A press that began beside "Safe in" is lost if that goes, as when the press saves a new limit.
+    <Step key={@prospect is :safe(_)} feature={feature} to={:announced} label="Announce"/>
   </footer>
+}
+
+fn dangers(others: [Entry]) -> Text {
+  at_risk = others.filter(it => it.timing.is_at_risk()).map(it => it.feature.name)
+  no_month = others.filter(it => it.timing is :no_month(_)).map(it => it.feature.name)
+  var harms = List<Text>()
+  if not at_risk.is_empty() {
+    dates = if at_risk.size == 1 { "date" } else { "dates" }
+    harms.push("put the {dates} for {locale.list(at_risk)} at risk")
+  }
+
+  if not no_month.is_empty() {
+    harms.push("leave {locale.list(no_month)} with no safe month")
+  }
+
+  "It would {harms.join(", and ")}."
 }
 
 view IfOff(feature: Feature) {

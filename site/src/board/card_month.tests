@@ -1,11 +1,11 @@
 import json
 import test_tabs { BrowserTab, css, open_tab, wait }
 import ../helpers {
-  card, card_months, cards_in, open_board, safe_in, set_limit, set_notice, timetable, go_to,
+  card, card_months, cards_in, open_board, push, safe_in, set_limit, set_notice, timetable, go_to,
   saved_board, type_over, verdict, pick_date,
 }
 import ../rules/example
-import ../rules/helpers as rule_helpers { chat_board, month, tight_board }
+import ../rules/helpers as rule_helpers { chat_board, month, release, tight_board }
 import ../rules/version { VersionNumber }
 
 with test_tabs
@@ -106,6 +106,32 @@ test "a supported card warns if announcing it would leave another with no month"
   expect dangers(tab) == ["It would leave Fax with no safe month."]
   tab.click("Announce Chat")
   expect card_months(tab)[0] == "No safe month"
+}
+
+test "a press on a card that says Safe in doesn't announce it once a new limit makes it unsafe" {
+  var board = tight_board()
+  board.plan.set_count(VersionNumber { major: 2 }, :under_10, 400)
+  board.assumptions.limit = 1200
+  tab = open_board(board)
+  expect safe_in(tab) == ["Safe in Mar 2027"]
+  tab.type("Most customers we'd strand", each("1000", "700"))
+  push(tab, "Announce Chat", each(false, true))
+  expect cards_in(tab, "supported") == ["Chat"] and safe_in(tab) == ["No safe month"]
+}
+
+test "a card names every feature that it would put at risk" {
+  // April's 700 would be 750, since Chat's announcement leaves these 100 with no way out.
+  var board = tight_board()
+  board.plan.add_version(release(0, :under_10, [], [1300, 0, 0, 0, 100, 0]))
+  for name in ["Maps", "Video"] {
+    id = board.plan.add_feature(name)
+    board.plan.set_use(VersionNumber { major: 0 }, id, true)
+    board.plan.move_feature(id, :announced)
+    board.set_date(id, month("2027-04"), month("2027-03"))
+  }
+
+  expect dangers(open_board(board))
+    == ["It would put the dates for Maps and Video at risk, and leave Fax with no safe month."]
 }
 
 test "a card that's held over Announced warns of what it would do in that place" {

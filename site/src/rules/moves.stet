@@ -6,7 +6,7 @@ import ./lemmas
 import ./plan { Feature, Plan }
 import ./promises
 import ./scenario { Scenario }
-import ./schedule { Schedule, Timing }
+import ./schedule { Entry, Schedule, Timing }
 
 // Both counts leave out anyone whom another retirement has already reached.
 pub data Effect { affected: Int, stuck: Int }
@@ -64,22 +64,48 @@ pub fn schedule_if_announced(scenario: Scenario, feature_id: Int, today: CountMo
   scenario.with_move(feature_id, :announced, today: today).schedule(today)
 }
 
-// What a supported card's badge says.
-pub type Prospect = safe(YearMonth) | needs_counts | no_month
+// What a supported card's badge says. Those that it `endangers` are as announcing would leave them.
+pub type Prospect = safe(YearMonth) | endangers(List<Entry>) | needs_counts | no_month
 
-// Compares the schedule as it stands with the one that announcing the feature would give.
+// Its date held and is at risk, or it had a month and has none.
+spec fn is_harmed(entry: Entry, current: Schedule) -> Bool {
+  any was in current.entries {
+    was.feature.id == entry.feature.id and match entry.timing {
+      :suggested(_) => false
+      :dated(_, risks) => not risks.is_empty() and not was.timing.is_at_risk()
+      :no_month(_) => was.timing is not :no_month(_)
+    }
+  }
+}
+
+// Compares the current schedule with the one that announcing the feature would give.
 pub fn prospect(current: Schedule, announced: Schedule, feature_id: Int) -> Prospect {
+  spec harmed = announced.entries.filter(it => is_harmed(it, current))
+
   claim match announced.timing(feature_id) {
-    some(:suggested(month)) => result == :safe(month)
+    some(:suggested(month)) => if harmed.is_empty() {
+      result == :safe(month)
+    } else {
+      result is :endangers(named) and named == harmed
+    }
     some(:no_month(:counts_too_old)) => result == :needs_counts
     else => result == :no_month
   }
 
   match announced.timing(feature_id) {
-    some(:suggested(month)) => :safe(month)
+    some(:suggested(month)) => {
+      others = announced.entries.filter(entry => current.entries.any(was => is_setback(was, entry)))
+      if others.is_empty() { :safe(month) } else { :endangers(others) }
+    }
     some(:no_month(:counts_too_old)) => :needs_counts
     else => :no_month
   }
+}
+
+fn is_setback(was: Entry, entry: Entry) -> Bool {
+  was.feature.id == entry.feature.id
+    and ((entry.timing.is_at_risk() and not was.timing.is_at_risk())
+      or (entry.timing.month() is none and was.timing.month() is not none))
 }
 
 // The harm: announcing a card that says "Safe in" leaves every date that held holding, and every
@@ -106,6 +132,21 @@ pub proof fn safe_harms_no_other(
           entry.timing is :dated(_, still) and still.is_empty()
         })
     }
+  }
+
+  prove every was in current.entries { was.feature.id != feature.id }
+  prove every was in current.entries { after.features.has(was.feature) }
+  prove every was in current.entries {
+    any entry in announced.entries { entry.feature == was.feature }
+  }
+
+  prove every entry in announced.entries { not is_harmed(entry, current) }
+  prove every was in current.entries {
+    if was.timing is :dated(_, _) { was.feature.date is not none }
+  }
+
+  prove every entry in announced.entries {
+    if entry.timing is :suggested(_) { entry.feature.date is none }
   }
 }
 

@@ -1,4 +1,6 @@
-import ./helpers { login, month, payments, statements, three_releases }
+import ./helpers {
+  Drawn, Few, drawn_plan, login, month, payments, small_board, statements, three_releases,
+}
 import ./plan
 
 const today = month("2027-01")
@@ -24,4 +26,25 @@ test "announcing a feature that only the newest version uses leaves older phones
 test "switching off leaves out those who are cut off already" {
   scenario = with_login(:off).with_move(payments, :announced)
   expect of_switching_off(scenario, payments) == impact.Split { can_update: 20, stuck: 20 }
+}
+
+// A card can be put in its place by two taps, with no look at what it says there.
+test "a card that's safe at the column's foot is safe in any place" (
+  versions: [Drawn; 4],
+  date: Few,
+  limit: u8,
+) {
+  var board = small_board("2027-01")
+  board.plan = drawn_plan(List.filled_by(4, at => Drawn { ..versions[at], major: u8(at) }), [
+    :announced, :announced, :supported,
+  ])
+  board.assumptions.limit = limit % 40
+  if date > 0 { board.set_date(login, board.assumptions.month(date), today) }
+  current = board.schedule(today)
+  if prospect(current, schedule_if_announced(board, statements, today), statements) is :safe(_) {
+    for next in [login, payments] {
+      dropped = board.with_move(statements, :announced, next, today).schedule(today)
+      expect prospect(current, dropped, statements) is :safe(_)
+    }
+  }
 }
