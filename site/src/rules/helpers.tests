@@ -117,6 +117,18 @@ pub fn tight_board() -> Scenario {
   ]).with_move(chat, :supported)
 }
 
+// Fax's customers are offered an update that uses Chat, which goes first.
+pub fn letter_board() -> Scenario {
+  var board = fax_and_chat(8000, 50, [
+    release(1, :older, [fax], [0, 6000, 0, 0, 0, 0]),
+    release(2, :older, [chat], [0; 6]),
+  ])
+
+  board.set_date(fax, month("2028-01"), month("2027-03"))
+  board.set_date(chat, month("2027-05"), month("2027-03"))
+  board
+}
+
 // Years of releases: 80 versions, each of which drops some of 30 features and some old phones.
 pub fn long_history() -> Plan {
   var plan = Plan()
