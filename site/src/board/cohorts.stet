@@ -6,6 +6,7 @@ import icons { Icon }
 import locale
 import extra/data_table
 import ../columns
+import ../rules/app_store
 import ../rules/impact
 import ../rules/mailing { Cutoff }
 import ../rules/phones { PhoneAge }
@@ -113,13 +114,9 @@ fn retired_in(plan: Plan, version: Version) -> Text {
 fn as_csv(plan: Plan, schedule: Schedule) -> Text {
   var file = csv.Writer.for_people(',')
   file.write_row(["Version", "Phone age", "Customers", "Outcome", "Retired features", "Goes off"])
+  store = app_store.this_month(plan)
   for line in mailing.lines(plan, schedule.entries) {
-    fate = impact.fate(plan, line.version, line.age)
-    culprit = if fate is :exposed(target) {
-      plan.version(target) else panic("only a listed version is offered")
-    } else {
-      line.version
-    }
+    named = mailing.named(plan, store, schedule.entries, line)
 
     // Without the "v", a spreadsheet would turn version 4.10 into the number 4.1.
     label = "v{line.version.number.label()}"
@@ -127,8 +124,8 @@ fn as_csv(plan: Plan, schedule: Schedule) -> Text {
       label,
       "{line.age.years} years",
       "{line.customers()}",
-      advice(fate),
-      retired_in(plan, culprit),
+      advice(impact.fate(plan, line.version, line.age)),
+      named.listed.map(it => it.name).join(", "),
       goes_off(line.cutoff),
     ])
   }

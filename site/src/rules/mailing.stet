@@ -4,7 +4,7 @@ import ./app_store { AppStore }
 import ./assumptions { Assumptions, CountMonth }
 import ./impact
 import ./phones { PhoneAge }
-import ./plan { Plan }
+import ./plan { Feature, Plan }
 import ./promises
 import ./schedule { Entry, Schedule }
 import ./version { Version }
@@ -202,6 +202,30 @@ fn first_of(months: [YearMonth?]) -> YearMonth? {
   }
 
   months.filter_map(it => it).min()
+}
+
+// The features that a line names.
+pub data Named { listed: List<Feature> }
+
+// It lists the retired features of their own version, or of their update if that has none.
+pub fn named(plan: Plan, store: AppStore, entries: [Entry], line: Line) -> Named {
+  proved require store.is_for(plan, plan.versions)
+
+  // The harm: no letter gives a month without naming a feature that cuts them off in it.
+  claim if are_announced(entries, plan)
+      and is_cutoff(line.cutoff, plan, entries, line.version, line.age)
+      and line.cutoff is :to_come(some(month)) {
+    any entry in entries {
+      entry.timing.month() == month
+        and promises.would_cut_off(plan, entry.feature, line.version, line.age)
+        and result.listed.has(entry.feature)
+    }
+  }
+
+  retired = plan.features.filter(it => it.stage != :supported)
+  own = retired.filter(it => line.version.uses.has(it.id))
+  brought = retired.filter(it => store.brings(line.version, line.age, it.id))
+  Named { listed: if own.is_empty() { brought } else { own } }
 }
 
 pub fn to_write_to(lines: [Line], month: YearMonth?) -> Int {
