@@ -67,7 +67,8 @@ A saved board is refused if it has lost a field, or holds what the editors would
 
 - **"To write to"** in the schedule is the customers whom that row's shutdown would cut off, through their own version or the update that they're offered today, whether or not they can update. They're as counted, with no forecast. A row that's at risk has its number, as does "No month", and "Total" adds the column up.
 - **"Goes off"** in the CSV is the month of the group's row, as in "2027-09", or "No month". Filtering on it gives that row's customers. An overdue date counts as this month here too.
-- **A group that several features would cut off is written to once,** for the first of them to go. It's under "No month" only if none of them has one. So a row can have 0 to write to. The feature that goes first may be one that only their update uses, though "Retired features" lists those of their own version if it has any.
+- **A group that several features would cut off is written to once,** for the first of them to go. It's under "No month" only if none of them has one. So a row can have 0 to write to.
+- **"Retired features"** lists those of the group's own version, or of its update if there are none. The feature that goes first may be one that only the update uses. So if none of those listed goes in the line's month, it adds those of the update that do, as in "Fax, Chat (in the update)".
 - **"Already off"** is for a group whose own version uses a feature that's off, or whose version uses nothing retired but whose update uses one that's off. They're in no row. An update that's off already has no say in the month of a version that still works.
 - **Those who only may have taken an unsafe update** before this month are in the forecast, but have no line and aren't written to, since their version and today's update are both safe.
 
@@ -101,6 +102,7 @@ The rules are in site/src/rules. Their claims compare the code with the definiti
 5. **A row's "To write to" is the customers on the CSV's lines for its month, or for "No month".** Both are drawn from one list. Putting that list into the table and the file is only tested. It's proved that:
    - Each group that's affected, or would be by its update, is on the list once, and no other is.
    - Each is under the first shutdown that would cut it off, or is "Already off", as "Whom to write to" says. A month's number adds up just that month's groups.
+   - **A line with a month names a feature that goes in that month.** Those marked "(in the update)" are just the update's that go then, and only where none that's listed does. Which are listed unmarked is only tested.
    - If a shutdown would stop the version that a customer was counted on, they're in its row or an earlier one. Someone who has taken an unsafe update since the count may be in none.
 
 These are checked as the page runs:

@@ -99,7 +99,8 @@ view IfAnnounced(feature: Feature, shown: Schedule, current: Schedule) {
       :no_month => <span class="badge danger">"No safe month"</span>
     }
 
-    // A press that began beside "Safe in" is lost if that goes, as when the press saves a new limit.
+    // A press that began beside "Safe in" is lost if that goes, as when the press saves a new
+    // limit.
     <Step key={@prospect is :safe(_)} feature={feature} to={:announced} label="Announce"/>
   </footer>
 }

@@ -117,6 +117,7 @@ fn as_csv(plan: Plan, schedule: Schedule) -> Text {
   store = app_store.this_month(plan)
   for line in mailing.lines(plan, schedule.entries) {
     named = mailing.named(plan, store, schedule.entries, line)
+    names = named.listed.map(it => it.name) + named.in_update.map(it => "{it.name} (in the update)")
 
     // Without the "v", a spreadsheet would turn version 4.10 into the number 4.1.
     label = "v{line.version.number.label()}"
@@ -125,7 +126,7 @@ fn as_csv(plan: Plan, schedule: Schedule) -> Text {
       "{line.age.years} years",
       "{line.customers()}",
       advice(impact.fate(plan, line.version, line.age)),
-      named.listed.map(it => it.name).join(", "),
+      names.join(", "),
       goes_off(line.cutoff),
     ])
   }

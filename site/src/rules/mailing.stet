@@ -204,28 +204,54 @@ fn first_of(months: [YearMonth?]) -> YearMonth? {
   months.filter_map(it => it).min()
 }
 
-// The features that a line names.
-pub data Named { listed: List<Feature> }
+// A line lists the retired features of its own version, or of its update if there are none. If none
+// of those goes in its month, it adds those `in_update` that do.
+pub data Named { listed: List<Feature>, in_update: List<Feature> = [] }
 
-// It lists the retired features of their own version, or of their update if that has none.
+spec fn goes_in(entries: [Entry], feature: Feature, cutoff: Cutoff) -> Bool {
+  cutoff is :to_come(some(month))
+    and (any entry in entries { entry.feature == feature and entry.timing.month() == month })
+}
+
 pub fn named(plan: Plan, store: AppStore, entries: [Entry], line: Line) -> Named {
   proved require store.is_for(plan, plan.versions)
+  claim every feature in plan.features {
+    result.in_update.has(feature)
+      == (feature.stage != :supported
+        and promises.has_update_using(plan.versions, line.version, line.age, feature.id)
+        and goes_in(entries, feature, line.cutoff)
+        and (every other in result.listed { not goes_in(entries, other, line.cutoff) }))
+  }
 
-  // The harm: no letter gives a month without naming a feature that cuts them off in it.
+  // The harm: no letter gives a month without naming a feature that goes in it.
   claim if are_announced(entries, plan)
       and is_cutoff(line.cutoff, plan, entries, line.version, line.age)
-      and line.cutoff is :to_come(some(month)) {
+      and line.cutoff is :to_come(some(_)) {
     any entry in entries {
-      entry.timing.month() == month
-        and promises.would_cut_off(plan, entry.feature, line.version, line.age)
-        and result.listed.has(entry.feature)
+      line.cutoff == :to_come(entry.timing.month())
+        and (result.listed.has(entry.feature) or result.in_update.has(entry.feature))
     }
   }
 
   retired = plan.features.filter(it => it.stage != :supported)
   own = retired.filter(it => line.version.uses.has(it.id))
   brought = retired.filter(it => store.brings(line.version, line.age, it.id))
-  Named { listed: if own.is_empty() { brought } else { own } }
+  listed = if own.is_empty() { brought } else { own }
+  :to_come(some(month)) = line.cutoff else return Named { listed }
+  if listed.any(it => is_going(entries, it, month)) { return Named { listed } }
+  in_update = brought.filter(it => is_going(entries, it, month))
+  prove every entry in entries {
+    if are_announced(entries, plan)
+        and promises.would_cut_off(plan, entry.feature, line.version, line.age) {
+      own.has(entry.feature) or brought.has(entry.feature)
+    }
+  }
+
+  Named { listed, in_update }
+}
+
+fn is_going(entries: [Entry], feature: Feature, month: YearMonth) -> Bool {
+  entries.any(it => it.feature == feature and it.timing.month() == month)
 }
 
 pub fn to_write_to(lines: [Line], month: YearMonth?) -> Int {

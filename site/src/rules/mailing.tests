@@ -1,4 +1,6 @@
-import ./helpers { Drawn, Few, chat, drawn_plan, fax, maps, month, release, small_board }
+import ./helpers {
+  Drawn, Few, chat, drawn_plan, fax, letter_board, maps, month, release, small_board,
+}
 import ./plan { Stage }
 import ./scenario { Scenario }
 import ./version { VersionNumber }
@@ -65,6 +67,21 @@ test "an update that's no longer offered cuts nobody off" {
   board.plan.add_version(release(5, :under_4, [fax], [1, 0, 0, 0, 0, 0]))
   board.plan.add_version(release(6, :under_4, [], [0; 6]))
   expect cutoffs(board, 2) == [goes("2027-07")] and cutoffs(board, 4).is_empty()
+}
+
+test "a line adds each feature of its update that goes in its month, and no other" {
+  var board = letter_board()
+  for (name, date) in [("Maps", "2027-06"), ("Video", "2027-05")] {
+    id = board.plan.add_feature(name)
+    board.plan.set_use(VersionNumber { major: 2 }, id, true)
+    board.plan.move_feature(id, :announced)
+    board.set_date(id, month(date), march)
+  }
+
+  store = app_store.this_month(board.plan)
+  names = named(board.plan, store, board.schedule(march).entries, lines_of(board)[0])
+  expect names.listed.map(it => it.name) == ["Fax"]
+  expect names.in_update.map(it => it.name) == ["Chat", "Video"]
 }
 
 // Lives through the schedule a row at a time, and notes when each group first loses something. It
