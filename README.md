@@ -9,22 +9,18 @@ Before a mobile banking team switches off an old server feature, it needs to kno
 
 It's written in Stet, whose pages are experimental. It has only been tried in Chromium.
 
-## A question for the owner
-
-Are customers "cut off already" if their own version still works, but the update that they're offered uses a feature that's off? The page says so only if their own version uses nothing that's announced. Otherwise it's going to stop working, so they're kept in that month's mailing. A needless letter seemed better than a missing one.
-
 ## Using it
 
 It opens on a made-up bank. Choose "start your own board" to enter yours.
 
-- **Board.** Drag a card from Supported through Announced to Off, or use its buttons or the keyboard. While you hold it, the totals, the cards' months, the schedule, the forecast and the table show what dropping it would do. Set your limit and your period of notice under the chart, and give an announced card the date that customers were told. If a card has no safe month, the page offers ways out.
+- **Board.** Drag a card from Supported through Announced to Off, or use its buttons or the keyboard. While you hold it, the totals, the announced cards' months, the schedule, the forecast and the table show what dropping it would do. So does its own badge, over Announced. The other supported cards' badges don't change until it's dropped. Set your limit and your period of notice under the chart, and give an announced card the date that customers were told. If a card has no safe month, the page offers ways out.
 - **Features.** List the server's features, and tick the app versions that use each.
 - **Customers.** Enter or paste the counts by version and phone age, and say how old a phone each version runs on. A point can mark thousands, so "523.125" is 523,125.
 - **Pace.** Enter how many customers updated in each of the three months before the count.
 
 The limit is typed as a count is, and the rate of new phones may have a percent sign. A field that refuses an entry says what's allowed, and a refusal that's repeated is on the screen once. The setup list mentions the limit and the notice, but doesn't wait for them, since either may be meant to be 0.
 
-Changes can be undone until the page is reloaded or another tab changes the board. The File menu saves the board and opens one, and the groups that are affected, or would be by their update, can be downloaded as CSV.
+The last 200 changes can be undone, until the page is reloaded or another tab changes the board. Each tick and each typed count is a change, and so is replacing the board. The File menu saves the board and opens one, and the groups that are affected, or would be by their update, can be downloaded as CSV.
 
 **A paste that covers the Version column** is taken only if each number there is the version of the row that it lands on, where "7" and "v7.0" both mean 7.0. Otherwise nothing changes, and the page names the first mismatch. If every cell there is blank, as when a block is copied from the grid itself, it's a block of counts alone. The pace's Month column is checked in the same way, and a month can be written "Dec 2026", "December 2026" or "2026-12".
 
@@ -72,6 +68,25 @@ A saved board is refused if it has lost a field, or holds what the editors would
 - **"Already off"** is for a group whose own version uses a feature that's off, or whose version uses nothing retired but whose update uses one that's off. They're in no row. An update that's off already has no say in the month of a version that still works.
 - **Those who only may have taken an unsafe update** before this month are in the forecast, but have no line and aren't written to, since their version and today's update are both safe.
 
+## Known limits
+
+REVIEWS.md has inputs that show most of these.
+
+- **An unreadable saved board** is replaced by any change, even hiding the welcome note. It's then only in local storage, as `retirement-board.unread`. Replacing it promises an Undo that doesn't bring it back, and "Load the example" leaves it and its warning in place.
+- **The question before replacing a board** doesn't say that Undo stops after 200 changes.
+- **A tick, a date or a version that's cleanly deleted** from a saved board isn't noticed.
+- **For up to an hour after a month ends,** a page that's left open records an announcement in the old month, which cuts its notice short.
+- **A count that's refused** is dropped with no message on leaving the tab.
+- **The space bar empties a picked count,** which is saved as 0 on leaving it.
+- **Ctrl+Z in the limit or the notice** changes only the field, until it's left.
+- **A version loses its leading zeros,** so 4.05 is 4.5, and newer than 4.2.
+- **A paste's versions are checked only in the Version column.** Pasted one column to the right, a "7" is taken for a count.
+- **A card that's let go outside the columns still moves,** and one click on its grip makes the next click a drop. A move to Supported forgets its date with no message.
+- **A card can say "cuts off nobody new"** though its row has customers to write to, if they're affected already.
+- **Some who may be cut off get no letter:** those who may have taken an unsafe update since the count, and those on a safe version whose update is "Already off".
+- **One tester on a version** makes it count as on offer to everyone since the count, which can bring a shutdown forward by months.
+- **Large boards are slow.** A move takes about 0.4 s with 60 features and 200 versions, and 4 s with 150 and 300.
+
 ## The rules, and what's proved
 
 The rules are in site/src/rules. Their claims compare the code with the definitions in promises.stet, for every board. They're about the figures that are worked out, and not how the page shows them. They take the counts and the current month as given, and say nothing about a call that panics.
@@ -91,7 +106,7 @@ The rules are in site/src/rules. Their claims compare the code with the definiti
    - Nobody is taken to have installed a version before this month unless it had customers at the count, and was the safe one that they were offered then.
    - The forecast counts nobody as more than one of these: affected, due to update into a retired feature, or perhaps updated into one already.
    - Both numbers behind each of the chart's bars follow "How it counts". Which bar is "now", and the reason that's chosen when the limit leaves no month, are right too.
-   - A card's "Safe in" is the month that it would get if it were announced at the column's foot, or where it's held. **Announcing it there leaves every date that held holding, and every card that had a month with one.** A card that would get a month says "Puts others at risk" just when that isn't so, and names just the cards that are harmed. That the page compares the saved board with the held card's is only tested.
+   - A card's "Safe in" is the month that it would get if it were announced at the column's foot, or where it's held. **Announcing it there leaves every date that held holding, and every card that had a month with one.** A card that would get a month says "Puts others at risk" just when that isn't so, and names just the cards that are harmed. That the page passes in the right two schedules, and that a card that's safe at the foot is safe in any place, are only tested.
    - The month that a card "would get" without its date is the one that it gets once that's cleared.
    - Each month under "Ways out" is the headline after that change. That holds wherever a kept card is dropped, and for any release that's the newest, avoids the retired features and has no customers yet.
    - Ways out are only offered under "No safe month". Each announced feature whose keeping would give the headline a month is offered then. So is a release if one would, for no older phones than it takes.
@@ -117,9 +132,10 @@ These are only tested:
 - That a repeated refusal shows once, and that the schedule fits a screen 320 pixels wide, with numbers of up to nine digits.
 - Which of two version numbers is the newer, and which names look alike. The claims share those with the code.
 - That the controls pass the right values to the proved edits, also while another tab changes the board.
+- **That a paste or a button saves only what was given or chosen.** Tests paste right and wrong versions and months, paste several cells into each field for a number, and press each button of the cards and the ways out with a field half entered.
 - Setting the limit, the notice, the rate of new phones and the month of the counts.
 - When the page asks for the month of the counts or before replacing the board, and what each answer saves.
-- Opening a board from before there was notice, and noticing that a saved board has lost a field. Nothing can notice a tick, a date or a version that was cleanly deleted from a file.
+- Opening a board from before there was notice, and noticing that a saved board has lost a field.
 - Reading the clock. The page does so when it loads and then once an hour, so it can be late to notice a new month.
 - Reading typed numbers and files, saving, undo, the CSV, and all that the page draws. Page tests read back the figures, the sentences, the tables and the chart's geometry.
 
