@@ -99,8 +99,7 @@ view IfAnnounced(feature: Feature, shown: Schedule, current: Schedule) {
       :no_month => <span class="badge danger">"No safe month"</span>
     }
 
-    // A press that began beside "Safe in" is lost if that goes, as when the press saves a new
-    // limit.
+    // If "Safe in" goes during a press, as when that saves a new limit, the press is lost.
     <Step key={@prospect is :safe(_)} feature={feature} to={:announced} label="Announce"/>
   </footer>
 }

@@ -134,20 +134,12 @@ pub proof fn safe_harms_no_other(
     }
   }
 
-  prove every was in current.entries { was.feature.id != feature.id }
-  prove every was in current.entries { after.features.has(was.feature) }
+  // Every announced card is still there, and `prospect` found none of them harmed.
   prove every was in current.entries {
     any entry in announced.entries { entry.feature == was.feature }
   }
 
   prove every entry in announced.entries { not is_harmed(entry, current) }
-  prove every was in current.entries {
-    if was.timing is :dated(_, _) { was.feature.date is not none }
-  }
-
-  prove every entry in announced.entries {
-    if entry.timing is :suggested(_) { entry.feature.date is none }
-  }
 }
 
 // Who would be cut off that isn't yet. Only an announced feature's card asks.
