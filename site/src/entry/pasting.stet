@@ -1,6 +1,7 @@
 // Refuses a paste that would be saved as something other than what was copied.
 import browser
 import fields
+import extra/data_table
 import extra/data_table/cells { Block }
 import extra/data_table/clipboard_text
 import extra/data_table/grid
@@ -41,6 +42,7 @@ pub view NumberField(saved: Text, on.enter: Text, ...input) {
 // Goes round a grid whose first column names its rows. Given a row's position and the name that
 // would land on it, `mismatch` says what's wrong, if anything is.
 pub view CheckedPastes<T: fields.Fields + Owned + Copy>(
+  table: data_table.table<T>,
   cursor: grid.cursor<T>,
   mismatch: fn(Size, Str) -> Text?,
   children: view(),
@@ -60,13 +62,12 @@ pub view CheckedPastes<T: fields.Fields + Owned + Copy>(
     }
   }
 
+  // Like a NumberField, the cell goes back to its saved value.
   fn check_open_cell(event: TextEvent) {
-    if cursor.editing is none or not stops_several_cells(event) { return }
+    editing = cursor.editing else return
+    if not stops_several_cells(event) { return }
+    cursor.set_text(table.cell_text(editing.record, editing.column.field))
     refusals.show(one_at_a_time)
-
-    // This brings back the saved value.
-    cursor.cancel()
-    _ = cursor.begin()
   }
 
   // The grid would take a block before an on.paste heard of it.

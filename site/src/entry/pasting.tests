@@ -33,6 +33,7 @@ test "a field for a number takes one pasted cell, and refuses several with nothi
   for several in ["1\n200", "1\r\n200\r\n", "1\r200", "1\t200\n", "\n12", "12\t", "12\n\n"] {
     paste_into(tab, field, several)
     expect (several, tab.screen().contains("several cells")) == (several, true)
+    expect tab.is_focused(css(field.target))
     tab.press("enter")
     expect (several, saved_board(tab) == board) == (several, true)
     tab.click(if field == :version { "Cancel" } else { "OK" })
