@@ -85,7 +85,7 @@ REVIEWS.md has inputs that show most of these.
 - **A card can say "cuts off nobody new"** though its row has customers to write to, if they're affected already.
 - **Some who may be cut off get no letter:** those who may have taken an unsafe update since the count, and those on a safe version whose update is "Already off".
 - **One tester on a version** makes it count as on offer to everyone since the count, which can bring a shutdown forward by months.
-- **Large boards are slow.** A move takes about 0.4 s with 60 features and 200 versions, and 4 s with 150 and 300.
+- **Large boards are slow.** A move takes up to 0.4 s with 60 features and 200 versions, and from 1 to 4 s with 150 and 300.
 
 ## The rules, and what's proved
 
