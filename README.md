@@ -22,7 +22,7 @@ The limit is typed as a count is, and the rate of new phones may have a percent 
 
 The last 200 changes can be undone, until the page is reloaded or another tab changes the board. Each tick and each typed count is a change, and so is replacing the board. The File menu saves the board and opens one, and the groups that are affected, or would be by their update, can be downloaded as CSV.
 
-**A paste that covers the Version column** is taken only if each number there is the version of the row that it lands on, where "7" and "v7.0" both mean 7.0. Otherwise nothing changes, and the page names the first mismatch. If every cell there is blank, as when a block is copied from the grid itself, it's a block of counts alone. The pace's Month column is checked in the same way, and a month can be written "Dec 2026", "December 2026" or "2026-12".
+**A paste that covers the Version column** is taken only if each number there is the version of the row that it lands on, where "7" and "v7.0" both mean 7.0. Otherwise nothing changes, and the page names the first mismatch. If every cell there is blank, as when a block is copied from the grid itself, it's a block of counts alone, but counts beside a blank among numbers are refused. The pace's Month column is checked in the same way, and a month can be written "Dec 2026", "December 2026" or "2026-12".
 
 **Several cells that are pasted into an open cell,** or into any other field for a number, are refused, and the saved value stays. One cell that ends in a line break is fine. The page tells them apart as they're pasted, so a space can still mark thousands.
 

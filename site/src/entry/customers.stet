@@ -94,7 +94,11 @@ pub view CustomersScreen() {
       </hgroup>
       <AddVersionButton/>
     </header>
-    <CheckedPastes table={@table} cursor={@cursor} mismatch={(at, name) => wrong_version(@rows[at], name)}>
+    <CheckedPastes
+      table={@table}
+      cursor={@cursor}
+      mismatch={(at, name) => wrong_version(@rows[at], name)}
+    >
       <grid.Grid
         table={@table}
         cursor={@cursor}

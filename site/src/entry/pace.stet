@@ -87,7 +87,11 @@ view RecentMonths() {
         </p>
       </hgroup>
     </header>
-    <CheckedPastes table={@table} cursor={@cursor} mismatch={(at, name) => wrong_month(@rows[at], name)}>
+    <CheckedPastes
+      table={@table}
+      cursor={@cursor}
+      mismatch={(at, name) => wrong_month(@rows[at], name)}
+    >
       <grid.Grid table={@table} cursor={@cursor} label="Recent months" style.max-height="20rem">
         view cell(row, field) { "{cell_text(row, field)}" }
       </grid.Grid>
