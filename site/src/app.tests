@@ -19,6 +19,18 @@ test "changes are undone and redone one at a time, by button or by key" {
   expect verdict(tab) == "March 2027"
 }
 
+test "the last 200 changes can be undone, and no more" {
+  set_time_limit(5m)
+  tab = open_tab("/")
+  for limit in 1..=201 { set_limit(tab, "{limit}") }
+
+  // This section is quicker to draw than the board.
+  go_to(tab, "Pace")
+  for _ in 0..200 { tab.click("Undo") }
+  go_to(tab, "Board")
+  expect tab.is_disabled("Undo") and tab.value("Most customers we'd strand") == "1"
+}
+
 test "a second tab follows the first, and Undo can't erase its work" {
   first = open_tab("/")
   second = open_tab("/")

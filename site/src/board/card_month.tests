@@ -2,7 +2,7 @@ import json
 import test_tabs { BrowserTab, css, open_tab, wait }
 import ../helpers {
   card, card_months, cards_in, open_board, push, safe_in, set_limit, set_notice, timetable, go_to,
-  saved_board, type_over, verdict, pick_date,
+  saved_board, type_over, verdict, pick_date, lane_totals, schedule_cells,
 }
 import ../rules/example
 import ../rules/helpers as rule_helpers { chat_board, month, release, tight_board }
@@ -167,6 +167,16 @@ test "notice runs from the month of announcement, which can be made earlier" {
   expect safe_in(tab)[0] == "Safe in Jun 2028"
 }
 
+test "a card says whether its notice has ended or is still to end" {
+  tab = open_tab("/")
+  set_notice(tab, "2")
+  tab.type("Announced month for XML statements", "December 2026")
+  expect cards_in(tab, "announced") == ["Payments API v1", "XML statements"]
+  expect tab.texts(css(".notice-end"))
+    == ["Notice ends in May 2027.", "Notice ended in February 2027."]
+  expect card_months(tab) == ["March 2028", "September 2027"]
+}
+
 test "announcing records this month" {
   tab = open_tab("/")
   tab.click("Announce Old push gateway")
@@ -213,6 +223,20 @@ test "the other cards make way for a date, which can be changed or cleared" {
   expect statuses(tab).is_empty() and verdict(tab) == "March 2028"
   tab.click("Undo")
   expect tab.value("Date for Payments API v1") == "2028-06"
+}
+
+test "two dates can be at risk at once, and each card says why" {
+  tab = open_tab("/")
+  pick_date(tab, "XML statements", "June 2027")
+  pick_date(tab, "Payments API v1", "December 2027")
+  expect verdict(tab) == "A date is at risk"
+  expect tab.texts(css(".reason")) == [
+    "The dates for Payments API v1 and XML statements can't be counted on. Their cards say why.",
+  ]
+  expect risks(tab) == [
+    "A projected 7,495 customers would be stranded then, over your limit of 5,000. Without its date, it would get March 2028.",
+    "A projected 7,178 customers would be stranded then, over your limit of 5,000. Without its date, it would get March 2028.",
+  ]
 }
 
 test "a date is offered from this month to the forecast's end" {
@@ -298,6 +322,28 @@ test "switching off warns until the notice ends and the date comes, and not from
   tab.click("Switch off Payments API v1")
   expect warnings(tab) == 1
   expect tab.is_visible("“Payments API v1” went off early, before its notice ends in May 2027.")
+}
+
+test "switching off before both the date and the end of the notice gives one warning" {
+  tab = open_tab("/")
+  set_notice(tab, "3")
+  pick_date(tab, "XML statements", "September 2027")
+  tab.click("Switch off XML statements")
+  expect warnings(tab) == 1
+  expect tab.is_visible(
+    "“XML statements” went off early, before its date of September 2027 and before its notice ends in June 2027."
+  )
+}
+
+test "a feature that's restored is scheduled again, with no month of announcement made up" {
+  tab = open_tab("/")
+  tab.click("Restore TLS 1.1")
+  expect cards_in(tab, "announced")[2] == "TLS 1.1" and card_months(tab)[2] == "March 2027"
+  expect tab.value("Announced month for TLS 1.1") == ""
+    and tab.has_text("Announced month for TLS 1.1", "Not recorded")
+  expect lane_totals(tab)[1..] == ["45,960 on notice", "0 cut off"]
+  expect schedule_cells(tab)[0] == ["Mar 2027", "TLS 1.1", "1,310", "1,310"]
+  expect schedule_cells(tab).last() == ["Total", "", "45,960", ""]
 }
 
 test "a card that another tab has kept takes no date" {

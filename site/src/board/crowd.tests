@@ -1,4 +1,7 @@
 import test_tabs { css, open_tab }
+import ../helpers { open_board }
+import ../rules/helpers as rule_helpers { month, release }
+import ../rules/scenario { Scenario }
 
 test "the figures and the crowd follow the board" with test_tabs {
   tab = open_tab("/")
@@ -11,6 +14,18 @@ test "the figures and the crowd follow the board" with test_tabs {
   tab.click("Announce SMS login codes")
   expect tab.texts(css(".figure")) == ["141,560", "123,310", "18,250"]
   expect (tab.count(css(".phone-can-update")), tab.count(css(".phone-stuck"))) == (62, 10)
+}
+
+test "a small crowd has a phone for each customer" with test_tabs {
+  var board = Scenario.blank(month("2027-03"))
+  fax = board.plan.add_feature("Fax")
+  board.plan.move_feature(fax, :announced)
+  board.plan.add_version(release(1, :older, [fax], [5, 0, 0, 0, 0, 2]))
+  board.plan.add_version(release(2, :under_6, [], [3, 0, 0, 0, 0, 0]))
+  tab = open_board(board)
+  expect tab.count(css(".crowd rect")) == 10
+  expect (tab.count(css(".phone-can-update")), tab.count(css(".phone-stuck"))) == (5, 2)
+  expect tab.is_visible("Each phone is one customer.")
 }
 
 test "the stuck are drawn just when there are any" (unaffected: u32, can_update: u32, stuck: u32) {

@@ -61,6 +61,13 @@ test "a paste whose versions are those of its rows is taken" {
   expect figures(tab) == ["45,960", "44,430", "1,530"]
 }
 
+test "a paste that runs past the last row is refused, though its first rows fit" {
+  tab = open_customers()
+  paste_at(tab, "4.2", "4.2\t1\n3.8\t2\n3.0\t3\n")
+  expect tab.screen().contains("Nothing was pasted, since it doesn't fit here.")
+  expect tab.is_disabled("Undo")
+}
+
 // How a pasted line names its version, compared with the row that it lands on.
 type Naming = exact | with_v | shortest | next_row | unlisted | blank
 

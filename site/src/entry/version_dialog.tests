@@ -45,6 +45,18 @@ test "a version needs a number of its own" {
   expect tab.texts(css(".total"))[4..6] == ["11,250", "33,400"]
 }
 
+test "a version that's renumbered takes its new place in the table, on the cards and in the CSV" {
+  tab = open_form("Edit version 4.2")
+  tab.type("Version number", "4.10")
+  tab.click("Save")
+  go_to(tab, "Board")
+  expect tab.texts(css(".cohorts tbody strong"))[3..6] == ["5.1", "4.10", "4.9"]
+  expect tab.texts(css(".lane-announced .users"))[1] == "In 3.8, 4.10 · 12,560 customers"
+  tab.click("Download CSV")
+  expect tab.downloads()[0].text().lines()[1]
+    == `v4.10,0–1 years,600,update to 7.0,"Payments API v1, XML statements",2027-09`
+}
+
 test "a form that's canceled leaves nothing behind" {
   tab = open_form("Edit version 5.6")
   tab.click("TLS 1.1")
