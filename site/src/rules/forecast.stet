@@ -3,7 +3,7 @@
 import time { YearMonth }
 import ./assumptions { Assumptions, Percent }
 import ./impact { Split }
-import ./lemmas
+import ./lemmas/forecast_lemmas
 import ./plan { Plan }
 import ./promises
 
@@ -103,7 +103,12 @@ pub fn Forecast.new(plan: Plan, assumptions: Assumptions, today: YearMonth) -> F
   }
 
   proof if suggestion is :month(month) {
-    lemmas.releases_take_time(plan, assumptions, today, assumptions.counted_in.months_until(month))
+    forecast_lemmas.releases_take_time(
+      plan,
+      assumptions,
+      today,
+      assumptions.counted_in.months_until(month),
+    )
   }
 
   Forecast { split, exposed, points, now, suggestion }

@@ -2,7 +2,8 @@
 import time { YearMonth }
 import ./assumptions { Assumptions, CountMonth }
 import ./impact
-import ./lemmas
+import ./lemmas/alike_totals
+import ./lemmas/move_lemmas
 import ./plan { Feature, Plan }
 import ./promises
 import ./scenario { Scenario }
@@ -35,14 +36,14 @@ pub fn of_announcing(scenario: Scenario, feature_id: Int, today: CountMonth) -> 
   before = impact.split_all(scenario.plan)
   trial = scenario.with_move(feature_id, :announced, today: today)
   announced = impact.split_all(trial.plan)
-  proof lemmas.announcing_adds_its_users(plan, trial.plan, feature_id, today)
-  proof lemmas.retiring_more_strands_no_fewer(plan, trial.plan)
+  proof move_lemmas.announcing_adds_its_users(plan, trial.plan, feature_id, today)
+  proof move_lemmas.retiring_more_strands_no_fewer(plan, trial.plan)
   prove every after: Plan {
     if promises.is_moved(plan, after, feature_id, :announced, today) {
-      lemmas.are_alike(trial.plan, after)
+      alike_totals.are_alike(trial.plan, after)
     }
   } by {
-    lemmas.card_order_is_ignored(plan, trial.plan, after, feature_id, :announced, today)
+    alike_totals.card_order_is_ignored(plan, trial.plan, after, feature_id, :announced, today)
   }
 
   Effect {
@@ -161,9 +162,9 @@ pub fn of_switching_off(scenario: Scenario, feature_id: Int) -> impact.Split {
   trial = scenario.with_move(feature_id, :off)
   after = impact.split_at(trial.plan, :off)
   proof if is_announced {
-    lemmas.switching_off_adds_its_users(plan, trial.plan, feature_id)
-    lemmas.same_retirements_same_figures(plan, trial.plan)
-    lemmas.off_column_grows(
+    move_lemmas.switching_off_adds_its_users(plan, trial.plan, feature_id)
+    alike_totals.same_retirements_same_figures(plan, trial.plan)
+    move_lemmas.off_column_grows(
       plan,
       trial.plan,
       feature_id,
@@ -171,7 +172,7 @@ pub fn of_switching_off(scenario: Scenario, feature_id: Int) -> impact.Split {
       it => promises.affected(plan, it),
       it => promises.customers(it),
     )
-    lemmas.off_column_grows(
+    move_lemmas.off_column_grows(
       plan,
       trial.plan,
       feature_id,

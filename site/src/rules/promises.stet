@@ -7,6 +7,8 @@
 // - schedule: timeline.stet, schedule.stet and remedies.stet
 // - mailings: mailing.stet
 // - edits: plan.stet and scenario.stet
+//
+// The folder lemmas/ has only the steps of those claims' proofs, and adds no rule.
 import time { YearMonth }
 import ./assumptions { Assumptions, CountMonth, Updates }
 import ./phones { PhoneAge }

@@ -3,11 +3,11 @@ import time { YearMonth }
 import ./assumptions { Assumptions, CountMonth }
 import ./forecast { horizon }
 import ./impact
+import ./lemmas/alike_finish
 import ./phones { Count, PhoneAge }
 import ./plan { Feature, Plan }
 import ./promises
 import ./scenario { Scenario }
-import ./timing_lemmas
 
 // Each month here is the headline once the change is made.
 pub type Remedy =
@@ -95,10 +95,10 @@ fn keeping(scenario: Scenario, feature: Feature, today: CountMonth) -> Remedy? {
   kept = scenario.with_move(feature.id, :supported)
   prove every after: Plan {
     if promises.is_moved(scenario.plan, after, feature.id, :supported, none) {
-      timing_lemmas.finish_alike(kept.plan, after, scenario.assumptions, today)
+      alike_finish.finish_alike(kept.plan, after, scenario.assumptions, today)
     }
   } by {
-    timing_lemmas.kept_boards_finish_alike(
+    alike_finish.kept_boards_finish_alike(
       scenario.plan, kept.plan, after, feature.id, scenario.assumptions, today,
     )
   }
@@ -132,11 +132,11 @@ fn releasing_for(scenario: Scenario, oldest_phone: PhoneAge, today: CountMonth) 
   released = try scenario.with_release(oldest_phone)
   prove every after: Plan {
     if promises.is_released(scenario.plan, after, oldest_phone) {
-      timing_lemmas.finish_alike(released.plan, after, scenario.assumptions, today)
+      alike_finish.finish_alike(released.plan, after, scenario.assumptions, today)
         and promises.all_stuck(released.plan) == promises.all_stuck(after)
     }
   } by {
-    timing_lemmas.released_boards_finish_alike(
+    alike_finish.released_boards_finish_alike(
       scenario.plan, released.plan, after, oldest_phone, scenario.assumptions, today,
     )
   }

@@ -2,10 +2,10 @@
 import time { YearMonth }
 import ./assumptions { Assumptions, CountMonth }
 import ./forecast { Forecast, horizon }
+import ./lemmas/placing_lemmas
 import ./plan { Feature, Plan }
 import ./promises
 import ./timeline { Slot, Timeline }
-import ./timing_lemmas
 
 // Why a card has no month.
 pub type Lack = counts_too_old | long_notice | over_limit
@@ -104,7 +104,7 @@ pub fn Schedule.new(plan: Plan, assumptions: Assumptions, today: CountMonth) -> 
 
   timeline = place_all(plan, assumptions, today)
   figures = timeline.figures()
-  proof timing_lemmas.schedule_is_sound(plan, assumptions, today, timeline.slots)
+  proof placing_lemmas.schedule_is_sound(plan, assumptions, today, timeline.slots)
   entries = entries_of(timeline.slots, figures, assumptions, today)
   headline = headline_of(entries)
   proof headline_is_the_boards(plan, assumptions, today, timeline.slots, figures, entries, headline)
@@ -124,7 +124,7 @@ pub proof fn headline_is_as_it_was(plan: Plan, assumptions: Assumptions, today: 
       :month(month) => Headline.month(month)
     }
 
-  timing_lemmas.finish_is_the_first_safe(plan, assumptions, today)
+  placing_lemmas.finish_is_the_first_safe(plan, assumptions, today)
   if Schedule(plan, assumptions, today).headline is :month(month) {
     ahead = assumptions.counted_in.months_until(month)
     prove promises.is_first_safe(plan, assumptions, today, month)
@@ -241,7 +241,7 @@ proof fn headline_is_the_boards(
   entries: [Entry],
   headline: Headline,
 ) {
-  require timing_lemmas.are_sound(plan, assumptions, today, slots)
+  require placing_lemmas.are_sound(plan, assumptions, today, slots)
   require figures.size == horizon + 1
   require every ahead, figure in figures {
     figure == promises.figure(plan, assumptions, today, slots, ahead)
@@ -266,7 +266,7 @@ proof fn headline_is_the_boards(
     ahead = assumptions.counted_in.months_until(month)
 
     if slots.first_where(it => it.feature.stage == :announced and it.ahead == ahead) is some(last) {
-      timing_lemmas.last_month_is_the_finish(plan, assumptions, today, slots, last, ahead)
+      placing_lemmas.last_month_is_the_finish(plan, assumptions, today, slots, last, ahead)
     }
   }
 
@@ -276,7 +276,7 @@ proof fn headline_is_the_boards(
         not promises.has_notice_ended(assumptions, today, slot.feature, promises.last_month)
       }
     } by {
-      timing_lemmas.only_notice_is_in_the_way(plan, assumptions, today, slots, slot)
+      placing_lemmas.only_notice_is_in_the_way(plan, assumptions, today, slots, slot)
     }
   }
 }
@@ -366,7 +366,7 @@ fn earliest(timeline: Timeline, today: CountMonth, feature: Feature) -> Int? {
     promises.fits(timeline.plan, assumptions, today, timeline.slots, feature, month)
       == (ahead <= month)
   } by {
-    timing_lemmas.fitting_is_staying_within(
+    placing_lemmas.fitting_is_staying_within(
       timeline.plan, assumptions, today, timeline.slots, feature, figures, month,
     )
   }

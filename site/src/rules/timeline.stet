@@ -7,11 +7,11 @@ import ./app_store { AppStore }
 import ./assumptions { Assumptions, Percent }
 import ./forecast { horizon }
 import ./impact
-import ./lemmas
+import ./lemmas/figure_lemmas
+import ./lemmas/forecast_lemmas
 import ./phones { Count, PhoneAge }
 import ./plan { Feature, Plan }
 import ./promises
-import ./timing_lemmas
 import ./version { Version }
 
 // A feature goes off this many months after the count. If that's none, it hasn't been placed.
@@ -164,13 +164,13 @@ pub fn Timeline.figures(self) -> List<Int> {
 
 fn Timeline.figure(self, ahead: Int, able: Int, held: Int, stuck: Int) -> Int {
   require 0 <= ahead <= horizon and able >= 0 and held >= 0 and stuck >= 0
-  claim result == timing_lemmas.projected(@plan, @assumptions, @today, ahead, able, held, stuck)
+  claim result == promises.projected(@plan, @assumptions, @today, ahead, able, held, stuck)
 
   now = max(0, @assumptions.counted_in.months_until(@today))
   held_stuck = if @did_new_phones_help { 0 } else { stuck }
   waiting = forecast.dwindle(able + held, @pace, held, now)[ahead]
   no_way_out = forecast.dwindle(stuck, @replacement, held_stuck, now)[ahead]
-  proof lemmas.months_add_up(stuck, @replacement.units, now, ahead)
+  proof forecast_lemmas.months_add_up(stuck, @replacement.units, now, ahead)
   waiting + no_way_out
 }
 
@@ -200,7 +200,7 @@ fn Timeline.reached(self, group: Group) -> List<Int> {
   }
 
   prove every ahead in 0..=horizon { promises.all_reached(@plan, @slots, ahead, group) >= 0 } by {
-    timing_lemmas.reached_are_members(@plan, @slots, ahead, group)
+    figure_lemmas.reached_are_members(@plan, @slots, ahead, group)
   }
 
   List.filled_by(horizon + 1, ahead => joining[..ahead + 1].sum())

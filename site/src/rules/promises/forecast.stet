@@ -59,6 +59,26 @@ pub spec fn left_after(start: Int, per_thousand: Int, months: Int) -> Int {
   before - before * per_thousand / 1000
 }
 
+// How many are stranded this many months after the count, out of three groups of these sizes.
+pub spec fn projected(
+  plan: Plan,
+  assumptions: Assumptions,
+  today: YearMonth,
+  ahead: Int,
+  able: Int,
+  held: Int,
+  stuck: Int,
+) -> Int {
+  now = elapsed(assumptions, today)
+  replacement = if newest_uses_retired(plan) { 0 } else { assumptions.replacement.units }
+  start = if newest_at_count_uses_retired(plan) { now } else { 0 }
+  left_after(
+    left_after(able, pace(assumptions), min(ahead, now)) + held,
+    pace(assumptions),
+    ahead - now,
+  ) + left_after(stuck, replacement, ahead - start)
+}
+
 // Those who could update and are expected not to have, this many months after the count. Any who
 // need a release, or may have taken an unsafe update, only join the others from this month on.
 pub spec fn still_waiting(

@@ -1,16 +1,16 @@
-// Facts about the definitions in promises.stet, which the proofs of the trial boards share.
+// Steps for the proofs about trial boards, in moves.stet and remedies.stet. The code tries one
+// board, and the team may end up with another, so these show that the two have the same totals.
 import time { YearMonth }
-import ./assumptions { Assumptions, CountMonth }
-import ./phones { PhoneAge }
-import ./plan { Plan, Stage }
-import ./promises {
+import ../assumptions { Assumptions, CountMonth }
+import ../phones { PhoneAge }
+import ../plan { Plan, Stage }
+import ../promises {
   able_at_count, able_to_update, affected, all_able_at_count, all_able_to_update, all_affected,
-  all_exposed, all_once_exposed, all_stuck, customers, elapsed, exposed, has_announced,
-  has_safe_month, has_safe_offer, has_unsafe_offer, is_at, is_first_safe, is_moved, is_released,
-  left_after, needing_release, newest_at_count_uses_retired, newest_uses_retired, once_exposed,
-  out_at_count, pace, stranded, uses_off, uses_retired,
+  all_exposed, all_once_exposed, exposed, has_announced, has_safe_month, has_safe_offer,
+  has_unsafe_offer, is_first_safe, is_moved, is_released, last_month, newest_at_count_uses_retired,
+  newest_uses_retired, once_exposed, out_at_count, stranded, uses_retired,
 }
-import ./version { Version }
+import ../version { Version }
 
 // The two boards agree on all that a forecast rests on.
 pub spec fn are_alike(a: Plan, b: Plan) -> Bool {
@@ -36,7 +36,7 @@ pub proof fn alike_boards_get_one_month(
     is_first_safe(a, assumptions, today, month) == is_first_safe(b, assumptions, today, month)
   }
 
-  prove every ahead in 0..=promises.last_month {
+  prove every ahead in 0..=last_month {
     stranded(a, assumptions, today, ahead) == stranded(b, assumptions, today, ahead)
   }
 }
@@ -107,66 +107,6 @@ pub proof fn card_order_is_ignored(
   same_retirements_same_figures(a, b)
 }
 
-pub proof fn announcing_adds_its_users(before: Plan, after: Plan, id: Int, today: CountMonth?) {
-  require is_moved(before, after, id, :announced, today)
-
-  spec added = before.versions.filter(it => it.uses.has(id) and not uses_retired(before, it))
-  claim every version in before.versions {
-    uses_retired(after, version)
-      == (uses_retired(before, version) or (before.has_feature(id) and version.uses.has(id)))
-  }
-
-  claim if before.has_feature(id) {
-    all_affected(after) == all_affected(before) + added.sum(it => customers(it))
-  }
-}
-
-pub proof fn switching_off_adds_its_users(before: Plan, after: Plan, id: Int) {
-  require is_moved(before, after, id, :off, none)
-  require any feature in before.features { feature.id == id and feature.stage == :announced }
-  claim every version in before.versions {
-    uses_retired(after, version) == uses_retired(before, version)
-      and uses_off(after, version) == (uses_off(before, version) or version.uses.has(id))
-      and (if version.uses.has(id) { uses_retired(before, version) })
-  }
-}
-
-// Any count over the Off column grows by just the versions that join it.
-pub proof fn off_column_grows(
-  before: Plan,
-  after: Plan,
-  id: Int,
-  now: fn(Version) -> Int,
-  was: fn(Version) -> Int,
-  added: fn(Version) -> Int,
-) {
-  require after.versions == before.versions
-  require every it in before.versions {
-    uses_off(after, it) == (uses_off(before, it) or it.uses.has(id))
-      and now(it) == was(it)
-      and (if it.uses.has(id) { added(it) == was(it) })
-  }
-
-  claim after.versions.filter(it => is_at(after, it, :off)).sum(now)
-    == before.versions.filter(it => is_at(before, it, :off)).sum(was)
-      + before.versions.filter(it => it.uses.has(id) and not uses_off(before, it)).sum(added)
-}
-
-pub proof fn retiring_more_strands_no_fewer(before: Plan, after: Plan) {
-  require before.versions == after.versions
-  require every version in before.versions {
-    if uses_retired(before, version) { uses_retired(after, version) }
-  }
-
-  claim all_affected(after) >= all_affected(before)
-  claim all_stuck(after) >= all_stuck(before)
-
-  prove every version in before.versions {
-    affected(after, version) - able_to_update(after, version)
-      >= affected(before, version) - able_to_update(before, version)
-  }
-}
-
 // A release is what's offered on every phone that it runs on, and changes nothing for the others.
 pub proof fn offers_after_release(
   before: Plan,
@@ -212,46 +152,4 @@ pub proof fn releases_are_alike(before: Plan, a: Plan, b: Plan, oldest_phone: Ph
     same_retirements_same_offers(a, b, out_at_count(before), version)
     same_offers_same_figures(a, b, version)
   }
-}
-
-pub proof fn larger_group_leaves_more(fewer: Int, more: Int, per_thousand: Int, months: Int) {
-  require 0 <= fewer <= more and 0 <= per_thousand <= 1000
-  decreases max(months, 0)
-  claim left_after(fewer, per_thousand, months) <= left_after(more, per_thousand, months)
-
-  if months > 0 {
-    larger_group_leaves_more(fewer, more, per_thousand, months - 1)
-  }
-}
-
-pub proof fn months_add_up(start: Int, per_thousand: Int, now: Int, months: Int) {
-  require now >= 0
-  decreases max(months, 0)
-  claim left_after(left_after(start, per_thousand, min(months, now)), per_thousand, months - now)
-    == left_after(start, per_thousand, months)
-
-  if months > now { months_add_up(start, per_thousand, now, months - 1) }
-}
-
-// Those who need a release would leave this many stranded, even if they were the only ones.
-pub proof fn releases_take_time(
-  plan: Plan,
-  assumptions: Assumptions,
-  today: YearMonth,
-  ahead: Int,
-) {
-  require 0 <= needing_release(plan) <= all_able_to_update(plan) and all_stuck(plan) >= 0
-  require all_exposed(plan) >= 0 and all_once_exposed(plan) >= 0
-
-  spec now = elapsed(assumptions, today)
-  claim left_after(needing_release(plan), pace(assumptions), ahead - now)
-    <= stranded(plan, assumptions, today, ahead)
-
-  others = left_after(all_able_at_count(plan), pace(assumptions), min(ahead, now))
-  larger_group_leaves_more(
-    needing_release(plan),
-    others + needing_release(plan) + all_once_exposed(plan),
-    pace(assumptions),
-    ahead - now,
-  )
 }
