@@ -103,7 +103,7 @@ fn reason(assumptions: Assumptions, forecast: Forecast, schedule: Schedule) -> T
     }
     :at_risk => {
       names = names_where(schedule, it => it.is_at_risk())
-      why = if forecast.suggestion is :counts_too_old {
+      why = if forecast.is_outrun() {
         "The counts are {age_of_counts(assumptions)}"
       } else if names.size == 1 {
         "Its card says why."
@@ -118,9 +118,7 @@ fn reason(assumptions: Assumptions, forecast: Forecast, schedule: Schedule) -> T
     // The limit, the notice or both may be to blame.
     :no_safe_month => {
       var causes = List<Text>()
-      if forecast.suggestion is :over_limit(obstacle) {
-        causes.push(blame(obstacle, assumptions, forecast))
-      }
+      if forecast.obstacle is some(obstacle) { causes.push(blame(obstacle, assumptions, forecast)) }
 
       names = names_where(schedule, it => it is :no_month(:long_notice))
       if not names.is_empty() {

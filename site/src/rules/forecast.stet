@@ -1,5 +1,5 @@
-// Projects who would be stranded in each coming month if all that's announced were off, and finds
-// the first month that the limit allows for that. schedule.stet gives each feature its own.
+// Projects who would be stranded in each coming month if all that's announced were off. It suggests
+// no month: schedule.stet does that.
 import time { YearMonth }
 import ./assumptions { Assumptions, Percent }
 import ./impact { Split }
@@ -16,10 +16,8 @@ pub data Point { waiting: Int, stuck: Int }
 
 pub fn Point.stranded(self) -> Int { @waiting + @stuck }
 
-// Why no month is within the limit.
+// Why even the forecast's last month is over the limit.
 pub type Obstacle = old_phones | no_pace | slow_pace
-
-pub type Suggestion = nothing_announced | counts_too_old | over_limit(Obstacle) | month(YearMonth)
 
 pub data Forecast {
   split: Split,
@@ -29,38 +27,28 @@ pub data Forecast {
   points: List<Point>,
   // This month's place among the points, which is past their end if the count is very old.
   now: Int,
-  suggestion: Suggestion,
+  obstacle: Obstacle?,
+}
+
+// The counts are so old that the forecast ends before this month.
+pub fn Forecast.is_outrun(self) -> Bool {
+  claim result == (@now > promises.last_month)
+
+  @now > horizon
 }
 
 pub fn Forecast.new(plan: Plan, assumptions: Assumptions, today: YearMonth) -> Forecast {
   spec limit = assumptions.limit
   spec elapsed = promises.elapsed(assumptions, today)
 
-  // The brief's rule. No earlier month would do, and none is withheld.
-  claim if result.suggestion is :month(month) {
-    promises.is_first_safe(plan, assumptions, today, month)
+  // There's an obstacle just when no month would do, and it's the true one.
+  claim (result.obstacle is none)
+    == (promises.stranded(plan, assumptions, today, promises.last_month) <= limit)
+  claim if promises.has_announced(plan) and elapsed <= promises.last_month {
+    (result.obstacle is none) == promises.has_safe_month(plan, assumptions, today)
   }
 
-  claim (result.suggestion is :month(_)) == promises.has_safe_month(plan, assumptions, today)
-
-  // The harm: however fast others update, waiting does nothing for a phone that's too old, or for
-  // anyone who's offered a retired feature.
-  claim if result.suggestion is :month(_) and assumptions.replacement == 0 {
-    promises.all_stuck(plan) + promises.all_exposed(plan) <= limit
-  }
-
-  // The harm: nobody is taken to have already installed a version that may not be out.
-  claim if result.suggestion is :month(month) {
-    months_left = assumptions.counted_in.months_until(month) - elapsed
-    promises.left_after(promises.needing_release(plan), promises.pace(assumptions), months_left)
-      <= limit
-  }
-
-  // When there's no month, the reason is the true one.
-  claim (result.suggestion is :nothing_announced) == not promises.has_announced(plan)
-  claim (result.suggestion is :counts_too_old)
-    == (promises.has_announced(plan) and elapsed > promises.last_month)
-  claim if result.suggestion is :over_limit(obstacle) {
+  claim if result.obstacle is some(obstacle) {
     stuck_at_end = promises.still_stuck(plan, assumptions, today, promises.last_month)
     match obstacle {
       :old_phones =>
@@ -90,28 +78,14 @@ pub fn Forecast.new(plan: Plan, assumptions: Assumptions, today: YearMonth) -> F
     points[ahead].stranded() == promises.stranded(plan, assumptions, today, ahead)
   }
 
-  suggestion: Suggestion = if not plan.features.any(it => it.stage == :announced) {
-    :nothing_announced
-  } else if now > horizon {
-    :counts_too_old
-  } else if first_within(points, now, assumptions.limit) is some(ahead) {
-    :month(assumptions.month(ahead))
-  } else if points[horizon].stuck > assumptions.limit {
-    :over_limit(:old_phones)
-  } else {
-    :over_limit(if assumptions.pace() == 0 { :no_pace } else { :slow_pace })
-  }
+  obstacle = obstacle_at(points[horizon], assumptions)
+  Forecast { split, exposed, points, now, obstacle }
+}
 
-  proof if suggestion is :month(month) {
-    forecast_lemmas.releases_take_time(
-      plan,
-      assumptions,
-      today,
-      assumptions.counted_in.months_until(month),
-    )
-  }
-
-  Forecast { split, exposed, points, now, suggestion }
+fn obstacle_at(last: Point, assumptions: Assumptions) -> Obstacle? {
+  if last.stranded() <= assumptions.limit { return none }
+  if last.stuck > assumptions.limit { return :old_phones }
+  if assumptions.pace() == 0 { :no_pace } else { :slow_pace }
 }
 
 // A new phone gets the newest version, which only helps if that avoids every retired feature.
@@ -187,12 +161,4 @@ pub fn dwindle(group: Int, rate: Percent, held: Int, now: Int) -> List<Int> {
   }
 
   months
-}
-
-fn first_within(points: [Point], from: Int, limit: Int) -> Int? {
-  for ahead in from..points.size {
-    if points[ahead].stranded() <= limit { return ahead }
-  }
-
-  none
 }

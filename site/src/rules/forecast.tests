@@ -1,6 +1,7 @@
-import ./assumptions { Updates }
+import ./assumptions { CountMonth, Updates }
 import ./helpers { Drawn, Few, drawn_plan, login, month, payments, plan_of, release }
 import ./phones { Count, PhoneAge }
+import ./schedule { Headline, Schedule }
 
 // With Login announced, 1,000 customers can update and 40 can't.
 fn announced_plan() -> Plan {
@@ -19,8 +20,15 @@ fn halving(limit: Count) -> Assumptions {
   assumptions
 }
 
-fn suggest(assumptions: Assumptions, today: Str = "2027-01") -> Suggestion {
-  Forecast(announced_plan(), assumptions, month(today)).suggestion
+// There's no notice and there are no dates, so the forecast alone decides this.
+fn headline(assumptions: Assumptions, today: CountMonth = month("2027-01")) -> Headline {
+  Schedule(announced_plan(), assumptions, today).headline
+}
+
+// Why there's no safe month.
+fn obstacle(assumptions: Assumptions) -> Obstacle? {
+  expect headline(assumptions) == :no_safe_month
+  Forecast(announced_plan(), assumptions, month("2027-01")).obstacle
 }
 
 test "those who can update dwindle, rounding against the plan, and the stuck stay" {
@@ -30,23 +38,26 @@ test "those who can update dwindle, rounding against the plan, and the stuck sta
 }
 
 test "a month that's exactly on the limit will do, and one that's over by one won't" {
-  expect suggest(halving(165)) == :month(month("2027-04"))
-  expect suggest(halving(164)) == :month(month("2027-05"))
-  expect suggest(halving(1040)) == :month(month("2027-01"))
+  expect headline(halving(165)) == :month(month("2027-04"))
+  expect headline(halving(164)) == :month(month("2027-05"))
+  expect headline(halving(1040)) == :month(month("2027-01"))
+
+  // The last month has 41.
+  expect Forecast(announced_plan(), halving(41), month("2027-01")).obstacle is none
 }
 
 test "no month is suggested while more are stuck than the limit allows" {
-  expect suggest(halving(39)) == :over_limit(:old_phones)
+  expect obstacle(halving(39)) == :old_phones
 }
 
 test "the pace is to blame once the stuck alone are within the limit" {
   // Half of the last customer never updates.
-  expect suggest(halving(40)) == :over_limit(:slow_pace)
-  expect suggest(Assumptions { ..halving(40), history: Map() }) == :over_limit(:no_pace)
+  expect obstacle(halving(40)) == :slow_pace
+  expect obstacle(Assumptions { ..halving(40), history: Map() }) == :no_pace
 
   // New phones leave one of the 40 stuck.
-  expect suggest(Assumptions { ..halving(1), replacement: 50 }) == :over_limit(:slow_pace)
-  expect suggest(Assumptions { ..halving(0), replacement: 50 }) == :over_limit(:old_phones)
+  expect obstacle(Assumptions { ..halving(1), replacement: 50 }) == :slow_pace
+  expect obstacle(Assumptions { ..halving(0), replacement: 50 }) == :old_phones
 }
 
 test "new phones free the stuck, unless the newest version is retired too" {
@@ -86,18 +97,21 @@ test "past new phones count only if the newest version at the count was safe" {
 }
 
 test "a month is never in the past, before the count or beyond the forecast" {
-  expect suggest(halving(165), today: "2027-09") == :month(month("2027-09"))
-  expect suggest(halving(5000), today: "2020-01") == :month(month("2027-01"))
-  expect suggest(halving(165), today: "2030-01") == :month(month("2030-01"))
-  expect suggest(halving(165), today: "2030-02") == :counts_too_old
-  expect suggest(halving(165), today: "9999-12") == :counts_too_old
+  expect headline(halving(165), today: month("2027-09")) == :month(month("2027-09"))
+  expect headline(halving(5000), today: month("2020-01")) == :month(month("2027-01"))
+  expect headline(halving(165), today: month("2030-01")) == :month(month("2030-01"))
+  expect headline(halving(165), today: month("2030-02")) == :counts_too_old
+  expect headline(halving(165), today: month("9000-12")) == :counts_too_old
+  expect ["2030-01", "2030-02", "9999-12"].map(today => {
+    Forecast(announced_plan(), halving(165), month(today)).is_outrun()
+  }) == [false, true, true]
 }
 
 test "there's nothing to schedule until a feature is announced" {
-  expect Forecast(Plan(), halving(0), month("2027-01")).suggestion == :nothing_announced
+  expect Schedule(Plan(), halving(0), month("2027-01")).headline == :nothing_announced
   var plan = announced_plan()
   plan.move_feature(login, :off)
-  expect Forecast(plan, halving(5000), month("2027-01")).suggestion == :nothing_announced
+  expect Schedule(plan, halving(5000), month("2027-01")).headline == :nothing_announced
 }
 
 // Follows each group by itself, with none of the real code's helpers. Only the first feature is

@@ -69,7 +69,7 @@ const first_release = `{"plan":{"features":[{"id":1,"name":"Login","stage":"anno
 
 test "a board from the first release opens, and no new feature inherits its stray tick" {
   var scenario = read_board(first_release) else panic("it was refused")
-  expect scenario.forecast(month("2027-01")).suggestion == :month(month("2027-04"))
+  expect scenario.schedule(month("2027-01")).headline == :month(month("2027-04"))
   expect scenario.plan.add_feature("Telex") == 3
   expect scenario.plan.versions.map(it => it.uses) == [[1], [2]]
 }

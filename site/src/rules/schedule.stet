@@ -1,7 +1,8 @@
 // Gives each announced feature its own month, and says whether the dates that were given hold.
 import time { YearMonth }
 import ./assumptions { Assumptions, CountMonth }
-import ./forecast { Forecast, horizon }
+import ./forecast { horizon }
+import ./lemmas/forecast_lemmas
 import ./lemmas/placing_lemmas
 import ./plan { Feature, Plan }
 import ./promises
@@ -66,7 +67,8 @@ pub fn Schedule.new(plan: Plan, assumptions: Assumptions, today: CountMonth) -> 
       })
   }
 
-  // The harm: once a suggested month has come, no month is over the limit, whatever goes later.
+  // The brief's rule: once a suggested month has come, no month is over the limit, whatever goes
+  // later.
   claim every entry in result.entries {
     if entry.timing is :suggested(month) {
       every later in assumptions.counted_in.months_until(month)..=promises.last_month {
@@ -111,25 +113,53 @@ pub fn Schedule.new(plan: Plan, assumptions: Assumptions, today: CountMonth) -> 
   Schedule { slots: timeline.slots, figures, entries, headline }
 }
 
-// With no notice and no dates, the headline is the one month that the forecast gives for
-// everything.
-pub proof fn headline_is_as_it_was(plan: Plan, assumptions: Assumptions, today: CountMonth) {
+// With no notice and no dates, the headline is the first month in which all that's announced could
+// be off within the limit. No earlier month would do, and none is withheld.
+pub proof fn limit_alone_sets_the_headline(
+  plan: Plan,
+  assumptions: Assumptions,
+  today: CountMonth,
+) {
+  spec headline = Schedule(plan, assumptions, today).headline
+  spec is_too_old = promises.elapsed(assumptions, today) > promises.last_month
+
   require assumptions.notice == 0
   require every feature in plan.features { not promises.is_dated(feature) }
-  claim Schedule(plan, assumptions, today).headline
-    == match Forecast(plan, assumptions, today).suggestion {
-      :nothing_announced => Headline.nothing_announced
-      :counts_too_old => Headline.counts_too_old
-      :over_limit(_) => Headline.no_safe_month
-      :month(month) => Headline.month(month)
-    }
+
+  claim if headline is :month(month) { promises.is_first_safe(plan, assumptions, today, month) }
+  claim (headline is :month(_)) == promises.has_safe_month(plan, assumptions, today)
+  claim (headline is :nothing_announced) == not promises.has_announced(plan)
+  claim (headline is :counts_too_old) == (promises.has_announced(plan) and is_too_old)
+  claim headline is not :at_risk
 
   placing_lemmas.finish_is_the_first_safe(plan, assumptions, today)
-  if Schedule(plan, assumptions, today).headline is :month(month) {
-    ahead = assumptions.counted_in.months_until(month)
-    prove promises.is_first_safe(plan, assumptions, today, month)
-    prove promises.stranded(plan, assumptions, today, ahead) <= assumptions.limit
+}
+
+// The harm: the headline's month never counts on people who have no way to move by then.
+pub proof fn headline_waits_for_those_left(
+  plan: Plan,
+  assumptions: Assumptions,
+  today: CountMonth,
+  month: YearMonth,
+) {
+  spec ahead = assumptions.counted_in.months_until(month)
+  spec months_left = ahead - promises.elapsed(assumptions, today)
+
+  require Schedule(plan, assumptions, today).headline == :month(month)
+
+  // However fast others update, waiting does nothing for a phone that's too old, or for anyone
+  // who's offered a retired feature.
+  claim if assumptions.replacement == 0 {
+    promises.all_stuck(plan) + promises.all_exposed(plan) <= assumptions.limit
   }
+
+  // Nobody is taken to have already installed a version that may not be out.
+  claim promises.left_after(promises.needing_release(plan), promises.pace(assumptions), months_left)
+    <= assumptions.limit
+
+  prove promises.stranded(plan, assumptions, today, ahead) <= assumptions.limit
+  forecast_lemmas.groups_are_the_forecasts(plan)
+  forecast_lemmas.releases_take_time(plan, assumptions, today, ahead)
 }
 
 spec fn describes(

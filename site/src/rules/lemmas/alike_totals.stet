@@ -1,6 +1,5 @@
 // Steps for the proofs about trial boards, in moves.stet and remedies.stet. The code tries one
 // board, and the team may end up with another, so these show that the two have the same totals.
-import time { YearMonth }
 import ../assumptions { Assumptions, CountMonth }
 import ../phones { PhoneAge }
 import ../plan { Plan, Stage }
@@ -22,23 +21,6 @@ pub spec fn are_alike(a: Plan, b: Plan) -> Bool {
     and newest_uses_retired(a) == newest_uses_retired(b)
     and newest_at_count_uses_retired(a) == newest_at_count_uses_retired(b)
     and has_announced(a) == has_announced(b)
-}
-
-pub proof fn alike_boards_get_one_month(
-  a: Plan,
-  b: Plan,
-  assumptions: Assumptions,
-  today: YearMonth,
-) {
-  require are_alike(a, b)
-  claim has_safe_month(a, assumptions, today) == has_safe_month(b, assumptions, today)
-  claim every month: YearMonth {
-    is_first_safe(a, assumptions, today, month) == is_first_safe(b, assumptions, today, month)
-  }
-
-  prove every ahead in 0..=last_month {
-    stranded(a, assumptions, today, ahead) == stranded(b, assumptions, today, ahead)
-  }
 }
 
 // On each phone, this version is offered the same kind of update on both boards.

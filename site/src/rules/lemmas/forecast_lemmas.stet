@@ -138,12 +138,15 @@ pub proof fn releases_take_time(
   today: YearMonth,
   ahead: Int,
 ) {
-  require 0 <= needing_release(plan) <= all_able_to_update(plan) and all_stuck(plan) >= 0
-  require all_exposed(plan) >= 0 and all_once_exposed(plan) >= 0
-
   spec now = elapsed(assumptions, today)
   claim left_after(needing_release(plan), pace(assumptions), ahead - now)
     <= stranded(plan, assumptions, today, ahead)
+
+  groups_are_the_forecasts(plan)
+  prove every version in plan.versions {
+    able_at_count(plan, version) <= able_to_update(plan, version)
+      and once_exposed(plan, version) >= 0
+  }
 
   others = left_after(all_able_at_count(plan), pace(assumptions), min(ahead, now))
   larger_group_leaves_more(

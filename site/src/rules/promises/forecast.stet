@@ -118,7 +118,7 @@ pub spec fn elapsed(assumptions: Assumptions, today: YearMonth) -> Int {
   max(0, assumptions.counted_in.months_until(today))
 }
 
-// The brief's rule: the month is within the limit, as is every later one in view. It hasn't passed.
+// The month is within the limit, as is every later one in view. It hasn't passed.
 pub spec fn is_safe(
   plan: Plan,
   assumptions: Assumptions,
