@@ -92,19 +92,27 @@ test "no control replaces a team's board until they've agreed, and could save it
   expect saved_board(tab) == chat_board()
 }
 
-type Held = empty | bank | older_bank | bank_without_note | feature | version | limit | moved_card
+type Contents =
+  | empty
+  | bank
+  | older_bank
+  | bank_without_note
+  | feature
+  | version
+  | limit
+  | moved_card
 
 test "it asks just when there's work to lose, even work that another tab has only just saved" {
   set_time_limit(120s)
-  held = each(Held.all)
+  contents = each(Contents.all)
   today = month("2027-03")
-  var board = if held is :empty | :feature | :version {
+  var board = if contents is :empty | :feature | :version {
     Scenario.blank(today)
   } else {
     example.bank(today)
   }
 
-  match held {
+  match contents {
     :bank => {}
     :older_bank => board = example.bank(month("2026-03"))
     :bank_without_note => board.is_example = false
@@ -117,7 +125,7 @@ test "it asks just when there's work to lose, even work that another tab has onl
   tab = open_tab("/")
   tab.store(:local, "retirement-board", json.encode(board), is_heard: false)
   blank = begin_replacing(tab, :own_board)
-  has_work = held is :feature | :version | :limit | :moved_card
+  has_work = contents is :feature | :version | :limit | :moved_card
   expect tab.is_visible("Replace this board?") == has_work
   expect saved_board(tab) == if has_work { board } else { blank }
 }

@@ -1,13 +1,13 @@
 // What the forecast rests on. Each figure leads to the place where it's entered.
-import ../rules/forecast
 import ../rules/impact
 import ../rules/scenario { Scenario }
+import ../rules/timeline
 import ../sections { Section }
 import ../words
 
 pub view Basis(scenario: Scenario) {
   assumptions = scenario.assumptions
-  replacement = forecast.useful_replacement(scenario.plan, assumptions)
+  replacement = timeline.useful_replacement(scenario.plan, assumptions)
   needing_release = impact.needing_release(scenario.plan)
   once_exposed = impact.once_exposed(scenario.plan)
 

@@ -3,11 +3,11 @@ import locale
 import time { YearMonth }
 import ../refusals
 import ../rules/assumptions { CountMonth, longest_notice }
-import ../rules/forecast { horizon }
 import ../rules/moves
 import ../rules/plan { Feature }
 import ../rules/scenario { Scenario }
 import ../rules/schedule { Risks, Timing }
+import ../rules/timeline { horizon }
 import ../state
 import ../words
 

@@ -1,8 +1,9 @@
 // A bar for each month, of those whom a shutdown then would strand, against the team's limit.
 import locale
 import ../rules/assumptions { Assumptions }
-import ../rules/forecast { Forecast, Point, horizon }
+import ../rules/forecast { Forecast }
 import ../rules/schedule { Headline }
+import ../rules/timeline { Point, horizon }
 import ../words
 
 // These are in the drawing's own units.
@@ -56,7 +57,7 @@ pub view Chart(assumptions: Assumptions, forecast: Forecast, headline: Headline)
         "{words.short_month(assumptions.month(@chosen))}: {locale.number(point.stranded())} stranded"
       </strong>
       <span class="key can-update">"{locale.number(point.waiting)} yet to update"</span>
-      <span class="key stuck">"{locale.number(point.stuck)} can't"</span>
+      <span class="key stuck">"{locale.number(point.no_way_out)} can't"</span>
       <span class="key limit-key">"Limit"</span>
     </figcaption>
   </figure>
@@ -80,7 +81,7 @@ view Axes(assumptions: Assumptions, ceiling: Int) {
 }
 
 view Bar(ahead: Int, point: Point, ceiling: Int, is_past: Bool) {
-  stuck_top = y_of(point.stuck, ceiling)
+  waiting_foot = y_of(point.no_way_out, ceiling)
   whole_top = y_of(point.stranded(), ceiling)
 
   <g class="bar" class.past={is_past}>
@@ -89,14 +90,14 @@ view Bar(ahead: Int, point: Point, ceiling: Int, is_past: Bool) {
       x={x_of(ahead)}
       y={whole_top}
       width={bar_width}
-      height={stuck_top - whole_top}
+      height={waiting_foot - whole_top}
     />
     <rect
       class="stuck-part"
       x={x_of(ahead)}
-      y={stuck_top}
+      y={waiting_foot}
       width={bar_width}
-      height={bottom - stuck_top}
+      height={bottom - waiting_foot}
     />
   </g>
 }

@@ -4,8 +4,9 @@ import ../entry/pasting { NumberField }
 import ../entry/typed_count
 import ../refusals
 import ../rules/assumptions { Assumptions, Notice, longest_notice }
-import ../rules/forecast { Forecast, Obstacle, horizon }
+import ../rules/forecast { Forecast, Obstacle }
 import ../rules/schedule { Headline, Schedule, Timing }
+import ../rules/timeline { horizon }
 import ../state
 import ../words
 

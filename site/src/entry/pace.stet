@@ -8,7 +8,7 @@ import extra/data_table/grid
 import ../columns
 import ../refusals
 import ../rules/assumptions { Updates }
-import ../rules/forecast
+import ../rules/timeline
 import ../state
 import ../words
 import ./pasting { CheckedPastes, NumberField }
@@ -142,7 +142,7 @@ view Replacement() {
       "Percent who replace it each month"
       <NumberField inputmode="decimal" saved="{@replacement}" on.enter={set_replacement(value)}/>
     </label>
-    if forecast.useful_replacement(state.plan, state.assumptions) != @replacement {
+    if timeline.useful_replacement(state.plan, state.assumptions) != @replacement {
       <p class="alert warning">
         "The newest version uses a retired feature, so a new phone wouldn't help. This is ignored for now."
       </p>

@@ -62,6 +62,13 @@ pub fn Assumptions.month(self, offset: Int) -> YearMonth {
   @counted_in.plus_months(offset) else panic("a CountMonth is far from the calendar's ends")
 }
 
+// This month's place in the forecast. A count that's dated later is taken as new.
+pub fn Assumptions.months_since_count(self, today: YearMonth) -> Int {
+  claim result == promises.elapsed(self, today)
+
+  max(0, @counted_in.months_until(today))
+}
+
 // The months that the pace is taken from, oldest first.
 pub fn Assumptions.recent_months(self) -> List<YearMonth> {
   claim result.size == 3

@@ -34,7 +34,7 @@ fn obstacle(assumptions: Assumptions) -> Obstacle? {
 test "those who can update dwindle, rounding against the plan, and the stuck stay" {
   points = Forecast(announced_plan(), halving(0), month("2027-01")).points
   expect points[..6].map(it => it.waiting) == [1000, 500, 250, 125, 63, 32]
-  expect points.all(it => it.stuck == 40)
+  expect points.all(it => it.no_way_out == 40)
 }
 
 test "a month that's exactly on the limit will do, and one that's over by one won't" {
@@ -63,9 +63,9 @@ test "the pace is to blame once the stuck alone are within the limit" {
 test "new phones free the stuck, unless the newest version is retired too" {
   assumptions = Assumptions { ..halving(1040), replacement: 50 }
   var plan = announced_plan()
-  expect Forecast(plan, assumptions, month("2027-01")).points[2].stuck == 10
+  expect Forecast(plan, assumptions, month("2027-01")).points[2].no_way_out == 10
   plan.move_feature(payments, :announced)
-  expect Forecast(plan, assumptions, month("2027-01")).points[2].stuck == 1047
+  expect Forecast(plan, assumptions, month("2027-01")).points[2].no_way_out == 1047
 }
 
 test "those who need a version that nobody was on only start to update this month" {
@@ -89,10 +89,10 @@ test "past new phones count only if the newest version at the count was safe" {
   assumptions = Assumptions { ..halving(0), replacement: 50 }
   var plan = announced_plan()
   plan.add_version(release(3, :under_2, [], [0; 6]))
-  expect Forecast(plan, assumptions, month("2027-03")).points[..4].map(it => it.stuck)
+  expect Forecast(plan, assumptions, month("2027-03")).points[..4].map(it => it.no_way_out)
     == [40, 20, 10, 5]
   plan.move_feature(payments, :announced)
-  expect Forecast(plan, assumptions, month("2027-03")).points[..4].map(it => it.stuck)
+  expect Forecast(plan, assumptions, month("2027-03")).points[..4].map(it => it.no_way_out)
     == [40, 40, 40, 20]
 }
 
@@ -123,11 +123,11 @@ fn model(versions: [Drawn], replaces_phones: Bool, now: Int, ahead: Int) -> Poin
   has_new_phone =
     replaces_phones and not is_newest_bad and ahead > (if was_newest_bad { now } else { 0 })
 
-  var point = Point { waiting: 0, stuck: 0 }
+  var point = Point { waiting: 0, no_way_out: 0 }
   for own in versions {
     for age, count in own.customers {
       match (own.uses[0], offered(counted, own, age), offered(versions, own, age)) {
-        (_, _, :bad) | (true, _, :nothing) => if not has_new_phone { point.stuck += count }
+        (_, _, :bad) | (true, _, :nothing) => if not has_new_phone { point.no_way_out += count }
         (true, :safe, :safe) => if ahead == 0 { point.waiting += count }
         (true, _, :safe) | (false, :bad, :safe) => if ahead <= now { point.waiting += count }
         else => {}

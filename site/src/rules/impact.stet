@@ -12,6 +12,7 @@ import ./version { Version, VersionNumber }
 // The `exposed` aren't affected yet, but would update into a retired feature.
 pub type Fate = unaffected | exposed(to: VersionNumber) | can_update(to: VersionNumber) | stuck
 
+// The `stuck` are affected and can't update. The exposed are among the `unaffected`.
 pub data Split { unaffected: Int = 0, can_update: Int = 0, stuck: Int = 0 }
 
 pub fn Split.affected(self) -> Int { @can_update + @stuck }

@@ -3,7 +3,7 @@
 //
 // Each part has one subject, and these files have the claims about it:
 // - counting: app_store.stet, impact.stet and moves.stet
-// - forecast: assumptions.stet and forecast.stet
+// - forecast: assumptions.stet, timeline.stet and forecast.stet
 // - schedule: timeline.stet, schedule.stet and remedies.stet
 // - mailings: mailing.stet
 // - edits: plan.stet and scenario.stet

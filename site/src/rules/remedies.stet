@@ -1,13 +1,13 @@
 // What a team could change when a card has no safe month.
 import time { YearMonth }
 import ./assumptions { Assumptions, CountMonth }
-import ./forecast { horizon }
 import ./impact
 import ./lemmas/alike_finish
 import ./phones { Count, PhoneAge }
 import ./plan { Feature, Plan }
 import ./promises
 import ./scenario { Scenario }
+import ./timeline { horizon }
 
 // Each month here is the headline once the change is made.
 pub type Remedy =

@@ -2,11 +2,12 @@
 import json { Json }
 import time { YearMonth }
 import ./assumptions { Assumptions, CountMonth }
-import ./forecast { Forecast, horizon }
+import ./forecast { Forecast }
 import ./phones { PhoneAge }
 import ./plan { Plan, Stage }
 import ./promises
 import ./schedule { Schedule }
+import ./timeline { horizon }
 import ./version { Version, VersionNumber }
 
 pub data Scenario { plan: Plan, assumptions: Assumptions, is_example: Bool = false }

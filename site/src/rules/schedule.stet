@@ -1,12 +1,11 @@
 // Gives each announced feature its own month, and says whether the dates that were given hold.
 import time { YearMonth }
 import ./assumptions { Assumptions, CountMonth }
-import ./forecast { horizon }
 import ./lemmas/forecast_lemmas
 import ./lemmas/placing_lemmas
 import ./plan { Feature, Plan }
 import ./promises
-import ./timeline { Slot, Timeline }
+import ./timeline { Slot, Timeline, horizon }
 
 // Why a card has no month.
 pub type Lack = counts_too_old | long_notice | over_limit
@@ -158,7 +157,7 @@ pub proof fn headline_waits_for_those_left(
     <= assumptions.limit
 
   prove promises.stranded(plan, assumptions, today, ahead) <= assumptions.limit
-  forecast_lemmas.groups_are_the_forecasts(plan)
+  forecast_lemmas.groups_add_up_to_the_totals(plan)
   forecast_lemmas.releases_take_time(plan, assumptions, today, ahead)
 }
 

@@ -97,7 +97,7 @@ fn model_figure(board: Scenario, now: Int, months: Map<Int, Int>, ahead: Int) ->
   counted = all.filter(it => it.customers.any(count => count > 0))
   retired = board.plan.features.filter(it => it.stage != :supported).map(it => it.id)
   off = months.keys().filter(id => months.get(id) is some(goes) and goes <= ahead)
-  var able = 0, held = 0, stuck = 0
+  var updating = 0, starting = 0, no_way_out = 0
   for own in all {
     for age, count in own.customers {
       (update, earlier) = (update_for(all, own, age), update_for(counted, own, age))
@@ -106,11 +106,11 @@ fn model_figure(board: Scenario, now: Int, months: Map<Int, Int>, ahead: Int) ->
       }
 
       if update is none or uses_any(update, retired) {
-        stuck += count
+        no_way_out += count
       } else if earlier is none or uses_any(earlier, retired) {
-        held += count
+        starting += count
       } else {
-        able += count
+        updating += count
       }
     }
   }
@@ -118,12 +118,12 @@ fn model_figure(board: Scenario, now: Int, months: Map<Int, Int>, ahead: Int) ->
   helps_now = not uses_any(all.max_by(it => it.number), retired)
   helped = not uses_any(counted.max_by(it => it.number), retired)
   for passing in 0..ahead {
-    if passing == now { (able, held) = (able + held, 0) }
-    able -= able / 2
-    if helps_now and (helped or passing >= now) { stuck -= stuck / 4 }
+    if passing == now { (updating, starting) = (updating + starting, 0) }
+    updating -= updating / 2
+    if helps_now and (helped or passing >= now) { no_way_out -= no_way_out / 4 }
   }
 
-  able + held + stuck
+  updating + starting + no_way_out
 }
 
 // The month of each feature that has one, counted from the count.

@@ -1,11 +1,11 @@
-// Each month's figure, when features go off in different months.
+// Who is left in each month. The chart's bars and the schedule's figures both come from here.
 //
-// Each cohort has the first month in which anything that's off reaches it, and counts once from
-// then.
+// A cohort is the customers who share a version and a phone age. `row_of` puts each in a group, and
+// `Timeline.point` says how the groups dwindle. A bar counts every cohort, and a figure counts one
+// from the first month in which anything that's off reaches it.
 import time { YearMonth }
 import ./app_store { AppStore }
 import ./assumptions { Assumptions, Percent }
-import ./forecast { horizon }
 import ./impact
 import ./lemmas/figure_lemmas
 import ./lemmas/forecast_lemmas
@@ -14,12 +14,22 @@ import ./plan { Feature, Plan }
 import ./promises
 import ./version { Version }
 
+// The forecast reaches this many months past the count.
+pub const horizon = 36
+
 // A feature goes off this many months after the count. If that's none, it hasn't been placed.
 pub data Slot { feature: Feature, ahead: Int? }
 
-// The `able` have been updating since the count, the `held` start this month, and the `stuck` need
-// a new phone.
-pub type Group = able | held | stuck
+// - The `updating` have had a safe update since the count.
+// - The `starting` have one from this month.
+// - Those with `no_way_out` need a new phone. They're the stuck and the exposed of impact.stet.
+pub type Group = updating | starting | no_way_out
+
+// Those who would lose a feature at the start of a month. The `waiting` are what's left of the
+// updating and the starting.
+pub data Point { waiting: Int, no_way_out: Int }
+
+pub fn Point.stranded(self) -> Int { @waiting + @no_way_out }
 
 // A cohort that nothing reaches within the forecast is reached from here.
 const unreached = horizon + 1
@@ -90,9 +100,25 @@ pub fn Timeline.new(plan: Plan, assumptions: Assumptions, today: YearMonth) -> T
     earlier,
     rows,
     pace: assumptions.pace(),
-    replacement: forecast.useful_replacement(plan, assumptions),
-    did_new_phones_help: forecast.did_new_phones_help(plan),
+    replacement: useful_replacement(plan, assumptions),
+    did_new_phones_help: did_new_phones_help(plan),
   }
+}
+
+// A new phone gets the newest version, which only helps if that avoids every retired feature.
+pub fn useful_replacement(plan: Plan, assumptions: Assumptions) -> Percent {
+  claim result == if promises.newest_uses_retired(plan) { 0 } else { assumptions.replacement }
+
+  newest = plan.versions.max_by(it => it.number) else return assumptions.replacement
+  if impact.stage_of(plan, newest) == :supported { assumptions.replacement } else { 0 }
+}
+
+// A phone that was bought before this month got the newest version that there was at the count.
+fn did_new_phones_help(plan: Plan) -> Bool {
+  claim result == not promises.newest_at_count_uses_retired(plan)
+
+  newest = plan.versions.filter(it => it.total() > 0).max_by(it => it.number) else return true
+  impact.stage_of(plan, newest) == :supported
 }
 
 fn row_of(plan: Plan, store: AppStore, earlier: AppStore, version: Version) -> Row {
@@ -104,11 +130,11 @@ fn row_of(plan: Plan, store: AppStore, earlier: AppStore, version: Version) -> R
   var row: Row = [Cohort { group: none, count: 0 }; 6]
   for age in PhoneAge.all {
     group: Group? = if not store.is_safe(version, age) {
-      if is_affected or store.is_unsafe(version, age) { :stuck } else { none }
+      if is_affected or store.is_unsafe(version, age) { :no_way_out } else { none }
     } else if is_affected {
-      if earlier.is_safe(version, age) { :able } else { :held }
+      if earlier.is_safe(version, age) { :updating } else { :starting }
     } else {
-      if earlier.is_unsafe(version, age) { :held } else { none }
+      if earlier.is_unsafe(version, age) { :starting } else { none }
     }
 
     row[Int(age)] = Cohort { group, count: version.customers_on(age) }
@@ -158,20 +184,103 @@ pub fn Timeline.figures(self) -> List<Int> {
     figure == promises.figure(@plan, @assumptions, @today, @slots, ahead)
   }
 
-  (able, held, stuck) = (@reached(:able), @reached(:held), @reached(:stuck))
-  List.filled_by(horizon + 1, ahead => @figure(ahead, able[ahead], held[ahead], stuck[ahead]))
+  updating = @reached(:updating)
+  starting = @reached(:starting)
+  no_way_out = @reached(:no_way_out)
+  List.filled_by(horizon + 1, ahead => {
+    @point(ahead, updating[ahead], starting[ahead], no_way_out[ahead]).stranded()
+  })
 }
 
-fn Timeline.figure(self, ahead: Int, able: Int, held: Int, stuck: Int) -> Int {
-  require 0 <= ahead <= horizon and able >= 0 and held >= 0 and stuck >= 0
-  claim result == promises.projected(@plan, @assumptions, @today, ahead, able, held, stuck)
+// The same months with every retired feature off from the start, whatever slots have been added.
+pub fn Timeline.points_with_all_off(self) -> List<Point> {
+  claim result.size == horizon + 1
+  claim every ahead, point in result {
+    point.waiting == promises.still_waiting(@plan, @assumptions, @today, ahead)
+      and point.no_way_out == promises.still_without_way_out(@plan, @assumptions, @today, ahead)
+  }
 
-  now = max(0, @assumptions.counted_in.months_until(@today))
-  held_stuck = if @did_new_phones_help { 0 } else { stuck }
-  waiting = forecast.dwindle(able + held, @pace, held, now)[ahead]
-  no_way_out = forecast.dwindle(stuck, @replacement, held_stuck, now)[ahead]
-  proof forecast_lemmas.months_add_up(stuck, @replacement.units, now, ahead)
-  waiting + no_way_out
+  claim every later, point in result {
+    every earlier in 0..later {
+      point.waiting <= result[earlier].waiting and point.no_way_out <= result[earlier].no_way_out
+    }
+  }
+
+  updating = @size_of(:updating)
+  starting = @size_of(:starting)
+  no_way_out = @size_of(:no_way_out)
+  proof forecast_lemmas.groups_add_up_to_the_totals(@plan)
+  points = List.filled_by(horizon + 1, ahead => @point(ahead, updating, starting, no_way_out))
+  prove every later in 0..=horizon {
+    every earlier in 0..later {
+      points[later].waiting <= points[earlier].waiting
+        and points[later].no_way_out <= points[earlier].no_way_out
+    }
+  } by {
+    forecast_lemmas.forecast_never_rises(@plan, @assumptions, @today, earlier, later)
+  }
+
+  points
+}
+
+// Who is left this many months after the count, out of three groups of these sizes.
+fn Timeline.point(self, ahead: Int, updating: Int, starting: Int, no_way_out: Int) -> Point {
+  require 0 <= ahead <= horizon and updating >= 0 and starting >= 0 and no_way_out >= 0
+  claim result.waiting == promises.waiting_after(@assumptions, @today, ahead, updating, starting)
+  claim result.no_way_out
+    == promises.without_way_out_after(@plan, @assumptions, @today, ahead, no_way_out)
+  claim result.stranded()
+    == promises.projected(@plan, @assumptions, @today, ahead, updating, starting, no_way_out)
+
+  now = @assumptions.months_since_count(@today)
+  not_helped_yet = if @did_new_phones_help { 0 } else { no_way_out }
+  proof forecast_lemmas.months_add_up(no_way_out, @replacement.units, now, ahead)
+  Point {
+    waiting: dwindle(updating + starting, @pace, starting, now, ahead),
+    no_way_out: dwindle(no_way_out, @replacement, not_helped_yet, now, ahead),
+  }
+}
+
+// How many are left after so many months, if the `late` among them can't leave before `now`.
+fn dwindle(size: Int, rate: Percent, late: Int, now: Int, months: Int) -> Int {
+  require 0 <= late <= size and now >= 0 and months >= 0
+
+  spec others = promises.left_after(size - late, rate.units, min(months, now))
+  claim result == promises.left_after(others + late, rate.units, months - now)
+
+  var left = size
+  for month in 0..months {
+    invariant left == promises.left_after(
+      promises.left_after(size - late, rate.units, min(month, now)) + late,
+      rate.units,
+      month - now,
+    )
+
+    free = if month < now { left - late } else { left }
+
+    // Only whole customers move, so rounding never brings the month forward.
+    left -= free * rate.units / 1000
+  }
+
+  left
+}
+
+fn Timeline.size_of(self, group: Group) -> Int {
+  claim result == promises.all_members(@plan, group)
+
+  var size = 0
+  for at, row in @rows {
+    invariant size == @plan.versions[..at].sum(version => promises.members(@plan, group, version))
+
+    size += size_in(row, group)
+    prove size_in(row, group) == promises.members(@plan, group, @plan.versions[at])
+  }
+
+  size
+}
+
+fn size_in(row: Row, group: Group) -> Int {
+  PhoneAge.all.sum(age => if row[Int(age)].group == group { Int(row[Int(age)].count) } else { 0 })
 }
 
 // How many of a group have been reached by each month.

@@ -3,7 +3,9 @@ import time { YearMonth }
 import ../assumptions { Assumptions }
 import ../phones { PhoneAge }
 import ../plan { Plan }
-import ../promises { all_reached, figure, is_in, is_off_by, is_reached, reached, stranded }
+import ../promises {
+  members, all_members, all_reached, figure, is_in, is_off_by, is_reached, reached, stranded,
+}
 import ../timeline { Group, Slot }
 import ../version { Version }
 import ./forecast_lemmas
@@ -53,20 +55,20 @@ pub proof fn more_off_strands_more(
     <= figure(plan, assumptions, today, more, ahead)
 
   // Each of the three groups is at least as large.
-  reaching_more(plan, fewer, more, ahead, :able)
-  reaching_more(plan, fewer, more, ahead, :held)
-  reaching_more(plan, fewer, more, ahead, :stuck)
+  reaching_more(plan, fewer, more, ahead, :updating)
+  reaching_more(plan, fewer, more, ahead, :starting)
+  reaching_more(plan, fewer, more, ahead, :no_way_out)
   forecast_lemmas.larger_groups_strand_more(
     plan,
     assumptions,
     today,
     ahead,
-    all_reached(plan, fewer, ahead, :able),
-    all_reached(plan, fewer, ahead, :held),
-    all_reached(plan, fewer, ahead, :stuck),
-    all_reached(plan, more, ahead, :able),
-    all_reached(plan, more, ahead, :held),
-    all_reached(plan, more, ahead, :stuck),
+    all_reached(plan, fewer, ahead, :updating),
+    all_reached(plan, fewer, ahead, :starting),
+    all_reached(plan, fewer, ahead, :no_way_out),
+    all_reached(plan, more, ahead, :updating),
+    all_reached(plan, more, ahead, :starting),
+    all_reached(plan, more, ahead, :no_way_out),
   )
 }
 
@@ -101,20 +103,18 @@ proof fn a_member_is_reached(
 }
 
 pub proof fn reached_are_members(plan: Plan, slots: [Slot], ahead: Int, group: Group) {
-  claim 0 <= all_reached(plan, slots, ahead, group) <= forecast_lemmas.all_members(plan, group)
+  claim 0 <= all_reached(plan, slots, ahead, group) <= all_members(plan, group)
   claim if is_all_off(plan, slots, ahead) {
-    all_reached(plan, slots, ahead, group) == forecast_lemmas.all_members(plan, group)
+    all_reached(plan, slots, ahead, group) == all_members(plan, group)
   }
 
   prove every version in plan.versions {
-    0
-      <= reached(plan, slots, ahead, group, version)
-      <= forecast_lemmas.members(plan, group, version)
+    0 <= reached(plan, slots, ahead, group, version) <= members(plan, group, version)
   }
 
   if is_all_off(plan, slots, ahead) {
     prove every version in plan.versions {
-      reached(plan, slots, ahead, group, version) == forecast_lemmas.members(plan, group, version)
+      reached(plan, slots, ahead, group, version) == members(plan, group, version)
     } by {
       prove every age: PhoneAge {
         if is_in(plan, group, version, age) { is_reached(plan, slots, ahead, version, age) }
@@ -138,20 +138,20 @@ pub proof fn figure_is_part_of_the_forecast(
     figure(plan, assumptions, today, slots, ahead) == stranded(plan, assumptions, today, ahead)
   }
 
-  forecast_lemmas.groups_are_the_forecasts(plan)
-  reached_are_members(plan, slots, ahead, :able)
-  reached_are_members(plan, slots, ahead, :held)
-  reached_are_members(plan, slots, ahead, :stuck)
+  forecast_lemmas.groups_add_up_to_the_totals(plan)
+  reached_are_members(plan, slots, ahead, :updating)
+  reached_are_members(plan, slots, ahead, :starting)
+  reached_are_members(plan, slots, ahead, :no_way_out)
   forecast_lemmas.larger_groups_strand_more(
     plan,
     assumptions,
     today,
     ahead,
-    all_reached(plan, slots, ahead, :able),
-    all_reached(plan, slots, ahead, :held),
-    all_reached(plan, slots, ahead, :stuck),
-    forecast_lemmas.all_members(plan, :able),
-    forecast_lemmas.all_members(plan, :held),
-    forecast_lemmas.all_members(plan, :stuck),
+    all_reached(plan, slots, ahead, :updating),
+    all_reached(plan, slots, ahead, :starting),
+    all_reached(plan, slots, ahead, :no_way_out),
+    all_members(plan, :updating),
+    all_members(plan, :starting),
+    all_members(plan, :no_way_out),
   )
 }

@@ -2,12 +2,12 @@
 // board's totals.
 import time { YearMonth }
 import ../assumptions { Assumptions }
-import ../phones { PhoneAge }
 import ../plan { Plan }
 import ../promises {
-  able_at_count, able_to_update, affected, all_able_at_count, all_able_to_update, all_exposed,
-  all_once_exposed, all_stuck, elapsed, exposed, is_in, left_after, needing_release,
-  newest_at_count_uses_retired, newest_uses_retired, once_exposed, pace, projected, stranded,
+  members, all_members, still_waiting, still_without_way_out, able_at_count, able_to_update,
+  affected, all_able_at_count, all_able_to_update, all_exposed, all_once_exposed, all_stuck,
+  elapsed, exposed, is_in, left_after, needing_release, newest_at_count_uses_retired,
+  newest_uses_retired, once_exposed, pace, projected, stranded,
 }
 import ../timeline { Group }
 import ../version { Version }
@@ -44,64 +44,54 @@ pub proof fn larger_groups_strand_more(
   assumptions: Assumptions,
   today: YearMonth,
   ahead: Int,
-  able: Int,
-  held: Int,
-  stuck: Int,
-  more_able: Int,
-  more_held: Int,
-  more_stuck: Int,
+  updating: Int,
+  starting: Int,
+  no_way_out: Int,
+  more_updating: Int,
+  more_starting: Int,
+  more_no_way_out: Int,
 ) {
-  require 0 <= able <= more_able and 0 <= held <= more_held and 0 <= stuck <= more_stuck
-  claim projected(plan, assumptions, today, ahead, able, held, stuck)
-    <= projected(plan, assumptions, today, ahead, more_able, more_held, more_stuck)
+  require 0 <= updating <= more_updating
+    and 0 <= starting <= more_starting
+    and 0 <= no_way_out <= more_no_way_out
+  claim projected(plan, assumptions, today, ahead, updating, starting, no_way_out)
+    <= projected(plan, assumptions, today, ahead, more_updating, more_starting, more_no_way_out)
 
   (now, rate) = (elapsed(assumptions, today), pace(assumptions))
-  larger_group_leaves_more(able, more_able, rate, min(ahead, now))
+  larger_group_leaves_more(updating, more_updating, rate, min(ahead, now))
   larger_group_leaves_more(
-    left_after(able, rate, min(ahead, now)) + held,
-    left_after(more_able, rate, min(ahead, now)) + more_held,
+    left_after(updating, rate, min(ahead, now)) + starting,
+    left_after(more_updating, rate, min(ahead, now)) + more_starting,
     rate,
     ahead - now,
   )
   replacement = if newest_uses_retired(plan) { 0 } else { assumptions.replacement.units }
   start = if newest_at_count_uses_retired(plan) { now } else { 0 }
-  larger_group_leaves_more(stuck, more_stuck, replacement, ahead - start)
-}
-
-pub spec fn members(plan: Plan, group: Group, version: Version) -> Int {
-  PhoneAge.all.sum(age => if is_in(plan, group, version, age) {
-    Int(version.customers[Int(age)])
-  } else {
-    0
-  })
-}
-
-pub spec fn all_members(plan: Plan, group: Group) -> Int {
-  plan.versions.sum(version => members(plan, group, version))
+  larger_group_leaves_more(no_way_out, more_no_way_out, replacement, ahead - start)
 }
 
 proof fn groups_of_a_version(plan: Plan, version: Version) {
   claim every group: Group { members(plan, group, version) >= 0 }
-  claim members(plan, :able, version) == able_at_count(plan, version)
-  claim members(plan, :held, version)
+  claim members(plan, :updating, version) == able_at_count(plan, version)
+  claim members(plan, :starting, version)
     == able_to_update(plan, version) - able_at_count(plan, version) + once_exposed(plan, version)
-  claim members(plan, :stuck, version)
+  claim members(plan, :no_way_out, version)
     == affected(plan, version) - able_to_update(plan, version) + exposed(plan, version)
 }
 
-pub proof fn groups_are_the_forecasts(plan: Plan) {
+pub proof fn groups_add_up_to_the_totals(plan: Plan) {
   claim every group: Group { all_members(plan, group) >= 0 }
-  claim all_members(plan, :able) == all_able_at_count(plan)
-  claim all_members(plan, :held) == needing_release(plan) + all_once_exposed(plan)
-  claim all_members(plan, :stuck) == all_stuck(plan) + all_exposed(plan)
+  claim all_members(plan, :updating) == all_able_at_count(plan)
+  claim all_members(plan, :starting) == needing_release(plan) + all_once_exposed(plan)
+  claim all_members(plan, :no_way_out) == all_stuck(plan) + all_exposed(plan)
 
   prove every version in plan.versions {
-    members(plan, :able, version) == able_at_count(plan, version)
-      and members(plan, :held, version)
+    members(plan, :updating, version) == able_at_count(plan, version)
+      and members(plan, :starting, version)
         == able_to_update(plan, version)
           - able_at_count(plan, version)
           + once_exposed(plan, version)
-      and members(plan, :stuck, version)
+      and members(plan, :no_way_out, version)
         == affected(plan, version) - able_to_update(plan, version) + exposed(plan, version)
   } by {
     groups_of_a_version(plan, version)
@@ -115,20 +105,25 @@ pub proof fn forecast_never_rises(
   ahead: Int,
   later: Int,
 ) {
-  require elapsed(assumptions, today) <= ahead <= later
+  require ahead <= later
+  claim still_waiting(plan, assumptions, today, later)
+    <= still_waiting(plan, assumptions, today, ahead)
+  claim still_without_way_out(plan, assumptions, today, later)
+    <= still_without_way_out(plan, assumptions, today, ahead)
   claim stranded(plan, assumptions, today, later) <= stranded(plan, assumptions, today, ahead)
 
-  groups_are_the_forecasts(plan)
+  groups_add_up_to_the_totals(plan)
   (now, rate) = (elapsed(assumptions, today), pace(assumptions))
+  time_leaves_fewer(all_members(plan, :updating), rate, min(ahead, now), min(later, now))
   time_leaves_fewer(
-    left_after(all_members(plan, :able), rate, now) + all_members(plan, :held),
+    left_after(all_members(plan, :updating), rate, min(later, now)) + all_members(plan, :starting),
     rate,
     ahead - now,
     later - now,
   )
   replacement = if newest_uses_retired(plan) { 0 } else { assumptions.replacement.units }
   start = if newest_at_count_uses_retired(plan) { now } else { 0 }
-  time_leaves_fewer(all_members(plan, :stuck), replacement, ahead - start, later - start)
+  time_leaves_fewer(all_members(plan, :no_way_out), replacement, ahead - start, later - start)
 }
 
 // Those who need a release would leave this many stranded, even if they were the only ones.
@@ -142,7 +137,7 @@ pub proof fn releases_take_time(
   claim left_after(needing_release(plan), pace(assumptions), ahead - now)
     <= stranded(plan, assumptions, today, ahead)
 
-  groups_are_the_forecasts(plan)
+  groups_add_up_to_the_totals(plan)
   prove every version in plan.versions {
     able_at_count(plan, version) <= able_to_update(plan, version)
       and once_exposed(plan, version) >= 0

@@ -48,6 +48,29 @@ pub spec fn pace(assumptions: Assumptions) -> Int {
   if behind == 0 { 0 } else { recently_updated(assumptions) * 1000 / behind }
 }
 
+// Who can update is decided by every retired feature, however late it goes.
+pub spec fn is_in(plan: Plan, group: Group, version: Version, age: PhoneAge) -> Bool {
+  match group {
+    :updating => had_way_out(plan, version, age)
+    :starting => (can_update(plan, version, age) and not had_way_out(plan, version, age))
+      or was_exposed(plan, version, age)
+    :no_way_out => (uses_retired(plan, version) and not can_update(plan, version, age))
+      or is_exposed(plan, version, age)
+  }
+}
+
+pub spec fn members(plan: Plan, group: Group, version: Version) -> Int {
+  PhoneAge.all.sum(age => if is_in(plan, group, version, age) {
+    Int(version.customers[Int(age)])
+  } else {
+    0
+  })
+}
+
+pub spec fn all_members(plan: Plan, group: Group) -> Int {
+  plan.versions.sum(version => members(plan, group, version))
+}
+
 // How many of a group are left, if so many of each thousand who remain leave each month.
 pub spec fn left_after(start: Int, per_thousand: Int, months: Int) -> Int {
   decreases max(months, 0)
@@ -59,55 +82,72 @@ pub spec fn left_after(start: Int, per_thousand: Int, months: Int) -> Int {
   before - before * per_thousand / 1000
 }
 
+// Those who could update and are expected not to have, this many months after the count. The
+// `starting` only join the others from this month on.
+pub spec fn waiting_after(
+  assumptions: Assumptions,
+  today: YearMonth,
+  months: Int,
+  updating: Int,
+  starting: Int,
+) -> Int {
+  now = elapsed(assumptions, today)
+  others = left_after(updating, pace(assumptions), min(months, now))
+  left_after(others + starting, pace(assumptions), months - now)
+}
+
+// Those with no way out who are expected not to have a new phone that helps. One that was bought
+// before this month got the newest version at the count.
+pub spec fn without_way_out_after(
+  plan: Plan,
+  assumptions: Assumptions,
+  today: YearMonth,
+  months: Int,
+  no_way_out: Int,
+) -> Int {
+  replacement = if newest_uses_retired(plan) { 0 } else { assumptions.replacement.units }
+  start = if newest_at_count_uses_retired(plan) { elapsed(assumptions, today) } else { 0 }
+  left_after(no_way_out, replacement, months - start)
+}
+
 // How many are stranded this many months after the count, out of three groups of these sizes.
 pub spec fn projected(
   plan: Plan,
   assumptions: Assumptions,
   today: YearMonth,
-  ahead: Int,
-  able: Int,
-  held: Int,
-  stuck: Int,
+  months: Int,
+  updating: Int,
+  starting: Int,
+  no_way_out: Int,
 ) -> Int {
-  now = elapsed(assumptions, today)
-  replacement = if newest_uses_retired(plan) { 0 } else { assumptions.replacement.units }
-  start = if newest_at_count_uses_retired(plan) { now } else { 0 }
-  left_after(
-    left_after(able, pace(assumptions), min(ahead, now)) + held,
-    pace(assumptions),
-    ahead - now,
-  ) + left_after(stuck, replacement, ahead - start)
+  waiting_after(assumptions, today, months, updating, starting)
+    + without_way_out_after(plan, assumptions, today, months, no_way_out)
 }
 
-// Those who could update and are expected not to have, this many months after the count. Any who
-// need a release, or may have taken an unsafe update, only join the others from this month on.
+// The two parts of a bar. They start from the board's totals and not from its groups, so that a
+// group that left someone out couldn't be proved right.
 pub spec fn still_waiting(
   plan: Plan,
   assumptions: Assumptions,
   today: YearMonth,
   months: Int,
 ) -> Int {
-  now = elapsed(assumptions, today)
-  others = left_after(all_able_at_count(plan), pace(assumptions), min(months, now))
-  held = needing_release(plan) + all_once_exposed(plan)
-  left_after(others + held, pace(assumptions), months - now)
+  starting = needing_release(plan) + all_once_exposed(plan)
+  waiting_after(assumptions, today, months, all_able_at_count(plan), starting)
 }
 
-// Those who can't update or would update into a retired feature, and are expected not to have a new
-// phone that helps. One that was bought before this month got the newest version at the count.
-pub spec fn still_stuck(
+pub spec fn still_without_way_out(
   plan: Plan,
   assumptions: Assumptions,
   today: YearMonth,
   months: Int,
 ) -> Int {
-  replacement = if newest_uses_retired(plan) { 0 } else { assumptions.replacement.units }
-  start = if newest_at_count_uses_retired(plan) { elapsed(assumptions, today) } else { 0 }
-  left_after(all_stuck(plan) + all_exposed(plan), replacement, months - start)
+  without_way_out_after(plan, assumptions, today, months, all_stuck(plan) + all_exposed(plan))
 }
 
 pub spec fn stranded(plan: Plan, assumptions: Assumptions, today: YearMonth, months: Int) -> Int {
-  still_waiting(plan, assumptions, today, months) + still_stuck(plan, assumptions, today, months)
+  still_waiting(plan, assumptions, today, months)
+    + still_without_way_out(plan, assumptions, today, months)
 }
 
 // The forecast ends this many months after the count.

@@ -22,17 +22,6 @@ pub spec fn is_reached(
   }
 }
 
-// Who can update is decided by every retired feature, however late it goes.
-pub spec fn is_in(plan: Plan, group: Group, version: Version, age: PhoneAge) -> Bool {
-  match group {
-    :able => had_way_out(plan, version, age)
-    :held => (can_update(plan, version, age) and not had_way_out(plan, version, age))
-      or was_exposed(plan, version, age)
-    :stuck => (uses_retired(plan, version) and not can_update(plan, version, age))
-      or is_exposed(plan, version, age)
-  }
-}
-
 // A customer counts once, whether one feature that's off reaches them or ten.
 pub spec fn reached(plan: Plan, slots: [Slot], ahead: Int, group: Group, version: Version) -> Int {
   PhoneAge.all.sum(age => {
@@ -56,12 +45,15 @@ pub spec fn figure(
   slots: [Slot],
   ahead: Int,
 ) -> Int {
-  now = elapsed(assumptions, today)
-  others = left_after(all_reached(plan, slots, ahead, :able), pace(assumptions), min(ahead, now))
-  replacement = if newest_uses_retired(plan) { 0 } else { assumptions.replacement.units }
-  start = if newest_at_count_uses_retired(plan) { now } else { 0 }
-  left_after(others + all_reached(plan, slots, ahead, :held), pace(assumptions), ahead - now)
-    + left_after(all_reached(plan, slots, ahead, :stuck), replacement, ahead - start)
+  projected(
+    plan,
+    assumptions,
+    today,
+    ahead,
+    all_reached(plan, slots, ahead, :updating),
+    all_reached(plan, slots, ahead, :starting),
+    all_reached(plan, slots, ahead, :no_way_out),
+  )
 }
 
 // Notice runs from the month of announcement, or from this one if none is recorded.
