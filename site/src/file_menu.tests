@@ -1,6 +1,7 @@
 import test_tabs { BrowserTab, css, open_tab }
 import ./helpers { choose_from_file_menu, figures, open_board, open_file, saved_board }
 import ./rules/helpers as rule_helpers { chat_board, month, release }
+import ./rules/plan { unrecorded }
 
 with test_tabs
 
@@ -119,7 +120,7 @@ test "it asks just when there's work to lose, even work that another tab has onl
     :feature => _ = board.plan.add_feature("Login")
     :version => board.plan.add_version(release(1, :older, [], [0; 6]))
     :empty | :limit => board.assumptions.limit = 7
-    :moved_card => board.plan.move_feature(1, :announced)
+    :moved_card => board.plan.move_feature(1, :announced, unrecorded)
   }
 
   tab = open_tab("/")

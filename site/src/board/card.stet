@@ -16,7 +16,7 @@ pub fn move_feature(id: Int, stage: Stage, before: Int? = none) {
   state.catch_up()
   feature = copy (state.plan.feature(id) else return)
   today = state.today
-  state.change(it => it.plan.move_feature(id, stage, before, today)) catch _ { return }
+  state.change(it => it.plan.move_feature(id, stage, today, before: before)) catch _ { return }
   if feature.stage == :supported and stage == :off {
     toasts.show("“{feature.name}” went off without being announced.", kind: :warning)
   } else if feature.stage == :announced and stage == :off {
@@ -121,7 +121,7 @@ fn dangers(others: [Entry]) -> Text {
 }
 
 view IfOff(feature: Feature) {
-  live added = moves.of_switching_off(state.scenario, feature.id)
+  live added = moves.of_switching_off(state.scenario, feature.id, state.today)
   live updaters = impact.reached_by_update(state.plan, feature)
 
   <p class="effect">

@@ -6,6 +6,7 @@ import ../helpers {
 }
 import ../rules/example
 import ../rules/helpers as rule_helpers { chat_board, month, release, tight_board }
+import ../rules/plan { unrecorded }
 import ../rules/version { VersionNumber }
 
 with test_tabs
@@ -126,7 +127,7 @@ test "a card names every feature that it would put at risk" {
   for name in ["Maps", "Video"] {
     id = board.plan.add_feature(name)
     board.plan.set_use(VersionNumber { major: 0 }, id, true)
-    board.plan.move_feature(id, :announced)
+    board.plan.move_feature(id, :announced, unrecorded)
     board.set_date(id, month("2027-04"), month("2027-03"))
   }
 
@@ -348,7 +349,7 @@ test "a feature that's restored is scheduled again, with no month of announcemen
 
 test "a card that another tab has kept takes no date" {
   tab = open_tab("/")
-  kept = example.bank(month("2027-03")).with_move(6, :supported)
+  kept = example.bank(month("2027-03")).with_move(6, :supported, month("2027-03"))
   tab.store(:local, "retirement-board", json.encode(kept), is_heard: false)
   tab.click("Set as date for XML statements")
   expect tab.has_text(css(".toast"), "That feature isn't announced any more.")

@@ -23,7 +23,7 @@ pub view BoardScreen() {
   )
   live shown = match @board.planned {
     some(move) =>
-      state.scenario.with_move(move.id, Stage.all[move.to.list], move.before, state.today)
+      state.scenario.with_move(move.id, Stage.all[move.to.list], state.today, before: move.before)
     none => state.scenario
   }
 

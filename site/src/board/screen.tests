@@ -6,6 +6,7 @@ import ../helpers {
 import ../rules/assumptions { Assumptions }
 import ../rules/example
 import ../rules/helpers as rule_helpers { chat_board, keep_board, long_history, month, release }
+import ../rules/plan { unrecorded }
 import ../rules/scenario { Scenario }
 import ../rules/version { Version, VersionNumber }
 
@@ -100,7 +101,7 @@ test "a card doesn't say that it adds nobody when some would update into it" {
   video = board.plan.add_feature("Video")
   board.plan.add_version(release(8, :under_2, [video], [0; 6]))
   for feature in board.plan.features_at(:announced) {
-    board.plan.move_feature(feature.id, :supported)
+    board.plan.move_feature(feature.id, :supported, unrecorded)
   }
 
   tab = open_board(board)

@@ -1,6 +1,7 @@
 import test_tabs { BrowserTab, css, open_tab, wait }
 import ../helpers { card, open_board, pick_date, schedule_cells, set_limit, timetable, verdict }
 import ../rules/helpers as rule_helpers { chat, chat_board, fax, month, release, small_board }
+import ../rules/plan { unrecorded }
 import ../rules/version { VersionNumber }
 
 with test_tabs
@@ -145,7 +146,7 @@ test "the longest schedule still ends with its total" {
   var board = small_board()
   for ahead in 0..=36 {
     id = board.plan.add_feature("Feature {ahead}")
-    board.plan.move_feature(id, :announced)
+    board.plan.move_feature(id, :announced, unrecorded)
     board.set_date(id, board.assumptions.month(ahead), month("2027-03"))
   }
 

@@ -59,7 +59,7 @@ test "new phones help those who would update into a retired feature" {
 test "there can be no safe month though nobody is affected yet" {
   var board = Scenario.blank(month("2027-03"))
   board.plan = plan_of([release(1, :older, [], [1; 6]), release(2, :under_4, [login], [0; 6])])
-  tab = open_board(board.with_move(login, :announced))
+  tab = open_board(board.with_move(login, :announced, month("2027-03")))
   expect figures(tab) == ["0", "0", "0"] and verdict(tab) == "No safe month"
   expect reason_in(tab).starts_with("2 customers would update into a retired feature, which is")
 }

@@ -1,7 +1,7 @@
 // A made-up bank, for the first visit. Its supported features range from harmless to ruinous.
 import ./assumptions { Assumptions, CountMonth, Updates }
 import ./phones { Census, PhoneAge }
-import ./plan { Plan }
+import ./plan { Plan, unrecorded }
 import ./scenario { Scenario }
 import ./version { Version, VersionNumber }
 
@@ -29,9 +29,9 @@ fn bank_plan() -> Plan {
   payments = plan.add_feature("Payments API v1")
   xml = plan.add_feature("XML statements")
   tls = plan.add_feature("TLS 1.1")
-  plan.move_feature(payments, :announced)
-  plan.move_feature(xml, :announced)
-  plan.move_feature(tls, :off)
+  plan.move_feature(payments, :announced, unrecorded)
+  plan.move_feature(xml, :announced, unrecorded)
+  plan.move_feature(tls, :off, unrecorded)
 
   // Each release dropped a feature or two, and some dropped the oldest phones.
   uses = [cookies, sms, push, cheques, payments, xml, tls]

@@ -1,6 +1,7 @@
 import ./assumptions { CountMonth, Updates }
 import ./helpers { Drawn, Few, drawn_plan, login, month, payments, plan_of, release }
 import ./phones { Count, PhoneAge }
+import ./plan { unrecorded }
 import ./schedule { Headline, Schedule }
 
 // With Login announced, 1,000 customers can update and 40 can't.
@@ -9,7 +10,7 @@ fn announced_plan() -> Plan {
     release(1, :older, [login], [1000, 0, 0, 0, 0, 40]),
     release(2, :under_6, [payments], [7, 0, 0, 0, 0, 0]),
   ])
-  plan.move_feature(login, :announced)
+  plan.move_feature(login, :announced, unrecorded)
   plan
 }
 
@@ -64,7 +65,7 @@ test "new phones free the stuck, unless the newest version is retired too" {
   assumptions = Assumptions { ..halving(1040), replacement: 50 }
   var plan = announced_plan()
   expect Forecast(plan, assumptions, month("2027-01")).points[2].no_way_out == 10
-  plan.move_feature(payments, :announced)
+  plan.move_feature(payments, :announced, unrecorded)
   expect Forecast(plan, assumptions, month("2027-01")).points[2].no_way_out == 1047
 }
 
@@ -91,7 +92,7 @@ test "past new phones count only if the newest version at the count was safe" {
   plan.add_version(release(3, :under_2, [], [0; 6]))
   expect Forecast(plan, assumptions, month("2027-03")).points[..4].map(it => it.no_way_out)
     == [40, 20, 10, 5]
-  plan.move_feature(payments, :announced)
+  plan.move_feature(payments, :announced, unrecorded)
   expect Forecast(plan, assumptions, month("2027-03")).points[..4].map(it => it.no_way_out)
     == [40, 40, 40, 20]
 }
@@ -110,7 +111,7 @@ test "a month is never in the past, before the count or beyond the forecast" {
 test "there's nothing to schedule until a feature is announced" {
   expect Schedule(Plan(), halving(0), month("2027-01")).headline == :nothing_announced
   var plan = announced_plan()
-  plan.move_feature(login, :off)
+  plan.move_feature(login, :off, unrecorded)
   expect Schedule(plan, halving(5000), month("2027-01")).headline == :nothing_announced
 }
 

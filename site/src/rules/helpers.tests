@@ -2,7 +2,7 @@ import time { YearMonth }
 import ./assumptions { Updates }
 import ./example
 import ./phones { Census, Count, PhoneAge }
-import ./plan { Plan, Stage }
+import ./plan { Plan, Stage, unrecorded }
 import ./scenario { Scenario }
 import ./version { Version, VersionNumber }
 
@@ -43,7 +43,7 @@ pub fn drawn_plan(versions: [Drawn], stages: [Stage; 3]) -> Plan {
     release(it.major, it.oldest_phone, [1, 2, 3].filter(id => it.uses[id - 1]), customers)
   }))
 
-  for at, stage in stages { plan.move_feature(at + 1, stage) }
+  for at, stage in stages { plan.move_feature(at + 1, stage, unrecorded) }
   plan
 }
 
@@ -55,7 +55,7 @@ pub fn chat_board() -> Scenario {
   var board = example.bank(month("2027-03"))
   id = board.plan.add_feature("Chat v1")
   board.plan.set_use(VersionNumber { major: 6, minor: 3 }, id, true)
-  board.plan.move_feature(id, :announced)
+  board.plan.move_feature(id, :announced, unrecorded)
   board.assumptions.limit = 40_000
   board
 }
@@ -72,7 +72,7 @@ pub fn small_board(counted_in: Str = "2027-03") -> Scenario {
   board.assumptions.history[board.assumptions.month(-1)] = Updates { behind: 2, updated: 1 }
   for name in ["Fax", "Chat", "Maps"] {
     id = board.plan.add_feature(name)
-    board.plan.move_feature(id, if id == maps { :off } else { :announced })
+    board.plan.move_feature(id, if id == maps { :off } else { :announced }, unrecorded)
   }
 
   board.plan.add_version(release(1, :older, [fax], [0, 800, 0, 0, 0, 200]))
@@ -89,7 +89,7 @@ fn fax_and_chat(limit: Count, percent_updating: Count, versions: [Version]) -> S
   board.assumptions.history[month("2027-02")] = Updates { behind: 100, updated: percent_updating }
   for name in ["Fax", "Chat"] {
     id = board.plan.add_feature(name)
-    board.plan.move_feature(id, :announced)
+    board.plan.move_feature(id, :announced, unrecorded)
   }
 
   for version in versions { board.plan.add_version(version) }
@@ -114,7 +114,7 @@ pub fn tight_board() -> Scenario {
     release(1, :older, [fax], [0, 0, 0, 0, 400, 400]),
     release(2, :under_10, [chat], [0; 6]),
     release(3, :under_6, [], [100, 0, 0, 0, 0, 0]),
-  ]).with_move(chat, :supported)
+  ]).with_move(chat, :supported, month("2027-03"))
 }
 
 // Fax's customers are offered an update that uses Chat, which goes first.
@@ -135,7 +135,7 @@ pub fn long_history() -> Plan {
   ids = List.filled_by(30, at => at + 1)
   for id in ids { _ = plan.add_feature("Feature {id}") }
   for id in ids[..15] {
-    plan.move_feature(id, if id <= 3 { :off } else { :announced })
+    plan.move_feature(id, if id <= 3 { :off } else { :announced }, unrecorded)
   }
 
   for major in 1..=80 {

@@ -1,6 +1,7 @@
 import ./helpers {
   Drawn, drawn_plan, login, payments, plan_of, release, statements, three_releases,
 }
+import ./plan { unrecorded }
 
 test "nobody is affected until something is retired" {
   expect split_all(three_releases()) == Split { unaffected: 246 }
@@ -9,7 +10,7 @@ test "nobody is affected until something is retired" {
 
 test "a phone that's too old for any way out is stuck" {
   var plan = three_releases()
-  plan.move_feature(login, :announced)
+  plan.move_feature(login, :announced, unrecorded)
   expect split_all(plan) == Split { unaffected: 240, can_update: 4, stuck: 2 }
   expect fate(plan, plan.versions[0], :under_4) == :can_update(VersionNumber { major: 3 })
   expect fate(plan, plan.versions[0], :under_8) == :can_update(VersionNumber { major: 2 })
@@ -18,8 +19,8 @@ test "a phone that's too old for any way out is stuck" {
 
 test "a customer who loses two features is counted once, at the further stage" {
   var plan = three_releases()
-  plan.move_feature(login, :off)
-  plan.move_feature(payments, :announced)
+  plan.move_feature(login, :off, unrecorded)
+  plan.move_feature(payments, :announced, unrecorded)
   expect split_all(plan) == Split { unaffected: 200, can_update: 22, stuck: 24 }
   expect split_at(plan, :off) == Split { can_update: 2, stuck: 4 }
   expect split_at(plan, :announced) == Split { can_update: 20, stuck: 20 }
@@ -28,16 +29,16 @@ test "a customer who loses two features is counted once, at the further stage" {
 
 test "retiring a feature strands people who never used it, if their way out did" {
   var plan = three_releases()
-  plan.move_feature(payments, :announced)
+  plan.move_feature(payments, :announced, unrecorded)
   expect split_all(plan).stuck == 24
-  plan.move_feature(statements, :announced)
+  plan.move_feature(statements, :announced, unrecorded)
   expect users_of(plan, statements) == 200
   expect split_all(plan) == Split { stuck: 246 }
 }
 
 test "going back to an older version isn't updating" {
   var plan = three_releases()
-  plan.move_feature(statements, :off)
+  plan.move_feature(statements, :off, unrecorded)
   expect split_all(plan) == Split { unaffected: 46, stuck: 200 }
 }
 
@@ -48,10 +49,10 @@ test "a move that exposes some is noticed, even if as many others stop being onl
     release(3, :under_4, [payments], [0; 6]),
     release(4, :under_2, [login, statements], [0; 6]),
   ])
-  plan.move_feature(login, :announced)
+  plan.move_feature(login, :announced, unrecorded)
   expect plan.features.map(it => reached_by_update(plan, it)) == [5, 0, 5]
   expect exposed(plan) == 5
-  plan.move_feature(payments, :announced)
+  plan.move_feature(payments, :announced, unrecorded)
   expect exposed(plan) == 5
 }
 

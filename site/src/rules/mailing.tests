@@ -1,7 +1,7 @@
 import ./helpers {
   Drawn, Few, chat, drawn_plan, fax, letter_board, maps, month, release, small_board,
 }
-import ./plan { Stage }
+import ./plan { Stage, unrecorded }
 import ./scenario { Scenario }
 import ./version { VersionNumber }
 
@@ -74,7 +74,7 @@ test "a line adds each feature of its update that goes in its month, and no othe
   for (name, date) in [("Maps", "2027-06"), ("Video", "2027-05")] {
     id = board.plan.add_feature(name)
     board.plan.set_use(VersionNumber { major: 2 }, id, true)
-    board.plan.move_feature(id, :announced)
+    board.plan.move_feature(id, :announced, unrecorded)
     board.set_date(id, month(date), march)
   }
 

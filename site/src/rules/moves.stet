@@ -34,7 +34,7 @@ pub fn of_announcing(scenario: Scenario, feature_id: Int, today: CountMonth) -> 
   claim result.affected >= 0 and result.stuck >= 0
 
   before = impact.split_all(scenario.plan)
-  trial = scenario.with_move(feature_id, :announced, today: today)
+  trial = scenario.with_move(feature_id, :announced, today)
   announced = impact.split_all(trial.plan)
   proof move_lemmas.announcing_adds_its_users(plan, trial.plan, feature_id, today)
   proof move_lemmas.retiring_more_strands_no_fewer(plan, trial.plan)
@@ -62,7 +62,7 @@ pub fn schedule_if_announced(scenario: Scenario, feature_id: Int, today: CountMo
     }
   }
 
-  scenario.with_move(feature_id, :announced, today: today).schedule(today)
+  scenario.with_move(feature_id, :announced, today).schedule(today)
 }
 
 // What a supported card's badge says. Those that it `endangers` are as announcing would leave them.
@@ -144,7 +144,7 @@ pub proof fn safe_harms_no_other(
 }
 
 // Who would be cut off that isn't yet. Only an announced feature's card asks.
-pub fn of_switching_off(scenario: Scenario, feature_id: Int) -> impact.Split {
+pub fn of_switching_off(scenario: Scenario, feature_id: Int, today: CountMonth) -> impact.Split {
   spec plan = scenario.plan
   spec newly_off =
     plan.versions.filter(it => it.uses.has(feature_id) and not promises.uses_off(plan, it))
@@ -159,10 +159,10 @@ pub fn of_switching_off(scenario: Scenario, feature_id: Int) -> impact.Split {
   }
 
   before = impact.split_at(scenario.plan, :off)
-  trial = scenario.with_move(feature_id, :off)
+  trial = scenario.with_move(feature_id, :off, today)
   after = impact.split_at(trial.plan, :off)
   proof if is_announced {
-    move_lemmas.switching_off_adds_its_users(plan, trial.plan, feature_id)
+    move_lemmas.switching_off_adds_its_users(plan, trial.plan, feature_id, today)
     alike_totals.same_retirements_same_figures(plan, trial.plan)
     move_lemmas.off_column_grows(
       plan,

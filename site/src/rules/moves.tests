@@ -6,7 +6,7 @@ import ./plan
 const today = month("2027-01")
 
 fn with_login(stage: plan.Stage) -> Scenario {
-  Scenario { ..Scenario.blank(today), plan: three_releases() }.with_move(login, stage)
+  Scenario { ..Scenario.blank(today), plan: three_releases() }.with_move(login, stage, today)
 }
 
 test "announcing counts only the people that it adds" {
@@ -24,8 +24,8 @@ test "announcing a feature that only the newest version uses leaves older phones
 }
 
 test "switching off leaves out those who are cut off already" {
-  scenario = with_login(:off).with_move(payments, :announced)
-  expect of_switching_off(scenario, payments) == impact.Split { can_update: 20, stuck: 20 }
+  scenario = with_login(:off).with_move(payments, :announced, today)
+  expect of_switching_off(scenario, payments, today) == impact.Split { can_update: 20, stuck: 20 }
 }
 
 // A card can be put in its place by two taps, with no look at what it says there.
@@ -43,7 +43,7 @@ test "a card that's safe at the column's foot is safe in any place" (
   current = board.schedule(today)
   if prospect(current, schedule_if_announced(board, statements, today), statements) is :safe(_) {
     for next in [login, payments] {
-      dropped = board.with_move(statements, :announced, next, today).schedule(today)
+      dropped = board.with_move(statements, :announced, today, before: next).schedule(today)
       expect prospect(current, dropped, statements) is :safe(_)
     }
   }

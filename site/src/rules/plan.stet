@@ -207,14 +207,18 @@ pub fn Plan.remove_feature(edit self, id: Int) {
   for edit version in @versions { version.uses.retain(used => used != id) }
 }
 
+// This stands in for `today` only in setting up a made-up board, such as the example, whose
+// features were announced in no known month. A move that someone makes always has its month.
+pub const unrecorded: CountMonth? = none
+
 // Puts a feature at a stage, just before another feature or else last. Announcing it records
 // `today`.
 pub fn Plan.move_feature(
   edit self,
   id: Int,
   stage: Stage,
+  today: CountMonth?,
   before: Int? = none,
-  today: CountMonth? = none,
 ) {
   claim succeeds == old @has_feature(id)
   claim if fails { identical(self, old self) }

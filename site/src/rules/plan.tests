@@ -25,11 +25,11 @@ test "a feature needs a name of its own" {
 
 test "a feature is moved to a stage and a place" {
   var plan = small_plan()
-  plan.move_feature(1, :announced)
-  plan.move_feature(3, :announced, before: 1)
+  plan.move_feature(1, :announced, unrecorded)
+  plan.move_feature(3, :announced, unrecorded, before: 1)
   expect plan.features_at(:announced).map(it => it.name) == ["C", "A"]
   expect plan.features_at(:supported).map(it => it.name) == ["B"]
-  expect plan.move_feature(9, :off) fails Refusal.missing
+  expect plan.move_feature(9, :off, unrecorded) fails Refusal.missing
 }
 
 const march = month("2027-03")
@@ -43,21 +43,21 @@ fn months_of_a(plan: Plan) -> (YearMonth?, YearMonth?) {
 
 test "a feature's months outlast a reordering and a restore, but not being kept" {
   var plan = small_plan()
-  plan.move_feature(1, :announced, today: march)
+  plan.move_feature(1, :announced, march)
   expect months_of_a(plan) == (march, none)
   plan.set_date(1, last, may, last)
   for stage in [Stage.announced, :off, :announced] {
-    plan.move_feature(1, stage, today: may)
+    plan.move_feature(1, stage, may)
     expect months_of_a(plan) == (march, last)
   }
 
-  plan.move_feature(1, :supported, today: may)
+  plan.move_feature(1, :supported, may)
   expect months_of_a(plan) == (none, none)
 }
 
 test "a date records the month of announcement if there's none, and clearing one doesn't" {
   var plan = small_plan()
-  plan.move_feature(1, :announced)
+  plan.move_feature(1, :announced, unrecorded)
   plan.set_date(1, none, march, last)
   expect months_of_a(plan) == (none, none)
   plan.set_date(1, may, may, last)
@@ -67,7 +67,7 @@ test "a date records the month of announcement if there's none, and clearing one
 
 test "only an announced feature takes a month, and only one that's in range" {
   var plan = small_plan()
-  plan.move_feature(1, :announced)
+  plan.move_feature(1, :announced, unrecorded)
   expect plan.set_date(2, may, march, last) fails Refusal.not_announced
   expect plan.set_announced_in(2, march, march) fails Refusal.not_announced
   expect plan.set_date(1, march, may, last) fails Refusal.month_out_of_range
@@ -146,7 +146,7 @@ test "no edit of a feature panics on any plan" (saved: Plan, name: Text, stage: 
   var plan = Plan { ..saved, next_id: each(saved.next_id, Int.max_value()) }
   id = plan.add_feature(name) catch _ { plan.features.last()?.id else 0 }
   plan.rename_feature(id, "{name}!") catch _ {}
-  plan.move_feature(id, stage) catch _ {}
+  plan.move_feature(id, stage, unrecorded) catch _ {}
   plan.remove_feature(id) catch _ {}
   expect plan.feature(id) is none
 }

@@ -92,7 +92,7 @@ fn keeping(scenario: Scenario, feature: Feature, today: CountMonth) -> Remedy? {
     result is some(:keep(kept, _)) and kept == feature
   }
 
-  kept = scenario.with_move(feature.id, :supported)
+  kept = scenario.with_move(feature.id, :supported, today)
   prove every after: Plan {
     if promises.is_moved(scenario.plan, after, feature.id, :supported, none) {
       alike_finish.finish_alike(kept.plan, after, scenario.assumptions, today)

@@ -1,12 +1,13 @@
 import ./example
 import ./helpers { login, month, payments, plan_of, release }
+import ./plan { unrecorded }
 
 const today = month("2027-01")
 
 fn example_with_announced(name: Str) -> Scenario {
   bank = example.bank(today)
   feature = bank.plan.features.first_where(it => it.name == name) else panic("no such feature")
-  bank.with_move(feature.id, :announced)
+  bank.with_move(feature.id, :announced, today)
 }
 
 test "a plan that works needs no remedy" { expect find(example.bank(today), today).is_empty() }
@@ -75,10 +76,10 @@ test "a change that would put a date at risk is no way out" {
     release(2, :older, [payments], [100, 0, 0, 0, 0, 0]),
     release(3, :under_2, [], [1, 0, 0, 0, 0, 0]),
   ])
-  for id in [login, payments] { scenario.plan.move_feature(id, :announced) }
+  for id in [login, payments] { scenario.plan.move_feature(id, :announced, unrecorded) }
   scenario.set_date(login, month("2027-09"), today)
 
   expect scenario.schedule(today).headline == :no_safe_month
-  expect scenario.with_move(payments, :supported).schedule(today).headline == :at_risk
+  expect scenario.with_move(payments, :supported, today).schedule(today).headline == :at_risk
   expect find(scenario, today) is [:raise_limit(_, _)]
 }

@@ -41,8 +41,8 @@ pub fn Scenario.with_move(
   self,
   feature_id: Int,
   stage: Stage,
+  today: CountMonth,
   before: Int? = none,
-  today: CountMonth? = none,
 ) -> Scenario {
   claim promises.is_moved(@plan, result.plan, feature_id, stage, today)
   claim if @plan.has_feature(feature_id) {
@@ -52,7 +52,7 @@ pub fn Scenario.with_move(
   claim identical(result.assumptions, @assumptions)
 
   var moved = copy self
-  moved.plan.move_feature(feature_id, stage, before, today) catch _ { return self }
+  moved.plan.move_feature(feature_id, stage, today, before: before) catch _ { return self }
   moved
 }
 

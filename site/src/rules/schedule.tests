@@ -2,7 +2,7 @@ import ./assumptions { Updates }
 import ./example
 import ./helpers { Few, chat_board, month, release }
 import ./phones { PhoneAge }
-import ./plan { Stage }
+import ./plan { Stage, unrecorded }
 import ./scenario { Scenario }
 import ./version { Version }
 
@@ -35,7 +35,7 @@ test "the order of the column sets priorities, and a date comes first" {
   expect lines(board)
     == ["Payments API v1 2027-03 45960", "XML statements 2027-03 45960", "Chat v1 2028-04 59161"]
 
-  dragged = lines(board.with_move(chat, :announced, before: payments))
+  dragged = lines(board.with_move(chat, :announced, march, before: payments))
   expect dragged
     == ["Chat v1 2028-02 58536", "Payments API v1 2028-04 59161", "XML statements 2028-03 58839"]
   board.set_date(chat, month("2028-02"), march)
@@ -74,7 +74,7 @@ test "a date that the forecast doesn't reach is at risk" {
 }
 
 test "an announcement that another clock put in the future only matters if there's notice" {
-  var board = example.bank(march).with_move(1, :announced, today: month("2029-01"))
+  var board = example.bank(march).with_move(1, :announced, month("2029-01"))
   expect board.schedule(march).headline == :month(month("2028-03"))
   board.assumptions.notice = 1
   expect board.schedule(march).headline == :month(month("2029-02"))
@@ -166,12 +166,12 @@ fn Sketch.board(self) -> Scenario {
   board.assumptions.limit = [0, 40, 400, 2000][@limit]
   for at, card in @cards {
     id = board.plan.add_feature("Feature {at}")
-    board.plan.move_feature(id, :announced, today: if card.is_recorded { march } else { none })
+    board.plan.move_feature(id, :announced, if card.is_recorded { march } else { unrecorded })
     if card.date is some(date) and date > 0 {
       board.set_date(id, board.assumptions.month([0, 1, 6, 20][date]), march)
     }
 
-    if not card.is_announced { board.plan.move_feature(id, card.stage) }
+    if not card.is_announced { board.plan.move_feature(id, card.stage, unrecorded) }
   }
 
   // The newest version uses at most one feature, or few would have a way out.

@@ -21,8 +21,8 @@ pub proof fn announcing_adds_its_users(before: Plan, after: Plan, id: Int, today
   }
 }
 
-pub proof fn switching_off_adds_its_users(before: Plan, after: Plan, id: Int) {
-  require is_moved(before, after, id, :off, none)
+pub proof fn switching_off_adds_its_users(before: Plan, after: Plan, id: Int, today: CountMonth?) {
+  require is_moved(before, after, id, :off, today)
   require any feature in before.features { feature.id == id and feature.stage == :announced }
   claim every version in before.versions {
     uses_retired(after, version) == uses_retired(before, version)
