@@ -35,6 +35,7 @@ live board_number = storage.slot("retirement-board-number", 0)
 pub live scenario = @saved.value
 pub live plan = @scenario.plan
 pub live assumptions = @scenario.assumptions
+pub live schedule = @scenario.schedule(@today)
 pub live is_unreadable = @saved.is_unreadable
 pub live can_undo = @history.can_undo()
 pub live can_redo = @history.can_redo()

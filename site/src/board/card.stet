@@ -1,53 +1,22 @@
 // A feature's card, which says who relies on it and what its next move would do.
 import icons { Icon }
 import locale
-import widgets/toasts
 import ../rules/assumptions { CountMonth }
 import ../rules/impact
 import ../rules/moves
 import ../rules/plan { Feature, Stage }
 import ../rules/scenario { Scenario }
-import ../rules/schedule { Entry, Schedule }
+import ../rules/schedule { Entry }
 import ../state
 import ../words
 import ./card_month { CardMonth }
+import ./moving
+import ./shown { ShownBoard }
 
-pub fn move_feature(id: Int, stage: Stage, before: Int? = none) {
-  state.catch_up()
-  feature = copy (state.plan.feature(id) else return)
-  today = state.today
-  state.change(it => it.plan.move_feature(id, stage, today, before: before)) catch _ { return }
-  if feature.stage == :supported and stage == :off {
-    toasts.show("“{feature.name}” went off without being announced.", kind: :warning)
-  } else if feature.stage == :announced and stage == :off {
-    warn_if_early(feature, today)
-  }
-}
-
-fn warn_if_early(feature: Feature, today: CountMonth) {
-  var ahead_of = List<Text>()
-  if feature.date is some(date) and today < date {
-    ahead_of.push("before its date of {words.month(date)}")
-  }
-
-  if schedule.notice_end(state.assumptions, today, feature) is some(end) and today < end {
-    ahead_of.push("before its notice ends in {words.month(end)}")
-  }
-
-  if ahead_of.is_empty() { return }
-  toasts.show("“{feature.name}” went off early, {ahead_of.join(" and ")}.", kind: :warning)
-}
-
-// The scenario and its schedule are the ones that are shown, so they follow a held card. `current`
-// is the saved board's schedule.
-pub view Card(
-  feature: Feature,
-  scenario: Scenario,
-  schedule: Schedule,
-  current: Schedule,
-  is_preview: Bool,
-) {
-  live timing = schedule.timing(feature.id)
+// A card's month follows a held card. Its stage, its users and what its next move would do are the
+// saved board's.
+pub view Card(feature: Feature, shown: ShownBoard) {
+  live timing = shown.schedule.timing(feature.id)
   live users = impact.users_of(state.plan, feature.id)
 
   <article class="feature">
@@ -56,22 +25,22 @@ pub view Card(
       "{words.versions_using(state.plan, feature.id)} · {words.customers(@users)}"
     </p>
     if feature.stage != :supported and @timing is some(timing) {
-      <CardMonth feature={feature} timing={timing} scenario={scenario} is_preview={is_preview}/>
+      <CardMonth feature={feature} timing={timing} shown={shown}/>
     }
     match feature.stage {
-      :supported => <IfAnnounced feature={feature} shown={schedule} current={current}/>
+      :supported => <IfAnnounced feature={feature} shown={shown}/>
       :announced => <IfOff feature={feature}/>
       :off => <footer><Step feature={feature} to={:announced} label="Restore"/></footer>
     }
   </article>
 }
 
-// The card is in the schedule that's shown only while it's held over Announced.
-view IfAnnounced(feature: Feature, shown: Schedule, current: Schedule) {
+// The card is judged at the foot of Announced, or in its place there while it's held.
+view IfAnnounced(feature: Feature, shown: ShownBoard) {
   live at_foot = moves.schedule_if_announced(state.scenario, feature.id, state.today)
   live prospect = moves.prospect(
-    current,
-    if shown.timing(feature.id) is none { @at_foot } else { shown },
+    state.schedule,
+    if shown.is_held_over(feature.id, :announced) { shown.schedule } else { @at_foot },
     feature.id,
   )
   live effect = moves.of_announcing(state.scenario, feature.id, state.today)
@@ -163,7 +132,7 @@ view Step(feature: Feature, to: Stage, label: Str) {
     id="step-{feature.id}-{to.name}"
     aria-label="{label} {feature.name}"
     on.click={
-      move_feature(feature.id, to)
+      moving.move_card(feature.id, to)
       Window.focus("step-{feature.id}-{feature.stage.name}")
     }
   >

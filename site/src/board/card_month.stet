@@ -10,9 +10,10 @@ import ../rules/schedule { Risks, Timing }
 import ../rules/timeline { horizon }
 import ../state
 import ../words
+import ./shown { ShownBoard }
 
-// A held card's drop may never happen, so its months can't be taken while `is_preview` is true.
-pub view CardMonth(feature: Feature, timing: Timing, scenario: Scenario, is_preview: Bool) {
+// The timing is the shown board's. The feature, and so its fields, are the saved board's.
+pub view CardMonth(feature: Feature, timing: Timing, shown: ShownBoard) {
   <p class="timing">
     match timing {
       :suggested(month) => {
@@ -22,7 +23,7 @@ pub view CardMonth(feature: Feature, timing: Timing, scenario: Scenario, is_prev
         <button
           key={month}
           class="link"
-          disabled={is_preview}
+          disabled={shown.is_preview()}
           aria-label="Set as date for {feature.name}"
           on.click={
             set_date(feature.id, month)
@@ -48,7 +49,7 @@ pub view CardMonth(feature: Feature, timing: Timing, scenario: Scenario, is_prev
     }
   </p>
   if timing is :dated(_, risks) and not risks.is_empty() {
-    <p class="risk">{explain(feature, risks, scenario, state.today)}</p>
+    <p class="risk">{explain(feature, risks, shown.scenario, state.today)}</p>
   }
   <DateField feature={feature}/>
   <AnnouncementField feature={feature}/>

@@ -78,6 +78,21 @@ test "a supported card that's held over Announced has the month for that place" 
   expect safe_in(tab).last() == "Safe in Feb 2028"
 }
 
+test "a held card changes no other supported card's badge, nor its own over Off" {
+  tab = open_tab("/")
+  saved: List<Text> = ["Safe in Mar 2028", "Safe in Jun 2028", "No safe month", "No safe month"]
+  tab.press_in("Move SMS login codes", "space")
+  for _ in 0..2 {
+    tab.press("right")
+    expect verdict(tab) == "No safe month" and safe_in(tab) == saved
+  }
+
+  tab.press("escape")
+  tab.press_in("Move Old push gateway", "space")
+  for _ in 0..2 { tab.press("right") }
+  expect lane_totals(tab)[2] == "88,960 cut off, over the limit" and safe_in(tab) == saved
+}
+
 fn dangers(tab: BrowserTab) -> List<Text> { tab.texts(css(".danger-to-others")) }
 
 fn open_with_two_dates() -> BrowserTab {

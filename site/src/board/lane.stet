@@ -6,6 +6,7 @@ import ../rules/plan { Feature, Stage }
 import ../rules/scenario { Scenario }
 import ../rules/schedule { Schedule }
 import ./card { Card }
+import ./shown { ShownBoard }
 
 table standing(stage: Stage) -> Str {
   :supported => "unaffected"
@@ -13,15 +14,9 @@ table standing(stage: Stage) -> Str {
   :off       => "cut off"
 }
 
-pub view Lane(
-  board: sortable.board<Feature, Int>,
-  stage: Stage,
-  scenario: Scenario,
-  schedule: Schedule,
-  current: Schedule,
-) {
-  live split = impact.split_at(scenario.plan, stage)
-  live is_over_limit = stage == :off and @split.total() > scenario.assumptions.limit
+pub view Lane(board: sortable.board<Feature, Int>, stage: Stage, shown: ShownBoard) {
+  live split = impact.split_at(shown.scenario.plan, stage)
+  live is_over_limit = stage == :off and @split.total() > shown.scenario.assumptions.limit
 
   <section class="lane lane-{stage.name}" class.over-limit={@is_over_limit}>
     <header>
@@ -42,15 +37,7 @@ pub view Lane(
       </p>
     </header>
     <sortable.Column board={board} index={Int(stage)} label={stage.label} class="cards">
-      view row(feature) {
-        <Card
-          feature={feature}
-          scenario={scenario}
-          schedule={schedule}
-          current={current}
-          is_preview={board.planned is not none}
-        />
-      }
+      view row(feature) { <Card feature={feature} shown={shown}/> }
     </sortable.Column>
   </section>
 }

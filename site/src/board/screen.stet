@@ -3,11 +3,12 @@ import extra/sortable
 import ../rules/plan { Stage }
 import ../state
 import ./basis { Basis }
-import ./card
 import ./chart { Chart }
 import ./cohorts { Cohorts }
 import ./crowd { Crowd }
 import ./lane { Lane }
+import ./moving
+import ./shown { Held, ShownBoard }
 import ./timetable { Timetable }
 import ./verdict { ExposedNote, LimitField, NoticeField, PinnedVerdict, Verdict }
 import ./ways_out { WaysOut }
@@ -19,43 +20,45 @@ pub view BoardScreen() {
     @lanes,
     it => it.id,
     it => it.name,
-    on.move: card.move_feature(value.id, Stage.all[value.to.list], value.before),
+    on.move: moving.move_card(value.id, Stage.all[value.to.list], value.before),
   )
-  live shown = match @board.planned {
-    some(move) =>
-      state.scenario.with_move(move.id, Stage.all[move.to.list], state.today, before: move.before)
+  live held = @board.planned.map(move => Held {
+    id: move.id,
+    over: Stage.all[move.to.list],
+    before: move.before,
+  })
+
+  // These follow the held card.
+  live scenario = match @held {
+    some(held) => state.scenario.with_move(held.id, held.over, state.today, before: held.before)
     none => state.scenario
   }
 
-  live forecast = @shown.forecast(state.today)
-  live current = state.scenario.schedule(state.today)
-  live schedule = if @board.planned is none { @current } else { @shown.schedule(state.today) }
+  live schedule = if @held is none { state.schedule } else { @scenario.schedule(state.today) }
+  live forecast = @scenario.forecast(state.today)
+  live shown = ShownBoard { scenario: @scenario, schedule: @schedule, held: @held }
 
   <Welcome/>
   <PinnedVerdict headline={@schedule.headline}/>
   <div class="screen">
     <Crowd split={@forecast.split}/>
     <div class="lanes">
-      for stage in Stage.all {
-        <Lane
-          board={@board}
-          stage={stage}
-          scenario={@shown}
-          schedule={@schedule}
-          current={@current}
-        />
-      }
+      for stage in Stage.all { <Lane board={@board} stage={stage} shown={@shown}/> }
     </div>
     <section class="panel outlook" aria-label="Forecast">
-      <Verdict assumptions={@shown.assumptions} forecast={@forecast} schedule={@schedule}/>
-      <Timetable plan={@shown.plan} assumptions={@shown.assumptions} schedule={@schedule}/>
-      <Chart assumptions={@shown.assumptions} forecast={@forecast} headline={@schedule.headline}/>
+      <Verdict assumptions={@scenario.assumptions} forecast={@forecast} schedule={@schedule}/>
+      <Timetable plan={@scenario.plan} assumptions={@scenario.assumptions} schedule={@schedule}/>
+      <Chart
+        assumptions={@scenario.assumptions}
+        forecast={@forecast}
+        headline={@schedule.headline}
+      />
       <ExposedNote count={@forecast.exposed}/>
       <LimitField/>
       <NoticeField/>
-      <WaysOut scenario={@shown} is_preview={@board.planned is not none}/>
-      <Basis scenario={@shown}/>
+      <WaysOut scenario={@scenario} is_preview={@shown.is_preview()}/>
+      <Basis scenario={@scenario}/>
     </section>
   </div>
-  <Cohorts plan={@shown.plan} schedule={@schedule}/>
+  <Cohorts plan={@scenario.plan} schedule={@schedule}/>
 }

@@ -4,7 +4,7 @@ import ../rules/remedies { Remedy }
 import ../rules/scenario { Scenario }
 import ../state
 import ../words
-import ./card
+import ./moving
 
 // A held card's drop may never happen, so nothing can be applied while `is_preview` is true.
 pub view WaysOut(scenario: Scenario, is_preview: Bool) {
@@ -30,7 +30,7 @@ view Way(remedy: Remedy, is_preview: Bool) {
           class="small"
           disabled={is_preview}
           aria-label="Keep it: {feature.name}"
-          on.click={card.move_feature(feature.id, :supported)}
+          on.click={moving.move_card(feature.id, :supported)}
         >
           "Keep it"
         </button>
