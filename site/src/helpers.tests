@@ -27,6 +27,8 @@ pub fn lane_totals(tab: BrowserTab) -> List<Text> { tab.texts(css(".lane-total")
 
 pub fn verdict(tab: BrowserTab) -> Text { tab.texts(css(".verdict h2")).join("") }
 
+pub fn reason_in(tab: BrowserTab) -> Text { tab.texts(css(".reason")).join("") }
+
 pub fn set_limit(tab: BrowserTab, limit: Str) {
   tab.type("Most customers we'd strand", limit)
   tab.press("enter")

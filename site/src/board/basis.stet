@@ -44,3 +44,12 @@ view Fact(label: Str, section: Section, children: view()) {
     <dd><button class="link" on.click={sections.show(section)}>children()</button></dd>
   </div>
 }
+
+// Explains why the forecast has more customers than the totals do.
+pub view ExposedNote(count: Int) {
+  if count == 0 { return }
+  <p class="exposed-note">
+    <b class="stuck">"{words.customers(count)} would update into a retired feature."</b>
+    " They aren't affected today, but are stranded as soon as they take their update, so the forecast counts them with those who can't update."
+  </p>
+}

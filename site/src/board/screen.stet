@@ -2,15 +2,16 @@
 import extra/sortable
 import ../rules/plan { Stage }
 import ../state
-import ./basis { Basis }
+import ./basis { Basis, ExposedNote }
 import ./chart { Chart }
 import ./cohorts { Cohorts }
 import ./crowd { Crowd }
 import ./lane { Lane }
 import ./moving
+import ./settings { LimitField, NoticeField }
 import ./shown { Held, ShownBoard }
 import ./timetable { Timetable }
-import ./verdict { ExposedNote, LimitField, NoticeField, PinnedVerdict, Verdict }
+import ./verdict { PinnedVerdict, Verdict }
 import ./ways_out { WaysOut }
 import ./welcome { Welcome }
 

@@ -2,11 +2,6 @@
 .verdict h2 { font-size: 2rem; line-height: 1.15 }
 .reason { min-height: 2.8em; margin-top: 0.25rem; color: var(--foreground); font-size: 0.875rem; line-height: 1.4; overflow-wrap: anywhere }
 
-.exposed-note { padding: 0.5rem 0.75rem; border: 1px dashed var(--stuck); border-radius: var(--radius); font-size: 0.825rem; line-height: 1.4 }
-
-.limit { display: flex; align-items: center; justify-content: space-between; gap: 1rem }
-.limit :global(input) { width: 8rem; font-variant-numeric: tabular-nums; text-align: end }
-
 .pinned {
   position: sticky;
   top: 0;

@@ -1,13 +1,9 @@
-// The headline and its reason, and the limit and the notice that decide it.
+// The headline and its reason.
 import locale
-import ../entry/pasting { NumberField }
-import ../entry/typed_count
-import ../refusals
-import ../rules/assumptions { Assumptions, Notice, longest_notice }
+import ../rules/assumptions { Assumptions }
 import ../rules/forecast { Forecast, Obstacle }
 import ../rules/schedule { Headline, Schedule, Timing }
 import ../rules/timeline { horizon }
-import ../state
 import ../words
 
 pub view Verdict(assumptions: Assumptions, forecast: Forecast, schedule: Schedule) {
@@ -25,61 +21,6 @@ pub view PinnedVerdict(headline: Headline) {
   <p class="pinned" class.stuck={is_bad(headline)} aria-hidden="true">
     "Suggested shutdown " <strong>{title(headline)}</strong>
   </p>
-}
-
-// Explains why the forecast has more customers than the totals do.
-pub view ExposedNote(count: Int) {
-  if count == 0 { return }
-  <p class="exposed-note">
-    <b class="stuck">"{words.customers(count)} would update into a retired feature."</b>
-    " They aren't affected today, but are stranded as soon as they take their update, so the forecast counts them with those who can't update."
-  </p>
-}
-
-pub view LimitField() {
-  <label class="limit">
-    "Most customers we'd strand"
-    <NumberField
-      id="field-limit"
-      inputmode="numeric"
-      saved="{state.assumptions.limit}"
-      on.enter={enter_limit(value)}
-    />
-  </label>
-}
-
-pub view NoticeField() {
-  <label class="limit">
-    "Months of notice"
-    <NumberField
-      id="field-notice"
-      inputmode="numeric"
-      saved="{state.assumptions.notice}"
-      on.enter={enter_notice(value)}
-    />
-  </label>
-}
-
-fn enter_limit(text: Str) {
-  limit = typed_count.read_count(text) else {
-    refusals.show("The limit {typed_count.allowed}.")
-    return
-  }
-
-  state.change(it => it.assumptions.limit = limit)
-}
-
-fn enter_notice(text: Str) {
-  notice = (if typed_count.read_count(text) is some(months) {
-    Notice.of(months)
-  } else {
-    none
-  }) else {
-    refusals.show("The notice must be a whole number of months from 0 to {longest_notice}.")
-    return
-  }
-
-  state.change(it => it.assumptions.notice = notice)
 }
 
 fn is_bad(headline: Headline) -> Bool { headline is :at_risk | :counts_too_old | :no_safe_month }

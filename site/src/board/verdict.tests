@@ -1,13 +1,13 @@
 import json
 import test_tabs { BrowserTab, css, open_blank_tab, open_tab, wait }
-import ../helpers { figures, go_to, open_board, set_limit, set_notice, timetable, verdict }
+import ../helpers {
+  figures, go_to, open_board, reason_in, set_limit, set_notice, timetable, verdict,
+}
 import ../rules/example
 import ../rules/helpers as rule_helpers { chat_board, login, month, plan_of, release }
 import ../rules/scenario { Scenario }
 
 with test_tabs
-
-fn reason_in(tab: BrowserTab) -> Text { tab.texts(css(".reason")).join("") }
 
 // 44,430 who can update fall by a fifth a month to 3,055 after a year, and 1,530 can't.
 test "the month is the first that's within the limit" {
@@ -64,23 +64,6 @@ test "there can be no safe month though nobody is affected yet" {
   expect reason_in(tab).starts_with("2 customers would update into a retired feature, which is")
 }
 
-test "a limit that isn't a count is turned down" {
-  tab = open_tab("/")
-  for mistake in ["-1", "lots", "1.5", ""] {
-    set_limit(tab, mistake)
-    expect reason_in(tab).ends_with("within your limit of 5,000.")
-  }
-}
-
-test "the limit is typed as the grids' counts are, and a refusal says what's allowed" {
-  tab = open_tab("/")
-  set_limit(tab, "1 000")
-  expect reason_in(tab).contains("over your limit of 1,000")
-  set_limit(tab, each("-1", "1.5", ""))
-  expect tab.is_visible("The limit must be a whole number from 0 to 1,000,000,000.")
-  expect tab.value("Most customers we'd strand") == "1000"
-}
-
 test "with nothing announced, no month is suggested" {
   tab = open_tab("/")
   tab.click("Keep Payments API v1")
@@ -128,14 +111,6 @@ test "notice holds the months and the chart's flag back, is saved, and is one st
   expect tab.value("Months of notice") == "9" and verdict(tab) == "March 2028"
 }
 
-test "a notice that isn't from 0 to 24 whole months is refused" {
-  tab = open_tab("/")
-  set_notice(tab, "24")
-  set_notice(tab, each("25", "-1", "1.5", ""))
-  expect tab.is_visible("The notice must be a whole number of months from 0 to 24.")
-  expect tab.value("Months of notice") == "24" and verdict(tab) == "March 2029"
-}
-
 test "when notice outlasts the forecast, the limit is blamed only if it's in the way too" {
   tab = open_board(example.bank(month("2026-02")))
   set_notice(tab, "24")
@@ -144,13 +119,4 @@ test "when notice outlasts the forecast, the limit is blamed only if it's in the
   set_limit(tab, "1529")
   expect reason_in(tab)
     == "1,530 customers can't update, which is over your limit of 1,529 however fast the others do. {notice}"
-}
-
-test "two cells that are pasted into the limit are refused" {
-  tab = open_tab("/")
-  tab.press_in("Most customers we'd strand", "ctrl+a")
-  tab.paste("Most customers we'd strand", "950\r\n380\r\n")
-  tab.press("enter")
-  expect tab.value("Most customers we'd strand") == "5000" and verdict(tab) == "March 2028"
-  expect tab.has_text(css(".toast"), "several cells")
 }

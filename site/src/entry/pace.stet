@@ -11,7 +11,8 @@ import ../rules/assumptions { Updates }
 import ../rules/timeline
 import ../state
 import ../words
-import ./pasting { CheckedPastes, NumberField }
+import ./number_field { NumberField }
+import ./pasting { CheckedPastes }
 import ./typed_count { TypedCount, or_zero }
 import ./typed_percent
 
@@ -117,15 +118,6 @@ fn cell_text(row: Row, field: Str) -> Text {
   }
 }
 
-fn set_replacement(text: Str) {
-  rate = typed_percent.read_percent(text) else {
-    refusals.show("The rate {typed_percent.allowed}.")
-    return
-  }
-
-  state.change(it => it.assumptions.replacement = rate)
-}
-
 view Replacement() {
   live replacement = state.assumptions.replacement
 
@@ -140,7 +132,13 @@ view Replacement() {
     </header>
     <label>
       "Percent who replace it each month"
-      <NumberField inputmode="decimal" saved="{@replacement}" on.enter={set_replacement(value)}/>
+      <NumberField
+        inputmode="decimal"
+        saved="{@replacement}"
+        parse={typed_percent.read_percent}
+        refusal="The rate {typed_percent.allowed}."
+        on.enter={state.change(it => it.assumptions.replacement = value)}
+      />
     </label>
     if timeline.useful_replacement(state.plan, state.assumptions) != @replacement {
       <p class="alert warning">

@@ -20,25 +20,6 @@ pub fn stops_several_cells(event: TextEvent) -> Bool {
   true
 }
 
-// After a refused paste it has the saved value again, since it may have been emptied for the paste.
-pub view NumberField(saved: Text, on.enter: Text, ...input) {
-  fn check(event: TextEvent) {
-    if not stops_several_cells(event) { return }
-    refusals.show(one_at_a_time)
-    if browser.event_of(event.handle)?.target?.as<HTMLInputElement>() is some(field) {
-      field.value = saved
-    }
-  }
-
-  <input
-    value={saved}
-    on.change={on.enter(value)}
-    on.paste={check(event)}
-    on.beforeinput={check(event)}
-    ...
-  />
-}
-
 // Goes round a grid whose first column names its rows. Given a row's position and the name that
 // would land on it, `mismatch` says what's wrong, if anything is.
 pub view CheckedPastes<T: fields.Fields + Owned + Copy>(
