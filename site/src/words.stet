@@ -2,6 +2,7 @@
 import locale
 import time { YearMonth }
 import ./rules/assumptions { Percent }
+import ./rules/impact { Fate }
 import ./rules/plan { Plan, Refusal }
 
 pub fn month(it: YearMonth) -> Text { "{locale.month_name(it.month)} {it.year}" }
@@ -39,4 +40,13 @@ pub table refusal(reason: Refusal) -> Str {
 
 pub fn percent(share: Percent) -> Text {
   locale.percent(F64(share.units) / 1000.0, max_decimals: 1)
+}
+
+pub fn outcome(fate: Fate) -> Text {
+  match fate {
+    :unaffected => "unaffected"
+    :exposed(target) => "would update to {target.label()}"
+    :can_update(target) => "update to {target.label()}"
+    :stuck => "can't update"
+  }
 }

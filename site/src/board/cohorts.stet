@@ -1,18 +1,17 @@
 // Where the affected customers are, by version and phone age, and where each group could go.
 import browser
-import csv
 import fields
 import icons { Icon }
 import locale
 import extra/data_table
 import ../columns
-import ../rules/app_store
 import ../rules/impact
-import ../rules/mailing { Cutoff }
 import ../rules/phones { PhoneAge }
 import ../rules/plan { Plan }
 import ../rules/schedule { Schedule }
 import ../rules/version { Version }
+import ../words
+import ./mailing_csv
 
 data Row { version: Version }
 Row is fields.Fields
@@ -39,7 +38,7 @@ pub view Cohorts(plan: Plan, schedule: Schedule) {
       </hgroup>
       <button
         class="small"
-        on.click={Files.download(File([as_csv(plan, schedule)], "affected.csv"))}
+        on.click={Files.download(File([mailing_csv.text(plan, schedule)], "affected.csv"))}
       >
         <Icon name={icons.download}/>
         "Download CSV"
@@ -58,7 +57,10 @@ pub view Cohorts(plan: Plan, schedule: Schedule) {
         } else if field == "label" {
           <strong>{row.version.number.label()}</strong>
         } else {
-          <span class="retired">{retired_in(plan, row.version)}</span>
+          names = impact.retired_in(plan, row.version).map(it => it.name)
+          <span class="retired">
+            {if names.is_empty() { "None" } else { names.join(", ") }}
+          </span>
         }
       }
     </data_table.Table>
@@ -90,55 +92,7 @@ view Cohort(plan: Plan, version: Version, age: PhoneAge) {
       class.stuck={@fate is :stuck}
     >
       <b>{locale.number(@customers)}</b>
-      if @fate is not :unaffected { " " <small>{advice(@fate)}</small> }
+      if @fate is not :unaffected { " " <small>{words.outcome(@fate)}</small> }
     </span>
-  }
-}
-
-fn advice(fate: impact.Fate) -> Text {
-  match fate {
-    :unaffected => "unaffected"
-    :exposed(target) => "would update to {target.label()}"
-    :can_update(target) => "update to {target.label()}"
-    :stuck => "can't update"
-  }
-}
-
-fn retired_in(plan: Plan, version: Version) -> Text {
-  retired = plan.features.filter(it => it.stage != :supported and version.uses.has(it.id))
-  if retired.is_empty() { "None" } else { retired.map(it => it.name).join(", ") }
-}
-
-// A line for each group that's affected, or would be by its update, for whoever writes to the
-// customers.
-fn as_csv(plan: Plan, schedule: Schedule) -> Text {
-  var file = csv.Writer.for_people(',')
-  file.write_row(["Version", "Phone age", "Customers", "Outcome", "Retired features", "Goes off"])
-  store = app_store.this_month(plan)
-  for line in mailing.lines(plan, schedule.entries) {
-    named = mailing.named(plan, store, schedule.entries, line)
-    names = named.listed.map(it => it.name) + named.in_update.map(it => "{it.name} (in the update)")
-
-    // Without the "v", a spreadsheet would turn version 4.10 into the number 4.1.
-    label = "v{line.version.number.label()}"
-    file.write_row([
-      label,
-      "{line.age.years} years",
-      "{line.customers()}",
-      advice(impact.fate(plan, line.version, line.age)),
-      names.join(", "),
-      goes_off(line.cutoff),
-    ])
-  }
-
-  // Excel needs this mark to read the file as UTF-8.
-  "\u{feff}{file.take_text()}"
-}
-
-fn goes_off(cutoff: Cutoff) -> Text {
-  match cutoff {
-    :already_off => "Already off"
-    :to_come(some(month)) => "{month}"
-    :to_come(none) => "No month"
   }
 }

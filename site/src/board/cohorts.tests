@@ -1,6 +1,6 @@
 import test_tabs { css, open_tab }
-import ../helpers { figures, go_to, open_board, pick_date }
-import ../rules/helpers as rule_helpers { chat_board, letter_board, small_board }
+import ../helpers { figures, go_to, open_board }
+import ../rules/helpers as rule_helpers { chat_board }
 
 with test_tabs
 
@@ -37,20 +37,6 @@ test "the forecast, which follows the scrolling, stops short of the table" {
   expect not tab.bounding_box(css(".outlook")).overlaps(tab.bounding_box(css(".cohorts")))
 }
 
-test "the CSV has the affected groups and no others" {
-  tab = open_tab("/")
-  tab.click("Keep Payments API v1")
-  tab.click("Keep XML statements")
-  tab.click("Download CSV")
-  expect tab.downloads()[0].text().lines()[1..] == [
-    "v3.8,2–3 years,40,update to 7.0,TLS 1.1,Already off",
-    "v3.8,4–5 years,160,update to 7.0,TLS 1.1,Already off",
-    "v3.8,6–7 years,310,update to 6.3,TLS 1.1,Already off",
-    "v3.8,8–9 years,420,update to 5.6,TLS 1.1,Already off",
-    "v3.8,10+ years,380,update to 4.2,TLS 1.1,Already off",
-  ]
-}
-
 test "a group that would update into a retired feature stands out, and is in the CSV" {
   tab = open_board(chat_board())
   expect tab.texts(css(".cohort.exposed"))
@@ -61,52 +47,6 @@ test "a group that would update into a retired feature stands out, and is in the
     "v5.6,6–7 years,8600,would update to 6.3,Chat v1,No month",
     "v5.1,6–7 years,7300,would update to 6.3,Chat v1,No month",
     "v4.9,0–1 years,5200,update to 7.0,Payments API v1,2027-04",
-  ]
-}
-
-test "the CSV ends each line with when its group is cut off" {
-  tab = open_board(small_board())
-  tab.click("Download CSV")
-  expect tab.downloads()[0].body.starts_with("\u{feff}")
-  expect tab.downloads()[0].text().lines() == [
-    "Version,Phone age,Customers,Outcome,Retired features,Goes off",
-    "v3.0,2–3 years,40,update to 4.0,Maps,Already off",
-    "v2.0,2–3 years,6000,update to 4.0,Chat,2027-07",
-    "v1.0,2–3 years,800,update to 4.0,Fax,2027-04",
-    "v1.0,10+ years,200,can't update,Fax,2027-04",
-  ]
-}
-
-test "a line names the update's feature if none of its own goes in its month" {
-  tab = open_board(letter_board())
-  tab.click("Download CSV")
-  expect tab.downloads()[0].text().lines()[1..]
-    == [`v1.0,2–3 years,6000,can't update,"Fax, Chat (in the update)",2027-05`]
-  pick_date(tab, "Fax", "May 2027")
-  tab.click("Download CSV")
-  expect tab.downloads()[1].text().lines()[1..] == ["v1.0,2–3 years,6000,can't update,Fax,2027-05"]
-}
-
-test "the example's lines name just their own versions' features" {
-  tab = open_tab("/")
-  tab.click("Download CSV")
-  expect tab.downloads()[0].text().lines()[1..] == [
-    `v4.9,0–1 years,5200,update to 7.0,Payments API v1,2028-03`,
-    `v4.9,2–3 years,9800,update to 7.0,Payments API v1,2028-03`,
-    `v4.9,4–5 years,9400,update to 7.0,Payments API v1,2028-03`,
-    `v4.9,6–7 years,6100,update to 6.3,Payments API v1,2028-03`,
-    `v4.9,8–9 years,2900,update to 5.6,Payments API v1,2028-03`,
-    `v4.2,0–1 years,600,update to 7.0,"Payments API v1, XML statements",2027-09`,
-    `v4.2,2–3 years,1900,update to 7.0,"Payments API v1, XML statements",2027-09`,
-    `v4.2,4–5 years,3100,update to 7.0,"Payments API v1, XML statements",2027-09`,
-    `v4.2,6–7 years,2800,update to 6.3,"Payments API v1, XML statements",2027-09`,
-    `v4.2,8–9 years,1700,update to 5.6,"Payments API v1, XML statements",2027-09`,
-    `v4.2,10+ years,1150,can't update,"Payments API v1, XML statements",2027-09`,
-    `v3.8,2–3 years,40,update to 7.0,"Payments API v1, XML statements, TLS 1.1",Already off`,
-    `v3.8,4–5 years,160,update to 7.0,"Payments API v1, XML statements, TLS 1.1",Already off`,
-    `v3.8,6–7 years,310,update to 6.3,"Payments API v1, XML statements, TLS 1.1",Already off`,
-    `v3.8,8–9 years,420,update to 5.6,"Payments API v1, XML statements, TLS 1.1",Already off`,
-    `v3.8,10+ years,380,can't update,"Payments API v1, XML statements, TLS 1.1",Already off`,
   ]
 }
 

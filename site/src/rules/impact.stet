@@ -32,6 +32,11 @@ fn uses_any_at(plan: Plan, version: Version, stage: Stage) -> Bool {
   plan.features.any(feature => feature.stage == stage and version.uses.has(feature.id))
 }
 
+// The retired features that a version uses, in the board's order.
+pub fn retired_in(plan: Plan, version: Version) -> List<Feature> {
+  plan.features.filter(it => it.stage != :supported and version.uses.has(it.id))
+}
+
 // What happens to the customers who have this version on a phone of this age.
 pub fn fate(plan: Plan, version: Version, age: PhoneAge) -> Fate {
   claim (result is :unaffected | :exposed(_)) == not promises.uses_retired(plan, version)

@@ -233,9 +233,11 @@ pub fn named(plan: Plan, store: AppStore, entries: [Entry], line: Line) -> Named
     }
   }
 
-  retired = plan.features.filter(it => it.stage != :supported)
-  own = retired.filter(it => line.version.uses.has(it.id))
-  brought = retired.filter(it => store.brings(line.version, line.age, it.id))
+  own = impact.retired_in(plan, line.version)
+  brought = plan.features.filter(it => {
+    it.stage != :supported and store.brings(line.version, line.age, it.id)
+  })
+
   listed = if own.is_empty() { brought } else { own }
   :to_come(some(month)) = line.cutoff else return Named { listed }
   if listed.any(it => is_going(entries, it, month)) { return Named { listed } }
