@@ -38,10 +38,11 @@ pub spec fn AppStore.is_for(self, plan: Plan, out: [Version]) -> Bool {
       @is_safe(from, age) == promises.has_safe_offer(plan, out, from, age)
         and @is_unsafe(from, age) == promises.has_unsafe_offer(plan, out, from, age)
         and (every feature: Feature {
-          @leads_to(from, age, feature) == promises.has_offer_with(plan, out, from, age, feature)
+          @update_uses_and_none_further(from, age, feature)
+            == promises.has_update_using_and_none_further(plan, out, from, age, feature)
         })
         and (every id: Int {
-          @brings(from, age, id) == promises.has_update_using(out, from, age, id)
+          @update_uses(from, age, id) == promises.has_update_using(out, from, age, id)
         })
     }
   }
@@ -83,12 +84,20 @@ pub fn AppStore.is_unsafe(self, from: Version, age: PhoneAge) -> Bool {
   @offers(from, age, it => it.stage != :supported)
 }
 
-// There's an update, which uses this feature and none that's further along.
-pub fn AppStore.leads_to(self, from: Version, age: PhoneAge, feature: Feature) -> Bool {
+// There's an update, which uses this feature and none that's further along. So the feature's next
+// move would be the first to take it that far. This decides whom a card counts, and who gets a
+// letter, since an update that's off already can't be cut off again.
+pub fn AppStore.update_uses_and_none_further(
+  self,
+  from: Version,
+  age: PhoneAge,
+  feature: Feature,
+) -> Bool {
   @offers(from, age, it => it.stage == feature.stage and it.uses.has(feature.id))
 }
 
-// There's an update, which uses this feature.
-pub fn AppStore.brings(self, from: Version, age: PhoneAge, id: Int) -> Bool {
+// There's an update, which uses this feature, whatever else it uses. This decides whom a feature
+// reaches in a month's figure, and which features a letter names.
+pub fn AppStore.update_uses(self, from: Version, age: PhoneAge, id: Int) -> Bool {
   @offers(from, age, it => it.uses.has(id))
 }

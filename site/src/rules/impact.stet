@@ -157,7 +157,7 @@ pub fn reached_by_update(plan: Plan, feature: Feature) -> Int {
   var total = 0
   for version in plan.versions {
     count = unaffected_where(plan, version, age => {
-      store.leads_to(version, age, feature) and not version.uses.has(feature.id)
+      store.update_uses_and_none_further(version, age, feature) and not version.uses.has(feature.id)
     })
 
     prove count == promises.reached_by_update(plan, version, feature)

@@ -167,12 +167,16 @@ fn cutoff_of(
   prove every entry in entries {
     if entry.feature.stage == :announced and plan.features.has(entry.feature) {
       promises.would_cut_off(plan, entry.feature, version, age)
-        == (version.uses.has(entry.feature.id) or store.leads_to(version, age, entry.feature))
+        == (version.uses.has(entry.feature.id)
+          or store.update_uses_and_none_further(version, age, entry.feature))
     }
   }
 
   months = entries
-    .filter(it => version.uses.has(it.feature.id) or store.leads_to(version, age, it.feature))
+    .filter(
+      it => version.uses.has(it.feature.id)
+        or store.update_uses_and_none_further(version, age, it.feature)
+    )
     .map(it => it.timing.month())
 
   // With nothing to come, they only have a line because their update uses a feature that's off.
@@ -235,7 +239,7 @@ pub fn named(plan: Plan, store: AppStore, entries: [Entry], line: Line) -> Named
 
   own = impact.retired_in(plan, line.version)
   brought = plan.features.filter(it => {
-    it.stage != :supported and store.brings(line.version, line.age, it.id)
+    it.stage != :supported and store.update_uses(line.version, line.age, it.id)
   })
 
   listed = if own.is_empty() { brought } else { own }

@@ -168,8 +168,8 @@ fn Timeline.row_with(self, slot: Slot, at: Int) -> Row {
   for age in PhoneAge.all {
     if onset < row[Int(age)].reached_from
         and (is_used
-          or @store.brings(version, age, slot.feature.id)
-          or @earlier.brings(version, age, slot.feature.id)) {
+          or @store.update_uses(version, age, slot.feature.id)
+          or @earlier.update_uses(version, age, slot.feature.id)) {
       row[Int(age)].reached_from = onset
     }
   }

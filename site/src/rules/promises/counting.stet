@@ -93,7 +93,7 @@ pub spec fn has_update_using(out: [Version], from: Version, age: PhoneAge, id: I
 }
 
 // Their update uses the feature, and none that's further along.
-pub spec fn has_offer_with(
+pub spec fn has_update_using_and_none_further(
   plan: Plan,
   out: [Version],
   from: Version,
@@ -116,7 +116,7 @@ pub spec fn is_reached_by_update(
 ) -> Bool {
   not uses_retired(plan, version)
     and not version.uses.has(feature.id)
-    and has_offer_with(plan, plan.versions, version, age, feature)
+    and has_update_using_and_none_further(plan, plan.versions, version, age, feature)
 }
 
 pub spec fn reached_by_update(plan: Plan, version: Version, feature: Feature) -> Int {
