@@ -1,6 +1,6 @@
 import test_tabs { BrowserTab, css, open_tab }
 import ./helpers { choose_from_file_menu, figures, open_board, open_file, saved_board }
-import ./rules/helpers as rule_helpers { chat_board, month, release }
+import ./rules/helpers as rule_helpers { chat_board, cheque_scanning, march, month, release }
 import ./rules/plan { unrecorded }
 
 with test_tabs
@@ -61,7 +61,7 @@ type Control = blank | own_board | example | file
 
 // Returns the board that the control would bring.
 fn begin_replacing(tab: BrowserTab, control: Control) -> Scenario {
-  (blank, bank) = (Scenario.blank(month("2027-03")), example.bank(month("2027-03")))
+  (blank, bank) = (Scenario.blank(march), example.bank(march))
   match control {
     :blank => choose_from_file_menu(tab, "Start a blank board")
     :own_board => tab.click("start your own board")
@@ -106,7 +106,7 @@ type Contents =
 test "it asks just when there's work to lose, even work that another tab has only just saved" {
   set_time_limit(120s)
   contents = each(Contents.all)
-  today = month("2027-03")
+  today = march
   var board = if contents is :empty | :feature | :version {
     Scenario.blank(today)
   } else {
@@ -120,7 +120,7 @@ test "it asks just when there's work to lose, even work that another tab has onl
     :feature => _ = board.plan.add_feature("Login")
     :version => board.plan.add_version(release(1, :older, [], [0; 6]))
     :empty | :limit => board.assumptions.limit = 7
-    :moved_card => board.plan.move_feature(1, :announced, unrecorded)
+    :moved_card => board.plan.move_feature(cheque_scanning, :announced, unrecorded)
   }
 
   tab = open_tab("/")

@@ -1,7 +1,7 @@
 import json
 import test_tabs { BrowserTab, css, open_tab, wait }
 import ./helpers { go_to, pick_date, set_limit, set_notice, type_over }
-import ./rules/helpers as rule_helpers { month }
+import ./rules/helpers as rule_helpers { march }
 
 with test_tabs
 
@@ -62,7 +62,7 @@ fn revise(tab: BrowserTab, fill_in: fn()) {
   tab.click("Save")
 }
 
-fn example_board() -> Text { json.encode(example.bank(month("2027-03"))) }
+fn example_board() -> Text { json.encode(example.bank(march)) }
 
 // The example, after another tab has changed something beside each thing that `operate` does.
 fn changed_board() -> Text {

@@ -5,7 +5,9 @@ import ../helpers {
   saved_board, type_over, verdict, pick_date, lane_totals, schedule_cells,
 }
 import ../rules/example
-import ../rules/helpers as rule_helpers { chat_board, month, release, tight_board }
+import ../rules/helpers as rule_helpers {
+  chat_board, march, month, release, tight_board, xml_statements,
+}
 import ../rules/plan { unrecorded }
 import ../rules/version { VersionNumber }
 
@@ -143,7 +145,7 @@ test "a card names every feature that it would put at risk" {
     id = board.plan.add_feature(name)
     board.plan.set_use(VersionNumber { major: 0 }, id, true)
     board.plan.move_feature(id, :announced, unrecorded)
-    board.set_date(id, month("2027-04"), month("2027-03"))
+    board.set_date(id, month("2027-04"), march)
   }
 
   expect dangers(open_board(board))
@@ -197,7 +199,7 @@ test "announcing records this month" {
   tab = open_tab("/")
   tab.click("Announce Old push gateway")
   expect saved_board(tab).plan.features_at(:announced).map(it => it.announced_in)
-    == [none, none, month("2027-03")]
+    == [none, none, march]
   expect tab.value("Announced month for Old push gateway") == "2027-03"
 }
 
@@ -257,7 +259,8 @@ test "two dates can be at risk at once, and each card says why" {
 
 test "a date is offered from this month to the forecast's end" {
   tab = open_board(example.bank(month("2024-05")))
-  expect tab.texts(css("#date-6 option")) == ["None", "March 2027", "April 2027", "May 2027"]
+  expect tab.texts(css("#date-{xml_statements} option"))
+    == ["None", "March 2027", "April 2027", "May 2027"]
 }
 
 test "a date is at risk until its notice fits" {
@@ -273,7 +276,7 @@ test "a date is at risk until its notice fits" {
 // The page's clock is eight months after the board's, as November is after March.
 test "a date that has passed is overdue, and counts as this month" {
   var board = example.bank(month("2026-07"))
-  board.set_date(6, month("2027-01"), month("2026-07"))
+  board.set_date(xml_statements, month("2027-01"), month("2026-07"))
   board.assumptions.notice = 6
   tab = open_board(board)
   expect card_months(tab)[1] == "January 2027" and tab.value("Date for XML statements") == "2027-01"
@@ -283,7 +286,7 @@ test "a date that has passed is overdue, and counts as this month" {
 
 test "counts that are too old put a date at risk" {
   var board = example.bank(month("2024-02"))
-  board.set_date(6, month("2027-01"), month("2024-02"))
+  board.set_date(xml_statements, month("2027-01"), month("2024-02"))
   tab = open_board(board)
   expect verdict(tab) == "A date is at risk"
     and tab.has_text(css(".reason"), "The counts are from February 2024")
@@ -364,7 +367,7 @@ test "a feature that's restored is scheduled again, with no month of announcemen
 
 test "a card that another tab has kept takes no date" {
   tab = open_tab("/")
-  kept = example.bank(month("2027-03")).with_move(6, :supported, month("2027-03"))
+  kept = example.bank(march).with_move(xml_statements, :supported, march)
   tab.store(:local, "retirement-board", json.encode(kept), is_heard: false)
   tab.click("Set as date for XML statements")
   expect tab.has_text(css(".toast"), "That feature isn't announced any more.")

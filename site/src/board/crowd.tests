@@ -1,6 +1,6 @@
 import test_tabs { css, open_tab }
 import ../helpers { open_board }
-import ../rules/helpers as rule_helpers { month, release }
+import ../rules/helpers as rule_helpers { march, release }
 import ../rules/plan { unrecorded }
 import ../rules/scenario { Scenario }
 
@@ -18,7 +18,7 @@ test "the figures and the crowd follow the board" with test_tabs {
 }
 
 test "a small crowd has a phone for each customer" with test_tabs {
-  var board = Scenario.blank(month("2027-03"))
+  var board = Scenario.blank(march)
   fax = board.plan.add_feature("Fax")
   board.plan.move_feature(fax, :announced, unrecorded)
   board.plan.add_version(release(1, :older, [fax], [5, 0, 0, 0, 0, 2]))

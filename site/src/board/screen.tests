@@ -5,7 +5,9 @@ import ../helpers {
 }
 import ../rules/assumptions { Assumptions }
 import ../rules/example
-import ../rules/helpers as rule_helpers { chat_board, keep_board, long_history, month, release }
+import ../rules/helpers as rule_helpers {
+  chat_board, keep_board, long_history, march, payments_api, release,
+}
 import ../rules/plan { unrecorded }
 import ../rules/scenario { Scenario }
 import ../rules/version { Version, VersionNumber }
@@ -57,9 +59,8 @@ test "after a safe release, those who may have taken the bad update are yet to u
 }
 
 test "a new version that uses a retired feature is nobody's way out, and hides the safe ones" {
-  var board = example.bank(month("2027-03"))
-  payments = board.plan.features_at(:announced)[0]
-  board.plan.add_version(release(8, :under_6, [payments.id], [0; 6]))
+  var board = example.bank(march)
+  board.plan.add_version(release(8, :under_6, [payments_api], [0; 6]))
   tab = open_board(board)
   expect figures(tab) == ["45,960", "14,230", "31,730"] and verdict(tab) == "No safe month"
   expect tab.texts(css(".exposed-note b"))
@@ -97,7 +98,7 @@ test "a card and its month take in those who would update into its feature" {
 }
 
 test "a card doesn't say that it adds nobody when some would update into it" {
-  var board = example.bank(month("2027-03"))
+  var board = example.bank(march)
   video = board.plan.add_feature("Video")
   board.plan.add_version(release(8, :under_2, [video], [0; 6]))
   for feature in board.plan.features_at(:announced) {
@@ -169,7 +170,7 @@ test "buttons move a card too, and the focus follows it" {
 
 test "a board with years of releases adds up" {
   set_time_limit(120s)
-  scenario = Scenario { ..Scenario.blank(month("2027-03")), plan: long_history() }
+  scenario = Scenario { ..Scenario.blank(march), plan: long_history() }
   tab = open_tab("/")
   tab.store(:local, "retirement-board", json.encode(scenario))
   tab.reload()
@@ -216,7 +217,7 @@ fn take_back(tab: BrowserTab) -> Scenario {
 
 test "whatever is half entered is saved, and a button then does what it offered or nothing" {
   set_time_limit(120s)
-  board = each(keep_board(), example.bank(month("2027-03")))
+  board = each(keep_board(), example.bank(march))
   (field, text) = each(("Most customers we'd strand", "7000"), ("Months of notice", "14"))
   by_finger = each(false, true)
   entered = if text == "7000" {

@@ -1,6 +1,8 @@
 import test_tabs { BrowserTab, css, open_tab, wait }
 import ../helpers { card, open_board, pick_date, schedule_cells, set_limit, timetable, verdict }
-import ../rules/helpers as rule_helpers { chat, chat_board, fax, month, release, small_board }
+import ../rules/helpers as rule_helpers {
+  chat, chat_board, fax, march, month, release, small_board,
+}
 import ../rules/plan { unrecorded }
 import ../rules/version { VersionNumber }
 
@@ -147,7 +149,7 @@ test "the longest schedule still ends with its total" {
   for ahead in 0..=36 {
     id = board.plan.add_feature("Feature {ahead}")
     board.plan.move_feature(id, :announced, unrecorded)
-    board.set_date(id, board.assumptions.month(ahead), month("2027-03"))
+    board.set_date(id, board.assumptions.month(ahead), march)
   }
 
   shown = rows(open_board(board))
@@ -159,7 +161,7 @@ test "the schedule fits a phone and the narrowest side panel, with long names an
   var board = small_board()
   board.plan.rename_feature(fax, "com.examplebank.mobile.gateway.auth.LegacyCookieSessionService")
   board.plan.set_count(VersionNumber { major: 2 }, :under_4, 123_456_789)
-  board.set_date(chat, month("2027-03"), month("2027-03"))
+  board.set_date(chat, march, march)
   tab = open_board(board)
   for width in [320, 360, 1130] {
     tab.resize(width, 740)

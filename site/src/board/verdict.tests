@@ -4,7 +4,7 @@ import ../helpers {
   figures, go_to, open_board, reason_in, set_limit, set_notice, timetable, verdict,
 }
 import ../rules/example
-import ../rules/helpers as rule_helpers { chat_board, login, month, plan_of, release }
+import ../rules/helpers as rule_helpers { chat_board, login, march, month, plan_of, release }
 import ../rules/scenario { Scenario }
 
 with test_tabs
@@ -57,9 +57,9 @@ test "new phones help those who would update into a retired feature" {
 }
 
 test "there can be no safe month though nobody is affected yet" {
-  var board = Scenario.blank(month("2027-03"))
+  var board = Scenario.blank(march)
   board.plan = plan_of([release(1, :older, [], [1; 6]), release(2, :under_4, [login], [0; 6])])
-  tab = open_board(board.with_move(login, :announced, month("2027-03")))
+  tab = open_board(board.with_move(login, :announced, march))
   expect figures(tab) == ["0", "0", "0"] and verdict(tab) == "No safe month"
   expect reason_in(tab).starts_with("2 customers would update into a retired feature, which is")
 }

@@ -2,7 +2,7 @@ import json
 import test_tabs { BrowserTab, css, open_tab, role, wait }
 import ../helpers { figures, go_to, open_board, open_file, saved_board, type_over, verdict }
 import ../rules/example
-import ../rules/helpers as rule_helpers { month }
+import ../rules/helpers as rule_helpers { march, month }
 import ../rules/scenario { Scenario }
 
 with test_tabs
@@ -40,7 +40,7 @@ fn paste_at(tab: BrowserTab, cell: Str, text: Str) {
 }
 
 test "a paste whose versions aren't those of its rows is refused, and the first is named" {
-  oldest_first = example.bank(month("2027-03")).plan.versions
+  oldest_first = example.bank(march).plan.versions
     .map(it => "{it.number.label()}\t{it.customers.map(count => "{count}").join("\t")}\n")
   (text, first) = each(
     ("7.1\t900\t0\t0\t0\t0\t0\n7.0\t98000\t84500\t51740\t0\t0\t0\n", "7.1"),
@@ -86,7 +86,7 @@ test "a paste gives each version the count that's beside its number, or changes 
   set_time_limit(120s)
   (top, first) = (each(0, 4), each(Naming.all))
   labels = ["7.0", "6.3", "5.6", "5.1", "4.9", "4.2", "3.8"][top..]
-  board = example.bank(month("2027-03"))
+  board = example.bank(march)
   var given = copy board
   for at in 0..3 {
     given.plan.set_count(board.plan.newest_first()[top + at].number, :under_2, at + 11)

@@ -1,7 +1,7 @@
 import test_tabs { BrowserTab, css, open_tab }
 import ../helpers { go_to, open_board, saved_board }
 import ../rules/example
-import ../rules/helpers as rule_helpers { month }
+import ../rules/helpers as rule_helpers { march, month }
 import ../rules/scenario { Scenario }
 import ../rules/version { VersionNumber }
 
@@ -27,7 +27,7 @@ fn paste_into(tab: BrowserTab, field: Field, text: Str) {
 test "a field for a number takes one pasted cell, and refuses several with nothing saved" {
   set_time_limit(120s)
   field = each(Field.all)
-  board = example.bank(month("2027-03"))
+  board = example.bank(march)
   tab = open_board(board)
   go_to(tab, field.section)
   for several in ["1\n200", "1\r\n200\r\n", "1\r200", "1\t200\n", "\n12", "12\t", "12\n\n"] {

@@ -1,11 +1,12 @@
 import time { YearMonth }
-import ./assumptions { Updates }
+import ./assumptions { CountMonth }
 import ./example
 import ./phones { Census, Count, PhoneAge }
 import ./plan { Plan, Stage, unrecorded }
 import ./scenario { Scenario }
 import ./version { Version, VersionNumber }
 
+// The features of `plan_of`.
 pub const login = 1
 pub const payments = 2
 pub const statements = 3
@@ -49,10 +50,13 @@ pub fn drawn_plan(versions: [Drawn], stages: [Stage; 3]) -> Plan {
 
 pub fn month(text: Str) -> YearMonth { YearMonth.parse(text) else panic("not a month") }
 
+// A page test's clock starts in this month, and the boards below were counted in it.
+pub const march = month("2027-03")
+
 // The example in March 2027, with an announced feature that only 6.3 uses. That's the newest
 // version for phones of 6–7 years, though 5.1 and 5.6 run on them too, and are safe.
 pub fn chat_board() -> Scenario {
-  var board = example.bank(month("2027-03"))
+  var board = example.bank(march)
   id = board.plan.add_feature("Chat v1")
   board.plan.set_use(VersionNumber { major: 6, minor: 3 }, id, true)
   board.plan.move_feature(id, :announced, unrecorded)
@@ -60,39 +64,49 @@ pub fn chat_board() -> Scenario {
   board
 }
 
+// The example's features, and the one that `chat_board` adds.
+pub const cheque_scanning = id_of("Cheque scanning v1")
+pub const payments_api = id_of("Payments API v1")
+pub const xml_statements = id_of("XML statements")
+pub const chat_v1 = id_of("Chat v1")
+
+fn id_of(name: Str) -> Int {
+  chat_board().plan.features.first_where(it => it.name == name)?.id else panic("no such feature")
+}
+
+// The features of the boards that are built on `fax_and_chat`.
 pub const fax = 1
 pub const chat = 2
 pub const maps = 3
 
-// Fax and Chat are announced, in that order, and Maps is off. Half of those who can update do so
-// each month.
-pub fn small_board(counted_in: Str = "2027-03") -> Scenario {
-  var board = Scenario.blank(month(counted_in))
-  board.assumptions.limit = 700
-  board.assumptions.history[board.assumptions.month(-1)] = Updates { behind: 2, updated: 1 }
-  for name in ["Fax", "Chat", "Maps"] {
-    id = board.plan.add_feature(name)
-    board.plan.move_feature(id, if id == maps { :off } else { :announced }, unrecorded)
-  }
-
-  board.plan.add_version(release(1, :older, [fax], [0, 800, 0, 0, 0, 200]))
-  board.plan.add_version(release(2, :under_10, [chat], [0, 6000, 0, 0, 0, 0]))
-  board.plan.add_version(release(3, :under_10, [maps], [0, 40, 0, 0, 0, 0]))
-  board.plan.add_version(release(4, :under_10, [], [300, 50_000, 0, 0, 0, 0]))
-  board
-}
-
-// Fax and Chat are announced, in that order, and were counted in March 2027.
-fn fax_and_chat(limit: Count, percent_updating: Count, versions: [Version]) -> Scenario {
-  var board = Scenario.blank(month("2027-03"))
+// Fax and Chat are announced, in that order.
+fn fax_and_chat(
+  limit: Count,
+  percent_updating: Count,
+  versions: [Version],
+  counted_in: CountMonth = march,
+) -> Scenario {
+  var board = Scenario.blank(counted_in)
   board.assumptions.limit = limit
-  board.assumptions.history[month("2027-02")] = Updates { behind: 100, updated: percent_updating }
+  board.assumptions.set_updates(board.assumptions.month(-1), 100, percent_updating)
   for name in ["Fax", "Chat"] {
     id = board.plan.add_feature(name)
     board.plan.move_feature(id, :announced, unrecorded)
   }
 
   for version in versions { board.plan.add_version(version) }
+  board
+}
+
+// Maps is off as well, and half of those who can update do so each month.
+pub fn small_board(counted_in: Str = "2027-03") -> Scenario {
+  var board = fax_and_chat(700, 50, [], counted_in: month(counted_in))
+  _ = board.plan.add_feature("Maps")
+  board.plan.move_feature(maps, :off, unrecorded)
+  board.plan.add_version(release(1, :older, [fax], [0, 800, 0, 0, 0, 200]))
+  board.plan.add_version(release(2, :under_10, [chat], [0, 6000, 0, 0, 0, 0]))
+  board.plan.add_version(release(3, :under_10, [maps], [0, 40, 0, 0, 0, 0]))
+  board.plan.add_version(release(4, :under_10, [], [300, 50_000, 0, 0, 0, 0]))
   board
 }
 
@@ -104,7 +118,7 @@ pub fn keep_board() -> Scenario {
     release(3, :under_6, [], [100, 0, 0, 0, 0, 0]),
   ])
 
-  board.set_date(fax, month("2027-08"), month("2027-03"))
+  board.set_date(fax, month("2027-08"), march)
   board
 }
 
@@ -114,7 +128,7 @@ pub fn tight_board() -> Scenario {
     release(1, :older, [fax], [0, 0, 0, 0, 400, 400]),
     release(2, :under_10, [chat], [0; 6]),
     release(3, :under_6, [], [100, 0, 0, 0, 0, 0]),
-  ]).with_move(chat, :supported, month("2027-03"))
+  ]).with_move(chat, :supported, march)
 }
 
 // Fax's customers are offered an update that uses Chat, which goes first.
@@ -124,8 +138,8 @@ pub fn letter_board() -> Scenario {
     release(2, :older, [chat], [0; 6]),
   ])
 
-  board.set_date(fax, month("2028-01"), month("2027-03"))
-  board.set_date(chat, month("2027-05"), month("2027-03"))
+  board.set_date(fax, month("2028-01"), march)
+  board.set_date(chat, month("2027-05"), march)
   board
 }
 

@@ -1,11 +1,9 @@
 import ./helpers {
-  Drawn, Few, chat, drawn_plan, fax, letter_board, maps, month, release, small_board,
+  Drawn, Few, chat, drawn_plan, fax, letter_board, maps, march, month, release, small_board,
 }
 import ./plan { Stage, unrecorded }
 import ./scenario { Scenario }
 import ./version { VersionNumber }
-
-const march = month("2027-03")
 
 fn lines_of(board: Scenario) -> List<Line> { lines(board.plan, board.schedule(march).entries) }
 

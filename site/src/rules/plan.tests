@@ -1,4 +1,4 @@
-import ./helpers { month }
+import ./helpers { march, month }
 
 const one = VersionNumber { major: 1 }
 const two = VersionNumber { major: 2 }
@@ -32,7 +32,6 @@ test "a feature is moved to a stage and a place" {
   expect plan.move_feature(9, :off, unrecorded) fails Refusal.missing
 }
 
-const march = month("2027-03")
 const may = month("2027-05")
 const last = month("2030-03")
 

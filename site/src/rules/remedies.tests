@@ -1,5 +1,5 @@
 import ./example
-import ./helpers { login, month, payments, plan_of, release }
+import ./helpers { login, month, payments, plan_of, release, xml_statements }
 import ./plan { unrecorded }
 
 const today = month("2027-01")
@@ -60,7 +60,7 @@ test "when one feature's notice outlasts the forecast, only keeping that one hel
   var scenario = example.bank(today)
   scenario.assumptions.notice = 24
   later = month("2028-02")
-  scenario.plan.set_announced_in(6, today, later)
+  scenario.plan.set_announced_in(xml_statements, today, later)
   expect find(scenario, later) is [:keep(feature, when)]
     and feature.name == "Payments API v1"
     and when == month("2029-01")

@@ -1,15 +1,12 @@
 import ./assumptions { Updates }
 import ./example
-import ./helpers { Few, chat_board, month, release }
+import ./helpers {
+  Few, chat_board, chat_v1, cheque_scanning, march, month, payments_api, release, xml_statements,
+}
 import ./phones { PhoneAge }
 import ./plan { Stage, unrecorded }
 import ./scenario { Scenario }
 import ./version { Version }
-
-const march = month("2027-03")
-const payments = 5
-const xml = 6
-const chat = 8
 
 // Each entry, in the order that they were placed, as in "XML statements 2027-09 4423".
 fn lines(board: Scenario, today: CountMonth = march) -> List<Text> {
@@ -35,38 +32,39 @@ test "the order of the column sets priorities, and a date comes first" {
   expect lines(board)
     == ["Payments API v1 2027-03 45960", "XML statements 2027-03 45960", "Chat v1 2028-04 59161"]
 
-  dragged = lines(board.with_move(chat, :announced, march, before: payments))
+  dragged = lines(board.with_move(chat_v1, :announced, march, before: payments_api))
   expect dragged
     == ["Chat v1 2028-02 58536", "Payments API v1 2028-04 59161", "XML statements 2028-03 58839"]
-  board.set_date(chat, month("2028-02"), march)
+  board.set_date(chat_v1, month("2028-02"), march)
   expect lines(board) == dragged
 }
 
 test "a date that has passed counts as this month" {
   var board = example.bank(march)
-  board.set_date(xml, month("2027-09"), march)
+  board.set_date(xml_statements, month("2027-09"), march)
   board.assumptions.notice = 6
   november = month("2027-11")
   expect lines(board, november)[0] == "XML statements 2027-11 3382"
-  expect board.schedule(november).timing(xml) is some(:dated(_, risks)) and risks.is_empty()
+  expect board.schedule(november).timing(xml_statements) is some(:dated(_, risks))
+    and risks.is_empty()
 }
 
 test "notice can end in the forecast's last month, and no later" {
   var board = example.bank(month("2026-03"))
   board.assumptions.notice = 24
   expect board.schedule(march).headline == :month(month("2029-03"))
-  expect board.schedule(month("2027-04")).timing(xml) == :no_month(:long_notice)
+  expect board.schedule(month("2027-04")).timing(xml_statements) == :no_month(:long_notice)
   expect board.schedule(month("2029-04")).headline == :counts_too_old
 }
 
 test "a date that the forecast doesn't reach is at risk" {
   var board = example.bank(march)
-  board.set_date(xml, month("2030-03"), march)
+  board.set_date(xml_statements, month("2030-03"), march)
   expect board.schedule(march).headline == :month(month("2030-03"))
   expect board.schedule(month("2030-04")).headline == :at_risk
 
   board.assumptions.counted_in = each(month("2027-02"), month("2030-04"))
-  expect board.schedule(march).timing(xml) == :dated(month("2030-03"), Risks {
+  expect board.schedule(march).timing(xml_statements) == :dated(month("2030-03"), Risks {
     is_outside_forecast: true,
     cuts_notice: false,
     over_limit: none,
@@ -74,13 +72,14 @@ test "a date that the forecast doesn't reach is at risk" {
 }
 
 test "an announcement that another clock put in the future only matters if there's notice" {
-  var board = example.bank(march).with_move(1, :announced, month("2029-01"))
+  var board = example.bank(march).with_move(cheque_scanning, :announced, month("2029-01"))
   expect board.schedule(march).headline == :month(month("2028-03"))
   board.assumptions.notice = 1
   expect board.schedule(march).headline == :month(month("2029-02"))
 }
 
-// The ticket's words, followed slowly and with none of the real code's helpers.
+// README.md's rules for the forecast and the schedule, followed slowly and with none of the real
+// code's helpers.
 
 fn update_for(out: [Version], own: Version, age: Int) -> Version? {
   out.filter(it => it.number > own.number and age <= Int(it.oldest_phone)).max_by(it => it.number)
@@ -190,7 +189,7 @@ fn Sketch.board(self) -> Scenario {
   board
 }
 
-test "each month, figure and date matches a model of the ticket's words" (sketch: Sketch) {
+test "each month, figure and date matches a slow model of the rules" (sketch: Sketch) {
   set_time_limit(120s)
   (board, now) = (sketch.board(), [0, 0, 2, 14][sketch.now])
   schedule = board.schedule(board.assumptions.month(now))

@@ -1,6 +1,6 @@
 import ./assumptions { Updates }
 import ./example
-import ./helpers { Drawn, Few, drawn_plan, month }
+import ./helpers { Drawn, Few, drawn_plan, march, month }
 import ./plan { Stage }
 import ./scenario { Scenario }
 
@@ -11,7 +11,6 @@ fn figures_of(board: Scenario, today: YearMonth, slots: [Slot]) -> List<Int> {
 }
 
 test "a month counts just those whom the features that are off by then reach, each once" {
-  march = month("2027-03")
   board = example.bank(march)
   [.., payments, xml, tls] = board.plan.features else panic("the example has seven features")
   figures = figures_of(board, march, [
