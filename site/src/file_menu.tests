@@ -1,5 +1,5 @@
 import test_tabs { BrowserTab, css, open_tab }
-import ./helpers { choose_from_file_menu, figures, open_board, open_file, saved_board }
+import ./helpers { choose_from_file_menu, figures, open_board, open_file, open_saved, saved_board }
 import ./rules/helpers as rule_helpers { chat_board, cheque_scanning, march, month, release }
 import ./rules/plan { unrecorded }
 
@@ -138,9 +138,7 @@ test "a refused file brings no question" {
 }
 
 test "a saved board that can't be read isn't taken for the example that shows in its place" {
-  tab = open_tab("/")
-  tab.store(:local, "retirement-board", "nonsense")
-  tab.reload()
+  tab = open_saved("nonsense")
   tab.click("start your own board")
   expect tab.stored(:local, "retirement-board") == "nonsense"
   tab.click("Save to a file first")

@@ -1,5 +1,5 @@
 import test_tabs { BrowserTab, css, open_tab, wait }
-import ./helpers { go_to, set_limit, set_notice, type_over }
+import ./helpers { go_to, set_limit, set_notice }
 
 with test_tabs
 

@@ -1,6 +1,6 @@
 import json
-import test_tabs { BrowserTab, css, open_tab, wait }
-import ./helpers { go_to, pick_date, set_limit, set_notice, type_over }
+import test_tabs { BrowserTab, css, open_tab }
+import ./helpers { cell, enter, go_to, paste_at, pick_date, set_limit, set_notice, type_over }
 import ./rules/helpers as rule_helpers { march }
 
 with test_tabs
@@ -37,10 +37,7 @@ fn operate(tab: BrowserTab, control: Control) {
     :tick => tab.click("4.2 uses SMS login codes")
     :new_feature => enter(tab, "New feature", "Fax gateway")
     :count => type_over(tab, "600", "77")
-    :pasted_counts => {
-      tab.click(css("td", text: "600"))
-      tab.paste(css("[role=grid]"), "77\t78\n79\t80")
-    }
+    :pasted_counts => paste_at(tab, cell("600"), "77\t78\n79\t80")
     :count_month => tab.type(css("select"), "January 2027")
     :version_number => revise(tab, () => tab.type("Version number", "4.3"))
     :version_phone => revise(tab, () => tab.type(css("dialog select"), "up to 3 years old"))
@@ -49,11 +46,6 @@ fn operate(tab: BrowserTab, control: Control) {
     :updated => type_over(tab, "43,500", "77")
     :replacement => enter(tab, "Percent who replace it each month", "7")
   }
-}
-
-fn enter(tab: BrowserTab, field: Str, text: Str) {
-  tab.type(field, text)
-  tab.press("enter")
 }
 
 fn revise(tab: BrowserTab, fill_in: fn()) {

@@ -1,8 +1,8 @@
 import json
-import test_tabs { BrowserTab, css, open_tab, wait }
+import test_tabs { BrowserTab, css, open_tab }
 import ../helpers {
-  card, card_months, cards_in, open_board, push, safe_in, set_limit, set_notice, timetable, go_to,
-  saved_board, type_over, verdict, pick_date, lane_totals, schedule_cells,
+  badges, card_months, cards_in, go_to, hold_over, lane_totals, open_board, pick_date, push,
+  saved_board, schedule_cells, set_limit, set_notice, statuses, timetable, type_over, verdict,
 }
 import ../rules/example
 import ../rules/helpers as rule_helpers {
@@ -23,12 +23,12 @@ test "each announced card has its own month, or says that it has none" {
 test "a supported card has its own month, with the notice that it would get" {
   tab = open_tab("/")
   set_notice(tab, "15")
-  expect safe_in(tab)[0] == "Safe in Jun 2028"
+  expect badges(tab)[0] == "Safe in Jun 2028"
 
   // Payments API v1 still has to wait until March 2028.
   set_notice(tab, "0")
   tab.click("Keep XML statements")
-  expect safe_in(tab).last() == "Safe in Sep 2027"
+  expect badges(tab).last() == "Safe in Sep 2027"
 }
 
 test "holding a card previews its place in the column, and dropping it keeps that" {
@@ -60,11 +60,7 @@ test "the mouse drags a card up the column too" {
   tab = open_board(chat_board())
   tab.resize(1400, 1400)
   set_limit(tab, "60000")
-  tab.point_at(card("Chat v1"), 20.0, 8.0)
-  tab.pointer_down()
-  tab.point_at(card("Chat v1"), 40.0, 12.0)
-  tab.point_at(css(".lane-announced .cards"), 60.0, 20.0)
-  wait(300ms)
+  hold_over(tab, "Chat v1", "announced")
   expect timetable(tab)[0] == "Feb 2028 | Chat v1 | 58,536"
   tab.pointer_up()
   expect card_months(tab) == ["February 2028", "April 2028", "March 2028"]
@@ -74,10 +70,10 @@ test "a supported card that's held over Announced has the month for that place" 
   tab = open_board(chat_board())
   set_limit(tab, "60000")
   tab.click("Keep Chat v1")
-  expect safe_in(tab).last() == "Safe in Apr 2028"
+  expect badges(tab).last() == "Safe in Apr 2028"
   tab.press_in("Move Chat v1", "space")
   for key in ["right", "up", "up"] { tab.press(key) }
-  expect safe_in(tab).last() == "Safe in Feb 2028"
+  expect badges(tab).last() == "Safe in Feb 2028"
 }
 
 test "a held card changes no other supported card's badge, nor its own over Off" {
@@ -86,13 +82,13 @@ test "a held card changes no other supported card's badge, nor its own over Off"
   tab.press_in("Move SMS login codes", "space")
   for _ in 0..2 {
     tab.press("right")
-    expect verdict(tab) == "No safe month" and safe_in(tab) == saved
+    expect verdict(tab) == "No safe month" and badges(tab) == saved
   }
 
   tab.press("escape")
   tab.press_in("Move Old push gateway", "space")
   for _ in 0..2 { tab.press("right") }
-  expect lane_totals(tab)[2] == "88,960 cut off, over the limit" and safe_in(tab) == saved
+  expect lane_totals(tab)[2] == "88,960 cut off, over the limit" and badges(tab) == saved
 }
 
 fn dangers(tab: BrowserTab) -> List<Text> { tab.texts(css(".danger-to-others")) }
@@ -108,19 +104,19 @@ fn open_with_two_dates() -> BrowserTab {
 test "a supported card warns if announcing it would put a date at risk that holds" {
   tab = open_with_two_dates()
   expect statuses(tab) == ["Holds", "Holds"]
-  expect safe_in(tab)
+  expect badges(tab)
     == ["Safe in Jun 2027", "Safe in Sep 2027", "Puts others at risk", "No safe month"]
   expect tab.texts(css(".feature .badge.warning")) == ["Puts others at risk"]
   expect dangers(tab) == ["It would put the date for Payments API v1 at risk."]
 
   // The date is at risk already.
   tab.click("Announce SMS login codes")
-  expect safe_in(tab)[0] == "Safe in Jul 2027" and dangers(tab).is_empty()
+  expect badges(tab)[0] == "Safe in Jul 2027" and dangers(tab).is_empty()
 }
 
 test "a supported card warns if announcing it would leave another with no month" {
   tab = open_board(tight_board())
-  expect card_months(tab) == ["April 2027"] and safe_in(tab) == ["Puts others at risk"]
+  expect card_months(tab) == ["April 2027"] and badges(tab) == ["Puts others at risk"]
   expect dangers(tab) == ["It would leave Fax with no safe month."]
   tab.click("Announce Chat")
   expect card_months(tab)[0] == "No safe month"
@@ -131,10 +127,10 @@ test "a press on a card that says Safe in doesn't announce it once a new limit m
   board.plan.set_count(VersionNumber { major: 2 }, :under_10, 400)
   board.assumptions.limit = 1200
   tab = open_board(board)
-  expect safe_in(tab) == ["Safe in Mar 2027"]
+  expect badges(tab) == ["Safe in Mar 2027"]
   tab.type("Most customers we'd strand", each("1000", "700"))
   push(tab, "Announce Chat", each(false, true))
-  expect cards_in(tab, "supported") == ["Chat"] and safe_in(tab) == ["No safe month"]
+  expect cards_in(tab, "supported") == ["Chat"] and badges(tab) == ["No safe month"]
 }
 
 test "a card names every feature that it would put at risk" {
@@ -158,16 +154,14 @@ test "a card that's held over Announced warns of what it would do in that place"
   board.plan.set_count(VersionNumber { major: 1 }, :under_10, 0)
   board.plan.set_count(VersionNumber { major: 2 }, :under_10, 400)
   tab = open_board(board)
-  expect safe_in(tab) == ["No safe month"] and dangers(tab).is_empty()
+  expect badges(tab) == ["No safe month"] and dangers(tab).is_empty()
   tab.press_in("Move Chat", "space")
   for key in ["right", "up"] { tab.press(key) }
-  expect safe_in(tab) == ["Puts others at risk"]
+  expect badges(tab) == ["Puts others at risk"]
   expect dangers(tab) == ["It would leave Fax with no safe month."]
   tab.press("down")
-  expect safe_in(tab) == ["No safe month"] and dangers(tab).is_empty()
+  expect badges(tab) == ["No safe month"] and dangers(tab).is_empty()
 }
-
-fn statuses(tab: BrowserTab) -> List<Text> { tab.texts(css(".timing .status")) }
 
 fn risks(tab: BrowserTab) -> List<Text> { tab.texts(css(".risk")) }
 
@@ -182,7 +176,7 @@ test "notice runs from the month of announcement, which can be made earlier" {
     == ["Apr 2028 | XML statements | 2,138", "Jun 2028 | Payments API v1 | 3,095"]
   expect tab.texts(css(".notice-end"))
     == ["Notice ends in June 2028.", "Notice ends in April 2028."]
-  expect safe_in(tab)[0] == "Safe in Jun 2028"
+  expect badges(tab)[0] == "Safe in Jun 2028"
 }
 
 test "a card says whether its notice has ended or is still to end" {

@@ -1,7 +1,7 @@
-import json
-import test_tabs { BrowserTab, css, open_tab, wait }
+import test_tabs { BrowserTab, css, open_tab }
 import ../helpers {
-  card, cards_in, figures, go_to, lane_totals, open_board, push, saved_board, set_limit, verdict,
+  badges, cards_in, figures, go_to, hold_over, lane_totals, open_board, push, saved_board,
+  set_limit, verdict,
 }
 import ../rules/assumptions { Assumptions }
 import ../rules/example
@@ -15,15 +15,6 @@ import ../rules/version { Version, VersionNumber }
 with test_tabs
 
 const opening_totals: List<Text> = ["434,040 unaffected", "44,650 on notice", "1,310 cut off"]
-
-// Picks a card up with the mouse, and holds it over a column.
-fn hold_over(tab: BrowserTab, name: Str, stage: Str) {
-  tab.point_at(card(name), 20.0, 8.0)
-  tab.pointer_down()
-  tab.point_at(card(name), 40.0, 12.0)
-  tab.point_at(css(".lane-{stage} .cards"), 60.0, 20.0)
-  wait(300ms)
-}
 
 test "each customer is in one column, though Payments and XML share 12,560 of them" {
   tab = open_tab("/")
@@ -77,8 +68,7 @@ test "a card says what its next move would do" {
     "Switching it off cuts off 44,650 more, of whom 1,150 can't update.",
     "Switching it off cuts off 11,250 more, of whom 1,150 can't update.",
   ]
-  expect tab.texts(css(".feature .badge"))
-    == ["Safe in Mar 2028", "Safe in Jun 2028", "No safe month", "No safe month"]
+  expect badges(tab) == ["Safe in Mar 2028", "Safe in Jun 2028", "No safe month", "No safe month"]
 }
 
 fn effect_of(tab: BrowserTab, name: Str) -> Text {
@@ -94,7 +84,7 @@ test "a card and its month take in those who would update into its feature" {
   tab.click("Keep Chat v1")
   expect effect_of(tab, "Chat v1")
     == "Announcing it adds 104,200 affected, and 35,510 who can't update. Another 15,900 would update into it."
-  expect tab.texts(css(".feature .badge")).last() == "Safe in Apr 2028"
+  expect badges(tab).last() == "Safe in Apr 2028"
 }
 
 test "a card doesn't say that it adds nobody when some would update into it" {
@@ -113,7 +103,7 @@ test "a card doesn't say that it adds nobody when some would update into it" {
 
 test "the month on a card is the one that announcing it gives" {
   tab = open_tab("/")
-  expect tab.texts(css(".feature .badge"))[1] == "Safe in Jun 2028"
+  expect badges(tab)[1] == "Safe in Jun 2028"
   tab.click("Announce Old push gateway")
   expect verdict(tab) == "June 2028"
 }
@@ -170,10 +160,7 @@ test "buttons move a card too, and the focus follows it" {
 
 test "a board with years of releases adds up" {
   set_time_limit(120s)
-  scenario = Scenario { ..Scenario.blank(march), plan: long_history() }
-  tab = open_tab("/")
-  tab.store(:local, "retirement-board", json.encode(scenario))
-  tab.reload()
+  tab = open_board(Scenario { ..Scenario.blank(march), plan: long_history() })
 
   // Versions 1 to 30 are affected, with 1,113 customers each. The next ones miss the oldest phones.
   expect tab.texts(css(".figure")) == ["33,390", "33,360", "30"]

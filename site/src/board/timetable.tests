@@ -1,5 +1,7 @@
-import test_tabs { BrowserTab, css, open_tab, wait }
-import ../helpers { card, open_board, pick_date, schedule_cells, set_limit, timetable, verdict }
+import test_tabs { BrowserTab, css, open_tab }
+import ../helpers {
+  carry_to, hold_over, open_board, pick_date, schedule_cells, set_limit, timetable, verdict,
+}
 import ../rules/helpers as rule_helpers {
   chat, chat_board, fax, march, month, release, small_board,
 }
@@ -110,15 +112,10 @@ test "the mailings follow a held card" {
   tab = open_board(small_board())
   tab.resize(1400, 1400)
   column = tab.bounding_box(css(".lane-announced .cards"))
-  tab.point_at(card("Maps"), 20.0, 8.0)
-  tab.pointer_down()
-  tab.point_at(card("Maps"), 40.0, 12.0)
-  tab.point_at(css(".lane-announced .cards"), 60.0, column.height - 10.0)
-  wait(300ms)
+  hold_over(tab, "Maps", "announced", down: column.height - 10.0)
   expect rows(tab)
     == ["Mar 2027 | Maps | 40 | 40", small_rows[0], small_rows[1], "Total |  | 7,040 | "]
-  tab.point_at(css(".lane-off .cards"), 60.0, 20.0)
-  wait(300ms)
+  carry_to(tab, "off")
   expect rows(tab) == small_rows
   tab.pointer_up()
   expect rows(tab) == small_rows

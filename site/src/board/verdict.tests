@@ -1,5 +1,4 @@
-import json
-import test_tabs { BrowserTab, css, open_blank_tab, open_tab, wait }
+import test_tabs { css, open_blank_tab, open_tab, wait }
 import ../helpers {
   figures, go_to, open_board, reason_in, set_limit, set_notice, timetable, verdict,
 }
@@ -89,9 +88,7 @@ test "the current month is the one where the team is" {
 }
 
 test "counts that the forecast has outrun get no month" {
-  tab = open_tab("/")
-  tab.store(:local, "retirement-board", json.encode(example.bank(month("2024-02"))))
-  tab.reload()
+  tab = open_board(example.bank(month("2024-02")))
   expect verdict(tab) == "The counts are too old"
   expect tab.count(css(".feature .badge"), showing: "Needs new counts") == 4
   tab.click("February 2024")

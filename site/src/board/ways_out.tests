@@ -1,4 +1,3 @@
-import json
 import test_tabs { css, open_tab }
 import ../helpers {
   cards_in, figures, go_to, open_board, pick_date, push, saved_board, set_limit, set_notice,
@@ -82,9 +81,7 @@ test "a release that frees nobody can still help, by giving new phones a safe ve
 
 test "a release gets no credit for the months before it exists" {
   set_time_limit(120s)
-  tab = open_tab("/")
-  tab.store(:local, "retirement-board", json.encode(example.bank(month("2026-03"))))
-  tab.reload()
+  tab = open_board(example.bank(month("2026-03")))
   tab.click("Announce SMS login codes")
   set_limit(tab, "12000")
   expect not tab.is_visible(css(".caveat"))

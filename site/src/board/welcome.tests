@@ -1,12 +1,7 @@
-import test_tabs { BrowserTab, css, open_tab }
-import ../helpers { figures, go_to, set_limit, set_notice, verdict }
+import test_tabs { css, open_tab }
+import ../helpers { cell_at, figures, go_to, open_saved, paste_at, set_limit, set_notice, verdict }
 
 with test_tabs
-
-fn paste_at(tab: BrowserTab, row: Int, column: Int, cells: Str) {
-  tab.click(css("tbody tr:nth-child({row} of :has(td + td)) td:nth-child({column})"))
-  tab.paste(css("[role=grid]"), cells)
-}
 
 test "a team gets from a blank board to a suggested month" {
   set_time_limit(120s)
@@ -28,7 +23,7 @@ test "a team gets from a blank board to a suggested month" {
   expect tab.count(css(".checklist .done")) == 2
 
   tab.click("Count their customers")
-  paste_at(tab, 2, 2, "800\t0\t0\t30")
+  paste_at(tab, cell_at(2, 2), "800\t0\t0\t30")
   go_to(tab, "Board")
   tab.click("Announce Old login")
   set_limit(tab, "130")
@@ -37,7 +32,7 @@ test "a team gets from a blank board to a suggested month" {
   expect tab.has_text(css(".reason"), "the recent pace is zero")
 
   tab.click("Enter the recent pace")
-  paste_at(tab, 3, 2, "100\t50")
+  paste_at(tab, cell_at(3, 2), "100\t50")
   go_to(tab, "Board")
   expect verdict(tab) == "June 2027"
   expect not tab.is_visible(css(".checklist")) and not tab.is_visible(css(".welcome"))
@@ -65,9 +60,7 @@ test "the note about the example can be hidden for good" {
 }
 
 test "a saved board that can't be read isn't quietly replaced by the example" {
-  tab = open_tab("/")
-  tab.store(:local, "retirement-board", "nonsense")
-  tab.reload()
+  tab = open_saved("nonsense")
   expect tab.has_text(css(".alert.warning"), "couldn't be read")
 }
 
@@ -82,9 +75,7 @@ test "a saved board whose version has lost its ticks isn't shown with the wrong 
 }
 
 test "a saved board that can't be read can be downloaded before a change replaces it" {
-  tab = open_tab("/")
-  tab.store(:local, "retirement-board", "nonsense")
-  tab.reload()
+  tab = open_saved("nonsense")
   expect tab.has_text(css(".alert.warning"), "Your next change will replace it.")
   tab.click("Download what was saved")
   expect tab.downloads()[0].text() == "nonsense"

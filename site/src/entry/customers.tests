@@ -1,6 +1,8 @@
 import json
-import test_tabs { BrowserTab, css, open_tab, role, wait }
-import ../helpers { figures, go_to, open_board, open_file, saved_board, type_over, verdict }
+import test_tabs { BrowserTab, css, open_tab, wait }
+import ../helpers {
+  cell, figures, go_to, open_board, open_file, paste_at, saved_board, type_over, verdict,
+}
 import ../rules/example
 import ../rules/helpers as rule_helpers { march, month }
 import ../rules/scenario { Scenario }
@@ -25,18 +27,12 @@ test "a count that's typed reaches the totals and the board" {
 
 test "a pasted block lands in the right cells, and is one step to undo" {
   tab = open_customers()
-  tab.click(css("td", text: "600"))
-  tab.paste(css("[role=grid]"), "1\t2\t3\t4\t5\t6\n10\t20\t\t40\t50\t1,000\n")
+  paste_at(tab, cell("600"), "1\t2\t3\t4\t5\t6\n10\t20\t\t40\t50\t1,000\n")
   expect tab.texts(css(".count"))[30..]
     == ["1", "2", "3", "4", "5", "6", "10", "20", "0", "40", "50", "1,000"]
   expect figures(tab) == ["34,541", "33,535", "1,006"]
   tab.click("Undo")
   expect figures(tab) == ["45,960", "44,430", "1,530"]
-}
-
-fn paste_at(tab: BrowserTab, cell: Str, text: Str) {
-  tab.click(css("td", text: cell))
-  tab.paste(css("[role=grid]"), text)
 }
 
 test "a paste whose versions aren't those of its rows is refused, and the first is named" {
@@ -48,14 +44,18 @@ test "a paste whose versions aren't those of its rows is refused, and the first 
     ("7.1\t900\n{oldest_first.reversed().join("")}", "7.1"),
   )
   tab = open_customers()
-  paste_at(tab, "7.0", text)
+  paste_at(tab, cell("7.0"), text)
   expect tab.is_visible("480,000 customers in all") and tab.is_disabled("Undo")
   expect tab.has_text(css(".toast"), "{first} isn't that row's version, 7.0.")
 }
 
 test "a paste whose versions are those of its rows is taken" {
   tab = open_customers()
-  paste_at(tab, "4.2", "4.2\t600\t1900\t3100\t2800\t1700\t950\nv3.8\t0\t40\t160\t310\t420\t300\n")
+  paste_at(
+    tab,
+    cell("4.2"),
+    "4.2\t600\t1900\t3100\t2800\t1700\t950\nv3.8\t0\t40\t160\t310\t420\t300\n",
+  )
   expect figures(tab) == ["45,680", "44,430", "1,250"]
   tab.click("Undo")
   expect figures(tab) == ["45,960", "44,430", "1,530"]
@@ -63,7 +63,7 @@ test "a paste whose versions are those of its rows is taken" {
 
 test "a paste that runs past the last row is refused, though its first rows fit" {
   tab = open_customers()
-  paste_at(tab, "4.2", "4.2\t1\n3.8\t2\n3.0\t3\n")
+  paste_at(tab, cell("4.2"), "4.2\t1\n3.8\t2\n3.0\t3\n")
   expect tab.screen().contains("Nothing was pasted, since it doesn't fit here.")
   expect tab.is_disabled("Undo")
 }
@@ -97,7 +97,7 @@ test "a paste gives each version the count that's beside its number, or changes 
   for second in Naming.all {
     namings = [first, second, Naming.exact]
     lines = List.filled_by(3, at => "{namings[at].text(labels[at..])}\t{at + 11}\r\n")
-    paste_at(tab, labels[0], lines.join(""))
+    paste_at(tab, cell(labels[0]), lines.join(""))
     if namings.find_where(it => it is :next_row | :unlisted | :blank) is some(at) {
       expect saved_board(tab) == board
       expect tab.has_text(css(".toast"), "isn't that row's version, {labels[at]}.")
@@ -111,13 +111,13 @@ test "a paste gives each version the count that's beside its number, or changes 
 
 test "an empty line in a paste needs no version, and leaves its row alone" {
   tab = open_customers()
-  paste_at(tab, "7.0", "7\t1\n\n5.6\t2\n")
+  paste_at(tab, cell("7.0"), "7\t1\n\n5.6\t2\n")
   expect tab.texts(css(".total"))[..3] == ["136,241", "104,200", "43,502"]
 }
 
 test "one value that fills a block has to be the version of each row whose name it covers" {
   tab = open_customers()
-  tab.click(css("td", text: "7.0"))
+  tab.click(cell("7.0"))
   for key in ["shift+right", "shift+down"] { tab.press(key) }
   tab.paste(css("[role=grid]"), "7")
   expect tab.is_disabled("Undo") and tab.has_text(css(".toast"), "7 isn't that row's version, 6.3.")
@@ -125,15 +125,15 @@ test "one value that fills a block has to be the version of each row whose name 
 
 test "a block that's copied from the grid, which leaves its versions blank, can be pasted back" {
   tab = open_customers()
-  tab.click(css("td", text: "4.2"))
+  tab.click(cell("4.2"))
   for key in ["shift+right", "shift+down", "ctrl+c"] { tab.press(key) }
   wait(1s)
-  paste_at(tab, "7.0", tab.copied() else panic("nothing was copied"))
+  paste_at(tab, cell("7.0"), tab.copied() else panic("nothing was copied"))
   expect tab.texts(css(".total"))[..2] == ["136,840", "79,700"]
 }
 
 fn paste_over_1150(tab: BrowserTab, text: Str) {
-  tab.double_click(css("td", text: "1,150"))
+  tab.double_click(cell("1,150"))
   tab.press("ctrl+a")
   tab.paste(css("td input"), text)
   tab.press("enter")
@@ -161,8 +161,7 @@ test "a cell turns down what isn't a count" {
 test "customers on phones too old for their version are flagged, and still counted" {
   tab = open_customers()
   expect not tab.is_visible(css(".alert.warning"))
-  tab.click(css("td", text: "2,900"))
-  tab.paste(css("[role=grid]"), "2900\t70")
+  paste_at(tab, cell("2,900"), "2900\t70")
   expect tab.has_text(css(".alert.warning"), "Some customers on 4.9 have phones that are too old")
   expect figures(tab) == ["46,030", "44,430", "1,600"]
 }
@@ -180,7 +179,7 @@ test "older counts start the forecast earlier, and its past months are dimmed" {
 test "a cell that's open while another tab changes its row keeps that change" {
   set_time_limit(120s)
   tab = open_customers()
-  tab.double_click(css("td", text: "600"))
+  tab.double_click(cell("600"))
   tab.type(css("td input"), "601")
   type_over(open_customers(), "1,150", "9,150")
   wait(1s)
@@ -240,7 +239,7 @@ type Entry = typed | pasted | cleared
 
 fn enter_counts(tab: BrowserTab, entry: Entry) {
   if entry == :typed { return type_over(tab, "600", "77") }
-  tab.click(css("td", text: "600"))
+  tab.click(cell("600"))
   if entry == :pasted {
     tab.paste(css("[role=grid]"), "77\t78\n79\t80")
   } else {

@@ -1,5 +1,5 @@
 import test_tabs { BrowserTab, css, open_tab, wait }
-import ../helpers { go_to, type_over, verdict }
+import ../helpers { cell, go_to, paste_at, type_over, verdict }
 
 with test_tabs
 
@@ -51,7 +51,7 @@ test "new phones can make a month possible, unless the newest version is retired
 test "a cell is turned down if it doesn't fit with what another tab has entered beside it" {
   set_time_limit(120s)
   tab = open_pace()
-  tab.double_click(css("td", text: "43,500"))
+  tab.double_click(cell("43,500"))
   tab.type(css("td input"), "200000")
   type_over(open_pace(), "240,000", "100,000")
   wait(1s)
@@ -62,8 +62,7 @@ test "a cell is turned down if it doesn't fit with what another tab has entered 
 
 test "a pasted month may have fewer waiting than used to install" {
   tab = open_pace()
-  tab.click(css("td", text: "262,000"))
-  tab.paste(css("[role=grid]"), "100\t50")
+  paste_at(tab, cell("262,000"), "100\t50")
   expect tab.texts(css("td"))[..4] == ["Dec 2026", "100", "50", "50%"]
 }
 
@@ -91,8 +90,7 @@ test "a paste gives each month the figures that are beside its name, or changes 
   )
 
   tab = open_pace()
-  tab.click(css("td", text: "Jan 2027"))
-  tab.paste(css("[role=grid]"), "{first}\t100\t10\n{second}\t100\t30\n")
+  paste_at(tab, cell("Jan 2027"), "{first}\t100\t10\n{second}\t100\t30\n")
   if mismatch.is_empty() {
     expect tab.texts(css("td:last-child")) == ["20.9%", "10%", "30%"]
   } else {

@@ -1,5 +1,5 @@
 import test_tabs { BrowserTab, css, open_tab }
-import ../helpers { go_to, open_board, saved_board }
+import ../helpers { cell, go_to, open_board, saved_board }
 import ../rules/example
 import ../rules/helpers as rule_helpers { march, month }
 import ../rules/scenario { Scenario }
@@ -19,7 +19,7 @@ table Field | section: Str | opener: Str | target: Str {
 
 // The field is emptied first, and a count that was left so would be saved as 0.
 fn paste_into(tab: BrowserTab, field: Field, text: Str) {
-  if not field.opener.is_empty() { tab.double_click(css("td", text: field.opener)) }
+  if not field.opener.is_empty() { tab.double_click(cell(field.opener)) }
   tab.type(css(field.target), "")
   tab.paste(css(field.target), text)
 }
