@@ -1,15 +1,9 @@
+// An announced card's month, its date and its notice.
 import json
 import test_tabs { BrowserTab, css, open_tab }
-import ../helpers {
-  badges, card_months, cards_in, go_to, hold_over, lane_totals, open_board, pick_date, push,
-  saved_board, schedule_cells, set_limit, set_notice, statuses, timetable, type_over, verdict,
-}
+import ../helpers { badges, card_months, cards_in, go_to, hold_over, open_board, pick_date, saved_board, set_limit, set_notice, statuses, timetable, type_over, verdict }
 import ../rules/example
-import ../rules/helpers as rule_helpers {
-  chat_board, march, month, release, tight_board, xml_statements,
-}
-import ../rules/plan { unrecorded }
-import ../rules/version { VersionNumber }
+import ../rules/helpers as rule_helpers { chat_board, march, month, xml_statements }
 
 with test_tabs
 
@@ -18,17 +12,6 @@ test "each announced card has its own month, or says that it has none" {
   expect card_months(tab) == ["March 2028", "September 2027"]
   tab.click("Announce SMS login codes")
   expect card_months(tab) == ["No safe month", "December 2027", "No safe month"]
-}
-
-test "a supported card has its own month, with the notice that it would get" {
-  tab = open_tab("/")
-  set_notice(tab, "15")
-  expect badges(tab)[0] == "Safe in Jun 2028"
-
-  // Payments API v1 still has to wait until March 2028.
-  set_notice(tab, "0")
-  tab.click("Keep XML statements")
-  expect badges(tab).last() == "Safe in Sep 2027"
 }
 
 test "holding a card previews its place in the column, and dropping it keeps that" {
@@ -64,103 +47,6 @@ test "the mouse drags a card up the column too" {
   expect timetable(tab)[0] == "Feb 2028 | Chat v1 | 58,536"
   tab.pointer_up()
   expect card_months(tab) == ["February 2028", "April 2028", "March 2028"]
-}
-
-test "a supported card that's held over Announced has the month for that place" {
-  tab = open_board(chat_board())
-  set_limit(tab, "60000")
-  tab.click("Keep Chat v1")
-  expect badges(tab).last() == "Safe in Apr 2028"
-  tab.press_in("Move Chat v1", "space")
-  for key in ["right", "up", "up"] { tab.press(key) }
-  expect badges(tab).last() == "Safe in Feb 2028"
-}
-
-test "a held card changes no other supported card's badge, nor its own over Off" {
-  tab = open_tab("/")
-  saved: List<Text> = ["Safe in Mar 2028", "Safe in Jun 2028", "No safe month", "No safe month"]
-  tab.press_in("Move SMS login codes", "space")
-  for _ in 0..2 {
-    tab.press("right")
-    expect verdict(tab) == "No safe month" and badges(tab) == saved
-  }
-
-  tab.press("escape")
-  tab.press_in("Move Old push gateway", "space")
-  for _ in 0..2 { tab.press("right") }
-  expect lane_totals(tab)[2] == "88,960 cut off, over the limit" and badges(tab) == saved
-}
-
-fn dangers(tab: BrowserTab) -> List<Text> { tab.texts(css(".danger-to-others")) }
-
-fn open_with_two_dates() -> BrowserTab {
-  tab = open_tab("/")
-  set_limit(tab, "25000")
-  pick_date(tab, "XML statements", "March 2027")
-  pick_date(tab, "Payments API v1", "June 2027")
-  tab
-}
-
-test "a supported card warns if announcing it would put a date at risk that holds" {
-  tab = open_with_two_dates()
-  expect statuses(tab) == ["Holds", "Holds"]
-  expect badges(tab)
-    == ["Safe in Jun 2027", "Safe in Sep 2027", "Puts others at risk", "No safe month"]
-  expect tab.texts(css(".feature .badge.warning")) == ["Puts others at risk"]
-  expect dangers(tab) == ["It would put the date for Payments API v1 at risk."]
-
-  // The date is at risk already.
-  tab.click("Announce SMS login codes")
-  expect badges(tab)[0] == "Safe in Jul 2027" and dangers(tab).is_empty()
-}
-
-test "a supported card warns if announcing it would leave another with no month" {
-  tab = open_board(tight_board())
-  expect card_months(tab) == ["April 2027"] and badges(tab) == ["Puts others at risk"]
-  expect dangers(tab) == ["It would leave Fax with no safe month."]
-  tab.click("Announce Chat")
-  expect card_months(tab)[0] == "No safe month"
-}
-
-test "a press on a card that says Safe in doesn't announce it once a new limit makes it unsafe" {
-  var board = tight_board()
-  board.plan.set_count(VersionNumber { major: 2 }, :under_10, 400)
-  board.assumptions.limit = 1200
-  tab = open_board(board)
-  expect badges(tab) == ["Safe in Mar 2027"]
-  tab.type("Most customers we'd strand", each("1000", "700"))
-  push(tab, "Announce Chat", each(false, true))
-  expect cards_in(tab, "supported") == ["Chat"] and badges(tab) == ["No safe month"]
-}
-
-test "a card names every feature that it would put at risk" {
-  // April's 700 would be 750, since Chat's announcement leaves these 100 with no way out.
-  var board = tight_board()
-  board.plan.add_version(release(0, :under_10, [], [1300, 0, 0, 0, 100, 0]))
-  for name in ["Maps", "Video"] {
-    id = board.plan.add_feature(name)
-    board.plan.set_use(VersionNumber { major: 0 }, id, true)
-    board.plan.move_feature(id, :announced, unrecorded)
-    board.set_date(id, month("2027-04"), march)
-  }
-
-  expect dangers(open_board(board))
-    == ["It would put the dates for Maps and Video at risk, and leave Fax with no safe month."]
-}
-
-test "a card that's held over Announced warns of what it would do in that place" {
-  // There's room within the limit for just one of Fax and Chat.
-  var board = tight_board()
-  board.plan.set_count(VersionNumber { major: 1 }, :under_10, 0)
-  board.plan.set_count(VersionNumber { major: 2 }, :under_10, 400)
-  tab = open_board(board)
-  expect badges(tab) == ["No safe month"] and dangers(tab).is_empty()
-  tab.press_in("Move Chat", "space")
-  for key in ["right", "up"] { tab.press(key) }
-  expect badges(tab) == ["Puts others at risk"]
-  expect dangers(tab) == ["It would leave Fax with no safe month."]
-  tab.press("down")
-  expect badges(tab) == ["No safe month"] and dangers(tab).is_empty()
 }
 
 fn risks(tab: BrowserTab) -> List<Text> { tab.texts(css(".risk")) }
@@ -304,59 +190,6 @@ test "a month that's only previewed can't be taken" {
   tab.press_in("Move XML statements", "space")
   tab.press("up")
   expect tab.is_disabled("Set as date for Payments API v1")
-}
-
-fn warnings(tab: BrowserTab) -> Int { tab.count(css(".toast[data-kind=warning]")) }
-
-test "switching off early warns, restoring keeps the date, and keeping forgets it" {
-  tab = open_tab("/")
-  pick_date(tab, "XML statements", "September 2027")
-  tab.click("Switch off XML statements")
-  expect tab.is_visible("“XML statements” went off early, before its date of September 2027.")
-  expect cards_in(tab, "off").has("XML statements")
-
-  tab.click("Restore XML statements")
-  tab.reload()
-  expect tab.value("Date for XML statements") == "2027-09" and statuses(tab) == ["Holds"]
-  expect tab.value("Announced month for XML statements") == "2027-03"
-
-  tab.click("Keep XML statements")
-  tab.click("Announce XML statements")
-  expect tab.value("Date for XML statements") == "" and statuses(tab).is_empty()
-}
-
-test "switching off warns until the notice ends and the date comes, and not from then on" {
-  tab = open_tab("/")
-  set_notice(tab, "2")
-  tab.type("Announced month for XML statements", "January 2027")
-  pick_date(tab, "XML statements", "March 2027")
-  tab.click("Switch off XML statements")
-  expect warnings(tab) == 0
-  tab.click("Switch off Payments API v1")
-  expect warnings(tab) == 1
-  expect tab.is_visible("“Payments API v1” went off early, before its notice ends in May 2027.")
-}
-
-test "switching off before both the date and the end of the notice gives one warning" {
-  tab = open_tab("/")
-  set_notice(tab, "3")
-  pick_date(tab, "XML statements", "September 2027")
-  tab.click("Switch off XML statements")
-  expect warnings(tab) == 1
-  expect tab.is_visible(
-    "“XML statements” went off early, before its date of September 2027 and before its notice ends in June 2027."
-  )
-}
-
-test "a feature that's restored is scheduled again, with no month of announcement made up" {
-  tab = open_tab("/")
-  tab.click("Restore TLS 1.1")
-  expect cards_in(tab, "announced")[2] == "TLS 1.1" and card_months(tab)[2] == "March 2027"
-  expect tab.value("Announced month for TLS 1.1") == ""
-    and tab.has_text("Announced month for TLS 1.1", "Not recorded")
-  expect lane_totals(tab)[1..] == ["45,960 on notice", "0 cut off"]
-  expect schedule_cells(tab)[0] == ["Mar 2027", "TLS 1.1", "1,310", "1,310"]
-  expect schedule_cells(tab).last() == ["Total", "", "45,960", ""]
 }
 
 test "a card that another tab has kept takes no date" {

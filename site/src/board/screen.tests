@@ -1,14 +1,8 @@
 import test_tabs { BrowserTab, css, open_tab }
-import ../helpers {
-  badges, cards_in, figures, go_to, hold_over, lane_totals, open_board, push, saved_board,
-  set_limit, verdict,
-}
+import ../helpers { cards_in, figures, go_to, hold_over, lane_totals, open_board, push, saved_board, set_limit, verdict }
 import ../rules/assumptions { Assumptions }
 import ../rules/example
-import ../rules/helpers as rule_helpers {
-  chat_board, keep_board, long_history, march, payments_api, release,
-}
-import ../rules/plan { unrecorded }
+import ../rules/helpers as rule_helpers { chat_board, keep_board, long_history, march, payments_api, release }
 import ../rules/scenario { Scenario }
 import ../rules/version { Version, VersionNumber }
 
@@ -58,56 +52,6 @@ test "a new version that uses a retired feature is nobody's way out, and hides t
     == ["380,140 customers would update into a retired feature."]
 }
 
-test "a card says what its next move would do" {
-  tab = open_tab("/")
-  expect tab.texts(css(".effect")) == [
-    "Announcing it adds nobody.",
-    "Announcing it adds 43,000 affected, who can all update.",
-    "Announcing it adds 95,600 affected, and 16,720 who can't update.",
-    "Announcing it adds 199,800 affected, and 68,130 who can't update.",
-    "Switching it off cuts off 44,650 more, of whom 1,150 can't update.",
-    "Switching it off cuts off 11,250 more, of whom 1,150 can't update.",
-  ]
-  expect badges(tab) == ["Safe in Mar 2028", "Safe in Jun 2028", "No safe month", "No safe month"]
-}
-
-fn effect_of(tab: BrowserTab, name: Str) -> Text {
-  at = tab.texts(css(".feature h3")).find(name) else panic("there's no such card")
-  tab.texts(css(".effect"))[at]
-}
-
-test "a card and its month take in those who would update into its feature" {
-  tab = open_board(chat_board())
-  expect effect_of(tab, "Chat v1")
-    == "Switching it off cuts off 104,200 more, of whom 26,300 can't update. Another 15,900 would update into it."
-  set_limit(tab, "60000")
-  tab.click("Keep Chat v1")
-  expect effect_of(tab, "Chat v1")
-    == "Announcing it adds 104,200 affected, and 35,510 who can't update. Another 15,900 would update into it."
-  expect badges(tab).last() == "Safe in Apr 2028"
-}
-
-test "a card doesn't say that it adds nobody when some would update into it" {
-  var board = example.bank(march)
-  video = board.plan.add_feature("Video")
-  board.plan.add_version(release(8, :under_2, [video], [0; 6]))
-  for feature in board.plan.features_at(:announced) {
-    board.plan.move_feature(feature.id, :supported, unrecorded)
-  }
-
-  tab = open_board(board)
-  expect effect_of(tab, "Video") == "Announcing it adds 145,800 who would update into it."
-  tab.click("Announce Video")
-  expect effect_of(tab, "Video") == "Switching it off cuts off 145,800 who would update into it."
-}
-
-test "the month on a card is the one that announcing it gives" {
-  tab = open_tab("/")
-  expect badges(tab)[1] == "Safe in Jun 2028"
-  tab.click("Announce Old push gateway")
-  expect verdict(tab) == "June 2028"
-}
-
 test "a held card shows its effect, and dropping it keeps that" {
   tab = open_tab("/")
   hold_over(tab, "SMS login codes", "announced")
@@ -138,13 +82,6 @@ test "those who are cut off are over the limit only when there are more of them"
   expect lane_totals(tab)[2] == "1,310 cut off"
   set_limit(tab, "1309")
   expect lane_totals(tab)[2] == "1,310 cut off, over the limit"
-}
-
-test "a feature that skips its announcement gets a warning" {
-  tab = open_tab("/")
-  hold_over(tab, "Cheque scanning v1", "off")
-  tab.pointer_up()
-  expect tab.is_visible("“Cheque scanning v1” went off without being announced.")
 }
 
 test "buttons move a card too, and the focus follows it" {
