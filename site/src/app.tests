@@ -1,7 +1,33 @@
-import test_tabs { css, open_tab, wait }
-import ./helpers { cards_in, go_to, set_limit, verdict }
+import test_tabs { css, open_blank_tab, open_tab, wait }
+import ./helpers {
+  card_months, cards_in, figures, go_to, hold_over, schedule_cells, set_limit, verdict,
+}
 
 with test_tabs
+
+test "README.md's example runs as shown, in whatever month it's read" {
+  set_time_limit(120s)
+  (days_later, in_six_months, in_twelve) =
+    each((0, "September 2027", "March 2028"), (290, "June 2028", "December 2028"))
+  tab = open_blank_tab()
+  wait(24h * days_later)
+  tab.visit("/")
+  expect figures(tab) == ["45,960", "44,430", "1,530"]
+  expect tab.value("Most customers we'd strand") == "5000"
+  expect cards_in(tab, "announced") == ["Payments API v1", "XML statements"]
+  expect card_months(tab) == [in_twelve, in_six_months] and verdict(tab) == in_twelve
+  expect schedule_cells(tab)[..2].map(row => row[3]) == ["4,423", "4,585"]
+
+  hold_over(tab, "SMS login codes", "announced")
+  tab.pointer_up()
+  expect figures(tab)[2] == "18,250" and verdict(tab) == "No safe month"
+  expect tab.count(css(".ways-out li")) == 3
+
+  tab.click("Raise limit")
+  expect tab.value("Most customers we'd strand") == "26726" and verdict(tab) == in_twelve
+  tab.click("Download CSV")
+  expect tab.downloads()[0].text().lines()[1].starts_with("v5.6,0–1 years,9100,update to 7.0,")
+}
 
 test "changes are undone and redone one at a time, by button or by key" {
   tab = open_tab("/")
