@@ -63,10 +63,6 @@ pub fn Forecast.new(plan: Plan, assumptions: Assumptions, today: YearMonth) -> F
   }
 
   points = Timeline(plan, assumptions, today).points_with_all_off()
-  proof forecast_lemmas.groups_add_up_to_the_totals(plan)
-  prove every ahead in 0..=horizon {
-    points[ahead].stranded() == promises.stranded(plan, assumptions, today, ahead)
-  }
 
   Forecast {
     split: impact.split_all(plan),

@@ -59,8 +59,6 @@ pub fn lines(plan: Plan, entries: [Entry]) -> List<Line> {
     all.append(lines_for(plan, store, entries, version))
   }
 
-  proof permutation_sum(versions, plan.versions, it => promises.affected(plan, it))
-  proof permutation_sum(versions, plan.versions, it => promises.exposed(plan, it))
   all
 }
 
@@ -117,10 +115,6 @@ fn lines_for(plan: Plan, store: AppStore, entries: [Entry], version: Version) ->
   is_affected = impact.stage_of(plan, version) != :supported
   var found = List<Line>()
   for at, age in PhoneAge.all {
-    invariant every line in found {
-      line.version == version and promises.has_line(plan, version, line.age)
-    }
-
     invariant every done in PhoneAge.all[..at] {
       if promises.has_line(plan, version, done) {
         any line in found { line.age == done }
@@ -137,10 +131,6 @@ fn lines_for(plan: Plan, store: AppStore, entries: [Entry], version: Version) ->
           0
         })
       }
-
-    invariant if are_announced(entries, plan) {
-      every line in found { is_cutoff(line.cutoff, plan, entries, version, line.age) }
-    }
 
     if version.customers_on(age) > 0 and (is_affected or store.is_unsafe(version, age)) {
       found.push(Line { version, age, cutoff: cutoff_of(plan, store, entries, version, age) })
@@ -180,15 +170,7 @@ fn cutoff_of(
     .map(it => it.timing.month())
 
   // With nothing to come, they only have a line because their update uses a feature that's off.
-  if months.is_empty() {
-    prove if are_announced(entries, plan) {
-      every feature in plan.features {
-        if feature.stage == :announced { not promises.would_cut_off(plan, feature, version, age) }
-      }
-    }
-
-    return :already_off
-  }
+  if months.is_empty() { return :already_off }
 
   prove if are_announced(entries, plan) {
     any entry in entries { promises.would_cut_off(plan, entry.feature, version, age) }

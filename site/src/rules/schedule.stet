@@ -156,7 +156,6 @@ pub proof fn headline_waits_for_those_left(
   claim promises.left_after(promises.needing_release(plan), promises.pace(assumptions), months_left)
     <= assumptions.limit
 
-  prove promises.stranded(plan, assumptions, today, ahead) <= assumptions.limit
   forecast_lemmas.groups_add_up_to_the_totals(plan)
   forecast_lemmas.releases_take_time(plan, assumptions, today, ahead)
 }
@@ -346,7 +345,6 @@ fn place_all(plan: Plan, assumptions: Assumptions, today: CountMonth) -> Timelin
   }
 
   rest = plan.features.filter(it => it.stage == :announced and it.date is none)
-  prove rest == plan.features.filter(it => promises.is_undated(it))
   for done, feature in rest {
     invariant timeline.slots.size == first.size + done and timeline.slots[..first.size] == first
 

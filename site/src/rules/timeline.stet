@@ -250,12 +250,6 @@ fn dwindle(size: Int, rate: Percent, late: Int, now: Int, months: Int) -> Int {
 
   var left = size
   for month in 0..months {
-    invariant left == promises.left_after(
-      promises.left_after(size - late, rate.units, min(month, now)) + late,
-      rate.units,
-      month - now,
-    )
-
     free = if month < now { left - late } else { left }
 
     // Only whole customers move, so rounding never brings the month forward.

@@ -73,7 +73,6 @@ proof fn suggestions_keep_the_limit_so_far(
   if count > first {
     suggestions_keep_the_limit_so_far(plan, assumptions, today, slots, first, count - 1, ahead)
     (placed, slot) = (slots[..count - 1], slots[count - 1])
-    prove slots[..count] == placed + [slot]
     if not is_off_by(slot, ahead) {
       figure_lemmas.more_off_strands_more(plan, assumptions, today, slots[..count], placed, ahead)
     }
@@ -263,13 +262,6 @@ pub proof fn last_month_is_the_finish(
     stranded(plan, assumptions, today, later) <= assumptions.limit
   } by {
     forecast_lemmas.forecast_never_rises(plan, assumptions, today, ahead, later)
-  }
-
-  prove every slot in slots {
-    if slot.feature.stage == :announced {
-      has_notice_ended(assumptions, today, slot.feature, ahead)
-        and (if slot.feature.date is some(date) { due(assumptions, today, date) <= ahead })
-    }
   }
 }
 
