@@ -1,11 +1,9 @@
 // A feature's card, which says who relies on it and what its next move would do.
 import icons { Icon }
 import locale
-import ../rules/assumptions { CountMonth }
 import ../rules/impact
 import ../rules/moves
 import ../rules/plan { Feature, Stage }
-import ../rules/scenario { Scenario }
 import ../rules/schedule { Entry }
 import ../state
 import ../words

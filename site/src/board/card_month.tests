@@ -1,7 +1,10 @@
 // An announced card's month, its date and its notice.
 import json
 import test_tabs { BrowserTab, css, open_tab }
-import ../helpers { badges, card_months, cards_in, go_to, hold_over, open_board, pick_date, saved_board, set_limit, set_notice, statuses, timetable, type_over, verdict }
+import ../helpers {
+  badges, card_months, cards_in, go_to, hold_over, open_board, pick_date, saved_board, set_limit,
+  set_notice, statuses, timetable, type_over, verdict,
+}
 import ../rules/example
 import ../rules/helpers as rule_helpers { chat_board, march, month, xml_statements }
 

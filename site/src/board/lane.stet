@@ -3,8 +3,6 @@ import locale
 import extra/sortable
 import ../rules/impact
 import ../rules/plan { Feature, Stage }
-import ../rules/scenario { Scenario }
-import ../rules/schedule { Schedule }
 import ./card { Card }
 import ./shown { ShownBoard }
 

@@ -1,6 +1,8 @@
 // What switching off warns of, and what a move keeps.
 import test_tabs { BrowserTab, css, open_tab }
-import ../helpers { card_months, cards_in, hold_over, lane_totals, pick_date, schedule_cells, set_notice, statuses }
+import ../helpers {
+  card_months, cards_in, hold_over, lane_totals, pick_date, schedule_cells, set_notice, statuses,
+}
 
 with test_tabs
 

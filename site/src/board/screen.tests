@@ -1,8 +1,13 @@
 import test_tabs { BrowserTab, css, open_tab }
-import ../helpers { cards_in, figures, go_to, hold_over, lane_totals, open_board, push, saved_board, set_limit, verdict }
+import ../helpers {
+  cards_in, figures, go_to, hold_over, lane_totals, open_board, push, saved_board, set_limit,
+  verdict,
+}
 import ../rules/assumptions { Assumptions }
 import ../rules/example
-import ../rules/helpers as rule_helpers { chat_board, keep_board, long_history, march, payments_api, release }
+import ../rules/helpers as rule_helpers {
+  chat_board, keep_board, long_history, march, payments_api, release,
+}
 import ../rules/scenario { Scenario }
 import ../rules/version { Version, VersionNumber }
 

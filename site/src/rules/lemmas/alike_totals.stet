@@ -1,13 +1,13 @@
 // Steps for the proofs about trial boards, in moves.stet and remedies.stet. The code tries one
 // board, and the team may end up with another, so these show that the two have the same totals.
-import ../assumptions { Assumptions, CountMonth }
+import ../assumptions { CountMonth }
 import ../phones { PhoneAge }
 import ../plan { Plan, Stage }
 import ../promises {
   able_at_count, able_to_update, affected, all_able_at_count, all_able_to_update, all_affected,
-  all_exposed, all_once_exposed, exposed, has_announced, has_safe_month, has_safe_offer,
-  has_unsafe_offer, is_first_safe, is_moved, is_released, last_month, newest_at_count_uses_retired,
-  newest_uses_retired, once_exposed, out_at_count, stranded, uses_retired,
+  all_exposed, all_once_exposed, exposed, has_announced, has_safe_offer, has_unsafe_offer, is_moved,
+  is_released, newest_at_count_uses_retired, newest_uses_retired, once_exposed, out_at_count,
+  uses_retired,
 }
 import ../version { Version }
 

@@ -5,9 +5,9 @@ import ../assumptions { Assumptions }
 import ../plan { Plan }
 import ../promises {
   members, all_members, still_waiting, still_without_way_out, able_at_count, able_to_update,
-  affected, all_able_at_count, all_able_to_update, all_exposed, all_once_exposed, all_stuck,
-  elapsed, exposed, is_in, left_after, needing_release, newest_at_count_uses_retired,
-  newest_uses_retired, once_exposed, pace, projected, stranded,
+  affected, all_able_at_count, all_exposed, all_once_exposed, all_stuck, elapsed, exposed,
+  left_after, needing_release, newest_at_count_uses_retired, newest_uses_retired, once_exposed,
+  pace, projected, stranded,
 }
 import ../timeline { Group }
 import ../version { Version }
